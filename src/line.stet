@@ -1,0 +1,40 @@
+// The railway: sections of single track from the mine to the port, with a passing siding between
+// each section and the next.
+import json { Json }
+
+pub const max_sidings = 40
+pub const max_margin_minutes = 120
+
+pub type Name = Text
+  where not it.is_blank() and it.char_count() <= 60, "must have 1 to 60 characters"
+
+pub type Metres = Int where 1 <= it <= 20_000
+pub type RunningMinutes = Int where 1 <= it <= 600
+pub type PenaltyMinutes = Int where 0 <= it <= 120
+
+// With no margin at all, two opposing trains could both run through a siding in the same minute.
+pub type MarginMinutes = Int where 1 <= it <= max_margin_minutes
+
+// How long each kind of train takes to run through a section without stopping.
+pub data Section { loaded_minutes: RunningMinutes, empty_minutes: RunningMinutes }
+
+pub data Siding { name: Name, length_m: Metres, is_on_forbidden_slope: Bool }
+
+// Both lists begin at the mine, so siding n lies between sections n and n + 1.
+pub data Line {
+  sections: List<Section>,
+  sidings: List<Siding>,
+  margin_minutes: MarginMinutes,
+  stop_penalty_minutes: PenaltyMinutes,
+}
+  where sidings.size <= max_sidings, "may have at most 40 sidings",
+    sections.size == sidings.size + 1, "must have one more section than sidings",
+    has_distinct_names(sidings), "must give each siding its own name, other than mine and port"
+
+pub Line is Json
+
+fn has_distinct_names(sidings: [Siding]) -> Bool {
+  sidings.all(siding => {
+    siding.name is not "mine" | "port" and sidings.count(other => other.name == siding.name) == 1
+  })
+}
