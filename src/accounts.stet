@@ -1,4 +1,5 @@
 // Logging in and out, and the accounts that an admin makes. Nobody signs up by themselves.
+import error
 import json { Json }
 import server/account { Password }
 import server/http { Anyone, NoLimit, Request, Response, SignedIn, Staff }
@@ -65,9 +66,14 @@ fn add(admin: Staff<Text>, request: Request, new: NewAccount) -> Response {
   })
 }
 
+// An admin may remove anyone else, so one admin always remains.
 fn remove(admin: Staff<Text>, request: Request, id: Str) -> Response {
   database.write(request, admin, (_, tx) => {
-    members.remove_account(edit tx, id, members.as_staff(admin), database)
+    if id == tx.user_id {
+      fail error.conflict("Ask another admin to remove you.", code: "own_account")
+    }
+
+    members.remove_account(edit tx, id, members.allowed_by_app(), database)
     http.empty(204)
   })
 }

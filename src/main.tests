@@ -1,6 +1,7 @@
 // These run the real server on a simulated network, disk and clock, which starts just after 09:00
 // on 2027-03-01.
 import json
+import tasks
 import server/scenarios { TestClient, anonymous, as_user, kill, start }
 import ./samples { sample_line }
 
@@ -82,6 +83,19 @@ test "a removed account is shut out" with scenarios {
     expect listed.text_at("accounts.1.role") == "planner"
     expect team.admin.delete("/accounts/{listed.text_at("accounts.1.id")}").status() == 204
     expect team.planner.get("/line").status() == 401
+  })
+}
+
+test "when two admins remove each other, one remains" with scenarios {
+  with_server(() => {
+    root = log_in("root")
+    admins = [root, add_account(root, "ada", "admin")]
+    listed = root.get("/accounts")
+    paths = [0, 1].map(i => "/accounts/{listed.text_at("accounts.{i}.id")}")
+    expect root.delete(paths[0]).text_at("error") == "own_account"
+
+    simulate(only: [], () => { _ = tasks.map_index(2, i => admins[i].delete(paths[1 - i])) })
+    expect admins.count(admin => admin.get("/accounts").status() == 200) == 1
   })
 }
 
