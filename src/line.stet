@@ -38,3 +38,11 @@ fn has_distinct_names(sidings: [Siding]) -> Bool {
     siding.name is not "mine" | "port" and sidings.count(other => other.name == siding.name) == 1
   })
 }
+
+// A piece of the line that holds one booking at a time. They're numbered from the mine, so sections
+// are even and sidings are odd.
+pub type Track = Int
+
+pub fn section_track(section: Int) -> Track { 2 * section }
+pub fn siding_track(siding: Int) -> Track { 2 * siding + 1 }
+pub fn Line.track_count(self) -> Int { @sections.size + @sidings.size }

@@ -1,5 +1,7 @@
-// The line that the examples in the other tests use.
-import ./line { Line, Section, Siding }
+// The line and the bookings that the examples in the other tests use.
+import ./booking { Booking, Crew, Leg, Load, Train }
+import ./line { Line, Metres, Section, Siding }
+import ./minutes { Span }
 
 // Mine, Ash, Birch, Cedar, port. Ash is on a forbidden slope, and Cedar is short. Each section
 // takes a loaded train 30 minutes, and an empty one 20.
@@ -14,4 +16,23 @@ pub fn sample_line() -> Line {
     margin_minutes: 5,
     stop_penalty_minutes: 8,
   }
+}
+
+// A train with the times at which it enters and leaves each section.
+pub fn train_at(load: Load, length_m: Metres, times: [(Int, Int)]) -> Booking {
+  legs = times.map(((enters, leaves)) => Leg { enters, leaves, ready: times[0].0 })
+  :train(Train { load, length_m, legs })
+}
+
+pub fn non_stop_at(load: Load, departure: Int, length_m: Metres = 2_000) -> Booking {
+  running = if load is :loaded { 30 } else { 20 }
+  train_at(
+    load,
+    length_m,
+    List.filled_by(4, i => (departure + i * running, departure + (i + 1) * running)),
+  )
+}
+
+pub fn crew_at(first_section: Size, last_section: Size, from: Int, to: Int) -> Booking {
+  :crew(Crew { first_section, last_section, period: Span { from, to } })
 }

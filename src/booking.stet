@@ -1,0 +1,76 @@
+// What can be booked, and where it is at each time.
+import ./line { Metres, Track }
+import ./minutes { Minute, Span }
+
+pub type Booking = train(Train) | crew(Crew)
+
+// A loaded train runs from the mine to the port, and an empty one runs back.
+pub type Load = loaded | empty
+
+// A train's run through one section.
+pub data Leg {
+  enters: Minute,
+  leaves: Minute,
+  ready: Minute,           // No plan may have it enter before this.
+  lost_minutes: Size = 0,  // What controllers have reported that it loses in the section.
+}
+
+// A train has a leg for each section, in the order that it reaches them.
+pub data Train { load: Load, length_m: Metres, legs: List<Leg> } where legs.size >= 1
+
+// A crew has these sections, and the sidings between them, for the whole period.
+pub data Crew { first_section: Size, last_section: Size, period: Span }
+  where first_section <= last_section
+
+pub fn Train.section_of(self, leg: Int) -> Int {
+  if @load is :loaded { leg } else { @legs.size - 1 - leg }
+}
+
+pub fn Train.siding_before(self, leg: Int) -> Int {
+  if @load is :loaded { leg - 1 } else { @legs.size - 1 - leg }
+}
+
+pub fn Train.stops_before(self, leg: Int) -> Bool {
+  leg > 0 and @legs[leg - 1].leaves < @legs[leg].enters
+}
+
+// From when the train reaches a siding until it goes on, which is at once if it runs through.
+pub fn Train.visit_to(self, siding: Int) -> Span {
+  next_leg = if @load is :loaded { siding + 1 } else { @legs.size - 1 - siding }
+  Span { from: @legs[next_leg - 1].leaves, to: @legs[next_leg].enters }
+}
+
+pub fn Train.departure(self) -> Minute { @legs[0].enters }
+pub fn Train.arrival(self) -> Minute { @legs[@legs.size - 1].leaves }
+
+// From when the booking takes its first track until it leaves its last.
+pub fn Booking.period(self) -> Span {
+  match self {
+    :train(train) => Span { from: train.departure(), to: train.arrival() }
+    :crew(crew) => crew.period
+  }
+}
+
+// When the booking occupies a track, if it does.
+pub fn Booking.time_on(self, track: Track) -> Span? {
+  match self {
+    :train(train) => train.time_on(track)
+    :crew(crew) => crew.time_on(track)
+  }
+}
+
+// A train that runs through a passing place stays on the main line, and leaves the siding free.
+pub fn Train.time_on(self, track: Track) -> Span? {
+  if track % 2 == 0 {
+    leg = @legs[@section_of(track / 2)]  // Legs and sections map to each other the same way.
+    return Span { from: leg.enters, to: leg.leaves }
+  }
+
+  visit = @visit_to(track / 2)
+  if visit.from < visit.to { visit } else { none }
+}
+
+pub fn Crew.time_on(self, track: Track) -> Span? {
+  is_taken = line.section_track(@first_section) <= track <= line.section_track(@last_section)
+  if is_taken { @period } else { none }
+}

@@ -1,0 +1,12 @@
+// The plan's time, which is counted in whole minutes.
+
+// Minutes since the start of 1970, in UTC.
+pub type Minute = Int
+
+// The time from one minute to another, including both.
+pub data Span { from: Minute, to: Minute }
+
+// Whether one of the two ends at least `margin` minutes before the other begins.
+pub fn Span.is_apart_from(self, other: Span, margin: Int) -> Bool {
+  @to + margin <= other.from or other.to + margin <= @from
+}
