@@ -3,10 +3,17 @@
 // Minutes since the start of 1970, in UTC.
 pub type Minute = Int
 
+// The last minute of the year 9999, after which a time can't be written.
+pub const end_of_time: Minute = 4_223_371_679
+
 // The time from one minute to another, including both.
 pub data Span { from: Minute, to: Minute }
 
 // Whether one of the two ends at least `margin` minutes before the other begins.
 pub fn Span.is_apart_from(self, other: Span, margin: Int) -> Bool {
   @to + margin <= other.from or other.to + margin <= @from
+}
+
+pub fn Span.later_by(self, minutes: Int) -> Span {
+  Span { from: @from + minutes, to: @to + minutes }
 }

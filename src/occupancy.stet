@@ -1,0 +1,75 @@
+// When each track is taken, kept in order so that a search finds its free times quickly.
+import ./booking { Booking }
+import ./line { Line, MarginMinutes, Track }
+import ./minutes { end_of_time, Span }
+
+// The times at which one track is taken.
+type Calendar { spans: List<Span> = [] }
+
+// The position of the first span that doesn't end in good time for `minute`.
+fn Calendar.first_reaching(self, minute: Int, margin: MarginMinutes) -> Int {
+  @spans.partition_point(taken => taken.to + margin <= minute)
+}
+
+fn Calendar.obstacle(self, span: Span, margin: MarginMinutes) -> Span? {
+  next = try @spans.get(@first_reaching(span.from, margin))
+  if span.to + margin <= next.from { none } else { next }
+}
+
+// This asks only that spans don't overlap, since old ones may have been booked under a smaller
+// margin.
+fn Calendar.add(edit self, span: Span) {
+  require span.from <= span.to and @obstacle(span, 1) is none
+
+  @spans.insert(@first_reaching(span.from, 1), span)
+}
+
+fn Calendar.remove(edit self, span: Span) {
+  removed = @spans.remove(@first_reaching(span.from, 1))
+  if removed != span { panic("only what was reserved is released") }
+}
+
+pub type Occupancy { pub readonly margin: MarginMinutes, calendars: List<Calendar> }
+
+pub fn Occupancy.new(line: Line) -> Occupancy {
+  Occupancy { margin: line.margin_minutes, calendars: List.filled(line.track_count(), Calendar {}) }
+}
+
+pub fn Occupancy.of(line: Line, bookings: [Booking]) -> Occupancy {
+  var occupancy = Occupancy(line)
+  for booking in bookings { occupancy.reserve(booking) }
+  occupancy
+}
+
+pub fn Occupancy.reserve(edit self, booking: Booking) {
+  for track in 0..@calendars.size {
+    if booking.time_on(track) is some(span) { @calendars[track].add(span) }
+  }
+}
+
+pub fn Occupancy.release(edit self, booking: Booking) {
+  for track in 0..@calendars.size {
+    if booking.time_on(track) is some(span) { @calendars[track].remove(span) }
+  }
+}
+
+// The first reservation of this track that comes within the margin of `span`.
+pub fn Occupancy.obstacle(self, track: Track, span: Span) -> Span? {
+  @calendars[track].obstacle(span, @margin)
+}
+
+// The free times on a track that are open to a booking which takes it during `entry`. Each lasts
+// until the margin before the next reservation, which may be long after `entry`.
+pub fn Occupancy.openings(self, track: Track, entry: Span) -> List<Span> {
+  calendar = @calendars[track]
+  var openings = List<Span>(), from = entry.from
+  for next in calendar.first_reaching(from, @margin)..calendar.spans.size {
+    if from > entry.to { return openings }
+    taken = calendar.spans[next]
+    if from < taken.from - @margin { openings.push(Span { from, to: taken.from - @margin }) }
+    from = taken.to + @margin
+  }
+
+  if from <= entry.to { openings.push(Span { from, to: end_of_time }) }
+  openings
+}
