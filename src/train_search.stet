@@ -1,0 +1,196 @@
+// Finds a train its path through what's already reserved.
+//
+// Running as far as possible and then waiting doesn't work here, since the next siding may be one
+// where the train can't stop. So the search goes forward a leg at a time, keeping every time at
+// which the train could run that leg, and then picks one path backward from the earliest arrival.
+import ./booking { Leg, Load, Train }
+import ./line { Line, max_sidings, Metres, section_track, siding_track }
+import ./minutes { Minute, Span }
+import ./occupancy { Occupancy }
+
+// The path that a train would take if it had the line to itself.
+pub fn non_stop(line: Line, load: Load, length_m: Metres, departure: Minute) -> Train {
+  blank = Leg { enters: departure, leaves: departure, ready: departure }
+  var train = Train { load, length_m, legs: List.filled(line.sections.size, blank) }
+  var enters = departure
+  for index in 0..line.sections.size {
+    leaves = enters + running_minutes(line, train, index)
+    train.legs[index] = Leg { ..blank, enters, leaves }
+    enters = leaves
+  }
+
+  train
+}
+
+// Gives a train the path that arrives first, and of those one with the fewest stops. It never
+// departs earlier than it did, and keeps the legs that it entered before `cutoff`. Returns none if
+// no path arrives by the deadline.
+pub fn best_path(
+  line: Line,
+  occupancy: Occupancy,
+  train: Train,
+  cutoff: Minute,
+  deadline: Minute,
+) -> Train? {
+  // The work grows with how far ahead the search looks, and most trains lose little time.
+  var slack = 30
+  loop {
+    horizon = min(train.arrival() + slack, deadline)
+    if possible_runs(line, occupancy, train, cutoff, horizon) is some(runs) {
+      return trace_back(train, runs, horizon)
+    }
+
+    if horizon == deadline { return none }
+    slack *= 4
+  }
+}
+
+// A range of ways to run one leg, which differ only in when they enter its section.
+data Run {
+  entry: Span,
+  minutes: Int,
+  stops: Int,           // How often the train has stopped since it departed.
+  waits_from: Minute?,  // If it starts from the siding, the earliest that it may have got there.
+}
+
+fn Run.exit(self) -> Span { @entry.later_by(@minutes) }
+
+// The runs that are open to the train on each of its legs, or none if a leg has none.
+fn possible_runs(
+  line: Line,
+  occupancy: Occupancy,
+  train: Train,
+  cutoff: Minute,
+  horizon: Minute,
+) -> List<List<Run>>? {
+  var by_leg = List<List<Run>>(), last_entry = horizon
+  for index in 0..train.legs.size { last_entry -= running_minutes(line, train, index) }
+
+  for index in 0..train.legs.size {
+    window = entry_window(train, index, cutoff, last_entry)
+    minutes = running_minutes(line, train, index)
+    starts = if index == 0 {
+      List.filled(1, Run { entry: window, minutes, stops: 0, waits_from: none })
+    } else {
+      onward_runs(line, occupancy, train, index, by_leg[index - 1])
+    }
+
+    last_entry += minutes
+    runs = clear_runs(occupancy, train.section_of(index), starts, window, last_exit: last_entry)
+    if runs.is_empty() { return none }
+    by_leg.push(runs)
+  }
+
+  by_leg
+}
+
+fn entry_window(train: Train, index: Int, cutoff: Minute, last_entry: Minute) -> Span {
+  leg = train.legs[index]
+  if leg.enters < cutoff { return Span { from: leg.enters, to: leg.enters } }
+  Span { from: if index == 0 { leg.enters } else { max(leg.ready, cutoff) }, to: last_entry }
+}
+
+// The ways to go on into a leg from the one before it: straight through, or after a wait.
+fn onward_runs(
+  line: Line,
+  occupancy: Occupancy,
+  train: Train,
+  index: Int,
+  arrivals: [Run],
+) -> List<Run> {
+  minutes = running_minutes(line, train, index)
+  siding = train.siding_before(index)
+  var runs = List<Run>()
+  for arrival in arrivals {
+    runs.push(Run { entry: arrival.exit(), minutes, stops: arrival.stops, waits_from: none })
+    if not may_wait(line, train, siding) { continue }
+    for opening in occupancy.openings(siding_track(siding), arrival.exit()) {
+      runs.push(Run {
+        entry: Span { from: opening.from + 1, to: opening.to },
+        minutes: minutes + stop_penalty(line, train),
+        stops: arrival.stops + 1,
+        waits_from: opening.from,
+      })
+    }
+  }
+
+  without_redundant(runs)
+}
+
+// Drops each run whose exit times are all offered by another, with no more stops.
+fn without_redundant(runs: [Run]) -> List<Run> {
+  var kept = List<Run>()
+  var covered_until = List.filled(max_sidings + 1, Int.min_value())  // by number of stops
+  for run in runs.sorted_by(run => (run.exit().from, run.stops)) {
+    if covered_until[..=run.stops].any(minute => run.exit().to <= minute) { continue }
+    covered_until[run.stops] = run.exit().to
+    kept.push(run)
+  }
+
+  kept
+}
+
+// The parts of these runs that enter within the window, and find the section free.
+fn clear_runs(
+  occupancy: Occupancy,
+  section: Int,
+  runs: [Run],
+  window: Span,
+  last_exit: Minute,
+) -> List<Run> {
+  var clear = List<Run>()
+  for run in runs {
+    from = max(run.entry.from, window.from)
+    to = min(min(run.entry.to, window.to), last_exit - run.minutes)
+    for opening in occupancy.openings(section_track(section), Span { from, to }) {
+      entry = Span { from: opening.from, to: min(to, opening.to - run.minutes) }
+      if entry.from <= entry.to { clear.push(Run { ..run, entry }) }
+    }
+  }
+
+  clear
+}
+
+// Picks one time from each leg's runs, beginning with the last leg.
+fn trace_back(train: Train, by_leg: [List<Run>], horizon: Minute) -> Train {
+  var arrival = horizon
+  for run in by_leg[by_leg.size - 1] { arrival = min(arrival, run.exit().from) }
+
+  var legs = copy train.legs, wanted = Span { from: arrival, to: arrival }
+  for index in reverse 0..by_leg.size {
+    run = best_run(by_leg[index], wanted)
+    leaves = min(run.exit().to, wanted.to)
+    enters = leaves - run.minutes
+    legs[index] = Leg { ..train.legs[index], enters, leaves }
+    wanted = match run.waits_from {
+      some(from) => Span { from, to: enters - 1 }
+      none => Span { from: enters, to: enters }
+    }
+  }
+
+  Train { ..train, legs }
+}
+
+// Of the runs that can end at a wanted time, the one with the fewest stops. On a tie it's the
+// latest, so that the train spends its spare time at its terminal and not in a siding.
+fn best_run(runs: [Run], wanted: Span) -> Run {
+  fitting = runs.filter(run => run.exit().from <= wanted.to and wanted.from <= run.exit().to)
+  fitting.min_by(run => (run.stops, -min(run.exit().to, wanted.to)))
+    else panic("each run was made from one on the leg before")
+}
+
+pub fn may_wait(line: Line, train: Train, siding: Int) -> Bool {
+  line.sidings[siding].length_m >= train.length_m
+    and not (train.load is :loaded and line.sidings[siding].is_on_forbidden_slope)
+}
+
+pub fn stop_penalty(line: Line, train: Train) -> Int {
+  if train.load is :loaded { line.stop_penalty_minutes } else { 0 }
+}
+
+// How long a leg takes if the train hasn't stopped before it.
+fn running_minutes(line: Line, train: Train, index: Int) -> Int {
+  section = line.sections[train.section_of(index)]
+  usual = if train.load is :loaded { section.loaded_minutes } else { section.empty_minutes }
+  usual + train.legs[index].lost_minutes
+}
