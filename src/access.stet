@@ -1,4 +1,7 @@
 // Who may do what. Everyone with an account may read the whole plan, and an admin may do anything.
+import error
+import server/http { SignedIn }
+import server/verbs { NoDatabase }
 
 // An account stores its role's number, so the numbers can't change.
 pub table Role | number: Int {
@@ -12,4 +15,14 @@ pub fn role_numbered(number: Int) -> Role? { Role.all.first_where(role => role.n
 // Whether an account whose role has this number may do the work of `role`.
 pub fn may_act_as(number: Int, role: Role) -> Bool {
   number == role.number or number == Role.admin.number
+}
+
+pub check Planner { pub caller: SignedIn<Text> }
+
+pub Planner is verbs.Caller<Text> {
+  checks = ["planner"]
+  fn admit(take by: SignedIn<Text>, _given: (), edit _tx: NoDatabase) -> Planner {
+    if not may_act_as(by.role, :planner) { fail error.forbidden("Only a planner may do that.") }
+    Planner { caller: by }
+  }
 }

@@ -39,6 +39,14 @@ fn has_distinct_names(sidings: [Siding]) -> Bool {
   })
 }
 
+// The places at the ends of the sections, so section n runs from place n to place n + 1.
+pub fn Line.place_names(self) -> List<Text> {
+  var names: List<Text> = ["mine"]
+  for siding in @sidings { names.push(siding.name) }
+  names.push("port")
+  names
+}
+
 // A piece of the line that holds one booking at a time. They're numbered from the mine, so sections
 // are even and sidings are odd.
 pub type Track = Int

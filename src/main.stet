@@ -10,12 +10,14 @@ import server/members
 import server/saved_state
 import ./access { Role }
 import ./accounts
+import ./booking_routes
 import ./line_routes
 import ./state { database }
 
 fn add_routes(edit router: http.Router<Text>) {
   accounts.add_routes(edit router)
   line_routes.add_routes(edit router)
+  booking_routes.add_routes(edit router)
   router.health("/healthz", () => true)
 }
 

@@ -2,7 +2,7 @@
 // on 2027-03-01.
 import json
 import tasks
-import server/scenarios { TestClient, anonymous, as_user, kill, start }
+import server/scenarios { Reply, stored_rows, TestClient, anonymous, as_user, kill, start }
 import ./samples { sample_line }
 
 fn with_server(scenario: fn()) {
@@ -107,5 +107,74 @@ test "a new password replaces the old one" with scenarios {
       == 401
     expect anonymous().post("/login", `{"name":"pat","password":"known to nobody else"}`).status()
       == 200
+  })
+}
+
+// Asks for a train 2 km long, from a time of day such as "10:00".
+fn book_train(client: TestClient, name: Str, load: Str, from: Str) -> Reply {
+  body = json.object()
+    .put("name", name)
+    .put("load", load)
+    .put("length_m", 2_000)
+    .put("not_before", today(from))
+  client.post("/trains", body.finish())
+}
+
+fn today(time: Str) -> Text { "2027-03-01T{time}:00Z" }
+
+test "an empty return is booked to wait for a loaded train" with scenarios {
+  with_railway(team => {
+    loaded = book_train(team.planner, "L1", "loaded", "10:00")
+    expect loaded.status() == 201 and loaded.text_at("arrives") == today("12:00")
+
+    empty = book_train(team.planner, "E1", "empty", "10:00")
+    expect empty.text_at("departs") == today("10:15")
+    expect empty.json_at("sidings.1")
+      == `{"name":"Birch","arrives":"2027-03-01T10:55:00Z","departs":"2027-03-01T11:05:00Z","waits_minutes":10}`
+    expect empty.text_at("sidings.0.name") == "Cedar" and loaded.text_at("sidings.0.name") == "Ash"
+    expect team.controller.get("/bookings/{loaded.text_at("id")}").body == loaded.body
+    expect book_train(team.controller, "L2", "loaded", "10:00").status() == 403
+  })
+}
+
+test "a train stays inside the times that were asked for, and never starts in the past"
+    with scenarios {
+  with_railway(team => {
+    expect book_train(team.planner, "L1", "loaded", "03:00").text_at("departs") == today("09:01")
+
+    body = `{"name":"L2","load":"loaded","length_m":1,"not_before":"2027-03-01T22:00:01+08:00","finish_by":"2027-03-01T16:00:59Z"}`
+    expect team.planner.post("/trains", body).text_at("error") == "no_path"
+    expect team.planner.post("/trains", body.replace("2027", "2029")).status() == 400
+    expect team.planner.post("/trains", body.replace("16:00:59", "16:01:00")).text_at("departs")
+      == today("14:01")
+  })
+}
+
+test "planners who ask for the same time at once get separate paths" with scenarios {
+  with_railway(team => {
+    replies = simulate(
+      only: [],
+      () => tasks.map_index(3, i => book_train(team.planner, "L{i}", "loaded", "10:00")),
+    )
+    expect replies.map(reply => reply.text_at("departs")).sorted()
+      == ["10:00", "10:35", "11:10"].map(today)
+  })
+}
+
+fn book_with_key(client: TestClient, i: Int) -> Reply {
+  book_train(client.with_header("idempotency-key", "key-{i}"), "L{i}", "loaded", "20:00")
+}
+
+test "whatever fails, a confirmed booking is kept and a retry doesn't book twice" with scenarios {
+  with_railway(team => {
+    replies = simulate(() => tasks.map_index(2, i => book_with_key(team.planner, i)))
+    for reply in replies {
+      if reply.end is :status(201) {
+        expect team.planner.get("/bookings/{reply.text_at("id")}").body == reply.body
+      }
+    }
+
+    for i in 0..2 { expect book_with_key(team.planner, i).status() == 201 }
+    expect stored_rows("bookings").size == 2
   })
 }

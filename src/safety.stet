@@ -2,6 +2,20 @@
 import ./booking { Booking, Train }
 import ./line { Line, Track }
 
+// Whether the booking at this position keeps every rule, by itself and with each of the others.
+pub fn is_safe_among(line: Line, bookings: [Booking], position: Int) -> Bool {
+  booking = bookings[position]
+  if not suits_line(line, booking) { return false }
+
+  period = booking.period()
+  for at, other in bookings {
+    if at == position or period.is_apart_from(other.period(), line.margin_minutes) { continue }
+    if not keep_apart(line, booking, other) { return false }
+  }
+
+  true
+}
+
 // Whether two bookings are at least the safety margin apart on every section and siding.
 pub fn keep_apart(line: Line, a: Booking, b: Booking) -> Bool {
   every track in 0..line.track_count() { keep_apart_on(line, a, b, track) }

@@ -1,22 +1,94 @@
 // The stored data, and the rules that every change to it has to pass.
 import server/saved_state { Tx }
 import server/store
-import ./access { Role }
-import ./line { Line }
+import ./access { may_act_as }
+import ./booking { Booking }
+import ./line { Line, Name }
+import ./minutes { Minute }
+import ./safety
 
-pub type State { pub line: Line? = none }
+pub data Row { name: Name, booking: Booking }
+
+pub data RowIndexes { end: store.Index<Int> }
+
+pub RowIndexes is store.Indexes<Text, Row> {
+  fn add_keys(edit self, _id: Text, row: Row) { @end.add(row.booking.period().to) }
+}
+
+pub type State {
+  pub line: Line? = none,
+  pub bookings: store.Table<Text, Row, store.InMemory, RowIndexes> = store.Table(),
+}
+
 pub State is store.Tables
 
 pub const database = saved_state.Database<State>.new()
+
+// Some of the stored bookings. The planning code refers to each by its position.
+pub data Excerpt { labels: List<Label> = [], bookings: List<Booking> = [] }
+
+pub data Label { id: Text, name: Text }
+
+// The bookings that end at or after `minute`.
+pub fn State.ending_from(self, minute: Minute) -> Excerpt {
+  var excerpt = Excerpt {}
+  for entry in @bookings.all_by(it => it.end).from(minute) {
+    row = entry.value()
+    excerpt.labels.push(Label { id: entry.key(), name: row.name })
+    excerpt.bookings.push(row.booking)
+  }
+
+  excerpt
+}
+
+// The first of these bookings that breaks a safety rule on `line`, by itself or with a stored one.
+pub fn State.first_unsafe(self, line: Line, ids: Set<Text>) -> Label? {
+  start = try ids.filter_map(id => @bookings.read(id, row => row.booking.period().from)).min()
+  nearby = @ending_from(start - line.margin_minutes)
+  for position, label in nearby.labels {
+    if ids.has(label.id) and not safety.is_safe_among(line, nearby.bookings, position) {
+      return label
+    }
+  }
+
+  none
+}
 
 pub State is saved_state.Stored {
   keeps_members = true
 
   fn rules(before: State, after: State, edit tx: Tx) {
-    State { line } = after  // A new table won't compile until it's listed here.
+    State { line, bookings } = after  // A new table won't compile until it's listed here.
     tx.guard_rule(
       "only an admin changes the line",
-      line == before.line or tx.role == Role.admin.number,
+      line == before.line or may_act_as(tx.role, :admin),
+    )
+
+    has_role = bookings.all_changes(before.bookings, (_, old_row, new_row) => {
+      is_move = old_row is not none and new_row is not none
+      may_act_as(tx.role, if is_move { :controller } else { :planner })
+    })
+
+    tx.guard_rule("planners add and remove bookings, and controllers move them", has_role)
+
+    var saved = Set<Text>()
+    _ = bookings.all_changes(before.bookings, (id, _, new_row) => {
+      if new_row is not none { saved.add(id) }
+      true
+    })
+
+    is_safe = if line is some(known) {
+      after.first_unsafe(known, saved) is none
+    } else {
+      bookings.size() == 0
+    }
+
+    tx.guard_rule("every booking keeps the safety rules", is_safe)
+
+    tx.guard_rule(
+      "the line stays as it is under bookings",
+      line == before.line or bookings.size() == 0,
+      message: "The line can't change while it has bookings.",
     )
   }
 }

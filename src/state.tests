@@ -1,0 +1,36 @@
+// These break each rule in `State.rules` on purpose. The routes never do, so nothing else would
+// notice if one were weakened.
+import ./access { Role }
+import ./samples { crew_at, non_stop_at, sample_line, train_at }
+
+// Whether someone in this role may make the edit, when a loaded train "a" runs from 0 to 120.
+fn is_allowed(role: Role, make_edit: fn(edit State)) -> Bool {
+  var before = State { line: sample_line() }
+  before.put("a", non_stop_at(:loaded, 0))
+  var after = copy before, tx = saved_state.fake_tx("someone", Moment.epoch(), role.number)
+  make_edit(edit after)
+  saved_state.run_rules(before, after, edit tx)
+  tx.broken_rule is none
+}
+
+fn State.put(edit self, id: Str, booking: Booking) { @bookings.put(id, Row { name: "x", booking }) }
+
+test "not even an admin can save an unsafe booking" {
+  expect is_allowed(:admin, state => state.put("b", crew_at(3, 3, 125, 130)))
+  expect not is_allowed(:admin, state => state.put("b", crew_at(3, 3, 124, 130)))
+
+  on_the_slope = train_at(:loaded, 2_000, [(0, 30), (40, 78), (78, 108), (108, 138)])
+  expect not is_allowed(:admin, state => state.put("a", on_the_slope))
+  expect not is_allowed(
+    :admin,
+    state => for id in ["b", "c"] { state.put(id, non_stop_at(:empty, 900)) },
+  )
+}
+
+test "each kind of change needs its role" {
+  role = each(Role.all)
+  expect is_allowed(role, state => state.put("b", non_stop_at(:loaded, 900)))
+    == (role != :controller)
+  expect is_allowed(role, state => state.bookings.remove("a")) == (role != :controller)
+  expect is_allowed(role, state => state.put("a", non_stop_at(:loaded, 900))) == (role != :planner)
+}

@@ -1,0 +1,66 @@
+// Bookings as clients see them, with places by name and times in UTC.
+import json { Json }
+import time { Timestamp }
+import ./booking { Booking, Load, Train }
+import ./line { Line }
+import ./minutes { timestamp }
+import ./state { Label }
+
+pub type BookingView = train(TrainView) | maintenance(MaintenanceView)
+pub BookingView is Json { tag = :member("kind") }
+
+pub data TrainView {
+  id: Text,
+  name: Text,
+  load: Load,
+  length_m: Int,
+  departs: Timestamp,
+  arrives: Timestamp,
+  sidings: List<VisitView>,
+}
+
+pub data VisitView { name: Text, arrives: Timestamp, departs: Timestamp, waits_minutes: Int }
+
+pub data MaintenanceView {
+  id: Text,
+  name: Text,
+  from: Text,
+  to: Text,
+  starts: Timestamp,
+  ends: Timestamp,
+}
+
+pub fn of_booking(line: Line, label: Label, booking: Booking) -> BookingView {
+  match booking {
+    :train(train) => :train(TrainView {
+      id: label.id,
+      name: label.name,
+      load: train.load,
+      length_m: train.length_m,
+      departs: timestamp(train.departure()),
+      arrives: timestamp(train.arrival()),
+      sidings: List.filled_by(
+        line.sidings.size,
+        leg => of_visit(line, train, train.siding_before(leg + 1)),
+      ),
+    })
+    :crew(crew) => :maintenance(MaintenanceView {
+      id: label.id,
+      name: label.name,
+      from: line.place_names()[crew.first_section],
+      to: line.place_names()[crew.last_section + 1],
+      starts: timestamp(crew.period.from),
+      ends: timestamp(crew.period.to),
+    })
+  }
+}
+
+fn of_visit(line: Line, train: Train, siding: Int) -> VisitView {
+  visit = train.visit_to(siding)
+  VisitView {
+    name: line.sidings[siding].name,
+    arrives: timestamp(visit.from),
+    departs: timestamp(visit.to),
+    waits_minutes: visit.to - visit.from,
+  }
+}
