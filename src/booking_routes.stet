@@ -14,7 +14,10 @@ import ./views { BookingView }
 
 pub fn add_routes(edit router: http.Router<Text>) {
   router.write("POST /trains", book_train)
+  router.write("POST /maintenance", book_maintenance)
+  router.read("GET /bookings", list)
   router.read("GET /bookings/:id", show)
+  router.write("DELETE /bookings/:id", cancel)
 }
 
 const max_days_ahead = 366
@@ -30,6 +33,30 @@ data NewTrain is Json {
 fn book_train(planner: Planner, request: Request, new: NewTrain) -> Response {
   book(planner, request, new.name, new.not_before, new.finish_by, (line, start) => {
     :train(train_search.non_stop(line, new.load, new.length_m, start))
+  })
+}
+
+type WorkMinutes = Int where 1 <= it <= 30 * minutes_per_day
+
+data NewMaintenance is Json {
+  name: Name,
+  from: Name,
+  to: Name,
+  minutes: WorkMinutes,
+  not_before: Moment,
+  finish_by: Moment?,
+}
+
+fn book_maintenance(planner: Planner, request: Request, new: NewMaintenance) -> Response {
+  book(planner, request, new.name, new.not_before, new.finish_by, (line, start) => {
+    from = error.check_field("from", line.place_names().find(new.from), "isn't on the line")
+    to = error.check_field("to", line.place_names().find(new.to), "isn't on the line")
+    error.check(from != to, "from and to must be different places.")
+    :crew(Crew {
+      first_section: min(from, to),
+      last_section: max(from, to) - 1,
+      period: Span { from: start, to: start + new.minutes },
+    })
   })
 }
 
@@ -62,4 +89,32 @@ fn show(_: SignedIn<Text>, id: Str) -> BookingView {
   state = database.state()
   row = error.found(state.bookings.get(id))
   views.of_booking(timetable.line_of(state), Label { id, name: row.name }, row.booking)
+}
+
+type PageSize = Int where 1 <= it <= 200
+data Wanted is http.Query { since: Moment?, cursor: Text = "", limit: PageSize = 50 }
+
+data BookingPage { bookings: List<BookingView>, next: Text? }
+BookingPage is Json { writes_null = true }
+
+// Lists the bookings that hadn't ended by `since`, or else by now, in the order that they end.
+fn list(_: SignedIn<Text>, request: Request, wanted: Wanted) -> BookingPage {
+  since = minutes.at_or_after(wanted.since else Clock.now())
+  database.read(request, state => {
+    line = timetable.line_of(state)
+    rows = state.bookings.all_by(it => it.end).from(since)
+    page = rows.page(
+      wanted.cursor,
+      wanted.limit,
+      (id, row) => views.of_booking(line, Label { id, name: row.name }, row.booking),
+    )
+    BookingPage { bookings: page.items, next: page.next }
+  })
+}
+
+fn cancel(planner: Planner, request: Request, id: Str) -> Response {
+  database.write(request, planner.caller, (state, tx) => {
+    timetable.cancel(edit state, id, minutes.at_or_after(tx.now))
+    http.empty(204)
+  })
 }

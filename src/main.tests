@@ -2,7 +2,9 @@
 // on 2027-03-01.
 import json
 import tasks
-import server/scenarios { Reply, stored_rows, TestClient, anonymous, as_user, kill, start }
+import server/scenarios {
+  Reply, move_clock, stored_rows, TestClient, anonymous, as_user, kill, start,
+}
 import ./samples { sample_line }
 
 fn with_server(scenario: fn()) {
@@ -176,5 +178,57 @@ test "whatever fails, a confirmed booking is kept and a retry doesn't book twice
 
     for i in 0..2 { expect book_with_key(team.planner, i).status() == 201 }
     expect stored_rows("bookings").size == 2
+  })
+}
+
+// Asks for two hours of work.
+fn book_crew(client: TestClient, from: Str, to: Str, time: Str) -> Reply {
+  body = json.object()
+    .put("name", "Tamping")
+    .put("from", from)
+    .put("to", to)
+    .put("minutes", 120)
+    .put("not_before", today(time))
+  client.post("/maintenance", body.finish())
+}
+
+test "a crew follows the train that was booked before it, and holds up a later one" with scenarios {
+  with_railway(team => {
+    _ = book_train(team.planner, "L1", "loaded", "10:00")
+    crew = book_crew(team.planner, "Birch", "mine", "10:00")
+    expect (crew.text_at("from"), crew.text_at("to")) == ("mine", "Birch")
+    expect (crew.text_at("starts"), crew.text_at("ends")) == (today("11:05"), today("13:05"))
+    expect book_train(team.planner, "L2", "loaded", "11:00").text_at("departs") == today("13:10")
+
+    expect book_crew(team.planner, "Birch", "Birch", "10:00").status() == 400
+    expect book_crew(team.planner, "Birch", "Elm", "10:00").text_at("field") == "to"
+  })
+}
+
+test "canceling frees the path, but not while the train is on it" with scenarios {
+  with_railway(team => {
+    first = "/bookings/{book_train(team.planner, "L1", "loaded", "10:00").text_at("id")}"
+    expect team.controller.delete(first).status() == 403
+    expect team.planner.delete(first).status() == 204
+    expect team.planner.delete(first).status() == 404
+
+    second = book_train(team.planner, "L2", "loaded", "10:00")
+    expect second.text_at("departs") == today("10:00")
+    for (later, status) in [(1h, 409), (123m, 409), (1m, 204)] {
+      move_clock(later)
+      expect team.planner.delete("/bookings/{second.text_at("id")}").status() == status
+    }
+  })
+}
+
+test "bookings are listed in pages, and finished ones only on request" with scenarios {
+  with_railway(team => {
+    for time in ["16:00", "10:00", "14:00"] { _ = book_train(team.planner, time, "loaded", time) }
+    move_clock(4h)
+    page = team.controller.get("/bookings?limit=1")
+    expect page.text_at("bookings.0.name") == "14:00"
+    expect team.controller.get("/bookings?cursor={page.text_at("next")}").text_at("bookings.0.name")
+      == "16:00"
+    expect team.controller.get("/bookings?since={today("00:00")}").int_at("bookings.size") == 3
   })
 }

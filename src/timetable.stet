@@ -49,3 +49,14 @@ pub fn book(
   state.bookings.insert(id, Row { name, booking })
   booking
 }
+
+// A booking that's under way can't be canceled, or its track would be offered while it's still
+// there.
+pub fn cancel(edit state: State, id: Str, now: Minute) {
+  period = error.found(state.bookings.get(id)).booking.period()
+  if period.from < now < period.to + line_of(state).margin_minutes {
+    fail error.conflict("That booking is on the line now.", code: "under_way")
+  }
+
+  state.bookings.remove(id)
+}
