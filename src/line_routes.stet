@@ -3,7 +3,10 @@ import error
 import server/http { Request, Response, SignedIn, Staff }
 import server/verbs { Verbs }
 import ./line { Line }
+import ./minutes
 import ./state { database }
+import ./timetable
+import ./views
 
 pub fn add_routes(edit router: http.Router<Text>) {
   router.read("GET /line", show)
@@ -15,8 +18,19 @@ pub fn add_routes(edit router: http.Router<Text>) {
 fn show(_: SignedIn<Text>) -> Line { error.found(database.state().line) }
 
 fn set(caller: Staff<Text>, request: Request, line: Line) -> Response {
-  database.write(request, caller, (state, _) => {
-    state.line = line
+  database.write(request, caller, (state, tx) => {
+    timetable.set_line(
+      edit state,
+      line,
+      minutes.at_or_after(tx.now),
+    ) catch timetable.Obstructed(refusal) {
+      return views.conflict(
+        "booking_would_break",
+        "This booking wouldn't fit the new line.",
+        refusal.by,
+      )
+    }
+
     http.json_of(200, line)
   })
 }

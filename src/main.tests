@@ -6,6 +6,7 @@ import server/scenarios {
   Reply, move_clock, stored_rows, TestClient, anonymous, as_user, kill, start,
 }
 import ./samples { sample_line }
+import ./line
 
 fn with_server(scenario: fn()) {
   scenarios.run(main, settings: ["ADMIN_NAME=root", "ADMIN_PASSWORD=root has a secret"], scenario)
@@ -230,5 +231,25 @@ test "bookings are listed in pages, and finished ones only on request" with scen
     expect team.controller.get("/bookings?cursor={page.text_at("next")}").text_at("bookings.0.name")
       == "16:00"
     expect team.controller.get("/bookings?since={today("00:00")}").int_at("bookings.size") == 3
+  })
+}
+
+test "the line can't be changed so that a booking breaks a rule" with scenarios {
+  with_railway(team => {
+    _ = book_train(team.planner, "E1", "empty", "10:25")
+    expect book_train(team.planner, "L1", "loaded", "10:00").int_at("sidings.1.waits_minutes") == 10
+
+    birch = `"Birch","length_m":3000,"is_on_forbidden_slope":false`
+    described = json.encode(sample_line())
+    for (right, wrong) in [("3000", "1999"), ("false", "true")] {
+      refusal = team.admin.put("/line", described.replace(birch, birch.replace(right, wrong)))
+      expect refusal.status() == 409 and refusal.text_at("booking.name") == "L1"
+    }
+
+    wider_margin = json.encode(line.Line { ..sample_line(), margin_minutes: 6 })
+    expect team.admin.put("/line", wider_margin).text_at("error") == "booking_would_break"
+    expect team.admin.put("/line", described.replace("Ash", "Elm")).text_at("error")
+      == "line_in_use"
+    expect team.admin.put("/line", described.replace("3000", "2000")).status() == 200
   })
 }

@@ -3,8 +3,8 @@ import server/saved_state { Tx }
 import server/store
 import ./access { may_act_as }
 import ./booking { Booking }
-import ./line { Line, Name }
-import ./minutes { Minute }
+import ./line { Line, max_margin_minutes, Name }
+import ./minutes { Minute, minutes_per_day }
 import ./safety
 
 pub data Row { name: Name, booking: Booking }
@@ -41,6 +41,13 @@ pub fn State.ending_from(self, minute: Minute) -> Excerpt {
   excerpt
 }
 
+// A booking stays open for a time after it should have ended, since it may be running late.
+const open_minutes = minutes_per_day + max_margin_minutes
+
+pub fn State.open_ids(self, now: Minute) -> Set<Text> {
+  Set.of(@bookings.all_by(it => it.end).from(now - open_minutes).keys())
+}
+
 // The first of these bookings that breaks a safety rule on `line`, by itself or with a stored one.
 pub fn State.first_unsafe(self, line: Line, ids: Set<Text>) -> Label? {
   start = try ids.filter_map(id => @bookings.read(id, row => row.booking.period().from)).min()
@@ -71,24 +78,24 @@ pub State is saved_state.Stored {
 
     tx.guard_rule("planners add and remove bookings, and controllers move them", has_role)
 
-    var saved = Set<Text>()
+    // A new line bears on every open booking. Otherwise only those that were saved need a test.
+    var affected = if line == before.line {
+      Set<Text>()
+    } else {
+      after.open_ids(minutes.at_or_after(tx.now))
+    }
+
     _ = bookings.all_changes(before.bookings, (id, _, new_row) => {
-      if new_row is not none { saved.add(id) }
+      if new_row is not none { affected.add(id) }
       true
     })
 
     is_safe = if line is some(known) {
-      after.first_unsafe(known, saved) is none
+      after.first_unsafe(known, affected) is none
     } else {
       bookings.size() == 0
     }
 
     tx.guard_rule("every booking keeps the safety rules", is_safe)
-
-    tx.guard_rule(
-      "the line stays as it is under bookings",
-      line == before.line or bookings.size() == 0,
-      message: "The line can't change while it has bookings.",
-    )
   }
 }

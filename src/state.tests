@@ -34,3 +34,14 @@ test "each kind of change needs its role" {
   expect is_allowed(role, state => state.bookings.remove("a")) == (role != :controller)
   expect is_allowed(role, state => state.put("a", non_stop_at(:loaded, 900))) == (role != :planner)
 }
+
+test "only an admin changes the line, and only so that its bookings still fit" {
+  role = each(Role.all)
+  expect is_allowed(role, state => state.line = Line { ..sample_line(), margin_minutes: 9 })
+    == (role == :admin)
+
+  var slower = sample_line()
+  slower.sections[1].loaded_minutes = 31
+  expect not is_allowed(role, state => state.line = slower)
+  expect not is_allowed(role, state => state.line = none)
+}

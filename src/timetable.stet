@@ -5,17 +5,30 @@ import ./crew_search
 import ./line { Line, max_margin_minutes, Name }
 import ./minutes { Minute, minutes_per_day }
 import ./occupancy { Occupancy }
-import ./state { Row, State }
+import ./state { Label, Row, State }
 import ./train_search
 
 // A delay may move every open booking in one change, which other writers wait for.
 const max_open_bookings = 2_000
 
-// A booking stays open for a time after it should have ended, since it may be running late.
-const open_minutes = minutes_per_day + max_margin_minutes
-
 pub fn line_of(state: State) -> Line {
   state.line else fail error.conflict("An admin has to describe the line first.", code: "no_line")
+}
+
+// A refusal that names the booking at fault.
+pub data Obstructed { by: Label }
+
+pub fn set_line(edit state: State, line: Line, now: Minute) {
+  // Bookings refer to places by position, and that includes the finished ones.
+  if state.bookings.size() > 0 and line.place_names() != line_of(state).place_names() {
+    fail error.conflict(
+      "Sidings can't be added, removed or renamed while there are bookings.",
+      code: "line_in_use",
+    )
+  }
+
+  if state.first_unsafe(line, state.open_ids(now)) is some(by) { fail Obstructed { by } }
+  state.line = line
 }
 
 // Books the earliest path or period that's no earlier than `wish`, and moves no other booking.
@@ -27,7 +40,7 @@ pub fn book(
   deadline: Minute,
   now: Minute,
 ) -> Booking {
-  if state.bookings.all_by(it => it.end).from(now - open_minutes).count() >= max_open_bookings {
+  if state.open_ids(now).size >= max_open_bookings {
     fail error.conflict(
       "The plan already has {max_open_bookings} open bookings.",
       code: "plan_full",

@@ -1,6 +1,7 @@
 // Bookings as clients see them, with places by name and times in UTC.
 import json { Json }
 import time { Timestamp }
+import server/http
 import ./booking { Booking, Load, Train }
 import ./line { Line }
 import ./minutes { timestamp }
@@ -63,4 +64,11 @@ fn of_visit(line: Line, train: Train, siding: Int) -> VisitView {
     departs: timestamp(visit.to),
     waits_minutes: visit.to - visit.from,
   }
+}
+
+data ConflictView is Json { error: Text, message: Text, booking: Label }
+
+// A 409 in the same form as other errors, which also names a booking.
+pub fn conflict(code: Str, message: Str, booking: Label) -> http.Response {
+  http.json(409, json.encode(ConflictView { error: code, message, booking }))
 }
