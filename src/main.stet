@@ -12,12 +12,14 @@ import ./access { Role }
 import ./accounts
 import ./booking_routes
 import ./line_routes
+import ./meeting_routes
 import ./state { database }
 
 fn add_routes(edit router: http.Router<Text>) {
   accounts.add_routes(edit router)
   line_routes.add_routes(edit router)
   booking_routes.add_routes(edit router)
+  meeting_routes.add_routes(edit router)
   router.health("/healthz", () => true)
 }
 

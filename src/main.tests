@@ -253,3 +253,22 @@ test "the line can't be changed so that a booking breaks a rule" with scenarios 
     expect team.admin.put("/line", described.replace("3000", "2000")).status() == 200
   })
 }
+
+// Each meeting in a reply, as in "E1 waits at Birch for L1 at 11:00".
+fn meetings_in(reply: Reply) -> List<Text> {
+  expect reply.text_at("notice").starts_with("For planning purposes only.")
+  List.filled_by(reply.int_at("meetings.size"), i => {
+    fields = ["waiting.name", "siding", "passing.name", "at"].map(
+      field => reply.text_at("meetings.{i}.{field}")
+    )
+    "{fields[0]} waits at {fields[1]} for {fields[2]} at {fields[3][11..16]}"
+  })
+}
+
+test "the meeting places are listed" with scenarios {
+  with_railway(team => {
+    _ = book_train(team.planner, "L1", "loaded", "10:00")
+    _ = book_train(team.planner, "E1", "empty", "10:00")
+    expect meetings_in(team.controller.get("/meetings")) == ["E1 waits at Birch for L1 at 11:00"]
+  })
+}

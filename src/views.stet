@@ -1,11 +1,12 @@
-// Bookings as clients see them, with places by name and times in UTC.
+// The plan as clients see it, with places by name and times in UTC.
 import json { Json }
 import time { Timestamp }
 import server/http
 import ./booking { Booking, Load, Train }
 import ./line { Line }
-import ./minutes { timestamp }
-import ./state { Label }
+import ./meetings { MeetingKind }
+import ./minutes { Minute, timestamp }
+import ./state { Excerpt, Label }
 
 pub type BookingView = train(TrainView) | maintenance(MaintenanceView)
 pub BookingView is Json { tag = :member("kind") }
@@ -64,6 +65,28 @@ fn of_visit(line: Line, train: Train, siding: Int) -> VisitView {
     departs: timestamp(visit.to),
     waits_minutes: visit.to - visit.from,
   }
+}
+
+pub data MeetingView {
+  siding: Text,
+  at: Timestamp,
+  kind: MeetingKind,
+  passing: Label,
+  waiting: Label,
+  waits_from: Timestamp,
+  waits_until: Timestamp,
+}
+
+pub fn of_meetings(line: Line, plan: Excerpt, now: Minute) -> List<MeetingView> {
+  meetings.upcoming(line, plan.bookings, now).map(meeting => MeetingView {
+    siding: line.sidings[meeting.siding].name,
+    at: timestamp(meeting.at),
+    kind: meeting.kind,
+    passing: plan.labels[meeting.passing],
+    waiting: plan.labels[meeting.waiting],
+    waits_from: timestamp(meeting.wait.from),
+    waits_until: timestamp(meeting.wait.to),
+  })
 }
 
 data ConflictView is Json { error: Text, message: Text, booking: Label }
