@@ -3,6 +3,7 @@ import server/saved_state { Tx }
 import server/store
 import ./access { may_act_as }
 import ./booking { Booking }
+import ./delays
 import ./line { Line, max_margin_minutes, Name }
 import ./minutes { Minute, minutes_per_day }
 import ./safety
@@ -42,7 +43,7 @@ pub fn State.ending_from(self, minute: Minute) -> Excerpt {
 }
 
 // A booking stays open for a time after it should have ended, since it may be running late.
-const open_minutes = minutes_per_day + max_margin_minutes
+const open_minutes = delays.max_overdue_minutes + max_margin_minutes
 
 pub fn State.open_ids(self, now: Minute) -> Set<Text> {
   Set.of(@bookings.all_by(it => it.end).from(now - open_minutes).keys())

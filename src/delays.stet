@@ -1,0 +1,88 @@
+// What a reported delay does to the booking that it's about, before any other is considered.
+import ./booking { Booking, Crew, Train }
+import ./line { Line }
+import ./minutes { Minute, minutes_per_day, Span }
+import ./train_search
+
+pub type DelayMinutes = Int where 1 <= it <= 7 * minutes_per_day
+
+// How long after its planned time an event can still be reported late.
+pub const max_overdue_minutes = minutes_per_day
+
+// A train departs from a place or arrives at one, and a crew starts or finishes. Places are
+// numbered from the mine.
+pub type Event = departure(Size) | arrival(Size) | start | finish
+
+pub type DelayError = no_such_event | too_old | cannot_wait_there
+
+// A booking that's about to be planned again. What it began before `cutoff` has happened, and can't
+// be changed. That's usually now, but a report can show that it hasn't got as far as was planned.
+pub data Draft { booking: Booking, cutoff: Minute, is_late: Bool = false }
+
+pub fn apply(
+  line: Line,
+  booking: Booking,
+  event: Event,
+  minutes: DelayMinutes,
+  now: Minute,
+) -> Draft {
+  (late, planned) = match (booking, event) {
+    (:train(train), :departure(place)) => hold(line, train, place, minutes)
+    (:train(train), :arrival(place)) => slow(train, place, minutes)
+    (:crew(crew), :start) => (with_period(crew, crew.period.later_by(minutes)), crew.period.from)
+    (:crew(crew), :finish) =>
+      (with_period(crew, Span { ..crew.period, to: crew.period.to + minutes }), crew.period.to)
+    (:train(_), :start | :finish) | (:crew(_), :departure(_) | :arrival(_)) =>
+      fail DelayError.no_such_event
+  }
+
+  if planned < now - max_overdue_minutes { fail DelayError.too_old }
+
+  // A train that has only arrived may yet wait, but one that has departed is in the next section.
+  known_until = planned + minutes + if event is :departure(_) | :start { 1 } else { 0 }
+  Draft { booking: late, cutoff: min(now, known_until), is_late: true }
+}
+
+// Keeps the train at a place for longer. Also returns when it should have left.
+fn hold(line: Line, take train: Train, place: Size, minutes: DelayMinutes) -> (Booking, Minute) {
+  index = legs_before(train, place)
+  if not (0 <= index < train.legs.size) { fail DelayError.no_such_event }
+
+  is_new_stop = index > 0 and not train.stops_before(index)
+  if is_new_stop and not train_search.may_wait(line, train, train.siding_before(index)) {
+    fail DelayError.cannot_wait_there
+  }
+
+  planned = train.legs[index].enters
+  penalty = if is_new_stop { train_search.stop_penalty(line, train) } else { 0 }
+  train.legs[index].enters = planned + minutes
+  train.legs[index].ready = planned + minutes
+  postpone_from_exit(edit train, index, minutes + penalty)
+  (:train(train), planned)
+}
+
+// Keeps the train in the section before a place for longer. Also returns when it should have
+// arrived.
+fn slow(take train: Train, place: Size, minutes: DelayMinutes) -> (Booking, Minute) {
+  index = legs_before(train, place) - 1
+  if not (0 <= index < train.legs.size) { fail DelayError.no_such_event }
+
+  planned = train.legs[index].leaves
+  train.legs[index].lost_minutes += minutes
+  postpone_from_exit(edit train, index, minutes)
+  (:train(train), planned)
+}
+
+fn legs_before(train: Train, place: Size) -> Int {
+  if train.load is :loaded { place } else { train.legs.size - place }
+}
+
+fn postpone_from_exit(edit train: Train, index: Int, minutes: Int) {
+  train.legs[index].leaves += minutes
+  for edit leg in train.legs[index + 1..] {
+    leg.enters += minutes
+    leg.leaves += minutes
+  }
+}
+
+fn with_period(crew: Crew, period: Span) -> Booking { :crew(Crew { ..crew, period }) }

@@ -1,0 +1,53 @@
+import ./samples { crew_at, non_stop_at, sample_line }
+
+fn late(booking: Booking, event: Event, now: Minute = 0) -> Draft {
+  apply(sample_line(), booking, event, 10, now)
+}
+
+fn times(draft: Draft) -> List<(Int, Int)> {
+  :train(train) = draft.booking else panic("it's a crew")
+  train.legs.map(leg => (leg.enters, leg.leaves))
+}
+
+test "a late arrival keeps the section before it for longer" {
+  expect times(late(non_stop_at(:loaded, 0), :arrival(1)))
+    == [(0, 40), (40, 70), (70, 100), (100, 130)]
+  expect times(late(non_stop_at(:empty, 0), :arrival(1))) == [(0, 20), (20, 40), (40, 70), (70, 90)]
+}
+
+test "holding a loaded train costs the penalty once for each stop" {
+  held = late(non_stop_at(:loaded, 0), :departure(2))
+  expect times(held) == [(0, 30), (30, 60), (70, 108), (108, 138)]
+  expect times(late(held.booking, :departure(2))) == [(0, 30), (30, 60), (80, 118), (118, 148)]
+  expect times(late(non_stop_at(:loaded, 0), :departure(0)))
+    == [(10, 40), (40, 70), (70, 100), (100, 130)]
+}
+
+test "a train can't be held on a forbidden slope or in a short siding" {
+  expect late(non_stop_at(:loaded, 0), :departure(each(1, 3))) fails :cannot_wait_there
+}
+
+test "a crew that starts late keeps its length, and one that finishes late grows" {
+  expect late(crew_at(0, 1, 20, 50), :start).booking == crew_at(0, 1, 30, 60)
+  expect late(crew_at(0, 1, 20, 50), :finish).booking == crew_at(0, 1, 20, 60)
+}
+
+test "the event has to be one of the booking's" {
+  expect late(
+    non_stop_at(:loaded, 0),
+    each(Event.departure(4), :arrival(0), :start),
+  ) fails :no_such_event
+  expect late(
+    non_stop_at(:empty, 0),
+    each(Event.departure(0), :arrival(4), :finish),
+  ) fails :no_such_event
+  expect late(crew_at(0, 1, 20, 50), :arrival(1)) fails :no_such_event
+}
+
+test "a report that comes afterward says nothing of what followed the event" {
+  train = non_stop_at(:loaded, 0)
+  expect late(train, :arrival(1), now: 35).cutoff == 35
+  expect late(train, :arrival(1), now: 1_470).cutoff == 40
+  expect late(train, :departure(0), now: 100).cutoff == 11
+  expect late(train, :arrival(1), now: 1_471) fails :too_old
+}
