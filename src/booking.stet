@@ -59,9 +59,18 @@ pub fn Booking.time_on(self, track: Track) -> Span? {
   }
 }
 
+// The part of that time which can no longer be planned otherwise at `cutoff`. A run or a crew's
+// work goes on to its end once it has begun, but a wait can still be cut short.
+pub fn Booking.time_begun_on(self, track: Track, cutoff: Minute) -> Span? {
+  span = try @time_on(track)
+  if span.from >= cutoff { return none }
+  is_wait = self is :train(_) and line.is_siding(track)
+  if is_wait { Span { ..span, to: min(span.to, cutoff) } } else { span }
+}
+
 // A train that runs through a passing place stays on the main line, and leaves the siding free.
 pub fn Train.time_on(self, track: Track) -> Span? {
-  if track % 2 == 0 {
+  if not line.is_siding(track) {
     leg = @legs[@section_of(track / 2)]  // Legs and sections map to each other the same way.
     return Span { from: leg.enters, to: leg.leaves }
   }

@@ -53,4 +53,5 @@ pub type Track = Int
 
 pub fn section_track(section: Int) -> Track { 2 * section }
 pub fn siding_track(siding: Int) -> Track { 2 * siding + 1 }
+pub fn is_siding(track: Track) -> Bool { track % 2 == 1 }
 pub fn Line.track_count(self) -> Int { @sections.size + @sidings.size }

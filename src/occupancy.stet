@@ -1,7 +1,7 @@
 // When each track is taken, kept in order so that a search finds its free times quickly.
 import ./booking { Booking }
 import ./line { Line, MarginMinutes, Track }
-import ./minutes { end_of_time, Span }
+import ./minutes { end_of_time, Minute, Span }
 
 // The times at which one track is taken.
 type Calendar { spans: List<Span> = [] }
@@ -41,15 +41,22 @@ pub fn Occupancy.of(line: Line, bookings: [Booking]) -> Occupancy {
   occupancy
 }
 
-pub fn Occupancy.reserve(edit self, booking: Booking) {
+// With a cutoff, this and the next two deal only with what the booking has begun by then.
+pub fn Occupancy.reserve(edit self, booking: Booking, cutoff: Minute = end_of_time) {
   for track in 0..@calendars.size {
-    if booking.time_on(track) is some(span) { @calendars[track].add(span) }
+    if booking.time_begun_on(track, cutoff) is some(span) { @calendars[track].add(span) }
   }
 }
 
-pub fn Occupancy.release(edit self, booking: Booking) {
+pub fn Occupancy.release(edit self, booking: Booking, cutoff: Minute = end_of_time) {
   for track in 0..@calendars.size {
-    if booking.time_on(track) is some(span) { @calendars[track].remove(span) }
+    if booking.time_begun_on(track, cutoff) is some(span) { @calendars[track].remove(span) }
+  }
+}
+
+pub fn Occupancy.has_room_for(self, booking: Booking, cutoff: Minute = end_of_time) -> Bool {
+  every track in 0..@calendars.size {
+    not (booking.time_begun_on(track, cutoff) is some(span) and @obstacle(track, span) is not none)
   }
 }
 

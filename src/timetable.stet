@@ -1,12 +1,11 @@
 // What can be done to the stored plan, and why it may be refused.
 import error
 import ./booking { Booking }
-import ./crew_search
 import ./line { Line, max_margin_minutes, Name }
 import ./minutes { Minute, minutes_per_day }
 import ./occupancy { Occupancy }
+import ./search
 import ./state { Label, Row, State }
-import ./train_search
 
 // A delay may move every open booking in one change, which other writers wait for.
 const max_open_bookings = 2_000
@@ -50,15 +49,8 @@ pub fn book(
   line = line_of(state)
   occupancy =
     Occupancy.of(line, state.ending_from(wish.period().from - line.margin_minutes).bookings)
-  found = match wish {
-    :train(train) =>
-      train_search.best_path(line, occupancy, train, now, deadline).map(path => Booking.train(path))
-    :crew(crew) =>
-      crew_search.earliest_period(occupancy, crew, deadline).map(moved => Booking.crew(moved))
-  }
-
-  booking =
-    found else fail error.conflict("There's no room for it before finish_by.", code: "no_path")
+  booking = search.earliest(line, occupancy, wish, now, deadline)
+    else fail error.conflict("There's no room for it before finish_by.", code: "no_path")
   state.bookings.insert(id, Row { name, booking })
   booking
 }

@@ -1,0 +1,98 @@
+// Revises the plan after delays. Bookings are placed one at a time, in order of priority. Each
+// keeps its times if they're still free, and otherwise gets the earliest that are.
+import ./booking { Booking }
+import ./delays { Draft }
+import ./line { Line }
+import ./minutes { end_of_time, Minute }
+import ./occupancy { Occupancy }
+import ./search
+
+// No safe way was found for the booking at this position, which is already on the line.
+pub data Stranded { position: Int }
+
+// How many orders of the trains on the line are tried before giving up.
+const max_attempts = 200
+
+// Returns a booking for each draft. Those that aren't late must be clear of each other.
+pub fn revise(line: Line, drafts: [Draft]) -> List<Booking> {
+  order = List.filled_by(drafts.size, at => at).sorted_by(at => priority(drafts[at].booking))
+  var plan = clear_the_line(line, drafts, order.filter(at => is_on_line(drafts[at])))
+
+  // These can wait where they are for as long as it takes.
+  for position in order.filter(at => not has_begun(drafts[at])) {
+    plan.place(line, drafts, position)
+  }
+
+  List.filled_by(drafts.size, at => plan.booking_at(drafts, at))
+}
+
+// Crews go first, since a long period is the hardest to fit in again. Loaded trains are next, since
+// they lose most by stopping.
+fn priority(booking: Booking) -> (Int, Minute) {
+  rank = match booking {
+    :crew(_) => 0
+    :train(train) => if train.load is :loaded { 1 } else { 2 }
+  }
+
+  (rank, booking.period().from)
+}
+
+pub fn has_begun(draft: Draft) -> Bool { draft.booking.period().from < draft.cutoff }
+
+fn is_on_line(draft: Draft) -> Bool {
+  has_begun(draft) and draft.cutoff < draft.booking.period().to
+}
+
+// The occupancy has all of each booking that's been placed, and what the others have begun.
+type Plan { occupancy: Occupancy, moved: Map<Int, Booking> = Map() }
+
+fn Plan.new(line: Line, drafts: [Draft]) -> Plan {
+  var occupancy = Occupancy(line)
+  for draft in drafts {
+    if not draft.is_late { occupancy.reserve(draft.booking, draft.cutoff) }
+  }
+
+  for position, draft in drafts {
+    if not draft.is_late { continue }
+    if not occupancy.has_room_for(draft.booking, draft.cutoff) { fail Stranded { position } }
+    occupancy.reserve(draft.booking, draft.cutoff)
+  }
+
+  Plan { occupancy }
+}
+
+// Places the bookings that are on the line. One of them can take the only siding that another could
+// reach, so whichever is stranded goes first in the next attempt.
+fn clear_the_line(line: Line, drafts: [Draft], take order: List<Int>) -> Plan {
+  begun = Plan(line, drafts)
+  var tried = Set<List<Int>>()
+  loop {
+    return place_all(line, drafts, begun, order) catch stranded {
+      tried.add(order)
+      order.retain(position => position != stranded.position)
+      order.insert(0, stranded.position)
+      if tried.has(order) or tried.size == max_attempts { fail stranded }
+      continue
+    }
+  }
+}
+
+fn place_all(line: Line, drafts: [Draft], take plan: Plan, order: [Int]) -> Plan {
+  for position in order { plan.place(line, drafts, position) }
+  plan
+}
+
+fn Plan.place(edit self, line: Line, drafts: [Draft], position: Int) {
+  Draft { booking, cutoff, is_late } = drafts[position]
+  @occupancy.release(booking, cutoff)
+  if is_late or not @occupancy.has_room_for(booking) {
+    @moved[position] = search.earliest(line, @occupancy, booking, cutoff, end_of_time)
+      else fail Stranded { position }
+  }
+
+  @occupancy.reserve(@booking_at(drafts, position))
+}
+
+fn Plan.booking_at(self, drafts: [Draft], position: Int) -> Booking {
+  @moved.get(position) else drafts[position].booking
+}

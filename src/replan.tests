@@ -1,0 +1,138 @@
+import random
+import ./booking { Load }
+import ./delays { DelayMinutes, Event }
+import ./model
+import ./safety
+import ./samples { crew_at, non_stop_at, sample_line, train_at }
+import ./train_search
+
+// Revises these bookings on the sample line, when the first of them is late.
+fn revised(bookings: [Booking], event: Event, minutes: DelayMinutes, now: Minute) -> List<Booking> {
+  var drafts = bookings.map(booking => Draft { booking, cutoff: now })
+  drafts[0] = delays.apply(sample_line(), bookings[0], event, minutes, now)
+  revise(sample_line(), drafts)
+}
+
+fn times(booking: Booking) -> List<(Int, Int)> {
+  :train(train) = booking else panic("it's a crew")
+  train.legs.map(leg => (leg.enters, leg.leaves))
+}
+
+// An empty train waits at Birch for a loaded one.
+fn crossing() -> List<Booking> {
+  [non_stop_at(:loaded, 0), train_at(:empty, 2_000, [(15, 35), (35, 55), (65, 85), (85, 105)])]
+}
+
+test "a short delay lengthens the other train's wait" {
+  plan = revised(crossing(), :arrival(1), 10, now: 20)
+  expect times(plan[0]) == [(0, 40), (40, 70), (70, 100), (100, 130)]
+  expect times(plan[1]) == [(15, 35), (35, 55), (75, 95), (95, 115)]
+}
+
+test "a long delay moves the meeting to another siding" {
+  plan = revised(crossing(), :arrival(1), 60, now: 20)
+  expect times(plan[1]) == [(15, 35), (35, 55), (55, 75), (95, 115)]
+}
+
+test "the loaded train waits if the empty one is too long for any siding" {
+  loaded = train_at(:loaded, 2_000, [(0, 30), (30, 60), (90, 128), (128, 158)])
+  bookings = [loaded, non_stop_at(:empty, 45, 4_000)]
+  plan = revised(bookings, :arrival(2), 10, now: 50)
+  expect times(plan[0]) == [(0, 30), (30, 70), (90, 128), (128, 158)] and plan[1] == bookings[1]
+}
+
+test "a loaded train is kept at the mine behind a breakdown, and stranded if it has left" {
+  bookings = [non_stop_at(:loaded, 0), non_stop_at(:loaded, 35)]
+  expect revised(bookings, :arrival(2), 60, now: 35)[1].period().from == 95
+  expect revised(bookings, :arrival(2), 60, now: 36) fails Stranded { position: 1 }
+}
+
+test "a late train moves a crew that hasn't started, and leaves later bookings alone" {
+  bookings = [non_stop_at(:loaded, 0), crew_at(3, 3, 125, 200), non_stop_at(:empty, 215)]
+  plan = revised(bookings, :arrival(4), 10, now: 100)
+  expect plan[1] == crew_at(3, 3, 135, 210) and plan[2] == bookings[2]
+  expect revised(bookings, :arrival(4), 10, now: 126) fails Stranded { position: 0 }
+}
+
+test "a crew that overruns holds a train in the last siding that can take it" {
+  plan = revised([crew_at(3, 3, 0, 85), non_stop_at(:loaded, 0)], :finish, 60, now: 40)
+  expect times(plan[1]) == [(0, 30), (30, 60), (112, 150), (150, 180)]
+}
+
+test "a train that should have left can be reported as still at the mine" {
+  plan = revised(crossing(), :departure(0), 200, now: 70)
+  expect plan[0].period().from == 200 and plan[1] == crossing()[1]
+}
+
+test "one delay is remembered when another is reported" {
+  first = revised(crossing().reversed(), :departure(2), 100, now: 20)
+  second = revised(first.reversed(), :arrival(1), 60, now: 20)
+  expect times(second[1])[2] == (165, 185)
+}
+
+fn random_plan(edit rng: random.Rng, railway: Line) -> List<Booking> {
+  var booked = List<Booking>()
+  for _ in 0..12 {
+    (from, section) = (rng.below(120), rng.below(railway.sections.size))
+    wish = if rng.below(6) == 0 {
+      crew_at(rng.below(section + 1), section, from, from + 1 + rng.below(20))
+    } else {
+      Booking.train(train_search.non_stop(railway, Load.all[rng.below(2)], 1 + rng.below(2), from))
+    }
+
+    booked.push(
+      search.earliest(railway, Occupancy.of(railway, booked), wish, 0, end_of_time)
+        else panic("there's no deadline")
+    )
+  }
+
+  booked
+}
+
+fn random_event(edit rng: random.Rng, railway: Line, booking: Booking) -> Event {
+  place = rng.below(railway.sections.size + 1)
+  events = if booking is :crew(_) {
+    [Event.start, Event.finish]
+  } else {
+    [Event.departure(place), Event.arrival(place)]
+  }
+
+  events[rng.below(2)]
+}
+
+fn past_of(booking: Booking, cutoff: Minute) -> List<(model.Place, Int)> {
+  model.whereabouts(booking).filter(((_, minute)) => minute < cutoff)
+}
+
+test "after any delays the plan is safe, its past is unchanged and nothing starts earlier" (
+  seed: u64,
+) {
+  var rng = random.new(seed), now = 0
+  railway = model.random_line(edit rng)
+  var plan = random_plan(edit rng, railway)
+  for _ in 0..12 {
+    now += rng.below(20)
+    var drafts = plan.map(booking => Draft { booking, cutoff: now })
+    expect revise(railway, drafts) == plan
+
+    for _ in 0..1 + rng.below(3) {
+      at = rng.below(plan.size)
+      event = random_event(edit rng, railway, plan[at])
+      drafts[at] = delays.apply(railway, plan[at], event, 1 + rng.below(30), now) catch _ {
+        continue
+      }
+    }
+
+    plan = revise(railway, drafts) catch stranded {
+      expect has_begun(drafts[stranded.position])
+      continue
+    }
+
+    model.expect_safe(railway, plan)
+    for at, draft in drafts {
+      expect safety.is_safe_among(railway, plan, at)
+      expect past_of(plan[at], draft.cutoff) == past_of(draft.booking, draft.cutoff)
+      expect plan[at].period().from >= draft.booking.period().from
+    }
+  }
+}
