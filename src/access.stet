@@ -26,3 +26,16 @@ pub Planner is verbs.Caller<Text> {
     Planner { caller: by }
   }
 }
+
+pub check Controller { pub caller: SignedIn<Text> }
+
+pub Controller is verbs.Caller<Text> {
+  checks = ["controller"]
+  fn admit(take by: SignedIn<Text>, _given: (), edit _tx: NoDatabase) -> Controller {
+    if not may_act_as(by.role, :controller) {
+      fail error.forbidden("Only a controller may do that.")
+    }
+
+    Controller { caller: by }
+  }
+}

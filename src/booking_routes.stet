@@ -49,8 +49,8 @@ data NewMaintenance is Json {
 
 fn book_maintenance(planner: Planner, request: Request, new: NewMaintenance) -> Response {
   book(planner, request, new.name, new.not_before, new.finish_by, (line, start) => {
-    from = error.check_field("from", line.place_names().find(new.from), "isn't on the line")
-    to = error.check_field("to", line.place_names().find(new.to), "isn't on the line")
+    from = views.place(line, "from", new.from)
+    to = views.place(line, "to", new.to)
     error.check(from != to, "from and to must be different places.")
     :crew(Crew {
       first_section: min(from, to),

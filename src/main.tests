@@ -243,7 +243,7 @@ test "the line can't be changed so that a booking breaks a rule" with scenarios 
     described = json.encode(sample_line())
     for (right, wrong) in [("3000", "1999"), ("false", "true")] {
       refusal = team.admin.put("/line", described.replace(birch, birch.replace(right, wrong)))
-      expect refusal.status() == 409 and refusal.text_at("booking.name") == "L1"
+      expect refusal.status() == 409 and refusal.text_at("bookings.0.name") == "L1"
     }
 
     wider_margin = json.encode(line.Line { ..sample_line(), margin_minutes: 6 })
@@ -270,5 +270,84 @@ test "the meeting places are listed" with scenarios {
     _ = book_train(team.planner, "L1", "loaded", "10:00")
     _ = book_train(team.planner, "E1", "empty", "10:00")
     expect meetings_in(team.controller.get("/meetings")) == ["E1 waits at Birch for L1 at 11:00"]
+  })
+}
+
+fn delay(booked: Reply, event: Str, place: Str?, minutes: Int) -> Text {
+  fields =
+    json.object().put("booking", booked.text_at("id")).put("event", event).put("minutes", minutes)
+  if place is some(name) { fields.put("place", name).finish() } else { fields.finish() }
+}
+
+fn report(client: TestClient, delays: [Text]) -> Reply {
+  client.post("/delays", `{"delays":[` + delays.join(",") + "]}")
+}
+
+test "a delay gets a revised list of meeting places, which is saved" with scenarios {
+  with_railway(team => {
+    loaded = book_train(team.planner, "L1", "loaded", "10:00")
+    _ = book_train(team.planner, "E1", "empty", "10:00")
+    _ = book_train(team.planner, "L2", "loaded", "20:00")
+    move_clock(80m)
+    expect report(team.planner, [delay(loaded, "arrival", "Ash", 60)]).status() == 403
+
+    revision = report(team.controller, [delay(loaded, "arrival", "Ash", 60)])
+    expect meetings_in(revision) == ["E1 waits at Ash for L1 at 11:30"]
+    expect revision.int_at("changed.size") == 2
+
+    kill()
+    start([])
+    expect meetings_in(team.planner.get("/meetings")) == meetings_in(revision)
+  })
+}
+
+test "a delay that strands a train is refused, until that train is reported too" with scenarios {
+  with_railway(team => {
+    first = book_train(team.planner, "L1", "loaded", "10:00")
+    second = book_train(team.planner, "L2", "loaded", "10:00")
+    move_clock(100m)
+    before = team.planner.get("/bookings").body
+
+    breakdown = delay(first, "arrival", "Birch", 60)
+    refusal = report(team.controller, [breakdown])
+    expect refusal.status() == 409 and refusal.text_at("error") == "no_safe_plan"
+    expect refusal.text_at("bookings.0.name") == "L2" and refusal.text_at("bookings.1.name") == "L1"
+    expect team.planner.get("/bookings").body == before
+
+    on_the_slope = report(team.controller, [breakdown, delay(second, "departure", "Ash", 60)])
+    expect on_the_slope.text_at("error") == "cannot_wait_there"
+    expect report(team.controller, [breakdown, delay(second, "arrival", "Ash", 60)]).status() == 200
+  })
+}
+
+test "a report that makes no sense is refused" with scenarios {
+  with_railway(team => {
+    train = book_train(team.planner, "L1", "loaded", "10:00")
+    late = delay(train, "arrival", "port", 5)
+    expect report(team.controller, []).status() == 400
+    expect report(team.controller, [late, late]).status() == 400
+    expect report(team.controller, [delay(train, "arrival", "port", 0)]).status() == 400
+    expect report(team.controller, [delay(train, "arrival", "Elm", 5)]).status() == 400
+    expect report(team.controller, [delay(train, "finish", none, 5)]).text_at("error")
+      == "no_such_event"
+    expect report(team.controller, [late.replace(train.text_at("id"), "0")]).status() == 404
+
+    move_clock(48h)
+    expect report(team.controller, [late]).text_at("error") == "too_old"
+  })
+}
+
+test "delays and a booking that arrive together all take effect" with scenarios {
+  with_railway(team => {
+    crew = book_crew(team.planner, "mine", "Ash", "10:00")
+    replies = simulate(only: [], () => tasks.map_index(3, i => match i {
+      0 => book_train(team.planner, "L1", "loaded", "10:00")
+      1 => report(team.controller, [delay(crew, "start", none, 10)])
+      else => report(team.admin, [delay(crew, "finish", none, 20)])
+    }))
+
+    expect team.planner.get("/bookings/{crew.text_at("id")}").text_at("ends") == today("12:30")
+    expect team.planner.get("/bookings/{replies[0].text_at("id")}").text_at("departs")
+      == today("12:35")
   })
 }

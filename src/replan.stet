@@ -67,7 +67,7 @@ fn clear_the_line(line: Line, drafts: [Draft], take order: List<Int>) -> Plan {
   begun = Plan(line, drafts)
   var tried = Set<List<Int>>()
   loop {
-    return place_all(line, drafts, begun, order) catch stranded {
+    return place_all(line, drafts, copy begun, order) catch stranded {
       tried.add(order)
       order.retain(position => position != stranded.position)
       order.insert(0, stranded.position)

@@ -49,6 +49,8 @@ pub fn State.open_ids(self, now: Minute) -> Set<Text> {
   Set.of(@bookings.all_by(it => it.end).from(now - open_minutes).keys())
 }
 
+pub fn State.open_bookings(self, now: Minute) -> Excerpt { @ending_from(now - open_minutes) }
+
 // The first of these bookings that breaks a safety rule on `line`, by itself or with a stored one.
 pub fn State.first_unsafe(self, line: Line, ids: Set<Text>) -> Label? {
   start = try ids.filter_map(id => @bookings.read(id, row => row.booking.period().from)).min()

@@ -1,9 +1,12 @@
 // What can be done to the stored plan, and why it may be refused.
 import error
 import ./booking { Booking }
+import ./delays { DelayMinutes, Draft, Event }
 import ./line { Line, max_margin_minutes, Name }
 import ./minutes { Minute, minutes_per_day }
 import ./occupancy { Occupancy }
+import ./replan
+import ./safety
 import ./search
 import ./state { Label, Row, State }
 
@@ -14,8 +17,8 @@ pub fn line_of(state: State) -> Line {
   state.line else fail error.conflict("An admin has to describe the line first.", code: "no_line")
 }
 
-// A refusal that names the booking at fault.
-pub data Obstructed { by: Label }
+// A refusal that names the bookings at fault.
+pub data Obstructed { by: List<Label> }
 
 pub fn set_line(edit state: State, line: Line, now: Minute) {
   // Bookings refer to places by position, and that includes the finished ones.
@@ -26,7 +29,10 @@ pub fn set_line(edit state: State, line: Line, now: Minute) {
     )
   }
 
-  if state.first_unsafe(line, state.open_ids(now)) is some(by) { fail Obstructed { by } }
+  if state.first_unsafe(line, state.open_ids(now)) is some(label) {
+    fail Obstructed { by: [label] }
+  }
+
   state.line = line
 }
 
@@ -64,4 +70,46 @@ pub fn cancel(edit state: State, id: Str, now: Minute) {
   }
 
   state.bookings.remove(id)
+}
+
+pub data Delay { booking_id: Text, event: Event, minutes: DelayMinutes }
+
+// Saves the delays along with all that follows from them, and returns the bookings that changed.
+pub fn report_delays(edit state: State, reported: [Delay], now: Minute) -> List<(Label, Booking)> {
+  line = line_of(state)
+  open = state.open_bookings(now)
+  var drafts = open.bookings.map(booking => Draft { booking, cutoff: now })
+  for delay in reported {
+    if not state.bookings.has(delay.booking_id) { fail error.not_found() }
+    at = open.labels.find_where(label => label.id == delay.booking_id)
+      else fail delays.DelayError.too_old
+    error.check(not drafts[at].is_late, "A report may have only one delay for each booking.")
+    drafts[at] = delays.apply(line, open.bookings[at], delay.event, delay.minutes, now)
+  }
+
+  revised = replan.revise(line, drafts) catch stranded {
+    fail Obstructed {
+      by: involved_with(line, drafts, stranded.position).map(at => open.labels[at]),
+    }
+  }
+
+  var changed = List<(Label, Booking)>()
+  for at, label in open.labels {
+    if revised[at] == open.bookings[at] { continue }
+    state.bookings.put(label.id, Row { name: label.name, booking: revised[at] })
+    changed.push((label, revised[at]))
+  }
+
+  changed
+}
+
+// The stranded booking, and then each one on the line that it would run into if nothing were done.
+fn involved_with(line: Line, drafts: [Draft], stranded: Int) -> List<Int> {
+  var positions: List<Int> = [stranded]
+  for at, other in drafts {
+    if at == stranded or not replan.has_begun(other) { continue }
+    if not safety.keep_apart(line, drafts[stranded].booking, other.booking) { positions.push(at) }
+  }
+
+  positions
 }

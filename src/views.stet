@@ -1,4 +1,5 @@
 // The plan as clients see it, with places by name and times in UTC.
+import error
 import json { Json }
 import time { Timestamp }
 import server/http
@@ -7,6 +8,11 @@ import ./line { Line }
 import ./meetings { MeetingKind }
 import ./minutes { Minute, timestamp }
 import ./state { Excerpt, Label }
+
+// The number of the place that a request names in `field`.
+pub fn place(line: Line, field: Str, name: Str) -> Size {
+  error.check_field(field, line.place_names().find_where(each => each == name), "isn't on the line")
+}
 
 pub type BookingView = train(TrainView) | maintenance(MaintenanceView)
 pub BookingView is Json { tag = :member("kind") }
@@ -89,9 +95,9 @@ pub fn of_meetings(line: Line, plan: Excerpt, now: Minute) -> List<MeetingView> 
   })
 }
 
-data ConflictView is Json { error: Text, message: Text, booking: Label }
+data ConflictView is Json { error: Text, message: Text, bookings: List<Label> }
 
-// A 409 in the same form as other errors, which also names a booking.
-pub fn conflict(code: Str, message: Str, booking: Label) -> http.Response {
-  http.json(409, json.encode(ConflictView { error: code, message, booking }))
+// A 409 in the same form as other errors, which also names some bookings.
+pub fn conflict(code: Str, message: Str, bookings: [Label]) -> http.Response {
+  http.json(409, json.encode(ConflictView { error: code, message, bookings }))
 }
