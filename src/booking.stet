@@ -34,6 +34,10 @@ pub fn Train.stops_before(self, leg: Int) -> Bool {
   leg > 0 and @legs[leg - 1].leaves < @legs[leg].enters
 }
 
+pub fn Train.stop_count(self) -> Int {
+  List.filled_by(@legs.size, leg => leg).count(leg => @stops_before(leg))
+}
+
 // From when the train reaches a siding until it goes on, which is at once if it runs through.
 pub fn Train.visit_to(self, siding: Int) -> Span {
   next_leg = if @load is :loaded { siding + 1 } else { @legs.size - 1 - siding }

@@ -17,7 +17,16 @@ pub type DelayError = no_such_event | too_old | cannot_wait_there
 
 // A booking that's about to be planned again. What it began before `cutoff` has happened, and can't
 // be changed. That's usually now, but a report can show that it hasn't got as far as was planned.
-pub data Draft { booking: Booking, cutoff: Minute, is_late: Bool = false }
+pub data Draft {
+  booking: Booking,
+  cutoff: Minute,
+  is_late: Bool,
+  planned: Span,  // Its period before the report.
+}
+
+pub fn on_time(booking: Booking, now: Minute) -> Draft {
+  Draft { booking, cutoff: now, is_late: false, planned: booking.period() }
+}
 
 pub fn apply(
   line: Line,
@@ -40,7 +49,7 @@ pub fn apply(
 
   // A train that has only arrived may yet wait, but one that has departed is in the next section.
   known_until = planned + minutes + if event is :departure(_) | :start { 1 } else { 0 }
-  Draft { booking: late, cutoff: min(now, known_until), is_late: true }
+  Draft { booking: late, cutoff: min(now, known_until), is_late: true, planned: booking.period() }
 }
 
 // Keeps the train at a place for longer. Also returns when it should have left.

@@ -6,6 +6,7 @@ import ./line { Line }
 import ./minutes { end_of_time, Minute }
 import ./occupancy { Occupancy }
 import ./search
+import ./train_search
 
 // No safe way was found for the booking at this position, which is already on the line.
 pub data Stranded { position: Int }
@@ -23,6 +24,7 @@ pub fn revise(line: Line, drafts: [Draft]) -> List<Booking> {
     plan.place(line, drafts, position)
   }
 
+  plan.drop_needless_waits(line, drafts, order)
   List.filled_by(drafts.size, at => plan.booking_at(drafts, at))
 }
 
@@ -83,7 +85,7 @@ fn place_all(line: Line, drafts: [Draft], take plan: Plan, order: [Int]) -> Plan
 }
 
 fn Plan.place(edit self, line: Line, drafts: [Draft], position: Int) {
-  Draft { booking, cutoff, is_late } = drafts[position]
+  Draft { booking, cutoff, is_late, .. } = drafts[position]
   @occupancy.release(booking, cutoff)
   if is_late or not @occupancy.has_room_for(booking) {
     @moved[position] = search.earliest(line, @occupancy, booking, cutoff, end_of_time)
@@ -91,6 +93,26 @@ fn Plan.place(edit self, line: Line, drafts: [Draft], position: Int) {
   }
 
   @occupancy.reserve(@booking_at(drafts, position))
+}
+
+// A train that kept its path may be waiting for a booking that no longer comes at that time.
+fn Plan.drop_needless_waits(edit self, line: Line, drafts: [Draft], order: [Int]) {
+  vacated = @moved.keys().map(position => drafts[position].planned)
+  for position in order {
+    Draft { booking, planned, cutoff, .. } = drafts[position]
+    :train(train) = booking else continue
+    if @moved.has(position) or planned.to <= cutoff or train.stop_count() == 0 { continue }
+    if vacated.all(period => period.is_apart_from(planned, line.margin_minutes)) { continue }
+
+    @occupancy.release(booking)
+    best = train_search.best_path(line, @occupancy, train, cutoff, train.arrival())
+      else panic("the train's own path is still free")
+    if (best.arrival(), best.stop_count()) < (train.arrival(), train.stop_count()) {
+      @moved[position] = :train(best)
+    }
+
+    @occupancy.reserve(@booking_at(drafts, position))
+  }
 }
 
 fn Plan.booking_at(self, drafts: [Draft], position: Int) -> Booking {

@@ -8,7 +8,7 @@ import ./train_search
 
 // Revises these bookings on the sample line, when the first of them is late.
 fn revised(bookings: [Booking], event: Event, minutes: DelayMinutes, now: Minute) -> List<Booking> {
-  var drafts = bookings.map(booking => Draft { booking, cutoff: now })
+  var drafts = bookings.map(booking => delays.on_time(booking, now))
   drafts[0] = delays.apply(sample_line(), bookings[0], event, minutes, now)
   revise(sample_line(), drafts)
 }
@@ -64,6 +64,11 @@ test "a train that should have left can be reported as still at the mine" {
   expect plan[0].period().from == 200 and plan[1] == crossing()[1]
 }
 
+test "a train doesn't wait for one that no longer comes" {
+  plan = revised(crossing(), :departure(0), 200, now: 20)
+  expect times(plan[1]) == [(15, 35), (35, 55), (55, 75), (75, 95)]
+}
+
 test "one delay is remembered when another is reported" {
   first = revised(crossing().reversed(), :departure(2), 100, now: 20)
   second = revised(first.reversed(), :arrival(1), 60, now: 20)
@@ -107,12 +112,20 @@ fn past_of(booking: Booking, cutoff: Minute) -> List<(model.Place, Int)> {
 test "after any delays the plan is safe, its past is unchanged and nothing starts earlier" (
   seed: u64,
 ) {
+  try_random_delays(seed)
+}
+
+test "a train that has restarted from a siding can still be given its own path" {
+  try_random_delays(9683996006963790828)
+}
+
+fn try_random_delays(seed: u64) {
   var rng = random.new(seed), now = 0
   railway = model.random_line(edit rng)
   var plan = random_plan(edit rng, railway)
   for _ in 0..12 {
     now += rng.below(20)
-    var drafts = plan.map(booking => Draft { booking, cutoff: now })
+    var drafts = plan.map(booking => delays.on_time(booking, now))
     expect revise(railway, drafts) == plan
 
     for _ in 0..1 + rng.below(3) {

@@ -78,7 +78,7 @@ pub data Delay { booking_id: Text, event: Event, minutes: DelayMinutes }
 pub fn report_delays(edit state: State, reported: [Delay], now: Minute) -> List<(Label, Booking)> {
   line = line_of(state)
   open = state.open_bookings(now)
-  var drafts = open.bookings.map(booking => Draft { booking, cutoff: now })
+  var drafts = open.bookings.map(booking => delays.on_time(booking, now))
   for delay in reported {
     if not state.bookings.has(delay.booking_id) { fail error.not_found() }
     at = open.labels.find_where(label => label.id == delay.booking_id)

@@ -78,7 +78,7 @@ fn possible_runs(
     last_entry += minutes
     runs = clear_runs(occupancy, train.section_of(index), starts, window, last_exit: last_entry)
     if runs.is_empty() { return none }
-    by_leg.push(runs)
+    by_leg.push(without_redundant(runs))
   }
 
   by_leg
@@ -100,12 +100,19 @@ fn onward_runs(
 ) -> List<Run> {
   minutes = running_minutes(line, train, index)
   siding = train.siding_before(index)
-  var runs = List<Run>()
+  through = arrivals.map(arrival => Run {
+    entry: arrival.exit(),
+    minutes,
+    stops: arrival.stops,
+    waits_from: none,
+  })
+
+  if not may_wait(line, train, siding) { return through }
+
+  var restarts = List<Run>()
   for arrival in arrivals {
-    runs.push(Run { entry: arrival.exit(), minutes, stops: arrival.stops, waits_from: none })
-    if not may_wait(line, train, siding) { continue }
     for opening in occupancy.openings(siding_track(siding), arrival.exit()) {
-      runs.push(Run {
+      restarts.push(Run {
         entry: Span { from: opening.from + 1, to: opening.to },
         minutes: minutes + stop_penalty(line, train),
         stops: arrival.stops + 1,
@@ -114,10 +121,12 @@ fn onward_runs(
     }
   }
 
-  without_redundant(runs)
+  through + without_redundant(restarts)
 }
 
-// Drops each run whose exit times are all offered by another, with no more stops.
+// Drops each run whose exit times are all offered by another, with no more stops. The runs must be
+// known to be clear, or be equally long, since otherwise the one that's kept may be the one that
+// fails.
 fn without_redundant(runs: [Run]) -> List<Run> {
   var kept = List<Run>()
   var covered_until = List.filled(max_sidings + 1, Int.min_value())  // by number of stops

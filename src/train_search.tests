@@ -43,6 +43,12 @@ test "a path is found beyond a long closure" {
 }
 
 test "each train gets a safe path, and the model finds none better" (seed: u64) {
+  compare_with_model(seed)
+}
+
+test "a run isn't dropped for a slower one that turns out to be blocked" { compare_with_model(583) }
+
+fn compare_with_model(seed: u64) {
   var rng = random.new(seed), booked = List<Booking>()
   railway = model.random_line(edit rng)
   for _ in 0..14 {
@@ -66,7 +72,7 @@ test "each train gets a safe path, and the model finds none better" (seed: u64) 
 
     (load, length_m) = (Load.all[rng.below(2)], 1 + rng.below(2))
     found = best_path(railway, occupancy, non_stop(railway, load, length_m, from), from, deadline)
-    expect found.map(train => (train.arrival(), stop_count(train)))
+    expect found.map(train => (train.arrival(), train.stop_count()))
       == model.best_arrival(railway, booked, load, length_m, from, deadline)
 
     train = found else continue
@@ -75,8 +81,4 @@ test "each train gets a safe path, and the model finds none better" (seed: u64) 
   }
 
   model.expect_safe(railway, booked)
-}
-
-fn stop_count(train: Train) -> Int {
-  List.filled_by(train.legs.size, leg => leg).count(leg => train.stops_before(leg))
 }
