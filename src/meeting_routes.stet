@@ -6,14 +6,16 @@ import server/verbs { Verbs }
 import ./access { Controller }
 import ./delays { DelayError, DelayMinutes }
 import ./line { Line, Name }
-import ./minutes
-import ./state { database }
-import ./timetable { Delay, Obstructed }
+import ./minutes { Minute }
+import ./state { database, State }
+import ./timetable { Delay, Obstructed, Revision }
 import ./views { BookingView, MeetingView }
 
 pub fn add_routes(edit router: http.Router<Text>) {
   router.read("GET /meetings", list)
-  router.write("POST /delays", report)
+
+  // A report may move every open booking.
+  router.with(http.Options { cpu: 10s }, group => group.write("POST /delays", report))
 }
 
 const notice = "For planning purposes only. This is not an authority to move."
@@ -38,7 +40,7 @@ data CrewDelay { booking: Text, minutes: DelayMinutes }
 type SentDelays = List<SentDelay> where 1 <= it.size <= 100
 
 data Report is Json { delays: SentDelays }
-data Revision is Json { notice: Text, changed: List<BookingView>, meetings: List<MeetingView> }
+data RevisionView is Json { notice: Text, changed: List<BookingView>, meetings: List<MeetingView> }
 
 fn SentDelay.on(self, line: Line) -> Delay {
   match self {
@@ -57,23 +59,36 @@ fn SentDelay.on(self, line: Line) -> Delay {
   }
 }
 
+fn Report.revision_of(self, state: State, now: Minute) -> Revision {
+  line = timetable.line_of(state)
+  timetable.revise(state, @delays.map(delay => delay.on(line)), now)
+}
+
 fn report(controller: Controller, request: Request, sent: Report) -> Response {
-  database.write(request, controller.caller, (state, tx) => {
-    now = minutes.at_or_after(tx.now)
-    line = timetable.line_of(state)
-    reported = sent.delays.map(delay => delay.on(line))
-    changed = timetable.report_delays(edit state, reported, now) catch failure {
-      match failure {
-        Obstructed(refusal) => return views.conflict("no_safe_plan", no_safe_plan, refusal.by)
-        DelayError(reason) => fail explain(reason)
-        error.Error(other) => fail other
+  // A long delay in a full plan takes seconds to work out, so do that before other writers have to
+  // wait. Any refusal is left to the change, since a repeated request has to get its first answer.
+  now = minutes.at_or_after(Clock.now())
+  prepared = database.read(request, state => some(sent.revision_of(state, now)) catch _ { none })
+
+  database.write(request, controller.caller, (state, _) => {
+    revision = match prepared {
+      some(ready) if ready.still_applies_to(state) => ready
+      else => sent.revision_of(state, now) catch failure {
+        match failure {
+          Obstructed(refusal) => return views.conflict("no_safe_plan", no_safe_plan, refusal.by)
+          DelayError(reason) => fail explain(reason)
+          error.Error(other) => fail other
+        }
       }
     }
 
-    http.json_of(200, Revision {
+    timetable.save(edit state, revision)
+    http.json_of(200, RevisionView {
       notice,
-      changed: changed.map(((label, booking)) => views.of_booking(line, label, booking)),
-      meetings: views.of_meetings(line, state.ending_from(now), now),
+      changed: revision.changed.map(
+        ((label, booking)) => views.of_booking(revision.line, label, booking)
+      ),
+      meetings: views.of_meetings(revision.line, state.ending_from(now), now),
     })
   })
 }

@@ -44,6 +44,7 @@ pub fn Occupancy.of(line: Line, bookings: [Booking]) -> Occupancy {
 // With a cutoff, this and the next two deal only with what the booking has begun by then.
 pub fn Occupancy.reserve(edit self, booking: Booking, cutoff: Minute = end_of_time) {
   for track in 0..@calendars.size {
+    // allow(slow-guard): the check is one binary search.
     if booking.time_begun_on(track, cutoff) is some(span) { @calendars[track].add(span) }
   }
 }

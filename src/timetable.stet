@@ -8,7 +8,7 @@ import ./occupancy { Occupancy }
 import ./replan
 import ./safety
 import ./search
-import ./state { Label, Row, State }
+import ./state { Excerpt, Label, Row, State }
 
 // A delay may move every open booking in one change, which other writers wait for.
 const max_open_bookings = 2_000
@@ -74,8 +74,15 @@ pub fn cancel(edit state: State, id: Str, now: Minute) {
 
 pub data Delay { booking_id: Text, event: Event, minutes: DelayMinutes }
 
-// Saves the delays along with all that follows from them, and returns the bookings that changed.
-pub fn report_delays(edit state: State, reported: [Delay], now: Minute) -> List<(Label, Booking)> {
+// The bookings that some delays change, and the plan that this was worked out from.
+pub type Revision {
+  pub readonly line: Line,
+  open: Excerpt,
+  now: Minute,
+  pub readonly changed: List<(Label, Booking)>,
+}
+
+pub fn revise(state: State, reported: [Delay], now: Minute) -> Revision {
   line = line_of(state)
   open = state.open_bookings(now)
   var drafts = open.bookings.map(booking => delays.on_time(booking, now))
@@ -95,12 +102,20 @@ pub fn report_delays(edit state: State, reported: [Delay], now: Minute) -> List<
 
   var changed = List<(Label, Booking)>()
   for at, label in open.labels {
-    if revised[at] == open.bookings[at] { continue }
-    state.bookings.put(label.id, Row { name: label.name, booking: revised[at] })
-    changed.push((label, revised[at]))
+    if revised[at] != open.bookings[at] { changed.push((label, revised[at])) }
   }
 
-  changed
+  Revision { line, open, now, changed }
+}
+
+pub fn Revision.still_applies_to(self, state: State) -> Bool {
+  state.line == @line and state.open_bookings(@now) == @open
+}
+
+pub fn save(edit state: State, revision: Revision) {
+  for (label, booking) in revision.changed {
+    state.bookings.put(label.id, Row { name: label.name, booking })
+  }
 }
 
 // The stranded booking, and then each one on the line that it would run into if nothing were done.
