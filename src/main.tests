@@ -2,6 +2,8 @@
 // on 2027-03-01.
 import json
 import tasks
+import server/access_test { Customer }
+import server/request_search
 import server/scenarios {
   Reply, move_clock, stored_rows, TestClient, anonymous, as_user, kill, start,
 }
@@ -350,4 +352,36 @@ test "delays and a booking that arrive together all take effect" with scenarios 
     expect team.planner.get("/bookings/{replies[0].text_at("id")}").text_at("departs")
       == today("12:35")
   })
+}
+
+// Everyone works on the one railway, so a "customer" here is just a set of colleagues.
+fn set_up_colleagues(name: Str) -> Customer {
+  admin = log_in("root")
+  _ = admin.put("/line", json.encode(sample_line()))
+  planner = add_account(admin, "{name}-planner", "planner")
+  controller = add_account(admin, "{name}-controller", "controller")
+
+  loaded = book_train(planner, "{name} loaded", "loaded", "10:00")
+  _ = book_train(planner, "{name} empty", "empty", "10:00")
+  _ = book_crew(planner, "mine", "Birch", "10:00")
+  _ = report(controller, [delay(loaded, "arrival", "Ash", 10)])
+  Customer {
+    people: [admin, planner, controller],
+    refused: [
+      (planner, "POST /delays"),
+      (planner, "PUT /line"),
+      (planner, "/accounts/*"),
+      (controller, "POST PUT DELETE /* except /delays /login /logout /password"),
+      (controller, "/accounts/*"),
+    ],
+  }
+}
+
+test "each route refuses strangers and the wrong roles" with scenarios {
+  set_time_limit(5m)
+  access_test.run(with_server, set_up_colleagues, [:shared("/*")])
+}
+
+test "no sequence of requests breaks a rule" (seed: request_search.Seed) with scenarios {
+  request_search.run(with_server, seed, set_up_colleagues)
 }
