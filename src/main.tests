@@ -363,8 +363,19 @@ fn set_up_colleagues(name: Str) -> Customer {
 
   loaded = book_train(planner, "{name} loaded", "loaded", "10:00")
   _ = book_train(planner, "{name} empty", "empty", "10:00")
-  _ = book_crew(planner, "mine", "Birch", "10:00")
-  _ = report(controller, [delay(loaded, "arrival", "Ash", 10)])
+  crew = book_crew(planner, "mine", "Birch", "10:00")
+  delays = [
+    delay(loaded, "departure", "mine", 10),
+    delay(loaded, "arrival", "Ash", 10),
+    delay(crew, "start", none, 10),
+    delay(crew, "finish", none, 10),
+  ]
+  for late in delays { _ = report(controller, [late]) }
+
+  change = json.object()
+    .put("old_password", "{name}-spare has a secret")
+    .put("new_password", "known to nobody else")
+  _ = add_account(admin, "{name}-spare", "planner").post("/password", change.finish())
   Customer {
     people: [admin, planner, controller],
     refused: [
