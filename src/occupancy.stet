@@ -5,13 +5,26 @@ import ./minutes { end_of_time, Minute, Span }
 
 // The times at which one track is taken.
 type Calendar { spans: List<Span> = [] }
+  claim every span in @spans { span.from <= span.to }
+  claim every j in 0..@spans.size {
+    every i in 0..j { @spans[i].to < @spans[j].from }
+  }
+
+spec fn Calendar.is_free(self, from: Int, to: Int, margin: Int) -> Bool {
+  every taken in @spans { taken.to + margin <= from or to + margin <= taken.from }
+}
 
 // The position of the first span that doesn't end in good time for `minute`.
 fn Calendar.first_reaching(self, minute: Int, margin: MarginMinutes) -> Int {
+  claim 0 <= result <= @spans.size
+  claim every i in 0..@spans.size { (i < result) == (@spans[i].to + margin <= minute) }
+
   @spans.partition_point(taken => taken.to + margin <= minute)
 }
 
 fn Calendar.obstacle(self, span: Span, margin: MarginMinutes) -> Span? {
+  claim (result is none) == @is_free(span.from, span.to, margin)
+
   next = try @spans.get(@first_reaching(span.from, margin))
   if span.to + margin <= next.from { none } else { next }
 }
@@ -20,6 +33,8 @@ fn Calendar.obstacle(self, span: Span, margin: MarginMinutes) -> Span? {
 // margin.
 fn Calendar.add(edit self, span: Span) {
   require span.from <= span.to and @obstacle(span, 1) is none
+
+  claim @spans.has(span) and every taken in old @spans { @spans.has(taken) }
 
   @spans.insert(@first_reaching(span.from, 1), span)
 }
@@ -30,6 +45,11 @@ fn Calendar.remove(edit self, span: Span) {
 }
 
 pub type Occupancy { pub readonly margin: MarginMinutes, calendars: List<Calendar> }
+
+// Whether this time is at least the margin away from every reservation of the track.
+pub spec fn Occupancy.is_free(self, track: Int, from: Int, to: Int) -> Bool {
+  0 <= track < @calendars.size and @calendars[track].is_free(from, to, @margin)
+}
 
 pub fn Occupancy.new(line: Line) -> Occupancy {
   Occupancy { margin: line.margin_minutes, calendars: List.filled(line.track_count(), Calendar {}) }
@@ -63,15 +83,26 @@ pub fn Occupancy.has_room_for(self, booking: Booking, cutoff: Minute = end_of_ti
 
 // The first reservation of this track that comes within the margin of `span`.
 pub fn Occupancy.obstacle(self, track: Track, span: Span) -> Span? {
+  claim (result is none) == @is_free(track, span.from, span.to)
+
   @calendars[track].obstacle(span, @margin)
 }
 
 // The free times on a track that are open to a booking which takes it during `entry`. Each lasts
 // until the margin before the next reservation, which may be long after `entry`.
 pub fn Occupancy.openings(self, track: Track, entry: Span) -> List<Span> {
+  claim every opening in result {
+    entry.from <= opening.from <= entry.to and @is_free(track, opening.from, opening.to)
+  }
+
   calendar = @calendars[track]
   var openings = List<Span>(), from = entry.from
   for next in calendar.first_reaching(from, @margin)..calendar.spans.size {
+    invariant entry.from <= from
+    invariant every i in 0..calendar.spans.size {
+      (i < next) == (calendar.spans[i].to + @margin <= from)
+    }
+
     if from > entry.to { return openings }
     taken = calendar.spans[next]
     if from < taken.from - @margin { openings.push(Span { from, to: taken.from - @margin }) }
