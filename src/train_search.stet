@@ -32,6 +32,10 @@ pub fn best_path(
   cutoff: Minute,
   deadline: Minute,
 ) -> Train? {
+  claim if result is some(found) {
+    is_path_for(line, occupancy, train, cutoff, found) and found.arrival() <= deadline
+  }
+
   // The work grows with how far ahead the search looks, and most trains lose little time.
   var slack = 30
   loop {
@@ -45,6 +49,47 @@ pub fn best_path(
   }
 }
 
+// Whether `found` is the same train on a path that it may take.
+pub spec fn is_path_for(
+  line: Line,
+  occupancy: Occupancy,
+  train: Train,
+  cutoff: Int,
+  found: Train,
+) -> Bool {
+  found.load == train.load
+    and found.length_m == train.length_m
+    and found.legs.size == train.legs.size
+    and train.legs.size == line.sections.size
+    and every index, leg in found.legs {
+      planned = train.legs[index]
+      stops = found.stops_before(index)
+      siding = train.siding_before(index)
+      leg.ready == planned.ready
+        and leg.lost_minutes == planned.lost_minutes
+        and may_enter_at(train, index, cutoff, leg.enters)
+        and (index == 0 or found.legs[index - 1].leaves <= leg.enters)
+        and leg.leaves == leg.enters + minutes_needed(line, train, index, stops)
+        and occupancy.is_free(2 * train.section_of(index), leg.enters, leg.leaves)
+        and (not stops
+          or (may_wait(line, train, siding)
+            and occupancy.is_free(2 * siding + 1, found.legs[index - 1].leaves, leg.enters)))
+    }
+}
+
+spec fn may_enter_at(train: Train, index: Int, cutoff: Int, minute: Int) -> Bool {
+  planned = train.legs[index]
+  if planned.enters < cutoff { return minute == planned.enters }
+  minute >= cutoff and minute >= if index == 0 { planned.enters } else { planned.ready }
+}
+
+spec fn minutes_needed(line: Line, train: Train, index: Int, after_stop: Bool) -> Int {
+  section = line.sections[train.section_of(index)]
+  penalty = if after_stop { line.stop_penalty_minutes } else { 0 }
+  train.legs[index].lost_minutes
+    + if train.load is :loaded { section.loaded_minutes + penalty } else { section.empty_minutes }
+}
+
 // A range of ways to run one leg, which differ only in when they enter its section.
 data Run {
   entry: Span,
@@ -55,6 +100,18 @@ data Run {
 
 fn Run.exit(self) -> Span { @entry.later_by(@minutes) }
 
+// Whether a run takes the right time, and any wait before it is allowed.
+spec fn Run.starts_well(self, line: Line, occupancy: Occupancy, train: Train, index: Int) -> Bool {
+  siding = train.siding_before(index)
+  @minutes == minutes_needed(line, train, index, @waits_from is not none) and match @waits_from {
+    some(from) => index > 0
+      and from < @entry.from
+      and may_wait(line, train, siding)
+      and occupancy.is_free(2 * siding + 1, from, @entry.to)
+    none => true
+  }
+}
+
 // The runs that are open to the train on each of its legs, or none if a leg has none.
 fn possible_runs(
   line: Line,
@@ -63,6 +120,23 @@ fn possible_runs(
   cutoff: Minute,
   horizon: Minute,
 ) -> List<List<Run>>? {
+  require train.legs.size == line.sections.size
+  claim if result is some(found) {
+    found.size == train.legs.size and every index, runs in found {
+      every run in runs {
+        run.starts_well(line, occupancy, train, index)
+          and run.entry.from <= run.entry.to
+          and may_enter_at(train, index, cutoff, run.entry.from)
+          and may_enter_at(train, index, cutoff, run.entry.to)
+          and occupancy.is_free(
+            2 * train.section_of(index),
+            run.entry.from,
+            run.entry.to + run.minutes,
+          )
+      }
+    }
+  }
+
   var by_leg = List<List<Run>>(), last_entry = horizon
   for index in 0..train.legs.size { last_entry -= running_minutes(line, train, index) }
 
@@ -98,6 +172,9 @@ fn onward_runs(
   index: Int,
   arrivals: [Run],
 ) -> List<Run> {
+  require 0 < index < train.legs.size
+  claim every run in result { run.starts_well(line, occupancy, train, index) }
+
   minutes = running_minutes(line, train, index)
   siding = train.siding_before(index)
   through = arrivals.map(arrival => Run {
@@ -121,6 +198,8 @@ fn onward_runs(
     }
   }
 
+  prove every run in through { run.starts_well(line, occupancy, train, index) }
+  prove every run in restarts { run.starts_well(line, occupancy, train, index) }
   through + without_redundant(restarts)
 }
 
@@ -128,6 +207,8 @@ fn onward_runs(
 // known to be clear, or be equally long, since otherwise the one that's kept may be the one that
 // fails.
 fn without_redundant(runs: [Run]) -> List<Run> {
+  claim every run in result { runs.has(run) }
+
   var kept = List<Run>()
   var covered_until = List.filled(max_sidings + 1, Int.min_value())  // by number of stops
   for run in runs.sorted_by(run => (run.exit().from, run.stops)) {
@@ -147,6 +228,17 @@ fn clear_runs(
   window: Span,
   last_exit: Minute,
 ) -> List<Run> {
+  claim every part in result {
+    window.from <= part.entry.from <= part.entry.to <= window.to
+      and occupancy.is_free(2 * section, part.entry.from, part.entry.to + part.minutes)
+      and any run in runs {
+        part.minutes == run.minutes
+          and part.waits_from == run.waits_from
+          and run.entry.from <= part.entry.from
+          and part.entry.to <= run.entry.to
+      }
+  }
+
   var clear = List<Run>()
   for run in runs {
     from = max(run.entry.from, window.from)
@@ -160,13 +252,58 @@ fn clear_runs(
   clear
 }
 
+// Whether the leg at this index, with any wait before it, is one of the run's ways.
+spec fn Run.includes(self, legs: [Leg], index: Int) -> Bool {
+  leg = legs[index]
+  @entry.from <= leg.enters <= @entry.to
+    and leg.leaves == leg.enters + @minutes
+    and (index == 0 or @follows(legs[index - 1].leaves, leg.enters))
+}
+
+spec fn Run.follows(self, arrival: Int, enters: Int) -> Bool {
+  if @waits_from is some(from) { from <= arrival < enters } else { arrival == enters }
+}
+
 // Picks one time from each leg's runs, beginning with the last leg.
 fn trace_back(train: Train, by_leg: [List<Run>], horizon: Minute) -> Train {
+  proved require by_leg.size == train.legs.size
+  proved require every runs in by_leg {
+    every run in runs {
+      run.entry.from <= run.entry.to
+        and run.follows(run.waits_from else run.entry.from, run.entry.from)
+    }
+  }
+
+  claim result.load == train.load and result.length_m == train.length_m
+  claim result.legs.size == train.legs.size and result.arrival() <= horizon
+  claim every index, leg in result.legs {
+    leg.ready == train.legs[index].ready
+      and leg.lost_minutes == train.legs[index].lost_minutes
+      and any run in by_leg[index] { run.includes(result.legs, index) }
+  }
+
   var arrival = horizon
   for run in by_leg[by_leg.size - 1] { arrival = min(arrival, run.exit().from) }
 
   var legs = copy train.legs, wanted = Span { from: arrival, to: arrival }
   for index in reverse 0..by_leg.size {
+    invariant wanted.from <= wanted.to
+    invariant every done in index + 1..legs.size {
+      any chosen in by_leg[done] { chosen.includes(legs, done) }
+    }
+
+    invariant if index == legs.size {
+      wanted.to <= horizon
+    } else {
+      legs[legs.size - 1].leaves <= horizon and any chosen in by_leg[index] {
+        leg = legs[index]
+        chosen.entry.from <= leg.enters <= chosen.entry.to
+          and leg.leaves == leg.enters + chosen.minutes
+          and chosen.follows(wanted.from, leg.enters)
+          and chosen.follows(wanted.to, leg.enters)
+      }
+    }
+
     run = best_run(by_leg[index], wanted)
     leaves = min(run.exit().to, wanted.to)
     enters = leaves - run.minutes
@@ -183,6 +320,8 @@ fn trace_back(train: Train, by_leg: [List<Run>], horizon: Minute) -> Train {
 // Of the runs that can end at a wanted time, the one with the fewest stops. On a tie it's the
 // latest, so that the train spends its spare time at its terminal and not in a siding.
 fn best_run(runs: [Run], wanted: Span) -> Run {
+  claim runs.has(result) and result.exit().from <= wanted.to and wanted.from <= result.exit().to
+
   fitting = runs.filter(run => run.exit().from <= wanted.to and wanted.from <= run.exit().to)
   fitting.min_by(run => (run.stops, -min(run.exit().to, wanted.to)))
     else panic("each run was made from one on the leg before")
