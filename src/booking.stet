@@ -55,8 +55,30 @@ pub fn Booking.period(self) -> Span {
   }
 }
 
+// What it means for a booking to be on a track at some minute.
+pub spec fn Booking.occupies(self, track: Int, minute: Int) -> Bool {
+  match self {
+    :crew(crew) => 2 * crew.first_section <= track <= 2 * crew.last_section
+      and crew.period.from <= minute <= crew.period.to
+    :train(train) => {
+      // How many tracks it has passed before this one.
+      passed = if train.load is :loaded { track } else { 2 * (train.legs.size - 1) - track }
+      if not (0 <= passed < 2 * train.legs.size - 1) { return false }
+      leg = train.legs[passed / 2]
+      if passed % 2 == 0 { return leg.enters <= minute <= leg.leaves }
+      next = train.legs[passed / 2 + 1]
+      leg.leaves < next.enters and leg.leaves <= minute <= next.enters
+    }
+  }
+}
+
 // When the booking occupies a track, if it does.
 pub fn Booking.time_on(self, track: Track) -> Span? {
+  require track >= 0
+  claim every minute: Int {
+    @occupies(track, minute) == (result is some(span) and span.from <= minute <= span.to)
+  }
+
   match self {
     :train(train) => train.time_on(track)
     :crew(crew) => crew.time_on(track)

@@ -51,34 +51,63 @@ pub spec fn Occupancy.is_free(self, track: Int, from: Int, to: Int) -> Bool {
   0 <= track < @calendars.size and @calendars[track].is_free(from, to, @margin)
 }
 
+pub spec fn Occupancy.holds(self, track: Int, minute: Int) -> Bool {
+  0 <= track < @calendars.size
+    and any span in @calendars[track].spans { span.from <= minute <= span.to }
+}
+
 pub fn Occupancy.new(line: Line) -> Occupancy {
   Occupancy { margin: line.margin_minutes, calendars: List.filled(line.track_count(), Calendar {}) }
 }
 
 pub fn Occupancy.of(line: Line, bookings: [Booking]) -> Occupancy {
+  claim result.margin == line.margin_minutes
+  claim every booking in bookings {
+    every track in 0..line.track_count() {
+      every minute: Int {
+        if booking.occupies(track, minute) { result.holds(track, minute) }
+      }
+    }
+  }
+
   var occupancy = Occupancy(line)
   for booking in bookings { occupancy.reserve(booking) }
   occupancy
 }
 
 // With a cutoff, this and the next two deal only with what the booking has begun by then.
-pub fn Occupancy.reserve(edit self, booking: Booking, cutoff: Minute = end_of_time) {
+pub fn Occupancy.reserve(edit self, booking: Booking, cutoff: Minute? = none) {
+  claim @margin == old @margin and @calendars.size == old @calendars.size
+  claim every track in 0..@calendars.size {
+    every minute: Int {
+      if cutoff is none and booking.occupies(track, minute) { @holds(track, minute) }
+    }
+  }
+
+  claim every track, calendar in old @calendars {
+    every span in calendar.spans { @calendars[track].spans.has(span) }
+  }
+
   for track in 0..@calendars.size {
     // allow(slow-guard): the check is one binary search.
-    if booking.time_begun_on(track, cutoff) is some(span) { @calendars[track].add(span) }
+    if time_on(booking, track, cutoff) is some(span) { @calendars[track].add(span) }
   }
 }
 
-pub fn Occupancy.release(edit self, booking: Booking, cutoff: Minute = end_of_time) {
+pub fn Occupancy.release(edit self, booking: Booking, cutoff: Minute? = none) {
   for track in 0..@calendars.size {
-    if booking.time_begun_on(track, cutoff) is some(span) { @calendars[track].remove(span) }
+    if time_on(booking, track, cutoff) is some(span) { @calendars[track].remove(span) }
   }
 }
 
-pub fn Occupancy.has_room_for(self, booking: Booking, cutoff: Minute = end_of_time) -> Bool {
+pub fn Occupancy.has_room_for(self, booking: Booking, cutoff: Minute? = none) -> Bool {
   every track in 0..@calendars.size {
-    not (booking.time_begun_on(track, cutoff) is some(span) and @obstacle(track, span) is not none)
+    not (time_on(booking, track, cutoff) is some(span) and @obstacle(track, span) is not none)
   }
+}
+
+fn time_on(booking: Booking, track: Track, cutoff: Minute?) -> Span? {
+  if cutoff is some(minute) { booking.time_begun_on(track, minute) } else { booking.time_on(track) }
 }
 
 // The first reservation of this track that comes within the margin of `span`.

@@ -2,6 +2,17 @@
 import ./booking { Booking, Train }
 import ./line { Line, Track }
 
+// Whenever one booking is on a track, the other isn't there within the margin before or after.
+pub spec fn never_close(line: Line, a: Booking, b: Booking) -> Bool {
+  every track in 0..2 * line.sections.size - 1 {
+    every first: Int, second: Int {
+      if a.occupies(track, first) and b.occupies(track, second) {
+        first + line.margin_minutes <= second or second + line.margin_minutes <= first
+      }
+    }
+  }
+}
+
 // Whether the booking at this position keeps every rule, by itself and with each of the others.
 pub fn is_safe_among(line: Line, bookings: [Booking], position: Int) -> Bool {
   booking = bookings[position]

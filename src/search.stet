@@ -4,7 +4,29 @@ import ./crew_search
 import ./line { Line }
 import ./minutes { Minute }
 import ./occupancy { Occupancy }
+import ./safety
 import ./train_search
+
+// Fits a new booking among these, without moving any of them.
+pub fn fit_among(
+  line: Line,
+  bookings: [Booking],
+  wish: Booking,
+  now: Minute,
+  deadline: Minute,
+) -> Booking? {
+  require safety.suits_line(line, wish)
+  claim if result is some(found) { safety.suits_line(line, found) }
+  claim if result is some(found) {
+    every other in bookings { safety.never_close(line, found, other) }
+  }
+
+  claim if result is some(found) {
+    wish.period().from <= found.period().from and found.period().to <= deadline
+  }
+
+  earliest(line, Occupancy.of(line, bookings), wish, now, deadline)
+}
 
 // The booking as it can be worked soonest, with no change to what it began before `cutoff`. Returns
 // none if it can't be over by the deadline.

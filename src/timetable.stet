@@ -4,7 +4,6 @@ import ./booking { Booking }
 import ./delays { DelayMinutes, Draft, Event }
 import ./line { Line, max_margin_minutes, Name }
 import ./minutes { Minute, minutes_per_day }
-import ./occupancy { Occupancy }
 import ./replan
 import ./safety
 import ./search
@@ -53,9 +52,8 @@ pub fn book(
   }
 
   line = line_of(state)
-  occupancy =
-    Occupancy.of(line, state.ending_from(wish.period().from - line.margin_minutes).bookings)
-  booking = search.earliest(line, occupancy, wish, now, deadline)
+  others = state.ending_from(wish.period().from - line.margin_minutes).bookings
+  booking = search.fit_among(line, others, wish, now, deadline)
     else fail error.conflict("There's no room for it before finish_by.", code: "no_path")
   state.bookings.insert(id, Row { name, booking })
   booking
