@@ -13,8 +13,22 @@ pub spec fn never_close(line: Line, a: Booking, b: Booking) -> Bool {
   }
 }
 
+// This holds of every stored booking, since each suited the line when it was saved.
+pub spec fn keeps_to_period(booking: Booking) -> Bool {
+  every track: Int, minute: Int {
+    if booking.occupies(track, minute) { booking.period().from <= minute <= booking.period().to }
+  }
+}
+
 // Whether the booking at this position keeps every rule, by itself and with each of the others.
 pub fn is_safe_among(line: Line, bookings: [Booking], position: Int) -> Bool {
+  claim if result { suits_line(line, bookings[position]) }
+  claim every at, other in bookings {
+    if result and at != position and keeps_to_period(other) {
+      never_close(line, bookings[position], other)
+    }
+  }
+
   booking = bookings[position]
   if not suits_line(line, booking) { return false }
 
@@ -29,10 +43,12 @@ pub fn is_safe_among(line: Line, bookings: [Booking], position: Int) -> Bool {
 
 // Whether two bookings are at least the safety margin apart on every section and siding.
 pub fn keep_apart(line: Line, a: Booking, b: Booking) -> Bool {
+  claim if result { never_close(line, a, b) }
+
   every track in 0..line.track_count() { keep_apart_on(line, a, b, track) }
 }
 
-pub fn keep_apart_on(line: Line, a: Booking, b: Booking, track: Track) -> Bool {
+fn keep_apart_on(line: Line, a: Booking, b: Booking, track: Track) -> Bool {
   first = a.time_on(track) else return true
   second = b.time_on(track) else return true
   first.is_apart_from(second, line.margin_minutes)
@@ -48,7 +64,7 @@ pub fn suits_line(line: Line, booking: Booking) -> Bool {
 }
 
 // Tests one leg, and the stop before it if there is one.
-pub fn is_workable(line: Line, train: Train, index: Int) -> Bool {
+fn is_workable(line: Line, train: Train, index: Int) -> Bool {
   leg = train.legs[index]
   if leg.enters < leg.ready { return false }
   if index > 0 and leg.enters < train.legs[index - 1].leaves { return false }
@@ -66,4 +82,92 @@ pub fn is_workable(line: Line, train: Train, index: Int) -> Bool {
   section = line.sections[train.section_of(index)]
   running = if train.load is :loaded { section.loaded_minutes } else { section.empty_minutes }
   leg.leaves == leg.enters + running + penalty + leg.lost_minutes
+}
+
+// ## What follows from the rules
+
+pub proof fn a_suitable_booking_does_no_harm(line: Line, booking: Booking) {
+  require suits_line(line, booking)
+  claim if booking is :train(train) {
+    train.legs.size == line.sections.size and runs_in_order(train)
+  }
+
+  claim keeps_to_period(booking)
+
+  // No train stands in a siding that's too short for it, and no loaded one on a forbidden slope.
+  claim if booking is :train(train) {
+    every position, siding in line.sidings {
+      every minute: Int {
+        if booking.occupies(2 * position + 1, minute) {
+          train.length_m <= siding.length_m
+            and not (train.load is :loaded and siding.is_on_forbidden_slope)
+        }
+      }
+    }
+  }
+}
+
+// Trains never meet head on: if a loaded one and an empty one are out at the same time, there's a
+// siding where one of them stands while the other runs through.
+pub proof fn opposing_trains_cross_at_a_siding(line: Line, loaded: Train, empty: Train) {
+  require are_opposed(line, loaded, empty)
+  require loaded.departure() <= empty.arrival() and empty.departure() <= loaded.arrival()
+  claim any siding in 0..line.sidings.size { cross_at(loaded, empty, siding) }
+
+  section_is_shared_in_turn(line, loaded, empty, 0)
+  cross_beyond(line, loaded, empty, 0)
+}
+
+// Two trains that run the whole line in opposite directions, and keep the margin.
+pub spec fn are_opposed(line: Line, loaded: Train, empty: Train) -> Bool {
+  loaded.load is :loaded
+    and empty.load is :empty
+    and loaded.legs.size == line.sections.size
+    and empty.legs.size == line.sections.size
+    and runs_in_order(loaded)
+    and runs_in_order(empty)
+    and never_close(line, :train(loaded), :train(empty))
+}
+
+pub spec fn runs_in_order(train: Train) -> Bool {
+  every index, leg in train.legs {
+    leg.enters < leg.leaves and (index == 0 or train.legs[index - 1].leaves <= leg.enters)
+  }
+}
+
+pub spec fn cross_at(loaded: Train, empty: Train, siding: Int) -> Bool {
+  if not (0 <= siding < min(loaded.legs.size, empty.legs.size) - 1) { return false }
+  (a, b) = (loaded.visit_to(siding), empty.visit_to(siding))
+  (a.from < b.from and b.from == b.to and b.to < a.to)
+    or (b.from < a.from and a.from == a.to and a.to < b.to)
+}
+
+// If the loaded train has this section first, the two cross nearer the port.
+proof fn cross_beyond(line: Line, loaded: Train, empty: Train, section: Int) {
+  require are_opposed(line, loaded, empty) and empty.departure() <= loaded.arrival()
+  require 0 <= section < line.sections.size
+  require loaded.legs[section].leaves < empty.legs[empty.section_of(section)].enters
+  claim any siding in 0..line.sidings.size { cross_at(loaded, empty, siding) }
+  decreases line.sections.size - section
+
+  next = section + 1
+  section_is_shared_in_turn(line, loaded, empty, next)
+  if loaded.legs[next].leaves < empty.legs[empty.section_of(next)].enters {
+    cross_beyond(line, loaded, empty, next)
+  } else {
+    minute = max(loaded.visit_to(section).from, empty.visit_to(section).from)
+    prove not (Booking.train(loaded).occupies(2 * section + 1, minute)
+      and Booking.train(empty).occupies(2 * section + 1, minute))
+    prove cross_at(loaded, empty, section)
+  }
+}
+
+proof fn section_is_shared_in_turn(line: Line, loaded: Train, empty: Train, section: Int) {
+  require are_opposed(line, loaded, empty) and 0 <= section < line.sections.size
+  claim loaded.legs[section].leaves < empty.legs[empty.section_of(section)].enters
+    or empty.legs[empty.section_of(section)].leaves < loaded.legs[section].enters
+
+  minute = max(loaded.legs[section].enters, empty.legs[empty.section_of(section)].enters)
+  prove not (Booking.train(loaded).occupies(2 * section, minute)
+    and Booking.train(empty).occupies(2 * section, minute))
 }
