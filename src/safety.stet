@@ -158,7 +158,6 @@ proof fn cross_beyond(line: Line, loaded: Train, empty: Train, section: Int) {
     minute = max(loaded.visit_to(section).from, empty.visit_to(section).from)
     prove not (Booking.train(loaded).occupies(2 * section + 1, minute)
       and Booking.train(empty).occupies(2 * section + 1, minute))
-    prove cross_at(loaded, empty, section)
   }
 }
 

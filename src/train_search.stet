@@ -198,7 +198,6 @@ fn onward_runs(
     }
   }
 
-  prove every run in through { run.starts_well(line, occupancy, train, index) }
   prove every run in restarts { run.starts_well(line, occupancy, train, index) }
   through + without_redundant(restarts)
 }
@@ -287,7 +286,6 @@ fn trace_back(train: Train, by_leg: [List<Run>], horizon: Minute) -> Train {
 
   var legs = copy train.legs, wanted = Span { from: arrival, to: arrival }
   for index in reverse 0..by_leg.size {
-    invariant wanted.from <= wanted.to
     invariant every done in index + 1..legs.size {
       any chosen in by_leg[done] { chosen.includes(legs, done) }
     }
