@@ -18,3 +18,37 @@
    stop.
 5. A booking that was confirmed is never lost, and only a reported delay moves it.
 6. Only planners book and cancel, only controllers report delays, and a stranger sees nothing.
+
+## Other rules
+Booking
+- Trains run the whole line, and any number may stand at the mine or the port.
+- A siding holds one train, and the main line beside it stays open. A forbidden slope is marked on a
+  siding, since trains are never planned to stop anywhere else.
+- A train gets the earliest arrival, and then the fewest stops. It spends spare time at its terminal
+  where it can.
+- The stop penalty is added to the section after the stop. Starting from the mine costs none.
+- A crew takes its sections and the sidings between them. Its journey to the site isn't booked.
+- Times are whole minutes. `not_before` is rounded up, and counts as now if it's past. `finish_by` is
+  rounded down.
+- A booking can't be canceled from when it starts until the margin after it ends. Canceling one moves
+  no other. Finished bookings are kept until a planner deletes them.
+
+Delays
+- A booking is taken to have run as planned until now, unless a report says otherwise.
+- A late arrival is time lost in the section before that place. A late departure is a wait at that
+  place, and is refused where the train may not wait.
+- Whatever is on the line is planned first, and then what hasn't started. Within each, the order is
+  crews, loaded trains and empty ones, unless that would strand a train.
+- A revision never makes a booking start earlier, so a delay can't be taken back. It may push a
+  booking past its `finish_by`.
+- An event can be reported late until 24 hours after its planned time.
+
+The line
+- A booking is *open* until 26 hours after it ends. The line can change only if every open booking
+  still fits it, with its exact running times.
+- Sidings can be added, removed or renamed only while no bookings are stored.
+
+Limits
+- 40 sidings, 2,000 open bookings, 100 delays in a report, and 60 characters in a name.
+- Lengths up to 20 km, running times up to 600 minutes, a penalty up to 120, and a margin of 1 to 120.
+- `not_before` up to 366 days ahead, maintenance up to 30 days, and each delay up to 7 days.
