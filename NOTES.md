@@ -1,13 +1,7 @@
 # Notes
 
 ## Open questions
-- **Does "for planning purposes only" mean that a delay isn't saved?** It's taken to mean that the
-  plan gives no train authority to move. A delay does change the stored bookings, so that later
-  requests are planned around it.
-- **Which trains are heavy?** The loaded ones. They run from the mine to the port, and empty ones
-  run back.
-- **What if a delay leaves a train on the line with nowhere safe to wait?** The rules below win. The
-  report is refused, and names that train, so that the controller can deal with it.
+None.
 
 ## Rules that must always hold
 1. No two bookings are on one section at the same time, or within the safety margin of each other.
@@ -21,6 +15,7 @@
 
 ## Other rules
 Booking
+- The heavy trains are the loaded ones. They run from the mine to the port, and empty ones run back.
 - Trains run the whole line, and any number may stand at the mine or the port.
 - A siding holds one train, and the main line beside it stays open. A forbidden slope is marked on a
   siding, since trains are never planned to stop anywhere else.
@@ -34,6 +29,10 @@ Booking
   no other. Finished bookings are kept until a planner deletes them.
 
 Delays
+- A delay changes the stored bookings, so that later requests are planned around it. "For planning
+  purposes only" means that the plan gives no train authority to move.
+- A report that leaves a train on the line with nowhere safe to wait is refused, and names that
+  train, so that the controller can deal with it.
 - A booking is taken to have run as planned until now, unless a report says otherwise.
 - A late arrival is time lost in the section before that place. A late departure is a wait at that
   place, and is refused where the train may not wait.
