@@ -115,12 +115,12 @@ test "a new password replaces the old one" with scenarios {
   })
 }
 
-// Asks for a train 2 km long, from a time of day such as "10:00".
-fn book_train(client: TestClient, name: Str, load: Str, from: Str) -> Reply {
+// Asks for a train from a time of day such as "10:00".
+fn book_train(client: TestClient, name: Str, load: Str, from: Str, length_m: Int = 2_000) -> Reply {
   body = json.object()
     .put("name", name)
     .put("load", load)
-    .put("length_m", 2_000)
+    .put("length_m", length_m)
     .put("not_before", today(from))
   client.post("/trains", body.finish())
 }
@@ -351,6 +351,92 @@ test "delays and a booking that arrive together all take effect" with scenarios 
     expect team.planner.get("/bookings/{crew.text_at("id")}").text_at("ends") == today("12:30")
     expect team.planner.get("/bookings/{replies[0].text_at("id")}").text_at("departs")
       == today("12:35")
+  })
+}
+
+// Sets a line with these loaded and empty minutes, whose sidings all hold a train of 2,400 m.
+fn set_line(team: Team, minutes: [(Int, Int)], slope: Str?, penalty: Int) {
+  described = line.Line {
+    sections: minutes.map(((loaded_minutes, empty_minutes)) => line.Section {
+      loaded_minutes,
+      empty_minutes,
+    }),
+    sidings: ["Ash", "Birch", "Cedar"][..minutes.size - 1].map(name => line.Siding {
+      name,
+      length_m: 3_000,
+      is_on_forbidden_slope: slope == some(name),
+    }),
+    margin_minutes: 5,
+    stop_penalty_minutes: penalty,
+  }
+
+  expect team.admin.put("/line", json.encode(described)).status() == 200
+}
+
+// Books a train of 2,400 m, which is loaded if its name begins with L.
+fn book_named(team: Team, name: Str, from: Str) -> Reply {
+  book_train(
+    team.planner,
+    name,
+    if name.starts_with("L") { "loaded" } else { "empty" },
+    from,
+    2_400,
+  )
+}
+
+// A train's times as they're now stored, as in "10:00, Ash 10:30, Birch 11:00-11:10, 11:48".
+fn times_of(team: Team, booked: Reply) -> Text {
+  train = team.planner.get("/bookings/{booked.text_at("id")}")
+  visits = List.filled_by(train.int_at("sidings.size"), i => {
+    fields = ["name", "arrives", "departs"].map(field => train.text_at("sidings.{i}.{field}"))
+    (name, from, to) = (fields[0], fields[1][11..16], fields[2][11..16])
+    if from == to { "{name} {from}" } else { "{name} {from}-{to}" }
+  })
+
+  "{train.text_at("departs")[11..16]}, {visits.join(", ")}, {train.text_at("arrives")[11..16]}"
+}
+
+test "a reported arrival holds, even after a restart and another revision" with scenarios {
+  with_railway(team => {
+    set_line(team, [(20, 30), (40, 30), (20, 20)], slope: "Birch", penalty: 10)
+    empty = book_named(team, "E1", "11:30")
+    loaded = book_named(team, "L1", "10:50")
+    expect times_of(team, loaded) == "11:55, Ash 12:15-12:25, Birch 13:15, 13:35"
+
+    expect report(team.controller, [delay(loaded, "arrival", "Birch", 10)]).status() == 200
+    expect times_of(team, loaded) == "12:15, Ash 12:35, Birch 13:25, 13:45"
+
+    kill()
+    start([])
+    expect team.planner.delete("/bookings/{empty.text_at("id")}").status() == 204
+    expect report(team.controller, [delay(loaded, "departure", "mine", 1)]).status() == 200
+    expect times_of(team, loaded) == "12:16, Ash 12:36, Birch 13:26, 13:46"
+  })
+}
+
+// On the line of README.md's example, E1 waits at Birch for L1.
+fn with_crossing(scenario: fn(Team, Reply, Reply)) {
+  with_railway(team => {
+    set_line(team, [(30, 20), (30, 20), (30, 20)], slope: "Ash", penalty: 8)
+    loaded = book_named(team, "L1", "10:00")
+    empty = book_named(team, "E1", "10:00")
+    expect times_of(team, empty) == "10:35, Birch 10:55-11:05, Ash 11:25, 11:45"
+    scenario(team, loaded, empty)
+  })
+}
+
+test "dropping a wait doesn't undo a reported arrival" with scenarios {
+  with_crossing((team, loaded, empty) => {
+    expect team.planner.delete("/bookings/{loaded.text_at("id")}").status() == 204
+    expect report(team.controller, [delay(empty, "arrival", "mine", 5)]).status() == 200
+    expect times_of(team, empty) == "10:45, Birch 11:05, Ash 11:25, 11:50"
+  })
+}
+
+test "a needless wait is dropped if that breaks no report" with scenarios {
+  with_crossing((team, loaded, empty) => {
+    expect report(team.controller, [delay(loaded, "departure", "mine", 180)]).status() == 200
+    expect times_of(team, empty) == "10:35, Birch 10:55, Ash 11:15, 11:35"
   })
 }
 
