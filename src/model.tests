@@ -2,6 +2,7 @@
 // shares only its records with the real code.
 import random
 import ./booking { Booking, Load }
+import ./delays { Event }
 import ./line { Line, Section, Siding }
 
 // A short line with small times, so that a few bookings are enough to crowd it.
@@ -53,6 +54,24 @@ pub fn whereabouts(booking: Booking) -> List<(Place, Int)> {
 fn sections_in_order(load: Load, count: Int) -> List<Int> {
   from_mine = List.filled_by(count, i => i)
   if load is :loaded { from_mine } else { from_mine.reversed() }
+}
+
+// Each of a booking's events, with when it's planned for.
+pub fn events_of(booking: Booking) -> Map<Event, Int> {
+  var found = Map<Event, Int>()
+  match booking {
+    :crew(crew) => {
+      found[:start] = crew.period.from
+      found[:finish] = crew.period.to
+    }
+    :train(train) => for i, section in sections_in_order(train.load, train.legs.size) {
+      (from, to) = if train.load is :loaded { (section, section + 1) } else { (section + 1, section) }
+      found[:departure(from)] = train.legs[i].enters
+      found[:arrival(to)] = train.legs[i].leaves
+    }
+  }
+
+  found
 }
 
 // The places and minutes that a further booking may not use.
