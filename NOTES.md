@@ -11,7 +11,9 @@ None.
 4. A train is given the time that it needs, including the minutes that a loaded one loses by each
    stop.
 5. A booking that was confirmed is never lost, and only a reported delay moves it.
-6. Only planners book and cancel, only controllers report delays, and a stranger sees nothing.
+6. No plan has an event earlier than a controller's accepted report put it, which is its time in the
+   plan just before the report, plus the minutes.
+7. Only planners book and cancel, only controllers report delays, and a stranger sees nothing.
 
 ## Other rules
 Booking
@@ -36,6 +38,10 @@ Delays
 - A booking is taken to have run as planned until now, unless a report says otherwise.
 - A late arrival is time lost in the section before that place. A late departure is a wait at that
   place, and is refused where the train may not wait.
+- A train may make up time after the place where it was reported late. A needless wait is dropped
+  where that breaks no report.
+- Data from before reported arrivals had their times stored (`LegV1`) keeps each such arrival no
+  earlier than it was then planned.
 - Whatever is on the line is planned first, and then what hasn't started. Within each, the order is
   crews, loaded trains and empty ones, unless that would strand a train.
 - A revision never makes a booking start earlier, so a delay can't be taken back. It may push a

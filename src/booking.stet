@@ -1,4 +1,5 @@
 // What can be booked, and where it is at each time.
+import server/store
 import ./line { Metres, Track }
 import ./minutes { Minute, Span }
 
@@ -12,8 +13,27 @@ pub data Leg {
   enters: Minute,
   leaves: Minute,
   ready: Minute,           // No plan may have it enter before this.
+  earliest_exit: Minute,   // Nor leave before this.
   lost_minutes: Size = 0,  // What controllers have reported that it loses in the section.
 }
+
+pub Leg is store.Row {
+  version = 2
+
+  // Version 1 didn't keep the time of a reported arrival, so its planned time stands in for that.
+  fn upgrade(take old: LegV1) -> Leg {
+    Leg {
+      enters: old.enters,
+      leaves: old.leaves,
+      ready: old.ready,
+      earliest_exit: if old.lost_minutes > 0 { old.leaves } else { old.ready },
+      lost_minutes: old.lost_minutes,
+    }
+  }
+}
+
+data LegV1 { enters: Minute, leaves: Minute, ready: Minute, lost_minutes: Size = 0 }
+pub LegV1 is store.Row
 
 // A train has a leg for each section, in the order that it reaches them.
 pub data Train { load: Load, length_m: Metres, legs: List<Leg> } where legs.size >= 1

@@ -78,6 +78,7 @@ fn slow(take train: Train, place: Size, minutes: DelayMinutes) -> (Booking, Minu
 
   planned = train.legs[index].leaves
   train.legs[index].lost_minutes += minutes
+  train.legs[index].earliest_exit = planned + minutes
   postpone_from_exit(edit train, index, minutes)
   (:train(train), planned)
 }

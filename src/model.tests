@@ -65,7 +65,12 @@ pub fn events_of(booking: Booking) -> Map<Event, Int> {
       found[:finish] = crew.period.to
     }
     :train(train) => for i, section in sections_in_order(train.load, train.legs.size) {
-      (from, to) = if train.load is :loaded { (section, section + 1) } else { (section + 1, section) }
+      (from, to) = if train.load is :loaded {
+        (section, section + 1)
+      } else {
+        (section + 1, section)
+      }
+
       found[:departure(from)] = train.legs[i].enters
       found[:arrival(to)] = train.legs[i].leaves
     }

@@ -66,7 +66,7 @@ pub fn suits_line(line: Line, booking: Booking) -> Bool {
 // Tests one leg, and the stop before it if there is one.
 fn is_workable(line: Line, train: Train, index: Int) -> Bool {
   leg = train.legs[index]
-  if leg.enters < leg.ready { return false }
+  if leg.enters < leg.ready or leg.leaves < leg.earliest_exit { return false }
   if index > 0 and leg.enters < train.legs[index - 1].leaves { return false }
 
   var penalty = 0

@@ -52,3 +52,10 @@ test "a booking has to be whole, in order and on the line" {
   expect not suits(train_at(:empty, 2_000, [(0, 20), (19, 39), (39, 59), (59, 79)]))
   expect not suits(crew_at(3, 4, 0, 10))
 }
+
+test "a train may not leave a section before its reported arrival" {
+  var booking = non_stop_at(:loaded, 0)
+  reported = each(60, 61)
+  if edit booking is :train(train) { train.legs[1].earliest_exit = reported }
+  expect suits(booking) == (reported == 60)
+}

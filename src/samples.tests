@@ -20,7 +20,8 @@ pub fn sample_line() -> Line {
 
 // A train with the times at which it enters and leaves each section.
 pub fn train_at(load: Load, length_m: Metres, times: [(Int, Int)]) -> Booking {
-  legs = times.map(((enters, leaves)) => Leg { enters, leaves, ready: times[0].0 })
+  ready = times[0].0
+  legs = times.map(((enters, leaves)) => Leg { enters, leaves, ready, earliest_exit: ready })
   :train(Train { load, length_m, legs })
 }
 

@@ -10,7 +10,7 @@ import ./occupancy { Occupancy }
 
 // The path that a train would take if it had the line to itself.
 pub fn non_stop(line: Line, load: Load, length_m: Metres, departure: Minute) -> Train {
-  blank = Leg { enters: departure, leaves: departure, ready: departure }
+  blank = Leg { enters: departure, leaves: departure, ready: departure, earliest_exit: departure }
   var train = Train { load, length_m, legs: List.filled(line.sections.size, blank) }
   var enters = departure
   for index in 0..line.sections.size {
@@ -65,9 +65,9 @@ pub spec fn is_path_for(
       planned = train.legs[index]
       stops = found.stops_before(index)
       siding = train.siding_before(index)
-      leg.ready == planned.ready
-        and leg.lost_minutes == planned.lost_minutes
+      leg == Leg { ..planned, enters: leg.enters, leaves: leg.leaves }
         and may_enter_at(train, index, cutoff, leg.enters)
+        and leg.leaves >= planned.earliest_exit
         and (index == 0 or found.legs[index - 1].leaves <= leg.enters)
         and leg.leaves == leg.enters + minutes_needed(line, train, index, stops)
         and occupancy.is_free(2 * train.section_of(index), leg.enters, leg.leaves)
@@ -128,6 +128,7 @@ fn possible_runs(
           and run.entry.from <= run.entry.to
           and may_enter_at(train, index, cutoff, run.entry.from)
           and may_enter_at(train, index, cutoff, run.entry.to)
+          and run.entry.from + run.minutes >= train.legs[index].earliest_exit
           and occupancy.is_free(
             2 * train.section_of(index),
             run.entry.from,
@@ -150,7 +151,8 @@ fn possible_runs(
     }
 
     last_entry += minutes
-    runs = clear_runs(occupancy, train.section_of(index), starts, window, last_exit: last_entry)
+    exit_window = Span { from: train.legs[index].earliest_exit, to: last_entry }
+    runs = clear_runs(occupancy, train.section_of(index), starts, window, exit_window)
     if runs.is_empty() { return none }
     by_leg.push(without_redundant(runs))
   }
@@ -219,16 +221,17 @@ fn without_redundant(runs: [Run]) -> List<Run> {
   kept
 }
 
-// The parts of these runs that enter within the window, and find the section free.
+// The parts of these runs that enter and leave within the windows, and find the section free.
 fn clear_runs(
   occupancy: Occupancy,
   section: Int,
   runs: [Run],
   window: Span,
-  last_exit: Minute,
+  exit_window: Span,
 ) -> List<Run> {
   claim every part in result {
     window.from <= part.entry.from <= part.entry.to <= window.to
+      and exit_window.from <= part.entry.from + part.minutes
       and occupancy.is_free(2 * section, part.entry.from, part.entry.to + part.minutes)
       and any run in runs {
         part.minutes == run.minutes
@@ -240,8 +243,8 @@ fn clear_runs(
 
   var clear = List<Run>()
   for run in runs {
-    from = max(run.entry.from, window.from)
-    to = min(min(run.entry.to, window.to), last_exit - run.minutes)
+    from = max(max(run.entry.from, window.from), exit_window.from - run.minutes)
+    to = min(min(run.entry.to, window.to), exit_window.to - run.minutes)
     for opening in occupancy.openings(section_track(section), Span { from, to }) {
       entry = Span { from: opening.from, to: min(to, opening.to - run.minutes) }
       if entry.from <= entry.to { clear.push(Run { ..run, entry }) }
@@ -276,8 +279,7 @@ fn trace_back(train: Train, by_leg: [List<Run>], horizon: Minute) -> Train {
   claim result.load == train.load and result.length_m == train.length_m
   claim result.legs.size == train.legs.size and result.arrival() <= horizon
   claim every index, leg in result.legs {
-    leg.ready == train.legs[index].ready
-      and leg.lost_minutes == train.legs[index].lost_minutes
+    leg == Leg { ..train.legs[index], enters: leg.enters, leaves: leg.leaves }
       and any run in by_leg[index] { run.includes(result.legs, index) }
   }
 
