@@ -440,6 +440,18 @@ test "a needless wait is dropped if that breaks no report" with scenarios {
   })
 }
 
+test "a train stays at its terminal if leaving later costs no time and no stop" with scenarios {
+  with_railway(team => {
+    set_line(team, [(40, 30), (20, 20), (40, 20), (30, 20)], slope: none, penalty: 10)
+    for (name, from) in [("L1", "10:20"), ("E1", "11:40"), ("L2", "11:40")] {
+      _ = book_named(team, name, from)
+    }
+
+    expect times_of(team, book_named(team, "E2", "10:00"))
+      == "11:35, Cedar 11:55-12:05, Birch 12:25, Ash 12:45-12:55, 13:25"
+  })
+}
+
 // Everyone works on the one railway, so a "customer" here is just a set of colleagues.
 fn set_up_colleagues(name: Str) -> Customer {
   admin = log_in("root")
