@@ -1,7 +1,7 @@
 // A slow, plain model of the railway, which goes minute by minute. It's written from SPEC.md, and
 // shares only its records with the real code.
 import random
-import ./booking { Booking, Load }
+import ./booking { Booking, Load, Train }
 import ./delays { Event }
 import ./line { Line, Section, Siding }
 
@@ -108,48 +108,64 @@ pub fn expect_safe(line: Line, bookings: [Booking]) {
   }
 }
 
-// The earliest that a new train can arrive, and the fewest stops with which it can do that.
-pub fn best_arrival(
-  line: Line,
-  bookings: [Booking],
-  load: Load,
-  length_m: Int,
-  from: Int,
-  deadline: Int,
-) -> (Int, Int)? {
+pub data Journey { arrival: Int, stops: Int, departure: Int }
+
+// The best that a train which hasn't started can do: the earliest arrival, then the fewest stops,
+// and then the last departure. It leaves no earlier than it was to, and keeps to what's been
+// reported.
+pub fn best_journey(line: Line, bookings: [Booking], train: Train, deadline: Int) -> Journey? {
+  Train { load, length_m, legs } = train
   taken = barred(line, bookings)
   route = sections_in_order(load, line.sections.size)
-  var reached = Set<(Int, Int)>()  // a minute, and the stops so far
-  for minute in from..=deadline { reached.add((minute, 0)) }
+  var reached = Map<(Int, Int), Int>()  // the last departure, by a minute and the stops so far
+  for minute in legs[0].enters..=deadline { reached[(minute, 0)] = minute }
 
   for i, section in route {
-    var starts = Set<(Int, Int, Int)>()  // the same, and the minutes that starting costs
-    for (arrived, stops) in reached {
-      starts.add((arrived, stops, 0))
+    var starts = Map<(Int, Int, Int), Int>()  // the same, and by the minutes that starting costs
+    for (arrived, stops), departure in reached {
+      keep_last(edit starts, (arrived, stops, 0), departure)
       if i == 0 { continue }
       siding = min(route[i - 1], section)
       if line.sidings[siding].length_m < length_m { continue }
       if load is :loaded and line.sidings[siding].is_on_forbidden_slope { continue }
+      penalty = if load is :loaded { line.stop_penalty_minutes } else { 0 }
       for minute in arrived..=deadline {
         if taken.has((:siding(siding), minute)) { break }
         if minute > arrived {
-          starts.add(
-            (minute, stops + 1, if load is :loaded { line.stop_penalty_minutes } else { 0 })
-          )
+          keep_last(edit starts, (minute, stops + 1, penalty), departure)
         }
       }
     }
 
     times = line.sections[section]
-    reached = Set()
-    for (enters, stops, extra) in starts {
+    reached = Map()
+    for (enters, stops, extra), departure in starts {
       leaves = enters
         + extra
+        + legs[i].lost_minutes
         + if load is :loaded { times.loaded_minutes } else { times.empty_minutes }
+      if enters < legs[i].ready or leaves < legs[i].earliest_exit { continue }
       is_free = every minute in enters..=leaves { not taken.has((:section(section), minute)) }
-      if is_free and leaves <= deadline { reached.add((leaves, stops)) }
+      if is_free and leaves <= deadline { keep_last(edit reached, (leaves, stops), departure) }
     }
   }
 
-  reached.keys().min()
+  (arrival, stops) = try reached.keys().min()
+  Journey { arrival, stops, departure: reached[(arrival, stops)] }
+}
+
+fn keep_last<K: Key + Plain>(edit departures: Map<K, Int>, key: K, departure: Int) {
+  edit last = departures.get_or_insert(key, departure)
+  last = max(last, departure)
+}
+
+pub fn journey_of(train: Train) -> Journey {
+  legs = train.legs
+  Journey {
+    arrival: legs[legs.size - 1].leaves,
+    stops: List
+      .filled_by(legs.size - 1, i => legs[i + 1].enters - legs[i].leaves)
+      .count(wait => wait > 0),
+    departure: legs[0].enters,
+  }
 }

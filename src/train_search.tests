@@ -1,6 +1,7 @@
 import random
 import ./booking { Booking, Crew }
 import ./crew_search
+import ./delays
 import ./model
 import ./safety
 import ./samples { crew_at, non_stop_at, sample_line }
@@ -71,13 +72,36 @@ fn compare_with_model(seed: u64) {
     }
 
     (load, length_m) = (Load.all[rng.below(2)], 1 + rng.below(2))
-    found = best_path(railway, occupancy, non_stop(railway, load, length_m, from), from, deadline)
-    expect found.map(train => (train.arrival(), train.stop_count()))
-      == model.best_arrival(railway, booked, load, length_m, from, deadline)
+    wish = non_stop(railway, load, length_m, from)
+    found = best_path(railway, occupancy, wish, from, deadline)
+    expect found.map(model.journey_of) == model.best_journey(railway, booked, wish, deadline)
 
     train = found else continue
     expect train.departure() >= from and safety.suits_line(railway, :train(train))
     booked.push(:train(train))
+  }
+
+  model.expect_safe(railway, booked)
+}
+
+test "a train that's late before it starts gets the model's best new path" (seed: u64) {
+  var rng = random.new(seed), booked = List<Booking>()
+  railway = model.random_line(edit rng)
+  for _ in 0..14 {
+    var late =
+      Booking.train(non_stop(railway, Load.all[rng.below(2)], 1 + rng.below(2), rng.below(100)))
+    for _ in 0..1 + rng.below(2) {
+      event = rng.choice(model.events_of(late).keys()) else panic("it has events")
+      late = delays.apply(railway, late, event, 1 + rng.below(10), now: 0).booking catch _ {
+        continue
+      }
+    }
+
+    :train(train) = late else panic("it's a crew")
+    deadline = train.arrival() + rng.below(100)
+    found = best_path(railway, Occupancy.of(railway, booked), train, 0, deadline)
+    expect found.map(model.journey_of) == model.best_journey(railway, booked, train, deadline)
+    booked.push(:train(found else continue))
   }
 
   model.expect_safe(railway, booked)
