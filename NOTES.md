@@ -13,7 +13,8 @@ None.
 5. A booking that was confirmed is never lost, and only a reported delay moves it.
 6. No plan has an event earlier than a controller's accepted report put it, which is its time in the
    plan just before the report, plus the minutes.
-7. Only planners book and cancel, only controllers report delays, and a stranger sees nothing.
+7. A newly booked train has no other path that arrives as early, stops as seldom and leaves later.
+8. Only planners book and cancel, only controllers report delays, and a stranger sees nothing.
 
 ## Other rules
 Booking
@@ -21,8 +22,8 @@ Booking
 - Trains run the whole line, and any number may stand at the mine or the port.
 - A siding holds one train, and the main line beside it stays open. A forbidden slope is marked on a
   siding, since trains are never planned to stop anywhere else.
-- A train gets the earliest arrival, and then the fewest stops. It spends spare time at its terminal
-  where it can.
+- A train gets the earliest arrival, then the fewest stops, and then the last departure. That goes
+  for a new booking, and for a train that hasn't started when a revision gives it a new path.
 - The stop penalty is added to the section after the stop. Starting from the mine costs none.
 - A crew takes its sections and the sidings between them. Its journey to the site isn't booked.
 - Times are whole minutes. `not_before` is rounded up, and counts as now if it's past. `finish_by` is

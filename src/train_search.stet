@@ -22,9 +22,9 @@ pub fn non_stop(line: Line, load: Load, length_m: Metres, departure: Minute) -> 
   train
 }
 
-// Gives a train the path that arrives first, and of those one with the fewest stops. It never
-// departs earlier than it did, and keeps the legs that it entered before `cutoff`. Returns none if
-// no path arrives by the deadline.
+// Gives a train the path that arrives first, then has the fewest stops, and then departs last. It
+// never departs earlier than it did, and keeps the legs that it entered before `cutoff`. Returns
+// none if no path arrives by the deadline.
 pub fn best_path(
   line: Line,
   occupancy: Occupancy,
@@ -39,14 +39,45 @@ pub fn best_path(
   // The work grows with how far ahead the search looks, and most trains lose little time.
   var slack = 30
   loop {
-    horizon = min(train.arrival() + slack, deadline)
-    if possible_runs(line, occupancy, train, cutoff, horizon) is some(runs) {
-      return trace_back(train, runs, horizon)
+    bounds = Span { from: train.departure(), to: min(train.arrival() + slack, deadline) }
+    if first_to_arrive(line, occupancy, train, cutoff, bounds) is some(found) {
+      return depart_last(line, occupancy, train, cutoff, found)
     }
 
-    if horizon == deadline { return none }
+    if bounds.to == deadline { return none }
     slack *= 4
   }
+}
+
+// Searches again from just after the departure, until that would cost time or a stop.
+fn depart_last(
+  line: Line,
+  occupancy: Occupancy,
+  train: Train,
+  cutoff: Minute,
+  take path: Train,
+) -> Train {
+  loop {
+    bounds = Span { from: path.departure() + 1, to: path.arrival() }
+    later = first_to_arrive(line, occupancy, train, cutoff, bounds) else return path
+    if later.stop_count() > path.stop_count() { return path }
+    path = later
+  }
+}
+
+// Of the paths that lie within the bounds, one with the earliest arrival and then the fewest stops.
+fn first_to_arrive(
+  line: Line,
+  occupancy: Occupancy,
+  train: Train,
+  cutoff: Minute,
+  bounds: Span,
+) -> Train? {
+  claim if result is some(found) {
+    is_path_for(line, occupancy, train, cutoff, found) and found.arrival() <= bounds.to
+  }
+
+  trace_back(train, try possible_runs(line, occupancy, train, cutoff, bounds), bounds.to)
 }
 
 // Whether `found` is the same train on a path that it may take.
@@ -118,7 +149,7 @@ fn possible_runs(
   occupancy: Occupancy,
   train: Train,
   cutoff: Minute,
-  horizon: Minute,
+  bounds: Span,
 ) -> List<List<Run>>? {
   require train.legs.size == line.sections.size
   claim if result is some(found) {
@@ -138,14 +169,15 @@ fn possible_runs(
     }
   }
 
-  var by_leg = List<List<Run>>(), last_entry = horizon
+  var by_leg = List<List<Run>>(), last_entry = bounds.to
   for index in 0..train.legs.size { last_entry -= running_minutes(line, train, index) }
 
   for index in 0..train.legs.size {
     window = entry_window(train, index, cutoff, last_entry)
     minutes = running_minutes(line, train, index)
     starts = if index == 0 {
-      List.filled(1, Run { entry: window, minutes, stops: 0, waits_from: none })
+      entry = Span { from: bounds.from, to: last_entry }
+      List.filled(1, Run { entry, minutes, stops: 0, waits_from: none })
     } else {
       onward_runs(line, occupancy, train, index, by_leg[index - 1])
     }
@@ -318,7 +350,7 @@ fn trace_back(train: Train, by_leg: [List<Run>], horizon: Minute) -> Train {
 }
 
 // Of the runs that can end at a wanted time, the one with the fewest stops. On a tie it's the
-// latest, so that the train spends its spare time at its terminal and not in a siding.
+// latest, which keeps waits short and leaves `depart_last` little to do.
 fn best_run(runs: [Run], wanted: Span) -> Run {
   claim runs.has(result) and result.exit().from <= wanted.to and wanted.from <= result.exit().to
 
