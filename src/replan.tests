@@ -116,7 +116,7 @@ test "after any delays the plan is safe, its past is unchanged and nothing start
 }
 
 test "a train that has restarted from a siding can still be given its own path" {
-  try_random_delays(9683996006963790828)
+  try_random_delays(each(9683996006963790828, 3435309389309024075))
 }
 
 fn try_random_delays(seed: u64) {
