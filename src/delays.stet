@@ -1,7 +1,8 @@
 // What a reported delay does to the booking that it's about, before any other is considered.
-import ./booking { Booking, Crew, Train }
+import ./booking { Booking, Crew, Leg, Train }
 import ./line { Line }
 import ./minutes { Minute, minutes_per_day, Span }
+import ./safety
 import ./train_search
 
 pub type DelayMinutes = Int where 1 <= it <= 7 * minutes_per_day
@@ -35,6 +36,11 @@ pub fn apply(
   minutes: DelayMinutes,
   now: Minute,
 ) -> Draft {
+  claim if succeeds {
+    time_of(booking, event) is some(minute)
+      and is_held_until(result.booking, event, minute + minutes)
+  }
+
   (late, planned) = match (booking, event) {
     (:train(train), :departure(place)) => hold(line, train, place, minutes)
     (:train(train), :arrival(place)) => slow(train, place, minutes)
@@ -96,3 +102,50 @@ fn postpone_from_exit(edit train: Train, index: Int, minutes: Int) {
 }
 
 fn with_period(crew: Crew, period: Span) -> Booking { :crew(Crew { ..crew, period }) }
+
+// ## Why a report holds
+
+// The leg that begins with this departure, or ends with this arrival.
+spec fn leg_with(train: Train, event: Event) -> Leg? {
+  match (train.load, event) {
+    (:loaded, :departure(place)) => train.legs.get(place)
+    (:loaded, :arrival(place)) => train.legs.get(place - 1)
+    (:empty, :departure(place)) => train.legs.get(train.legs.size - place)
+    (:empty, :arrival(place)) => train.legs.get(train.legs.size - place - 1)
+    (_, :start | :finish) => none
+  }
+}
+
+// When an event is planned for, if the booking has it.
+pub spec fn time_of(booking: Booking, event: Event) -> Minute? {
+  match (booking, event) {
+    (:train(train), :departure(_)) => leg_with(train, event)?.enters
+    (:train(train), :arrival(_)) => leg_with(train, event)?.leaves
+    (:crew(crew), :start) => crew.period.from
+    (:crew(crew), :finish) => crew.period.to
+    else => none
+  }
+}
+
+// Whether the booking records that the event can't be before this minute.
+pub spec fn is_held_until(booking: Booking, event: Event, minute: Int) -> Bool {
+  match booking {
+    :train(train) => leg_with(train, event) is some(leg)
+      and minute <= if event is :departure(_) { leg.ready } else { leg.earliest_exit }
+    :crew(_) => time_of(booking, event) is some(planned) and minute <= planned
+  }
+}
+
+// A move that passes the store's checks keeps the event that late, and leaves it held for the next.
+pub proof fn a_report_outlasts_a_move(
+  line: Line,
+  before: Booking,
+  after: Booking,
+  event: Event,
+  minute: Int,
+) {
+  require is_held_until(before, event, minute)
+  require safety.remembers_reports(before, after) and safety.suits_line(line, after)
+  claim time_of(after, event) is some(planned) and minute <= planned
+  claim is_held_until(after, event, minute)
+}

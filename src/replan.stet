@@ -5,6 +5,7 @@ import ./delays { Draft }
 import ./line { Line }
 import ./minutes { end_of_time, Minute }
 import ./occupancy { Occupancy }
+import ./safety
 import ./search
 import ./train_search
 
@@ -16,6 +17,11 @@ const max_attempts = 200
 
 // Returns a booking for each draft. Those that aren't late must be clear of each other.
 pub fn revise(line: Line, drafts: [Draft]) -> List<Booking> {
+  claim if succeeds {
+    result.size == drafts.size
+      and every at, draft in drafts { safety.remembers_reports(draft.booking, result[at]) }
+  }
+
   order = List.filled_by(drafts.size, at => at).sorted_by(at => priority(drafts[at].booking))
   var plan = clear_the_line(line, drafts, order.filter(at => is_on_line(drafts[at])))
 
@@ -48,6 +54,12 @@ fn is_on_line(draft: Draft) -> Bool {
 // The occupancy has all of each booking that's been placed, and what the others have begun.
 type Plan { occupancy: Occupancy, moved: Map<Int, Booking> = Map() }
 
+spec fn Plan.remembers(self, drafts: [Draft]) -> Bool {
+  every at, draft in drafts {
+    if @moved.get(at) is some(booking) { safety.remembers_reports(draft.booking, booking) }
+  }
+}
+
 fn Plan.new(line: Line, drafts: [Draft]) -> Plan {
   var occupancy = Occupancy(line)
   for draft in drafts {
@@ -66,6 +78,8 @@ fn Plan.new(line: Line, drafts: [Draft]) -> Plan {
 // Places the bookings that are on the line. One of them can take the only siding that another could
 // reach, so whichever is stranded goes first in the next attempt.
 fn clear_the_line(line: Line, drafts: [Draft], take order: List<Int>) -> Plan {
+  claim if succeeds { result.remembers(drafts) }
+
   begun = Plan(line, drafts)
   var tried = Set<List<Int>>()
   loop {
@@ -85,6 +99,8 @@ fn place_all(line: Line, drafts: [Draft], take plan: Plan, order: [Int]) -> Plan
 }
 
 fn Plan.place(edit self, line: Line, drafts: [Draft], position: Int) {
+  claim if (old self).remembers(drafts) { @remembers(drafts) }
+
   Draft { booking, cutoff, is_late, .. } = drafts[position]
   @occupancy.release(booking, cutoff)
   if is_late or not @occupancy.has_room_for(booking) {
@@ -97,6 +113,8 @@ fn Plan.place(edit self, line: Line, drafts: [Draft], position: Int) {
 
 // A train that kept its path may be waiting for a booking that no longer comes at that time.
 fn Plan.drop_needless_waits(edit self, line: Line, drafts: [Draft], order: [Int]) {
+  claim if (old self).remembers(drafts) { @remembers(drafts) }
+
   vacated = @moved.keys().map(position => drafts[position].planned)
   for position in order {
     Draft { booking, planned, cutoff, .. } = drafts[position]

@@ -84,6 +84,21 @@ fn is_workable(line: Line, train: Train, index: Int) -> Bool {
   leg.leaves == leg.enters + running + penalty + leg.lost_minutes
 }
 
+// Whether a booking that's been moved is still held to every time that reports had given it. A
+// crew's period stands for those times, since it only ever moves later.
+pub fn remembers_reports(before: Booking, after: Booking) -> Bool {
+  match (before, after) {
+    (:train(was), :train(train)) => train.load == was.load
+      and train.legs.size == was.legs.size
+      and every index, leg in train.legs {
+        leg.ready >= was.legs[index].ready and leg.earliest_exit >= was.legs[index].earliest_exit
+      }
+    (:crew(was), :crew(crew)) =>
+      crew.period.from >= was.period.from and crew.period.to >= was.period.to
+    (:train(_), :crew(_)) | (:crew(_), :train(_)) => false
+  }
+}
+
 // ## What follows from the rules
 
 pub proof fn a_suitable_booking_does_no_harm(line: Line, booking: Booking) {

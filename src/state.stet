@@ -81,6 +81,13 @@ pub State is saved_state.Stored {
 
     tx.guard_rule("planners add and remove bookings, and controllers move them", has_role)
 
+    remembers_reports = bookings.all_changes(before.bookings, (_, old_row, new_row) => {
+      (some(was), some(row)) = (old_row, new_row) else return true
+      safety.remembers_reports(was.booking, row.booking)
+    })
+
+    tx.guard_rule("no move forgets a reported delay", remembers_reports)
+
     // A new line bears on every open booking. Otherwise only those that were saved need a test.
     var affected = if line == before.line {
       Set<Text>()

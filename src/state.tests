@@ -5,8 +5,12 @@ import ./samples { crew_at, non_stop_at, sample_line, train_at }
 
 // Whether someone in this role may make the edit, when a loaded train "a" runs from 0 to 120.
 fn is_allowed(role: Role, make_edit: fn(edit State)) -> Bool {
+  is_allowed_with(non_stop_at(:loaded, 0), role, make_edit)
+}
+
+fn is_allowed_with(a: Booking, role: Role, make_edit: fn(edit State)) -> Bool {
   var before = State { line: sample_line() }
-  before.put("a", non_stop_at(:loaded, 0))
+  before.put("a", a)
   var after = copy before, tx = saved_state.fake_tx("someone", Moment.epoch(), role.number)
   make_edit(edit after)
   saved_state.run_rules(before, after, edit tx)
@@ -44,4 +48,12 @@ test "only an admin changes the line, and only so that its bookings still fit" {
   slower.sections[1].loaded_minutes = 31
   expect not is_allowed(role, state => state.line = slower)
   expect not is_allowed(role, state => state.line = none)
+}
+
+test "not even an admin can take back a reported delay" {
+  event = each(delays.Event.departure(2), :arrival(2), :start, :finish)
+  booking = if event is :start | :finish { crew_at(0, 1, 20, 50) } else { non_stop_at(:loaded, 0) }
+  late = delays.apply(sample_line(), booking, event, 10, now: 0).booking
+  expect is_allowed_with(booking, :admin, state => state.put("a", late))
+  expect not is_allowed_with(late, :admin, state => state.put("a", booking))
 }
