@@ -41,10 +41,11 @@ Delays
   place, and is refused where the train may not wait.
 - A train may make up time after the place where it was reported late. A needless wait is dropped
   where that breaks no report.
-- Data from before reported arrivals had their times stored (`LegV1`) keeps each such arrival no
-  earlier than it was then planned.
+- Old data (`LegV1`) has a late arrival's minutes but not its time. Such an arrival is held to the
+  time that was planned when the data was upgraded.
 - Whatever is on the line is planned first, and then what hasn't started. Within each, the order is
-  crews, loaded trains and empty ones, unless that would strand a train.
+  crews, loaded trains and empty ones, unless that would strand a train. A new path is the best one
+  when its turn comes, and isn't looked at again if another train then drops a needless wait.
 - A revision never makes a booking start earlier, so a delay can't be taken back. It may push a
   booking past its `finish_by`.
 - An event can be reported late until 24 hours after its planned time.
