@@ -1,3 +1,6 @@
+import random
+import ./draws
+import ./model
 import ./samples { crew_at, non_stop_at, sample_line }
 
 fn late(booking: Booking, event: Event, now: Minute = 0) -> Draft {
@@ -50,4 +53,33 @@ test "a report that comes afterward says nothing of what followed the event" {
   expect late(train, :arrival(1), now: 1_470).cutoff == 40
   expect late(train, :departure(0), now: 100).cutoff == 11
   expect late(train, :arrival(1), now: 1_471) fails :too_old
+}
+
+test "a delay does what the model says, and is refused only when the model refuses it" (seed: u64) {
+  var rng = random.new(seed)
+  railway = model.random_line(edit rng)
+  var plan = draws.random_plan(edit rng, railway)
+  for _ in 0..100 {
+    at = rng.below(plan.size)
+    event = draws.any_event(edit rng, railway)
+    (minutes, now) = (1 + rng.below(10), rng.below(200) + [0, 24 * 60][rng.below(2)])
+    expected = model.after_delay(railway, plan[at], event, minutes, now) catch refusal {
+      expect refusal_of(railway, plan[at], event, minutes, now) == refusal
+      continue
+    }
+
+    expect apply(railway, plan[at], event, minutes, now) == expected
+    plan[at] = expected.booking
+  }
+}
+
+fn refusal_of(
+  railway: Line,
+  booking: Booking,
+  event: Event,
+  minutes: DelayMinutes,
+  now: Minute,
+) -> DelayError? {
+  _ = apply(railway, booking, event, minutes, now) catch refusal { return refusal }
+  none
 }

@@ -1,9 +1,10 @@
-// A slow, plain model of the railway, which goes minute by minute. It's written from SPEC.md, and
-// shares only its records with the real code.
+// A slow, plain model of the railway, which goes minute by minute. It's written from SPEC.md and
+// NOTES.md, and shares only its records with the real code.
 import random
 import ./booking { Booking, Load, Train }
-import ./delays { Event }
+import ./delays { DelayError, Draft, Event }
 import ./line { Line, Section, Siding }
+import ./minutes { Span }
 
 // A short line with small times, so that a few bookings are enough to crowd it.
 pub fn random_line(edit rng: random.Rng) -> Line {
@@ -77,6 +78,60 @@ pub fn events_of(booking: Booking) -> Map<Event, Int> {
   }
 
   found
+}
+
+pub fn period_of(booking: Booking) -> Span {
+  times = events_of(booking).values()
+  Span { from: times[0], to: times[times.size - 1] }
+}
+
+pub fn can_stand_in(siding: Siding, train: Train) -> Bool {
+  train.length_m <= siding.length_m and (train.load is :empty or not siding.is_on_forbidden_slope)
+}
+
+// What a report does to its own booking.
+pub fn after_delay(line: Line, booking: Booking, event: Event, minutes: Int, now: Int) -> Draft {
+  events = events_of(booking)
+  reported = events.keys().find(event) else fail DelayError.no_such_event
+  var late = copy booking, times = events.values()
+  for edit time in times[reported..] { time += minutes }
+
+  match edit late {
+    :crew(crew) => crew.period = Span { from: times[0], to: times[1] }
+    :train(train) => {
+      if event is :departure(place) {
+        train.legs[reported / 2].ready = times[reported]
+        if reported > 0 and not can_stand_in(line.sidings[place - 1], train) {
+          fail DelayError.cannot_wait_there
+        }
+
+        was_to_run_through = events.get(:arrival(place)) == events[event]
+        if was_to_run_through and train.load is :loaded {
+          for edit time in times[reported + 1..] { time += line.stop_penalty_minutes }
+        }
+      } else {
+        train.legs[reported / 2].earliest_exit = times[reported]
+        train.legs[reported / 2].lost_minutes += minutes
+      }
+
+      for i in 0..train.legs.size {
+        train.legs[i].enters = times[2 * i]
+        train.legs[i].leaves = times[2 * i + 1]
+      }
+    }
+  }
+
+  if now - events[event] > 24 * 60 { fail DelayError.too_old }
+
+  // Nothing is known of what followed the event. A train may still stop in the minute that it
+  // arrives, but can't take back a departure.
+  first_unknown = if event is :arrival(_) | :finish { times[reported] } else { times[reported] + 1 }
+  Draft {
+    booking: late,
+    cutoff: min(now, first_unknown),
+    is_late: true,
+    planned: period_of(booking),
+  }
 }
 
 // The places and minutes that a further booking may not use.

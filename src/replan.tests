@@ -1,10 +1,9 @@
 import random
-import ./booking { Load }
 import ./delays { DelayMinutes, Event }
+import ./draws { random_plan }
 import ./model
 import ./safety
 import ./samples { crew_at, non_stop_at, sample_line, train_at }
-import ./train_search
 
 // Revises these bookings on the sample line, when the first of them is late.
 fn revised(bookings: [Booking], event: Event, minutes: DelayMinutes, now: Minute) -> List<Booking> {
@@ -73,25 +72,6 @@ test "one delay is remembered when another is reported" {
   first = revised(crossing().reversed(), :departure(2), 100, now: 20)
   second = revised(first.reversed(), :arrival(1), 60, now: 20)
   expect times(second[1])[2] == (165, 185)
-}
-
-fn random_plan(edit rng: random.Rng, railway: Line) -> List<Booking> {
-  var booked = List<Booking>()
-  for _ in 0..12 {
-    (from, section) = (rng.below(120), rng.below(railway.sections.size))
-    wish = if rng.below(6) == 0 {
-      crew_at(rng.below(section + 1), section, from, from + 1 + rng.below(20))
-    } else {
-      Booking.train(train_search.non_stop(railway, Load.all[rng.below(2)], 1 + rng.below(2), from))
-    }
-
-    booked.push(
-      search.earliest(railway, Occupancy.of(railway, booked), wish, 0, end_of_time)
-        else panic("there's no deadline")
-    )
-  }
-
-  booked
 }
 
 fn random_event(edit rng: random.Rng, railway: Line, booking: Booking) -> Event {
