@@ -41,6 +41,39 @@ pub fn apply(
       and is_held_until(result.booking, event, minute + minutes)
   }
 
+  // It's refused for these reasons, and no others.
+  claim not safety.suits_line(line, booking) or match time_of(booking, event) {
+    none => fails DelayError.no_such_event
+    some(minute) => if is_forbidden_wait(line, booking, event) {
+      fails DelayError.cannot_wait_there
+    } else if now - minute > 24 * 60 {
+      fails DelayError.too_old
+    } else {
+      succeeds
+    }
+  }
+
+  claim if succeeds { result.is_late }
+  claim if succeeds and safety.suits_line(line, booking) { safety.suits_line(line, result.booking) }
+
+  // The event moves by exactly these minutes, and nothing before it moves at all.
+  claim if succeeds
+      and safety.suits_line(line, booking)
+      and time_of(booking, event) is some(minute) {
+    time_of(result.booking, event) is some(moved)
+      and moved == minute + minutes
+      and min(now, moved) <= result.cutoff <= min(now, moved + 1)
+      and safety.agree_before(minute, booking, result.booking)
+  }
+
+  // Only a late arrival loses running time, and only in the section before that place.
+  claim if succeeds and booking is :train(was) {
+    result.booking is :train(train) and every place in 0..line.sections.size + 1 {
+      lost_before(train, place)
+        == lost_before(was, place) + if event == :arrival(place) { minutes } else { 0 }
+    }
+  }
+
   (late, planned) = match (booking, event) {
     (:train(train), :departure(place)) => hold(line, train, place, minutes)
     (:train(train), :arrival(place)) => slow(train, place, minutes)
@@ -114,6 +147,19 @@ spec fn leg_with(train: Train, event: Event) -> Leg? {
     (:empty, :arrival(place)) => train.legs.get(train.legs.size - place - 1)
     (_, :start | :finish) => none
   }
+}
+
+spec fn lost_before(train: Train, place: Size) -> Int {
+  leg_with(train, :arrival(place))?.lost_minutes else 0
+}
+
+// Whether this is a departure from a siding that's too short, or a loaded train's from a slope.
+spec fn is_forbidden_wait(line: Line, booking: Booking, event: Event) -> Bool {
+  booking is :train(train)
+    and event is :departure(place)
+    and line.sidings.get(place - 1) is some(siding)
+    and (siding.length_m < train.length_m
+      or (train.load is :loaded and siding.is_on_forbidden_slope))
 }
 
 // When an event is planned for, if the booking has it.

@@ -20,6 +20,13 @@ pub spec fn keeps_to_period(booking: Booking) -> Bool {
   }
 }
 
+// Whether the two are in the same places at every minute before `cutoff`.
+pub spec fn agree_before(cutoff: Int, a: Booking, b: Booking) -> Bool {
+  every track: Int, minute: Int {
+    if minute < cutoff { a.occupies(track, minute) == b.occupies(track, minute) }
+  }
+}
+
 // Whether the booking at this position keeps every rule, by itself and with each of the others.
 pub fn is_safe_among(line: Line, bookings: [Booking], position: Int) -> Bool {
   claim if result { suits_line(line, bookings[position]) }
