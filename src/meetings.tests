@@ -1,3 +1,6 @@
+import random
+import ./draws
+import ./model
 import ./samples { crew_at, non_stop_at, sample_line, train_at }
 
 test "a train that waits for two others has two meetings, until each has happened" {
@@ -13,4 +16,32 @@ test "a train that waits for two others has two meetings, until each has happene
   overtaking = Meeting { kind: :overtaking, siding: 1, at: 165, passing: 0, waiting: 1, wait }
   expect upcoming(sample_line(), bookings, 60) == [crossing, overtaking]
   expect upcoming(sample_line(), bookings, 61) == [overtaking]
+}
+
+test "the list has each place where two trains change order, and nothing else" (seed: u64) {
+  _ = compare_with_model(seed)
+}
+
+test "the drawn plans have both kinds of meeting" {
+  var kinds = Set<MeetingKind>()
+  for seed in 0..20 {
+    kinds.extend(compare_with_model(u64(seed)).map(meeting => meeting.kind))
+  }
+
+  expect kinds.size == 2
+}
+
+fn compare_with_model(seed: u64) -> List<Meeting> {
+  var rng = random.new(seed)
+  railway = model.random_line(edit rng)
+  plan = draws.random_plan(edit rng, railway)
+  expected = model.meetings_of(railway, plan)
+  expect upcoming(railway, plan, 0) == expected
+  for meeting in expected {
+    for now in [meeting.at, meeting.at + 1] {
+      expect upcoming(railway, plan, now) == expected.filter(each => each.at >= now)
+    }
+  }
+
+  expected
 }

@@ -4,6 +4,7 @@ import random
 import ./booking { Booking, Load, Train }
 import ./delays { DelayError, Draft, Event }
 import ./line { Line, Section, Siding }
+import ./meetings { Meeting }
 import ./minutes { Span }
 
 // A short line with small times, so that a few bookings are enough to crowd it.
@@ -223,4 +224,39 @@ pub fn journey_of(train: Train) -> Journey {
       .count(wait => wait > 0),
     departure: legs[0].enters,
   }
+}
+
+// Two trains have met at a siding if each is the first to use one of the sections beside it.
+pub fn meetings_of(line: Line, bookings: [Booking]) -> List<Meeting> {
+  var found = List<Meeting>()
+  for siding in 0..line.sidings.size {
+    for waiting, first in bookings {
+      for passing, second in bookings {
+        (:train(a), :train(b)) = (first, second) else continue
+        if is_ahead(a, b, siding) == is_ahead(a, b, siding + 1) { continue }
+
+        (place, events) = (siding + 1, events_of(first))
+        wait = Span { from: events[:arrival(place)], to: events[:departure(place)] }
+        if wait.from == wait.to { continue }
+        found.push(Meeting {
+          kind: if a.load == b.load { :overtaking } else { :crossing },
+          siding,
+          at: events_of(second)[:arrival(place)],
+          passing,
+          waiting,
+          wait,
+        })
+      }
+    }
+  }
+
+  found.sorted_by(meeting => (meeting.at, meeting.siding))
+}
+
+fn is_ahead(a: Train, b: Train, section: Int) -> Bool {
+  entry_to(a, section) < entry_to(b, section)
+}
+
+fn entry_to(train: Train, section: Int) -> Int {
+  train.legs[if train.load is :loaded { section } else { train.legs.size - 1 - section }].enters
 }
