@@ -42,7 +42,7 @@ pub fn apply(
   }
 
   // It's refused for these reasons, and no others.
-  claim not safety.suits_line(line, booking) or match time_of(booking, event) {
+  claim not safety.fits_line(line, booking) or match time_of(booking, event) {
     none => fails DelayError.no_such_event
     some(minute) => if is_forbidden_wait(line, booking, event) {
       fails DelayError.cannot_wait_there
@@ -54,11 +54,11 @@ pub fn apply(
   }
 
   claim if succeeds { result.is_late }
-  claim if succeeds and safety.suits_line(line, booking) { safety.suits_line(line, result.booking) }
+  claim if succeeds and safety.fits_line(line, booking) { safety.fits_line(line, result.booking) }
 
   // The event moves by exactly these minutes, and nothing before it moves at all.
   claim if succeeds
-      and safety.suits_line(line, booking)
+      and safety.fits_line(line, booking)
       and time_of(booking, event) is some(minute) {
     time_of(result.booking, event) is some(moved)
       and moved == minute + minutes
@@ -158,8 +158,7 @@ spec fn is_forbidden_wait(line: Line, booking: Booking, event: Event) -> Bool {
   booking is :train(train)
     and event is :departure(place)
     and line.sidings.get(place - 1) is some(siding)
-    and (siding.length_m < train.length_m
-      or (train.load is :loaded and siding.is_on_forbidden_slope))
+    and not safety.can_stand_in(siding, train)
 }
 
 // When an event is planned for, if the booking has it.
@@ -191,7 +190,7 @@ pub proof fn a_report_outlasts_a_move(
   minute: Int,
 ) {
   require is_held_until(before, event, minute)
-  require safety.remembers_reports(before, after) and safety.suits_line(line, after)
+  require safety.remembers_reports(before, after) and safety.fits_line(line, after)
   claim time_of(after, event) is some(planned) and minute <= planned
   claim is_held_until(after, event, minute)
 }

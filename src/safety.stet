@@ -1,6 +1,39 @@
 // The safety rules, as tests of finished bookings. They know nothing of how a path is found.
 import ./booking { Booking, Train }
-import ./line { Line, Track }
+import ./line { Line, Siding, Track }
+
+// The rules of SPEC.md, for a whole plan.
+pub spec fn is_safe(line: Line, bookings: [Booking]) -> Bool {
+  (every booking in bookings { fits_line(line, booking) }) and every i, a in bookings {
+    every j, b in bookings { i == j or never_close(line, a, b) }
+  }
+}
+
+// The rules for one booking by itself, which `suits_line` tests.
+pub spec fn fits_line(line: Line, booking: Booking) -> Bool {
+  match booking {
+    :crew(crew) => crew.last_section < line.sections.size and crew.period.from < crew.period.to
+    :train(train) => train.legs.size == line.sections.size and every index, leg in train.legs {
+      stops = train.stops_before(index)
+      leg.ready <= leg.enters
+        and leg.earliest_exit <= leg.leaves
+        and (index == 0 or train.legs[index - 1].leaves <= leg.enters)
+        and leg.leaves == leg.enters + minutes_needed(line, train, index, stops)
+        and (not stops or can_stand_in(line.sidings[train.siding_before(index)], train))
+    }
+  }
+}
+
+pub spec fn minutes_needed(line: Line, train: Train, index: Int, after_stop: Bool) -> Int {
+  section = line.sections[train.section_of(index)]
+  penalty = if after_stop { line.stop_penalty_minutes } else { 0 }
+  train.legs[index].lost_minutes
+    + if train.load is :loaded { section.loaded_minutes + penalty } else { section.empty_minutes }
+}
+
+pub spec fn can_stand_in(siding: Siding, train: Train) -> Bool {
+  train.length_m <= siding.length_m and not (train.load is :loaded and siding.is_on_forbidden_slope)
+}
 
 // Whenever one booking is on a track, the other isn't there within the margin before or after.
 pub spec fn never_close(line: Line, a: Booking, b: Booking) -> Bool {
@@ -29,7 +62,7 @@ pub spec fn agree_before(cutoff: Int, a: Booking, b: Booking) -> Bool {
 
 // Whether the booking at this position keeps every rule, by itself and with each of the others.
 pub fn is_safe_among(line: Line, bookings: [Booking], position: Int) -> Bool {
-  claim if result { suits_line(line, bookings[position]) }
+  claim if result { fits_line(line, bookings[position]) }
   claim every at, other in bookings {
     if result and at != position and keeps_to_period(other) {
       never_close(line, bookings[position], other)
@@ -63,6 +96,8 @@ fn keep_apart_on(line: Line, a: Booking, b: Booking, track: Track) -> Bool {
 
 // Whether a booking could be worked if it had the line to itself.
 pub fn suits_line(line: Line, booking: Booking) -> Bool {
+  claim result == fits_line(line, booking)
+
   match booking {
     :train(train) => train.legs.size == line.sections.size
       and every leg in 0..train.legs.size { is_workable(line, train, leg) }
@@ -109,7 +144,7 @@ pub fn remembers_reports(before: Booking, after: Booking) -> Bool {
 // ## What follows from the rules
 
 pub proof fn a_suitable_booking_does_no_harm(line: Line, booking: Booking) {
-  require suits_line(line, booking)
+  require fits_line(line, booking)
   claim if booking is :train(train) {
     train.legs.size == line.sections.size and runs_in_order(train)
   }

@@ -7,6 +7,7 @@ import ./booking { Leg, Load, Train }
 import ./line { Line, max_sidings, Metres, section_track, siding_track }
 import ./minutes { Minute, Span }
 import ./occupancy { Occupancy }
+import ./safety { minutes_needed }
 
 // The path that a train would take if it had the line to itself.
 pub fn non_stop(line: Line, load: Load, length_m: Metres, departure: Minute) -> Train {
@@ -112,13 +113,6 @@ spec fn may_enter_at(train: Train, index: Int, cutoff: Int, minute: Int) -> Bool
   planned = train.legs[index]
   if planned.enters < cutoff { return minute == planned.enters }
   minute >= cutoff and minute >= if index == 0 { planned.enters } else { planned.ready }
-}
-
-spec fn minutes_needed(line: Line, train: Train, index: Int, after_stop: Bool) -> Int {
-  section = line.sections[train.section_of(index)]
-  penalty = if after_stop { line.stop_penalty_minutes } else { 0 }
-  train.legs[index].lost_minutes
-    + if train.load is :loaded { section.loaded_minutes + penalty } else { section.empty_minutes }
 }
 
 // A range of ways to run one leg, which differ only in when they enter its section.
