@@ -1,9 +1,10 @@
 // Random plans and reports, for the tests that compare the real code with the model.
 import random
 import ./booking { Booking, Load }
-import ./delays { Event }
+import ./delays { Draft, Event }
 import ./line { Line }
 import ./minutes { end_of_time, Minute }
+import ./model
 import ./occupancy { Occupancy }
 import ./samples { crew_at }
 import ./search
@@ -32,4 +33,31 @@ pub fn random_plan(edit rng: random.Rng, railway: Line) -> List<Booking> {
 pub fn any_event(edit rng: random.Rng, railway: Line) -> Event {
   place = rng.below(railway.sections.size + 1)
   [Event.departure(place), :arrival(place), :start, :finish][rng.below(4)]
+}
+
+// The plan with up to three of its bookings late. Most of those haven't ended.
+pub fn random_drafts(
+  edit rng: random.Rng,
+  railway: Line,
+  plan: [Booking],
+  now: Minute,
+) -> List<Draft> {
+  var drafts = plan.map(booking => Draft {
+    booking,
+    cutoff: now,
+    is_late: false,
+    planned: model.period_of(booking),
+  })
+
+  var positions = List.filled_by(plan.size, at => at)
+  positions.retain(at => drafts[at].planned.to + 10 > now)
+  rng.shuffle(edit positions)
+  for at in positions.first_items(1 + rng.below(3)) {
+    event = rng.choice(model.events_of(plan[at]).keys()) else panic("it has events")
+    drafts[at] = model.after_delay(railway, plan[at], event, 1 + rng.below(20), now) catch _ {
+      continue
+    }
+  }
+
+  drafts
 }

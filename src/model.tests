@@ -135,17 +135,33 @@ pub fn after_delay(line: Line, booking: Booking, event: Event, minutes: Int, now
   }
 }
 
+// Where a booking has been before `cutoff`, and where it's bound to be. A train has to run on to
+// the end of its section, and a crew has to finish, but a wait can end at any time.
+pub fn commitments(booking: Booking, cutoff: Int) -> List<(Place, Int)> {
+  used = whereabouts(booking)
+  entered = Set.of(used.filter(((_, minute)) => minute < cutoff).map(((place, _)) => place))
+  used.filter(((place, minute)) => {
+    entered.has(place) and (minute <= cutoff or place is :section(_) or booking is :crew(_))
+  })
+}
+
 // The places and minutes that a further booking may not use.
-fn barred(line: Line, bookings: [Booking]) -> Set<(Place, Int)> {
-  var found = Set<(Place, Int)>()
+pub type Barred = Set<(Place, Int)>
+
+pub fn bar(edit found: Barred, line: Line, used: [(Place, Int)]) {
+  for (place, minute) in used {
+    for offset in 1 - line.margin_minutes..line.margin_minutes {
+      found.add((place, minute + offset))
+    }
+  }
+}
+
+pub fn barred(line: Line, bookings: [Booking]) -> Barred {
+  var found: Barred = Set()
   for booking in bookings {
     used = whereabouts(booking)
     expect not used.any(spot => found.has(spot))
-    for (place, minute) in used {
-      for offset in 1 - line.margin_minutes..line.margin_minutes {
-        found.add((place, minute + offset))
-      }
-    }
+    bar(edit found, line, used)
   }
 
   found
@@ -166,12 +182,17 @@ pub fn expect_safe(line: Line, bookings: [Booking]) {
 
 pub data Journey { arrival: Int, stops: Int, departure: Int }
 
-// The best that a train which hasn't started can do: the earliest arrival, then the fewest stops,
-// and then the last departure. It leaves no earlier than it was to, and keeps to what's been
-// reported.
-pub fn best_journey(line: Line, bookings: [Booking], train: Train, deadline: Int) -> Journey? {
+// The best that a train can do: the earliest arrival, then the fewest stops, and then the last
+// departure. It leaves no earlier than it was to, and keeps to what's been reported and to what it
+// did before `cutoff`.
+pub fn best_journey(
+  line: Line,
+  taken: Barred,
+  train: Train,
+  cutoff: Int,
+  deadline: Int,
+) -> Journey? {
   Train { load, length_m, legs } = train
-  taken = barred(line, bookings)
   route = sections_in_order(load, line.sections.size)
   var reached = Map<(Int, Int), Int>()  // the last departure, by a minute and the stops so far
   for minute in legs[0].enters..=deadline { reached[(minute, 0)] = minute }
@@ -201,6 +222,7 @@ pub fn best_journey(line: Line, bookings: [Booking], train: Train, deadline: Int
         + legs[i].lost_minutes
         + if load is :loaded { times.loaded_minutes } else { times.empty_minutes }
       if enters < legs[i].ready or leaves < legs[i].earliest_exit { continue }
+      if min(enters, cutoff) != min(legs[i].enters, cutoff) { continue }
       is_free = every minute in enters..=leaves { not taken.has((:section(section), minute)) }
       if is_free and leaves <= deadline { keep_last(edit reached, (leaves, stops), departure) }
     }

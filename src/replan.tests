@@ -1,7 +1,8 @@
 import random
 import ./delays { DelayMinutes, Event }
-import ./draws { random_plan }
+import ./draws { random_drafts, random_plan }
 import ./model
+import ./revision_model { Outcome }
 import ./safety
 import ./samples { crew_at, non_stop_at, sample_line, train_at }
 
@@ -128,4 +129,27 @@ fn try_random_delays(seed: u64) {
       expect plan[at].period().from >= draft.booking.period().from
     }
   }
+}
+
+// Sends reports about one plan as time goes by, and passes on what comes of each.
+fn for_each_revision(seed: u64, check: fn(Line, List<Draft>, Outcome)) {
+  var rng = random.new(seed), now = 0
+  railway = model.random_line(edit rng)
+  var plan = random_plan(edit rng, railway)
+  for _ in 0..8 {
+    now += rng.below(30)
+    drafts = random_drafts(edit rng, railway, plan, now)
+    outcome = Outcome.revised(revise(railway, drafts)) catch stranded {
+      Outcome.stranded(stranded.position)
+    }
+
+    check(railway, drafts, outcome)
+    if outcome is :revised(bookings) { plan = bookings }
+  }
+}
+
+test "a whole revision comes out as the model's does" (seed: u64) {
+  for_each_revision(seed, (railway, drafts, outcome) => {
+    expect outcome == revision_model.outcome_of(railway, drafts)
+  })
 }

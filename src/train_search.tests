@@ -76,7 +76,8 @@ fn compare_with_model(seed: u64) {
     (load, length_m) = (Load.all[rng.below(2)], 1 + rng.below(2))
     wish = non_stop(railway, load, length_m, from)
     found = best_path(railway, occupancy, wish, from, deadline)
-    expect found.map(model.journey_of) == model.best_journey(railway, booked, wish, deadline)
+    expect found.map(model.journey_of)
+      == model.best_journey(railway, model.barred(railway, booked), wish, from, deadline)
 
     train = found else continue
     expect train.departure() >= from and safety.suits_line(railway, :train(train))
@@ -102,7 +103,8 @@ test "a train that's late before it starts gets the model's best new path" (seed
     :train(train) = late else panic("it's a crew")
     deadline = train.arrival() + rng.below(100)
     found = best_path(railway, Occupancy.of(railway, booked), train, 0, deadline)
-    expect found.map(model.journey_of) == model.best_journey(railway, booked, train, deadline)
+    expect found.map(model.journey_of)
+      == model.best_journey(railway, model.barred(railway, booked), train, 0, deadline)
     booked.push(:train(found else continue))
   }
 

@@ -1,0 +1,155 @@
+// A plain model of a whole revision, written from "Delays" in NOTES.md.
+//
+// Several paths can be equally good, and no rule says which a train gets. So the model lets the
+// real search choose, and checks minute by minute that the choice is one of the best.
+import ./booking { Booking, Crew, Train }
+import ./delays { Draft }
+import ./line { Line }
+import ./minutes { Span }
+import ./model { Barred }
+import ./occupancy { Occupancy }
+import ./train_search
+
+// Before its turn, a booking has only the track that it's committed to.
+data Slot { booking: Booking, cutoff: Int, has_had_turn: Bool = false, has_new_path: Bool = false }
+
+pub type Outcome = revised(List<Booking>) | stranded(Int)
+
+pub fn outcome_of(line: Line, drafts: [Draft]) -> Outcome {
+  at_first = drafts.map(draft => Slot { booking: draft.booking, cutoff: draft.cutoff })
+  if first_to_clash(line, drafts) is some(at) { return :stranded(at) }
+
+  order = List.filled_by(drafts.size, at => at).sorted_by(at => precedence(drafts[at]))
+  var on_line = order.filter(at => is_on_line(drafts[at])), tried = List<List<Int>>()
+  var slots = copy at_first
+  while take_turns(line, drafts, edit slots, on_line) is some(stranded) {
+    tried.push(on_line)
+    on_line = on_line.sorted_by(at => at != stranded)
+    if tried.has(on_line) { return :stranded(stranded) }
+    slots = copy at_first
+  }
+
+  expect take_turns(line, drafts, edit slots, order.filter(at => not has_started(drafts[at])))
+    is none
+  drop_waits(line, drafts, edit slots, order)
+  :revised(slots.map(slot => slot.booking))
+}
+
+// Crews, then loaded trains and then empty ones, each in the order that they start.
+pub fn precedence(draft: Draft) -> (Bool, Bool, Int) {
+  booking = draft.booking
+  (
+    booking is :train(_),
+    booking is :train(train) and train.load is :empty,
+    model.period_of(booking).from,
+  )
+}
+
+pub fn has_started(draft: Draft) -> Bool {
+  model.events_of(draft.booking).any((_, minute) => minute < draft.cutoff)
+}
+
+pub fn is_on_line(draft: Draft) -> Bool {
+  has_started(draft) and model.events_of(draft.booking).any((_, minute) => minute > draft.cutoff)
+}
+
+// The first late booking that's already bound to come too close to another.
+fn first_to_clash(line: Line, drafts: [Draft]) -> Int? {
+  var taken: Barred = Set()
+  for at in List.filled_by(drafts.size, at => at).sorted_by(at => drafts[at].is_late) {
+    used = model.commitments(drafts[at].booking, drafts[at].cutoff)
+    if used.any(spot => taken.has(spot)) { return at }
+    model.bar(edit taken, line, used)
+  }
+
+  none
+}
+
+// Returns the first booking that has no way on, if there is one.
+fn take_turns(line: Line, drafts: [Draft], edit slots: List<Slot>, order: [Int]) -> Int? {
+  for at in order {
+    slots[at].has_had_turn = true
+    taken = barred_to(line, slots, at)
+    if is_clear(taken, drafts[at].booking) and not drafts[at].is_late { continue }
+
+    slots[at].has_new_path = true
+    slots[at].booking = match drafts[at].booking {
+      :train(train) =>
+        :train(best_path(line, slots, at, train, horizon(line, taken, train)) else return at)
+      :crew(crew) => :crew(first_clear_period(taken, crew))
+    }
+  }
+
+  none
+}
+
+fn drop_waits(line: Line, drafts: [Draft], edit slots: List<Slot>, order: [Int]) {
+  vacated = order.filter(at => slots[at].has_new_path).map(at => drafts[at].planned)
+  for at in order {
+    :train(train) = drafts[at].booking else continue
+    was = model.journey_of(train)
+    if slots[at].has_new_path or was.stops == 0 { continue }
+    if not vacated.any(period => is_near(line, period, drafts[at].planned)) { continue }
+
+    best = best_path(line, slots, at, train, was.arrival) else panic("its own path is clear")
+    journey = model.journey_of(best)
+    if journey.arrival < was.arrival or journey.stops < was.stops {
+      slots[at].booking = :train(best)
+      slots[at].has_new_path = true
+    }
+  }
+}
+
+fn is_near(line: Line, a: Span, b: Span) -> Bool {
+  max(a.from, b.from) - min(a.to, b.to) < line.margin_minutes
+}
+
+fn barred_to(line: Line, slots: [Slot], position: Int) -> Barred {
+  var taken: Barred = Set()
+  for at, Slot { booking, cutoff, has_had_turn, .. } in slots {
+    if at == position { continue }
+    used = if has_had_turn {
+      model.whereabouts(booking)
+    } else {
+      model.commitments(booking, cutoff)
+    }
+
+    model.bar(edit taken, line, used)
+  }
+
+  taken
+}
+
+pub fn is_clear(taken: Barred, booking: Booking) -> Bool {
+  not model.whereabouts(booking).any(spot => taken.has(spot))
+}
+
+fn first_clear_period(taken: Barred, take crew: Crew) -> Crew {
+  while not is_clear(taken, :crew(crew)) {
+    crew.period = Span { from: crew.period.from + 1, to: crew.period.to + 1 }
+  }
+
+  crew
+}
+
+// A train that can arrive at all can do so by then, since it has the line to itself for long
+// enough.
+fn horizon(line: Line, taken: Barred, train: Train) -> Int {
+  journey = model.journey_of(train)
+  all_clear = max(journey.arrival, taken.map(((_, minute)) => minute + 1).max() else 0)
+  all_clear + line.stop_penalty_minutes + journey.arrival - journey.departure
+}
+
+fn best_path(line: Line, slots: [Slot], position: Int, train: Train, deadline: Int) -> Train? {
+  var occupancy = Occupancy(line)
+  for at, slot in slots {
+    if at == position { continue }
+    occupancy.reserve(slot.booking, if slot.has_had_turn { none } else { slot.cutoff })
+  }
+
+  (taken, cutoff) = (barred_to(line, slots, position), slots[position].cutoff)
+  chosen = train_search.best_path(line, occupancy, train, cutoff, deadline)
+  expect chosen.map(model.journey_of) == model.best_journey(line, taken, train, cutoff, deadline)
+  if chosen is some(path) { expect is_clear(taken, :train(path)) }
+  chosen
+}
