@@ -53,7 +53,7 @@ pub fn whereabouts(booking: Booking) -> List<(Place, Int)> {
   found
 }
 
-fn sections_in_order(load: Load, count: Int) -> List<Int> {
+pub fn sections_in_order(load: Load, count: Int) -> List<Int> {
   from_mine = List.filled_by(count, i => i)
   if load is :loaded { from_mine } else { from_mine.reversed() }
 }

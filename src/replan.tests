@@ -1,6 +1,7 @@
 import random
 import ./delays { DelayMinutes, Event }
 import ./draws { random_drafts, random_plan }
+import ./exhaustive
 import ./model
 import ./revision_model { Outcome }
 import ./safety
@@ -131,9 +132,11 @@ fn try_random_delays(seed: u64) {
   }
 }
 
-// Sends reports about one plan as time goes by, and passes on what comes of each.
-fn for_each_revision(seed: u64, check: fn(Line, List<Draft>, Outcome)) {
-  var rng = random.new(seed), now = 0
+data Trial { railway: Line, before: List<Booking>, drafts: List<Draft>, outcome: Outcome }
+
+// Reports about one plan as time goes by, and what comes of each.
+fn random_trials(seed: u64) -> List<Trial> {
+  var rng = random.new(seed), now = 0, trials = List<Trial>()
   railway = model.random_line(edit rng)
   var plan = random_plan(edit rng, railway)
   for _ in 0..8 {
@@ -143,13 +146,52 @@ fn for_each_revision(seed: u64, check: fn(Line, List<Draft>, Outcome)) {
       Outcome.stranded(stranded.position)
     }
 
-    check(railway, drafts, outcome)
+    trials.push(Trial { railway, before: plan, drafts, outcome })
     if outcome is :revised(bookings) { plan = bookings }
   }
+
+  trials
 }
 
 test "a whole revision comes out as the model's does" (seed: u64) {
-  for_each_revision(seed, (railway, drafts, outcome) => {
+  for Trial { railway, drafts, outcome, .. } in random_trials(seed) {
     expect outcome == revision_model.outcome_of(railway, drafts)
-  })
+  }
+}
+
+// A booking that hasn't started can wait until the line is empty, so only the others matter.
+fn Trial.has_safe_plan(self) -> Bool {
+  started = @drafts.filter(revision_model.has_started)
+  plan = exhaustive.safe_plan(@railway, started) else return false
+  model.expect_safe(@railway, plan)
+  for at, Draft { booking, cutoff, .. } in started {
+    expect safety.suits_line(@railway, plan[at])
+    expect past_of(plan[at], cutoff) == past_of(booking, cutoff)
+  }
+
+  true
+}
+
+test "the exhaustive search finds a plan for each report that's accepted" (seed: u64) {
+  for trial in random_trials(seed) {
+    if trial.outcome is :revised(_) { expect trial.has_safe_plan() }
+  }
+}
+
+test "a report that has a safe plan is seldom refused, and never for one train on the line" {
+  set_time_limit(120s)
+  var refusals = 0, needless = 0
+  for seed in 0..2_000 {
+    for trial in random_trials(u64(seed)) {
+      if trial.outcome is :revised(_) { continue }
+      refusals += 1
+      if not trial.has_safe_plan() { continue }
+      needless += 1
+      expect trial.drafts.count(
+        draft => draft.booking is :train(_) and revision_model.is_on_line(draft)
+      ) > 1
+    }
+  }
+
+  expect refusals >= 600 and needless <= refusals / 200
 }
