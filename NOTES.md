@@ -46,6 +46,7 @@ Delays
 - Whatever is on the line is planned first, and then what hasn't started. Within each, the order is
   crews, loaded trains and empty ones, unless that would strand a train. A new path is the best one
   when its turn comes, and isn't looked at again if another train then drops a needless wait.
+- If no order works, the stranded train goes first and gives up any wait that it can do without.
 - A revision never makes a booking start earlier, so a delay can't be taken back. It may push a
   booking past its `finish_by`.
 - An event can be reported late until 24 hours after its planned time.

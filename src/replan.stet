@@ -75,30 +75,42 @@ fn Plan.new(line: Line, drafts: [Draft]) -> Plan {
   Plan { occupancy }
 }
 
+// An order for the bookings that are on the line. If the first is hurried, it gives up its own path
+// for a better one, even though its own is free.
+data Attempt { order: List<Int>, hurries_first: Bool = false }
+
 // Places the bookings that are on the line. One of them can take the only siding that another could
-// reach, so whichever is stranded goes first in the next attempt.
+// reach, so whichever is stranded goes first in the next attempt. If no order works, that train may
+// be keeping a wait in a siding which another can't leave in time, so the last resort is to hurry
+// it.
 fn clear_the_line(line: Line, drafts: [Draft], take order: List<Int>) -> Plan {
   claim if succeeds { result.remembers(drafts) }
 
   begun = Plan(line, drafts)
-  var tried = Set<List<Int>>()
+  var attempt = Attempt { order }, tried = Set<Attempt>()
+  var refusal: Stranded? = none  // It names a booking that's stranded when no train is hurried.
   loop {
-    return place_all(line, drafts, copy begun, order) catch stranded {
-      tried.add(order)
-      order.retain(position => position != stranded.position)
-      order.insert(0, stranded.position)
-      if tried.has(order) or tried.size == max_attempts { fail stranded }
+    return place_all(line, drafts, copy begun, attempt) catch stranded {
+      tried.add(attempt)
+      attempt.order.retain(position => position != stranded.position)
+      attempt.order.insert(0, stranded.position)
+      if not attempt.hurries_first { refusal = stranded }
+      if tried.has(attempt) { attempt.hurries_first = true }
+      if tried.has(attempt) or tried.size == max_attempts { fail refusal else stranded }
       continue
     }
   }
 }
 
-fn place_all(line: Line, drafts: [Draft], take plan: Plan, order: [Int]) -> Plan {
-  for position in order { plan.place(line, drafts, position) }
+fn place_all(line: Line, drafts: [Draft], take plan: Plan, attempt: Attempt) -> Plan {
+  for turn, position in attempt.order {
+    plan.place(line, drafts, position, is_hurried: attempt.hurries_first and turn == 0)
+  }
+
   plan
 }
 
-fn Plan.place(edit self, line: Line, drafts: [Draft], position: Int) {
+fn Plan.place(edit self, line: Line, drafts: [Draft], position: Int, is_hurried: Bool = false) {
   claim if (old self).remembers(drafts) { @remembers(drafts) }
 
   Draft { booking, cutoff, is_late, .. } = drafts[position]
@@ -106,6 +118,8 @@ fn Plan.place(edit self, line: Line, drafts: [Draft], position: Int) {
   if is_late or not @occupancy.has_room_for(booking) {
     @moved[position] = search.earliest(line, @occupancy, booking, cutoff, end_of_time)
       else fail Stranded { position }
+  } else if is_hurried and better_path(line, @occupancy, booking, cutoff) is some(better) {
+    @moved[position] = better
   }
 
   @occupancy.reserve(@booking_at(drafts, position))
@@ -123,13 +137,20 @@ fn Plan.drop_needless_waits(edit self, line: Line, drafts: [Draft], order: [Int]
     if vacated.all(period => period.is_apart_from(planned, line.margin_minutes)) { continue }
 
     @occupancy.release(booking)
-    best = train_search.best_path(line, @occupancy, train, cutoff, train.arrival())
-      else panic("the train's own path is still free")
-    if (best.arrival(), best.stop_count()) < (train.arrival(), train.stop_count()) {
-      @moved[position] = :train(best)
-    }
-
+    if better_path(line, @occupancy, booking, cutoff) is some(better) { @moved[position] = better }
     @occupancy.reserve(@booking_at(drafts, position))
+  }
+}
+
+// For a train whose own path is free, one that arrives sooner, or as soon with fewer stops.
+fn better_path(line: Line, occupancy: Occupancy, booking: Booking, cutoff: Minute) -> Booking? {
+  :train(train) = booking else return none
+  best = train_search.best_path(line, occupancy, train, cutoff, train.arrival())
+    else panic("the train's own path is still free")
+  if (best.arrival(), best.stop_count()) < (train.arrival(), train.stop_count()) {
+    :train(best)
+  } else {
+    none
   }
 }
 

@@ -70,6 +70,14 @@ test "a train doesn't wait for one that no longer comes" {
   expect times(plan[1]) == [(15, 35), (35, 55), (55, 75), (75, 95)]
 }
 
+test "a train runs past a siding that's still taken, though it was to wait there" {
+  held = train_at(:empty, 2_000, [(0, 20), (20, 40), (45, 65), (65, 85)])
+  follower = train_at(:empty, 2_000, [(25, 45), (45, 65), (70, 90), (90, 110)])
+  plan = revised([held, follower], :departure(2), 25, now: 46)
+  expect times(plan[0]) == [(0, 20), (20, 40), (90, 110), (110, 130)]
+  expect times(plan[1]) == [(25, 45), (45, 65), (65, 85), (85, 105)]
+}
+
 test "one delay is remembered when another is reported" {
   first = revised(crossing().reversed(), :departure(2), 100, now: 20)
   second = revised(first.reversed(), :arrival(1), 60, now: 20)
@@ -153,7 +161,17 @@ fn random_trials(seed: u64) -> List<Trial> {
   trials
 }
 
-test "a whole revision comes out as the model's does" (seed: u64) {
+test "a whole revision comes out as the model's does" (seed: u64) { compare_with_model(seed) }
+
+test "a report that needs a hurried train is accepted" {
+  seed: u64 = each(3456, 7026, 12182, 12310)
+  compare_with_model(seed)
+  for trial in random_trials(seed) {
+    expect (trial.outcome is :revised(_)) == trial.has_safe_plan()
+  }
+}
+
+fn compare_with_model(seed: u64) {
   for Trial { railway, drafts, outcome, .. } in random_trials(seed) {
     expect outcome == revision_model.outcome_of(railway, drafts)
   }
@@ -185,11 +203,10 @@ test "a report that has a safe plan is seldom refused, and never for one train o
     for trial in random_trials(u64(seed)) {
       if trial.outcome is :revised(_) { continue }
       refusals += 1
-      if not trial.has_safe_plan() { continue }
-      needless += 1
-      expect trial.drafts.count(
-        draft => draft.booking is :train(_) and revision_model.is_on_line(draft)
-      ) > 1
+      is_needless = trial.has_safe_plan()
+      if is_needless { needless += 1 }
+      on_line = trial.drafts.filter(revision_model.is_on_line)
+      expect not is_needless or on_line.count(draft => draft.booking is :train(_)) > 1
     }
   }
 

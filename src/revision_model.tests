@@ -16,21 +16,19 @@ data Slot { booking: Booking, cutoff: Int, has_had_turn: Bool = false, has_new_p
 pub type Outcome = revised(List<Booking>) | stranded(Int)
 
 pub fn outcome_of(line: Line, drafts: [Draft]) -> Outcome {
-  at_first = drafts.map(draft => Slot { booking: draft.booking, cutoff: draft.cutoff })
+  var slots = drafts.map(draft => Slot { booking: draft.booking, cutoff: draft.cutoff })
   if first_to_clash(line, drafts) is some(at) { return :stranded(at) }
 
   order = List.filled_by(drafts.size, at => at).sorted_by(at => precedence(drafts[at]))
-  var on_line = order.filter(at => is_on_line(drafts[at])), tried = List<List<Int>>()
-  var slots = copy at_first
-  while take_turns(line, drafts, edit slots, on_line) is some(stranded) {
-    tried.push(on_line)
-    on_line = on_line.sorted_by(at => at != stranded)
-    if tried.has(on_line) { return :stranded(stranded) }
-    slots = copy at_first
+  var on_line = order.filter(at => is_on_line(drafts[at]))
+  if try_orders(line, drafts, edit slots, edit on_line, hurries_first: false) is some(stranded) {
+    if try_orders(line, drafts, edit slots, edit on_line, hurries_first: true) is not none {
+      return :stranded(stranded)
+    }
   }
 
-  expect take_turns(line, drafts, edit slots, order.filter(at => not has_started(drafts[at])))
-    is none
+  not_started = order.filter(at => not has_started(drafts[at]))
+  expect take_turns(line, drafts, edit slots, not_started, hurries_first: false) is none
   drop_waits(line, drafts, edit slots, order)
   :revised(slots.map(slot => slot.booking))
 }
@@ -65,12 +63,41 @@ fn first_to_clash(line: Line, drafts: [Draft]) -> Int? {
   none
 }
 
+// Moves each booking that's stranded to the front, until an order works or comes round again. In
+// the second case, it returns the last to be stranded.
+fn try_orders(
+  line: Line,
+  drafts: [Draft],
+  edit slots: List<Slot>,
+  edit order: List<Int>,
+  hurries_first: Bool,
+) -> Int? {
+  at_first = copy slots
+  var tried = List<List<Int>>()
+  loop {
+    stranded = try take_turns(line, drafts, edit slots, order, hurries_first)
+    slots = copy at_first
+    tried.push(order)
+    order = order.sorted_by(at => at != stranded)
+    if tried.has(order) { return stranded }
+  }
+}
+
 // Returns the first booking that has no way on, if there is one.
-fn take_turns(line: Line, drafts: [Draft], edit slots: List<Slot>, order: [Int]) -> Int? {
+fn take_turns(
+  line: Line,
+  drafts: [Draft],
+  edit slots: List<Slot>,
+  order: [Int],
+  hurries_first: Bool,
+) -> Int? {
   for at in order {
     slots[at].has_had_turn = true
     taken = barred_to(line, slots, at)
-    if is_clear(taken, drafts[at].booking) and not drafts[at].is_late { continue }
+    if is_clear(taken, drafts[at].booking) and not drafts[at].is_late {
+      if hurries_first and at == order[0] { improve(line, edit slots, at) }
+      continue
+    }
 
     slots[at].has_new_path = true
     slots[at].booking = match drafts[at].booking {
@@ -86,17 +113,19 @@ fn take_turns(line: Line, drafts: [Draft], edit slots: List<Slot>, order: [Int])
 fn drop_waits(line: Line, drafts: [Draft], edit slots: List<Slot>, order: [Int]) {
   vacated = order.filter(at => slots[at].has_new_path).map(at => drafts[at].planned)
   for at in order {
-    :train(train) = drafts[at].booking else continue
-    was = model.journey_of(train)
-    if slots[at].has_new_path or was.stops == 0 { continue }
-    if not vacated.any(period => is_near(line, period, drafts[at].planned)) { continue }
+    is_affected = vacated.any(period => is_near(line, period, drafts[at].planned))
+    if is_affected and not slots[at].has_new_path { improve(line, edit slots, at) }
+  }
+}
 
-    best = best_path(line, slots, at, train, was.arrival) else panic("its own path is clear")
-    journey = model.journey_of(best)
-    if journey.arrival < was.arrival or journey.stops < was.stops {
-      slots[at].booking = :train(best)
-      slots[at].has_new_path = true
-    }
+fn improve(line: Line, edit slots: List<Slot>, at: Int) {
+  :train(train) = slots[at].booking else return
+  was = model.journey_of(train)
+  best = best_path(line, slots, at, train, was.arrival) else panic("its own path is clear")
+  journey = model.journey_of(best)
+  if journey.arrival < was.arrival or journey.stops < was.stops {
+    slots[at].booking = :train(best)
+    slots[at].has_new_path = true
   }
 }
 
