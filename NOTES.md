@@ -40,7 +40,9 @@ Delays
 - A late arrival is time lost in the section before that place. A late departure is a wait at that
   place, and is refused where the train may not wait.
 - A train may make up time after the place where it was reported late. A needless wait is dropped
-  where that breaks no report.
+  where that breaks no report. A revision looks for one in each train that has kept its path, and is
+  out within the margin of a late or displaced booking's old times. Any other train that has kept its
+  path drops a wait only by using track that a dropped wait has freed.
 - Old data (`LegV1`) has a late arrival's minutes but not its time. Such an arrival is held to the
   time that was planned when the data was upgraded.
 - Whatever is on the line is planned first, and then what hasn't started. Within each, the order is

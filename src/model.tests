@@ -182,6 +182,10 @@ pub fn expect_safe(line: Line, bookings: [Booking]) {
 
 pub data Journey { arrival: Int, stops: Int, departure: Int }
 
+pub fn Journey.is_better_than(self, other: Journey) -> Bool {
+  (@arrival, @stops) < (other.arrival, other.stops)
+}
+
 // The best that a train can do: the earliest arrival, then the fewest stops, and then the last
 // departure. It leaves no earlier than it was to, and keeps to what's been reported and to what it
 // did before `cutoff`.

@@ -3,7 +3,7 @@
 import ./booking { Booking }
 import ./delays { Draft }
 import ./line { Line }
-import ./minutes { end_of_time, Minute }
+import ./minutes { Span, end_of_time, Minute }
 import ./occupancy { Occupancy }
 import ./safety
 import ./search
@@ -125,21 +125,45 @@ fn Plan.place(edit self, line: Line, drafts: [Draft], position: Int, is_hurried:
   @occupancy.reserve(@booking_at(drafts, position))
 }
 
-// A train that kept its path may be waiting for a booking that no longer comes at that time.
+// A train that kept its path may be waiting for a booking that no longer comes at that time, and
+// another may be waiting for that train. Each is moved once at most, so this comes to an end.
 fn Plan.drop_needless_waits(edit self, line: Line, drafts: [Draft], order: [Int]) {
   claim if (old self).remembers(drafts) { @remembers(drafts) }
 
-  vacated = @moved.keys().map(position => drafts[position].planned)
-  for position in order {
-    Draft { booking, planned, cutoff, .. } = drafts[position]
-    :train(train) = booking else continue
-    if @moved.has(position) or planned.to <= cutoff or train.stop_count() == 0 { continue }
-    if vacated.all(period => period.is_apart_from(planned, line.margin_minutes)) { continue }
+  var just_moved = @moved.keys(), dropped = List<Int>()
+  while not just_moved.is_empty() {
+    earlier = dropped.size
+    for position in order {
+      Draft { booking, cutoff, .. } = drafts[position]
+      if @moved.has(position) or not may_be_waiting_for(line, drafts, position, just_moved) {
+        continue
+      }
 
-    @occupancy.release(booking)
-    if better_path(line, @occupancy, booking, cutoff) is some(better) { @moved[position] = better }
-    @occupancy.reserve(@booking_at(drafts, position))
+      // After the first round, a path has to use track that a dropped wait has freed. Otherwise one
+      // report could spread through the whole plan, by the waits that canceled bookings have left.
+      @occupancy.release(booking)
+      if better_path(line, @occupancy, booking, cutoff) is some(better)
+          and (earlier == 0
+            or dropped.any(at => not safety.keep_apart(line, better, drafts[at].booking))) {
+        @moved[position] = better
+        dropped.push(position)
+      }
+
+      @occupancy.reserve(@booking_at(drafts, position))
+    }
+
+    just_moved = copy dropped[earlier..]
   }
+}
+
+// Whether this is a train that stops and hasn't arrived, and is out when one of the others was to
+// be.
+fn may_be_waiting_for(line: Line, drafts: [Draft], position: Int, others: [Int]) -> Bool {
+  Draft { booking, planned, cutoff, .. } = drafts[position]
+  booking is :train(train)
+    and cutoff < planned.to
+    and others.any(at => not drafts[at].planned.is_apart_from(planned, line.margin_minutes))
+    and train.stop_count() > 0
 }
 
 // For a train whose own path is free, one that arrives sooner, or as soon with fewer stops.

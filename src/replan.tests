@@ -70,6 +70,25 @@ test "a train doesn't wait for one that no longer comes" {
   expect times(plan[1]) == [(15, 35), (35, 55), (55, 75), (75, 95)]
 }
 
+test "when one train drops a wait, another that was waiting for it goes on sooner" {
+  empty = train_at(:empty, 1_500, [(65, 85), (95, 115), (115, 135), (135, 155)])
+  second = train_at(:loaded, 2_000, [(35, 65), (65, 95), (120, 158), (158, 188)])
+  plan = revised([non_stop_at(:loaded, 0), empty, second], :departure(0), 300, now: 70)
+  expect times(plan[1]) == [(65, 85), (85, 105), (105, 125), (125, 145)]
+  expect times(plan[2]) == [(35, 65), (65, 95), (110, 148), (148, 178)]
+}
+
+test "a report doesn't spread through the waits that canceled trains have left" {
+  var bookings: List<Booking> = [crew_at(0, 0, 0, 20)]
+  for from in [10, 80, 150] {
+    legs = [(0, 20), (20, 40), (50, 70), (70, 90)].map(((a, b)) => (from + a, from + b))
+    bookings.push(train_at(:empty, 2_000, legs))
+  }
+
+  plan = revised(bookings, :finish, 1, now: 0)
+  expect plan[1] == non_stop_at(:empty, 10) and plan[2..] == bookings[2..]
+}
+
 test "a train runs past a siding that's still taken, though it was to wait there" {
   held = train_at(:empty, 2_000, [(0, 20), (20, 40), (45, 65), (65, 85)])
   follower = train_at(:empty, 2_000, [(25, 45), (45, 65), (70, 90), (90, 110)])
@@ -175,6 +194,71 @@ fn compare_with_model(seed: u64) {
   for Trial { railway, drafts, outcome, .. } in random_trials(seed) {
     expect outcome == revision_model.outcome_of(railway, drafts)
   }
+}
+
+// These two judge the finished plan alone, in case the model shares a mistake with the code.
+test "a booking loses its times only to one that has the right of way" (seed: u64) {
+  for Trial { railway, drafts, outcome, .. } in random_trials(seed) {
+    :revised(plan) = outcome else continue
+    for at, draft in drafts {
+      if draft.is_late or plan[at] == draft.booking or is_better(plan[at], draft.booking) {
+        continue
+      }
+
+      expect any other in 0..plan.size {
+        other != at
+          and may_go_first(drafts[other], draft)
+          and not revision_model.is_clear(model.barred(railway, [plan[other]]), draft.booking)
+      }
+    }
+  }
+}
+
+test "a revision leaves no train with a wait that it has made needless" (seed: u64) {
+  expect_no_needless_wait(seed)
+}
+
+test "a wait is dropped even if it's another dropped wait that made it needless" {
+  expect_no_needless_wait(each(294, 664, 765, 970, 1179))
+}
+
+// This leaves out a train with a new path, and one that a canceled or moved booking had already
+// left with a needless wait, as NOTES.md does.
+fn expect_no_needless_wait(seed: u64) {
+  for Trial { railway, before, drafts, outcome } in random_trials(seed) {
+    :revised(plan) = outcome else continue
+    for at, Draft { cutoff, .. } in drafts {
+      if plan[at] != before[at] { continue }
+      expect not could_do_better(railway, plan, at, cutoff)
+        or could_do_better(railway, before, at, cutoff)
+    }
+  }
+}
+
+fn could_do_better(railway: Line, take plan: List<Booking>, at: Int, cutoff: Minute) -> Bool {
+  :train(train) = plan.remove(at) else return false
+  was = model.journey_of(train)
+  if was.stops == 0 { return false }
+  best = model.best_journey(railway, model.barred(railway, plan), train, cutoff, was.arrival)
+    else panic("its own path is clear")
+  best.is_better_than(was)
+}
+
+fn is_better(a: Booking, b: Booking) -> Bool {
+  a is :train(first)
+    and b is :train(second)
+    and model.journey_of(first).is_better_than(model.journey_of(second))
+}
+
+// A train on the line may go out of turn so as not to be stranded, but nothing moves a crew at
+// work.
+fn may_go_first(first: Draft, second: Draft) -> Bool {
+  if revision_model.has_started(second) {
+    return revision_model.has_started(first) and second.booking is :train(_)
+  }
+
+  revision_model.has_started(first)
+    or revision_model.precedence(first) <= revision_model.precedence(second)
 }
 
 // A booking that hasn't started can wait until the line is empty, so only the others matter.

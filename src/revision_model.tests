@@ -13,6 +13,11 @@ import ./train_search
 // Before its turn, a booking has only the track that it's committed to.
 data Slot { booking: Booking, cutoff: Int, has_had_turn: Bool = false, has_new_path: Bool = false }
 
+fn Slot.move_to(edit self, take booking: Booking) {
+  @booking = booking
+  @has_new_path = true
+}
+
 pub type Outcome = revised(List<Booking>) | stranded(Int)
 
 pub fn outcome_of(line: Line, drafts: [Draft]) -> Outcome {
@@ -95,38 +100,53 @@ fn take_turns(
     slots[at].has_had_turn = true
     taken = barred_to(line, slots, at)
     if is_clear(taken, drafts[at].booking) and not drafts[at].is_late {
-      if hurries_first and at == order[0] { improve(line, edit slots, at) }
+      if hurries_first and at == order[0] and better_path(line, slots, at) is some(better) {
+        slots[at].move_to(better)
+      }
+
       continue
     }
 
-    slots[at].has_new_path = true
-    slots[at].booking = match drafts[at].booking {
+    moved: Booking = match drafts[at].booking {
       :train(train) =>
         :train(best_path(line, slots, at, train, horizon(line, taken, train)) else return at)
       :crew(crew) => :crew(first_clear_period(taken, crew))
     }
+
+    slots[at].move_to(moved)
   }
 
   none
 }
 
+// Each round looks near the bookings that the round before it moved. After the first, a train is
+// moved only onto track that another has freed by dropping a wait.
 fn drop_waits(line: Line, drafts: [Draft], edit slots: List<Slot>, order: [Int]) {
-  vacated = order.filter(at => slots[at].has_new_path).map(at => drafts[at].planned)
-  for at in order {
-    is_affected = vacated.any(period => is_near(line, period, drafts[at].planned))
-    if is_affected and not slots[at].has_new_path { improve(line, edit slots, at) }
+  var just_moved = order.filter(at => slots[at].has_new_path), is_first_round = true
+  var freed: Barred = Set()
+  while not just_moved.is_empty() {
+    affected = order.filter(at => {
+      not slots[at].has_new_path
+        and just_moved.any(other => is_near(line, drafts[other].planned, drafts[at].planned))
+    })
+
+    for at in affected {
+      better = better_path(line, slots, at) else continue
+      if not is_first_round and is_clear(freed, better) { continue }
+      model.bar(edit freed, line, model.whereabouts(slots[at].booking))
+      slots[at].move_to(better)
+    }
+
+    just_moved = affected.filter(at => slots[at].has_new_path)
+    is_first_round = false
   }
 }
 
-fn improve(line: Line, edit slots: List<Slot>, at: Int) {
-  :train(train) = slots[at].booking else return
+fn better_path(line: Line, slots: [Slot], at: Int) -> Booking? {
+  :train(train) = slots[at].booking else return none
   was = model.journey_of(train)
   best = best_path(line, slots, at, train, was.arrival) else panic("its own path is clear")
-  journey = model.journey_of(best)
-  if journey.arrival < was.arrival or journey.stops < was.stops {
-    slots[at].booking = :train(best)
-    slots[at].has_new_path = true
-  }
+  if model.journey_of(best).is_better_than(was) { :train(best) } else { none }
 }
 
 fn is_near(line: Line, a: Span, b: Span) -> Bool {
