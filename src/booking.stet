@@ -92,6 +92,13 @@ pub spec fn Booking.occupies(self, track: Int, minute: Int) -> Bool {
   }
 }
 
+// Whether it's there at that minute however it's planned from `cutoff` on.
+pub spec fn Booking.is_committed_to(self, track: Int, minute: Int, cutoff: Int) -> Bool {
+  is_wait = self is :train(_) and track % 2 == 1
+  @occupies(track, minute)
+    and (minute < cutoff or (@occupies(track, cutoff - 1) and (minute == cutoff or not is_wait)))
+}
+
 // When the booking occupies a track, if it does.
 pub fn Booking.time_on(self, track: Track) -> Span? {
   require track >= 0
@@ -108,6 +115,11 @@ pub fn Booking.time_on(self, track: Track) -> Span? {
 // The part of that time which can no longer be planned otherwise at `cutoff`. A run or a crew's
 // work goes on to its end once it has begun, but a wait can still be cut short.
 pub fn Booking.time_begun_on(self, track: Track, cutoff: Minute) -> Span? {
+  claim every minute: Int {
+    @is_committed_to(track, minute, cutoff)
+      == (result is some(begun) and begun.from <= minute <= begun.to)
+  }
+
   span = try @time_on(track)
   if span.from >= cutoff { return none }
   is_wait = self is :train(_) and line.is_siding(track)

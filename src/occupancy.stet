@@ -14,6 +14,10 @@ spec fn Calendar.is_free(self, from: Int, to: Int, margin: Int) -> Bool {
   every taken in @spans { taken.to + margin <= from or to + margin <= taken.from }
 }
 
+spec fn Calendar.holds(self, minute: Int) -> Bool {
+  any span in @spans { span.from <= minute <= span.to }
+}
+
 // The position of the first span that doesn't end in good time for `minute`.
 fn Calendar.first_reaching(self, minute: Int, margin: MarginMinutes) -> Int {
   claim 0 <= result <= @spans.size
@@ -35,11 +39,18 @@ fn Calendar.add(edit self, span: Span) {
   require span.from <= span.to and @obstacle(span, 1) is none
 
   claim @spans.has(span) and every taken in old @spans { @spans.has(taken) }
+  claim every minute: Int {
+    @holds(minute) == ((old self).holds(minute) or span.from <= minute <= span.to)
+  }
 
   @spans.insert(@first_reaching(span.from, 1), span)
 }
 
 fn Calendar.remove(edit self, span: Span) {
+  claim every minute: Int {
+    @holds(minute) == ((old self).holds(minute) and not (span.from <= minute <= span.to))
+  }
+
   removed = @spans.remove(@first_reaching(span.from, 1))
   if removed != span { panic("only what was reserved is released") }
 }
@@ -52,11 +63,32 @@ pub spec fn Occupancy.is_free(self, track: Int, from: Int, to: Int) -> Bool {
 }
 
 pub spec fn Occupancy.holds(self, track: Int, minute: Int) -> Bool {
-  0 <= track < @calendars.size
-    and any span in @calendars[track].spans { span.from <= minute <= span.to }
+  0 <= track < @calendars.size and @calendars[track].holds(minute)
+}
+
+pub spec fn Occupancy.is_for(self, line: Line) -> Bool {
+  @margin == line.margin_minutes and @calendars.size == 2 * line.sections.size - 1
+}
+
+// Whether the booking is at least the margin away from everything that's reserved.
+pub spec fn Occupancy.is_clear_of(self, booking: Booking, cutoff: Minute?) -> Bool {
+  every track: Int, first: Int, second: Int {
+    if takes(booking, track, first, cutoff) and @holds(track, second) {
+      first + @margin <= second or second + @margin <= first
+    }
+  }
+}
+
+pub spec fn takes(booking: Booking, track: Int, minute: Int, cutoff: Minute?) -> Bool {
+  match cutoff {
+    some(known) => booking.is_committed_to(track, minute, known)
+    none => booking.occupies(track, minute)
+  }
 }
 
 pub fn Occupancy.new(line: Line) -> Occupancy {
+  claim result.is_for(line) and every track: Int, minute: Int { not result.holds(track, minute) }
+
   Occupancy { margin: line.margin_minutes, calendars: List.filled(line.track_count(), Calendar {}) }
 }
 
@@ -70,6 +102,12 @@ pub fn Occupancy.of(line: Line, bookings: [Booking]) -> Occupancy {
     }
   }
 
+  claim every track: Int, minute: Int {
+    if result.holds(track, minute) {
+      any booking in bookings { booking.occupies(track, minute) }
+    }
+  }
+
   var occupancy = Occupancy(line)
   for booking in bookings { occupancy.reserve(booking) }
   occupancy
@@ -80,7 +118,8 @@ pub fn Occupancy.reserve(edit self, booking: Booking, cutoff: Minute? = none) {
   claim @margin == old @margin and @calendars.size == old @calendars.size
   claim every track in 0..@calendars.size {
     every minute: Int {
-      if cutoff is none and booking.occupies(track, minute) { @holds(track, minute) }
+      @holds(track, minute)
+        == ((old self).holds(track, minute) or takes(booking, track, minute, cutoff))
     }
   }
 
@@ -89,24 +128,55 @@ pub fn Occupancy.reserve(edit self, booking: Booking, cutoff: Minute? = none) {
   }
 
   for track in 0..@calendars.size {
+    invariant every each in 0..@calendars.size {
+      every minute: Int {
+        @holds(each, minute)
+          == ((old self).holds(each, minute)
+            or (each < track and takes(booking, each, minute, cutoff)))
+      }
+    }
+
     // allow(slow-guard): the check is one binary search.
     if time_on(booking, track, cutoff) is some(span) { @calendars[track].add(span) }
   }
 }
 
 pub fn Occupancy.release(edit self, booking: Booking, cutoff: Minute? = none) {
+  claim @margin == old @margin and @calendars.size == old @calendars.size
+  claim every track in 0..@calendars.size {
+    every minute: Int {
+      @holds(track, minute)
+        == ((old self).holds(track, minute) and not takes(booking, track, minute, cutoff))
+    }
+  }
+
   for track in 0..@calendars.size {
+    invariant every each in 0..@calendars.size {
+      every minute: Int {
+        @holds(each, minute)
+          == ((old self).holds(each, minute)
+            and not (each < track and takes(booking, each, minute, cutoff)))
+      }
+    }
+
     if time_on(booking, track, cutoff) is some(span) { @calendars[track].remove(span) }
   }
 }
 
 pub fn Occupancy.has_room_for(self, booking: Booking, cutoff: Minute? = none) -> Bool {
+  claim if result { @is_clear_of(booking, cutoff) }
+
   every track in 0..@calendars.size {
     not (time_on(booking, track, cutoff) is some(span) and @obstacle(track, span) is not none)
   }
 }
 
 fn time_on(booking: Booking, track: Track, cutoff: Minute?) -> Span? {
+  claim every minute: Int {
+    takes(booking, track, minute, cutoff)
+      == (result is some(span) and span.from <= minute <= span.to)
+  }
+
   if cutoff is some(minute) { booking.time_begun_on(track, minute) } else { booking.time_on(track) }
 }
 

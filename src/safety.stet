@@ -60,6 +60,16 @@ pub spec fn agree_before(cutoff: Int, a: Booking, b: Booking) -> Bool {
   }
 }
 
+// What a revision may make of a booking whose past ends at `cutoff`.
+pub spec fn may_become(line: Line, before: Booking, cutoff: Int, after: Booking) -> Bool {
+  fits_line(line, after)
+    and agree_before(cutoff, before, after)
+    and before.period().from <= after.period().from
+    and every track: Int, minute: Int {
+      if before.is_committed_to(track, minute, cutoff) { after.occupies(track, minute) }
+    }
+}
+
 // Whether the booking at this position keeps every rule, by itself and with each of the others.
 pub fn is_safe_among(line: Line, bookings: [Booking], position: Int) -> Bool {
   claim if result { fits_line(line, bookings[position]) }

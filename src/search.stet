@@ -37,8 +37,21 @@ pub fn earliest(
   cutoff: Minute,
   deadline: Minute,
 ) -> Booking? {
+  claim if result is some(found) and safety.fits_line(line, booking) {
+    safety.may_become(line, booking, cutoff, found) and occupancy.is_clear_of(found, none)
+  }
+
   match booking {
-    :train(train) => :train(try train_search.best_path(line, occupancy, train, cutoff, deadline))
+    :train(train) => {
+      found = try train_search.best_path(line, occupancy, train, cutoff, deadline)
+      proof {
+        if safety.fits_line(line, booking) {
+          train_search.a_path_is_a_safe_move(line, occupancy, train, cutoff, found)
+        }
+      }
+
+      :train(found)
+    }
     :crew(crew) => {
       last_end = if crew.period.from < cutoff { min(crew.period.to, deadline) } else { deadline }
       :crew(try crew_search.earliest_period(occupancy, crew, last_end))

@@ -109,6 +109,43 @@ pub spec fn is_path_for(
     }
 }
 
+pub proof fn a_path_is_a_safe_move(
+  line: Line,
+  occupancy: Occupancy,
+  train: Train,
+  cutoff: Int,
+  found: Train,
+) {
+  require safety.fits_line(line, :train(train))
+    and is_path_for(line, occupancy, train, cutoff, found)
+  claim safety.may_become(line, :train(train), cutoff, :train(found))
+  claim occupancy.is_clear_of(:train(found), none)
+
+  prove every index, leg in train.legs {
+    if leg.enters < cutoff { found.legs[index] == leg }
+  } by {
+    a_begun_leg_is_kept(line, occupancy, train, cutoff, found, index)
+  }
+}
+
+proof fn a_begun_leg_is_kept(
+  line: Line,
+  occupancy: Occupancy,
+  train: Train,
+  cutoff: Int,
+  found: Train,
+  index: Int,
+) {
+  require safety.fits_line(line, :train(train))
+    and is_path_for(line, occupancy, train, cutoff, found)
+  require 0 <= index < train.legs.size and train.legs[index].enters < cutoff
+  claim found.legs[index] == train.legs[index]
+
+  if index > 0 {
+    a_begun_leg_is_kept(line, occupancy, train, cutoff, found, index - 1)
+  }
+}
+
 spec fn may_enter_at(train: Train, index: Int, cutoff: Int, minute: Int) -> Bool {
   planned = train.legs[index]
   if planned.enters < cutoff { return minute == planned.enters }
