@@ -9,29 +9,63 @@ import ./safety
 import ./search
 import ./train_search
 
+part proofs/replan
+
 // No safe way was found for the booking at this position, which is already on the line.
 pub data Stranded { position: Int }
 
 // How many orders of the trains on the line are tried before giving up.
 const max_attempts = 200
 
-// Returns a booking for each draft. Those that aren't late must be clear of each other.
+// Whether each booking fits the line, and those that aren't late are clear of each other.
+pub spec fn are_sound(line: Line, drafts: [Draft]) -> Bool {
+  (every draft in drafts { safety.fits_line(line, draft.booking) }) and every i, a in drafts {
+    every j, b in drafts {
+      i == j or a.is_late or b.is_late or safety.never_close(line, a.booking, b.booking)
+    }
+  }
+}
+
+// Returns a booking for each draft.
 pub fn revise(line: Line, drafts: [Draft]) -> List<Booking> {
   claim if succeeds {
     result.size == drafts.size
       and every at, draft in drafts { safety.remembers_reports(draft.booking, result[at]) }
   }
 
+  claim if succeeds and are_sound(line, drafts) { safety.is_safe(line, result) }
+  claim if succeeds and are_sound(line, drafts) {
+    every at, draft in drafts {
+      safety.may_become(line, draft.booking, draft.cutoff, result[at])
+    }
+  }
+
   order = List.filled_by(drafts.size, at => at).sorted_by(at => priority(drafts[at].booking))
+  prove every at in 0..drafts.size { order.has(at) }
   var plan = clear_the_line(line, drafts, order.filter(at => is_on_line(drafts[at])))
 
   // These can wait where they are for as long as it takes.
-  for position in order.filter(at => not has_begun(drafts[at])) {
+  not_begun = order.filter(at => not has_begun(drafts[at]))
+  for turn, position in not_begun {
+    invariant if are_sound(line, drafts) { plan.is_consistent(line, drafts) }
+    invariant every at, draft in drafts {
+      if is_on_line(draft) { plan.placed.has(at) }
+    }
+
+    invariant every earlier in 0..turn { plan.placed.has(not_begun[earlier]) }
+
     plan.place(line, drafts, position)
   }
 
+  prove every at, draft in drafts { has_begun(draft) or not_begun.has(at) }
+  prove if are_sound(line, drafts) { plan.is_complete(line, drafts) }
   plan.drop_needless_waits(line, drafts, order)
-  List.filled_by(drafts.size, at => plan.booking_at(drafts, at))
+  revised = List.filled_by(drafts.size, at => plan.booking_at(drafts, at))
+  proof {
+    if are_sound(line, drafts) { a_complete_plan_is_safe(line, drafts, plan, revised) }
+  }
+
+  revised
 }
 
 // Crews go first, since a long period is the hardest to fit in again. Loaded trains are next, since
@@ -52,7 +86,11 @@ fn is_on_line(draft: Draft) -> Bool {
 }
 
 // The occupancy has all of each booking that's been placed, and what the others have begun.
-type Plan { occupancy: Occupancy, moved: Map<Int, Booking> = Map() }
+type Plan {
+  occupancy: Occupancy,
+  moved: Map<Int, Booking> = Map(),
+  placed: ProofOnly<List<Int>> = proof_only([]),
+}
 
 spec fn Plan.remembers(self, drafts: [Draft]) -> Bool {
   every at, draft in drafts {
@@ -61,12 +99,23 @@ spec fn Plan.remembers(self, drafts: [Draft]) -> Bool {
 }
 
 fn Plan.new(line: Line, drafts: [Draft]) -> Plan {
+  claim if succeeds { result.moved.is_empty() }
+  claim if succeeds and are_sound(line, drafts) { result.is_consistent(line, drafts) } by {
+    a_new_plan_is_consistent(line, drafts, result)
+  }
+
   var occupancy = Occupancy(line)
-  for draft in drafts {
+  for position, draft in drafts {
+    invariant if are_sound(line, drafts) { has_commitments(occupancy, line, drafts, position, 0) }
+
     if not draft.is_late { occupancy.reserve(draft.booking, draft.cutoff) }
   }
 
   for position, draft in drafts {
+    invariant if are_sound(line, drafts) {
+      has_commitments(occupancy, line, drafts, drafts.size, position)
+    }
+
     if not draft.is_late { continue }
     if not occupancy.has_room_for(draft.booking, draft.cutoff) { fail Stranded { position } }
     occupancy.reserve(draft.booking, draft.cutoff)
@@ -85,11 +134,17 @@ data Attempt { order: List<Int>, hurries_first: Bool = false }
 // it.
 fn clear_the_line(line: Line, drafts: [Draft], take order: List<Int>) -> Plan {
   claim if succeeds { result.remembers(drafts) }
+  claim if succeeds and are_sound(line, drafts) { result.is_consistent(line, drafts) }
+  claim if succeeds {
+    every position in old order { result.placed.has(position) }
+  }
 
   begun = Plan(line, drafts)
   var attempt = Attempt { order }, tried = Set<Attempt>()
   var refusal: Stranded? = none  // It names a booking that's stranded when no train is hurried.
   loop {
+    invariant every position in old order { attempt.order.has(position) }
+
     return place_all(line, drafts, copy begun, attempt) catch stranded {
       tried.add(attempt)
       attempt.order.retain(position => position != stranded.position)
@@ -103,6 +158,15 @@ fn clear_the_line(line: Line, drafts: [Draft], take order: List<Int>) -> Plan {
 }
 
 fn place_all(line: Line, drafts: [Draft], take plan: Plan, attempt: Attempt) -> Plan {
+  claim if succeeds and (old plan).remembers(drafts) { result.remembers(drafts) }
+  claim if succeeds and (old plan).is_consistent(line, drafts) {
+    result.is_consistent(line, drafts)
+  }
+
+  claim if succeeds {
+    every position in attempt.order { result.placed.has(position) }
+  }
+
   for turn, position in attempt.order {
     plan.place(line, drafts, position, is_hurried: attempt.hurries_first and turn == 0)
   }
@@ -112,9 +176,12 @@ fn place_all(line: Line, drafts: [Draft], take plan: Plan, attempt: Attempt) -> 
 
 fn Plan.place(edit self, line: Line, drafts: [Draft], position: Int, is_hurried: Bool = false) {
   claim if (old self).remembers(drafts) { @remembers(drafts) }
+  claim if succeeds and (old self).is_consistent(line, drafts) { @is_consistent(line, drafts) }
+  claim if succeeds { @placed == old @placed + [position] }
 
   Draft { booking, cutoff, is_late, .. } = drafts[position]
   @occupancy.release(booking, cutoff)
+  spec rest = @occupancy
   if is_late or not @occupancy.has_room_for(booking) {
     @moved[position] = search.earliest(line, @occupancy, booking, cutoff, end_of_time)
       else fail Stranded { position }
@@ -123,37 +190,62 @@ fn Plan.place(edit self, line: Line, drafts: [Draft], position: Int, is_hurried:
   }
 
   @occupancy.reserve(@booking_at(drafts, position))
+  @placed = proof_only(@placed + [position])
+  prove if (old self).is_consistent(line, drafts) { @is_consistent(line, drafts) } by {
+    resettling_is_safe(line, drafts, old self, position, rest, self)
+  }
 }
 
 // A train that kept its path may be waiting for a booking that no longer comes at that time, and
 // another may be waiting for that train. Each is moved once at most, so this comes to an end.
 fn Plan.drop_needless_waits(edit self, line: Line, drafts: [Draft], order: [Int]) {
   claim if (old self).remembers(drafts) { @remembers(drafts) }
+  claim if (old self).is_complete(line, drafts) { @is_complete(line, drafts) }
 
   var just_moved = @moved.keys(), dropped = List<Int>()
   while not just_moved.is_empty() {
     earlier = dropped.size
     for position in order {
-      Draft { booking, cutoff, .. } = drafts[position]
-      if @moved.has(position) or not may_be_waiting_for(line, drafts, position, just_moved) {
-        continue
-      }
-
-      // After the first round, a path has to use track that a dropped wait has freed. Otherwise one
-      // report could spread through the whole plan, by the waits that canceled bookings have left.
-      @occupancy.release(booking)
-      if better_path(line, @occupancy, booking, cutoff) is some(better)
-          and (earlier == 0
-            or dropped.any(at => not safety.keep_apart(line, better, drafts[at].booking))) {
-        @moved[position] = better
+      if may_be_waiting_for(line, drafts, position, just_moved)
+          and @drop_wait(line, drafts, position, dropped, is_first_round: earlier == 0) {
         dropped.push(position)
       }
-
-      @occupancy.reserve(@booking_at(drafts, position))
     }
 
     just_moved = copy dropped[earlier..]
   }
+}
+
+// Returns whether the train was moved. After the first round, its new path has to use track that a
+// dropped wait has freed. Otherwise one report could spread through the whole plan, by the waits
+// that canceled bookings have left.
+fn Plan.drop_wait(
+  edit self,
+  line: Line,
+  drafts: [Draft],
+  position: Int,
+  dropped: [Int],
+  is_first_round: Bool,
+) -> Bool {
+  claim if (old self).remembers(drafts) { @remembers(drafts) }
+  claim if (old self).is_complete(line, drafts) { @is_complete(line, drafts) }
+
+  if @moved.has(position) { return false }
+  Draft { booking, cutoff, .. } = drafts[position]
+  @occupancy.release(booking)
+  spec rest = @occupancy
+  if better_path(line, @occupancy, booking, cutoff) is some(better)
+      and (is_first_round
+        or dropped.any(at => not safety.keep_apart(line, better, drafts[at].booking))) {
+    @moved[position] = better
+  }
+
+  @occupancy.reserve(@booking_at(drafts, position))
+  prove if (old self).is_complete(line, drafts) { @is_consistent(line, drafts) } by {
+    resettling_is_safe(line, drafts, old self, position, rest, self)
+  }
+
+  @moved.has(position)
 }
 
 // Whether this is a train that stops and hasn't arrived, and is out when one of the others was to
@@ -168,9 +260,19 @@ fn may_be_waiting_for(line: Line, drafts: [Draft], position: Int, others: [Int])
 
 // For a train whose own path is free, one that arrives sooner, or as soon with fewer stops.
 fn better_path(line: Line, occupancy: Occupancy, booking: Booking, cutoff: Minute) -> Booking? {
+  claim if result is some(better) and safety.fits_line(line, booking) {
+    safety.may_become(line, booking, cutoff, better) and occupancy.is_clear_of(better, none)
+  }
+
   :train(train) = booking else return none
   best = train_search.best_path(line, occupancy, train, cutoff, train.arrival())
     else panic("the train's own path is still free")
+  proof {
+    if safety.fits_line(line, booking) {
+      train_search.a_path_is_a_safe_move(line, occupancy, train, cutoff, best)
+    }
+  }
+
   if (best.arrival(), best.stop_count()) < (train.arrival(), train.stop_count()) {
     :train(best)
   } else {

@@ -1,0 +1,166 @@
+// Why a revised plan is safe. At every step, the track that each booking has is reserved, and is
+// the margin away from that of every other.
+part of replan
+
+spec fn Plan.is_consistent(self, line: Line, drafts: [Draft]) -> Bool {
+  are_sound(line, drafts)
+    and @occupancy.is_for(line)
+    and @has_allowed_moves(line, drafts)
+    and @is_covered_by(@occupancy, drafts, none)
+    and @keeps_apart(line, drafts)
+}
+
+spec fn Plan.current(self, drafts: [Draft], at: Int) -> Booking {
+  @moved.get(at) else drafts[at].booking
+}
+
+spec fn Plan.is_settled(self, drafts: [Draft], at: Int) -> Bool {
+  @placed.has(at) or drafts[at].booking.period().to <= drafts[at].cutoff
+}
+
+spec fn Plan.is_complete(self, line: Line, drafts: [Draft]) -> Bool {
+  @is_consistent(line, drafts) and every at in 0..drafts.size { @is_settled(drafts, at) }
+}
+
+// Whether the booking at this position has the track at that minute, as the plan stands.
+spec fn Plan.gives(self, drafts: [Draft], at: Int, track: Int, minute: Int) -> Bool {
+  if @is_settled(drafts, at) { return @current(drafts, at).occupies(track, minute) }
+  drafts[at].booking.is_committed_to(track, minute, drafts[at].cutoff)
+}
+
+spec fn Plan.has_allowed_moves(self, line: Line, drafts: [Draft]) -> Bool {
+  every at, draft in drafts {
+    safety.may_become(line, draft.booking, draft.cutoff, @current(drafts, at))
+      and (@is_settled(drafts, at) or not @moved.has(at))
+  }
+}
+
+spec fn Plan.is_covered_by(self, occupancy: Occupancy, drafts: [Draft], except: Int?) -> Bool {
+  every at in 0..drafts.size {
+    every track: Int, minute: Int {
+      if except != at and @gives(drafts, at, track, minute) { occupancy.holds(track, minute) }
+    }
+  }
+}
+
+spec fn Plan.keeps_apart(self, line: Line, drafts: [Draft]) -> Bool {
+  every i in 0..drafts.size {
+    every j in 0..drafts.size {
+      every track: Int, first: Int, second: Int {
+        if i != j and @gives(drafts, i, track, first) and @gives(drafts, j, track, second) {
+          first + line.margin_minutes <= second or second + line.margin_minutes <= first
+        }
+      }
+    }
+  }
+}
+
+// The same before there's a plan, for those of the first `on_time` drafts that aren't late, and
+// those of the first `late` that are.
+spec fn has_commitments(
+  occupancy: Occupancy,
+  line: Line,
+  drafts: [Draft],
+  on_time: Int,
+  late: Int,
+) -> Bool {
+  occupancy.is_for(line)
+    and (every at, draft in drafts {
+      every track: Int, minute: Int {
+        if at < (if draft.is_late { late } else { on_time })
+            and draft.booking.is_committed_to(track, minute, draft.cutoff) {
+          occupancy.holds(track, minute)
+        }
+      }
+    })
+    and every i, a in drafts {
+      every j, b in drafts {
+        every track: Int, first: Int, second: Int {
+          if i != j
+              and (i < late or not a.is_late)
+              and (j < late or not b.is_late)
+              and a.booking.is_committed_to(track, first, a.cutoff)
+              and b.booking.is_committed_to(track, second, b.cutoff) {
+            first + line.margin_minutes <= second or second + line.margin_minutes <= first
+          }
+        }
+      }
+    }
+}
+
+proof fn a_new_plan_is_consistent(line: Line, drafts: [Draft], plan: Plan) {
+  require are_sound(line, drafts) and plan.moved.is_empty() and plan.placed.size == 0
+  require has_commitments(plan.occupancy, line, drafts, drafts.size, drafts.size)
+  claim plan.is_consistent(line, drafts)
+
+  // A booking that has ended is committed to all of its track.
+  prove every at, draft in drafts {
+    every track: Int, minute: Int {
+      plan.gives(drafts, at, track, minute)
+        == draft.booking.is_committed_to(track, minute, draft.cutoff)
+    }
+  } by {
+    safety.a_suitable_booking_does_no_harm(line, draft.booking)
+  }
+}
+
+proof fn a_complete_plan_is_safe(line: Line, drafts: [Draft], plan: Plan, bookings: [Booking]) {
+  require plan.is_complete(line, drafts) and bookings.size == drafts.size
+  require every at, booking in bookings { booking == plan.current(drafts, at) }
+  claim safety.is_safe(line, bookings)
+}
+
+// One booking has been released, which left `rest`, and then reserved where there was room.
+spec fn Plan.resettles(
+  self,
+  line: Line,
+  drafts: [Draft],
+  before: Plan,
+  position: Int,
+  rest: Occupancy,
+) -> Bool {
+  draft = drafts.get(position) else return false
+  booking = @current(drafts, position)
+  rest.is_for(line)
+    and @occupancy.is_for(line)
+    and @is_settled(drafts, position)
+    and safety.may_become(line, draft.booking, draft.cutoff, booking)
+    and (rest.is_clear_of(booking, none)
+      or (before.is_settled(drafts, position) and booking == before.current(drafts, position)))
+    and (every at in 0..drafts.size {
+      at == position
+        or (@moved.get(at) == before.moved.get(at)
+          and @is_settled(drafts, at) == before.is_settled(drafts, at))
+    })
+    and (every track: Int, minute: Int {
+      if before.occupancy.holds(track, minute) {
+        rest.holds(track, minute) or before.gives(drafts, position, track, minute)
+      }
+    })
+    and every track: Int, minute: Int {
+      if rest.holds(track, minute) or booking.occupies(track, minute) {
+        @occupancy.holds(track, minute)
+      }
+    }
+}
+
+proof fn resettling_is_safe(
+  line: Line,
+  drafts: [Draft],
+  before: Plan,
+  position: Int,
+  rest: Occupancy,
+  after: Plan,
+) {
+  require before.is_consistent(line, drafts)
+    and after.resettles(line, drafts, before, position, rest)
+  claim after.is_consistent(line, drafts)
+
+  prove before.is_covered_by(rest, drafts, position)
+  prove every at in 0..drafts.size {
+    every track: Int, minute: Int {
+      at == position
+        or after.gives(drafts, at, track, minute) == before.gives(drafts, at, track, minute)
+    }
+  }
+}
