@@ -167,6 +167,17 @@ pub fn barred(line: Line, bookings: [Booking]) -> Barred {
   found
 }
 
+pub fn are_apart(line: Line, bookings: [Booking]) -> Bool {
+  every at, booking in bookings {
+    taken = barred(line, [booking])
+    bookings[..at].all(other => is_clear(taken, other))
+  }
+}
+
+pub fn is_clear(taken: Barred, booking: Booking) -> Bool {
+  not whereabouts(booking).any(spot => taken.has(spot))
+}
+
 // Fails the test if the bookings break a rule of SPEC.md.
 pub fn expect_safe(line: Line, bookings: [Booking]) {
   _ = barred(line, bookings)

@@ -208,7 +208,7 @@ test "a booking loses its times only to one that has the right of way" (seed: u6
       expect any other in 0..plan.size {
         other != at
           and may_go_first(drafts[other], draft)
-          and not revision_model.is_clear(model.barred(railway, [plan[other]]), draft.booking)
+          and not model.is_clear(model.barred(railway, [plan[other]]), draft.booking)
       }
     }
   }

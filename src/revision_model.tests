@@ -6,7 +6,7 @@ import ./booking { Booking, Crew, Train }
 import ./delays { Draft }
 import ./line { Line }
 import ./minutes { Span }
-import ./model { Barred }
+import ./model { Barred, is_clear }
 import ./occupancy { Occupancy }
 import ./train_search
 
@@ -167,10 +167,6 @@ fn barred_to(line: Line, slots: [Slot], position: Int) -> Barred {
   }
 
   taken
-}
-
-pub fn is_clear(taken: Barred, booking: Booking) -> Bool {
-  not model.whereabouts(booking).any(spot => taken.has(spot))
 }
 
 fn first_clear_period(taken: Barred, take crew: Crew) -> Crew {

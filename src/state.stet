@@ -30,12 +30,43 @@ pub data Excerpt { labels: List<Label> = [], bookings: List<Booking> = [] }
 
 pub data Label { id: Text, name: Text }
 
+pub spec fn State.booking_of(self, id: Str) -> Booking? { @bookings.row(id)?.booking }
+
+pub spec fn Excerpt.has(self, id: Str) -> Bool {
+  any label in @labels { label.id == id }
+}
+
+// Whether it has only stored bookings that end at or after `minute`, and none of them twice.
+pub spec fn Excerpt.is_part_of(self, state: State, minute: Int) -> Bool {
+  @labels.size == @bookings.size
+    and (every at, label in @labels {
+      state.booking_of(label.id) == @bookings[at] and @bookings[at].period().to >= minute
+    })
+    and every j in 0..@labels.size {
+      every i in 0..j { @labels[i].id != @labels[j].id }
+    }
+}
+
+pub spec fn Excerpt.is_all_of(self, state: State, minute: Int) -> Bool {
+  @is_part_of(state, minute) and every id: Text {
+    if state.booking_of(id) is some(booking) and booking.period().to >= minute { @has(id) }
+  }
+}
+
 // The bookings that end at or after `minute`.
 pub fn State.ending_from(self, minute: Minute) -> Excerpt {
+  claim result.is_all_of(self, minute)
+
+  rows = @bookings.all_by(it => it.end).from(minute).to_map()
   var excerpt = Excerpt {}
-  for entry in @bookings.all_by(it => it.end).from(minute) {
-    row = entry.value()
-    excerpt.labels.push(Label { id: entry.key(), name: row.name })
+  for id, row in rows {
+    invariant excerpt.is_part_of(self, minute)
+    invariant every label in excerpt.labels { not _rest.has(label.id) }
+    invariant every other: Text {
+      if rows.has(other) { _rest.has(other) or excerpt.has(other) }
+    }
+
+    excerpt.labels.push(Label { id, name: row.name })
     excerpt.bookings.push(row.booking)
   }
 
@@ -45,7 +76,42 @@ pub fn State.ending_from(self, minute: Minute) -> Excerpt {
 // A booking stays open for a time after it should have ended, since it may be running late.
 const open_minutes = delays.max_overdue_minutes + max_margin_minutes
 
+pub spec fn is_open(booking: Booking, now: Int) -> Bool { booking.period().to >= now - 26 * 60 }
+
+// Whether this booking, if it's stored, keeps every rule by itself and with each of the others.
+pub spec fn State.has_safe(self, line: Line, id: Str) -> Bool {
+  booking = @booking_of(id) else return true
+  safety.fits_line(line, booking) and every other_id: Text {
+    if other_id != id and @booking_of(other_id) is some(other) and safety.keeps_to_period(other) {
+      safety.never_close(line, booking, other)
+    }
+  }
+}
+
+// The rules of SPEC.md, for the stored plan. A booking that's no longer open may have been made for
+// an earlier description of the line.
+pub spec fn State.is_safe_at(self, now: Int) -> Bool {
+  every id: Text {
+    if @booking_of(id) is some(booking) {
+      safety.keeps_to_period(booking)
+        and @line is some(line)
+        and (not is_open(booking, now) or @has_safe(line, id))
+    }
+  }
+}
+
+pub proof fn a_new_plan_is_safe(now: Minute) { claim State {}.is_safe_at(now) }
+
+pub proof fn a_plan_stays_safe_as_time_passes(state: State, now: Minute, later: Minute) {
+  require state.is_safe_at(now) and now <= later
+  claim state.is_safe_at(later)
+}
+
 pub fn State.open_ids(self, now: Minute) -> Set<Text> {
+  claim every id: Text {
+    if @booking_of(id) is some(booking) and is_open(booking, now) { result.has(id) }
+  }
+
   Set.of(@bookings.all_by(it => it.end).from(now - open_minutes).keys())
 }
 
@@ -53,15 +119,100 @@ pub fn State.open_bookings(self, now: Minute) -> Excerpt { @ending_from(now - op
 
 // The first of these bookings that breaks a safety rule on `line`, by itself or with a stored one.
 pub fn State.first_unsafe(self, line: Line, ids: Set<Text>) -> Label? {
-  start = try ids.filter_map(id => @bookings.read(id, row => row.booking.period().from)).min()
+  claim if result is none {
+    every id in ids { @has_safe(line, id) }
+  }
+
+  start = try @earliest_minute(ids)
   nearby = @ending_from(start - line.margin_minutes)
   for position, label in nearby.labels {
+    invariant every at in 0..position {
+      if ids.has(nearby.labels[at].id) { @has_safe(line, nearby.labels[at].id) }
+    }
+
     if ids.has(label.id) and not safety.is_safe_among(line, nearby.bookings, position) {
       return label
     }
   }
 
   none
+}
+
+// This looks at both ends of each period, since a faulty booking may end before it starts.
+fn State.earliest_minute(self, ids: Set<Text>) -> Minute? {
+  claim every id in ids {
+    if @booking_of(id) is some(booking) {
+      result is some(minute) and minute <= booking.period().from and minute <= booking.period().to
+    }
+  }
+
+  ids
+    .filter_map(
+      id => @bookings.read(id, row => min(row.booking.period().from, row.booking.period().to))
+    )
+    .min()
+}
+
+// Whether a change has kept the plan safe. `before` is the state at the start of that same change.
+fn State.is_safe_after(self, before: State, now: Minute) -> Bool {
+  claim if result and @bookings.has_same_origin(before.bookings) and before.is_safe_at(now) {
+    @is_safe_at(now)
+  }
+
+  line = @line else return @bookings.size() == 0
+
+  var saved = Set<Text>()
+  _ = @bookings.all_changes(before.bookings, (id, _, new_row) => {
+    if new_row is not none { saved.add(id) }
+    true
+  })
+
+  // A proof can't see what that call gathers, so this checks it.
+  if not @bookings.all_changes(before.bookings, (id, _, row) => row is none or saved.has(id)) {
+    panic("every saved row was gathered")
+  }
+
+  // A new line bears on every open booking. Otherwise only those that were saved need a test.
+  affected = if @line == before.line { saved } else { saved.union(@open_ids(now)) }
+  if @first_unsafe(line, affected) is not none { return false }
+  proof {
+    if @bookings.has_same_origin(before.bookings) {
+      safe_changes_keep_a_plan_safe(before, self, line, now)
+    }
+  }
+
+  true
+}
+
+// It's enough to test the bookings that have changed, and under a new line those that are open.
+pub proof fn safe_changes_keep_a_plan_safe(before: State, after: State, line: Line, now: Minute) {
+  require after.line == line
+  require every id: Text {
+    if after.booking_of(id) is some(booking) {
+      after.has_safe(line, id)
+        or (before.booking_of(id) == booking and (before.line == line or not is_open(booking, now)))
+    }
+  }
+
+  claim if before.is_safe_at(now) { after.is_safe_at(now) }
+
+  if not before.is_safe_at(now) { return }
+  prove every id: Text {
+    if after.booking_of(id) is some(booking) { safety.keeps_to_period(booking) }
+  } by {
+    if after.booking_of(id) is some(booking) and after.has_safe(line, id) {
+      safety.a_suitable_booking_does_no_harm(line, booking)
+    }
+  }
+
+  prove every id: Text, other_id: Text {
+    if id != other_id
+        and after.booking_of(id) is some(a)
+        and after.booking_of(other_id) is some(b)
+        and is_open(a, now) {
+      safety.never_close(line, a, b) or safety.never_close(line, b, a)
+    }
+  }
 }
 
 pub State is saved_state.Stored {
@@ -88,24 +239,7 @@ pub State is saved_state.Stored {
 
     tx.guard_rule("no move forgets a reported delay", remembers_reports)
 
-    // A new line bears on every open booking. Otherwise only those that were saved need a test.
-    var affected = if line == before.line {
-      Set<Text>()
-    } else {
-      after.open_ids(minutes.at_or_after(tx.now))
-    }
-
-    _ = bookings.all_changes(before.bookings, (id, _, new_row) => {
-      if new_row is not none { affected.add(id) }
-      true
-    })
-
-    is_safe = if line is some(known) {
-      after.first_unsafe(known, affected) is none
-    } else {
-      bookings.size() == 0
-    }
-
+    is_safe = after.is_safe_after(before, minutes.at_or_after(tx.now))
     tx.guard_rule("every booking keeps the safety rules", is_safe)
   }
 }

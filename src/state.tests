@@ -1,6 +1,9 @@
 // These break each rule in `State.rules` on purpose. The routes never do, so nothing else would
 // notice if one were weakened.
+import random
 import ./access { Role }
+import ./draws
+import ./model
 import ./samples { crew_at, non_stop_at, sample_line, train_at }
 
 // Whether someone in this role may make the edit, when a loaded train "a" runs from 0 to 120.
@@ -31,6 +34,10 @@ test "not even an admin can save an unsafe booking" {
   )
 }
 
+test "a booking that ends before it starts isn't overlooked" {
+  expect not is_allowed(:admin, state => state.put("b", crew_at(3, 3, 900, 800)))
+}
+
 test "each kind of change needs its role" {
   role = each(Role.all)
   expect is_allowed(role, state => state.put("b", non_stop_at(:loaded, 900)))
@@ -56,4 +63,21 @@ test "not even an admin can take back a reported delay" {
   late = delays.apply(sample_line(), booking, event, 10, now: 0).booking
   expect is_allowed_with(booking, :admin, state => state.put("a", late))
   expect not is_allowed_with(late, :admin, state => state.put("a", booking))
+}
+
+test "a change is saved exactly when the model finds its bookings apart" (seed: u64) {
+  var rng = random.new(seed)
+  railway = model.random_line(edit rng)
+  var before = State { line: railway }
+  for at, booking in draws.random_plan(edit rng, railway)[..3] { before.put("old {at}", booking) }
+
+  // These were planned without regard to the stored ones, or to each other.
+  candidates = draws.random_plan(edit rng, railway) + draws.random_plan(edit rng, railway)
+  for _ in 0..10 {
+    var after = copy before, tx = saved_state.fake_tx("someone", Moment.epoch(), Role.admin.number)
+    for i in 0..1 + rng.below(2) { after.put("new {i}", candidates[rng.below(candidates.size)]) }
+    saved_state.run_rules(before, after, edit tx)
+    bookings = after.bookings.all().values().map(row => row.booking)
+    expect (tx.broken_rule is none) == model.are_apart(railway, bookings)
+  }
 }
