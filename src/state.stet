@@ -107,6 +107,21 @@ pub proof fn a_plan_stays_safe_as_time_passes(state: State, now: Minute, later: 
   claim state.is_safe_at(later)
 }
 
+// So the claims about revisions and meetings, which need a safe list, apply to what's fetched.
+pub proof fn stored_bookings_are_safe(
+  state: State,
+  line: Line,
+  now: Int,
+  excerpt: Excerpt,
+  minute: Int,
+) {
+  require state.is_safe_at(now) and state.line == line
+  require excerpt.is_part_of(state, minute) and minute >= now - 26 * 60
+  claim safety.is_safe(line, excerpt.bookings)
+
+  prove every label in excerpt.labels { state.has_safe(line, label.id) }
+}
+
 pub fn State.open_ids(self, now: Minute) -> Set<Text> {
   claim every id: Text {
     if @booking_of(id) is some(booking) and is_open(booking, now) { result.has(id) }

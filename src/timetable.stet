@@ -7,7 +7,11 @@ import ./minutes { Minute, minutes_per_day }
 import ./replan
 import ./safety
 import ./search
-import ./state { Excerpt, Label, Row, State }
+import ./state {
+  Excerpt, Label, Row, safe_changes_keep_a_plan_safe, State, stored_bookings_are_safe,
+}
+
+part proofs/timetable
 
 // A delay may move every open booking in one change, which other writers wait for.
 const max_open_bookings = 2_000
@@ -20,6 +24,9 @@ pub fn line_of(state: State) -> Line {
 pub data Obstructed { by: List<Label> }
 
 pub fn set_line(edit state: State, line: Line, now: Minute) {
+  claim if (old state).is_safe_at(now) { state.is_safe_at(now) }
+  claim identical(state.bookings, old state.bookings)
+
   // Bookings refer to places by position, and that includes the finished ones.
   if state.bookings.size() > 0 and line.place_names() != line_of(state).place_names() {
     fail error.conflict(
@@ -44,6 +51,12 @@ pub fn book(
   deadline: Minute,
   now: Minute,
 ) -> Booking {
+  claim if (old state).is_safe_at(now) { state.is_safe_at(now) }
+  claim if succeeds { state.booking_of(id) == result }
+  claim every other: Text {
+    if (old state).booking_of(other) is some(kept) { state.booking_of(other) == kept }
+  }
+
   if state.open_ids(now).size >= max_open_bookings {
     fail error.conflict(
       "The plan already has {max_open_bookings} open bookings.",
@@ -56,12 +69,19 @@ pub fn book(
   booking = search.fit_among(line, others, wish, now, deadline)
     else fail error.conflict("There's no room for it before finish_by.", code: "no_path")
   state.bookings.insert(id, Row { name, booking })
+  prove state.has_safe(line, id)
+  proof safe_changes_keep_a_plan_safe(old state, state, line, now)
   booking
 }
 
 // A booking that's under way can't be canceled, or its track would be offered while it's still
 // there.
 pub fn cancel(edit state: State, id: Str, now: Minute) {
+  claim if (old state).is_safe_at(now) { state.is_safe_at(now) }
+  claim every other: Text {
+    other == id or state.booking_of(other) == (old state).booking_of(other)
+  }
+
   period = error.found(state.bookings.get(id)).booking.period()
   if period.from < now < period.to + line_of(state).margin_minutes {
     fail error.conflict("That booking is on the line now.", code: "under_way")
@@ -80,16 +100,35 @@ pub type Revision {
   pub readonly changed: List<(Label, Booking)>,
 }
 
+// Whether the plan is still safe with the changed bookings in place of the stored ones.
+pub spec fn Revision.is_safe_for(self, state: State) -> Bool {
+  state.line == @line and every (label, booking) in @changed {
+    safety.fits_line(@line, booking)
+      and (every (other_label, other) in @changed {
+        other_label.id == label.id or safety.never_close(@line, booking, other)
+      })
+      and every id: Text {
+        if state.booking_of(id) is some(other) {
+          changes(@changed, id) or safety.never_close(@line, booking, other)
+        }
+      }
+  }
+}
+
+spec fn changes(changed: [(Label, Booking)], id: Str) -> Bool {
+  any (label, _) in changed { label.id == id }
+}
+
 pub fn revise(state: State, reported: [Delay], now: Minute) -> Revision {
+  claim if succeeds and state.is_safe_at(now) { result.is_safe_for(state) }
+
   line = line_of(state)
   open = state.open_bookings(now)
-  var drafts = open.bookings.map(booking => delays.on_time(booking, now))
-  for delay in reported {
-    if not state.bookings.has(delay.booking_id) { fail error.not_found() }
-    at = open.labels.find_where(label => label.id == delay.booking_id)
-      else fail delays.DelayError.too_old
-    error.check(not drafts[at].is_late, "A report may have only one delay for each booking.")
-    drafts[at] = delays.apply(line, open.bookings[at], delay.event, delay.minutes, now)
+  drafts = drafts_of(state, line, open, reported, now)
+  proof {
+    if state.is_safe_at(now) {
+      stored_bookings_are_safe(state, line, now, open, now - 26 * 60)
+    }
   }
 
   revised = replan.revise(line, drafts) catch stranded {
@@ -98,12 +137,53 @@ pub fn revise(state: State, reported: [Delay], now: Minute) -> Revision {
     }
   }
 
+  prove if state.is_safe_at(now) { replan.are_sound(line, drafts) }
+  prove if state.is_safe_at(now) {
+    every at, booking in open.bookings { safety.agree_before(now - 24 * 60, booking, revised[at]) }
+  }
+
+  revision = Revision { line, changed: differences(open, revised), open, now }
+  proof {
+    if state.is_safe_at(now) { a_revision_is_safe_to_save(state, revision, revised) }
+  }
+
+  revision
+}
+
+fn drafts_of(
+  state: State,
+  line: Line,
+  open: Excerpt,
+  reported: [Delay],
+  now: Minute,
+) -> List<Draft> {
+  claim if succeeds { are_drafts_of(line, result, open.bookings, now) }
+
+  var drafts = open.bookings.map(booking => delays.on_time(booking, now))
+  for delay in reported {
+    invariant are_drafts_of(line, drafts, open.bookings, now)
+
+    if not state.bookings.has(delay.booking_id) { fail error.not_found() }
+    at = open.labels.find_where(label => label.id == delay.booking_id)
+      else fail delays.DelayError.too_old
+    error.check(not drafts[at].is_late, "A report may have only one delay for each booking.")
+    drafts[at] = delays.apply(line, open.bookings[at], delay.event, delay.minutes, now)
+  }
+
+  drafts
+}
+
+fn differences(open: Excerpt, revised: [Booking]) -> List<(Label, Booking)> {
+  claim are_differences(result, open, revised, open.labels.size)
+
   var changed = List<(Label, Booking)>()
   for at, label in open.labels {
+    invariant are_differences(changed, open, revised, at)
+
     if revised[at] != open.bookings[at] { changed.push((label, revised[at])) }
   }
 
-  Revision { line, open, now, changed }
+  changed
 }
 
 pub fn Revision.still_applies_to(self, state: State) -> Bool {
@@ -111,8 +191,22 @@ pub fn Revision.still_applies_to(self, state: State) -> Bool {
 }
 
 pub fn save(edit state: State, revision: Revision) {
-  for (label, booking) in revision.changed {
+  claim if (old state).is_safe_at(revision.now) and revision.is_safe_for(old state) {
+    state.is_safe_at(revision.now)
+  }
+
+  claim every id: Text {
+    if (old state).booking_of(id) is not none { state.booking_of(id) is not none }
+  }
+
+  for done, (label, booking) in revision.changed {
+    invariant state.line == old state.line and has_saved(old state, state, revision.changed, done)
+
     state.bookings.put(label.id, Row { name: label.name, booking })
+  }
+
+  proof {
+    if revision.is_safe_for(old state) { saving_is_safe(old state, state, revision) }
   }
 }
 

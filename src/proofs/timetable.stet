@@ -1,0 +1,78 @@
+// Why saving a revision keeps the stored plan safe. A revision sees only the open bookings, but it
+// changes nothing that's over a day old, and the rest ended at least the widest margin before that.
+part of timetable
+
+spec fn are_drafts_of(line: Line, drafts: [Draft], bookings: [Booking], now: Int) -> Bool {
+  drafts.size == bookings.size and every at, draft in drafts {
+    if safety.fits_line(line, bookings[at]) {
+      safety.fits_line(line, draft.booking)
+        and (draft.is_late or draft.booking == bookings[at])
+        and draft.cutoff >= now - 24 * 60
+        and safety.agree_before(now - 24 * 60, bookings[at], draft.booking)
+    }
+  }
+}
+
+// Whether these are what has changed among the first `count` bookings.
+spec fn are_differences(
+  changed: [(Label, Booking)],
+  open: Excerpt,
+  revised: [Booking],
+  count: Int,
+) -> Bool {
+  count <= open.labels.size
+    and count <= open.bookings.size
+    and count <= revised.size
+    and (every (label, booking) in changed {
+      any at in 0..count { label == open.labels[at] and booking == revised[at] }
+    })
+    and every at in 0..count {
+      revised[at] == open.bookings[at] or changes(changed, open.labels[at].id)
+    }
+}
+
+proof fn a_revision_is_safe_to_save(state: State, revision: Revision, revised: [Booking]) {
+  require state.is_safe_at(revision.now) and state.line == revision.line
+  require revision.open.is_all_of(state, revision.now - 26 * 60)
+  require safety.is_safe(revision.line, revised) and revised.size == revision.open.bookings.size
+  require every at, booking in revision.open.bookings {
+    safety.agree_before(revision.now - 24 * 60, booking, revised[at])
+  }
+
+  require are_differences(revision.changed, revision.open, revised, revised.size)
+  claim revision.is_safe_for(state)
+
+  Revision { line, open, now, .. } = revision
+  prove every at, booking in revised {
+    every id: Text {
+      if state.booking_of(id) is some(other) and other.period().to < now - 26 * 60 {
+        safety.never_close(line, booking, other)
+      }
+    }
+  } by {
+    prove state.has_safe(line, open.labels[at].id)
+  }
+}
+
+// Whether the first `count` of the changed bookings have been saved, and nothing else has.
+spec fn has_saved(before: State, after: State, changed: [(Label, Booking)], count: Int) -> Bool {
+  count <= changed.size and every id: Text {
+    (any at in 0..count {
+      changed[at].0.id == id and after.booking_of(id) == changed[at].1
+    })
+      or (after.booking_of(id) == before.booking_of(id)
+        and every at in 0..count { changed[at].0.id != id })
+  }
+}
+
+proof fn saving_is_safe(before: State, after: State, revision: Revision) {
+  require revision.is_safe_for(before) and after.line == before.line
+  require has_saved(before, after, revision.changed, revision.changed.size)
+  claim if before.is_safe_at(revision.now) { after.is_safe_at(revision.now) }
+
+  prove every id: Text {
+    if changes(revision.changed, id) { after.has_safe(revision.line, id) }
+  }
+
+  safe_changes_keep_a_plan_safe(before, after, revision.line, revision.now)
+}
