@@ -42,13 +42,7 @@ pub fn random_drafts(
   plan: [Booking],
   now: Minute,
 ) -> List<Draft> {
-  var drafts = plan.map(booking => Draft {
-    booking,
-    cutoff: now,
-    is_late: false,
-    planned: model.period_of(booking),
-  })
-
+  var drafts = plan.map(booking => model.on_time(booking, now))
   var positions = List.filled_by(plan.size, at => at)
   positions.retain(at => drafts[at].planned.to + 10 > now)
   rng.shuffle(edit positions)

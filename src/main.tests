@@ -275,6 +275,29 @@ test "the meeting places are listed" with scenarios {
   })
 }
 
+test "a meeting is given in full, while its trains are out and until it has happened"
+    with scenarios {
+  with_crossing((team, loaded, empty) => {
+    expected = json.object()
+      .put("siding", "Birch")
+      .put("at", today("11:00"))
+      .put("kind", "crossing")
+      .object("passing", json.object().put("id", loaded.text_at("id")).put("name", "L1"))
+      .object("waiting", json.object().put("id", empty.text_at("id")).put("name", "E1"))
+      .put("waits_from", today("10:55"))
+      .put("waits_until", today("11:05"))
+      .finish()
+
+    move_clock(119m)
+    expect team.controller.get("/meetings").json_at("meetings") == "[{expected}]"
+    revision = report(team.controller, [delay(loaded, "arrival", "port", 5)])
+    expect revision.json_at("meetings") == "[{expected}]"
+
+    move_clock(1m)
+    expect team.controller.get("/meetings").json_at("meetings") == "[]"
+  })
+}
+
 fn delay(booked: Reply, event: Str, place: Str?, minutes: Int) -> Text {
   fields =
     json.object().put("booking", booked.text_at("id")).put("event", event).put("minutes", minutes)

@@ -90,6 +90,10 @@ pub fn can_stand_in(siding: Siding, train: Train) -> Bool {
   train.length_m <= siding.length_m and (train.load is :empty or not siding.is_on_forbidden_slope)
 }
 
+pub fn on_time(booking: Booking, now: Int) -> Draft {
+  Draft { booking, cutoff: now, is_late: false, planned: period_of(booking) }
+}
+
 // What a report does to its own booking.
 pub fn after_delay(line: Line, booking: Booking, event: Event, minutes: Int, now: Int) -> Draft {
   events = events_of(booking)

@@ -1,8 +1,11 @@
 import random
 import ./booking { Load }
+import ./delays { DelayError }
+import ./draws
 import ./minutes { end_of_time }
 import ./model
-import ./samples { crew_at }
+import ./revision_model
+import ./samples { crew_at, non_stop_at, sample_line }
 import ./train_search
 
 fn random_wish(edit rng: random.Rng, railway: Line, now: Minute) -> Booking {
@@ -52,4 +55,145 @@ test "whatever follows, no event is planned earlier than an accepted report put 
 
     for (id, event), minute in reported { expect planned_events(state, id)[event] >= minute }
   }
+}
+
+// The stored bookings after a report, or else why it's refused.
+type Answer = saved(Map<Text, Booking>) | invalid(DelayError) | no_safe_plan(List<Text>)
+
+fn stored(state: State) -> Map<Text, Booking> {
+  Map.of(state.bookings.all().to_list(), ((id, row)) => (id, row.booking))
+}
+
+fn send(edit state: State, report: [Delay], now: Minute) -> Answer {
+  revision = revise(state, report, now) catch failure {
+    match failure {
+      DelayError(reason) => return :invalid(reason)
+      Obstructed(refusal) => return :no_safe_plan(refusal.by.map(label => label.id))
+      error.Error(other) => fail other
+    }
+  }
+
+  save(edit state, revision)
+  :saved(stored(state))
+}
+
+fn expected_answer(
+  railway: Line,
+  plan: Map<Text, Booking>,
+  report: [Delay],
+  now: Minute,
+) -> Answer {
+  ids = plan.keys().sorted_by(id => model.period_of(plan[id]).to)
+  var by_id = Map.of(ids, id => (id, model.on_time(plan[id], now)))
+  for Delay { booking_id, event, minutes } in report {
+    by_id[booking_id] = model.after_delay(
+      railway,
+      plan[booking_id],
+      event,
+      minutes,
+      now,
+    ) catch reason {
+      return :invalid(reason)
+    }
+  }
+
+  drafts = by_id.values()
+  match revision_model.outcome_of(railway, drafts) {
+    :revised(bookings) =>
+      :saved(Map.of_pairs(List.filled_by(ids.size, at => (ids[at], bookings[at]))))
+    :stranded(at) => {
+      in_its_way = ids.filter(id => {
+        id != ids[at]
+          and revision_model.has_started(by_id[id])
+          and not model.are_apart(railway, [by_id[id].booking, drafts[at].booking])
+      })
+
+      :no_safe_plan([ids[at]] + in_its_way)
+    }
+  }
+}
+
+fn random_state(edit rng: random.Rng, railway: Line) -> State {
+  var state = State { line: railway }
+  for at, booking in draws.random_plan(edit rng, railway) {
+    state.bookings.put("{at}", Row { name: "x", booking })
+  }
+
+  state
+}
+
+test "each report is saved or refused as the models say" (seed: u64) {
+  var rng = random.new(seed), now = 0
+  railway = model.random_line(edit rng)
+  var state = random_state(edit rng, railway)
+  for _ in 0..6 {
+    now += rng.below(40)
+    report = random_report(edit rng, state)
+    expected = expected_answer(railway, stored(state), report, now)
+    expect send(edit state, report, now) == expected
+  }
+}
+
+// This uses no drafts, only what was sent and the times that a controller sees before and after.
+test "a report changes the past only from its own event on, and slows only its own section" (
+  seed: u64,
+) {
+  var rng = random.new(seed), now = 0, lost = Map<(Text, Event), Int>()
+  railway = model.random_line(edit rng)
+  var state = random_state(edit rng, railway)
+  for _ in 0..20 {
+    now += rng.below(15)
+    (before, report) = (stored(state), random_report(edit rng, state))
+    :saved(after) = send(edit state, report, now) else continue
+    for Delay { booking_id, event, minutes } in report {
+      lost.get_or_insert((booking_id, event), 0) += minutes
+    }
+
+    for id, was in before {
+      expect_past_kept(was, after[id], report.first_where(delay => delay.booking_id == id), now)
+      :train(train) = after[id] else continue
+      for i, section in model.sections_in_order(train.load, train.legs.size) {
+        (leg, usual) = (train.legs[i], railway.sections[section])
+        has_stopped = i > 0 and train.legs[i - 1].leaves < leg.enters
+        (place, running) = match train.load {
+          :empty => (section, usual.empty_minutes)
+          :loaded => (
+            section + 1,
+            usual.loaded_minutes + if has_stopped { railway.stop_penalty_minutes } else { 0 },
+          )
+        }
+
+        expect leg.leaves - leg.enters == running + (lost.get((id, :arrival(place))) else 0)
+      }
+    }
+  }
+}
+
+// Each event up to the reported one stays put if it's past, and otherwise stays in the future.
+fn expect_past_kept(before: Booking, after: Booking, delay: Delay?, now: Minute) {
+  revised = model.events_of(after)
+  for event, planned in model.events_of(before) {
+    if delay is some(late) and late.event == event {
+      expect min(revised[event], now) == min(planned + late.minutes, now)
+      return
+    }
+
+    expect min(revised[event], now) == min(planned, now)
+  }
+}
+
+test "a revision no longer applies once the line or an open booking has changed" {
+  var state = State { line: sample_line() }
+  _ = book(edit state, "a", "x", non_stop_at(:loaded, 0), end_of_time, now: 0)
+  revision = revise(state, [Delay { booking_id: "a", event: :arrival(1), minutes: 5 }], now: 0)
+  expect revision.still_applies_to(state)
+
+  match each(0..4) {
+    0 => set_line(edit state, Line { ..sample_line(), margin_minutes: 6 }, now: 0)
+    1 => _ = book(edit state, "b", "x", crew_at(0, 0, 40, 50), end_of_time, now: 0)
+    2 => cancel(edit state, "a", now: 0)
+    else => save(edit state, revision)
+  }
+
+  expect not revision.still_applies_to(state)
 }
