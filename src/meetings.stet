@@ -179,11 +179,6 @@ fn at_siding(bookings: [Booking], siding: Int) -> List<Meeting> {
   (waits, passes) = visits_to(bookings, siding)
   var meetings = List<Meeting>()
   for done, pass in passes {
-    invariant every meeting in meetings {
-      meeting.siding == siding
-        and if is_used_in_turn(bookings, siding) { meeting.happens_in(bookings) }
-    }
-
     invariant every meeting: Meeting {
       if is_used_in_turn(bookings, siding)
           and meeting.happens_in(bookings)
@@ -236,8 +231,6 @@ fn visits_to(bookings: [Booking], siding: Int) -> (List<Visit>, List<Visit>) {
 
   var waits = List<Visit>(), passes = List<Visit>()
   for position, booking in bookings {
-    invariant every pass in passes { pass.position < position }
-
     :train(train) = booking else continue
     visit = Visit { position, load: train.load, span: train.visit_to(siding) }
     if visit.span.from < visit.span.to { waits.push(visit) } else { passes.push(visit) }

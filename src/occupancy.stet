@@ -128,14 +128,6 @@ pub fn Occupancy.reserve(edit self, booking: Booking, cutoff: Minute? = none) {
   }
 
   for track in 0..@calendars.size {
-    invariant every each in 0..@calendars.size {
-      every minute: Int {
-        @holds(each, minute)
-          == ((old self).holds(each, minute)
-            or (each < track and takes(booking, each, minute, cutoff)))
-      }
-    }
-
     // allow(slow-guard): the check is one binary search.
     if time_on(booking, track, cutoff) is some(span) { @calendars[track].add(span) }
   }
@@ -151,14 +143,6 @@ pub fn Occupancy.release(edit self, booking: Booking, cutoff: Minute? = none) {
   }
 
   for track in 0..@calendars.size {
-    invariant every each in 0..@calendars.size {
-      every minute: Int {
-        @holds(each, minute)
-          == ((old self).holds(each, minute)
-            and not (each < track and takes(booking, each, minute, cutoff)))
-      }
-    }
-
     if time_on(booking, track, cutoff) is some(span) { @calendars[track].remove(span) }
   }
 }

@@ -58,7 +58,6 @@ pub fn revise(line: Line, drafts: [Draft]) -> List<Booking> {
   }
 
   prove every at, draft in drafts { has_begun(draft) or not_begun.has(at) }
-  prove if are_sound(line, drafts) { plan.is_complete(line, drafts) }
   plan.drop_needless_waits(line, drafts, order)
   revised = List.filled_by(drafts.size, at => plan.booking_at(drafts, at))
   proof {

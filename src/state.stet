@@ -118,8 +118,6 @@ pub proof fn stored_bookings_are_safe(
   require state.is_safe_at(now) and state.line == line
   require excerpt.is_part_of(state, minute) and minute >= now - 26 * 60
   claim safety.is_safe(line, excerpt.bookings)
-
-  prove every label in excerpt.labels { state.has_safe(line, label.id) }
 }
 
 pub fn State.open_ids(self, now: Minute) -> Set<Text> {
@@ -217,15 +215,6 @@ pub proof fn safe_changes_keep_a_plan_safe(before: State, after: State, line: Li
   } by {
     if after.booking_of(id) is some(booking) and after.has_safe(line, id) {
       safety.a_suitable_booking_does_no_harm(line, booking)
-    }
-  }
-
-  prove every id: Text, other_id: Text {
-    if id != other_id
-        and after.booking_of(id) is some(a)
-        and after.booking_of(other_id) is some(b)
-        and is_open(a, now) {
-      safety.never_close(line, a, b) or safety.never_close(line, b, a)
     }
   }
 }

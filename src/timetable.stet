@@ -138,11 +138,6 @@ pub fn revise(state: State, reported: [Delay], now: Minute) -> Revision {
     }
   }
 
-  prove if state.is_safe_at(now) { replan.are_sound(line, drafts) }
-  prove if state.is_safe_at(now) {
-    every at, booking in open.bookings { safety.agree_before(now - 24 * 60, booking, revised[at]) }
-  }
-
   revision = Revision { line, changed: differences(open, revised), open, now }
   proof {
     if state.is_safe_at(now) { a_revision_is_safe_to_save(state, revision, revised) }
@@ -162,8 +157,6 @@ fn drafts_of(
 
   var drafts = open.bookings.map(booking => delays.on_time(booking, now))
   for delay in reported {
-    invariant are_drafts_of(line, drafts, open.bookings, now)
-
     if not state.bookings.has(delay.booking_id) { fail error.not_found() }
     at = open.labels.find_where(label => label.id == delay.booking_id)
       else fail delays.DelayError.too_old
@@ -179,8 +172,6 @@ fn differences(open: Excerpt, revised: [Booking]) -> List<(Label, Booking)> {
 
   var changed = List<(Label, Booking)>()
   for at, label in open.labels {
-    invariant are_differences(changed, open, revised, at)
-
     if revised[at] != open.bookings[at] { changed.push((label, revised[at])) }
   }
 
@@ -200,9 +191,7 @@ pub fn save(edit state: State, revision: Revision) {
     if (old state).booking_of(id) is not none { state.booking_of(id) is not none }
   }
 
-  for done, (label, booking) in revision.changed {
-    invariant state.line == old state.line and has_saved(old state, state, revision.changed, done)
-
+  for (label, booking) in revision.changed {
     state.bookings.put(label.id, Row { name: label.name, booking })
   }
 

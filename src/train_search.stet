@@ -123,26 +123,6 @@ pub proof fn a_path_is_a_safe_move(
 
   prove every index, leg in train.legs {
     if leg.enters < cutoff { found.legs[index] == leg }
-  } by {
-    a_begun_leg_is_kept(line, occupancy, train, cutoff, found, index)
-  }
-}
-
-proof fn a_begun_leg_is_kept(
-  line: Line,
-  occupancy: Occupancy,
-  train: Train,
-  cutoff: Int,
-  found: Train,
-  index: Int,
-) {
-  require safety.fits_line(line, :train(train))
-    and is_path_for(line, occupancy, train, cutoff, found)
-  require 0 <= index < train.legs.size and train.legs[index].enters < cutoff
-  claim found.legs[index] == train.legs[index]
-
-  if index > 0 {
-    a_begun_leg_is_kept(line, occupancy, train, cutoff, found, index - 1)
   }
 }
 

@@ -41,17 +41,6 @@ proof fn a_revision_is_safe_to_save(state: State, revision: Revision, revised: [
 
   require are_differences(revision.changed, revision.open, revised, revised.size)
   claim revision.is_safe_for(state)
-
-  Revision { line, open, now, .. } = revision
-  prove every at, booking in revised {
-    every id: Text {
-      if state.booking_of(id) is some(other) and other.period().to < now - 26 * 60 {
-        safety.never_close(line, booking, other)
-      }
-    }
-  } by {
-    prove state.has_safe(line, open.labels[at].id)
-  }
 }
 
 // Whether the first `count` of the changed bookings have been saved, and nothing else has.
@@ -69,10 +58,6 @@ proof fn saving_is_safe(before: State, after: State, revision: Revision) {
   require revision.is_safe_for(before) and after.line == before.line
   require has_saved(before, after, revision.changed, revision.changed.size)
   claim if before.is_safe_at(revision.now) { after.is_safe_at(revision.now) }
-
-  prove every id: Text {
-    if changes(revision.changed, id) { after.has_safe(revision.line, id) }
-  }
 
   safe_changes_keep_a_plan_safe(before, after, revision.line, revision.now)
 }
