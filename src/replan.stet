@@ -3,7 +3,7 @@
 import ./booking { Booking }
 import ./delays { Draft }
 import ./line { Line }
-import ./minutes { Span, end_of_time, Minute }
+import ./minutes { end_of_time, Minute }
 import ./occupancy { Occupancy }
 import ./safety
 import ./search
@@ -129,8 +129,7 @@ data Attempt { order: List<Int>, hurries_first: Bool = false }
 
 // Places the bookings that are on the line. One of them can take the only siding that another could
 // reach, so whichever is stranded goes first in the next attempt. If no order works, that train may
-// be keeping a wait in a siding which another can't leave in time, so the last resort is to hurry
-// it.
+// be keeping a wait in a siding which another can't leave in time, so it's then hurried.
 fn clear_the_line(line: Line, drafts: [Draft], take order: List<Int>) -> Plan {
   claim if succeeds { result.remembers(drafts) }
   claim if succeeds and are_sound(line, drafts) { result.is_consistent(line, drafts) }
@@ -247,8 +246,7 @@ fn Plan.drop_wait(
   @moved.has(position)
 }
 
-// Whether this is a train that stops and hasn't arrived, and is out when one of the others was to
-// be.
+// Whether this is a train that stops, hasn't arrived, and is out near the old times of another.
 fn may_be_waiting_for(line: Line, drafts: [Draft], position: Int, others: [Int]) -> Bool {
   Draft { booking, planned, cutoff, .. } = drafts[position]
   booking is :train(train)

@@ -89,6 +89,14 @@ test "a report doesn't spread through the waits that canceled trains have left" 
   expect plan[1] == non_stop_at(:empty, 10) and plan[2..] == bookings[2..]
 }
 
+test "a wait is looked at if its train is out within the margin of a late booking's old times" {
+  from = each(24, 25)
+  legs = [(0, 20), (20, 40), (50, 70), (70, 90)].map(((a, b)) => (from + a, from + b))
+  waiting = train_at(:empty, 2_000, legs)
+  plan = revised([crew_at(0, 0, 0, 20), waiting], :finish, 1, now: 0)
+  expect plan[1] == if from == 24 { non_stop_at(:empty, 24) } else { waiting }
+}
+
 test "a train runs past a siding that's still taken, though it was to wait there" {
   held = train_at(:empty, 2_000, [(0, 20), (20, 40), (45, 65), (65, 85)])
   follower = train_at(:empty, 2_000, [(25, 45), (45, 65), (70, 90), (90, 110)])
