@@ -51,7 +51,6 @@ pub fn book(
   deadline: Minute,
   now: Minute,
 ) -> Booking {
-  require not state.bookings.has(id)
   claim if (old state).is_safe_at(now) { state.is_safe_at(now) }
   claim if succeeds { state.booking_of(id) == result }
   claim every other: Text {
