@@ -6,7 +6,7 @@ spec fn are_drafts_of(line: Line, drafts: [Draft], bookings: [Booking], now: Int
   drafts.size == bookings.size and every at, draft in drafts {
     if safety.fits_line(line, bookings[at]) {
       safety.fits_line(line, draft.booking)
-        and (draft.is_late or draft.booking == bookings[at])
+        and (draft.is_late or (draft.booking == bookings[at] and draft.cutoff == now))
         and draft.cutoff >= now - 24 * 60
         and safety.agree_before(now - 24 * 60, bookings[at], draft.booking)
     }
