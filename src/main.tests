@@ -463,6 +463,30 @@ test "a needless wait is dropped if that breaks no report" with scenarios {
   })
 }
 
+test "a train that's waiting as planned isn't taken to have left, because it came in late"
+    with scenarios {
+  with_railway(team => {
+    set_line(team, [(30, 20), (30, 20), (30, 20)], slope: "Ash", penalty: 8)
+    _ = book_crew(team.planner, "mine", "Ash", "10:35")
+    _ = book_crew(team.planner, "Birch", "port", "11:20")
+    loaded = book_named(team, "L1", "10:00")
+    expect times_of(team, loaded) == "10:00, Ash 10:30, Birch 11:00-13:25, 14:03"
+
+    move_clock(134m)  // It's now 11:15.
+    expect report(team.controller, [delay(loaded, "arrival", "Birch", 1)]).status() == 200
+    expect times_of(team, loaded) == "10:00, Ash 10:30, Birch 11:01-11:15, 11:53"
+  })
+}
+
+test "a late train doesn't drop the part of a wait that it has already stood" with scenarios {
+  with_crossing((team, loaded, empty) => {
+    move_clock(122m)  // It's now 11:03.
+    delays = [delay(loaded, "departure", "mine", 180), delay(empty, "arrival", "Birch", 1)]
+    expect report(team.controller, delays).status() == 200
+    expect times_of(team, empty) == "10:35, Birch 10:56-11:03, Ash 11:23, 11:43"
+  })
+}
+
 test "a train stays at its terminal if leaving later costs no time and no stop" with scenarios {
   with_railway(team => {
     set_line(team, [(40, 30), (20, 20), (40, 20), (30, 20)], slope: none, penalty: 10)
