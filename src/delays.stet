@@ -41,6 +41,13 @@ pub fn apply(
       and is_held_until(result.booking, event, minute + minutes)
   }
 
+  // Being late never lets a booking have done anything sooner than was planned.
+  claim every other: Event {
+    if succeeds and time_of(booking, other) is some(minute) {
+      is_held_until(result.booking, other, min(minute, now))
+    }
+  }
+
   // It's refused for these reasons, and no others.
   claim not safety.fits_line(line, booking) or match time_of(booking, event) {
     none => fails DelayError.no_such_event

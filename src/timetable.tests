@@ -169,6 +169,24 @@ test "a report changes the past only from its own event on, and slows only its o
   }
 }
 
+// Cancellations and reports come at any time, and leave waits that a train could have done without.
+test "no report brings an event forward to a time that has gone by" (seed: u64) {
+  var rng = random.new(seed), now = 0
+  railway = model.random_line(edit rng)
+  var state = random_state(edit rng, railway)
+  for id in state.bookings.all().keys()[..4] { cancel(edit state, id, now) }
+
+  for _ in 0..40 {
+    now += rng.below(6)
+    before = stored(state)
+    :saved(after) = send(edit state, random_report(edit rng, state), now) else continue
+    for id, was in before {
+      revised = model.events_of(after[id])
+      for event, planned in model.events_of(was) { expect revised[event] >= min(planned, now) }
+    }
+  }
+}
+
 // Each event up to the reported one stays put if it's past, and otherwise stays in the future.
 fn expect_past_kept(before: Booking, after: Booking, delay: Delay?, now: Minute) {
   revised = model.events_of(after)
