@@ -14,7 +14,8 @@ None.
 6. No plan has an event earlier than a controller's accepted report put it, which is its time in the
    plan just before the report, plus the minutes.
 7. A newly booked train has no other path that arrives as early, stops as seldom and leaves later.
-8. A revision changes nothing that has happened, except from a reported event on.
+8. A revision changes nothing that has happened, except from a reported event on. It never brings an
+   event forward to a time that has gone by.
 9. The list of meetings has every crossing and overtaking still to come, and nothing else.
 10. Only planners book and cancel, only controllers report delays, and a stranger sees nothing.
 

@@ -82,8 +82,8 @@ pub fn apply(
   }
 
   (late, planned) = match (booking, event) {
-    (:train(train), :departure(place)) => hold(line, train, place, minutes)
-    (:train(train), :arrival(place)) => slow(train, place, minutes)
+    (:train(train), :departure(place)) => hold(line, held_to_plan(train, now), place, minutes)
+    (:train(train), :arrival(place)) => slow(held_to_plan(train, now), place, minutes)
     (:crew(crew), :start) => (with_period(crew, crew.period.later_by(minutes)), crew.period.from)
     (:crew(crew), :finish) =>
       (with_period(crew, Span { ..crew.period, to: crew.period.to + minutes }), crew.period.to)
@@ -96,6 +96,16 @@ pub fn apply(
   // A train that has only arrived may yet wait, but one that has departed is in the next section.
   known_until = planned + minutes + if event is :departure(_) | :start { 1 } else { 0 }
   Draft { booking: late, cutoff: min(now, known_until), is_late: true, planned: booking.period() }
+}
+
+// A report can reopen a train's past, and this keeps the search from making any of it earlier.
+fn held_to_plan(take train: Train, now: Minute) -> Train {
+  for edit leg in train.legs {
+    leg.ready = max(leg.ready, min(leg.enters, now))
+    leg.earliest_exit = max(leg.earliest_exit, min(leg.leaves, now))
+  }
+
+  train
 }
 
 // Keeps the train at a place for longer. Also returns when it should have left.

@@ -104,6 +104,12 @@ pub fn after_delay(line: Line, booking: Booking, event: Event, minutes: Int, now
   match edit late {
     :crew(crew) => crew.period = Span { from: times[0], to: times[1] }
     :train(train) => {
+      for i, planned in events.values() {
+        edit leg = train.legs[i / 2]
+        edit hold = if i % 2 == 0 { leg.ready } else { leg.earliest_exit }
+        hold = max(hold, min(planned, now))
+      }
+
       if event is :departure(place) {
         train.legs[reported / 2].ready = times[reported]
         if reported > 0 and not can_stand_in(line.sidings[place - 1], train) {
