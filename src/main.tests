@@ -487,6 +487,31 @@ test "a late train doesn't drop the part of a wait that it has already stood" wi
   })
 }
 
+test "a late train isn't taken to have made a stop that nobody planned or reported" with scenarios {
+  with_railway(team => {
+    set_line(team, [(30, 20), (30, 20), (30, 20)], slope: none, penalty: 8)
+    loaded = book_named(team, "L1", "10:00")
+    _ = book_crew(team.planner, "Birch", "port", "11:35")
+    expect times_of(team, loaded) == "10:00, Ash 10:30, Birch 11:00, 11:30"
+
+    move_clock(157m)  // It's now 11:38, and the crew is at work.
+    expect report(team.controller, [delay(loaded, "arrival", "Ash", 40)]).status() == 200
+    expect times_of(team, loaded) == "10:00, Ash 11:10, Birch 11:40-13:40, 14:18"
+  })
+}
+
+test "a late train is taken to have waited, if it can't have gone on" with scenarios {
+  with_railway(team => {
+    set_line(team, [(30, 20), (30, 20), (30, 20)], slope: none, penalty: 8)
+    loaded = book_named(team, "L1", "10:00")
+    _ = book_crew(team.planner, "Ash", "Birch", "11:05")
+
+    move_clock(157m)
+    expect report(team.controller, [delay(loaded, "arrival", "Ash", 40)]).status() == 200
+    expect times_of(team, loaded) == "10:00, Ash 11:10-13:10, Birch 13:48, 14:18"
+  })
+}
+
 test "a train stays at its terminal if leaving later costs no time and no stop" with scenarios {
   with_railway(team => {
     set_line(team, [(40, 30), (20, 20), (40, 20), (30, 20)], slope: none, penalty: 10)
