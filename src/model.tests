@@ -125,6 +125,8 @@ pub fn after_delay(line: Line, booking: Booking, event: Event, minutes: Int, now
         train.legs[reported / 2].lost_minutes += minutes
       }
 
+      penalty = if train.load is :loaded { line.stop_penalty_minutes } else { 0 }
+      make_up_time(edit times, events.values(), reported, penalty)
       for i in 0..train.legs.size {
         train.legs[i].enters = times[2 * i]
         train.legs[i].leaves = times[2 * i + 1]
@@ -134,14 +136,31 @@ pub fn after_delay(line: Line, booking: Booking, event: Event, minutes: Int, now
 
   if now - events[event] > 24 * 60 { fail DelayError.too_old }
 
-  // Nothing is known of what followed the event. A train may still stop in the minute that it
-  // arrives, but can't take back a departure.
+  // What followed the event isn't certain. A train may still stop in the minute that it arrives,
+  // but can't take back a departure.
   first_unknown = if event is :arrival(_) | :finish { times[reported] } else { times[reported] + 1 }
   Draft {
     booking: late,
     cutoff: min(now, first_unknown),
     is_late: true,
     planned: period_of(booking),
+  }
+}
+
+// A late train leaves out a planned stop if it would still be late. Otherwise it cuts the stop
+// short, to a minute at least. The times are a departure and an arrival for each section.
+fn make_up_time(edit times: List<Int>, planned: [Int], reported: Int, penalty: Int) {
+  for departure in 2..times.size by 2 {
+    wait = planned[departure] - planned[departure - 1]
+    if departure <= reported or wait == 0 { continue }
+
+    lateness = times[departure] - planned[departure]
+    runs_through = lateness >= wait + penalty
+    saved = if runs_through { wait } else { min(lateness, wait - 1) }
+    times[departure] -= saved
+    for edit time in times[departure + 1..] {
+      time -= saved + if runs_through { penalty } else { 0 }
+    }
   }
 }
 

@@ -2,6 +2,7 @@ import random
 import ./booking { Load }
 import ./delays { DelayError }
 import ./draws
+import ./exhaustive
 import ./minutes { end_of_time }
 import ./model
 import ./revision_model
@@ -98,7 +99,11 @@ fn expected_answer(
   }
 
   drafts = by_id.values()
-  match revision_model.outcome_of(railway, drafts) {
+  var outcome =
+    revision_model.outcome_of(railway, drafts.map(each => Draft { ..each, cutoff: now }))
+  if outcome is :stranded(_) { outcome = revision_model.outcome_of(railway, drafts) }
+
+  match outcome {
     :revised(bookings) =>
       :saved(Map.of_pairs(List.filled_by(ids.size, at => (ids[at], bookings[at]))))
     :stranded(at) => {
@@ -185,6 +190,57 @@ test "no report brings an event forward to a time that has gone by" (seed: u64) 
       for event, planned in model.events_of(was) { expect revised[event] >= min(planned, now) }
     }
   }
+}
+
+// A report about a booking that's under way, which is sent after its event has happened.
+fn belated_delay(edit rng: random.Rng, state: State, now: Minute) -> Delay? {
+  under_way =
+    stored(state).filter((_, it) => model.period_of(it).from < now < model.period_of(it).to)
+  id = try rng.choice(under_way.keys())
+  events = planned_events(state, id).filter((_, minute) => minute < now)
+  event = try rng.choice(events.keys())
+  Delay { booking_id: id, event, minutes: 1 + rng.below(now - events[event]) }
+}
+
+test "each belated report is saved or refused as the models say" (seed: u64) {
+  var rng = random.new(seed), now = 0
+  railway = model.random_line(edit rng)
+  var state = random_state(edit rng, railway)
+  for _ in 0..12 {
+    now += rng.below(20)
+    report = [belated_delay(edit rng, state, now) else continue]
+    expected = expected_answer(railway, stored(state), report, now)
+    expect send(edit state, report, now) == expected
+  }
+}
+
+test "a late booking is taken to have gone on as planned, unless that leaves no safe plan" {
+  set_time_limit(120s)
+  var possible = 0, rewritten = 0
+  for seed in 0..500 {
+    var rng = random.new(u64(seed))
+    railway = model.random_line(edit rng)
+    state = random_state(edit rng, railway)
+    for _ in 0..30 {
+      var next = copy state, gone_on = stored(state), now = rng.below(200)
+      delay = belated_delay(edit rng, state, now) else continue
+      :saved(after) = send(edit next, [delay], now) else continue
+
+      Delay { booking_id: id, event, minutes } = delay
+      gone_on[id] = model.after_delay(railway, gone_on[id], event, minutes, now).booking
+      started = gone_on.map((_, it) => model.on_time(it, now)).filter(revision_model.has_started)
+      if exhaustive.safe_plan(railway, started) is none { continue }
+      possible += 1
+      if times_until(now, after[id]) != times_until(now, gone_on[id]) { rewritten += 1 }
+    }
+  }
+
+  expect rewritten == 0
+  expect possible >= 5_000
+}
+
+fn times_until(now: Minute, booking: Booking) -> List<Minute> {
+  model.events_of(booking).values().map(minute => min(minute, now))
 }
 
 // Each event up to the reported one stays put if it's past, and otherwise stays in the future.
