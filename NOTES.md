@@ -40,6 +40,10 @@ Delays
 - A report that leaves a train on the line with nowhere safe to wait is refused, and names that
   train, so that the controller can deal with it.
 - A booking is taken to have run as planned until now, unless a report says otherwise.
+- Since its reported event, a late train is taken to have made only its planned stops. It cuts each
+  short, to a minute at least, or runs through if that doesn't put it ahead of its plan. If no plan
+  can be made from there, each train in the report gets the best path from its event on, which may
+  have it waiting somewhere else.
 - A late arrival is time lost in the section before that place. A late departure is a wait at that
   place, and is refused where the train may not wait.
 - A train may make up time after the place where it was reported late. A needless wait is dropped

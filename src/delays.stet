@@ -17,7 +17,7 @@ pub type Event = departure(Size) | arrival(Size) | start | finish
 pub type DelayError = no_such_event | too_old | cannot_wait_there
 
 // A booking that's about to be planned again. What it began before `cutoff` has happened, and can't
-// be changed. That's usually now, but a report can show that it hasn't got as far as was planned.
+// be changed. That's usually now, but a late booking is only known up to its reported event.
 pub data Draft {
   booking: Booking,
   cutoff: Minute,
@@ -28,6 +28,9 @@ pub data Draft {
 pub fn on_time(booking: Booking, now: Minute) -> Draft {
   Draft { booking, cutoff: now, is_late: false, planned: booking.period() }
 }
+
+// Takes it that the booking has gone on as planned, from its reported event until now.
+pub fn Draft.gone_on_until(self, now: Minute) -> Draft { Draft { ..self, cutoff: now } }
 
 pub fn apply(
   line: Line,
@@ -83,7 +86,7 @@ pub fn apply(
 
   (late, planned) = match (booking, event) {
     (:train(train), :departure(place)) => hold(line, held_to_plan(train, now), place, minutes)
-    (:train(train), :arrival(place)) => slow(held_to_plan(train, now), place, minutes)
+    (:train(train), :arrival(place)) => slow(line, held_to_plan(train, now), place, minutes)
     (:crew(crew), :start) => (with_period(crew, crew.period.later_by(minutes)), crew.period.from)
     (:crew(crew), :finish) =>
       (with_period(crew, Span { ..crew.period, to: crew.period.to + minutes }), crew.period.to)
@@ -100,6 +103,10 @@ pub fn apply(
 
 // A report can reopen a train's past, and this keeps the search from making any of it earlier.
 fn held_to_plan(take train: Train, now: Minute) -> Train {
+  claim every line: Line {
+    if safety.fits_line(line, :train(old train)) { safety.fits_line(line, :train(result)) }
+  }
+
   for edit leg in train.legs {
     leg.ready = max(leg.ready, min(leg.enters, now))
     leg.earliest_exit = max(leg.earliest_exit, min(leg.leaves, now))
@@ -109,46 +116,89 @@ fn held_to_plan(take train: Train, now: Minute) -> Train {
 }
 
 // Keeps the train at a place for longer. Also returns when it should have left.
-fn hold(line: Line, take train: Train, place: Size, minutes: DelayMinutes) -> (Booking, Minute) {
+fn hold(line: Line, train: Train, place: Size, minutes: DelayMinutes) -> (Booking, Minute) {
+  claim if succeeds and safety.fits_line(line, :train(train)) { safety.fits_line(line, result.0) }
+
   index = legs_before(train, place)
-  if not (0 <= index < train.legs.size) { fail DelayError.no_such_event }
+  leg = train.legs.get(index) else fail DelayError.no_such_event
 
   is_new_stop = index > 0 and not train.stops_before(index)
   if is_new_stop and not train_search.may_wait(line, train, train.siding_before(index)) {
     fail DelayError.cannot_wait_there
   }
 
-  planned = train.legs[index].enters
   penalty = if is_new_stop { train_search.stop_penalty(line, train) } else { 0 }
-  train.legs[index].enters = planned + minutes
-  train.legs[index].ready = planned + minutes
-  postpone_from_exit(edit train, index, minutes + penalty)
-  (:train(train), planned)
+  enters = leg.enters + minutes
+  late = Leg { ..leg, enters, leaves: leg.leaves + minutes + penalty, ready: enters }
+  (:train(with_late_leg(line, train, index, late)), leg.enters)
 }
 
 // Keeps the train in the section before a place for longer. Also returns when it should have
 // arrived.
-fn slow(take train: Train, place: Size, minutes: DelayMinutes) -> (Booking, Minute) {
-  index = legs_before(train, place) - 1
-  if not (0 <= index < train.legs.size) { fail DelayError.no_such_event }
+fn slow(line: Line, train: Train, place: Size, minutes: DelayMinutes) -> (Booking, Minute) {
+  claim if succeeds and safety.fits_line(line, :train(train)) { safety.fits_line(line, result.0) }
 
-  planned = train.legs[index].leaves
-  train.legs[index].lost_minutes += minutes
-  train.legs[index].earliest_exit = planned + minutes
-  postpone_from_exit(edit train, index, minutes)
-  (:train(train), planned)
+  index = legs_before(train, place) - 1
+  leg = train.legs.get(index) else fail DelayError.no_such_event
+
+  leaves = leg.leaves + minutes
+  late = Leg { ..leg, leaves, earliest_exit: leaves, lost_minutes: leg.lost_minutes + minutes }
+  (:train(with_late_leg(line, train, index, late)), leg.leaves)
 }
 
 fn legs_before(train: Train, place: Size) -> Int {
   if train.load is :loaded { place } else { train.legs.size - place }
 }
 
-fn postpone_from_exit(edit train: Train, index: Int, minutes: Int) {
-  train.legs[index].leaves += minutes
-  for edit leg in train.legs[index + 1..] {
-    leg.enters += minutes
-    leg.leaves += minutes
+// After the late leg, the train makes up what it can at its planned stops.
+fn with_late_leg(line: Line, train: Train, index: Int, late: Leg) -> Train {
+  claim if safety.fits_line(line, :train(train)) {
+    arrives = train.legs.get(index - 1)?.leaves else late.enters
+    not is_workable(line, train, index, arrives, late) or safety.fits_line(line, :train(result))
   }
+
+  var legs = copy train.legs
+  legs[index] = late
+  for next in index + 1..legs.size {
+    invariant every done in index + 1..next {
+      if safety.fits_line(line, :train(train)) and late.leaves >= train.legs[index].leaves {
+        is_workable(line, train, done, legs[done - 1].leaves, legs[done])
+      }
+    }
+
+    legs[next] = onward_leg(line, train, next, legs[next - 1].leaves)
+  }
+
+  Train { ..train, legs }
+}
+
+// Whether a train that gets to the leg at `index` at that minute may run it like this, and isn't
+// then ahead of its plan.
+spec fn is_workable(line: Line, train: Train, index: Int, arrives: Int, leg: Leg) -> Bool {
+  planned = train.legs.get(index) else return false
+  stops = arrives < leg.enters
+  max(arrives, leg.ready) <= leg.enters
+    and max(planned.leaves, leg.earliest_exit) <= leg.leaves
+    and leg.leaves - leg.lost_minutes
+      == leg.enters + safety.minutes_needed(line, train, index, stops) - planned.lost_minutes
+    and (not stops or safety.can_stand_in(line.sidings[train.siding_before(index)], train))
+}
+
+// A train that reaches this leg late runs through, unless that would put it ahead of its plan. It
+// then makes its planned stop, for a minute at least.
+fn onward_leg(line: Line, train: Train, index: Int, arrives: Minute) -> Leg {
+  require index > 0
+  claim result == Leg { ..train.legs[index], enters: result.enters, leaves: result.leaves }
+  claim if safety.fits_line(line, :train(train)) and arrives >= train.legs[index - 1].leaves {
+    is_workable(line, train, index, arrives, result)
+  }
+
+  planned = train.legs[index]
+  leaves = arrives + train_search.running_minutes(line, train, index)
+  if leaves >= planned.leaves { return Leg { ..planned, enters: arrives, leaves } }
+
+  late = max(arrives + 1 - planned.enters, 0)
+  Leg { ..planned, enters: planned.enters + late, leaves: planned.leaves + late }
 }
 
 fn with_period(crew: Crew, period: Span) -> Booking { :crew(Crew { ..crew, period }) }

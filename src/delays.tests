@@ -1,7 +1,7 @@
 import random
 import ./draws
 import ./model
-import ./samples { crew_at, non_stop_at, sample_line }
+import ./samples { crew_at, non_stop_at, sample_line, train_at }
 
 fn late(booking: Booking, event: Event, now: Minute = 0) -> Draft {
   apply(sample_line(), booking, event, 10, now)
@@ -26,6 +26,13 @@ test "holding a loaded train costs the penalty once for each stop" {
     == [(10, 40), (40, 70), (70, 100), (100, 130)]
 }
 
+test "a late train cuts a planned stop short, and leaves it out once it would still be late" {
+  waiting = train_at(:loaded, 2_000, [(0, 30), (30, 60), (70, 108), (108, 138)])
+  for (minutes, next_leg) in [(9, (70, 108)), (10, (71, 109)), (17, (78, 116)), (18, (78, 108))] {
+    expect times(apply(sample_line(), waiting, :arrival(1), minutes, now: 0))[2] == next_leg
+  }
+}
+
 test "a train can't be held on a forbidden slope or in a short siding" {
   expect late(non_stop_at(:loaded, 0), :departure(each(1, 3))) fails :cannot_wait_there
 }
@@ -47,7 +54,7 @@ test "the event has to be one of the booking's" {
   expect late(crew_at(0, 1, 20, 50), :arrival(1)) fails :no_such_event
 }
 
-test "a report that comes afterward says nothing of what followed the event" {
+test "a report that comes afterward leaves what followed the event uncertain" {
   train = non_stop_at(:loaded, 0)
   expect late(train, :arrival(1), now: 35).cutoff == 35
   expect late(train, :arrival(1), now: 1_470).cutoff == 40

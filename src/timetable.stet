@@ -131,9 +131,13 @@ pub fn revise(state: State, reported: [Delay], now: Minute) -> Revision {
     }
   }
 
-  revised = replan.revise(line, drafts) catch stranded {
-    fail Obstructed {
-      by: involved_with(line, drafts, stranded.position).map(at => open.labels[at]),
+  // If the late bookings can't have gone on as planned, the search says where they must have
+  // waited.
+  revised = replan.revise(line, drafts.map(draft => draft.gone_on_until(now))) catch _ {
+    replan.revise(line, drafts) catch stranded {
+      fail Obstructed {
+        by: involved_with(line, drafts, stranded.position).map(at => open.labels[at]),
+      }
     }
   }
 

@@ -380,7 +380,7 @@ pub fn stop_penalty(line: Line, train: Train) -> Int {
 }
 
 // How long a leg takes if the train hasn't stopped before it.
-fn running_minutes(line: Line, train: Train, index: Int) -> Int {
+pub fn running_minutes(line: Line, train: Train, index: Int) -> Int {
   section = line.sections[train.section_of(index)]
   usual = if train.load is :loaded { section.loaded_minutes } else { section.empty_minutes }
   usual + train.legs[index].lost_minutes
