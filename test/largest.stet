@@ -2,27 +2,12 @@
 // kills the server, and checks that the revised plan was on the disk.
 import exec
 import json { Json }
-import settings
 import web
+import ./support/built { Booked, Line, log_in, Section, Siding, start }
 
-data Login is Json { name: Text, password: Text }
-data Session is Json { token: Text }
-data Booked is Json { id: Text }
 data Meeting is Json { siding: Text, at: Text, passing: Booked, waiting: Booked }
 data Meetings is Json { meetings: List<Meeting>, changed: List<Booked> = [] }
 data Page is Json { bookings: List<Booked> }
-
-data Section { loaded_minutes: Int, empty_minutes: Int }
-data Siding { name: Text, length_m: Int, is_on_forbidden_slope: Bool }
-
-data Line is Json {
-  sections: List<Section>,
-  sidings: List<Siding>,
-  margin_minutes: Int,
-  stop_penalty_minutes: Int,
-}
-
-const password = "only for this test"
 
 fn longest_line(margin_minutes: Int) -> Text {
   json.encode(Line {
@@ -40,28 +25,9 @@ fn longest_line(margin_minutes: Int) -> Text {
   })
 }
 
-// Starts the server, and waits until it says that it's ready.
-fn start() -> exec.Child {
-  program = settings.program("PROGRAM") else panic("PROGRAM isn't set")
-  options = exec.Start {
-    env: [
-      exec.Variable { name: "ADMIN_NAME", value: "root" },
-      exec.Variable { name: "ADMIN_PASSWORD", value: password },
-    ],
-    output: :pipe,
-    overrides: exec.any_environment(),
-  }
-
-  :started(server) = exec.start(program, options) else panic("the server didn't start")
-  if Exec.stream(server, :output)?.next() is none { panic("the server didn't start") }
-  server
-}
-
 fn main() {
-  url = settings.url("URL") else panic("URL isn't set")
-  var api = web.Client { site: web.site(url) }, server = start()
-  token = api.post_json<Session>("/login", json.encode(Login { name: "root", password })).token
-  api.auth = web.bearer_from_secret(copy token, url)
+  var server = start()
+  api = log_in()
   _ = api.request("/line", web.Request { method: "PUT", body: :json(longest_line(5)) })
 
   soon = "{Clock.now() + 1h}"
