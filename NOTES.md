@@ -66,6 +66,8 @@ The line
 - Sidings can be added, removed or renamed only while no bookings are stored.
 
 Limits
+- Changes to the plan take turns, so they wait while a report is worked out, and get 503 if that
+  takes 30 s. Reads and logins go on. A report counts from the minute when its turn comes.
 - 40 sidings, 2,000 open bookings, 100 delays in a report, and 60 characters in a name.
 - Lengths up to 20 km, running times up to 600 minutes, a penalty up to 120, and a margin of 1 to 120.
 - `not_before` up to 366 days ahead, maintenance up to 30 days, and each delay up to 7 days.

@@ -1,5 +1,5 @@
-// Sends the costliest report that the limits allow, while a planner goes on booking. The report has
-// to be worked out twice, and both it and the bookings have to succeed.
+// Sends the costliest report that the limits allow, while a planner goes on booking. Both the
+// report and the bookings have to succeed.
 import exec
 import json { Json }
 import random

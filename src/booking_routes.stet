@@ -10,6 +10,7 @@ import ./minutes { Minute, minutes_per_day, Span }
 import ./state { database, Label }
 import ./timetable
 import ./train_search
+import ./turns
 import ./views { BookingView }
 
 pub fn add_routes(edit router: http.Router<Text>) {
@@ -69,7 +70,7 @@ fn book(
   finish_by: Moment?,
   wish: pure fn(Line, Minute) -> Booking fails error.Error,
 ) -> Response {
-  database.write(request, planner.caller, (state, tx) => {
+  turns.write(request, planner.caller, (state, tx) => {
     now = minutes.at_or_after(tx.now)
     start = max(minutes.at_or_after(not_before), now)
     error.check(
@@ -113,7 +114,7 @@ fn list(_: SignedIn<Text>, request: Request, wanted: Wanted) -> BookingPage {
 }
 
 fn cancel(planner: Planner, request: Request, id: Str) -> Response {
-  database.write(request, planner.caller, (state, tx) => {
+  turns.write(request, planner.caller, (state, tx) => {
     timetable.cancel(edit state, id, minutes.at_or_after(tx.now))
     http.empty(204)
   })

@@ -6,6 +6,7 @@ import ./line { Line }
 import ./minutes
 import ./state { database }
 import ./timetable
+import ./turns
 import ./views
 
 pub fn add_routes(edit router: http.Router<Text>) {
@@ -18,7 +19,7 @@ pub fn add_routes(edit router: http.Router<Text>) {
 fn show(_: SignedIn<Text>) -> Line { error.found(database.state().line) }
 
 fn set(caller: Staff<Text>, request: Request, line: Line) -> Response {
-  database.write(request, caller, (state, tx) => {
+  turns.write(request, caller, (state, tx) => {
     timetable.set_line(
       edit state,
       line,

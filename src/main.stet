@@ -1,6 +1,7 @@
 // Books trains and track crews on a mine's single line. NOTES.md lists what must always hold.
 
 import cores
+import semaphore
 import settings
 import system
 import server/auth
@@ -14,6 +15,7 @@ import ./booking_routes
 import ./line_routes
 import ./meeting_routes
 import ./state { database }
+import ./turns { Turns }
 
 fn add_routes(edit router: http.Router<Text>) {
   accounts.add_routes(edit router)
@@ -39,7 +41,7 @@ fn main() {
 
   // Check the settings first, since opening the data may upgrade it, and that can't be undone.
   http_config.validate(host)
-  with saved_state.Store = database.open() {
+  with saved_state.Store = database.open(), Turns = semaphore.Semaphore.new(1) {
     members.add_admin_from_env("ADMIN_NAME", "ADMIN_PASSWORD", database, Role.admin.number)
     cores.each(config.core_count(port), _ => {
       http.serve(

@@ -9,6 +9,7 @@ import ./line { Line, Name }
 import ./minutes { Minute }
 import ./state { database, State }
 import ./timetable { Delay, Obstructed, Revision }
+import ./turns { in_turn, Turn }
 import ./views { BookingView, MeetingView }
 
 pub fn add_routes(edit router: http.Router<Text>) {
@@ -65,12 +66,17 @@ fn Report.revision_of(self, state: State, now: Minute) -> Revision {
 }
 
 fn report(controller: Controller, request: Request, sent: Report) -> Response {
-  // A long delay in a full plan takes seconds to work out, so do that before other writers have to
-  // wait. Any refusal is left to the change, since a repeated request has to get its first answer.
+  in_turn(turn => save_report(turn, controller, request, sent))
+}
+
+fn save_report(turn: Turn, controller: Controller, request: Request, sent: Report) -> Response {
+  // A long delay in a full plan takes seconds to work out, which is too long for a change. Any
+  // refusal is left to the change, since a repeated request has to get its first answer.
   now = minutes.at_or_after(Clock.now())
   prepared = database.read(request, state => some(sent.revision_of(state, now)) catch _ { none })
 
-  database.write(request, controller.caller, (state, _) => {
+  turn.write(request, controller.caller, (state, _) => {
+    // An earlier change may have been saved after its request gave up waiting for the disk.
     revision = match prepared {
       some(ready) if ready.still_applies_to(state) => ready
       else => sent.revision_of(state, now) catch failure {
