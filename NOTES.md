@@ -10,7 +10,8 @@ None.
 3. A loaded train is never planned to stop on a forbidden slope.
 4. A train is given the time that it needs, including the minutes that a loaded one loses by each
    stop.
-5. A booking that was confirmed is never lost, and only a reported delay moves it.
+5. A booking that was confirmed is never lost, and only a reported delay moves it. A move never
+   changes a train's length or load, or gives a crew other track or less time.
 6. No plan has an event earlier than a controller's accepted report put it, which is its time in the
    plan just before the report, plus the minutes.
 7. A newly booked train has no other path that arrives as early, stops as seldom and leaves later.

@@ -64,7 +64,9 @@ pub fn apply(
   }
 
   claim if succeeds { result.is_late }
-  claim if succeeds and safety.fits_line(line, booking) { safety.fits_line(line, result.booking) }
+  claim if succeeds and safety.fits_line(line, booking) {
+    safety.fits_line(line, result.booking) and safety.keeps_its_terms(booking, result.booking)
+  }
 
   // The event moves by exactly these minutes, and nothing before it moves at all.
   claim if succeeds
@@ -103,6 +105,17 @@ pub fn apply(
 
 // A report can reopen a train's past, and this keeps the search from making any of it earlier.
 fn held_to_plan(take train: Train, now: Minute) -> Train {
+  claim safety.keeps_its_terms(:train(old train), :train(result))
+  claim every index, leg in result.legs {
+    leg == Leg { ..(old train).legs[index], ready: leg.ready, earliest_exit: leg.earliest_exit }
+      and min(leg.enters, now) <= leg.ready
+      and min(leg.leaves, now) <= leg.earliest_exit
+  }
+
+  claim every minute: Int {
+    safety.agree_before(minute, :train(old train), :train(result))
+  }
+
   claim every line: Line {
     if safety.fits_line(line, :train(old train)) { safety.fits_line(line, :train(result)) }
   }
@@ -117,7 +130,11 @@ fn held_to_plan(take train: Train, now: Minute) -> Train {
 
 // Keeps the train at a place for longer. Also returns when it should have left.
 fn hold(line: Line, train: Train, place: Size, minutes: DelayMinutes) -> (Booking, Minute) {
-  claim if succeeds and safety.fits_line(line, :train(train)) { safety.fits_line(line, result.0) }
+  claim if succeeds and safety.fits_line(line, :train(train)) {
+    safety.fits_line(line, result.0)
+      and safety.keeps_its_terms(:train(train), result.0)
+      and safety.agree_before(result.1, :train(train), result.0)
+  }
 
   index = legs_before(train, place)
   leg = train.legs.get(index) else fail DelayError.no_such_event
@@ -136,7 +153,11 @@ fn hold(line: Line, train: Train, place: Size, minutes: DelayMinutes) -> (Bookin
 // Keeps the train in the section before a place for longer. Also returns when it should have
 // arrived.
 fn slow(line: Line, train: Train, place: Size, minutes: DelayMinutes) -> (Booking, Minute) {
-  claim if succeeds and safety.fits_line(line, :train(train)) { safety.fits_line(line, result.0) }
+  claim if succeeds and safety.fits_line(line, :train(train)) {
+    safety.fits_line(line, result.0)
+      and safety.keeps_its_terms(:train(train), result.0)
+      and safety.agree_before(result.1, :train(train), result.0)
+  }
 
   index = legs_before(train, place) - 1
   leg = train.legs.get(index) else fail DelayError.no_such_event
@@ -152,6 +173,12 @@ fn legs_before(train: Train, place: Size) -> Int {
 
 // After the late leg, the train makes up what it can at its planned stops.
 fn with_late_leg(line: Line, train: Train, index: Int, late: Leg) -> Train {
+  claim result == Train { ..train, legs: result.legs } and result.legs.size == train.legs.size
+  claim result.legs[index] == late and every at, leg in result.legs {
+    (at >= index or leg == train.legs[at])
+      and (at <= index or leg == Leg { ..train.legs[at], enters: leg.enters, leaves: leg.leaves })
+  }
+
   claim if safety.fits_line(line, :train(train)) {
     arrives = train.legs.get(index - 1)?.leaves else late.enters
     not is_workable(line, train, index, arrives, late) or safety.fits_line(line, :train(result))
@@ -257,7 +284,7 @@ pub proof fn a_report_outlasts_a_move(
   minute: Int,
 ) {
   require is_held_until(before, event, minute)
-  require safety.remembers_reports(before, after) and safety.fits_line(line, after)
+  require safety.keeps_its_terms(before, after) and safety.fits_line(line, after)
   claim time_of(after, event) is some(planned) and minute <= planned
   claim is_held_until(after, event, minute)
 }

@@ -17,6 +17,9 @@ pub fn Span.is_apart_from(self, other: Span, margin: Int) -> Bool {
   @to + margin <= other.from or other.to + margin <= @from
 }
 
+// This is an i128 so that it can't overflow, which lets claims use it.
+pub fn Span.length(self) -> i128 { i128(@to) - i128(@from) }
+
 pub fn Span.later_by(self, minutes: Int) -> Span {
   Span { from: @from + minutes, to: @to + minutes }
 }

@@ -30,7 +30,7 @@ pub spec fn are_sound(line: Line, drafts: [Draft]) -> Bool {
 pub fn revise(line: Line, drafts: [Draft]) -> List<Booking> {
   claim if succeeds {
     result.size == drafts.size
-      and every at, draft in drafts { safety.remembers_reports(draft.booking, result[at]) }
+      and every at, draft in drafts { safety.keeps_its_terms(draft.booking, result[at]) }
   }
 
   claim if succeeds and are_sound(line, drafts) { safety.is_safe(line, result) }
@@ -91,9 +91,9 @@ type Plan {
   placed: ProofOnly<List<Int>> = proof_only([]),
 }
 
-spec fn Plan.remembers(self, drafts: [Draft]) -> Bool {
+spec fn Plan.keeps_terms(self, drafts: [Draft]) -> Bool {
   every at, draft in drafts {
-    if @moved.get(at) is some(booking) { safety.remembers_reports(draft.booking, booking) }
+    if @moved.get(at) is some(booking) { safety.keeps_its_terms(draft.booking, booking) }
   }
 }
 
@@ -131,7 +131,7 @@ data Attempt { order: List<Int>, hurries_first: Bool = false }
 // reach, so whichever is stranded goes first in the next attempt. If no order works, that train may
 // be keeping a wait in a siding which another can't leave in time, so it's then hurried.
 fn clear_the_line(line: Line, drafts: [Draft], take order: List<Int>) -> Plan {
-  claim if succeeds { result.remembers(drafts) }
+  claim if succeeds { result.keeps_terms(drafts) }
   claim if succeeds and are_sound(line, drafts) { result.is_consistent(line, drafts) }
   claim if succeeds {
     every position in old order { result.placed.has(position) }
@@ -156,7 +156,7 @@ fn clear_the_line(line: Line, drafts: [Draft], take order: List<Int>) -> Plan {
 }
 
 fn place_all(line: Line, drafts: [Draft], take plan: Plan, attempt: Attempt) -> Plan {
-  claim if succeeds and (old plan).remembers(drafts) { result.remembers(drafts) }
+  claim if succeeds and (old plan).keeps_terms(drafts) { result.keeps_terms(drafts) }
   claim if succeeds and (old plan).is_consistent(line, drafts) {
     result.is_consistent(line, drafts)
   }
@@ -173,7 +173,7 @@ fn place_all(line: Line, drafts: [Draft], take plan: Plan, attempt: Attempt) -> 
 }
 
 fn Plan.place(edit self, line: Line, drafts: [Draft], position: Int, is_hurried: Bool = false) {
-  claim if (old self).remembers(drafts) { @remembers(drafts) }
+  claim if (old self).keeps_terms(drafts) { @keeps_terms(drafts) }
   claim if succeeds and (old self).is_consistent(line, drafts) { @is_consistent(line, drafts) }
   claim if succeeds { @placed == old @placed + [position] }
 
@@ -197,7 +197,7 @@ fn Plan.place(edit self, line: Line, drafts: [Draft], position: Int, is_hurried:
 // A train that kept its path may be waiting for a booking that no longer comes at that time, and
 // another may be waiting for that train. Each is moved once at most, so this comes to an end.
 fn Plan.drop_needless_waits(edit self, line: Line, drafts: [Draft], order: [Int]) {
-  claim if (old self).remembers(drafts) { @remembers(drafts) }
+  claim if (old self).keeps_terms(drafts) { @keeps_terms(drafts) }
   claim if (old self).is_complete(line, drafts) { @is_complete(line, drafts) }
 
   var just_moved = @moved.keys(), dropped = List<Int>()
@@ -225,7 +225,7 @@ fn Plan.drop_wait(
   dropped: [Int],
   is_first_round: Bool,
 ) -> Bool {
-  claim if (old self).remembers(drafts) { @remembers(drafts) }
+  claim if (old self).keeps_terms(drafts) { @keeps_terms(drafts) }
   claim if (old self).is_complete(line, drafts) { @is_complete(line, drafts) }
 
   if @moved.has(position) { return false }
@@ -257,6 +257,7 @@ fn may_be_waiting_for(line: Line, drafts: [Draft], position: Int, others: [Int])
 
 // For a train whose own path is free, one that arrives sooner, or as soon with fewer stops.
 fn better_path(line: Line, occupancy: Occupancy, booking: Booking, cutoff: Minute) -> Booking? {
+  claim if result is some(better) { safety.keeps_its_terms(booking, better) }
   claim if result is some(better) and safety.fits_line(line, booking) {
     safety.may_become(line, booking, cutoff, better) and occupancy.is_clear_of(better, none)
   }

@@ -136,17 +136,22 @@ fn is_workable(line: Line, train: Train, index: Int) -> Bool {
   leg.leaves == leg.enters + running + penalty + leg.lost_minutes
 }
 
-// Whether a booking that's been moved is still held to every time that reports had given it. A
-// crew's period stands for those times, since it only ever moves later.
-pub fn remembers_reports(before: Booking, after: Booking) -> Bool {
+// Whether a booking that's been moved is still the same train or the same work, and is held to all
+// that reports had said of it. A crew's period stands for those, since it only ever moves later.
+pub fn keeps_its_terms(before: Booking, after: Booking) -> Bool {
   match (before, after) {
     (:train(was), :train(train)) => train.load == was.load
+      and train.length_m == was.length_m
       and train.legs.size == was.legs.size
       and every index, leg in train.legs {
-        leg.ready >= was.legs[index].ready and leg.earliest_exit >= was.legs[index].earliest_exit
+        leg.ready >= was.legs[index].ready
+          and leg.earliest_exit >= was.legs[index].earliest_exit
+          and leg.lost_minutes >= was.legs[index].lost_minutes
       }
-    (:crew(was), :crew(crew)) =>
-      crew.period.from >= was.period.from and crew.period.to >= was.period.to
+    (:crew(was), :crew(crew)) => crew.first_section == was.first_section
+      and crew.last_section == was.last_section
+      and crew.period.from >= was.period.from
+      and crew.period.length() >= was.period.length()
     (:train(_), :crew(_)) | (:crew(_), :train(_)) => false
   }
 }

@@ -236,12 +236,12 @@ pub State is saved_state.Stored {
 
     tx.guard_rule("planners add and remove bookings, and controllers move them", has_role)
 
-    remembers_reports = bookings.all_changes(before.bookings, (_, old_row, new_row) => {
+    keeps_terms = bookings.all_changes(before.bookings, (_, old_row, new_row) => {
       (some(was), some(row)) = (old_row, new_row) else return true
-      safety.remembers_reports(was.booking, row.booking)
+      safety.keeps_its_terms(was.booking, row.booking)
     })
 
-    tx.guard_rule("no move forgets a reported delay", remembers_reports)
+    tx.guard_rule("a move keeps what was booked and reported", keeps_terms)
 
     is_safe = after.is_safe_after(before, minutes.at_or_after(tx.now))
     tx.guard_rule("every booking keeps the safety rules", is_safe)

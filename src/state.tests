@@ -65,6 +65,20 @@ test "not even an admin can take back a reported delay" {
   expect not is_allowed_with(late, :admin, state => state.put("a", booking))
 }
 
+test "not even an admin can make a booking fit by asking for less" {
+  (booked, less) = each(
+    (non_stop_at(:loaded, 0, 2_000), non_stop_at(:loaded, 10, 1_000)),
+    (crew_at(0, 1, 20, 50), crew_at(1, 1, 30, 60)),
+    (crew_at(0, 1, 20, 50), crew_at(0, 0, 30, 60)),
+    (crew_at(0, 1, 20, 50), crew_at(0, 1, 30, 59)),
+    (
+      delays.apply(sample_line(), non_stop_at(:loaded, 0), :arrival(1), 10, now: 0).booking,
+      non_stop_at(:loaded, 100),
+    ),
+  )
+  expect not is_allowed_with(booked, :admin, state => state.put("a", less))
+}
+
 test "a change is saved exactly when the model finds its bookings apart" (seed: u64) {
   var rng = random.new(seed)
   railway = model.random_line(edit rng)
