@@ -1,7 +1,21 @@
 # Notes
 
 ## Open questions
-None.
+The spec doesn't settle these. Each says what the program does today, and what it could do instead.
+1. Should a report that comes after its event be refused, if the train can't have gone on as planned?
+   Today the plan guesses where it waited, and doesn't say that it's a guess. If it's wrong, track
+   that's in use counts as free. A refusal would make the controller report what the others did.
+2. Should a controller be able to take a delay back, or free track early? Today 6000 minutes typed for
+   60 blocks a section for four days, and that train can't be canceled. A crew that finishes early
+   also keeps its track.
+3. Should a late train keep its planned wait if it still can? Today whatever is on the line goes first,
+   so a train that's one minute late can leave its siding early, and put a crew back by 38 minutes.
+4. Should a planner be told when a delay pushes a booking past its `finish_by`? Today that time isn't
+   stored, and only the controller sees what changed.
+5. Should new running times apply just to new bookings? Today they're refused until the affected
+   trains have all been deleted, or ended 26 hours ago. A line in daily use has to be booked afresh.
+6. Is it worth planning the trains on the line together? Today they take turns, so about 1 refusal in
+   2,000 has a plan, and about 1 moved booking in 700 is left with a needless wait.
 
 ## Rules that must always hold
 1. No two bookings are on one section at the same time, or within the safety margin of each other.
@@ -34,6 +48,8 @@ Booking
   rounded down.
 - A booking can't be canceled from when it starts until the margin after it ends. Canceling one moves
   no other. Finished bookings are kept until a planner deletes them.
+- Bookings are listed in the order that they end, so a report between two pages can make the list
+  repeat or skip one.
 
 Delays
 - A delay changes the stored bookings, so that later requests are planned around it. "For planning
