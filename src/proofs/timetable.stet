@@ -31,6 +31,7 @@ spec fn are_differences(
     }
 }
 
+// The prover can do without this step, by a long search. It's kept since it lists what's relied on.
 proof fn a_revision_is_safe_to_save(state: State, revision: Revision, revised: [Booking]) {
   require state.is_safe_at(revision.now) and state.line == revision.line
   require revision.open.is_all_of(state, revision.now - 26 * 60)
