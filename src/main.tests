@@ -500,15 +500,46 @@ test "a late train isn't taken to have made a stop that nobody planned or report
   })
 }
 
-test "a late train is taken to have waited, if it can't have gone on" with scenarios {
+// It's 11:38. L1 was to run through by 11:30, and a crew has had Ash to Birch since 11:05.
+fn with_crew_behind_train(scenario: fn(Team, Reply, Reply)) {
   with_railway(team => {
     set_line(team, [(30, 20), (30, 20), (30, 20)], slope: none, penalty: 8)
     loaded = book_named(team, "L1", "10:00")
-    _ = book_crew(team.planner, "Ash", "Birch", "11:05")
+    crew = book_crew(team.planner, "Ash", "Birch", "11:05")
+    expect times_of(team, loaded) == "10:00, Ash 10:30, Birch 11:00, 11:30"
+    expect crew.text_at("starts") == today("11:05")
 
     move_clock(157m)
-    expect report(team.controller, [delay(loaded, "arrival", "Ash", 40)]).status() == 200
-    expect times_of(team, loaded) == "10:00, Ash 11:10-13:10, Birch 13:48, 14:18"
+    scenario(team, loaded, crew)
+  })
+}
+
+fn is_unchanged(team: Team, booked: Reply) -> Bool {
+  team.planner.get("/bookings/{booked.text_at("id")}").body == booked.body
+}
+
+test "a train that can't have gone on as planned is refused, until its wait is reported"
+    with scenarios {
+  with_crew_behind_train((team, loaded, crew) => {
+    refusal = report(team.controller, [delay(loaded, "arrival", "Ash", 40)])
+    expect refusal.status() == 409 and refusal.text_at("error") == "no_safe_plan"
+    expect refusal.int_at("bookings.size") == 2
+    expect [0, 1].map(i => refusal.text_at("bookings.{i}.name")) == ["L1", "Tamping"]
+    expect refusal.contains("standing in a siding can be reported as a late departure from there")
+    expect is_unchanged(team, loaded) and is_unchanged(team, crew)
+
+    expect report(team.controller, [delay(loaded, "departure", "Ash", 70)]).status() == 200
+    expect times_of(team, loaded) == "10:00, Ash 10:30-13:10, Birch 13:48, 14:18"
+    expect is_unchanged(team, crew)
+  })
+}
+
+test "a late train can have gone on, if what was in its way is reported late too" with scenarios {
+  with_crew_behind_train((team, loaded, crew) => {
+    delays = [delay(loaded, "arrival", "Ash", 40), delay(crew, "start", none, 35)]
+    expect report(team.controller, delays).status() == 200
+    expect times_of(team, loaded) == "10:00, Ash 11:10, Birch 11:40, 12:10"
+    expect team.planner.get("/bookings/{crew.text_at("id")}").text_at("starts") == today("11:45")
   })
 }
 
