@@ -92,6 +92,14 @@ pub spec fn Booking.occupies(self, track: Int, minute: Int) -> Bool {
   }
 }
 
+// When a train comes into a siding, if it stops there.
+pub spec fn Booking.stops_in(self, siding: Int) -> Minute? {
+  :train(train) = self else return none
+  if not (0 <= siding < train.legs.size - 1) { return none }
+  visit = train.visit_to(siding)
+  if visit.from < visit.to { visit.from } else { none }
+}
+
 // Whether it's there at that minute however it's planned from `cutoff` on.
 pub spec fn Booking.is_committed_to(self, track: Int, minute: Int, cutoff: Int) -> Bool {
   is_wait = self is :train(_) and track % 2 == 1

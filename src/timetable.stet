@@ -119,8 +119,26 @@ spec fn changes(changed: [(Label, Booking)], id: Str) -> Bool {
   any (label, _) in changed { label.id == id }
 }
 
+spec fn is_known_stop(state: State, reported: [Delay], id: Str, siding: Int) -> Bool {
+  (state.booking_of(id) is some(planned) and planned.stops_in(siding) is not none)
+    or any delay in reported {
+      delay.booking_id == id and delay.event is :departure(place) and place == siding + 1
+    }
+}
+
 pub fn revise(state: State, reported: [Delay], now: Minute) -> Revision {
   claim if succeeds and state.is_safe_at(now) { result.is_safe_for(state) }
+
+  // No train is said to have made a stop that nobody planned or reported.
+  claim if succeeds and state.is_safe_at(now) {
+    every (label, booking) in result.changed {
+      every siding: Int {
+        if booking.stops_in(siding) is some(minute) and minute < now {
+          is_known_stop(state, reported, label.id, siding)
+        }
+      }
+    }
+  }
 
   line = line_of(state)
   open = state.open_bookings(now)

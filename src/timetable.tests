@@ -99,11 +99,7 @@ fn expected_answer(
   }
 
   drafts = by_id.values()
-  var outcome =
-    revision_model.outcome_of(railway, drafts.map(each => Draft { ..each, cutoff: now }))
-  if outcome is :stranded(_) { outcome = revision_model.outcome_of(railway, drafts) }
-
-  match outcome {
+  match revision_model.outcome_of(railway, drafts.map(each => Draft { ..each, cutoff: now })) {
     :revised(bookings) =>
       :saved(Map.of_pairs(List.filled_by(ids.size, at => (ids[at], bookings[at]))))
     :stranded(at) => {
@@ -214,29 +210,57 @@ test "each belated report is saved or refused as the models say" (seed: u64) {
   }
 }
 
-test "a late booking is taken to have gone on as planned, unless that leaves no safe plan" {
+test "a late booking is always taken to have gone on as planned" {
   set_time_limit(120s)
-  var possible = 0, rewritten = 0
+  var accepted = 0, rewritten = 0
   for seed in 0..500 {
     var rng = random.new(u64(seed))
     railway = model.random_line(edit rng)
     state = random_state(edit rng, railway)
     for _ in 0..30 {
-      var next = copy state, gone_on = stored(state), now = rng.below(200)
+      var next = copy state, now = rng.below(200)
       delay = belated_delay(edit rng, state, now) else continue
       :saved(after) = send(edit next, [delay], now) else continue
 
       Delay { booking_id: id, event, minutes } = delay
-      gone_on[id] = model.after_delay(railway, gone_on[id], event, minutes, now).booking
-      started = gone_on.map((_, it) => model.on_time(it, now)).filter(revision_model.has_started)
-      if exhaustive.safe_plan(railway, started) is none { continue }
-      possible += 1
-      if times_until(now, after[id]) != times_until(now, gone_on[id]) { rewritten += 1 }
+      gone_on = model.after_delay(railway, stored(state)[id], event, minutes, now).booking
+      accepted += 1
+      if times_until(now, after[id]) != times_until(now, gone_on) { rewritten += 1 }
     }
   }
 
   expect rewritten == 0
-  expect possible >= 5_000
+  expect accepted >= 5_000
+}
+
+// This uses no model of a delay, only what was sent and the times before and after.
+test "no plan says that a train has made a stop which nobody planned or reported" (seed: u64) {
+  var rng = random.new(seed), now = 0
+  railway = model.random_line(edit rng)
+  var state = random_state(edit rng, railway)
+  for _ in 0..40 {
+    now += rng.below(6)
+    var report = random_report(edit rng, state)
+    if rng.below(2) == 0 { report = [belated_delay(edit rng, state, now) else continue] }
+
+    before = stored(state)
+    :saved(after) = send(edit state, report, now) else continue
+    for id, booking in after {
+      for place in stops_made(booking, now) {
+        expect stops_made(before[id], end_of_time).has(place)
+          or report.any(delay => delay.booking_id == id and delay.event == :departure(place))
+      }
+    }
+  }
+}
+
+// The places where a train has come to a stand before `now`.
+fn stops_made(booking: Booking, now: Minute) -> List<Size> {
+  events = model.events_of(booking)
+  events.keys().filter_map(event => {
+    :arrival(place) = event else return none
+    if events[event] < min(try events.get(:departure(place)), now) { place } else { none }
+  })
 }
 
 fn times_until(now: Minute, booking: Booking) -> List<Minute> {
