@@ -2,19 +2,16 @@
 
 ## Open questions
 The spec doesn't settle these. Each says what the program does today, and what it could do instead.
-1. Should a report that comes after its event be refused, if the train can't have gone on as planned?
-   Today the plan guesses where it waited, and doesn't say that it's a guess. If it's wrong, track
-   that's in use counts as free. A refusal would make the controller report what the others did.
-2. Should a controller be able to take a delay back, or free track early? Today 6000 minutes typed for
+1. Should a controller be able to take a delay back, or free track early? Today 6000 minutes typed for
    60 blocks a section for four days, and that train can't be canceled. A crew that finishes early
    also keeps its track.
-3. Should a late train keep its planned wait if it still can? Today whatever is on the line goes first,
+2. Should a late train keep its planned wait if it still can? Today whatever is on the line goes first,
    so a train that's one minute late can leave its siding early, and put a crew back by 38 minutes.
-4. Should a planner be told when a delay pushes a booking past its `finish_by`? Today that time isn't
+3. Should a planner be told when a delay pushes a booking past its `finish_by`? Today that time isn't
    stored, and only the controller sees what changed.
-5. Should new running times apply just to new bookings? Today they're refused until the affected
+4. Should new running times apply just to new bookings? Today they're refused until the affected
    trains have all been deleted, or ended 26 hours ago. A line in daily use has to be booked afresh.
-6. Is it worth planning the trains on the line together? Today they take turns, so about 1 refusal in
+5. Is it worth planning the trains on the line together? Today they take turns, so about 1 refusal in
    2,000 has a plan, and about 1 moved booking in 700 is left with a needless wait.
 
 ## Rules that must always hold
@@ -33,6 +30,7 @@ The spec doesn't settle these. Each says what the program does today, and what i
    event forward to a time that has gone by.
 9. The list of meetings has every crossing and overtaking still to come, and nothing else.
 10. Only planners book and cancel, only controllers report delays, and a stranger sees nothing.
+11. No plan says that a train has made a stop which nobody planned or reported.
 
 ## Other rules
 Booking
@@ -57,10 +55,10 @@ Delays
 - A report that leaves a train on the line with nowhere safe to wait is refused, and names that
   train, so that the controller can deal with it.
 - A booking is taken to have run as planned until now, unless a report says otherwise.
-- Since its reported event, a late train is taken to have made only its planned stops. It cuts each
-  short, to a minute at least, or runs through if that doesn't put it ahead of its plan. If no plan
-  can be made from there, each train in the report gets the best path from its event on, which may
-  have it waiting somewhere else.
+- A late train's *way on*, from its event to its terminal, has only its planned stops. It cuts each
+  short, to a minute at least, or runs through if that doesn't put it ahead of its plan. A late
+  crew's is its period with the delay. Each is taken to have gone that way until now, and the report
+  is refused if no plan is found from there.
 - A late arrival is time lost in the section before that place. A late departure is a wait at that
   place, and is refused where the train may not wait.
 - A train may make up time after the place where it was reported late. A needless wait is dropped

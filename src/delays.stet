@@ -16,8 +16,9 @@ pub type Event = departure(Size) | arrival(Size) | start | finish
 
 pub type DelayError = no_such_event | too_old | cannot_wait_there
 
-// A booking that's about to be planned again. What it began before `cutoff` has happened, and can't
-// be changed. That's usually now, but a late booking is only known up to its reported event.
+// A booking that's about to be planned again. A late one is on its way on: from its event, it makes
+// only its planned stops. What it began before `cutoff`, the minute of the report, has happened and
+// can't be changed.
 pub data Draft {
   booking: Booking,
   cutoff: Minute,
@@ -28,9 +29,6 @@ pub data Draft {
 pub fn on_time(booking: Booking, now: Minute) -> Draft {
   Draft { booking, cutoff: now, is_late: false, planned: booking.period() }
 }
-
-// Takes it that the booking has gone on as planned, from its reported event until now.
-pub fn Draft.gone_on_until(self, now: Minute) -> Draft { Draft { ..self, cutoff: now } }
 
 pub fn apply(
   line: Line,
@@ -63,7 +61,7 @@ pub fn apply(
     }
   }
 
-  claim if succeeds { result.is_late }
+  claim if succeeds { result.is_late and result.cutoff == now }
   claim if succeeds and safety.fits_line(line, booking) {
     safety.fits_line(line, result.booking) and safety.keeps_its_terms(booking, result.booking)
   }
@@ -74,8 +72,16 @@ pub fn apply(
       and time_of(booking, event) is some(minute) {
     time_of(result.booking, event) is some(moved)
       and moved == minute + minutes
-      and min(now, moved) <= result.cutoff <= min(now, moved + 1)
       and safety.agree_before(minute, booking, result.booking)
+  }
+
+  // Only a late departure adds a stop, and only at that place.
+  claim if succeeds and safety.fits_line(line, booking) {
+    every siding: Int {
+      result.booking.stops_in(siding) is none
+        or booking.stops_in(siding) is not none
+        or (event is :departure(place) and place == siding + 1)
+    }
   }
 
   // Only a late arrival loses running time, and only in the section before that place.
@@ -97,13 +103,10 @@ pub fn apply(
   }
 
   if planned < now - max_overdue_minutes { fail DelayError.too_old }
-
-  // A train that has only arrived may yet wait, but one that has departed is in the next section.
-  known_until = planned + minutes + if event is :departure(_) | :start { 1 } else { 0 }
-  Draft { booking: late, cutoff: min(now, known_until), is_late: true, planned: booking.period() }
+  Draft { booking: late, cutoff: now, is_late: true, planned: booking.period() }
 }
 
-// A report can reopen a train's past, and this keeps the search from making any of it earlier.
+// Records a late train's past as holds, so that the store refuses any move that makes it earlier.
 fn held_to_plan(take train: Train, now: Minute) -> Train {
   claim safety.keeps_its_terms(:train(old train), :train(result))
   claim every index, leg in result.legs {

@@ -99,7 +99,7 @@ fn save_report(turn: Turn, controller: Controller, request: Request, sent: Repor
   })
 }
 
-const no_safe_plan = "Nothing was saved, as no safe plan was found for these bookings. Have them held or slowed, and report all of the delays together."
+const no_safe_plan = "Nothing was saved, as no safe plan was found for these bookings. Have them held or slowed, and report all of the delays together. A train that is standing in a siding can be reported as a late departure from there."
 
 fn explain(reason: DelayError) -> error.Error {
   match reason {

@@ -135,16 +135,7 @@ pub fn after_delay(line: Line, booking: Booking, event: Event, minutes: Int, now
   }
 
   if now - events[event] > 24 * 60 { fail DelayError.too_old }
-
-  // What followed the event isn't certain. A train may still stop in the minute that it arrives,
-  // but can't take back a departure.
-  first_unknown = if event is :arrival(_) | :finish { times[reported] } else { times[reported] + 1 }
-  Draft {
-    booking: late,
-    cutoff: min(now, first_unknown),
-    is_late: true,
-    planned: period_of(booking),
-  }
+  Draft { booking: late, cutoff: now, is_late: true, planned: period_of(booking) }
 }
 
 // A late train leaves out a planned stop if it would still be late. Otherwise it cuts the stop

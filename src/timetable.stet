@@ -149,19 +149,18 @@ pub fn revise(state: State, reported: [Delay], now: Minute) -> Revision {
     }
   }
 
-  // If the late bookings can't have gone on as planned, the search says where they must have
-  // waited.
-  revised = replan.revise(line, drafts.map(draft => draft.gone_on_until(now))) catch _ {
-    replan.revise(line, drafts) catch stranded {
-      fail Obstructed {
-        by: involved_with(line, drafts, stranded.position).map(at => open.labels[at]),
-      }
+  revised = replan.revise(line, drafts) catch stranded {
+    fail Obstructed {
+      by: involved_with(line, drafts, stranded.position).map(at => open.labels[at]),
     }
   }
 
   revision = Revision { line, changed: differences(open, revised), open, now }
   proof {
-    if state.is_safe_at(now) { a_revision_is_safe_to_save(state, revision, revised) }
+    if state.is_safe_at(now) {
+      a_revision_is_safe_to_save(state, revision, revised)
+      a_revision_invents_no_stop(revision.line, drafts, revised, now)
+    }
   }
 
   revision
@@ -175,6 +174,9 @@ fn drafts_of(
   now: Minute,
 ) -> List<Draft> {
   claim if succeeds { are_drafts_of(line, result, open.bookings, now) }
+  claim if succeeds and open.is_part_of(state, now - 26 * 60) {
+    have_known_stops(line, result, state, open, reported)
+  }
 
   var drafts = open.bookings.map(booking => delays.on_time(booking, now))
   for delay in reported {

@@ -2,7 +2,6 @@ import random
 import ./booking { Load }
 import ./delays { DelayError }
 import ./draws
-import ./exhaustive
 import ./minutes { end_of_time }
 import ./model
 import ./revision_model
@@ -99,7 +98,7 @@ fn expected_answer(
   }
 
   drafts = by_id.values()
-  match revision_model.outcome_of(railway, drafts.map(each => Draft { ..each, cutoff: now })) {
+  match revision_model.outcome_of(railway, drafts) {
     :revised(bookings) =>
       :saved(Map.of_pairs(List.filled_by(ids.size, at => (ids[at], bookings[at]))))
     :stranded(at) => {

@@ -6,9 +6,48 @@ spec fn are_drafts_of(line: Line, drafts: [Draft], bookings: [Booking], now: Int
   drafts.size == bookings.size and every at, draft in drafts {
     if safety.fits_line(line, bookings[at]) {
       safety.fits_line(line, draft.booking)
-        and (draft.is_late or (draft.booking == bookings[at] and draft.cutoff == now))
-        and draft.cutoff >= now - 24 * 60
+        and (draft.is_late or draft.booking == bookings[at])
+        and draft.cutoff == now
         and safety.agree_before(now - 24 * 60, bookings[at], draft.booking)
+    }
+  }
+}
+
+spec fn have_known_stops(
+  line: Line,
+  drafts: [Draft],
+  state: State,
+  open: Excerpt,
+  reported: [Delay],
+) -> Bool {
+  drafts.size == open.labels.size
+    and drafts.size == open.bookings.size
+    and every at, draft in drafts {
+      every siding: Int {
+        if safety.fits_line(line, open.bookings[at])
+            and draft.booking.stops_in(siding) is not none {
+          is_known_stop(state, reported, open.labels[at].id, siding)
+        }
+      }
+    }
+}
+
+proof fn a_revision_invents_no_stop(line: Line, drafts: [Draft], revised: [Booking], now: Int) {
+  require revised.size == drafts.size and every at, draft in drafts {
+    safety.fits_line(line, draft.booking)
+      and safety.keeps_its_terms(draft.booking, revised[at])
+      and safety.agree_before(now, draft.booking, revised[at])
+  }
+
+  claim every at, draft in drafts {
+    every siding: Int {
+      if revised[at].stops_in(siding) is some(minute) and minute < now {
+        draft.booking.stops_in(siding) is not none
+      }
+    }
+  } by {
+    if revised[at].stops_in(siding) is some(minute) {
+      prove revised[at].occupies(2 * siding + 1, minute)
     }
   }
 }
