@@ -463,7 +463,7 @@ test "a needless wait is dropped if that breaks no report" with scenarios {
   })
 }
 
-test "a train that's waiting as planned isn't taken to have left, because it came in late"
+test "a train that comes in a minute late keeps its wait, and the crew keeps its start"
     with scenarios {
   with_railway(team => {
     set_line(team, [(30, 20), (30, 20), (30, 20)], slope: "Ash", penalty: 8)
@@ -473,8 +473,39 @@ test "a train that's waiting as planned isn't taken to have left, because it cam
     expect times_of(team, loaded) == "10:00, Ash 10:30, Birch 11:00-13:25, 14:03"
 
     move_clock(134m)  // It's now 11:15.
-    expect report(team.controller, [delay(loaded, "arrival", "Birch", 1)]).status() == 200
-    expect times_of(team, loaded) == "10:00, Ash 10:30, Birch 11:01-11:15, 11:53"
+    expect changed_in(report(team.controller, [delay(loaded, "arrival", "Birch", 1)])) == ["L1"]
+    expect times_of(team, loaded) == "10:00, Ash 10:30, Birch 11:01-13:25, 14:03"
+  })
+}
+
+fn changed_in(revision: Reply) -> List<Text> {
+  List.filled_by(revision.int_at("changed.size"), i => revision.text_at("changed.{i}.name"))
+}
+
+// E1 was booked first, so L1 waits at Ash for it. Neither has started.
+fn with_loaded_train_waiting(scenario: fn(Team, Reply, Reply)) {
+  with_railway(team => {
+    set_line(team, [(30, 20), (30, 20), (30, 20)], slope: none, penalty: 8)
+    empty = book_named(team, "E1", "10:00")
+    loaded = book_named(team, "L1", "10:00")
+    expect times_of(team, empty) == "10:00, Birch 10:20, Ash 10:40, 11:00"
+    expect times_of(team, loaded) == "10:05, Ash 10:35-10:45, Birch 11:23, 11:53"
+    scenario(team, loaded, empty)
+  })
+}
+
+test "a delay that fits the plan doesn't give its train priority" with scenarios {
+  with_loaded_train_waiting((team, loaded, _) => {
+    expect changed_in(report(team.controller, [delay(loaded, "arrival", "port", 1)])) == ["L1"]
+    expect times_of(team, loaded) == "10:05, Ash 10:35-10:45, Birch 11:23, 11:54"
+  })
+}
+
+test "a delay that misses fitting by a minute is revised by priority" with scenarios {
+  with_loaded_train_waiting((team, loaded, empty) => {
+    expect report(team.controller, [delay(loaded, "departure", "mine", 1)]).status() == 200
+    expect times_of(team, loaded) == "10:06, Ash 10:36, Birch 11:06, 11:36"
+    expect times_of(team, empty) == "10:41, Birch 11:01-11:11, Ash 11:31, 11:51"
   })
 }
 
