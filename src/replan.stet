@@ -26,6 +26,13 @@ pub spec fn are_sound(line: Line, drafts: [Draft]) -> Bool {
   }
 }
 
+// Whether the plan is safe with each late booking on its way on, and every other as it stands.
+pub spec fn fit_together(line: Line, drafts: [Draft]) -> Bool {
+  are_sound(line, drafts) and every i, a in drafts {
+    every j, b in drafts { i == j or safety.never_close(line, a.booking, b.booking) }
+  }
+}
+
 // Returns a booking for each draft.
 pub fn revise(line: Line, drafts: [Draft]) -> List<Booking> {
   claim if succeeds {
@@ -38,6 +45,11 @@ pub fn revise(line: Line, drafts: [Draft]) -> List<Booking> {
     every at, draft in drafts {
       safety.may_become(line, draft.booking, draft.cutoff, result[at])
     }
+  }
+
+  // A report that fits is accepted, and costs nobody any more time.
+  claim if fit_together(line, drafts) {
+    succeeds and every at, draft in drafts { result[at].period().to <= draft.booking.period().to }
   }
 
   order = List.filled_by(drafts.size, at => at).sorted_by(at => priority(drafts[at].booking))

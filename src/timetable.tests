@@ -279,6 +279,52 @@ fn expect_past_kept(before: Booking, after: Booking, delay: Delay?, now: Minute)
   }
 }
 
+// This uses no model of a revision. Cancellations leave room for more of the delays to fit.
+test "a report that fits is accepted, and nothing ends later than it has to" {
+  set_time_limit(120s)
+  var fitting = 0, refused = 0, put_back = 0
+  for seed in 0..300 {
+    var rng = random.new(u64(seed)), now = 0
+    railway = model.random_line(edit rng)
+    var state = random_state(edit rng, railway)
+    for id in state.bookings.all().keys()[..rng.below(6)] { cancel(edit state, id, now) }
+
+    for _ in 0..20 {
+      now += rng.below(10)
+      report = random_report(edit rng, state)
+      ways_on = with_delays(railway, stored(state), report, now) catch _ { continue }
+      answer = send(edit state, report, now)
+      if not model.are_apart(railway, ways_on.values()) { continue }
+
+      fitting += 1
+      :saved(after) = answer else {
+        refused += 1
+        continue
+      }
+
+      if ways_on.any((id, it) => model.period_of(after[id]).to > model.period_of(it).to) {
+        put_back += 1
+      }
+    }
+  }
+
+  expect (refused, put_back) == (0, 0)
+  expect fitting >= 1_000
+}
+
+fn with_delays(
+  railway: Line,
+  take plan: Map<Text, Booking>,
+  report: [Delay],
+  now: Minute,
+) -> Map<Text, Booking> {
+  for Delay { booking_id: id, event, minutes } in report {
+    plan[id] = model.after_delay(railway, plan[id], event, minutes, now).booking
+  }
+
+  plan
+}
+
 test "a revision no longer applies once the line or an open booking has changed" {
   var state = State { line: sample_line() }
   _ = book(edit state, "a", "x", non_stop_at(:loaded, 0), end_of_time, now: 0)
