@@ -5,13 +5,11 @@ The spec doesn't settle these. Each says what the program does today, and what i
 1. Should a controller be able to take a delay back, or free track early? Today 6000 minutes typed for
    60 blocks a section for four days, and that train can't be canceled. A crew that finishes early
    also keeps its track.
-2. Should a late train keep its planned wait if it still can? Today whatever is on the line goes first,
-   so a train that's one minute late can leave its siding early, and put a crew back by 38 minutes.
-3. Should a planner be told when a delay pushes a booking past its `finish_by`? Today that time isn't
+2. Should a planner be told when a delay pushes a booking past its `finish_by`? Today that time isn't
    stored, and only the controller sees what changed.
-4. Should new running times apply just to new bookings? Today they're refused until the affected
+3. Should new running times apply just to new bookings? Today they're refused until the affected
    trains have all been deleted, or ended 26 hours ago. A line in daily use has to be booked afresh.
-5. Is it worth planning the trains on the line together? Today they take turns, so about 1 refusal in
+4. Is it worth planning the trains on the line together? Today they take turns, so about 1 refusal in
    2,000 has a plan, and about 1 moved booking in 700 is left with a needless wait.
 
 ## Rules that must always hold
@@ -31,6 +29,7 @@ The spec doesn't settle these. Each says what the program does today, and what i
 9. The list of meetings has every crossing and overtaking still to come, and nothing else.
 10. Only planners book and cancel, only controllers report delays, and a stranger sees nothing.
 11. No plan says that a train has made a stop which nobody planned or reported.
+12. A report that fits the plan makes no other booking end later.
 
 ## Other rules
 Booking
@@ -67,9 +66,13 @@ Delays
   path drops a wait only by using track that a dropped wait has freed.
 - Old data (`LegV1`) has a late arrival's minutes but not its time. Such an arrival is held to the
   time that was planned when the data was upgraded.
-- Whatever is on the line is planned first, and then what hasn't started. Within each, the order is
-  crews, loaded trains and empty ones, unless that would strand a train. A new path is the best one
-  when its turn comes, and isn't looked at again if another train then drops a needless wait.
+- A report *fits* if the plan would be safe with each reported booking on its way on, and every other
+  as it stands. It's then accepted, whether or not its bookings have started. Nothing gives way, and
+  each late train gets the best path through free track, so it ends no later than on its way on.
+- Otherwise, whatever is on the line is planned first, and then what hasn't started. Within each, the
+  order is crews, loaded trains and empty ones, unless that would strand a train.
+- A new path is the best one when its turn comes, and isn't looked at again if another train then
+  drops a needless wait.
 - If no order works, the stranded train goes first and gives up any wait that it can do without.
 - A revision never makes a booking start earlier, so a delay can't be taken back. It may push a
   booking past its `finish_by`.

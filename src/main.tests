@@ -427,13 +427,13 @@ test "a reported arrival holds, even after a restart and another revision" with 
     expect times_of(team, loaded) == "11:55, Ash 12:15-12:25, Birch 13:15, 13:35"
 
     expect report(team.controller, [delay(loaded, "arrival", "Birch", 10)]).status() == 200
-    expect times_of(team, loaded) == "12:15, Ash 12:35, Birch 13:25, 13:45"
+    expect times_of(team, loaded) == "11:55, Ash 12:15-12:25, Birch 13:25, 13:45"
 
     kill()
     start([])
     expect team.planner.delete("/bookings/{empty.text_at("id")}").status() == 204
     expect report(team.controller, [delay(loaded, "departure", "mine", 1)]).status() == 200
-    expect times_of(team, loaded) == "12:16, Ash 12:36, Birch 13:26, 13:46"
+    expect times_of(team, loaded) == "12:15, Ash 12:35, Birch 13:25, 13:45"
   })
 }
 

@@ -93,7 +93,7 @@ pub fn Occupancy.new(line: Line) -> Occupancy {
 }
 
 pub fn Occupancy.of(line: Line, bookings: [Booking]) -> Occupancy {
-  claim result.margin == line.margin_minutes
+  claim result.is_for(line)
   claim every booking in bookings {
     every track in 0..line.track_count() {
       every minute: Int {

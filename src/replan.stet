@@ -1,5 +1,6 @@
-// Revises the plan after delays. Bookings are placed one at a time, in order of priority. Each
-// keeps its times if they're still free, and otherwise gets the earliest that are.
+// Revises the plan after delays. If they fit it, the late bookings only take track that's free.
+// Otherwise bookings are placed one at a time, in order of priority. Each keeps its times if
+// they're still free, and otherwise gets the earliest that are.
 import ./booking { Booking }
 import ./delays { Draft }
 import ./line { Line }
@@ -54,6 +55,77 @@ pub fn revise(line: Line, drafts: [Draft]) -> List<Booking> {
 
   order = List.filled_by(drafts.size, at => at).sorted_by(at => priority(drafts[at].booking))
   prove every at in 0..drafts.size { order.has(at) }
+  var plan = if does_report_fit(line, drafts) {
+    place_in_free_track(line, drafts, order)
+  } else {
+    place_by_priority(line, drafts, order)
+  }
+
+  plan.drop_needless_waits(line, drafts, order)
+  revised = List.filled_by(drafts.size, at => plan.booking_at(drafts, at))
+  proof {
+    if are_sound(line, drafts) { a_complete_plan_is_safe(line, drafts, plan, revised) }
+  }
+
+  revised
+}
+
+fn does_report_fit(line: Line, drafts: [Draft]) -> Bool {
+  claim if are_sound(line, drafts) { result == fit_together(line, drafts) }
+
+  bookings = drafts.map(draft => draft.booking)
+  prove every booking in bookings {
+    if safety.fits_line(line, booking) { safety.keeps_to_period(booking) }
+  } by {
+    if safety.fits_line(line, booking) { safety.a_suitable_booking_does_no_harm(line, booking) }
+  }
+
+  every at, draft in drafts {
+    not draft.is_late or safety.is_safe_among(line, bookings, at)
+  }
+}
+
+// Every booking has its track from the start, so a late one can do no worse than its way on.
+fn place_in_free_track(line: Line, drafts: [Draft], order: [Int]) -> Plan {
+  claim result.keeps_terms(drafts) and result.puts_nothing_back(drafts)
+  claim if fit_together(line, drafts) { result.is_complete(line, drafts) }
+
+  var plan = Plan {
+    occupancy: Occupancy.of(line, drafts.map(draft => draft.booking)),
+    placed: proof_only(List.filled_by(drafts.size, at => at)),
+  }
+
+  for position in order {
+    invariant if fit_together(line, drafts) { plan.is_complete(line, drafts) }
+
+    Draft { booking, cutoff, is_late, .. } = drafts[position]
+    if is_late and cutoff < booking.period().to { plan.take_best_path(line, drafts, position) }
+  }
+
+  plan
+}
+
+fn Plan.take_best_path(edit self, line: Line, drafts: [Draft], position: Int) {
+  claim if (old self).keeps_terms(drafts) { @keeps_terms(drafts) }
+  claim if (old self).puts_nothing_back(drafts) { @puts_nothing_back(drafts) }
+  claim if (old self).is_complete(line, drafts) { @is_complete(line, drafts) }
+
+  Draft { booking, cutoff, .. } = drafts[position]
+  @occupancy.release(@booking_at(drafts, position))
+  spec rest = @occupancy
+  @moved[position] = search.earliest(line, @occupancy, booking, cutoff, booking.period().to)
+    else panic("the booking's way on is still free")
+  @occupancy.reserve(@booking_at(drafts, position))
+  prove if (old self).is_complete(line, drafts) { @is_consistent(line, drafts) } by {
+    resettling_is_safe(line, drafts, old self, position, rest, self)
+  }
+}
+
+fn place_by_priority(line: Line, drafts: [Draft], order: [Int]) -> Plan {
+  proved require every at in 0..drafts.size { order.has(at) }
+  claim if succeeds { result.keeps_terms(drafts) }
+  claim if succeeds and are_sound(line, drafts) { result.is_complete(line, drafts) }
+
   var plan = clear_the_line(line, drafts, order.filter(at => is_on_line(drafts[at])))
 
   // These can wait where they are for as long as it takes.
@@ -70,13 +142,7 @@ pub fn revise(line: Line, drafts: [Draft]) -> List<Booking> {
   }
 
   prove every at, draft in drafts { has_begun(draft) or not_begun.has(at) }
-  plan.drop_needless_waits(line, drafts, order)
-  revised = List.filled_by(drafts.size, at => plan.booking_at(drafts, at))
-  proof {
-    if are_sound(line, drafts) { a_complete_plan_is_safe(line, drafts, plan, revised) }
-  }
-
-  revised
+  plan
 }
 
 // Crews go first, since a long period is the hardest to fit in again. Loaded trains are next, since
@@ -106,6 +172,12 @@ type Plan {
 spec fn Plan.keeps_terms(self, drafts: [Draft]) -> Bool {
   every at, draft in drafts {
     if @moved.get(at) is some(booking) { safety.keeps_its_terms(draft.booking, booking) }
+  }
+}
+
+spec fn Plan.puts_nothing_back(self, drafts: [Draft]) -> Bool {
+  every at, draft in drafts {
+    @current(drafts, at).period().to <= draft.booking.period().to
   }
 }
 
@@ -210,6 +282,7 @@ fn Plan.place(edit self, line: Line, drafts: [Draft], position: Int, is_hurried:
 // another may be waiting for that train. Each is moved once at most, so this comes to an end.
 fn Plan.drop_needless_waits(edit self, line: Line, drafts: [Draft], order: [Int]) {
   claim if (old self).keeps_terms(drafts) { @keeps_terms(drafts) }
+  claim if (old self).puts_nothing_back(drafts) { @puts_nothing_back(drafts) }
   claim if (old self).is_complete(line, drafts) { @is_complete(line, drafts) }
 
   var just_moved = @moved.keys(), dropped = List<Int>()
@@ -238,6 +311,7 @@ fn Plan.drop_wait(
   is_first_round: Bool,
 ) -> Bool {
   claim if (old self).keeps_terms(drafts) { @keeps_terms(drafts) }
+  claim if (old self).puts_nothing_back(drafts) { @puts_nothing_back(drafts) }
   claim if (old self).is_complete(line, drafts) { @is_complete(line, drafts) }
 
   if @moved.has(position) { return false }
@@ -269,7 +343,10 @@ fn may_be_waiting_for(line: Line, drafts: [Draft], position: Int, others: [Int])
 
 // For a train whose own path is free, one that arrives sooner, or as soon with fewer stops.
 fn better_path(line: Line, occupancy: Occupancy, booking: Booking, cutoff: Minute) -> Booking? {
-  claim if result is some(better) { safety.keeps_its_terms(booking, better) }
+  claim if result is some(better) {
+    safety.keeps_its_terms(booking, better) and better.period().to <= booking.period().to
+  }
+
   claim if result is some(better) and safety.fits_line(line, booking) {
     safety.may_become(line, booking, cutoff, better) and occupancy.is_clear_of(better, none)
   }

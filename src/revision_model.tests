@@ -22,20 +22,44 @@ pub type Outcome = revised(List<Booking>) | stranded(Int)
 
 pub fn outcome_of(line: Line, drafts: [Draft]) -> Outcome {
   var slots = drafts.map(draft => Slot { booking: draft.booking, cutoff: draft.cutoff })
-  if first_to_clash(line, drafts) is some(at) { return :stranded(at) }
-
   order = List.filled_by(drafts.size, at => at).sorted_by(at => precedence(drafts[at]))
+  if fits(line, drafts) {
+    take_free_track(line, drafts, edit slots, order)
+  } else if go_by_priority(line, drafts, edit slots, order) is some(stranded) {
+    return :stranded(stranded)
+  }
+
+  drop_waits(line, drafts, edit slots, order)
+  :revised(slots.map(slot => slot.booking))
+}
+
+pub fn fits(line: Line, drafts: [Draft]) -> Bool {
+  model.are_apart(line, drafts.map(draft => draft.booking))
+}
+
+// Nothing gives way, and each late booking that hasn't ended gets the best that's left.
+fn take_free_track(line: Line, drafts: [Draft], edit slots: List<Slot>, order: [Int]) {
+  for edit slot in slots { slot.has_had_turn = true }
+  late = order.filter(
+    at => drafts[at].is_late and (is_on_line(drafts[at]) or not has_started(drafts[at]))
+  )
+  expect take_turns(line, drafts, edit slots, late, hurries_first: false) is none
+}
+
+// Returns the booking that's stranded, if there is one.
+fn go_by_priority(line: Line, drafts: [Draft], edit slots: List<Slot>, order: [Int]) -> Int? {
+  if first_to_clash(line, drafts) is some(at) { return at }
+
   var on_line = order.filter(at => is_on_line(drafts[at]))
   if try_orders(line, drafts, edit slots, edit on_line, hurries_first: false) is some(stranded) {
     if try_orders(line, drafts, edit slots, edit on_line, hurries_first: true) is not none {
-      return :stranded(stranded)
+      return stranded
     }
   }
 
   not_started = order.filter(at => not has_started(drafts[at]))
   expect take_turns(line, drafts, edit slots, not_started, hurries_first: false) is none
-  drop_waits(line, drafts, edit slots, order)
-  :revised(slots.map(slot => slot.booking))
+  none
 }
 
 // Crews, then loaded trains and then empty ones, each in the order that they start.

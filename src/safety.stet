@@ -79,6 +79,8 @@ pub fn is_safe_among(line: Line, bookings: [Booking], position: Int) -> Bool {
     }
   }
 
+  claim if is_safe(line, bookings) { result }
+
   booking = bookings[position]
   if not suits_line(line, booking) { return false }
 
@@ -94,6 +96,7 @@ pub fn is_safe_among(line: Line, bookings: [Booking], position: Int) -> Bool {
 // Whether two bookings are at least the safety margin apart on every section and siding.
 pub fn keep_apart(line: Line, a: Booking, b: Booking) -> Bool {
   claim if result { never_close(line, a, b) }
+  claim if fits_line(line, a) and fits_line(line, b) and never_close(line, a, b) { result }
 
   every track in 0..line.track_count() { keep_apart_on(line, a, b, track) }
 }
@@ -101,6 +104,14 @@ pub fn keep_apart(line: Line, a: Booking, b: Booking) -> Bool {
 fn keep_apart_on(line: Line, a: Booking, b: Booking, track: Track) -> Bool {
   first = a.time_on(track) else return true
   second = b.time_on(track) else return true
+
+  // These are the minutes at which the two come nearest.
+  spec one = min(max(first.from, second.from), first.to)
+  spec other = min(max(first.from, second.from), second.to)
+  prove if fits_line(line, a) and fits_line(line, b) and track < line.track_count() {
+    a.occupies(track, one) and b.occupies(track, other)
+  }
+
   first.is_apart_from(second, line.margin_minutes)
 }
 

@@ -37,7 +37,10 @@ pub fn earliest(
   cutoff: Minute,
   deadline: Minute,
 ) -> Booking? {
-  claim if result is some(found) { safety.keeps_its_terms(booking, found) }
+  claim if result is some(found) {
+    safety.keeps_its_terms(booking, found) and found.period().to <= deadline
+  }
+
   claim if result is some(found) and safety.fits_line(line, booking) {
     safety.may_become(line, booking, cutoff, found) and occupancy.is_clear_of(found, none)
   }
