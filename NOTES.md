@@ -68,11 +68,12 @@ Delays
   time that was planned when the data was upgraded.
 - A report *fits* if the plan would be safe with each reported booking on its way on, and every other
   as it stands. It's then accepted, whether or not its bookings have started. Nothing gives way, and
-  each late train gets the best path through free track, so it ends no later than on its way on.
+  each late train gets the best path through free track, so it ends no later than on its way on. That
+  includes track that's freed by a dropped wait, and then the search for needless waits begins again,
+  near every booking that has moved.
 - Otherwise, whatever is on the line is planned first, and then what hasn't started. Within each, the
-  order is crews, loaded trains and empty ones, unless that would strand a train.
-- A new path is the best one when its turn comes, and isn't looked at again if another train then
-  drops a needless wait.
+  order is crews, loaded trains and empty ones, unless that would strand a train. A new path is the
+  best one when its turn comes, and isn't looked at again if another train then drops a needless wait.
 - If no order works, the stranded train goes first and gives up any wait that it can do without.
 - A revision never makes a booking start earlier, so a delay can't be taken back. It may push a
   booking past its `finish_by`.

@@ -55,13 +55,12 @@ pub fn revise(line: Line, drafts: [Draft]) -> List<Booking> {
 
   order = List.filled_by(drafts.size, at => at).sorted_by(at => priority(drafts[at].booking))
   prove every at in 0..drafts.size { order.has(at) }
-  var plan = if does_report_fit(line, drafts) {
+  plan = if does_report_fit(line, drafts) {
     place_in_free_track(line, drafts, order)
   } else {
     place_by_priority(line, drafts, order)
   }
 
-  plan.drop_needless_waits(line, drafts, order)
   revised = List.filled_by(drafts.size, at => plan.booking_at(drafts, at))
   proof {
     if are_sound(line, drafts) { a_complete_plan_is_safe(line, drafts, plan, revised) }
@@ -95,30 +94,51 @@ fn place_in_free_track(line: Line, drafts: [Draft], order: [Int]) -> Plan {
     placed: proof_only(List.filled_by(drafts.size, at => at)),
   }
 
-  for position in order {
+  // A late train may be waiting for another that then goes sooner, so each gets further turns.
+  late =
+    order.filter(at => drafts[at].is_late and drafts[at].cutoff < drafts[at].booking.period().to)
+  loop {
     invariant if fit_together(line, drafts) { plan.is_complete(line, drafts) }
 
-    Draft { booking, cutoff, is_late, .. } = drafts[position]
-    if is_late and cutoff < booking.period().to { plan.take_best_path(line, drafts, position) }
-  }
+    var has_moved = false
+    for position in late {
+      invariant if fit_together(line, drafts) { plan.is_complete(line, drafts) }
 
-  plan
+      if plan.take_best_path(line, drafts, position) { has_moved = true }
+    }
+
+    if not has_moved { return plan }
+    plan.drop_needless_waits(line, drafts, order)
+  }
 }
 
-fn Plan.take_best_path(edit self, line: Line, drafts: [Draft], position: Int) {
+// Returns whether it took a path. After its first, it takes only a better one, so the turns end.
+fn Plan.take_best_path(edit self, line: Line, drafts: [Draft], position: Int) -> Bool {
   claim if (old self).keeps_terms(drafts) { @keeps_terms(drafts) }
   claim if (old self).puts_nothing_back(drafts) { @puts_nothing_back(drafts) }
   claim if (old self).is_complete(line, drafts) { @is_complete(line, drafts) }
 
   Draft { booking, cutoff, .. } = drafts[position]
-  @occupancy.release(@booking_at(drafts, position))
+  current = @booking_at(drafts, position)
+  @occupancy.release(current)
   spec rest = @occupancy
-  @moved[position] = search.earliest(line, @occupancy, booking, cutoff, booking.period().to)
-    else panic("the booking's way on is still free")
+  best = search.earliest(line, @occupancy, booking, cutoff, current.period().to)
+    else panic("the booking's own path is still free")
+  is_taken = not @moved.has(position) or cost(best) < cost(current)
+  if is_taken { @moved[position] = best }
+
   @occupancy.reserve(@booking_at(drafts, position))
   prove if (old self).is_complete(line, drafts) { @is_consistent(line, drafts) } by {
     resettling_is_safe(line, drafts, old self, position, rest, self)
   }
+
+  is_taken
+}
+
+// The best path arrives first, then has the fewest stops, and then departs last.
+fn cost(booking: Booking) -> (Minute, Int, Int) {
+  stops = if booking is :train(train) { train.stop_count() } else { 0 }
+  (booking.period().to, stops, -booking.period().from)
 }
 
 fn place_by_priority(line: Line, drafts: [Draft], order: [Int]) -> Plan {
@@ -142,6 +162,7 @@ fn place_by_priority(line: Line, drafts: [Draft], order: [Int]) -> Plan {
   }
 
   prove every at, draft in drafts { has_begun(draft) or not_begun.has(at) }
+  plan.drop_needless_waits(line, drafts, order)
   plan
 }
 

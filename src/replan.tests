@@ -78,6 +78,14 @@ test "when one train drops a wait, another that was waiting for it goes on soone
   expect times(plan[2]) == [(35, 65), (65, 95), (110, 148), (148, 178)]
 }
 
+test "a late train that fits the plan doesn't wait for one that has dropped its own wait" {
+  loaded = train_at(:loaded, 2_000, [(0, 30), (30, 60), (90, 128), (128, 158)])
+  empty = train_at(:empty, 1_500, [(30, 50), (65, 85), (85, 105), (105, 125)])
+  plan = revised([loaded, empty], :arrival(1), 1, now: 31)
+  expect times(plan[1]) == [(30, 50), (50, 70), (70, 90), (90, 110)]
+  expect times(plan[0]) == [(0, 31), (31, 61), (75, 113), (113, 143)]
+}
+
 test "a report doesn't spread through the waits that canceled trains have left" {
   var bookings: List<Booking> = [crew_at(0, 0, 0, 20)]
   for from in [10, 80, 150] {
@@ -239,6 +247,25 @@ fn expect_no_needless_wait(seed: u64) {
       if plan[at] != before[at] { continue }
       expect not could_do_better(railway, plan, at, cutoff)
         or could_do_better(railway, before, at, cutoff)
+    }
+  }
+}
+
+test "after a report that fits, no late train has a better path through free track" (seed: u64) {
+  expect_best_late_paths(seed)
+}
+
+fn expect_best_late_paths(seed: u64) {
+  for Trial { railway, drafts, outcome, .. } in random_trials(seed) {
+    if not revision_model.fits(railway, drafts) { continue }
+    :revised(plan) = outcome else panic("a report that fits was refused")
+    for at, Draft { booking, cutoff, is_late, .. } in drafts {
+      if not is_late { continue }
+      var others = copy plan
+      (:train(way_on), :train(train)) = (booking, others.remove(at)) else continue
+      taken = model.barred(railway, others)
+      expect model.best_journey(railway, taken, way_on, cutoff, way_on.arrival())
+        == model.journey_of(train)
     }
   }
 }

@@ -29,7 +29,6 @@ pub fn outcome_of(line: Line, drafts: [Draft]) -> Outcome {
     return :stranded(stranded)
   }
 
-  drop_waits(line, drafts, edit slots, order)
   :revised(slots.map(slot => slot.booking))
 }
 
@@ -37,13 +36,26 @@ pub fn fits(line: Line, drafts: [Draft]) -> Bool {
   model.are_apart(line, drafts.map(draft => draft.booking))
 }
 
-// Nothing gives way, and each late booking that hasn't ended gets the best that's left.
+// Nothing gives way, and each late booking that hasn't ended gets the best that's left, until none
+// of them can do better.
 fn take_free_track(line: Line, drafts: [Draft], edit slots: List<Slot>, order: [Int]) {
   for edit slot in slots { slot.has_had_turn = true }
   late = order.filter(
     at => drafts[at].is_late and (is_on_line(drafts[at]) or not has_started(drafts[at]))
   )
   expect take_turns(line, drafts, edit slots, late, hurries_first: false) is none
+  loop {
+    drop_waits(line, drafts, edit slots, order)
+    before = copy slots
+    for at in late {
+      (:train(way_on), :train(train)) = (drafts[at].booking, slots[at].booking) else continue
+      was = model.journey_of(train)
+      best = best_path(line, slots, at, way_on, was.arrival) else panic("its own path is clear")
+      if model.journey_of(best) != was { slots[at].move_to(:train(best)) }
+    }
+
+    if slots == before { return }
+  }
 }
 
 // Returns the booking that's stranded, if there is one.
@@ -59,6 +71,7 @@ fn go_by_priority(line: Line, drafts: [Draft], edit slots: List<Slot>, order: [I
 
   not_started = order.filter(at => not has_started(drafts[at]))
   expect take_turns(line, drafts, edit slots, not_started, hurries_first: false) is none
+  drop_waits(line, drafts, edit slots, order)
   none
 }
 
