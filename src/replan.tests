@@ -199,7 +199,7 @@ fn random_trials(seed: u64) -> List<Trial> {
 test "a whole revision comes out as the model's does" (seed: u64) { compare_with_model(seed) }
 
 test "a report that needs a hurried train is accepted" {
-  seed: u64 = each(3456, 7026, 12182, 12310)
+  seed: u64 = each(3456, 7026, 12182, 12310, 13214)
   compare_with_model(seed)
   for trial in random_trials(seed) {
     expect (trial.outcome is :revised(_)) == trial.has_safe_plan()
