@@ -574,6 +574,54 @@ test "a late train can have gone on, if what was in its way is reported late too
   })
 }
 
+// What a booking shows of its deadline, as in "11:50:00, 5 over". `at` is its path in the reply.
+fn deadline_in(reply: Reply, at: Str = "") -> Text {
+  "{reply.text_at("{at}finish_by")[11..19]}, {reply.int_at("{at}overrun_minutes")} over"
+}
+
+fn shows_deadline(booking: Str) -> Bool {
+  booking.contains("finish_by") or booking.contains("overrun_minutes")
+}
+
+test "a train that's pushed past its finish_by shows by how much, even after a restart"
+    with scenarios {
+  with_railway(team => {
+    set_line(team, [(30, 20), (30, 20), (30, 20)], slope: "Ash", penalty: 8)
+    loaded = book_named(team, "L1", "10:00")
+    expect not shows_deadline(loaded.body)
+
+    body = `{"name":"E1","load":"empty","length_m":2400,"not_before":"2027-03-01T10:00:00Z","finish_by":"2027-03-01T11:50:30Z"}`
+    empty = team.planner.post("/trains", body)
+    expect empty.text_at("arrives") == today("11:45") and deadline_in(empty) == "11:50:00, 0 over"
+
+    revision = report(team.controller, [delay(loaded, "arrival", "Ash", 60)])
+    expect changed_in(revision) == ["L1", "E1"]
+      and not shows_deadline(revision.json_at("changed.0"))
+    expect revision.text_at("changed.1.arrives") == today("11:55")
+    expect deadline_in(revision, "changed.1.") == "11:50:00, 5 over"
+    expect not shows_deadline(revision.json_at("meetings"))
+
+    kill()
+    start([])
+    listed = team.planner.get("/bookings")
+    expect deadline_in(listed, "bookings.0.") == "11:50:00, 5 over"
+    expect not shows_deadline(listed.json_at("bookings.1"))
+    expect deadline_in(team.planner.get("/bookings/{empty.text_at("id")}")) == "11:50:00, 5 over"
+  })
+}
+
+test "a crew overruns only once it ends after its finish_by" with scenarios {
+  with_railway(team => {
+    body = `{"name":"Tamping","from":"mine","to":"Ash","minutes":120,"not_before":"2027-03-01T10:00:00Z","finish_by":"2027-03-01T12:30:00Z"}`
+    crew = team.planner.post("/maintenance", body)
+    for (minutes, ends, overrun) in [(30, "12:30", 0), (1, "12:31", 1)] {
+      revision = report(team.controller, [delay(crew, "finish", none, minutes)])
+      expect revision.text_at("changed.0.ends") == today(ends)
+      expect deadline_in(revision, "changed.0.") == "12:30:00, {overrun} over"
+    }
+  })
+}
+
 test "a train stays at its terminal if leaving later costs no time and no stop" with scenarios {
   with_railway(team => {
     set_line(team, [(40, 30), (20, 20), (40, 20), (30, 20)], slope: none, penalty: 10)
