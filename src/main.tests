@@ -1,7 +1,9 @@
 // These run the real server on a simulated network, disk and clock, which starts just after 09:00
 // on 2027-03-01.
 import json
+import random
 import tasks
+import time
 import server/access_test { Customer }
 import server/request_search
 import server/scenarios {
@@ -620,6 +622,75 @@ test "a crew overruns only once it ends after its finish_by" with scenarios {
       expect deadline_in(revision, "changed.0.") == "12:30:00, {overrun} over"
     }
   })
+}
+
+test "wherever a booking is shown, its overrun agrees with its end and what was booked" (seed: u64)
+    with scenarios {
+  with_railway(team => {
+    var rng = random.new(seed), booked = List<Reply>(), asked = Map<Text, Moment>()
+    while booked.size < 5 {
+      finish_by = moment(today("12:00")) + 1s * rng.below(4 * 3_600)
+      has_deadline = rng.below(4) > 0
+      reply = book_any(team, edit rng, if has_deadline { finish_by } else { none })
+      if reply.status() == 409 { continue }
+
+      if has_deadline { asked[reply.text_at("id")] = finish_by }
+      booked.push(reply)
+      expect_true_overrun(reply.body, asked)
+    }
+
+    for _ in 0..5 {
+      (late, minutes) = (booked[rng.below(booked.size)], 1 + rng.below(120))
+      sent = if late.text_at("kind") == "train" {
+        delay(late, ["arrival", "departure"][rng.below(2)], "Birch", minutes)
+      } else {
+        delay(late, ["start", "finish"][rng.below(2)], none, minutes)
+      }
+
+      shown = items_of(report(team.controller, [sent]), "changed")
+        + items_of(team.planner.get("/bookings"), "bookings")
+        + booked.map(reply => team.planner.get("/bookings/{reply.text_at("id")}").body)
+      for booking in shown { expect_true_overrun(booking, asked) }
+    }
+  })
+}
+
+fn book_any(team: Team, edit rng: random.Rng, finish_by: Moment?) -> Reply {
+  var body = json.object().put("name", "x").put("not_before", today("10:00"))
+  if finish_by is some(deadline) { body = body.put("finish_by", "{deadline}") }
+  if rng.below(3) == 0 {
+    work = body.put("from", "Ash").put("to", "Birch").put("minutes", 30)
+    return team.planner.post("/maintenance", work.finish())
+  }
+
+  train = body.put("load", ["loaded", "empty"][rng.below(2)]).put("length_m", 1_000)
+  team.planner.post("/trains", train.finish())
+}
+
+fn items_of(reply: Reply, field: Str) -> List<Text> {
+  List.filled_by(reply.int_at("{field}.size"), i => reply.json_at("{field}.{i}"))
+}
+
+fn moment(text: Str) -> Moment { time.parse(text) else panic("it's not a time") }
+
+data ShownEnd is json.Json {
+  id: Text,
+  arrives: Moment?,
+  ends: Moment?,
+  finish_by: Moment?,
+  overrun_minutes: Int?,
+}
+
+fn expect_true_overrun(booking: Str, asked: Map<Text, Moment>) {
+  shown = json.decode<ShownEnd>(booking)
+  deadline = asked.get(shown.id)?.round_down(1m) else {
+    expect not shows_deadline(booking)
+    return
+  }
+
+  end = shown.arrives else shown.ends else panic("it has no end")
+  expect shown.finish_by == deadline
+  expect shown.overrun_minutes == max(end.seconds() - deadline.seconds(), 0) / 60
 }
 
 test "a train stays at its terminal if leaving later costs no time and no stop" with scenarios {
