@@ -5,11 +5,9 @@ The spec doesn't settle these. Each says what the program does today, and what i
 1. Should a controller be able to take a delay back, or free track early? Today 6000 minutes typed for
    60 blocks a section for four days, and that train can't be canceled. A crew that finishes early
    also keeps its track.
-2. Should a planner be told when a delay pushes a booking past its `finish_by`? Today that time isn't
-   stored, and only the controller sees what changed.
-3. Should new running times apply just to new bookings? Today they're refused until the affected
+2. Should new running times apply just to new bookings? Today they're refused until the affected
    trains have all been deleted, or ended 26 hours ago. A line in daily use has to be booked afresh.
-4. Is it worth planning the trains on the line together? Today they take turns, so about 1 refusal in
+3. Is it worth planning the trains on the line together? Today they take turns, so about 1 refusal in
    2,000 has a plan, and about 1 moved booking in 700 is left with a needless wait.
 
 ## Rules that must always hold
@@ -30,6 +28,8 @@ The spec doesn't settle these. Each says what the program does today, and what i
 10. Only planners book and cancel, only controllers report delays, and a stranger sees nothing.
 11. No plan says that a train has made a stop which nobody planned or reported.
 12. A report that fits the plan makes no other booking end later.
+13. A booking's `overrun_minutes` always agrees with its current end and the `finish_by` that it was
+    booked with.
 
 ## Other rules
 Booking
@@ -42,7 +42,7 @@ Booking
 - The stop penalty is added to the section after the stop. Starting from the mine costs none.
 - A crew takes its sections and the sidings between them. Its journey to the site isn't booked.
 - Times are whole minutes. `not_before` is rounded up, and counts as now if it's past. `finish_by` is
-  rounded down.
+  rounded down, and one that's past the year 9999 in UTC is shown as that year's last instant.
 - A booking can't be canceled from when it starts until the margin after it ends. Canceling one moves
   no other. Finished bookings are kept until a planner deletes them.
 - Bookings are listed in the order that they end, so a report between two pages can make the list
@@ -75,8 +75,8 @@ Delays
   order is crews, loaded trains and empty ones, unless that would strand a train. A new path is the
   best one when its turn comes, and isn't looked at again if another train then drops a needless wait.
 - If no order works, the stranded train goes first and gives up any wait that it can do without.
-- A revision never makes a booking start earlier, so a delay can't be taken back. It may push a
-  booking past its `finish_by`.
+- A revision never makes a booking start earlier, so a delay can't be taken back. It never alters
+  `finish_by` and takes no account of it, so it may push a booking past that.
 - An event can be reported late until 24 hours after its planned time.
 
 The line

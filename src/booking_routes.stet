@@ -7,7 +7,7 @@ import ./access { Planner }
 import ./booking { Booking, Crew, Load }
 import ./line { Line, Metres, Name }
 import ./minutes { Minute, minutes_per_day, Span }
-import ./state { database, Label }
+import ./state { database }
 import ./timetable
 import ./train_search
 import ./turns
@@ -78,18 +78,18 @@ fn book(
       "not_before may be at most {max_days_ahead} days ahead.",
     )
 
-    deadline = finish_by.map(minutes.at_or_before) else minutes.end_of_time
+    deadline = finish_by.map(minutes.at_or_before)
     line = timetable.line_of(state)
     id = tx.new_id()
-    booking = timetable.book(edit state, id, name, wish(line, start), deadline, now)
-    http.json_of(201, views.of_booking(line, Label { id, name }, booking))
+    row = timetable.book(edit state, id, name, wish(line, start), deadline, now)
+    http.json_of(201, views.of_booking(line, id, row))
   })
 }
 
 fn show(_: SignedIn<Text>, id: Str) -> BookingView {
   state = database.state()
   row = error.found(state.bookings.get(id))
-  views.of_booking(timetable.line_of(state), Label { id, name: row.name }, row.booking)
+  views.of_booking(timetable.line_of(state), id, row)
 }
 
 type PageSize = Int where 1 <= it <= 200
@@ -104,11 +104,7 @@ fn list(_: SignedIn<Text>, request: Request, wanted: Wanted) -> BookingPage {
   database.read(request, state => {
     line = timetable.line_of(state)
     rows = state.bookings.all_by(it => it.end).from(since)
-    page = rows.page(
-      wanted.cursor,
-      wanted.limit,
-      (id, row) => views.of_booking(line, Label { id, name: row.name }, row.booking),
-    )
+    page = rows.page(wanted.cursor, wanted.limit, (id, row) => views.of_booking(line, id, row))
     BookingPage { bookings: page.items, next: page.next }
   })
 }

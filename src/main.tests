@@ -624,6 +624,16 @@ test "a crew overruns only once it ends after its finish_by" with scenarios {
   })
 }
 
+test "a finish_by that's past the year 9999 in UTC is shown as the end of that year"
+    with scenarios {
+  with_railway(team => {
+    body = `{"name":"L1","load":"loaded","length_m":1,"not_before":"2027-03-01T10:00:00Z","finish_by":"9999-12-31T23:59:59-05:00"}`
+    expect team.planner.post("/trains", body).text_at("finish_by")
+      == "9999-12-31T23:59:59.999999999Z"
+    expect team.planner.get("/bookings").int_at("bookings.0.overrun_minutes") == 0
+  })
+}
+
 test "wherever a booking is shown, its overrun agrees with its end and what was booked" (seed: u64)
     with scenarios {
   with_railway(team => {

@@ -92,7 +92,11 @@ fn save_report(turn: Turn, controller: Controller, request: Request, sent: Repor
     http.json_of(200, RevisionView {
       notice,
       changed: revision.changed.map(
-        ((label, booking)) => views.of_booking(revision.line, label, booking)
+        ((label, _)) => views.of_booking(
+          revision.line,
+          label.id,
+          timetable.stored_row(state, label),
+        )
       ),
       meetings: views.of_meetings(revision.line, state.ending_from(now), now),
     })

@@ -8,7 +8,10 @@ import ./line { Line, max_margin_minutes, Name }
 import ./minutes { Minute, minutes_per_day }
 import ./safety
 
-pub data Row { name: Name, booking: Booking }
+pub data Row { name: Name, booking: Booking, finish_by: Minute? = none }
+
+// The minutes by which the booking now ends after its `finish_by`, if it has one.
+pub fn Row.overrun_minutes(self) -> Int? { max(@booking.period().to - try @finish_by, 0) }
 
 pub data RowIndexes { end: store.Index<Int> }
 
@@ -31,6 +34,7 @@ pub data Excerpt { labels: List<Label> = [], bookings: List<Booking> = [] }
 pub data Label { id: Text, name: Text }
 
 pub spec fn State.booking_of(self, id: Str) -> Booking? { @bookings.row(id)?.booking }
+pub spec fn State.finish_by_of(self, id: Str) -> Minute? { @bookings.row(id)?.finish_by }
 
 pub spec fn Excerpt.has(self, id: Str) -> Bool {
   any label in @labels { label.id == id }
@@ -238,7 +242,7 @@ pub State is saved_state.Stored {
 
     keeps_terms = bookings.all_changes(before.bookings, (_, old_row, new_row) => {
       (some(was), some(row)) = (old_row, new_row) else return true
-      safety.keeps_its_terms(was.booking, row.booking)
+      safety.keeps_its_terms(was.booking, row.booking) and row.finish_by == was.finish_by
     })
 
     tx.guard_rule("a move keeps what was booked and reported", keeps_terms)

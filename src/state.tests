@@ -12,8 +12,12 @@ fn is_allowed(role: Role, make_edit: fn(edit State)) -> Bool {
 }
 
 fn is_allowed_with(a: Booking, role: Role, make_edit: fn(edit State)) -> Bool {
+  is_row_allowed_with(Row { name: "x", booking: a }, role, make_edit)
+}
+
+fn is_row_allowed_with(a: Row, role: Role, make_edit: fn(edit State)) -> Bool {
   var before = State { line: sample_line() }
-  before.put("a", a)
+  before.bookings.put("a", a)
   var after = copy before, tx = saved_state.fake_tx("someone", Moment.epoch(), role.number)
   make_edit(edit after)
   saved_state.run_rules(before, after, edit tx)
@@ -77,6 +81,14 @@ test "not even an admin can make a booking fit by asking for less" {
     ),
   )
   expect not is_allowed_with(booked, :admin, state => state.put("a", less))
+}
+
+test "not even an admin can change a booking's finish_by" {
+  row = Row { name: "x", booking: non_stop_at(:loaded, 0), finish_by: each(none, 200) }
+  finish_by: Minute? = each(none, 200, 201)
+  moved = Row { ..row, booking: non_stop_at(:loaded, 100), finish_by }
+  expect is_row_allowed_with(row, :admin, state => state.bookings.put("a", moved))
+    == (finish_by == row.finish_by)
 }
 
 test "a change is saved exactly when the model finds its bookings apart" (seed: u64) {

@@ -3,7 +3,7 @@ import error
 import ./booking { Booking }
 import ./delays { DelayMinutes, Draft, Event }
 import ./line { Line, max_margin_minutes, Name }
-import ./minutes { Minute, minutes_per_day }
+import ./minutes { end_of_time, Minute, minutes_per_day }
 import ./replan
 import ./safety
 import ./search
@@ -48,11 +48,14 @@ pub fn book(
   id: Str,
   name: Name,
   wish: Booking,
-  deadline: Minute,
+  finish_by: Minute?,
   now: Minute,
-) -> Booking {
+) -> Row {
   claim if (old state).is_safe_at(now) { state.is_safe_at(now) }
-  claim if succeeds { state.booking_of(id) == result }
+  claim if succeeds {
+    state.bookings.row(id) == result and result.finish_by == finish_by
+  }
+
   claim every other: Text {
     if (old state).booking_of(other) is some(kept) { state.booking_of(other) == kept }
   }
@@ -66,12 +69,13 @@ pub fn book(
 
   line = line_of(state)
   others = state.ending_from(wish.period().from - line.margin_minutes).bookings
-  booking = search.fit_among(line, others, wish, now, deadline)
+  booking = search.fit_among(line, others, wish, now, finish_by else end_of_time)
     else fail error.conflict("There's no room for it before finish_by.", code: "no_path")
-  state.bookings.insert(id, Row { name, booking })
+  row = Row { name, booking, finish_by }
+  state.bookings.insert(id, row)
   prove state.has_safe(line, id)
   proof safe_changes_keep_a_plan_safe(old state, state, line, now)
-  booking
+  row
 }
 
 // A booking that's under way can't be canceled, or its track would be offered while it's still
@@ -214,13 +218,19 @@ pub fn save(edit state: State, revision: Revision) {
     if (old state).booking_of(id) is not none { state.booking_of(id) is not none }
   }
 
+  claim every id: Text { state.finish_by_of(id) == (old state).finish_by_of(id) }
+
   for (label, booking) in revision.changed {
-    state.bookings.put(label.id, Row { name: label.name, booking })
+    state.bookings.put(label.id, Row { ..stored_row(state, label), booking })
   }
 
   proof {
     if revision.is_safe_for(old state) { saving_is_safe(old state, state, revision) }
   }
+}
+
+pub fn stored_row(state: State, label: Label) -> Row {
+  state.bookings.get(label.id) else panic("a revision has only stored bookings")
 }
 
 // The stranded booking, and then each one on the line that it would run into if nothing were done.

@@ -38,7 +38,7 @@ test "whatever follows, no event is planned earlier than an accepted report put 
   for step in 0..80 {
     now += rng.below(3)
     if state.bookings.size() < 8 {
-      _ = book(edit state, "{step}", "x", random_wish(edit rng, railway, now), end_of_time, now)
+      _ = book(edit state, "{step}", "x", random_wish(edit rng, railway, now), none, now)
     } else if rng.below(4) == 0 {
       id = state.bookings.all().keys()[rng.below(8)]
       cancel(edit state, id, now) catch _ { continue }
@@ -327,13 +327,13 @@ fn with_delays(
 
 test "a revision no longer applies once the line or an open booking has changed" {
   var state = State { line: sample_line() }
-  _ = book(edit state, "a", "x", non_stop_at(:loaded, 0), end_of_time, now: 0)
+  _ = book(edit state, "a", "x", non_stop_at(:loaded, 0), none, now: 0)
   revision = revise(state, [Delay { booking_id: "a", event: :arrival(1), minutes: 5 }], now: 0)
   expect revision.still_applies_to(state)
 
   match each(0..4) {
     0 => set_line(edit state, Line { ..sample_line(), margin_minutes: 6 }, now: 0)
-    1 => _ = book(edit state, "b", "x", crew_at(0, 0, 40, 50), end_of_time, now: 0)
+    1 => _ = book(edit state, "b", "x", crew_at(0, 0, 40, 50), none, now: 0)
     2 => cancel(edit state, "a", now: 0)
     else => save(edit state, revision)
   }

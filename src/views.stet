@@ -3,11 +3,11 @@ import error
 import json { Json }
 import time { Timestamp }
 import server/http
-import ./booking { Booking, Load, Train }
+import ./booking { Load, Train }
 import ./line { Line }
 import ./meetings { MeetingKind }
 import ./minutes { Minute, timestamp }
-import ./state { Excerpt, Label }
+import ./state { Excerpt, Label, Row }
 
 // The number of the place that a request names in `field`.
 pub fn place(line: Line, field: Str, name: Str) -> Size {
@@ -24,6 +24,8 @@ pub data TrainView {
   length_m: Int,
   departs: Timestamp,
   arrives: Timestamp,
+  finish_by: Timestamp?,
+  overrun_minutes: Int?,
   sidings: List<VisitView>,
 }
 
@@ -36,29 +38,36 @@ pub data MaintenanceView {
   to: Text,
   starts: Timestamp,
   ends: Timestamp,
+  finish_by: Timestamp?,
+  overrun_minutes: Int?,
 }
 
-pub fn of_booking(line: Line, label: Label, booking: Booking) -> BookingView {
-  match booking {
+pub fn of_booking(line: Line, id: Str, row: Row) -> BookingView {
+  (finish_by, overrun_minutes) = (row.finish_by.map(timestamp), row.overrun_minutes())
+  match row.booking {
     :train(train) => :train(TrainView {
-      id: label.id,
-      name: label.name,
+      id,
+      name: row.name,
       load: train.load,
       length_m: train.length_m,
       departs: timestamp(train.departure()),
       arrives: timestamp(train.arrival()),
+      finish_by,
+      overrun_minutes,
       sidings: List.filled_by(
         line.sidings.size,
         leg => of_visit(line, train, train.siding_before(leg + 1)),
       ),
     })
     :crew(crew) => :maintenance(MaintenanceView {
-      id: label.id,
-      name: label.name,
+      id,
+      name: row.name,
       from: line.place_names()[crew.first_section],
       to: line.place_names()[crew.last_section + 1],
       starts: timestamp(crew.period.from),
       ends: timestamp(crew.period.to),
+      finish_by,
+      overrun_minutes,
     })
   }
 }
