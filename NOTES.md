@@ -69,8 +69,7 @@ Delays
 - A report *fits* if the plan would be safe with each reported booking on its way on, and every other
   as it stands. It's then accepted, whether or not its bookings have started. Nothing gives way, and
   each late train gets the best path through free track, so it ends no later than on its way on. That
-  includes track that's freed by a dropped wait, and then the search for needless waits begins again,
-  near every booking that has moved.
+  includes track that another train frees in the same revision, and taking it counts as dropping a wait.
 - Otherwise, whatever is on the line is planned first, and then what hasn't started. Within each, the
   order is crews, loaded trains and empty ones, unless that would strand a train. A new path is the
   best one when its turn comes, and isn't looked at again if another train then drops a needless wait.

@@ -4,7 +4,7 @@
 import ./booking { Booking }
 import ./delays { Draft }
 import ./line { Line }
-import ./minutes { end_of_time, Minute }
+import ./minutes { end_of_time, Minute, Span }
 import ./occupancy { Occupancy }
 import ./safety
 import ./search
@@ -94,22 +94,16 @@ fn place_in_free_track(line: Line, drafts: [Draft], order: [Int]) -> Plan {
     placed: proof_only(List.filled_by(drafts.size, at => at)),
   }
 
-  // A late train may be waiting for another that then goes sooner, so each gets further turns.
   late =
     order.filter(at => drafts[at].is_late and drafts[at].cutoff < drafts[at].booking.period().to)
-  loop {
+  for position in late {
     invariant if fit_together(line, drafts) { plan.is_complete(line, drafts) }
 
-    var has_moved = false
-    for position in late {
-      invariant if fit_together(line, drafts) { plan.is_complete(line, drafts) }
-
-      if plan.take_best_path(line, drafts, position) { has_moved = true }
-    }
-
-    if not has_moved { return plan }
-    plan.drop_needless_waits(line, drafts, order)
+    _ = plan.take_best_path(line, drafts, position)
   }
+
+  plan.drop_needless_waits(line, drafts, order, further_turns: late)
+  plan
 }
 
 // Returns whether it took a path. After its first, it takes only a better one, so the turns end.
@@ -162,7 +156,7 @@ fn place_by_priority(line: Line, drafts: [Draft], order: [Int]) -> Plan {
   }
 
   prove every at, draft in drafts { has_begun(draft) or not_begun.has(at) }
-  plan.drop_needless_waits(line, drafts, order)
+  plan.drop_needless_waits(line, drafts, order, further_turns: [])
   plan
 }
 
@@ -300,23 +294,37 @@ fn Plan.place(edit self, line: Line, drafts: [Draft], position: Int, is_hurried:
 }
 
 // A train that kept its path may be waiting for a booking that no longer comes at that time, and
-// another may be waiting for that train. Each is moved once at most, so this comes to an end.
-fn Plan.drop_needless_waits(edit self, line: Line, drafts: [Draft], order: [Int]) {
+// another may be waiting for that train. Each is moved once at most, so this comes to an end. But
+// whenever no wait is left to drop, those with further turns try again for a better path.
+fn Plan.drop_needless_waits(
+  edit self,
+  line: Line,
+  drafts: [Draft],
+  order: [Int],
+  further_turns: [Int],
+) {
   claim if (old self).keeps_terms(drafts) { @keeps_terms(drafts) }
   claim if (old self).puts_nothing_back(drafts) { @puts_nothing_back(drafts) }
   claim if (old self).is_complete(line, drafts) { @is_complete(line, drafts) }
 
-  var just_moved = @moved.keys(), dropped = List<Int>()
-  while not just_moved.is_empty() {
-    earlier = dropped.size
+  var old_times = @moved.keys().map(at => drafts[at].planned), freed = List<Booking>()
+  while not old_times.is_empty() {
+    earlier = freed.size
     for position in order {
-      if may_be_waiting_for(line, drafts, position, just_moved)
-          and @drop_wait(line, drafts, position, dropped, is_first_round: earlier == 0) {
-        dropped.push(position)
+      if may_be_waiting_for(line, drafts[position], old_times)
+          and @drop_wait(line, drafts, position, freed, is_first_round: earlier == 0) {
+        freed.push(drafts[position].booking)
       }
     }
 
-    just_moved = copy dropped[earlier..]
+    if freed.size == earlier {
+      for position in further_turns {
+        path = @booking_at(drafts, position)
+        if @take_best_path(line, drafts, position) { freed.push(path) }
+      }
+    }
+
+    old_times = freed[earlier..].map(path => path.period())
   }
 }
 
@@ -328,7 +336,7 @@ fn Plan.drop_wait(
   line: Line,
   drafts: [Draft],
   position: Int,
-  dropped: [Int],
+  freed: [Booking],
   is_first_round: Bool,
 ) -> Bool {
   claim if (old self).keeps_terms(drafts) { @keeps_terms(drafts) }
@@ -340,8 +348,7 @@ fn Plan.drop_wait(
   @occupancy.release(booking)
   spec rest = @occupancy
   if better_path(line, @occupancy, booking, cutoff) is some(better)
-      and (is_first_round
-        or dropped.any(at => not safety.keep_apart(line, better, drafts[at].booking))) {
+      and (is_first_round or freed.any(path => not safety.keep_apart(line, better, path))) {
     @moved[position] = better
   }
 
@@ -354,11 +361,11 @@ fn Plan.drop_wait(
 }
 
 // Whether this is a train that stops, hasn't arrived, and is out near the old times of another.
-fn may_be_waiting_for(line: Line, drafts: [Draft], position: Int, others: [Int]) -> Bool {
-  Draft { booking, planned, cutoff, .. } = drafts[position]
+fn may_be_waiting_for(line: Line, draft: Draft, old_times: [Span]) -> Bool {
+  Draft { booking, planned, cutoff, .. } = draft
   booking is :train(train)
     and cutoff < planned.to
-    and others.any(at => not drafts[at].planned.is_apart_from(planned, line.margin_minutes))
+    and old_times.any(times => not times.is_apart_from(planned, line.margin_minutes))
     and train.stop_count() > 0
 }
 

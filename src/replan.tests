@@ -97,6 +97,15 @@ test "a report doesn't spread through the waits that canceled trains have left" 
   expect plan[1] == non_stop_at(:empty, 10) and plan[2..] == bookings[2..]
 }
 
+test "nor does a report spread because its train gets a better path at a further turn" {
+  loaded = train_at(:loaded, 2_000, [(0, 30), (30, 60), (90, 128), (128, 158)])
+  empty = train_at(:empty, 1_500, [(30, 50), (65, 85), (85, 105), (200, 220)])
+  later = train_at(:empty, 2_000, [(210, 230), (230, 250), (260, 280), (280, 300)])
+  plan = revised([loaded, empty, later], :arrival(1), 1, now: 31)
+  expect plan[0].period().to == 143 and plan[1].period().to == 110
+  expect plan[2] == later
+}
+
 test "a wait is looked at if its train is out within the margin of a late booking's old times" {
   from = each(24, 25)
   legs = [(0, 20), (20, 40), (50, 70), (70, 90)].map(((a, b)) => (from + a, from + b))

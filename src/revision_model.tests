@@ -44,18 +44,7 @@ fn take_free_track(line: Line, drafts: [Draft], edit slots: List<Slot>, order: [
     at => drafts[at].is_late and (is_on_line(drafts[at]) or not has_started(drafts[at]))
   )
   expect take_turns(line, drafts, edit slots, late, hurries_first: false) is none
-  loop {
-    drop_waits(line, drafts, edit slots, order)
-    before = copy slots
-    for at in late {
-      (:train(way_on), :train(train)) = (drafts[at].booking, slots[at].booking) else continue
-      was = model.journey_of(train)
-      best = best_path(line, slots, at, way_on, was.arrival) else panic("its own path is clear")
-      if model.journey_of(best) != was { slots[at].move_to(:train(best)) }
-    }
-
-    if slots == before { return }
-  }
+  drop_waits(line, drafts, edit slots, order, further_turns: late)
 }
 
 // Returns the booking that's stranded, if there is one.
@@ -71,7 +60,7 @@ fn go_by_priority(line: Line, drafts: [Draft], edit slots: List<Slot>, order: [I
 
   not_started = order.filter(at => not has_started(drafts[at]))
   expect take_turns(line, drafts, edit slots, not_started, hurries_first: false) is none
-  drop_waits(line, drafts, edit slots, order)
+  drop_waits(line, drafts, edit slots, order, further_turns: [])
   none
 }
 
@@ -157,14 +146,22 @@ fn take_turns(
 }
 
 // Each round looks near the bookings that the round before it moved. After the first, a train is
-// moved only onto track that another has freed by dropping a wait.
-fn drop_waits(line: Line, drafts: [Draft], edit slots: List<Slot>, order: [Int]) {
-  var just_moved = order.filter(at => slots[at].has_new_path), is_first_round = true
-  var freed: Barred = Set()
-  while not just_moved.is_empty() {
+// moved only onto track that another has freed by dropping a wait. If a round moves nothing, the
+// trains with further turns take any better path, which frees track in the same way.
+fn drop_waits(
+  line: Line,
+  drafts: [Draft],
+  edit slots: List<Slot>,
+  order: [Int],
+  further_turns: [Int],
+) {
+  var old_times = order.filter(at => slots[at].has_new_path).map(at => drafts[at].planned)
+  var freed: Barred = Set(), is_first_round = true
+  while not old_times.is_empty() {
+    before = copy slots
     affected = order.filter(at => {
       not slots[at].has_new_path
-        and just_moved.any(other => is_near(line, drafts[other].planned, drafts[at].planned))
+        and old_times.any(times => is_near(line, times, drafts[at].planned))
     })
 
     for at in affected {
@@ -174,7 +171,18 @@ fn drop_waits(line: Line, drafts: [Draft], edit slots: List<Slot>, order: [Int])
       slots[at].move_to(better)
     }
 
-    just_moved = affected.filter(at => slots[at].has_new_path)
+    if slots == before {
+      for at in further_turns {
+        (:train(way_on), :train(train)) = (drafts[at].booking, before[at].booking) else continue
+        best = best_path(line, slots, at, way_on, train.arrival()) else panic("its path is clear")
+        if model.journey_of(best) == model.journey_of(train) { continue }
+        model.bar(edit freed, line, model.whereabouts(:train(train)))
+        slots[at].move_to(:train(best))
+      }
+    }
+
+    moved = order.filter(at => slots[at] != before[at])
+    old_times = moved.map(at => model.period_of(before[at].booking))
     is_first_round = false
   }
 }
