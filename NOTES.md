@@ -1,14 +1,7 @@
 # Notes
 
 ## Open questions
-The spec doesn't settle these. Each says what the program does today, and what it could do instead.
-1. Should a controller be able to take a delay back, or free track early? Today 6000 minutes typed for
-   60 blocks a section for four days, and that train can't be canceled. A crew that finishes early
-   also keeps its track.
-2. Should new running times apply just to new bookings? Today they're refused until the affected
-   trains have all been deleted, or ended 26 hours ago. A line in daily use has to be booked afresh.
-3. Is it worth planning the trains on the line together? Today they take turns, so about 1 refusal in
-   2,000 has a plan, and about 1 moved booking in 700 is left with a needless wait.
+There are none. README.md gives the limits that the owner has accepted.
 
 ## Rules that must always hold
 1. No two bookings are on one section at the same time, or within the safety margin of each other.
@@ -68,11 +61,12 @@ Delays
   time that was planned when the data was upgraded.
 - A report *fits* if the plan would be safe with each reported booking on its way on, and every other
   as it stands. It's then accepted, whether or not its bookings have started. Nothing gives way, and
-  each late train gets the best path through free track, so it ends no later than on its way on. That
-  includes track that another train frees in the same revision, and taking it counts as dropping a wait.
-- Otherwise, whatever is on the line is planned first, and then what hasn't started. Within each, the
-  order is crews, loaded trains and empty ones, unless that would strand a train. A new path is the
-  best one when its turn comes, and isn't looked at again if another train then drops a needless wait.
+  each late train gets the best path through free track, so it ends no later than on its way on. If
+  another train then frees track that it can use, it does so, which counts as dropping a wait.
+- If a report doesn't fit, whatever is on the line is planned first, and then what hasn't started.
+  Within each, the order is crews, loaded trains and empty ones, unless that would strand a train. A
+  new path is the best one when its turn comes, and isn't looked at again if another train then drops
+  a needless wait.
 - If no order works, the stranded train goes first and gives up any wait that it can do without.
 - A revision never makes a booking start earlier, so a delay can't be taken back. It never alters
   `finish_by` and takes no account of it, so it may push a booking past that.
