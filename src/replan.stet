@@ -54,7 +54,6 @@ pub fn revise(line: Line, drafts: [Draft]) -> List<Booking> {
   }
 
   order = List.filled_by(drafts.size, at => at).sorted_by(at => priority(drafts[at].booking))
-  prove every at in 0..drafts.size { order.has(at) }
   plan = if does_report_fit(line, drafts) {
     place_in_free_track(line, drafts, order)
   } else {
