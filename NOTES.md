@@ -1,7 +1,11 @@
 # Notes
 
 ## Open questions
-There are none. README.md gives the limits that the owner has accepted.
+1. Should the limit of 366 days ahead apply to the end of a turnaround? It does now, with a 400, since
+   that time counts as the follower's `not_before`. So a chain may be any length, but can be booked
+   only a year ahead.
+
+README.md gives the limits that the owner has accepted.
 
 ## Rules that must always hold
 1. No two bookings are on one section at the same time, or within the safety margin of each other.
@@ -23,6 +27,9 @@ There are none. README.md gives the limits that the owner has accepted.
 12. A report that fits the plan makes no other booking end later.
 13. A booking's `overrun_minutes` always agrees with its current end and the `finish_by` that it was
     booked with.
+14. No train is planned to leave before its leader has arrived and the turnaround has ended.
+15. Every link joins two stored trains of opposite loads, shows at both ends, and is its leader's
+    only one. It's made with its follower, is never altered, and lasts until either train is deleted.
 
 ## Other rules
 Booking
@@ -38,6 +45,10 @@ Booking
   rounded down, and one that's past the year 9999 in UTC is shown as that year's last instant.
 - A booking can't be canceled from when it starts until the margin after it ends. Canceling one moves
   no other. Finished bookings are kept until a planner deletes them.
+- A request for a follower is refused first for its own fields, then for a leader that's missing, a
+  crew or of the same load, and then for one that's already followed.
+- A leader can be canceled alone only once its follower has started, and `under_way` comes before
+  `followed`. Canceling with followers takes the finished ones too.
 - Bookings are listed in the order that they end, so a report between two pages can make the list
   repeat or skip one.
 
@@ -59,14 +70,21 @@ Delays
   path drops a wait only by using track that a dropped wait has freed.
 - Old data (`LegV1`) has a late arrival's minutes but not its time. Such an arrival is held to the
   time that was planned when the data was upgraded.
-- A report *fits* if the plan would be safe with each reported booking on its way on, and every other
-  as it stands. It's then accepted, whether or not its bookings have started. Nothing gives way, and
-  each late train gets the best path through free track, so it ends no later than on its way on. If
-  another train then frees track that it can use, it does so, which counts as dropping a wait.
+- A report *fits* if the plan would be safe, and keep every turnaround, with each reported booking on
+  its way on and every other as it stands. It's then accepted, whether or not its bookings have
+  started. Nothing gives way, and each late train gets the best path through free track, so it ends
+  no later than on its way on. If another train then frees track that it can use, it does so, which
+  counts as dropping a wait.
 - If a report doesn't fit, whatever is on the line is planned first, and then what hasn't started.
   Within each, the order is crews, loaded trains and empty ones, unless that would strand a train. A
   new path is the best one when its turn comes, and isn't looked at again if another train then drops
   a needless wait.
+- A leader whose turn hasn't come takes it just before its follower. A follower that isn't reported
+  late keeps its path if that's free and keeps the turnaround. Otherwise it gets the best path that
+  leaves no sooner than planned, and no sooner than the turnaround's end.
+- A report that cuts short the turnaround of a follower that has started is refused, before any clash
+  on the track is looked for. The refusal names each such leader and follower, and nothing else. A
+  follower whose reported departure is now or later hasn't started.
 - If no order works, the stranded train goes first and gives up any wait that it can do without.
 - A revision never makes a booking start earlier, so a delay can't be taken back. It never alters
   `finish_by` and takes no account of it, so it may push a booking past that.
@@ -82,4 +100,5 @@ Limits
   takes 30 s. Reads and logins go on. A report counts from the minute when its turn comes.
 - 40 sidings, 2,000 open bookings, 100 delays in a report, and 60 characters in a name.
 - Lengths up to 20 km, running times up to 600 minutes, a penalty up to 120, and a margin of 1 to 120.
-- `not_before` up to 366 days ahead, maintenance up to 30 days, and each delay up to 7 days.
+- `not_before` up to 366 days ahead, maintenance up to 30 days, and each delay or turnaround up to
+  7 days.
