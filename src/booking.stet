@@ -1,7 +1,7 @@
 // What can be booked, and where it is at each time.
 import server/store
 import ./line { Metres, Track }
-import ./minutes { Minute, Span }
+import ./minutes { Minute, minutes_per_day, Span }
 
 pub type Booking = train(Train) | crew(Crew)
 
@@ -42,6 +42,9 @@ pub data Train { load: Load, length_m: Metres, legs: List<Leg> } where legs.size
 pub data Crew { first_section: Size, last_section: Size, period: Span }
   where first_section <= last_section
 
+// The time between a leader's arrival and its follower's departure, for loading or unloading.
+pub type TurnaroundMinutes = Int where 0 <= it <= 7 * minutes_per_day
+
 pub fn Train.section_of(self, leg: Int) -> Int {
   if @load is :loaded { leg } else { @legs.size - 1 - leg }
 }
@@ -66,6 +69,12 @@ pub fn Train.visit_to(self, siding: Int) -> Span {
 
 pub fn Train.departure(self) -> Minute { @legs[0].enters }
 pub fn Train.arrival(self) -> Minute { @legs[@legs.size - 1].leaves }
+
+// The same run at a later time. What it's held to stays as it is.
+pub fn Train.later_by(self, minutes: Size) -> Train {
+  legs = @legs.map(leg => Leg { ..leg, enters: leg.enters + minutes, leaves: leg.leaves + minutes })
+  Train { ..self, legs }
+}
 
 // From when the booking takes its first track until it leaves its last.
 pub fn Booking.period(self) -> Span {

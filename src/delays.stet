@@ -1,5 +1,5 @@
 // What a reported delay does to the booking that it's about, before any other is considered.
-import ./booking { Booking, Crew, Leg, Train }
+import ./booking { Booking, Crew, Leg, Train, TurnaroundMinutes }
 import ./line { Line }
 import ./minutes { Minute, minutes_per_day, Span }
 import ./safety
@@ -24,7 +24,11 @@ pub data Draft {
   cutoff: Minute,
   is_late: Bool,
   planned: Span,  // Its period before the report.
+  leader: Leader? = none,
 }
+
+// The train that a draft follows, by its position among the drafts.
+pub data Leader { position: Int, turnaround_minutes: TurnaroundMinutes }
 
 pub fn on_time(booking: Booking, now: Minute) -> Draft {
   Draft { booking, cutoff: now, is_late: false, planned: booking.period() }

@@ -1,7 +1,7 @@
 // Random plans and reports, for the tests that compare the real code with the model.
 import random
 import ./booking { Booking, Load }
-import ./delays { Draft, Event }
+import ./delays { Draft, Event, Leader }
 import ./line { Line }
 import ./minutes { end_of_time, Minute }
 import ./model
@@ -27,6 +27,28 @@ pub fn random_plan(edit rng: random.Rng, railway: Line) -> List<Booking> {
   }
 
   booked
+}
+
+// A leader for each train that can have one. Most turnarounds have little time to spare.
+pub fn random_leaders(edit rng: random.Rng, plan: [Booking]) -> List<Leader?> {
+  var leaders = List<Leader?>()
+  for booking in plan {
+    free = List.filled_by(plan.size, at => at).filter(at => {
+      may_follow(booking, plan[at]) and not leaders.any(leader => leader?.position == at)
+    })
+
+    leaders.push(rng.choice(free).map(position => {
+      gap = model.period_of(booking).from - model.period_of(plan[position]).to
+      Leader { position, turnaround_minutes: max(gap - rng.below(3) * rng.below(10), 0) }
+    }))
+  }
+
+  leaders
+}
+
+fn may_follow(follower: Booking, leader: Booking) -> Bool {
+  (:train(second), :train(first)) = (follower, leader) else return false
+  second.load != first.load and model.period_of(leader).to <= model.period_of(follower).from
 }
 
 // The booking may have no such event.

@@ -198,6 +198,18 @@ pub fn is_clear(taken: Barred, booking: Booking) -> Bool {
   not whereabouts(booking).any(spot => taken.has(spot))
 }
 
+// The positions of each leader and follower that these bookings leave too little time between.
+pub fn short_turnarounds(drafts: [Draft], bookings: [Booking]) -> List<(Int, Int)> {
+  var found = List<(Int, Int)>()
+  for at, draft in drafts {
+    leader = draft.leader else continue
+    gap = period_of(bookings[at]).from - period_of(bookings[leader.position]).to
+    if gap < leader.turnaround_minutes { found.push((leader.position, at)) }
+  }
+
+  found
+}
+
 // Fails the test if the bookings break a rule of SPEC.md.
 pub fn expect_safe(line: Line, bookings: [Booking]) {
   _ = barred(line, bookings)

@@ -1,6 +1,7 @@
 // Revises the plan after delays. If they fit it, the late bookings only take track that's free.
 // Otherwise bookings are placed one at a time, in order of priority. Each keeps its times if
-// they're still free, and otherwise gets the earliest that are.
+// they're still free, and otherwise gets the earliest that are. A follower is placed after its
+// leader, and waits for the turnaround.
 import ./booking { Booking }
 import ./delays { Draft }
 import ./line { Line }
@@ -14,6 +15,9 @@ part proofs/replan
 
 // No safe way was found for the booking at this position, which is already on the line.
 pub data Stranded { position: Int }
+
+// The followers that have started before their turnarounds would end, and their leaders.
+pub data CutShort { positions: List<Int> }
 
 // How many orders of the trains on the line are tried before giving up.
 const max_attempts = 200
@@ -53,6 +57,7 @@ pub fn revise(line: Line, drafts: [Draft]) -> List<Booking> {
     succeeds and every at, draft in drafts { result[at].period().to <= draft.booking.period().to }
   }
 
+  refuse_if_cut_short(drafts)
   order = List.filled_by(drafts.size, at => at).sorted_by(at => priority(drafts[at].booking))
   plan = if does_report_fit(line, drafts) {
     place_in_free_track(line, drafts, order)
@@ -68,6 +73,26 @@ pub fn revise(line: Line, drafts: [Draft]) -> List<Booking> {
   revised
 }
 
+// A follower that has started can't be held back. Nor can its leader make up the time, since only
+// what's still to come is replanned.
+fn refuse_if_cut_short(drafts: [Draft]) {
+  var positions = List<Int>()
+  for at, draft in drafts {
+    if draft.leader is some(leader) and has_begun(draft) and leaves_too_soon(drafts, draft) {
+      positions.push_unique(leader.position)
+      positions.push_unique(at)
+    }
+  }
+
+  if not positions.is_empty() { fail CutShort { positions } }
+}
+
+fn leaves_too_soon(drafts: [Draft], draft: Draft) -> Bool {
+  leader = draft.leader else return false
+  arrival = drafts[leader.position].booking.period().to
+  draft.booking.period().from < arrival + leader.turnaround_minutes
+}
+
 fn does_report_fit(line: Line, drafts: [Draft]) -> Bool {
   claim if are_sound(line, drafts) { result == fit_together(line, drafts) }
 
@@ -79,7 +104,8 @@ fn does_report_fit(line: Line, drafts: [Draft]) -> Bool {
   }
 
   every at, draft in drafts {
-    not draft.is_late or safety.is_safe_among(line, bookings, at)
+    not leaves_too_soon(drafts, draft)
+      and (not draft.is_late or safety.is_safe_among(line, bookings, at))
   }
 }
 
@@ -142,7 +168,7 @@ fn place_by_priority(line: Line, drafts: [Draft], order: [Int]) -> Plan {
   var plan = clear_the_line(line, drafts, order.filter(at => is_on_line(drafts[at])))
 
   // These can wait where they are for as long as it takes.
-  not_begun = order.filter(at => not has_begun(drafts[at]))
+  not_begun = leaders_first(drafts, order.filter(at => not has_begun(drafts[at])))
   for turn, position in not_begun {
     invariant if are_sound(line, drafts) { plan.is_consistent(line, drafts) }
     invariant every at, draft in drafts {
@@ -157,6 +183,23 @@ fn place_by_priority(line: Line, drafts: [Draft], order: [Int]) -> Plan {
   prove every at, draft in drafts { has_begun(draft) or not_begun.has(at) }
   plan.drop_needless_waits(line, drafts, order, further_turns: [])
   plan
+}
+
+// A leader that hasn't begun, and whose turn hasn't come, takes it just before its follower.
+fn leaders_first(drafts: [Draft], order: [Int]) -> List<Int> {
+  var turns = List<Int>(), waiting = order.reversed(), has_had_turn = drafts.map(has_begun)
+  while waiting.last() is some(at) {
+    if has_had_turn[at] {
+      _ = waiting.pop()
+    } else if drafts[at].leader is some(leader) and not has_had_turn[leader.position] {
+      waiting.push(leader.position)
+    } else {
+      turns.push(at)
+      has_had_turn[at] = true
+    }
+  }
+
+  turns
 }
 
 // Crews go first, since a long period is the hardest to fit in again. Loaded trains are next, since
@@ -278,8 +321,9 @@ fn Plan.place(edit self, line: Line, drafts: [Draft], position: Int, is_hurried:
   Draft { booking, cutoff, is_late, .. } = drafts[position]
   @occupancy.release(booking, cutoff)
   spec rest = @occupancy
-  if is_late or not @occupancy.has_room_for(booking) {
-    @moved[position] = search.earliest(line, @occupancy, booking, cutoff, end_of_time)
+  held = @held_for_leader(drafts, position)
+  if is_late or held is not none or not @occupancy.has_room_for(booking) {
+    @moved[position] = search.earliest(line, @occupancy, held else booking, cutoff, end_of_time)
       else fail Stranded { position }
   } else if is_hurried and better_path(line, @occupancy, booking, cutoff) is some(better) {
     @moved[position] = better
@@ -290,6 +334,14 @@ fn Plan.place(edit self, line: Line, drafts: [Draft], position: Int, is_hurried:
   prove if (old self).is_consistent(line, drafts) { @is_consistent(line, drafts) } by {
     resettling_is_safe(line, drafts, old self, position, rest, self)
   }
+}
+
+// If this is a follower that would leave before its turnaround ends, the same run from that time.
+fn Plan.held_for_leader(self, drafts: [Draft], position: Int) -> Booking? {
+  leader = try drafts[position].leader
+  :train(train) = drafts[position].booking else panic("only a train follows another")
+  ready = @booking_at(drafts, leader.position).period().to + leader.turnaround_minutes
+  if train.departure() < ready { :train(train.later_by(ready - train.departure())) } else { none }
 }
 
 // A train that kept its path may be waiting for a booking that no longer comes at that time, and

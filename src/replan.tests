@@ -1,5 +1,6 @@
 import random
-import ./delays { DelayMinutes, Event }
+import ./booking { Load }
+import ./delays { DelayMinutes, Event, Leader }
 import ./draws { random_drafts, random_plan }
 import ./exhaustive
 import ./model
@@ -128,6 +129,43 @@ test "one delay is remembered when another is reported" {
   expect times(second[1])[2] == (165, 185)
 }
 
+// The same, when each train follows the one before it with a turnaround of 30.
+fn revised_chain(
+  chain: [Booking],
+  event: Event,
+  minutes: DelayMinutes,
+  now: Minute,
+) -> List<Booking> {
+  var drafts = chain.map(booking => delays.on_time(booking, now))
+  drafts[0] = delays.apply(sample_line(), chain[0], event, minutes, now)
+  for at in 1..chain.size {
+    drafts[at].leader = Leader { position: at - 1, turnaround_minutes: 30 }
+  }
+
+  revise(sample_line(), drafts)
+}
+
+test "a delay carries on down a chain, until a turnaround has the time to spare" {
+  chain = [(Load.empty, 0), (:loaded, 110), (:empty, 265), (:loaded, 380)].map(
+    ((load, from)) => non_stop_at(load, from)
+  )
+  plan = revised_chain(chain, :arrival(0), 10, now: 0)
+  expect plan.map(booking => booking.period().from) == [0, 120, 270, 380]
+}
+
+test "a follower is held back until the minute that it starts" {
+  chain = [non_stop_at(:loaded, 0), non_stop_at(:empty, 150)]
+  expect revised_chain(chain, :arrival(4), 1, now: 150)[1].period().from == 151
+  expect revised_chain(chain, :arrival(4), 1, now: 151) fails CutShort { positions: [0, 1] }
+}
+
+test "a follower doesn't start earlier because its leader now arrives sooner" {
+  waiting = train_at(:loaded, 2_000, [(0, 30), (30, 60), (90, 128), (128, 158)])
+  chain = [waiting, non_stop_at(:empty, 188)]
+  plan = revised_chain(chain, :departure(0), 1, now: 0)
+  expect plan[0].period().to == 121 and plan[1] == chain[1]
+}
+
 fn random_event(edit rng: random.Rng, railway: Line, booking: Booking) -> Event {
   place = rng.below(railway.sections.size + 1)
   events = if booking is :crew(_) {
@@ -170,7 +208,7 @@ fn try_random_delays(seed: u64) {
       }
     }
 
-    plan = revise(railway, drafts) catch stranded {
+    plan = revise(railway, drafts) catch Stranded(stranded) {
       expect has_begun(drafts[stranded.position])
       continue
     }
@@ -187,15 +225,20 @@ fn try_random_delays(seed: u64) {
 data Trial { railway: Line, before: List<Booking>, drafts: List<Draft>, outcome: Outcome }
 
 // Reports about one plan as time goes by, and what comes of each.
-fn random_trials(seed: u64) -> List<Trial> {
+fn random_trials(seed: u64, has_links: Bool = false) -> List<Trial> {
   var rng = random.new(seed), now = 0, trials = List<Trial>()
   railway = model.random_line(edit rng)
   var plan = random_plan(edit rng, railway)
+  leaders: List<Leader?> = if has_links { draws.random_leaders(edit rng, plan) } else { [] }
   for _ in 0..8 {
     now += rng.below(30)
-    drafts = random_drafts(edit rng, railway, plan, now)
-    outcome = Outcome.revised(revise(railway, drafts)) catch stranded {
-      Outcome.stranded(stranded.position)
+    var drafts = random_drafts(edit rng, railway, plan, now)
+    for at, leader in leaders { drafts[at].leader = leader }
+    outcome = Outcome.revised(revise(railway, drafts)) catch refusal {
+      match refusal {
+        Stranded(stranded) => Outcome.stranded(stranded.position)
+        CutShort(cut_short) => Outcome.cut_short(cut_short.positions)
+      }
     }
 
     trials.push(Trial { railway, before: plan, drafts, outcome })
@@ -207,6 +250,10 @@ fn random_trials(seed: u64) -> List<Trial> {
 
 test "a whole revision comes out as the model's does" (seed: u64) { compare_with_model(seed) }
 
+test "so does a revision of trains that follow each other" (seed: u64) {
+  compare_with_model(seed, has_links: true)
+}
+
 test "a report that needs a hurried train is accepted" {
   seed: u64 = each(3456, 7026, 12182, 12310, 13214)
   compare_with_model(seed)
@@ -215,9 +262,47 @@ test "a report that needs a hurried train is accepted" {
   }
 }
 
-fn compare_with_model(seed: u64) {
-  for Trial { railway, drafts, outcome, .. } in random_trials(seed) {
+fn compare_with_model(seed: u64, has_links: Bool = false) {
+  for Trial { railway, drafts, outcome, .. } in random_trials(seed, has_links) {
     expect outcome == revision_model.outcome_of(railway, drafts)
+  }
+}
+
+// This judges the finished plan alone, and checks that the trials do hold followers back.
+test "no revision cuts a turnaround short, or changes a follower's past to keep one" {
+  set_time_limit(120s)
+  var held = 0, refused = 0
+  for seed in 0..500 {
+    for Trial { railway, drafts, outcome, .. } in random_trials(u64(seed), has_links: true) {
+      if outcome is :cut_short(_) { refused += 1 }
+      :revised(plan) = outcome else continue
+      expect model.short_turnarounds(drafts, plan).is_empty()
+      model.expect_safe(railway, plan)
+      for at, Draft { booking, cutoff, .. } in drafts {
+        expect past_of(plan[at], cutoff) == past_of(booking, cutoff)
+        expect plan[at].period().from >= booking.period().from
+      }
+
+      held += model.short_turnarounds(drafts, drafts.map(draft => draft.booking)).size
+    }
+  }
+
+  expect held >= 500 and refused >= 10
+}
+
+test "a follower is put back only for its turnaround, or for track that another has" (seed: u64) {
+  for Trial { railway, drafts, outcome, .. } in random_trials(seed, has_links: true) {
+    :revised(plan) = outcome else continue
+    for at, Draft { booking, is_late, leader, .. } in drafts {
+      if leader is none or is_late or plan[at] == booking or is_better(plan[at], booking) {
+        continue
+      }
+
+      var unmoved = copy plan
+      unmoved[at] = booking
+      expect not model.are_apart(railway, unmoved)
+        or not model.short_turnarounds(drafts, unmoved).is_empty()
+    }
   }
 }
 
@@ -240,7 +325,7 @@ test "a booking loses its times only to one that has the right of way" (seed: u6
 }
 
 test "a revision leaves no train with a wait that it has made needless" (seed: u64) {
-  expect_no_needless_wait(seed)
+  for has_links in [false, true] { expect_no_needless_wait(seed, has_links) }
 }
 
 test "a wait is dropped even if it's another dropped wait that made it needless" {
@@ -249,8 +334,8 @@ test "a wait is dropped even if it's another dropped wait that made it needless"
 
 // This leaves out a train with a new path, and one that a canceled or moved booking had already
 // left with a needless wait, as NOTES.md does.
-fn expect_no_needless_wait(seed: u64) {
-  for Trial { railway, before, drafts, outcome } in random_trials(seed) {
+fn expect_no_needless_wait(seed: u64, has_links: Bool = false) {
+  for Trial { railway, before, drafts, outcome } in random_trials(seed, has_links) {
     :revised(plan) = outcome else continue
     for at, Draft { cutoff, .. } in drafts {
       if plan[at] != before[at] { continue }
@@ -261,11 +346,11 @@ fn expect_no_needless_wait(seed: u64) {
 }
 
 test "after a report that fits, no late train has a better path through free track" (seed: u64) {
-  expect_best_late_paths(seed)
+  for has_links in [false, true] { expect_best_late_paths(seed, has_links) }
 }
 
-fn expect_best_late_paths(seed: u64) {
-  for Trial { railway, drafts, outcome, .. } in random_trials(seed) {
+fn expect_best_late_paths(seed: u64, has_links: Bool) {
+  for Trial { railway, drafts, outcome, .. } in random_trials(seed, has_links) {
     if not revision_model.fits(railway, drafts) { continue }
     :revised(plan) = outcome else panic("a report that fits was refused")
     for at, Draft { booking, cutoff, is_late, .. } in drafts {

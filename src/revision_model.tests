@@ -3,7 +3,7 @@
 // Several paths can be equally good, and no rule says which a train gets. So the model lets the
 // real search choose, and checks minute by minute that the choice is one of the best.
 import ./booking { Booking, Crew, Train }
-import ./delays { Draft }
+import ./delays { Draft, Leader }
 import ./line { Line }
 import ./minutes { Span }
 import ./model { Barred, is_clear }
@@ -18,10 +18,16 @@ fn Slot.move_to(edit self, take booking: Booking) {
   @has_new_path = true
 }
 
-pub type Outcome = revised(List<Booking>) | stranded(Int)
+pub type Outcome = revised(List<Booking>) | stranded(Int) | cut_short(List<Int>)
 
 pub fn outcome_of(line: Line, drafts: [Draft]) -> Outcome {
   var slots = drafts.map(draft => Slot { booking: draft.booking, cutoff: draft.cutoff })
+  early = model.short_turnarounds(drafts, drafts.map(draft => draft.booking))
+    .filter(((_, follower)) => has_started(drafts[follower]))
+  if not early.is_empty() {
+    return :cut_short(Set.of(early.flat_map(((leader, follower)) => [leader, follower])).keys())
+  }
+
   order = List.filled_by(drafts.size, at => at).sorted_by(at => precedence(drafts[at]))
   if fits(line, drafts) {
     take_free_track(line, drafts, edit slots, order)
@@ -33,7 +39,8 @@ pub fn outcome_of(line: Line, drafts: [Draft]) -> Outcome {
 }
 
 pub fn fits(line: Line, drafts: [Draft]) -> Bool {
-  model.are_apart(line, drafts.map(draft => draft.booking))
+  bookings = drafts.map(draft => draft.booking)
+  model.are_apart(line, bookings) and model.short_turnarounds(drafts, bookings).is_empty()
 }
 
 // Nothing gives way, and each late booking that hasn't ended gets the best that's left, until none
@@ -59,9 +66,17 @@ fn go_by_priority(line: Line, drafts: [Draft], edit slots: List<Slot>, order: [I
   }
 
   not_started = order.filter(at => not has_started(drafts[at]))
-  expect take_turns(line, drafts, edit slots, not_started, hurries_first: false) is none
+  turns = Set.of(not_started.flat_map(at => with_leaders(drafts, at))).keys()
+  expect take_turns(line, drafts, edit slots, turns, hurries_first: false) is none
   drop_waits(line, drafts, edit slots, order, further_turns: [])
   none
+}
+
+// A booking that hasn't started, after those in its chain that haven't either.
+fn with_leaders(drafts: [Draft], at: Int) -> List<Int> {
+  if has_started(drafts[at]) { return [] }
+  leader = drafts[at].leader else return [at]
+  with_leaders(drafts, leader.position) + [at]
 }
 
 // Crews, then loaded trains and then empty ones, each in the order that they start.
@@ -125,7 +140,9 @@ fn take_turns(
   for at in order {
     slots[at].has_had_turn = true
     taken = barred_to(line, slots, at)
-    if is_clear(taken, drafts[at].booking) and not drafts[at].is_late {
+    is_early = model.short_turnarounds(drafts, slots.map(slot => slot.booking))
+      .any(((_, follower)) => follower == at)
+    if is_clear(taken, drafts[at].booking) and not drafts[at].is_late and not is_early {
       if hurries_first and at == order[0] and better_path(line, slots, at) is some(better) {
         slots[at].move_to(better)
       }
@@ -134,8 +151,10 @@ fn take_turns(
     }
 
     moved: Booking = match drafts[at].booking {
-      :train(train) =>
+      :train(planned) => {
+        train = after_turnaround(planned, drafts[at].leader, slots)
         :train(best_path(line, slots, at, train, horizon(line, taken, train)) else return at)
+      }
       :crew(crew) => :crew(first_clear_period(taken, crew))
     }
 
@@ -143,6 +162,19 @@ fn take_turns(
   }
 
   none
+}
+
+fn after_turnaround(take train: Train, leader: Leader?, slots: [Slot]) -> Train {
+  Leader { position, turnaround_minutes } = leader else return train
+  arrival = model.period_of(slots[position].booking).to
+  while train.legs[0].enters - arrival < turnaround_minutes {
+    for edit leg in train.legs {
+      leg.enters += 1
+      leg.leaves += 1
+    }
+  }
+
+  train
 }
 
 // Each round looks near the bookings that the round before it moved. After the first, a train is

@@ -153,10 +153,13 @@ pub fn revise(state: State, reported: [Delay], now: Minute) -> Revision {
     }
   }
 
-  revised = replan.revise(line, drafts) catch stranded {
-    fail Obstructed {
-      by: involved_with(line, drafts, stranded.position).map(at => open.labels[at]),
+  revised = replan.revise(line, drafts) catch refusal {
+    positions = match refusal {
+      replan.Stranded(stranded) => involved_with(line, drafts, stranded.position)
+      replan.CutShort(cut_short) => cut_short.positions
     }
+
+    fail Obstructed { by: positions.map(at => open.labels[at]) }
   }
 
   revision = Revision { line, changed: differences(open, revised), open, now }

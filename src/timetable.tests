@@ -101,6 +101,7 @@ fn expected_answer(
   match revision_model.outcome_of(railway, drafts) {
     :revised(bookings) =>
       :saved(Map.of_pairs(List.filled_by(ids.size, at => (ids[at], bookings[at]))))
+    :cut_short(positions) => :no_safe_plan(positions.map(at => ids[at]))
     :stranded(at) => {
       in_its_way = ids.filter(id => {
         id != ids[at]
