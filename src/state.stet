@@ -2,7 +2,7 @@
 import server/saved_state { Tx }
 import server/store
 import ./access { may_act_as }
-import ./booking { Booking }
+import ./booking { Booking, TurnaroundMinutes }
 import ./delays
 import ./line { Line, max_margin_minutes, Name }
 import ./minutes { Minute, minutes_per_day }
@@ -19,9 +19,20 @@ pub RowIndexes is store.Indexes<Text, Row> {
   fn add_keys(edit self, _id: Text, row: Row) { @end.add(row.booking.period().to) }
 }
 
+// A train's tie to the one that it follows, stored under the follower's id. The leader's end of it
+// is found by the index, so the two ends can't disagree.
+pub data Link { leader: Text, turnaround_minutes: TurnaroundMinutes }
+
+pub data LinkIndexes { leader: store.Index<Text> }
+
+pub LinkIndexes is store.Indexes<Text, Link> {
+  fn add_keys(edit self, _follower: Text, link: Link) { @leader.add_unique(link.leader) }
+}
+
 pub type State {
   pub line: Line? = none,
   pub bookings: store.Table<Text, Row, store.InMemory, RowIndexes> = store.Table(),
+  pub links: store.Table<Text, Link, store.InMemory, LinkIndexes> = store.Table(),
 }
 
 pub State is store.Tables
@@ -223,11 +234,32 @@ pub proof fn safe_changes_keep_a_plan_safe(before: State, after: State, line: Li
   }
 }
 
+pub fn State.follower_of(self, id: Str) -> Text? { @links.find(it => it.leader, id)?.0 }
+
+// Whether this booking's link, if it has one, joins two stored trains of opposite loads that leave
+// time for the turnaround.
+fn State.keeps_link(self, id: Str) -> Bool {
+  link = @links.get(id) else return true
+  :train(leader) = @bookings.get(link.leader)?.booking else return false
+  :train(follower) = @bookings.get(id)?.booking else return false
+  leader.load != follower.load
+    and leader.arrival() + link.turnaround_minutes <= follower.departure()
+}
+
+// Tests each link that a change has saved, and those at both ends of each booking that it touched.
+fn State.keeps_links_after(self, before: State) -> Bool {
+  @links.all_changes(before.links, (id, _, _) => @keeps_link(id))
+    and @bookings.all_changes(before.bookings, (id, _, _) => {
+      @keeps_link(id)
+        and @links.all_with_key(it => it.leader, id).keys().all(next => @keeps_link(next))
+    })
+}
+
 pub State is saved_state.Stored {
   keeps_members = true
 
   fn rules(before: State, after: State, edit tx: Tx) {
-    State { line, bookings } = after  // A new table won't compile until it's listed here.
+    State { line, bookings, links } = after  // A new table won't compile until it's listed here.
     tx.guard_rule(
       "only an admin changes the line",
       line == before.line or may_act_as(tx.role, :admin),
@@ -246,6 +278,14 @@ pub State is saved_state.Stored {
     })
 
     tx.guard_rule("a move keeps what was booked and reported", keeps_terms)
+
+    are_links_fixed = links.all_changes(before.links, (id, old_link, new_link) => {
+      was = old_link else return not before.bookings.has(id)
+      new_link is none and not (bookings.has(id) and bookings.has(was.leader))
+    })
+
+    tx.guard_rule("a link comes with its follower, and goes only with a train", are_links_fixed)
+    tx.guard_rule("every link keeps its turnaround", after.keeps_links_after(before))
 
     is_safe = after.is_safe_after(before, minutes.at_or_after(tx.now))
     tx.guard_rule("every booking keeps the safety rules", is_safe)

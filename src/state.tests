@@ -18,6 +18,10 @@ fn is_allowed_with(a: Booking, role: Role, make_edit: fn(edit State)) -> Bool {
 fn is_row_allowed_with(a: Row, role: Role, make_edit: fn(edit State)) -> Bool {
   var before = State { line: sample_line() }
   before.bookings.put("a", a)
+  passes_rules(before, role, make_edit)
+}
+
+fn passes_rules(before: State, role: Role, make_edit: fn(edit State)) -> Bool {
   var after = copy before, tx = saved_state.fake_tx("someone", Moment.epoch(), role.number)
   make_edit(edit after)
   saved_state.run_rules(before, after, edit tx)
@@ -89,6 +93,66 @@ test "not even an admin can change a booking's finish_by" {
   moved = Row { ..row, booking: non_stop_at(:loaded, 100), finish_by }
   expect is_row_allowed_with(row, :admin, state => state.bookings.put("a", moved))
     == (finish_by == row.finish_by)
+}
+
+// The same for an admin, when an empty train "b" follows "a" with a turnaround of 30, from 160.
+fn is_allowed_with_link(make_edit: fn(edit State)) -> Bool {
+  var before = State { line: sample_line() }
+  before.put("a", non_stop_at(:loaded, 0))
+  before.put("b", non_stop_at(:empty, 160))
+  before.link("b", "a", 30)
+  passes_rules(before, :admin, make_edit)
+}
+
+fn State.link(edit self, id: Str, leader: Str, turnaround_minutes: TurnaroundMinutes) {
+  @links.put(id, Link { leader, turnaround_minutes })
+}
+
+test "a new link joins two stored trains of opposite loads, with time for the turnaround" {
+  (leader, follower, minutes, is_sound) = each(
+    ("a", non_stop_at(:empty, 200), 80, true),
+    ("a", non_stop_at(:empty, 200), 81, false),
+    ("a", non_stop_at(:loaded, 200), 0, false),
+    ("a", crew_at(0, 0, 200, 210), 0, false),
+    ("b", non_stop_at(:empty, 200), 0, false),
+    ("gone", non_stop_at(:empty, 200), 0, false),
+  )
+  expect is_sound == is_allowed(:planner, state => {
+    state.put("b", follower)
+    state.link("b", leader, minutes)
+  })
+
+  expect not is_allowed(:planner, state => state.link("gone", "a", 0))
+}
+
+test "not even an admin can move a leader into its follower's turnaround" {
+  expect is_allowed_with_link(state => state.put("a", non_stop_at(:loaded, 10)))
+  expect not is_allowed_with_link(state => state.put("a", non_stop_at(:loaded, 11)))
+}
+
+test "a link goes when either of its trains does, and is otherwise never altered" {
+  id = each("a", "b")
+  expect not is_allowed_with_link(state => state.bookings.remove(id))
+  expect is_allowed_with_link(state => {
+    state.bookings.remove(id)
+    state.links.remove("b")
+  })
+
+  expect not is_allowed_with_link(state => state.links.remove("b"))
+  expect not is_allowed_with_link(state => state.link("b", "a", 29))
+}
+
+test "a train that's already booked can't be given a leader" {
+  expect not is_allowed_with(non_stop_at(:loaded, 200), :admin, state => {
+    state.put("b", non_stop_at(:empty, 0))
+    state.link("a", "b", 0)
+  })
+}
+
+test "the store takes only one link for a leader" {
+  var state = State {}
+  state.link("b", "a", 0)
+  expect state.links.has_conflict("c", Link { leader: "a", turnaround_minutes: 0 })
 }
 
 test "a change is saved exactly when the model finds its bookings apart" (seed: u64) {
