@@ -8,7 +8,7 @@ import ./delays { DelayError, DelayMinutes }
 import ./line { Line, Name }
 import ./minutes { Minute }
 import ./state { database, State }
-import ./timetable { Delay, Obstructed, Revision }
+import ./timetable { Delay, LeftTooSoon, Obstructed, Revision }
 import ./turns { in_turn, Turn }
 import ./views { BookingView, MeetingView }
 
@@ -82,6 +82,8 @@ fn save_report(turn: Turn, controller: Controller, request: Request, sent: Repor
       else => sent.revision_of(state, now) catch failure {
         match failure {
           Obstructed(refusal) => return views.conflict("no_safe_plan", no_safe_plan, refusal.by)
+          LeftTooSoon(refusal) =>
+            return views.conflict("no_safe_plan", left_too_soon, refusal.trains)
           DelayError(reason) => fail explain(reason)
           error.Error(other) => fail other
         }
@@ -104,6 +106,8 @@ fn save_report(turn: Turn, controller: Controller, request: Request, sent: Repor
 }
 
 const no_safe_plan = "Nothing was saved, as no safe plan was found for these bookings. Have them held or slowed, and report all of the delays together. A train that is standing in a siding can be reported as a late departure from there."
+
+const left_too_soon = "Nothing was saved, as a train would have left before its turnaround ended. If it left late, or is still there, report its late departure together with these delays."
 
 fn explain(reason: DelayError) -> error.Error {
   match reason {

@@ -1,7 +1,7 @@
 // What can be done to the stored plan, and why it may be refused.
 import error
 import ./booking { Booking }
-import ./delays { DelayMinutes, Draft, Event }
+import ./delays { DelayMinutes, Draft, Event, Leader }
 import ./line { Line, max_margin_minutes, Name }
 import ./minutes { end_of_time, Minute, minutes_per_day }
 import ./replan
@@ -96,6 +96,9 @@ pub fn cancel(edit state: State, id: Str, now: Minute) {
 
 pub data Delay { booking_id: Text, event: Event, minutes: DelayMinutes }
 
+// A report would cut short the turnaround of a follower that has started. This names both trains.
+pub data LeftTooSoon { trains: List<Label> }
+
 // The bookings that some delays change, and the plan that this was worked out from.
 pub type Revision {
   pub readonly line: Line,
@@ -146,7 +149,8 @@ pub fn revise(state: State, reported: [Delay], now: Minute) -> Revision {
 
   line = line_of(state)
   open = state.open_bookings(now)
-  drafts = drafts_of(state, line, open, reported, now)
+  var drafts = drafts_of(state, line, open, reported, now)
+  for at, label in open.labels { drafts[at].leader = leader_of(state, open, label.id) }
   proof {
     if state.is_safe_at(now) {
       stored_bookings_are_safe(state, line, now, open, now - 26 * 60)
@@ -154,12 +158,12 @@ pub fn revise(state: State, reported: [Delay], now: Minute) -> Revision {
   }
 
   revised = replan.revise(line, drafts) catch refusal {
-    positions = match refusal {
-      replan.Stranded(stranded) => involved_with(line, drafts, stranded.position)
-      replan.CutShort(cut_short) => cut_short.positions
+    match refusal {
+      replan.Stranded(stranded) => fail Obstructed {
+        by: involved_with(line, drafts, stranded.position).map(at => open.labels[at]),
+      }
+      replan.CutShort(cut) => fail LeftTooSoon { trains: cut.positions.map(at => open.labels[at]) }
     }
-
-    fail Obstructed { by: positions.map(at => open.labels[at]) }
   }
 
   revision = Revision { line, changed: differences(open, revised), open, now }
@@ -197,6 +201,13 @@ fn drafts_of(
   drafts
 }
 
+// A leader that's no longer open can't move, so its follower needn't know of it.
+fn leader_of(state: State, open: Excerpt, id: Str) -> Leader? {
+  link = try state.links.get(id)
+  position = try open.labels.find_where(label => label.id == link.leader)
+  Leader { position, turnaround_minutes: link.turnaround_minutes }
+}
+
 fn differences(open: Excerpt, revised: [Booking]) -> List<(Label, Booking)> {
   claim are_differences(result, open, revised, open.labels.size)
 
@@ -208,6 +219,7 @@ fn differences(open: Excerpt, revised: [Booking]) -> List<(Label, Booking)> {
   changed
 }
 
+// Links needn't be compared, since one comes and goes only with a booking that it joins.
 pub fn Revision.still_applies_to(self, state: State) -> Bool {
   state.line == @line and state.open_bookings(@now) == @open
 }

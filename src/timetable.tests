@@ -6,6 +6,7 @@ import ./minutes { end_of_time }
 import ./model
 import ./revision_model
 import ./samples { crew_at, non_stop_at, sample_line }
+import ./state { Link }
 import ./train_search
 
 fn random_wish(edit rng: random.Rng, railway: Line, now: Minute) -> Booking {
@@ -69,6 +70,7 @@ fn send(edit state: State, report: [Delay], now: Minute) -> Answer {
     match failure {
       DelayError(reason) => return :invalid(reason)
       Obstructed(refusal) => return :no_safe_plan(refusal.by.map(label => label.id))
+      LeftTooSoon(refusal) => return :no_safe_plan(refusal.trains.map(label => label.id))
       error.Error(other) => fail other
     }
   }
@@ -77,12 +79,8 @@ fn send(edit state: State, report: [Delay], now: Minute) -> Answer {
   :saved(stored(state))
 }
 
-fn expected_answer(
-  railway: Line,
-  plan: Map<Text, Booking>,
-  report: [Delay],
-  now: Minute,
-) -> Answer {
+fn expected_answer(railway: Line, state: State, report: [Delay], now: Minute) -> Answer {
+  plan = stored(state)
   ids = plan.keys().sorted_by(id => model.period_of(plan[id]).to)
   var by_id = Map.of(ids, id => (id, model.on_time(plan[id], now)))
   for Delay { booking_id, event, minutes } in report {
@@ -95,6 +93,11 @@ fn expected_answer(
     ) catch reason {
       return :invalid(reason)
     }
+  }
+
+  for (id, Link { leader, turnaround_minutes }) in state.links.all().to_list() {
+    position = ids.find(leader) else panic("a leader is stored")
+    by_id[id].leader = Leader { position, turnaround_minutes }
   }
 
   drafts = by_id.values()
@@ -123,16 +126,45 @@ fn random_state(edit rng: random.Rng, railway: Line) -> State {
   state
 }
 
+fn add_random_links(edit rng: random.Rng, edit state: State) {
+  (ids, plan) = (stored(state).keys(), stored(state).values())
+  for at, leader in draws.random_leaders(edit rng, plan) {
+    Leader { position, turnaround_minutes } = leader else continue
+    state.links.put(ids[at], Link { leader: ids[position], turnaround_minutes })
+  }
+}
+
 test "each report is saved or refused as the models say" (seed: u64) {
+  compare_reports(seed, has_links: false)
+}
+
+test "so is each report about trains that follow each other" (seed: u64) {
+  compare_reports(seed, has_links: true)
+}
+
+fn compare_reports(seed: u64, has_links: Bool) {
   var rng = random.new(seed), now = 0
   railway = model.random_line(edit rng)
   var state = random_state(edit rng, railway)
+  if has_links { add_random_links(edit rng, edit state) }
   for _ in 0..6 {
     now += rng.below(40)
     report = random_report(edit rng, state)
-    expected = expected_answer(railway, stored(state), report, now)
+    expected = expected_answer(railway, state, report, now)
     expect send(edit state, report, now) == expected
   }
+}
+
+test "a report that cuts several turnarounds short names each of their trains once" {
+  var state = State { line: sample_line() }
+  for (id, load, from) in [("a", Load.loaded, 0), ("b", :empty, 150), ("c", :loaded, 260)] {
+    _ = book(edit state, id, "x", non_stop_at(load, from), none, now: 0)
+  }
+
+  state.links.put("b", Link { leader: "a", turnaround_minutes: 30 })
+  state.links.put("c", Link { leader: "b", turnaround_minutes: 30 })
+  report = ["a", "b"].map(id => Delay { booking_id: id, event: :arrival(2), minutes: 1 })
+  expect send(edit state, report, now: 261) == :no_safe_plan(["a", "b", "c"])
 }
 
 // This uses no drafts, only what was sent and the times that a controller sees before and after.
@@ -205,7 +237,7 @@ test "each belated report is saved or refused as the models say" (seed: u64) {
   for _ in 0..12 {
     now += rng.below(20)
     report = [belated_delay(edit rng, state, now) else continue]
-    expected = expected_answer(railway, stored(state), report, now)
+    expected = expected_answer(railway, state, report, now)
     expect send(edit state, report, now) == expected
   }
 }
@@ -283,19 +315,23 @@ fn expect_past_kept(before: Booking, after: Booking, delay: Delay?, now: Minute)
 // This uses no model of a revision. Cancellations leave room for more of the delays to fit.
 test "a report that fits is accepted, and nothing ends later than it has to" {
   set_time_limit(120s)
+  has_links = each(false, true)
   var fitting = 0, refused = 0, put_back = 0
   for seed in 0..300 {
     var rng = random.new(u64(seed)), now = 0
     railway = model.random_line(edit rng)
     var state = random_state(edit rng, railway)
     for id in state.bookings.all().keys()[..rng.below(6)] { cancel(edit state, id, now) }
+    if has_links { add_random_links(edit rng, edit state) }
 
     for _ in 0..20 {
       now += rng.below(10)
       report = random_report(edit rng, state)
       ways_on = with_delays(railway, stored(state), report, now) catch _ { continue }
       answer = send(edit state, report, now)
-      if not model.are_apart(railway, ways_on.values()) { continue }
+      if not (model.are_apart(railway, ways_on.values()) and keeps_turnarounds(state, ways_on)) {
+        continue
+      }
 
       fitting += 1
       :saved(after) = answer else {
@@ -311,6 +347,13 @@ test "a report that fits is accepted, and nothing ends later than it has to" {
 
   expect (refused, put_back) == (0, 0)
   expect fitting >= 1_000
+}
+
+fn keeps_turnarounds(state: State, plan: Map<Text, Booking>) -> Bool {
+  state.links.all().to_list().all(((id, link)) => {
+    model.period_of(plan[id]).from - model.period_of(plan[link.leader]).to
+      >= link.turnaround_minutes
+  })
 }
 
 fn with_delays(
