@@ -8,7 +8,7 @@ import ./booking { Booking, Crew, Load }
 import ./line { Line, Metres, Name }
 import ./minutes { Minute, minutes_per_day, Span }
 import ./state { database }
-import ./timetable
+import ./timetable { Obstructed }
 import ./train_search
 import ./turns
 import ./views { BookingView }
@@ -111,7 +111,10 @@ fn list(_: SignedIn<Text>, request: Request, wanted: Wanted) -> BookingPage {
 
 fn cancel(planner: Planner, request: Request, id: Str) -> Response {
   turns.write(request, planner.caller, (state, tx) => {
-    timetable.cancel(edit state, id, minutes.at_or_after(tx.now))
+    timetable.cancel(edit state, id, minutes.at_or_after(tx.now)) catch Obstructed(refusal) {
+      return views.conflict("followed", "This train follows it, and hasn't started.", refusal.by)
+    }
+
     http.empty(204)
   })
 }

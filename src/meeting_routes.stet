@@ -97,7 +97,7 @@ fn save_report(turn: Turn, controller: Controller, request: Request, sent: Repor
         ((label, _)) => views.of_booking(
           revision.line,
           label.id,
-          timetable.stored_row(state, label),
+          timetable.stored_row(state, label.id),
         )
       ),
       meetings: views.of_meetings(revision.line, state.ending_from(now), now),

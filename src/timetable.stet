@@ -79,7 +79,7 @@ pub fn book(
 }
 
 // A booking that's under way can't be canceled, or its track would be offered while it's still
-// there.
+// there. Nor can a leader whose follower is still waiting for its wagons.
 pub fn cancel(edit state: State, id: Str, now: Minute) {
   claim if (old state).is_safe_at(now) { state.is_safe_at(now) }
   claim every other: Text {
@@ -91,6 +91,16 @@ pub fn cancel(edit state: State, id: Str, now: Minute) {
     fail error.conflict("That booking is on the line now.", code: "under_way")
   }
 
+  if state.follower_of(id) is some(follower) {
+    row = stored_row(state, follower)
+    if row.booking.period().from >= now {
+      fail Obstructed { by: [Label { id: follower, name: row.name }] }
+    }
+
+    state.links.remove(follower)
+  }
+
+  state.links.remove(id)
   state.bookings.remove(id)
 }
 
@@ -236,7 +246,7 @@ pub fn save(edit state: State, revision: Revision) {
   claim every id: Text { state.finish_by_of(id) == (old state).finish_by_of(id) }
 
   for (label, booking) in revision.changed {
-    state.bookings.put(label.id, Row { ..stored_row(state, label), booking })
+    state.bookings.put(label.id, Row { ..stored_row(state, label.id), booking })
   }
 
   proof {
@@ -244,8 +254,8 @@ pub fn save(edit state: State, revision: Revision) {
   }
 }
 
-pub fn stored_row(state: State, label: Label) -> Row {
-  state.bookings.get(label.id) else panic("a revision has only stored bookings")
+pub fn stored_row(state: State, id: Str) -> Row {
+  state.bookings.get(id) else panic("revisions and links have only stored bookings")
 }
 
 // The stranded booking, and then each one on the line that it would run into if nothing were done.

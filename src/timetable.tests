@@ -155,7 +155,8 @@ fn compare_reports(seed: u64, has_links: Bool) {
   }
 }
 
-test "a report that cuts several turnarounds short names each of their trains once" {
+// "a" runs from 0 to 120, "b" follows it from 150 to 230, and "c" follows that from 260 to 380.
+fn chain_of_three() -> State {
   var state = State { line: sample_line() }
   for (id, load, from) in [("a", Load.loaded, 0), ("b", :empty, 150), ("c", :loaded, 260)] {
     _ = book(edit state, id, "x", non_stop_at(load, from), none, now: 0)
@@ -163,8 +164,30 @@ test "a report that cuts several turnarounds short names each of their trains on
 
   state.links.put("b", Link { leader: "a", turnaround_minutes: 30 })
   state.links.put("c", Link { leader: "b", turnaround_minutes: 30 })
+  state
+}
+
+test "a report that cuts several turnarounds short names each of their trains once" {
+  var state = chain_of_three()
   report = ["a", "b"].map(id => Delay { booking_id: id, event: :arrival(2), minutes: 1 })
   expect send(edit state, report, now: 261) == :no_safe_plan(["a", "b", "c"])
+}
+
+test "a leader can be canceled only once its follower has started" {
+  var state = chain_of_three()
+  expect cancel(edit state, "b", now: 234) fails error.Error { status: 409, .. }
+  expect cancel(edit state, "b", now: each(150, 235, 260)) fails Obstructed {
+    by: [Label { id: "c", .. }],
+  }
+
+  cancel(edit state, "b", now: 261)
+  expect stored(state).keys() == ["a", "c"] and state.links.size() == 0
+}
+
+test "canceling a follower frees its leader" {
+  var state = chain_of_three()
+  cancel(edit state, "c", now: 0)
+  expect state.follower_of("b") is none and state.follower_of("a") == "b"
 }
 
 // This uses no drafts, only what was sent and the times that a controller sees before and after.
