@@ -45,8 +45,8 @@ Booking
   rounded down, and one that's past the year 9999 in UTC is shown as that year's last instant.
 - A booking can't be canceled from when it starts until the margin after it ends. Canceling one moves
   no other. Finished bookings are kept until a planner deletes them.
-- A request for a follower is refused first for its own fields, then for a leader that's missing, a
-  crew or of the same load, and then for one that's already followed.
+- A request for a follower gets any 400 or 404 before `already_followed`, and that before `plan_full`
+  or `no_path`.
 - A leader can be canceled alone only once its follower has started, and `under_way` comes before
   `followed`. Canceling with followers takes the finished ones too.
 - Bookings are listed in the order that they end, so a report between two pages can make the list

@@ -4,10 +4,10 @@ import json { Json }
 import server/http { Request, Response, SignedIn }
 import server/verbs { Verbs }
 import ./access { Planner }
-import ./booking { Booking, Crew, Load }
+import ./booking { Booking, Crew, Load, TurnaroundMinutes }
 import ./line { Line, Metres, Name }
 import ./minutes { Minute, minutes_per_day, Span }
-import ./state { database }
+import ./state { database, Link }
 import ./timetable { Obstructed }
 import ./train_search
 import ./turns
@@ -27,12 +27,34 @@ data NewTrain is Json {
   name: Name,
   load: Load,
   length_m: Metres,
-  not_before: Moment,
+  not_before: Moment??,
   finish_by: Moment?,
+  follows: Text?,
+  turnaround_minutes: TurnaroundMinutes?,
+}
+
+fn NewTrain.link(self) -> Link? {
+  if @follows is none and @turnaround_minutes is none { return none }
+  Link {
+    leader: error.check_field("follows", @follows, "is needed with turnaround_minutes"),
+    turnaround_minutes: error.check_field(
+      "turnaround_minutes",
+      @turnaround_minutes,
+      "is needed with follows",
+    ),
+  }
+}
+
+// Only a follower may do without `not_before`.
+fn NewTrain.earliest(self) -> Moment? {
+  if @follows is not none { return @not_before else none }
+  sent = error.check_field("not_before", @not_before, "is needed")
+  error.check_field("not_before", sent, "is null")
 }
 
 fn book_train(planner: Planner, request: Request, new: NewTrain) -> Response {
-  book(planner, request, new.name, new.not_before, new.finish_by, (line, start) => {
+  link = new.link()
+  book(planner, request, new.name, new.earliest(), new.finish_by, link, (line, start) => {
     :train(train_search.non_stop(line, new.load, new.length_m, start))
   })
 }
@@ -49,7 +71,7 @@ data NewMaintenance is Json {
 }
 
 fn book_maintenance(planner: Planner, request: Request, new: NewMaintenance) -> Response {
-  book(planner, request, new.name, new.not_before, new.finish_by, (line, start) => {
+  book(planner, request, new.name, new.not_before, new.finish_by, none, (line, start) => {
     from = views.place(line, "from", new.from)
     to = views.place(line, "to", new.to)
     error.check(from != to, "from and to must be different places.")
@@ -66,13 +88,16 @@ fn book(
   planner: Planner,
   request: Request,
   name: Name,
-  not_before: Moment,
+  not_before: Moment?,
   finish_by: Moment?,
+  follows: Link?,
   wish: pure fn(Line, Minute) -> Booking fails error.Error,
 ) -> Response {
   turns.write(request, planner.caller, (state, tx) => {
     now = minutes.at_or_after(tx.now)
-    start = max(minutes.at_or_after(not_before), now)
+    var start = now
+    if not_before is some(moment) { start = max(start, minutes.at_or_after(moment)) }
+    if follows is some(link) { start = max(start, timetable.turnaround_end(state, link)) }
     error.check(
       start - now <= max_days_ahead * minutes_per_day,
       "not_before may be at most {max_days_ahead} days ahead.",
@@ -81,15 +106,26 @@ fn book(
     deadline = finish_by.map(minutes.at_or_before)
     line = timetable.line_of(state)
     id = tx.new_id()
-    row = timetable.book(edit state, id, name, wish(line, start), deadline, now)
-    http.json_of(201, views.of_booking(line, id, row))
+    row = timetable.book(
+      edit state,
+      id,
+      name,
+      wish(line, start),
+      deadline,
+      now,
+      follows,
+    ) catch Obstructed(refusal) {
+      return views.conflict("already_followed", "This train already follows it.", refusal.by)
+    }
+
+    http.json_of(201, views.of_booking(state, line, id, row))
   })
 }
 
 fn show(_: SignedIn<Text>, id: Str) -> BookingView {
   state = database.state()
   row = error.found(state.bookings.get(id))
-  views.of_booking(timetable.line_of(state), id, row)
+  views.of_booking(state, timetable.line_of(state), id, row)
 }
 
 type PageSize = Int where 1 <= it <= 200
@@ -104,7 +140,8 @@ fn list(_: SignedIn<Text>, request: Request, wanted: Wanted) -> BookingPage {
   database.read(request, state => {
     line = timetable.line_of(state)
     rows = state.bookings.all_by(it => it.end).from(since)
-    page = rows.page(wanted.cursor, wanted.limit, (id, row) => views.of_booking(line, id, row))
+    page =
+      rows.page(wanted.cursor, wanted.limit, (id, row) => views.of_booking(state, line, id, row))
     BookingPage { bookings: page.items, next: page.next }
   })
 }

@@ -715,6 +715,240 @@ test "a train stays at its terminal if leaving later costs no time and no stop" 
   })
 }
 
+// Asks for a train like `book_named`'s that follows another, with any further times of day.
+fn book_follower(
+  team: Team,
+  name: Str,
+  leader: Reply,
+  minutes: Int,
+  times: [(Str, Str)] = [],
+) -> Reply {
+  var body =
+    train_named(name).put("follows", leader.text_at("id")).put("turnaround_minutes", minutes)
+  for (field, time) in times { body = body.put(field, today(time)) }
+  team.planner.post("/trains", body.finish())
+}
+
+fn train_named(name: Str) -> json.Writer {
+  load = if name.starts_with("L") { "loaded" } else { "empty" }
+  json.object().put("name", name).put("load", load).put("length_m", 2_400)
+}
+
+fn with_readme_line(scenario: fn(Team)) {
+  with_railway(team => {
+    set_line(team, [(30, 20), (30, 20), (30, 20)], slope: "Ash", penalty: 8)
+    scenario(team)
+  })
+}
+
+// E1 follows L1, and L2 follows E1.
+fn with_chain(scenario: fn(Team, Reply, Reply, Reply)) {
+  with_readme_line(team => {
+    l1 = book_named(team, "L1", "10:00")
+    e1 = book_follower(team, "E1", l1, 60)
+    scenario(team, l1, e1, book_follower(team, "L2", e1, 45, [("finish_by", "16:00")]))
+  })
+}
+
+data ShownTrain is json.Json {
+  id: Text,
+  name: Text,
+  departs: Text,
+  arrives: Text,
+  follows: Text?,
+  turnaround_minutes: Int?,
+  followed_by: Text?,
+}
+
+// Each stored train with its links, as in "E1 12:30-13:30, 60 after L1, before L2".
+fn runs(team: Team) -> List<Text> {
+  listed = items_of(team.planner.get("/bookings?since={today("00:00")}"), "bookings")
+  trains = listed.map(item => json.decode<ShownTrain>(item))
+  names = Map.of(trains, train => (train.id, train.name))
+  List.filled_by(trains.size, at => {
+    train = trains[at]
+    expect team.planner.get("/bookings/{train.id}").body == listed[at]
+    expect not listed[at].contains("null")
+    var text = "{train.name} {train.departs[11..16]}-{train.arrives[11..16]}"
+    if train.turnaround_minutes is some(minutes) { text.add(", {minutes}") }
+    if train.follows is some(id) { text.add(" after {names[id]}") }
+    if train.followed_by is some(id) { text.add(", before {names[id]}") }
+    text
+  })
+}
+
+// The code of a 409, and then the name of each booking in it.
+fn conflict_in(refusal: Reply) -> List<Text> {
+  expect refusal.status() == 409
+  count = refusal.int_at("bookings.size")
+  [refusal.text_at("error")] + List.filled_by(count, i => refusal.text_at("bookings.{i}.name"))
+}
+
+const booked_chain: List<Text> = [
+  "L1 10:00-11:30, before E1",
+  "E1 12:30-13:30, 60 after L1, before L2",
+  "L2 14:15-15:45, 45 after E1",
+]
+
+const late_chain: List<Text> = [
+  "L1 10:00-11:50, before E1",
+  "E1 12:50-13:50, 60 after L1, before L2",
+  "L2 14:35-16:05, 45 after E1",
+]
+
+test "a follower leaves when its turnaround ends, and the link shows at both ends" with scenarios {
+  with_chain((team, l1, e1, l2) => {
+    expect e1.text_at("follows") == l1.text_at("id") and e1.int_at("turnaround_minutes") == 60
+    kill()
+    start([])
+    expect runs(team) == booked_chain and is_unchanged(team, l2)
+  })
+}
+
+test "a follower needs a turnaround, and a free leader of the opposite load" with scenarios {
+  with_readme_line(team => {
+    l1 = book_named(team, "L1", "10:00")
+    expect book_follower(team, "E1", l1, 60, [("finish_by", "13:29")]).text_at("error") == "no_path"
+    expect book_follower(team, "L2", l1, 60).status() == 400
+    no_turnaround = train_named("E1").put("follows", l1.text_at("id"))
+    expect team.planner.post("/trains", no_turnaround.finish()).status() == 400
+    expect is_unchanged(team, l1)
+
+    _ = book_follower(team, "E1", l1, 0)
+    expect conflict_in(book_follower(team, "E2", l1, 60)) == ["already_followed", "E1"]
+    expect book_follower(team, "L2", l1, 60).status() == 400
+    expect runs(team) == ["L1 10:00-11:30, before E1", "E1 11:35-12:35, 0 after L1"]
+  })
+}
+
+test "a link that makes no sense is refused" with scenarios {
+  with_readme_line(team => {
+    l1 = book_named(team, "L1", "10:00")
+    for minutes in [-1, 10_081] {
+      expect book_follower(team, "E1", l1, minutes).status() == 400
+    }
+
+    expect book_follower(team, "E1", book_crew(team.planner, "mine", "Ash", "20:00"), 0).status()
+      == 400
+
+    no_leader = train_named("E1").put("not_before", today("10:00")).put("turnaround_minutes", 0)
+    expect team.planner.post("/trains", no_leader.finish()).text_at("field") == "follows"
+    expect team.planner.post("/trains", train_named("E1").finish()).text_at("field") == "not_before"
+    for id in ["", "gone", "x".repeat(40_000)] {
+      body = train_named("E1").put("follows", id).put("turnaround_minutes", 0)
+      expect team.planner.post("/trains", body.finish()).status() == 404
+    }
+
+    expect book_follower(team, "E1", l1, 10_080).text_at("departs") == "2027-03-08T11:30:00Z"
+  })
+}
+
+test "a leader may be under way or finished, but its follower never starts in the past"
+    with scenarios {
+  with_readme_line(team => {
+    l1 = book_named(team, "L1", "10:00")
+    move_clock(2h)
+    e1 = book_follower(team, "E1", l1, 60, [("not_before", "11:00")])
+    expect e1.text_at("departs") == today("12:30")
+    move_clock(4h)
+    expect book_follower(team, "L2", e1, 45).text_at("departs") == today("15:01")
+  })
+}
+
+test "the end of a turnaround may be no further ahead than not_before" with scenarios {
+  with_readme_line(team => {
+    l1 = team.planner.post(
+      "/trains",
+      train_named("L1").put("not_before", "2028-03-01T07:00:00Z").finish(),
+    )
+    expect book_follower(team, "E1", l1, 32).status() == 400
+    expect book_follower(team, "E1", l1, 31).text_at("departs") == "2028-03-01T09:01:00Z"
+  })
+}
+
+test "a leader's delay carries on down its chain" with scenarios {
+  with_chain((team, l1, e1, l2) => {
+    revision = report(team.controller, [delay(l1, "arrival", "Birch", 20)])
+    expect changed_in(revision) == ["L1", "E1", "L2"] and runs(team) == late_chain
+    expect revision.int_at("changed.2.overrun_minutes") == 5
+    expect revision.text_at("changed.1.followed_by") == l2.text_at("id")
+    expect revision.text_at("changed.2.follows") == e1.text_at("id")
+  })
+}
+
+test "a delay fits until it would cut a turnaround short" with scenarios {
+  with_readme_line(team => {
+    l1 = book_named(team, "L1", "10:00")
+    _ = book_follower(team, "E1", l1, 60, [("not_before", "13:00")])
+    expect changed_in(report(team.controller, [delay(l1, "arrival", "port", 30)])) == ["L1"]
+    expect runs(team) == ["L1 10:00-12:00, before E1", "E1 13:00-14:00, 60 after L1"]
+    expect changed_in(report(team.controller, [delay(l1, "arrival", "port", 1)])) == ["L1", "E1"]
+    expect runs(team) == ["L1 10:00-12:01, before E1", "E1 13:01-14:01, 60 after L1"]
+  })
+}
+
+test "an empty leader takes its turn just before its loaded follower" with scenarios {
+  with_readme_line(team => {
+    e1 = book_named(team, "E1", "10:00")
+    _ = book_follower(team, "L1", e1, 30)
+    _ = book_named(team, "L2", "12:05")
+    expect runs(team)
+      == ["E1 10:00-11:00, before L1", "L1 11:30-13:00, 30 after E1", "L2 12:05-13:35"]
+    expect report(team.controller, [delay(e1, "departure", "port", 20)]).status() == 200
+    expect runs(team)
+      == ["E1 10:20-11:20, before L1", "L1 11:50-13:20, 30 after E1", "L2 12:25-13:55"]
+  })
+}
+
+test "a follower waits for a leader that has given way to another train" with scenarios {
+  with_crossing((team, l1, e1) => {
+    l2 = book_follower(team, "L2", e1, 30)
+    expect times_of(team, l2) == "12:15, Ash 12:45, Birch 13:15, 13:45"
+    expect report(team.controller, [delay(l1, "arrival", "Ash", 60)]).status() == 200
+    expect times_of(team, l1) == "10:00, Ash 11:30, Birch 12:00, 12:30"
+    expect times_of(team, e1) == "10:45, Birch 11:05, Ash 11:25-11:35, 11:55"
+    expect times_of(team, l2) == "12:25, Ash 12:55, Birch 13:25, 13:55"
+  })
+}
+
+test "a follower that has started isn't held back, until its own late departure is reported"
+    with scenarios {
+  with_chain((team, l1, e1, _) => {
+    move_clock(214m)  // It's now 12:35.
+    late = delay(l1, "arrival", "port", 20)
+    expect conflict_in(report(team.controller, [late])) == ["no_safe_plan", "L1", "E1"]
+    already_left = report(team.controller, [late, delay(e1, "departure", "port", 4)])
+    expect conflict_in(already_left) == ["no_safe_plan", "L1", "E1"]
+    expect runs(team) == booked_chain
+
+    expect report(team.controller, [late, delay(e1, "departure", "port", 10)]).status() == 200
+    expect runs(team) == late_chain
+  })
+}
+
+test "a follower can be reported late when its leader is no longer open" with scenarios {
+  with_readme_line(team => {
+    e1 = book_follower(team, "E1", book_named(team, "L1", "10:00"), 2 * 24 * 60)
+    move_clock(48h)
+    revision = report(team.controller, [delay(e1, "departure", "port", 5)])
+    expect revision.text_at("changed.0.departs") == "2027-03-03T11:35:00Z"
+  })
+}
+
+test "when two planners follow a train that's being reported late, one does, and waits for it"
+    with scenarios {
+  with_readme_line(team => {
+    l1 = book_named(team, "L1", "10:00")
+    replies = simulate(only: [], () => tasks.map_index(3, i => match i {
+      0 => report(team.controller, [delay(l1, "arrival", "port", 20)])
+      else => book_follower(team, "E1", l1, 60)
+    }))
+
+    expect replies.map(reply => reply.status()).sorted() == [200, 201, 409]
+    expect runs(team) == ["L1 10:00-11:50, before E1", "E1 12:50-13:50, 60 after L1"]
+  })
+}
+
 // Everyone works on the one railway, so a "customer" here is just a set of colleagues.
 fn set_up_colleagues(name: Str) -> Customer {
   admin = log_in("root")
@@ -724,6 +958,8 @@ fn set_up_colleagues(name: Str) -> Customer {
 
   loaded = book_train(planner, "{name} loaded", "loaded", "10:00")
   _ = book_train(planner, "{name} empty", "empty", "10:00")
+  follower = train_named("{name} follower").put("follows", loaded.text_at("id"))
+  _ = planner.post("/trains", follower.put("turnaround_minutes", 30).finish())
   crew = book_crew(planner, "mine", "Birch", "10:00")
   delays = [
     delay(loaded, "departure", "mine", 10),

@@ -95,6 +95,7 @@ fn save_report(turn: Turn, controller: Controller, request: Request, sent: Repor
       notice,
       changed: revision.changed.map(
         ((label, _)) => views.of_booking(
+          state,
           revision.line,
           label.id,
           timetable.stored_row(state, label.id),

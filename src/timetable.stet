@@ -8,7 +8,7 @@ import ./replan
 import ./safety
 import ./search
 import ./state {
-  Excerpt, Label, Row, safe_changes_keep_a_plan_safe, State, stored_bookings_are_safe,
+  Excerpt, Label, Link, Row, safe_changes_keep_a_plan_safe, State, stored_bookings_are_safe,
 }
 
 part proofs/timetable
@@ -42,7 +42,12 @@ pub fn set_line(edit state: State, line: Line, now: Minute) {
   state.line = line
 }
 
-// Books the earliest path or period that's no earlier than `wish`, and moves no other booking.
+pub fn turnaround_end(state: State, link: Link) -> Minute {
+  error.found(state.bookings.get(link.leader)).booking.period().to + link.turnaround_minutes
+}
+
+// Books the earliest path or period that's no earlier than `wish`, and moves no other booking. A
+// follower's wish has to start at the end of its turnaround, or later.
 pub fn book(
   edit state: State,
   id: Str,
@@ -50,6 +55,7 @@ pub fn book(
   wish: Booking,
   finish_by: Minute?,
   now: Minute,
+  follows: Link? = none,
 ) -> Row {
   claim if (old state).is_safe_at(now) { state.is_safe_at(now) }
   claim if succeeds {
@@ -60,6 +66,7 @@ pub fn book(
     if (old state).booking_of(other) is some(kept) { state.booking_of(other) == kept }
   }
 
+  if follows is some(link) { check_link(state, link, wish) }
   if state.open_ids(now).size >= max_open_bookings {
     fail error.conflict(
       "The plan already has {max_open_bookings} open bookings.",
@@ -73,9 +80,24 @@ pub fn book(
     else fail error.conflict("There's no room for it before finish_by.", code: "no_path")
   row = Row { name, booking, finish_by }
   state.bookings.insert(id, row)
+  if follows is some(link) { state.links.insert(id, link) }
   prove state.has_safe(line, id)
   proof safe_changes_keep_a_plan_safe(old state, state, line, now)
   row
+}
+
+fn check_link(state: State, link: Link, wish: Booking) {
+  leader = error.found(state.bookings.get(link.leader)).booking
+  error.check(
+    leader is :train(first) and wish is :train(second) and first.load != second.load,
+    "follows must be a train of the opposite load.",
+  )
+
+  if state.follower_of(link.leader) is some(follower) {
+    fail Obstructed { by: [Label { id: follower, name: stored_row(state, follower).name }] }
+  }
+
+  if wish.period().from < turnaround_end(state, link) { panic("a follower waits for its leader") }
 }
 
 // A booking that's under way can't be canceled, or its track would be offered while it's still

@@ -7,7 +7,7 @@ import ./booking { Load, Train }
 import ./line { Line }
 import ./meetings { MeetingKind }
 import ./minutes { Minute, timestamp }
-import ./state { Excerpt, Label, Row }
+import ./state { Excerpt, Label, Row, State }
 
 // The number of the place that a request names in `field`.
 pub fn place(line: Line, field: Str, name: Str) -> Size {
@@ -26,6 +26,9 @@ pub data TrainView {
   arrives: Timestamp,
   finish_by: Timestamp?,
   overrun_minutes: Int?,
+  follows: Text?,
+  turnaround_minutes: Int?,
+  followed_by: Text?,
   sidings: List<VisitView>,
 }
 
@@ -42,8 +45,9 @@ pub data MaintenanceView {
   overrun_minutes: Int?,
 }
 
-pub fn of_booking(line: Line, id: Str, row: Row) -> BookingView {
+pub fn of_booking(state: State, line: Line, id: Str, row: Row) -> BookingView {
   (finish_by, overrun_minutes) = (row.finish_by.map(timestamp), row.overrun_minutes())
+  link = state.links.get(id)
   match row.booking {
     :train(train) => :train(TrainView {
       id,
@@ -54,6 +58,9 @@ pub fn of_booking(line: Line, id: Str, row: Row) -> BookingView {
       arrives: timestamp(train.arrival()),
       finish_by,
       overrun_minutes,
+      follows: link?.leader,
+      turnaround_minutes: link?.turnaround_minutes,
+      followed_by: state.follower_of(id),
       sidings: List.filled_by(
         line.sidings.size,
         leg => of_visit(line, train, train.siding_before(leg + 1)),
