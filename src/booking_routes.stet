@@ -146,10 +146,18 @@ fn list(_: SignedIn<Text>, request: Request, wanted: Wanted) -> BookingPage {
   })
 }
 
-fn cancel(planner: Planner, request: Request, id: Str) -> Response {
+data Canceling is http.Query { with_followers: Bool = false }
+
+fn cancel(planner: Planner, request: Request, id: Str, canceling: Canceling) -> Response {
   turns.write(request, planner.caller, (state, tx) => {
-    timetable.cancel(edit state, id, minutes.at_or_after(tx.now)) catch Obstructed(refusal) {
-      return views.conflict("followed", "This train follows it, and hasn't started.", refusal.by)
+    now = minutes.at_or_after(tx.now)
+    chain: List<Text> = if canceling.with_followers { state.chain_from(id) } else { [id] }
+
+    // The last goes first, so that it holds up no other. If any is refused, nothing is saved.
+    for each_id in chain.reversed() {
+      timetable.cancel(edit state, each_id, now) catch Obstructed(refusal) {
+        return views.conflict("followed", "This train follows it, and hasn't started.", refusal.by)
+      }
     }
 
     http.empty(204)

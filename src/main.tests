@@ -949,6 +949,57 @@ test "when two planners follow a train that's being reported late, one does, and
   })
 }
 
+fn cancel(team: Team, booked: Reply, query: Str = "") -> Reply {
+  team.planner.delete("/bookings/{booked.text_at("id")}{query}")
+}
+
+test "a leader is canceled with its followers, or alone once its follower has started"
+    with scenarios {
+  with_chain((team, l1, e1, _) => {
+    for query in ["", "?with_followers=false"] {
+      expect conflict_in(cancel(team, l1, query)) == ["followed", "E1"]
+    }
+
+    expect cancel(team, e1, "?with_followers=perhaps").status() == 400
+    expect cancel(team, e1, "?with_followers=true").status() == 204
+    expect runs(team) == ["L1 10:00-11:30"]
+    expect cancel(team, e1, "?with_followers=true").status() == 404
+
+    _ = book_follower(team, "L2", book_follower(team, "E1", l1, 60), 45, [("finish_by", "16:00")])
+    move_clock(214m)  // It's now 12:35.
+    expect cancel(team, l1, "?with_followers=true").text_at("error") == "under_way"
+    expect runs(team) == booked_chain
+    expect cancel(team, l1).status() == 204
+    expect runs(team) == ["E1 12:30-13:30, before L2", "L2 14:15-15:45, 45 after E1"]
+  })
+}
+
+test "a leader that's on the line gets under_way, with or without its followers" with scenarios {
+  with_chain((team, l1, _, _) => {
+    move_clock(2h)
+    expect cancel(team, l1, each("", "?with_followers=true")).text_at("error") == "under_way"
+    expect runs(team) == booked_chain
+  })
+}
+
+test "an old chain can be deleted after the line's running times have changed" with scenarios {
+  with_chain((team, l1, e1, _) => {
+    move_clock(48h)
+    set_line(team, [(31, 21), (31, 21), (31, 21)], slope: "Ash", penalty: 8)
+    expect cancel(team, l1).status() == 204
+    expect cancel(team, e1, "?with_followers=true").status() == 204
+    expect runs(team).is_empty() and stored_rows("links").is_empty()
+  })
+}
+
+test "whatever fails, a chain is canceled whole or not at all" with scenarios {
+  with_chain((team, l1, _, _) => {
+    reply = simulate(() => cancel(team, l1, "?with_followers=true"))
+    left = runs(team)
+    expect left.is_empty() or (left == booked_chain and reply.end is not :status(204))
+  })
+}
+
 // Everyone works on the one railway, so a "customer" here is just a set of colleagues.
 fn set_up_colleagues(name: Str) -> Customer {
   admin = log_in("root")

@@ -236,6 +236,13 @@ pub proof fn safe_changes_keep_a_plan_safe(before: State, after: State, line: Li
 
 pub fn State.follower_of(self, id: Str) -> Text? { @links.find(it => it.leader, id)?.0 }
 
+// This id, and then that of every train after it in its chain.
+pub fn State.chain_from(self, id: Str) -> List<Text> {
+  var chain: List<Text> = [id]
+  while @follower_of(chain[chain.size - 1]) is some(follower) { chain.push(follower) }
+  chain
+}
+
 // Whether this booking's link, if it has one, joins two stored trains of opposite loads that leave
 // time for the turnaround.
 fn State.keeps_link(self, id: Str) -> Bool {

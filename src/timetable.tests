@@ -190,6 +190,38 @@ test "canceling a follower frees its leader" {
   expect state.follower_of("b") is none and state.follower_of("a") == "b"
 }
 
+// This judges the stored plan alone, whichever requests were refused.
+test "whatever is booked, reported or canceled, every link holds" (seed: u64) {
+  var rng = random.new(seed), now = 0, asked = Map<Text, Link>()
+  railway = model.random_line(edit rng)
+  var state = State { line: railway }
+  for step in 0..120 {
+    now += rng.below(8)
+    other = rng.choice(stored(state).keys()) else "none"
+    if state.bookings.size() < 3 {
+      _ = book(edit state, "{step}", "x", random_wish(edit rng, railway, now), none, now)
+    } else if state.bookings.size() < 12 and rng.below(2) == 0 {
+      link = Link { leader: other, turnaround_minutes: rng.below(10) }
+      from = max(turnaround_end(state, link), now)
+      wish = train_search.non_stop(railway, Load.all[rng.below(2)], 1 + rng.below(2), from)
+      _ = book(edit state, "{step}", "x", :train(wish), none, now, link) catch _ { continue }
+      asked["{step}"] = link
+    } else if rng.below(3) == 0 {
+      cancel(edit state, other, now) catch _ { continue }
+      asked.retain((id, link) => id != other and link.leader != other)
+    } else {
+      _ = send(edit state, random_report(edit rng, state), now)
+    }
+
+    plan = stored(state)
+    expect Map.of_pairs(state.links.all().to_list()) == asked and keeps_turnarounds(state, plan)
+    for id, link in asked {
+      expect state.follower_of(link.leader) == id
+      expect plan[id] is :train(a) and plan[link.leader] is :train(b) and a.load != b.load
+    }
+  }
+}
+
 // This uses no drafts, only what was sent and the times that a controller sees before and after.
 test "a report changes the past only from its own event on, and slows only its own section" (
   seed: u64,
