@@ -72,8 +72,20 @@ pub fn Train.arrival(self) -> Minute { @legs[@legs.size - 1].leaves }
 
 // The same run at a later time. What it's held to stays as it is.
 pub fn Train.later_by(self, minutes: Size) -> Train {
+  claim result.is_later_than(self, minutes)
+
   legs = @legs.map(leg => Leg { ..leg, enters: leg.enters + minutes, leaves: leg.leaves + minutes })
   Train { ..self, legs }
+}
+
+pub spec fn Train.is_later_than(self, was: Train, minutes: Int) -> Bool {
+  self == Train { ..was, legs: @legs }
+    and @legs.size == was.legs.size
+    and every index, leg in @legs {
+      leg == Leg { ..was.legs[index], enters: leg.enters, leaves: leg.leaves }
+        and leg.enters == was.legs[index].enters + minutes
+        and leg.leaves == was.legs[index].leaves + minutes
+    }
 }
 
 // From when the booking takes its first track until it leaves its last.

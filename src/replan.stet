@@ -31,10 +31,35 @@ pub spec fn are_sound(line: Line, drafts: [Draft]) -> Bool {
   }
 }
 
-// Whether the plan is safe with each late booking on its way on, and every other as it stands.
+// Whether the plan is safe and keeps every turnaround, with each late booking on its way on, and
+// every other as it stands.
 pub spec fn fit_together(line: Line, drafts: [Draft]) -> Bool {
-  are_sound(line, drafts) and every i, a in drafts {
-    every j, b in drafts { i == j or safety.never_close(line, a.booking, b.booking) }
+  are_sound(line, drafts)
+    and (every draft in drafts { has_its_turnaround(drafts, draft) })
+    and every i, a in drafts {
+      every j, b in drafts { i == j or safety.never_close(line, a.booking, b.booking) }
+    }
+}
+
+spec fn has_its_turnaround(drafts: [Draft], draft: Draft) -> Bool {
+  leader = draft.leader else return true
+  drafts.get(leader.position) is some(ahead)
+    and ahead.booking.period().to + leader.turnaround_minutes <= draft.booking.period().from
+}
+
+pub spec fn share_a_cutoff(drafts: [Draft]) -> Bool {
+  every a in drafts {
+    every b in drafts { a.cutoff == b.cutoff }
+  }
+}
+
+// Whether each follower among these bookings leaves no sooner than its turnaround ends.
+pub spec fn keep_turnarounds(drafts: [Draft], bookings: [Booking]) -> Bool {
+  bookings.size == drafts.size and every at, draft in drafts {
+    if draft.leader is some(leader) {
+      bookings.get(leader.position) is some(ahead)
+        and ahead.period().to + leader.turnaround_minutes <= bookings[at].period().from
+    }
   }
 }
 
@@ -50,6 +75,10 @@ pub fn revise(line: Line, drafts: [Draft]) -> List<Booking> {
     every at, draft in drafts {
       safety.may_become(line, draft.booking, draft.cutoff, result[at])
     }
+  }
+
+  claim if succeeds and are_sound(line, drafts) and share_a_cutoff(drafts) {
+    keep_turnarounds(drafts, result)
   }
 
   // A report that fits is accepted, and costs nobody any more time.
@@ -76,6 +105,8 @@ pub fn revise(line: Line, drafts: [Draft]) -> List<Booking> {
 // A follower that has started can't be held back. Nor can its leader make up the time, since only
 // what's still to come is replanned.
 fn refuse_if_cut_short(drafts: [Draft]) {
+  claim succeeds == spare_those_begun(drafts)
+
   var positions = List<Int>()
   for at, draft in drafts {
     if draft.leader is some(leader) and has_begun(draft) and leaves_too_soon(drafts, draft) {
@@ -88,6 +119,8 @@ fn refuse_if_cut_short(drafts: [Draft]) {
 }
 
 fn leaves_too_soon(drafts: [Draft], draft: Draft) -> Bool {
+  claim result == not has_its_turnaround(drafts, draft)
+
   leader = draft.leader else return false
   arrival = drafts[leader.position].booking.period().to
   draft.booking.period().from < arrival + leader.turnaround_minutes
@@ -164,8 +197,15 @@ fn place_by_priority(line: Line, drafts: [Draft], order: [Int]) -> Plan {
   proved require every at in 0..drafts.size { order.has(at) }
   claim if succeeds { result.keeps_terms(drafts) }
   claim if succeeds and are_sound(line, drafts) { result.is_complete(line, drafts) }
+  claim if succeeds and can_be_held(line, drafts) { result.keeps_turnarounds(drafts) }
 
   var plan = clear_the_line(line, drafts, order.filter(at => is_on_line(drafts[at])))
+
+  prove every draft in drafts {
+    if are_sound(line, drafts) { draft.booking.period().from <= draft.booking.period().to }
+  } by {
+    if are_sound(line, drafts) { safety.a_suitable_booking_does_no_harm(line, draft.booking) }
+  }
 
   // These can wait where they are for as long as it takes.
   not_begun = leaders_first(drafts, order.filter(at => not has_begun(drafts[at])))
@@ -176,6 +216,15 @@ fn place_by_priority(line: Line, drafts: [Draft], order: [Int]) -> Plan {
     }
 
     invariant every earlier in 0..turn { plan.placed.has(not_begun[earlier]) }
+    invariant if can_be_held(line, drafts) {
+      every at, draft in drafts {
+        if has_begun(draft) { plan.keeps_turnaround(drafts, at) }
+      }
+    }
+
+    invariant if can_be_held(line, drafts) {
+      every earlier in 0..turn { plan.keeps_turnaround(drafts, not_begun[earlier]) }
+    }
 
     plan.place(line, drafts, position)
   }
@@ -187,8 +236,20 @@ fn place_by_priority(line: Line, drafts: [Draft], order: [Int]) -> Plan {
 
 // A leader that hasn't begun, and whose turn hasn't come, takes it just before its follower.
 fn leaders_first(drafts: [Draft], order: [Int]) -> List<Int> {
+  claim has_leaders_first(drafts, result)
+  claim every at in order {
+    drafts.get(at) is some(draft) and (has_begun(draft) or result.has(at))
+  }
+
   var turns = List<Int>(), waiting = order.reversed(), has_had_turn = drafts.map(has_begun)
   while waiting.last() is some(at) {
+    invariant has_leaders_first(drafts, turns) and has_had_turn.size == drafts.size
+    invariant every other, draft in drafts {
+      has_had_turn[other] == (has_begun(draft) or turns.has(other))
+    }
+
+    invariant every other in order { waiting.has(other) or has_had_turn.get(other) == true }
+
     if has_had_turn[at] {
       _ = waiting.pop()
     } else if drafts[at].leader is some(leader) and not has_had_turn[leader.position] {
@@ -278,11 +339,18 @@ fn clear_the_line(line: Line, drafts: [Draft], take order: List<Int>) -> Plan {
     every position in old order { result.placed.has(position) }
   }
 
+  claim if succeeds {
+    every position: Int {
+      if result.moved.has(position) { (old order).has(position) }
+    }
+  }
+
   begun = Plan(line, drafts)
   var attempt = Attempt { order }, tried = Set<Attempt>()
   var refusal: Stranded? = none  // It names a booking that's stranded when no train is hurried.
   loop {
     invariant every position in old order { attempt.order.has(position) }
+    invariant every position in attempt.order { (old order).has(position) }
 
     return place_all(line, drafts, copy begun, attempt) catch stranded {
       tried.add(attempt)
@@ -306,6 +374,17 @@ fn place_all(line: Line, drafts: [Draft], take plan: Plan, attempt: Attempt) -> 
     every position in attempt.order { result.placed.has(position) }
   }
 
+  // It moves only these bookings, and blames one of them if it fails.
+  claim if succeeds {
+    every position: Int {
+      if result.moved.has(position) {
+        (old plan).moved.has(position) or attempt.order.has(position)
+      }
+    }
+  }
+
+  claim if fails Stranded(stranded) { attempt.order.has(stranded.position) }
+
   for turn, position in attempt.order {
     plan.place(line, drafts, position, is_hurried: attempt.hurries_first and turn == 0)
   }
@@ -316,7 +395,21 @@ fn place_all(line: Line, drafts: [Draft], take plan: Plan, attempt: Attempt) -> 
 fn Plan.place(edit self, line: Line, drafts: [Draft], position: Int, is_hurried: Bool = false) {
   claim if (old self).keeps_terms(drafts) { @keeps_terms(drafts) }
   claim if succeeds and (old self).is_consistent(line, drafts) { @is_consistent(line, drafts) }
-  claim if succeeds { @placed == old @placed + [position] }
+  claim if succeeds {
+    @placed == old @placed + [position]
+  } else {
+    fails Stranded(stranded) and stranded.position == position
+  }
+
+  claim every other: Int {
+    other == position or @moved.get(other) == (old @moved).get(other)
+  }
+
+  claim if succeeds and (old self).is_consistent(line, drafts) and not has_begun(drafts[position]) {
+    if drafts[position].leader is some(leader) and 0 <= leader.position < drafts.size {
+      leader.position == position or @keeps_turnaround(drafts, position)
+    }
+  }
 
   Draft { booking, cutoff, is_late, .. } = drafts[position]
   @occupancy.release(booking, cutoff)
@@ -325,6 +418,11 @@ fn Plan.place(edit self, line: Line, drafts: [Draft], position: Int, is_hurried:
   if is_late or held is not none or not @occupancy.has_room_for(booking) {
     @moved[position] = search.earliest(line, @occupancy, held else booking, cutoff, end_of_time)
       else fail Stranded { position }
+    proof {
+      if held is some(later) and safety.fits_line(line, booking) {
+        waiting_to_start_is_allowed(line, booking, later, cutoff, @current(drafts, position))
+      }
+    }
   } else if is_hurried and better_path(line, @occupancy, booking, cutoff) is some(better) {
     @moved[position] = better
   }
@@ -339,6 +437,7 @@ fn Plan.place(edit self, line: Line, drafts: [Draft], position: Int, is_hurried:
 // If this is a follower that would leave before its turnaround ends, the same run from that time.
 fn Plan.held_for_leader(self, drafts: [Draft], position: Int) -> Booking? {
   leader = try drafts[position].leader
+  if has_begun(drafts[position]) { return none }
   :train(train) = drafts[position].booking else panic("only a train follows another")
   ready = @booking_at(drafts, leader.position).period().to + leader.turnaround_minutes
   if train.departure() < ready { :train(train.later_by(ready - train.departure())) } else { none }
@@ -357,6 +456,9 @@ fn Plan.drop_needless_waits(
   claim if (old self).keeps_terms(drafts) { @keeps_terms(drafts) }
   claim if (old self).puts_nothing_back(drafts) { @puts_nothing_back(drafts) }
   claim if (old self).is_complete(line, drafts) { @is_complete(line, drafts) }
+  claim if (old self).is_complete(line, drafts) and (old self).keeps_turnarounds(drafts) {
+    further_turns.size > 0 or @keeps_turnarounds(drafts)
+  }
 
   var old_times = @moved.keys().map(at => drafts[at].planned), freed = List<Booking>()
   while not old_times.is_empty() {
@@ -393,6 +495,9 @@ fn Plan.drop_wait(
   claim if (old self).keeps_terms(drafts) { @keeps_terms(drafts) }
   claim if (old self).puts_nothing_back(drafts) { @puts_nothing_back(drafts) }
   claim if (old self).is_complete(line, drafts) { @is_complete(line, drafts) }
+  claim if (old self).is_complete(line, drafts) and (old self).keeps_turnarounds(drafts) {
+    @keeps_turnarounds(drafts)
+  }
 
   if @moved.has(position) { return false }
   Draft { booking, cutoff, .. } = drafts[position]

@@ -175,7 +175,7 @@ pub proof fn a_suitable_booking_does_no_harm(line: Line, booking: Booking) {
     train.legs.size == line.sections.size and runs_in_order(train)
   }
 
-  claim keeps_to_period(booking)
+  claim keeps_to_period(booking) and booking.period().from <= booking.period().to
 
   // No train stands in a siding that's too short for it, and no loaded one on a forbidden slope.
   claim if booking is :train(train) {

@@ -164,3 +164,60 @@ proof fn resettling_is_safe(
     }
   }
 }
+
+// ## Why turnarounds are kept
+// A follower that has begun has a leader that's finished, and stays put. Any other is placed after
+// its leader. From then on, no train leaves sooner or arrives later.
+
+spec fn Plan.keeps_turnaround(self, drafts: [Draft], at: Int) -> Bool {
+  leader = drafts.get(at)?.leader else return true
+  0 <= leader.position < drafts.size
+    and @current(drafts, leader.position).period().to + leader.turnaround_minutes
+      <= @current(drafts, at).period().from
+}
+
+spec fn Plan.keeps_turnarounds(self, drafts: [Draft]) -> Bool {
+  every at in 0..drafts.size { @keeps_turnaround(drafts, at) }
+}
+
+spec fn spare_those_begun(drafts: [Draft]) -> Bool {
+  every draft in drafts { not has_begun(draft) or has_its_turnaround(drafts, draft) }
+}
+
+spec fn can_be_held(line: Line, drafts: [Draft]) -> Bool {
+  are_sound(line, drafts) and share_a_cutoff(drafts) and spare_those_begun(drafts)
+}
+
+// Whether these are bookings that haven't begun, once each, and after any leader that hasn't
+// either.
+spec fn has_leaders_first(drafts: [Draft], turns: [Int]) -> Bool {
+  every turn, at in turns {
+    0 <= at < drafts.size
+      and not has_begun(drafts[at])
+      and (every earlier in 0..turn { turns[earlier] != at })
+      and if drafts[at].leader is some(leader) {
+        drafts.get(leader.position) is some(ahead)
+          and (has_begun(ahead) or any earlier in 0..turn { turns[earlier] == leader.position })
+      }
+  }
+}
+
+proof fn waiting_to_start_is_allowed(
+  line: Line,
+  booking: Booking,
+  held: Booking,
+  cutoff: Int,
+  found: Booking,
+) {
+  require safety.fits_line(line, booking) and cutoff <= booking.period().from <= held.period().from
+  require booking is :train(was)
+    and held is :train(train)
+    and train.is_later_than(was, train.departure() - was.departure())
+  claim safety.fits_line(line, held)
+  claim if safety.may_become(line, held, cutoff, found) {
+    safety.may_become(line, booking, cutoff, found)
+  }
+
+  safety.a_suitable_booking_does_no_harm(line, booking)
+  safety.a_suitable_booking_does_no_harm(line, held)
+}
