@@ -66,6 +66,7 @@ pub fn apply(
   }
 
   claim if succeeds { result.is_late and result.cutoff == now }
+  claim if succeeds { booking.period().from <= result.booking.period().from }
   claim if succeeds and safety.fits_line(line, booking) {
     safety.fits_line(line, result.booking) and safety.keeps_its_terms(booking, result.booking)
   }

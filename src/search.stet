@@ -16,7 +16,10 @@ pub fn fit_among(
   deadline: Minute,
 ) -> Booking? {
   require safety.suits_line(line, wish)
-  claim if result is some(found) { safety.fits_line(line, found) }
+  claim if result is some(found) {
+    safety.fits_line(line, found) and safety.keeps_its_terms(wish, found)
+  }
+
   claim if result is some(found) {
     every other in bookings { safety.never_close(line, found, other) }
   }

@@ -115,7 +115,28 @@ pub spec fn State.is_safe_at(self, now: Int) -> Bool {
   }
 }
 
-pub proof fn a_new_plan_is_safe(now: Minute) { claim State {}.is_safe_at(now) }
+// Whether these are trains of opposite loads, and the second leaves once the turnaround has ended.
+pub spec fn Link.joins(self, leader: Booking?, follower: Booking?) -> Bool {
+  leader is some(:train(first))
+    and follower is some(:train(second))
+    and first.load != second.load
+    and first.arrival() + @turnaround_minutes <= second.departure() <= second.arrival()
+}
+
+// Whether every link joins two stored trains, and is its leader's only one.
+pub spec fn State.has_sound_links(self) -> Bool {
+  every id: Text {
+    if @links.row(id) is some(link) {
+      link.joins(@booking_of(link.leader), @booking_of(id)) and every other_id: Text {
+        if other_id != id and @links.row(other_id) is some(other) { other.leader != link.leader }
+      }
+    }
+  }
+}
+
+pub proof fn a_new_plan_is_safe(now: Minute) {
+  claim State {}.is_safe_at(now) and State {}.has_sound_links()
+}
 
 pub proof fn a_plan_stays_safe_as_time_passes(state: State, now: Minute, later: Minute) {
   require state.is_safe_at(now) and now <= later
@@ -234,7 +255,13 @@ pub proof fn safe_changes_keep_a_plan_safe(before: State, after: State, line: Li
   }
 }
 
-pub fn State.follower_of(self, id: Str) -> Text? { @links.find(it => it.leader, id)?.0 }
+pub fn State.follower_of(self, id: Str) -> Text? {
+  claim every other: Text {
+    (result == some(other)) == (@links.row(other) is some(link) and link.leader == id)
+  }
+
+  @links.find(it => it.leader, id)?.0
+}
 
 // This id, and then that of every train after it in its chain.
 pub fn State.chain_from(self, id: Str) -> List<Text> {

@@ -25,7 +25,7 @@ pub data Obstructed { by: List<Label> }
 
 pub fn set_line(edit state: State, line: Line, now: Minute) {
   claim if (old state).is_safe_at(now) { state.is_safe_at(now) }
-  claim identical(state.bookings, old state.bookings)
+  claim identical(state.bookings, old state.bookings) and identical(state.links, old state.links)
 
   // Bookings refer to places by position, and that includes the finished ones.
   if state.bookings.size() > 0 and line.place_names() != line_of(state).place_names() {
@@ -58,9 +58,13 @@ pub fn book(
   follows: Link? = none,
 ) -> Row {
   claim if (old state).is_safe_at(now) { state.is_safe_at(now) }
+  claim if (old state).has_sound_links() { state.has_sound_links() }
   claim if succeeds {
     state.bookings.row(id) == result and result.finish_by == finish_by
   }
+
+  claim if succeeds and (old state).has_sound_links() { state.links.row(id) == follows }
+  claim state.links.differs_only_at(old state.links, id)
 
   claim every other: Text {
     if (old state).booking_of(other) is some(kept) { state.booking_of(other) == kept }
@@ -82,6 +86,7 @@ pub fn book(
   state.bookings.insert(id, row)
   if follows is some(link) { state.links.insert(id, link) }
   prove state.has_safe(line, id)
+  proof safety.a_suitable_booking_does_no_harm(line, row.booking)
   proof safe_changes_keep_a_plan_safe(old state, state, line, now)
   row
 }
@@ -106,6 +111,16 @@ pub fn cancel(edit state: State, id: Str, now: Minute) {
   claim if (old state).is_safe_at(now) { state.is_safe_at(now) }
   claim every other: Text {
     other == id or state.booking_of(other) == (old state).booking_of(other)
+  }
+
+  claim if (old state).has_sound_links() { state.has_sound_links() }
+
+  // A train that hasn't started never loses its leader, and no other link is touched.
+  claim every other: Text {
+    if other != id and (old state).links.row(other) is some(link) {
+      state.links.row(other) == link
+        or (link.leader == id and state.booking_of(other) is some(it) and it.period().from < now)
+    }
   }
 
   period = error.found(state.bookings.get(id)).booking.period()
@@ -154,6 +169,23 @@ pub spec fn Revision.is_safe_for(self, state: State) -> Bool {
   }
 }
 
+// Whether every link still joins its trains with the changed bookings in place of the stored ones.
+pub spec fn Revision.keeps_links_of(self, state: State) -> Bool {
+  every id: Text, leader: Booking, follower: Booking {
+    if state.links.row(id) is some(link)
+        and @leaves(state, link.leader, leader)
+        and @leaves(state, id, follower) {
+      link.joins(leader, follower)
+    }
+  }
+}
+
+// Whether this is what the booking with that id would be, once the revision is saved.
+spec fn Revision.leaves(self, state: State, id: Str, booking: Booking) -> Bool {
+  if not changes(@changed, id) { return state.booking_of(id) == booking }
+  any (label, moved) in @changed { label.id == id and moved == booking }
+}
+
 spec fn changes(changed: [(Label, Booking)], id: Str) -> Bool {
   any (label, _) in changed { label.id == id }
 }
@@ -167,6 +199,9 @@ spec fn is_known_stop(state: State, reported: [Delay], id: Str, siding: Int) -> 
 
 pub fn revise(state: State, reported: [Delay], now: Minute) -> Revision {
   claim if succeeds and state.is_safe_at(now) { result.is_safe_for(state) }
+  claim if succeeds and state.is_safe_at(now) and state.has_sound_links() {
+    result.keeps_links_of(state)
+  }
 
   // No train is said to have made a stop that nobody planned or reported.
   claim if succeeds and state.is_safe_at(now) {
@@ -181,8 +216,7 @@ pub fn revise(state: State, reported: [Delay], now: Minute) -> Revision {
 
   line = line_of(state)
   open = state.open_bookings(now)
-  var drafts = drafts_of(state, line, open, reported, now)
-  for at, label in open.labels { drafts[at].leader = leader_of(state, open, label.id) }
+  drafts = with_leaders(state, open, drafts_of(state, line, open, reported, now))
   proof {
     if state.is_safe_at(now) {
       stored_bookings_are_safe(state, line, now, open, now - 26 * 60)
@@ -203,6 +237,7 @@ pub fn revise(state: State, reported: [Delay], now: Minute) -> Revision {
     if state.is_safe_at(now) {
       a_revision_is_safe_to_save(state, revision, revised)
       a_revision_invents_no_stop(revision.line, drafts, revised, now)
+      if state.has_sound_links() { a_revision_keeps_links(state, revision, drafts, revised) }
     }
   }
 
@@ -234,10 +269,21 @@ fn drafts_of(
 }
 
 // A leader that's no longer open can't move, so its follower needn't know of it.
-fn leader_of(state: State, open: Excerpt, id: Str) -> Leader? {
-  link = try state.links.get(id)
-  position = try open.labels.find_where(label => label.id == link.leader)
-  Leader { position, turnaround_minutes: link.turnaround_minutes }
+fn with_leaders(state: State, open: Excerpt, take drafts: List<Draft>) -> List<Draft> {
+  claim result.size == (old drafts).size
+    and every at, draft in result { draft == Draft { ..(old drafts)[at], leader: draft.leader } }
+
+  claim know_their_leaders(result, state, open, open.labels.size)
+
+  for at, follower in open.labels {
+    invariant know_their_leaders(drafts, state, open, at)
+
+    link = state.links.get(follower.id) else continue
+    position = open.labels.find_where(label => label.id == link.leader) else continue
+    drafts[at].leader = Leader { position, turnaround_minutes: link.turnaround_minutes }
+  }
+
+  drafts
 }
 
 fn differences(open: Excerpt, revised: [Booking]) -> List<(Label, Booking)> {
@@ -266,6 +312,10 @@ pub fn save(edit state: State, revision: Revision) {
   }
 
   claim every id: Text { state.finish_by_of(id) == (old state).finish_by_of(id) }
+  claim identical(state.links, old state.links)
+  claim if (old state).has_sound_links() and revision.keeps_links_of(old state) {
+    state.has_sound_links()
+  }
 
   for (label, booking) in revision.changed {
     state.bookings.put(label.id, Row { ..stored_row(state, label.id), booking })
@@ -273,6 +323,7 @@ pub fn save(edit state: State, revision: Revision) {
 
   proof {
     if revision.is_safe_for(old state) { saving_is_safe(old state, state, revision) }
+    if revision.keeps_links_of(old state) { saving_keeps_links(old state, state, revision) }
   }
 }
 

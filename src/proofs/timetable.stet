@@ -6,6 +6,8 @@ spec fn are_drafts_of(line: Line, drafts: [Draft], bookings: [Booking], now: Int
   drafts.size == bookings.size and every at, draft in drafts {
     if safety.fits_line(line, bookings[at]) {
       safety.fits_line(line, draft.booking)
+        and safety.keeps_its_terms(bookings[at], draft.booking)
+        and bookings[at].period().from <= draft.booking.period().from
         and (draft.is_late or draft.booking == bookings[at])
         and draft.cutoff == now
         and safety.agree_before(now - 24 * 60, bookings[at], draft.booking)
@@ -100,4 +102,67 @@ proof fn saving_is_safe(before: State, after: State, revision: Revision) {
   claim if before.is_safe_at(revision.now) { after.is_safe_at(revision.now) }
 
   safe_changes_keep_a_plan_safe(before, after, revision.line, revision.now)
+}
+
+// ## Why links are kept
+// If a leader is open then so is its follower, and replanning keeps their turnaround. If it isn't,
+// it stays put, and its follower leaves no sooner than it was to.
+
+// Whether each of the first `count` drafts has its leader, if that's open.
+spec fn know_their_leaders(drafts: [Draft], state: State, open: Excerpt, count: Int) -> Bool {
+  count <= open.labels.size and every at in 0..count {
+    if state.links.row(open.labels[at].id) is some(link) and open.has(link.leader) {
+      drafts.get(at)?.leader is some(leader)
+        and leader.turnaround_minutes == link.turnaround_minutes
+        and open.labels.get(leader.position) is some(label)
+        and label.id == link.leader
+    }
+  }
+}
+
+proof fn a_revision_keeps_links(
+  state: State,
+  revision: Revision,
+  drafts: [Draft],
+  revised: [Booking],
+) {
+  require state.has_sound_links() and revision.open.is_all_of(state, revision.now - 26 * 60)
+  require revised.size == revision.open.bookings.size and replan.keep_turnarounds(drafts, revised)
+  require know_their_leaders(drafts, state, revision.open, revised.size)
+  require every at, booking in revision.open.bookings {
+    safety.keeps_its_terms(booking, revised[at])
+      and safety.fits_line(revision.line, revised[at])
+      and booking.period().from <= revised[at].period().from
+  }
+
+  require are_differences(revision.changed, revision.open, revised, revised.size)
+  claim revision.keeps_links_of(state)
+
+  prove every booking in revised { booking.period().from <= booking.period().to } by {
+    safety.a_suitable_booking_does_no_harm(revision.line, booking)
+  }
+
+  prove every at, label in revision.open.labels {
+    every booking: Booking {
+      if revision.leaves(state, label.id, booking) { booking == revised[at] }
+    }
+  }
+
+  prove every id: Text, booking: Booking {
+    if revision.leaves(state, id, booking) {
+      revision.open.has(id) or state.booking_of(id) == booking
+    }
+  }
+}
+
+proof fn saving_keeps_links(before: State, after: State, revision: Revision) {
+  require revision.keeps_links_of(before) and identical(after.links, before.links)
+  require has_saved(before, after, revision.changed, revision.changed.size)
+  claim if before.has_sound_links() { after.has_sound_links() }
+
+  prove every id: Text {
+    if before.booking_of(id) is not none {
+      after.booking_of(id) is some(booking) and revision.leaves(before, id, booking)
+    }
+  }
 }
