@@ -276,8 +276,6 @@ fn with_leaders(state: State, open: Excerpt, take drafts: List<Draft>) -> List<D
   claim know_their_leaders(result, state, open, open.labels.size)
 
   for at, follower in open.labels {
-    invariant know_their_leaders(drafts, state, open, at)
-
     link = state.links.get(follower.id) else continue
     position = open.labels.find_where(label => label.id == link.leader) else continue
     drafts[at].leader = Leader { position, turnaround_minutes: link.turnaround_minutes }

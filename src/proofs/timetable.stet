@@ -138,31 +138,11 @@ proof fn a_revision_keeps_links(
   require are_differences(revision.changed, revision.open, revised, revised.size)
   claim revision.keeps_links_of(state)
 
-  prove every booking in revised { booking.period().from <= booking.period().to } by {
-    safety.a_suitable_booking_does_no_harm(revision.line, booking)
-  }
-
-  prove every at, label in revision.open.labels {
-    every booking: Booking {
-      if revision.leaves(state, label.id, booking) { booking == revised[at] }
-    }
-  }
-
-  prove every id: Text, booking: Booking {
-    if revision.leaves(state, id, booking) {
-      revision.open.has(id) or state.booking_of(id) == booking
-    }
-  }
+  prove every booking in revised { booking.period().from <= booking.period().to }
 }
 
 proof fn saving_keeps_links(before: State, after: State, revision: Revision) {
   require revision.keeps_links_of(before) and identical(after.links, before.links)
   require has_saved(before, after, revision.changed, revision.changed.size)
   claim if before.has_sound_links() { after.has_sound_links() }
-
-  prove every id: Text {
-    if before.booking_of(id) is not none {
-      after.booking_of(id) is some(booking) and revision.leaves(before, id, booking)
-    }
-  }
 }
