@@ -117,10 +117,11 @@ pub fn cancel(edit state: State, id: Str, now: Minute) {
 
   // A train that hasn't started never loses its leader, and no other link is touched.
   claim every other: Text {
-    if other != id and (old state).links.row(other) is some(link) {
-      state.links.row(other) == link
-        or (link.leader == id and state.booking_of(other) is some(it) and it.period().from < now)
-    }
+    other == id
+      or state.links.row(other) == (old state).links.row(other)
+      or ((old state).links.row(other)?.leader == id
+        and state.booking_of(other) is some(follower)
+        and follower.period().from < now)
   }
 
   period = error.found(state.bookings.get(id)).booking.period()
