@@ -1,9 +1,9 @@
 # Notes
 
 ## Open questions
-1. Should the limit of 366 days ahead apply to the end of a turnaround? It does now, with a 400, since
-   that time counts as the follower's `not_before`. So a chain may be any length, but can be booked
-   only a year ahead.
+1. What should happen when a train is made longer than a siding where it's planned to wait? Accepting
+   that would break rule 2, and giving it another path would break rules 5 and 16. So it's refused,
+   with 409 `siding_too_short`, and the planner still has to cancel that train and book it again.
 
 README.md gives the limits that the owner has accepted.
 
@@ -30,6 +30,8 @@ README.md gives the limits that the owner has accepted.
 14. No train is planned to leave before its leader has arrived and the turnaround has ended.
 15. Every link joins two stored trains of opposite loads, shows at both ends, and is its leader's
     only one. It's made with its follower, is never altered, and lasts until either train is deleted.
+16. Changing a train's length alters nothing else about that train, and no other booking.
+17. Only a planner or an admin changes a length. A delay report never does.
 
 ## Other rules
 Booking
@@ -49,6 +51,8 @@ Booking
   or `no_path`.
 - A leader can be canceled alone only once its follower has started, and `under_way` comes before
   `followed`. Canceling with followers takes the finished ones too.
+- A train's length can be changed until its current departure time has passed. After that, even the
+  length that it already has gets `already_started`, which comes before `siding_too_short`.
 - Bookings are listed in the order that they end, so a report between two pages can make the list
   repeat or skip one.
 
@@ -100,5 +104,5 @@ Limits
   takes 30 s. Reads and logins go on. A report counts from the minute when its turn comes.
 - 40 sidings, 2,000 open bookings, 100 delays in a report, and 60 characters in a name.
 - Lengths up to 20 km, running times up to 600 minutes, a penalty up to 120, and a margin of 1 to 120.
-- `not_before` up to 366 days ahead, maintenance up to 30 days, and each delay or turnaround up to
-  7 days.
+- `not_before` and the end of a new follower's turnaround up to 366 days ahead, maintenance up to
+  30 days, and each delay or turnaround up to 7 days.
