@@ -2,7 +2,7 @@
 import server/saved_state { Tx }
 import server/store
 import ./access { may_act_as }
-import ./booking { Booking, TurnaroundMinutes }
+import ./booking { Booking, Train, TurnaroundMinutes }
 import ./delays
 import ./line { Line, max_margin_minutes, Name }
 import ./minutes { Minute, minutes_per_day }
@@ -289,6 +289,14 @@ fn State.keeps_links_after(self, before: State) -> Bool {
     })
 }
 
+// Whether a train's length has changed, and nothing else in its row.
+fn is_length_change(old_row: Row?, new_row: Row?) -> Bool {
+  (some(was), some(row)) = (old_row, new_row) else return false
+  (:train(booked), :train(train)) = (was.booking, row.booking) else return false
+  train.length_m != booked.length_m
+    and row == Row { ..was, booking: :train(Train { ..booked, length_m: train.length_m }) }
+}
+
 pub State is saved_state.Stored {
   keeps_members = true
 
@@ -300,18 +308,30 @@ pub State is saved_state.Stored {
     )
 
     has_role = bookings.all_changes(before.bookings, (_, old_row, new_row) => {
-      is_move = old_row is not none and new_row is not none
+      is_move =
+        old_row is not none and new_row is not none and not is_length_change(old_row, new_row)
       may_act_as(tx.role, if is_move { :controller } else { :planner })
     })
 
-    tx.guard_rule("planners add and remove bookings, and controllers move them", has_role)
+    tx.guard_rule(
+      "planners book, cancel and change lengths, and controllers move bookings",
+      has_role,
+    )
 
     keeps_terms = bookings.all_changes(before.bookings, (_, old_row, new_row) => {
       (some(was), some(row)) = (old_row, new_row) else return true
-      safety.keeps_its_terms(was.booking, row.booking) and row.finish_by == was.finish_by
+      is_length_change(old_row, new_row)
+        or (safety.keeps_its_terms(was.booking, row.booking) and row.finish_by == was.finish_by)
     })
 
     tx.guard_rule("a move keeps what was booked and reported", keeps_terms)
+
+    is_length_changed_alone = bookings.all_changes(before.bookings, (id, old_row, new_row) => {
+      not is_length_change(old_row, new_row)
+        or bookings.all_changes(before.bookings, (other_id, _, _) => other_id == id)
+    })
+
+    tx.guard_rule("changing a length alters no other booking", is_length_changed_alone)
 
     are_links_fixed = links.all_changes(before.links, (id, old_link, new_link) => {
       was = old_link else return not before.bookings.has(id)

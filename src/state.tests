@@ -95,6 +95,50 @@ test "not even an admin can change a booking's finish_by" {
     == (finish_by == row.finish_by)
 }
 
+test "only a planner or an admin changes a length" {
+  (role, length_m) = (each(Role.all), each(1_999, 2_001))
+  expect is_allowed(role, state => state.put("a", non_stop_at(:loaded, 0, length_m)))
+    == (role != :controller)
+}
+
+test "not even an admin can change anything else together with a length" {
+  longer = Row { name: "x", booking: non_stop_at(:loaded, 0, 2_500) }
+  :train(train) = longer.booking else panic("it's a train")
+  var held = copy train
+  held.legs[1].ready = 30
+  altered = each(
+    Row { ..longer, name: "y" },
+    Row { ..longer, finish_by: 200 },
+    Row { ..longer, booking: non_stop_at(:loaded, 1, 2_500) },
+    Row { ..longer, booking: :train(held) },
+  )
+  expect not is_allowed(:admin, state => state.bookings.put("a", altered))
+}
+
+test "not even an admin can alter another booking together with a length" {
+  var before = State { line: sample_line() }
+  before.put("a", non_stop_at(:loaded, 0))
+  before.put("b", non_stop_at(:loaded, 200))
+  (other, changes_length) = (each(0..4), each(false, true))
+  expect changes_length != passes_rules(before, :admin, state => {
+    if changes_length { state.put("a", non_stop_at(:loaded, 0, 2_500)) }
+    match other {
+      0 => state.put("b", non_stop_at(:loaded, 210))
+      1 => state.put("b", non_stop_at(:loaded, 200, 2_500))
+      2 => state.put("c", non_stop_at(:loaded, 400))
+      else => state.bookings.remove("b")
+    }
+  })
+}
+
+test "not even an admin can make a train longer than a siding where it waits" {
+  times = [(0, 20), (30, 50), (50, 70), (70, 90)]  // It waits at Cedar.
+  length_m = each(1_500, 1_501)
+  expect (length_m == 1_500) == is_allowed_with(train_at(:empty, 1_000, times), :admin, state => {
+    state.put("a", train_at(:empty, length_m, times))
+  })
+}
+
 // The same for an admin, when an empty train "b" follows "a" with a turnaround of 30, from 160.
 fn is_allowed_with_link(make_edit: fn(edit State)) -> Bool {
   var before = State { line: sample_line() }
