@@ -1,8 +1,8 @@
 // What can be done to the stored plan, and why it may be refused.
 import error
-import ./booking { Booking }
+import ./booking { Booking, Train }
 import ./delays { DelayMinutes, Draft, Event, Leader }
-import ./line { Line, max_margin_minutes, Name }
+import ./line { Line, max_margin_minutes, Metres, Name }
 import ./minutes { end_of_time, Minute, minutes_per_day }
 import ./replan
 import ./safety
@@ -140,6 +140,26 @@ pub fn cancel(edit state: State, id: Str, now: Minute) {
 
   state.links.remove(id)
   state.bookings.remove(id)
+}
+
+// The train keeps its path, so it can't be made longer than a siding where it waits.
+pub fn change_length(edit state: State, id: Str, length_m: Metres, now: Minute) -> Row {
+  was = error.found(state.bookings.get(id))
+  :train(train) = was.booking else fail error.bad_request("Only a train has a length.")
+  if train.departure() < now {
+    fail error.conflict("That train has already started.", code: "already_started")
+  }
+
+  row = Row { ..was, booking: :train(Train { ..train, length_m }) }
+  if not safety.suits_line(line_of(state), row.booking) {
+    fail error.conflict(
+      "That train is planned to wait in a siding that's too short for that length.",
+      code: "siding_too_short",
+    )
+  }
+
+  state.bookings.put(id, row)
+  row
 }
 
 pub data Delay { booking_id: Text, event: Event, minutes: DelayMinutes }

@@ -222,6 +222,63 @@ test "whatever is booked, reported or canceled, every link holds" (seed: u64) {
   }
 }
 
+test "a length can be changed until the train's departure has passed" {
+  var state = chain_of_three()
+  expect change_length(edit state, "b", 2_500, now: 150).booking == non_stop_at(:empty, 150, 2_500)
+  expect change_length(edit state, "b", each(2_000, 2_500), now: 151) fails error.Error {
+    code: "already_started",
+    ..,
+  }
+}
+
+// The code that a change of length is refused with, or its status if that isn't 409.
+fn refusal_of_length(edit state: State, id: Str, length_m: Metres, now: Minute) -> Text? {
+  _ = change_length(edit state, id, length_m, now) catch refusal {
+    return if refusal.status == 409 { "{refusal.code}" } else { "{refusal.status}" }
+  }
+
+  none
+}
+
+fn expected_refusal(railway: Line, booking: Booking?, length_m: Metres, now: Minute) -> Text? {
+  found = booking else return "404"
+  if found is :crew(_) { return "400" }
+  if model.period_of(found).from < now { return "already_started" }
+  is_too_long = model.whereabouts(found).any(((place, _)) => {
+    place is :siding(siding) and railway.sidings[siding].length_m < length_m
+  })
+
+  if is_too_long { "siding_too_short" } else { none }
+}
+
+test "a length changes as the model says, and later reports plan with it" (seed: u64) {
+  var rng = random.new(seed), now = 0
+  railway = model.random_line(edit rng)
+  var state = random_state(edit rng, railway)
+  add_random_links(edit rng, edit state)
+  for _ in 0..6 {
+    now += rng.below(30)
+    var plan = stored(state)
+    for _ in 0..6 {
+      (id, length_m) = ("{rng.below(plan.size + 1)}", 1 + rng.below(5))
+      refusal = expected_refusal(railway, plan.get(id), length_m, now)
+      expect refusal_of_length(edit state, id, length_m, now) == refusal
+      if refusal is none and edit plan[id] is :train(train) { train.length_m = length_m }
+      expect stored(state) == plan
+    }
+
+    report = random_report(edit rng, state)
+    expected = expected_answer(railway, state, report, now)
+    expect send(edit state, report, now) == expected
+    expect lengths_in(stored(state)) == lengths_in(plan)
+    model.expect_safe(railway, stored(state).values())
+  }
+}
+
+fn lengths_in(plan: Map<Text, Booking>) -> List<Metres> {
+  plan.filter_map((_, booking) => if booking is :train(train) { train.length_m } else { none })
+}
+
 // This uses no drafts, only what was sent and the times that a controller sees before and after.
 test "a report changes the past only from its own event on, and slows only its own section" (
   seed: u64,
@@ -430,10 +487,11 @@ test "a revision no longer applies once the line or an open booking has changed"
   revision = revise(state, [Delay { booking_id: "a", event: :arrival(1), minutes: 5 }], now: 0)
   expect revision.still_applies_to(state)
 
-  match each(0..4) {
+  match each(0..5) {
     0 => set_line(edit state, Line { ..sample_line(), margin_minutes: 6 }, now: 0)
     1 => _ = book(edit state, "b", "x", crew_at(0, 0, 40, 50), none, now: 0)
     2 => cancel(edit state, "a", now: 0)
+    3 => _ = change_length(edit state, "a", 2_500, now: 0)
     else => save(edit state, revision)
   }
 
