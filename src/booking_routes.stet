@@ -18,6 +18,7 @@ pub fn add_routes(edit router: http.Router<Text>) {
   router.write("POST /maintenance", book_maintenance)
   router.read("GET /bookings", list)
   router.read("GET /bookings/:id", show)
+  router.write("PATCH /bookings/:id", change_length)
   router.write("DELETE /bookings/:id", cancel)
 }
 
@@ -143,6 +144,15 @@ fn list(_: SignedIn<Text>, request: Request, wanted: Wanted) -> BookingPage {
     page =
       rows.page(wanted.cursor, wanted.limit, (id, row) => views.of_booking(state, line, id, row))
     BookingPage { bookings: page.items, next: page.next }
+  })
+}
+
+data NewLength is Json { length_m: Metres }
+
+fn change_length(planner: Planner, request: Request, id: Str, new: NewLength) -> Response {
+  turns.write(request, planner.caller, (state, tx) => {
+    row = timetable.change_length(edit state, id, new.length_m, minutes.at_or_after(tx.now))
+    http.json_of(200, views.of_booking(state, timetable.line_of(state), id, row))
   })
 }
 
