@@ -1129,6 +1129,48 @@ test "a train whose departure is reported late hasn't started" with scenarios {
   })
 }
 
+test "a repeated change of length gets its first answer, and undoes no later one" with scenarios {
+  with_readme_line(team => {
+    l1 = book_named(team, "L1", "10:00")
+    keyed = team.planner.with_header("idempotency-key", "key")
+    reply = simulate(() => set_length(keyed, l1, 2_200))
+    if reply.end is :status(200) { expect length_of(team, l1) == 2_200 }
+    expect set_length(keyed, l1, 2_200).body == with_length(l1, 2_200)
+    expect set_length(keyed, l1, 2_300).text_at("error") == "key_reused"
+
+    expect set_length(team.planner, l1, 2_300).status() == 200
+    move_clock(90m)
+    expect set_length(keyed, l1, 2_200).body == with_length(l1, 2_200)
+    expect length_of(team, l1) == 2_300
+  })
+}
+
+test "a report and changes of length that arrive together all take effect" with scenarios {
+  with_chain((team, l1, e1, l2) => {
+    replies = simulate(only: [], () => tasks.map_index(3, i => match i {
+      0 => report(team.admin, [delay(l1, "arrival", "Birch", 20)])
+      1 => set_length(team.planner, l1, 2_500)
+      else => set_length(team.planner, e1, 2_600)
+    }))
+
+    expect replies.all(reply => reply.status() == 200) and runs(team) == late_chain
+    expect [l1, e1, l2].map(train => length_of(team, train)) == [2_500, 2_600, 2_400]
+  })
+}
+
+test "when a train grows as its siding shrinks, only one of them does" with scenarios {
+  with_crossing((team, _, e1) => {
+    short_sidings = team.admin.get("/line").body.replace("3000", "2500")
+    replies = simulate(only: [], () => tasks.map_index(2, i => match i {
+      0 => team.admin.put("/line", short_sidings)
+      else => set_length(team.planner, e1, 2_600)
+    }))
+
+    expect replies.map(reply => reply.status()).sorted() == [200, 409]
+    expect length_of(team, e1) <= team.planner.get("/line").int_at("sidings.1.length_m")
+  })
+}
+
 // Everyone works on the one railway, so a "customer" here is just a set of colleagues.
 fn set_up_colleagues(name: Str) -> Customer {
   admin = log_in("root")

@@ -1,11 +1,11 @@
-// Fills the plan with one chain on the longest line, puts all of it back by a week with one report,
-// and then cancels it with one request.
+// Fills the plan with one chain on the longest line, makes its first train as long as can be, puts
+// all of it back by a week with one report, and then cancels it with one request.
 import exec
 import json { Json }
 import web
 import ./support/built { Booked, Line, log_in, Section, Siding, start }
 
-data Run { departs: Moment, arrives: Moment }
+data Run { length_m: Int, departs: Moment, arrives: Moment }
 data Revision is Json { changed: List<Run> }
 data Page is Json { bookings: List<Booked> }
 
@@ -41,6 +41,9 @@ fn main() {
     last = api.post_json<Booked>("/trains", follower.finish()).id
   }
 
+  longest = web.Request { method: "PATCH", body: :json(`{"length_m":20000}`) }
+  _ = api.request("/bookings/{first.id}", longest)
+
   delay = json.object()
     .put("booking", first.id)
     .put("event", "departure")
@@ -54,7 +57,9 @@ fn main() {
 
   runs = json.decode<Revision>(reply.body).changed
   if runs.size != 2_000 { panic("the delay didn't reach the end of the chain") }
+  if runs[0].length_m != 20_000 { panic("the new length is lost") }
   for i in 1..runs.size {
+    if runs[i].length_m != 2_000 { panic("a follower's length has changed") }
     if runs[i].departs != runs[i - 1].arrives + 30m { panic("a turnaround isn't as booked") }
   }
 
