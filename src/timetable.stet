@@ -144,6 +144,23 @@ pub fn cancel(edit state: State, id: Str, now: Minute) {
 
 // The train keeps its path, so it can't be made longer than a siding where it waits.
 pub fn change_length(edit state: State, id: Str, length_m: Metres, now: Minute) -> Row {
+  claim if (old state).is_safe_at(now) { state.is_safe_at(now) }
+  claim if (old state).has_sound_links() { state.has_sound_links() }
+
+  // The train gets this length, and nothing else changes.
+  claim if succeeds {
+    (old state).bookings.row(id) is some(booked)
+      and booked.booking is :train(planned)
+      and result == Row { ..booked, booking: :train(Train { ..planned, length_m }) }
+      and state.bookings.row(id) == result
+  } else {
+    identical(state.bookings, old state.bookings)
+  }
+
+  claim state.bookings.differs_only_at(old state.bookings, id)
+  claim identical(state.links, old state.links) and state.line == old state.line
+  claim if (old state).is_safe_at(now) { succeeds == may_have_length(old state, id, length_m, now) }
+
   was = error.found(state.bookings.get(id))
   :train(train) = was.booking else fail error.bad_request("Only a train has a length.")
   if train.departure() < now {
@@ -160,6 +177,17 @@ pub fn change_length(edit state: State, id: Str, length_m: Metres, now: Minute) 
 
   state.bookings.put(id, row)
   row
+}
+
+// Whether it's a train whose run is still to come, and each siding where it waits holds that length.
+spec fn may_have_length(state: State, id: Str, length_m: Int, now: Int) -> Bool {
+  state.booking_of(id) is some(booking)
+    and booking is :train(_)
+    and now <= booking.period().from <= booking.period().to
+    and state.line is some(line)
+    and every position, siding in line.sidings {
+      booking.stops_in(position) is none or length_m <= siding.length_m
+    }
 }
 
 pub data Delay { booking_id: Text, event: Event, minutes: DelayMinutes }
