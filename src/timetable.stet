@@ -179,7 +179,8 @@ pub fn change_length(edit state: State, id: Str, length_m: Metres, now: Minute) 
   row
 }
 
-// Whether it's a train whose run is still to come, and each siding where it waits holds that length.
+// Whether it's a train whose run is still to come, and each siding where it waits holds that
+// length.
 spec fn may_have_length(state: State, id: Str, length_m: Int, now: Int) -> Bool {
   state.booking_of(id) is some(booking)
     and booking is :train(_)
@@ -229,6 +230,15 @@ pub spec fn Revision.keeps_links_of(self, state: State) -> Bool {
   }
 }
 
+// Whether each changed booking is as long as the stored one.
+pub spec fn Revision.keeps_lengths_of(self, state: State) -> Bool {
+  every (label, booking) in @changed { length_of(booking) == length_of(state.booking_of(label.id)) }
+}
+
+spec fn length_of(booking: Booking?) -> Metres? {
+  if booking is some(:train(train)) { train.length_m } else { none }
+}
+
 // Whether this is what the booking with that id would be, once the revision is saved.
 spec fn Revision.leaves(self, state: State, id: Str, booking: Booking) -> Bool {
   if not changes(@changed, id) { return state.booking_of(id) == booking }
@@ -248,6 +258,7 @@ spec fn is_known_stop(state: State, reported: [Delay], id: Str, siding: Int) -> 
 
 pub fn revise(state: State, reported: [Delay], now: Minute) -> Revision {
   claim if succeeds and state.is_safe_at(now) { result.is_safe_for(state) }
+  claim if succeeds and state.is_safe_at(now) { result.keeps_lengths_of(state) }
   claim if succeeds and state.is_safe_at(now) and state.has_sound_links() {
     result.keeps_links_of(state)
   }
@@ -359,6 +370,12 @@ pub fn save(edit state: State, revision: Revision) {
   }
 
   claim every id: Text { state.finish_by_of(id) == (old state).finish_by_of(id) }
+  claim if revision.keeps_lengths_of(old state) {
+    every id: Text {
+      length_of(state.booking_of(id)) == length_of((old state).booking_of(id))
+    }
+  }
+
   claim identical(state.links, old state.links)
   claim if (old state).has_sound_links() and revision.keeps_links_of(old state) {
     state.has_sound_links()
