@@ -63,3 +63,64 @@ The owner has already accepted these limits, and they work as README.md and NOTE
 - About 120 plans of 40 sidings and up to 2,000 trains, for time.
 
 Not tried: data from older builds, damaged data files, and how often `no_safe_plan` misses a plan.
+
+## 2027-01-08, of e43e9a1
+A second review of the same code, where the first didn't look. One more bug, which needs the same very
+busy plan. The bug above is still open. No unsafe plan or panic was seen.
+
+### Bug: repeating a saved report under its key can get 503 every time
+Input, all within the limits in NOTES.md:
+1. Set the line of 41 sections from the bug above.
+2. Book A, loaded and of 2,000 m, from the next midnight.
+3. Book T0 to T1998 as above, except that T*i* has a `not_before` of 10,140 + 7*i* minutes after that
+   midnight. So they begin a week and an hour after A.
+4. Report A's `arrival` at S2 as 10,080 minutes late, with `Idempotency-Key: k1`. That gets 200 in
+   0.1 s, is saved, and changes only A.
+5. Send the same request with the same key, as a client would if the reply had been lost.
+
+The right answer to step 5 is 409 `already_done`, at once. README.md promises that for a repeat whose
+first reply was over 1 MB, and this one was 1.2 MB. There's nothing left to work out.
+
+The program answered 503 `unavailable` with `Retry-After: 1`, after 30.0 s, on each of three tries. A
+`PATCH` sent during each took 29 s. The delay wasn't counted twice, but the caller is told to try again
+and never that it was saved. In the plan of the bug above, a saved delay of 5 days did get
+`already_done` when it was repeated, but only after 17 to 20 s. The times depend on the machine.
+
+### For the owner to decide
+These follow README.md or NOTES.md, but could hurt a user.
+- **A minute's delay can hold up every empty train for hours, with no crew involved.** On README.md's
+  example line, book L1, E1, L2, E2 and so on to E20, in that order, each of 2,400 m and from 10:00
+  tomorrow. Report E1's arrival at the mine 1 minute late. Loaded trains go first, so E1 is planned to
+  stand in Ash for 18 hours, and arrives 19 hours late. No other empty train leaves the port until the
+  next morning, and each is at least 8 hours late. That's saved, and can't be taken back. A minute each
+  would do: if the 38 trains after E1 are reported as leaving 1 minute late in the same report, none
+  arrives more than a minute late. With 200 trains, E1 loses four days.
+- **`no_safe_plan` can miss a plan with only three trains out.** Take sections of 4/4, 3/1, 6/4 and 4/2
+  minutes (loaded/empty), sidings S1 to S3 of 3,000 m on no slope, a margin of 1 and a penalty of 2.
+  Book L1 from 10:06, E1 from 10:05 and L2 from 10:00, in that order and each of 2,400 m. At 10:08:30,
+  report E1's arrival at S2 as 6 minutes late. That's refused, and names L2 and E1. It's accepted if L1
+  is also reported 10 minutes late leaving S1. So the train to hold is the one that wasn't named.
+- **Such misses were about three times as common as README.md's 1 in 4,000,** on lines of 4 to 40
+  sidings. A separate search found a plan for 10 of 13,173 refusals, and gave up on 38 more. With 40
+  sidings it found one for 2 of 191, and gave up on 13.
+- **A report may have only one delay for each booking,** and otherwise gets 400. Neither README.md nor
+  NOTES.md says so, though a refusal asks for all of the delays together.
+
+### What else was tried
+- Data from four older builds, one for each stored format, upgraded directly and step by step, after a
+  stop or a kill. Every booking, meeting and account was shown as before, and later reports kept the
+  earlier ones. The oldest build refuses the new data.
+- Each data file removed, emptied, cut short or altered. After a clean stop, the server either refused
+  to start or lost nothing. After a kill, a journal that was then cut short looks like a torn write, so
+  it starts without the later bookings and logs a warning. That's the store's way.
+- The data folder reached through a link, and swapped for a copy while in use. One more booking was
+  confirmed into the moved folder, and from half a second later writes got 503.
+- Two admins removing each other at once, accounts removed while their changes were waiting or being
+  worked out, a change of password, odd account names, and a stop during a report.
+- 24 plans of 2,000 trains at 11 to 46 a day, ten of them of round trips, with delays from a minute to a
+  week. The slowest report took under 5 s, and `GET /meetings` and `PUT /line` about 0.2 s at most.
+
+The count of misses came from a copy of the program that takes the time from the report, and saves no
+revision. Everything else, including the three trains, was seen in the committed program.
+
+Not tried: a full disk, and a clock that goes back.
