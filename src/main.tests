@@ -503,11 +503,51 @@ test "a delay that fits the plan doesn't give its train priority" with scenarios
   })
 }
 
-test "a delay that misses fitting by a minute is revised by priority" with scenarios {
+test "a delay that misses fitting by a minute holds each train for a minute" with scenarios {
   with_loaded_train_waiting((team, loaded, empty) => {
     expect report(team.controller, [delay(loaded, "departure", "mine", 1)]).status() == 200
-    expect times_of(team, loaded) == "10:06, Ash 10:36, Birch 11:06, 11:36"
-    expect times_of(team, empty) == "10:41, Birch 11:01-11:11, Ash 11:31, 11:51"
+    expect times_of(team, empty) == "10:01, Birch 10:21, Ash 10:41, 11:01"
+    expect times_of(team, loaded) == "10:06, Ash 10:36-10:46, Birch 11:24, 11:54"
+  })
+}
+
+test "a minute's delay costs a queue of trains a minute each, even once it's moving"
+    with scenarios {
+  with_readme_line(team => {
+    booked = List.filled_by(40, i => book_named(team, "{["L", "E"][i % 2]}{i / 2 + 1}", "10:00"))
+    move_clock(each(0m, 159m))  // The second is 11:40, when E1 and E2 are on the line.
+    expect report(team.controller, [delay(booked[1], "arrival", "mine", 1)]).status() == 200
+
+    expect is_unchanged(team, booked[0])
+    for train in booked[1..] {
+      stored = team.planner.get("/bookings/{train.text_at("id")}")
+      expect moment(stored.text_at("arrives")) == moment(train.text_at("arrives")) + 1m
+    }
+
+    expect times_of(team, booked[1]) == "10:35, Birch 10:55-11:05, Ash 11:25, 11:46"
+    expect times_of(team, booked[2]) == "11:51, Ash 12:21, Birch 12:51, 13:21"
+    expect times_of(team, booked[3]) == "11:35, Birch 11:55, Ash 12:15-12:26, 12:46"
+  })
+}
+
+test "a train that's a minute late keeps its turn before a month's work" with scenarios {
+  with_readme_line(team => {
+    loaded = book_named(team, "L1", "10:00")
+    work = `{"name":"Relaying","from":"Birch","to":"port","minutes":43200,"not_before":"2027-03-01T11:35:00Z"}`
+    expect team.planner.post("/maintenance", work).text_at("starts") == today("11:35")
+
+    revision = report(team.controller, [delay(loaded, "departure", "mine", 1)])
+    expect times_of(team, loaded) == "10:01, Ash 10:31, Birch 11:01, 11:31"
+    expect revision.text_at("changed.1.starts") == today("11:36")
+    expect revision.text_at("changed.1.ends") == "2027-03-31T11:36:00Z"
+  })
+}
+
+test "a delay is revised by priority if holding would lose more" with scenarios {
+  with_crossing((team, loaded, empty) => {
+    expect report(team.controller, [delay(loaded, "arrival", "Ash", 60)]).status() == 200
+    expect times_of(team, loaded) == "10:00, Ash 11:30, Birch 12:00, 12:30"
+    expect times_of(team, empty) == "10:45, Birch 11:05, Ash 11:25-11:35, 11:55"
   })
 }
 
