@@ -1,11 +1,7 @@
 # Notes
 
 ## Open questions
-1. What should happen when a train is made longer than a siding where it's planned to wait? Accepting
-   that would break rule 2, and giving it another path would break rules 5 and 16. So it's refused,
-   with 409 `siding_too_short`, and the planner still has to cancel that train and book it again.
-
-README.md gives the limits that the owner has accepted.
+None. README.md gives the limits that the owner has accepted.
 
 ## Rules that must always hold
 1. No two bookings are on one section at the same time, or within the safety margin of each other.
@@ -32,6 +28,9 @@ README.md gives the limits that the owner has accepted.
     only one. It's made with its follower, is never altered, and lasts until either train is deleted.
 16. Changing a train's length alters nothing else about that train, and no other booking.
 17. Only a planner or an admin changes a length. A delay report never does.
+18. A report that doesn't fit is never refused for want of a safe plan if it has a held plan, and
+    never loses more minutes than that plan.
+19. A held plan keeps every rule above, and moves nothing more than it must.
 
 ## Other rules
 Booking
@@ -79,7 +78,17 @@ Delays
   started. Nothing gives way, and each late train gets the best path through free track, so it ends
   no later than on its way on. If another train then frees track that it can use, it does so, which
   counts as dropping a wait.
-- If a report doesn't fit, whatever is on the line is planned first, and then what hasn't started.
+- In the *held plan*, every booking keeps its planned or reported stops, each of a minute at least,
+  and its turn on every section and siding. It only starts later, or leaves a stop later, by the least
+  that keeps the delays, safety and every turnaround. If anything before now would have to change, or
+  no such times exist, there's no held plan.
+- Turns are those of the plan before the report, and a reported stop takes its turn in the siding from
+  when the train was to pass it. A late train has gone its way on until now, so it keeps only the
+  stops that it hasn't already run past.
+- A report that doesn't fit gets its held plan if revising by priority is refused, or loses more
+  minutes. Minutes lost are the sum, over all bookings, of the new end minus the old. The rules on
+  priority, best new paths and needless waits don't apply to a held plan.
+- In *revising by priority*, whatever is on the line is planned first, and then what hasn't started.
   Within each, the order is crews, loaded trains and empty ones, unless that would strand a train. A
   new path is the best one when its turn comes, and isn't looked at again if another train then drops
   a needless wait.

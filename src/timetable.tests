@@ -2,6 +2,7 @@ import random
 import ./booking { Load }
 import ./delays { DelayError }
 import ./draws
+import ./held_model
 import ./minutes { end_of_time }
 import ./model
 import ./revision_model
@@ -101,7 +102,16 @@ fn expected_answer(railway: Line, state: State, report: [Delay], now: Minute) ->
   }
 
   drafts = by_id.values()
-  match revision_model.outcome_of(railway, drafts) {
+  before = ids.map(id => plan[id])
+  var outcome = revision_model.outcome_of(railway, drafts)
+  if not revision_model.fits(railway, drafts)
+      and held_model.held_plan(railway, before, drafts) is some(held) {
+    is_better = not (outcome is :revised(other)
+      and held_model.minutes_lost(before, other) <= held_model.minutes_lost(before, held))
+    if is_better { outcome = :revised(held) }
+  }
+
+  match outcome {
     :revised(bookings) =>
       :saved(Map.of_pairs(List.filled_by(ids.size, at => (ids[at], bookings[at]))))
     :cut_short(positions) => :no_safe_plan(positions.map(at => ids[at]))
@@ -459,6 +469,26 @@ test "a report that fits is accepted, and nothing ends later than it has to" {
 
   expect (refused, put_back) == (0, 0)
   expect fitting >= 1_000
+}
+
+// This uses no model. The whole plan could be put back by the delay, so that's the most it may
+// cost.
+test "before anything starts, a delay costs no more than its minutes for each booking" (seed: u64) {
+  var rng = random.new(seed)
+  railway = model.random_line(edit rng)
+  var state = random_state(edit rng, railway)
+  add_random_links(edit rng, edit state)
+  for _ in 0..12 {
+    (before, delay) = (stored(state), random_report(edit rng, state)[0])
+    if is_new_stop(before[delay.booking_id], delay.event) { continue }
+    :saved(after) = send(edit state, [delay], now: 0) else panic("it was refused")
+    expect held_model.minutes_lost(before.values(), after.values()) <= delay.minutes * before.size
+  }
+}
+
+fn is_new_stop(booking: Booking, event: Event) -> Bool {
+  events = model.events_of(booking)
+  event is :departure(place) and events.get(:arrival(place)) == events[event]
 }
 
 fn keeps_turnarounds(state: State, plan: Map<Text, Booking>) -> Bool {
