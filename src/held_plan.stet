@@ -146,8 +146,16 @@ fn Runs.end_of(self, at: Int) -> Mark {
 // How long each run has to be held. Returns none if some runs are each waiting for another, as when
 // two trains have to stand in the siding where one was to pass the other.
 fn least_holds(count: Size, precedences: [Precedence]) -> List<Int>? {
+  claim if result is some(holds) { are_not_too_long(holds, precedences) }
+
   var waits_for = List.filled(count, List<Precedence>())
-  for precedence in precedences { waits_for[precedence.second].push(precedence) }
+  for precedence in precedences {
+    invariant every run, list in waits_for {
+      every it in list { it.second == run and precedences.has(it) }
+    }
+
+    waits_for[precedence.second].push(precedence)
+  }
 
   order = Graph.of_lists(waits_for.map(list => list.map(precedence => precedence.first)))
       .reverse_toposort() catch graph.Cycle(_) {
@@ -156,12 +164,33 @@ fn least_holds(count: Size, precedences: [Precedence]) -> List<Int>? {
 
   var holds = List.filled(count, 0)
   for run in order {
+    invariant are_not_too_long(holds, precedences)
+
     for Precedence { first, slack, .. } in waits_for[run] {
+      invariant are_not_too_long(holds, precedences)
+
       holds[run] = max(holds[run], holds[first] - slack)
     }
   }
 
   holds
+}
+
+// Whether no run could be held for less, however the others were held.
+spec fn are_not_too_long(holds: [Int], precedences: [Precedence]) -> Bool {
+  every other: List<Int> {
+    if other.size == holds.size and would_do(other, precedences) {
+      every run, hold in holds { hold <= other[run] }
+    }
+  }
+}
+
+spec fn would_do(holds: [Int], precedences: [Precedence]) -> Bool {
+  (every hold in holds { hold >= 0 }) and every it in precedences {
+    holds.get(it.first) is some(first)
+      and holds.get(it.second) is some(second)
+      and first - it.slack <= second
+  }
 }
 
 fn Runs.held_booking(self, at: Int, holds: [Int]) -> Booking {
@@ -179,6 +208,15 @@ fn Runs.held_booking(self, at: Int, holds: [Int]) -> Booking {
 }
 
 fn keeps_the_past(line: Line, draft: Draft, held: Booking) -> Bool {
+  claim every track in 0..line.track_count() {
+    every minute: Int {
+      if result {
+        held.is_committed_to(track, minute, draft.cutoff)
+          == draft.booking.is_committed_to(track, minute, draft.cutoff)
+      }
+    }
+  }
+
   every track in 0..line.track_count() {
     held.time_begun_on(track, draft.cutoff) == draft.booking.time_begun_on(track, draft.cutoff)
   }
@@ -186,6 +224,23 @@ fn keeps_the_past(line: Line, draft: Draft, held: Booking) -> Bool {
 
 // The proofs rest on this check, and not on how the holds were found.
 fn keeps_every_rule(line: Line, drafts: [Draft], held: [Booking]) -> Bool {
+  claim if result and held.size == drafts.size {
+    safety.is_safe(line, held) and replan.keep_turnarounds(drafts, held)
+  }
+
+  claim if result and held.size == drafts.size {
+    every at, draft in drafts {
+      safety.keeps_its_terms(draft.booking, held[at])
+        and draft.booking.period().from <= held[at].period().from
+    }
+  }
+
+  prove every booking in held {
+    if safety.fits_line(line, booking) { safety.keeps_to_period(booking) }
+  } by {
+    if safety.fits_line(line, booking) { safety.a_suitable_booking_does_no_harm(line, booking) }
+  }
+
   every at, draft in drafts {
     departure = held[at].period().from
     safety.is_safe_among(line, held, at)

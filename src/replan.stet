@@ -126,7 +126,7 @@ fn leaves_too_soon(drafts: [Draft], draft: Draft) -> Bool {
   draft.booking.period().from < arrival + leader.turnaround_minutes
 }
 
-fn does_report_fit(line: Line, drafts: [Draft]) -> Bool {
+pub fn does_report_fit(line: Line, drafts: [Draft]) -> Bool {
   claim if are_sound(line, drafts) { result == fit_together(line, drafts) }
 
   bookings = drafts.map(draft => draft.booking)

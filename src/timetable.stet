@@ -2,6 +2,7 @@
 import error
 import ./booking { Booking, Train }
 import ./delays { DelayMinutes, Draft, Event, Leader }
+import ./held_plan
 import ./line { Line, max_margin_minutes, Metres, Name }
 import ./minutes { end_of_time, Minute, minutes_per_day }
 import ./replan
@@ -202,6 +203,7 @@ pub type Revision {
   open: Excerpt,
   now: Minute,
   pub readonly changed: List<(Label, Booking)>,
+  pub readonly minutes_lost: Int,
 }
 
 // Whether the plan is still safe with the changed bookings in place of the stored ones.
@@ -249,6 +251,26 @@ spec fn changes(changed: [(Label, Booking)], id: Str) -> Bool {
   any (label, _) in changed { label.id == id }
 }
 
+// Whether no train is said to have made a stop that nobody planned or reported.
+spec fn Revision.invents_no_stop(self, state: State, reported: [Delay], now: Int) -> Bool {
+  every (label, booking) in @changed {
+    every siding: Int {
+      if booking.stops_in(siding) is some(minute) and minute < now {
+        is_known_stop(state, reported, label.id, siding)
+      }
+    }
+  }
+}
+
+spec fn Revision.keeps_the_rules(self, state: State, reported: [Delay], now: Int) -> Bool {
+  if state.is_safe_at(now) {
+    @is_safe_for(state)
+      and @keeps_lengths_of(state)
+      and @invents_no_stop(state, reported, now)
+      and (not state.has_sound_links() or @keeps_links_of(state))
+  }
+}
+
 spec fn is_known_stop(state: State, reported: [Delay], id: Str, siding: Int) -> Bool {
   (state.booking_of(id) is some(planned) and planned.stops_in(siding) is not none)
     or any delay in reported {
@@ -256,6 +278,7 @@ spec fn is_known_stop(state: State, reported: [Delay], id: Str, siding: Int) -> 
     }
 }
 
+// A report that doesn't fit gets its held plan, unless revising by priority loses no more.
 pub fn revise(state: State, reported: [Delay], now: Minute) -> Revision {
   claim if succeeds and state.is_safe_at(now) { result.is_safe_for(state) }
   claim if succeeds and state.is_safe_at(now) { result.keeps_lengths_of(state) }
@@ -263,16 +286,42 @@ pub fn revise(state: State, reported: [Delay], now: Minute) -> Revision {
     result.keeps_links_of(state)
   }
 
-  // No train is said to have made a stop that nobody planned or reported.
-  claim if succeeds and state.is_safe_at(now) {
-    every (label, booking) in result.changed {
-      every siding: Int {
-        if booking.stops_in(siding) is some(minute) and minute < now {
-          is_known_stop(state, reported, label.id, siding)
-        }
-      }
+  claim if succeeds and state.is_safe_at(now) { result.invents_no_stop(state, reported, now) }
+
+  claim if (hold(state, reported, now) catch _ { none }) is some(held) {
+    succeeds and result.minutes_lost <= held.minutes_lost
+  }
+
+  held = hold(state, reported, now) else return replan_after(state, reported, now)
+  by_priority = replan_after(state, reported, now) catch _ { return held }
+  if held.minutes_lost < by_priority.minutes_lost { held } else { by_priority }
+}
+
+// Returns none if the report fits, or has no held plan.
+pub fn hold(state: State, reported: [Delay], now: Minute) -> Revision? {
+  claim if succeeds and result is some(held) { held.keeps_the_rules(state, reported, now) }
+
+  line = line_of(state)
+  open = state.open_bookings(now)
+  drafts = with_leaders(state, open, drafts_of(state, line, open, reported, now))
+  if replan.does_report_fit(line, drafts) { return none }
+
+  held = try held_plan.find(line, open.bookings, drafts)
+  revision = Revision.of(line, open, held, now)
+  proof {
+    if state.is_safe_at(now) {
+      stored_bookings_are_safe(state, line, now, open, now - 26 * 60)
+      a_revision_is_safe_to_save(state, revision, held)
+      a_revision_invents_no_stop(line, drafts, held, now)
+      if state.has_sound_links() { a_revision_keeps_links(state, revision, drafts, held) }
     }
   }
+
+  revision
+}
+
+fn replan_after(state: State, reported: [Delay], now: Minute) -> Revision {
+  claim if succeeds { result.keeps_the_rules(state, reported, now) }
 
   line = line_of(state)
   open = state.open_bookings(now)
@@ -292,7 +341,7 @@ pub fn revise(state: State, reported: [Delay], now: Minute) -> Revision {
     }
   }
 
-  revision = Revision { line, changed: differences(open, revised), open, now }
+  revision = Revision.of(line, open, revised, now)
   proof {
     if state.is_safe_at(now) {
       a_revision_is_safe_to_save(state, revision, revised)
@@ -302,6 +351,14 @@ pub fn revise(state: State, reported: [Delay], now: Minute) -> Revision {
   }
 
   revision
+}
+
+fn Revision.of(line: Line, open: Excerpt, revised: [Booking], now: Minute) -> Revision {
+  claim result.line == line and result.open == open and result.now == now
+  claim are_differences(result.changed, open, revised, open.labels.size)
+
+  minutes_lost = revised.sum(it => it.period().to) - open.bookings.sum(it => it.period().to)
+  Revision { line, changed: differences(open, revised), open, now, minutes_lost }
 }
 
 fn drafts_of(
