@@ -87,7 +87,8 @@ Delays
   stops that it hasn't already run past.
 - A report that doesn't fit gets its held plan if revising by priority is refused, or loses more
   minutes. Minutes lost are the sum, over all bookings, of the new end minus the old. The rules on
-  priority, best new paths and needless waits don't apply to a held plan.
+  priority, best new paths and needless waits don't apply to a held plan. If revising by priority
+  hasn't finished after 5 s, the held plan is saved without comparing the two.
 - In *revising by priority*, whatever is on the line is planned first, and then what hasn't started.
   Within each, the order is crews, loaded trains and empty ones, unless that would strand a train. A
   new path is the best one when its turn comes, and isn't looked at again if another train then drops

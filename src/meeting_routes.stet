@@ -1,6 +1,7 @@
 // The list of meeting places, and the reports of delays that revise it.
 import error
 import json { Json }
+import tasks
 import server/http { Request, Response, SignedIn }
 import server/verbs { Verbs }
 import ./access { Controller }
@@ -60,9 +61,28 @@ fn SentDelay.on(self, line: Line) -> Delay {
   }
 }
 
-fn Report.revision_of(self, state: State, now: Minute) -> Revision {
+fn Report.delays_in(self, state: State) -> List<Delay> {
   line = timetable.line_of(state)
-  timetable.revise(state, @delays.map(delay => delay.on(line)), now)
+  @delays.map(delay => delay.on(line))
+}
+
+fn Report.revision_of(self, state: State, now: Minute) -> Revision {
+  timetable.revise(state, @delays_in(state), now)
+}
+
+// How long revising by priority may take before a held plan is saved without comparing the two.
+// That leaves time to save a full plan and answer within 10 s.
+const comparing_limit = 5s
+
+// Returns none if the report is refused.
+fn Report.work_out(self, request: Request, now: Minute) -> Revision? {
+  held =
+    database.read(request, state => timetable.hold(state, @delays_in(state), now) catch _ { none })
+  tasks.limit_waits(if held is none { forever } else { comparing_limit }, () => {
+    database.read(request, state => some(@revision_of(state, now)) catch _ { none })
+  }) catch out_of_time {
+    held else fail out_of_time
+  }
 }
 
 fn report(controller: Controller, request: Request, sent: Report) -> Response {
@@ -73,7 +93,7 @@ fn save_report(turn: Turn, controller: Controller, request: Request, sent: Repor
   // A long delay in a full plan takes seconds to work out, which is too long for a change. Any
   // refusal is left to the change, since a repeated request has to get its first answer.
   now = minutes.at_or_after(Clock.now())
-  prepared = database.read(request, state => some(sent.revision_of(state, now)) catch _ { none })
+  prepared = sent.work_out(request, now)
 
   turn.write(request, controller.caller, (state, _) => {
     // An earlier change may have been saved after its request gave up waiting for the disk.

@@ -19,5 +19,10 @@ fn main() {
     panic("a train isn't exactly a week later")
   }
 
+  // An hour more is quick to revise by priority, which loses less than holding every train again.
+  again = json.decode<Revision>(busy.report(api, trains[0], "S2", 60, limit: 10s).body)
+  lost = again.changed.sum(train => (train.arrives - arrivals[train.id]).seconds() / 60)
+  if lost >= 60 * 2_000 { panic("the two plans weren't compared") }
+
   if exec.stop(server, :term, 10s) is not :exited(0) { panic("the server didn't stop cleanly") }
 }
