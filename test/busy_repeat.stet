@@ -1,0 +1,26 @@
+// Repeats a saved report in a very busy plan, where the same delay again would be slow to work out.
+import exec
+import json
+import ./support/built { log_in, start }
+import ./support/busy { Revision, Traffic, Train }
+
+fn main() {
+  server = start()
+  api = log_in()
+  midnight = busy.next_midnight()
+  Traffic {}.set_line(api)
+  late = Traffic {}.book(api, 1, midnight)[0]
+  _ = Traffic {}.book(api, 1_999, midnight + 1m * 10_140)
+
+  key: List<(Str, Str)> = [("idempotency-key", "k1")]
+  first = json.decode<Revision>(busy.report(api, late, "S2", 10_080, limit: 10s, key).body)
+  if first.changed.map(train => train.id) != [late.id] { panic("another train was changed") }
+
+  repeat = busy.report(api, late, "S2", 10_080, limit: 1s, key)
+  if repeat.status != 409 or not repeat.body.contains("already_done") {
+    panic("the repeat wasn't told that the report is saved")
+  }
+
+  if api.get_json<Train>("/bookings/{late.id}") != first.changed[0] { panic("it counted twice") }
+  if exec.stop(server, :term, 10s) is not :exited(0) { panic("the server didn't stop cleanly") }
+}
