@@ -379,6 +379,36 @@ test "delays and a booking that arrive together all take effect" with scenarios 
   })
 }
 
+test "whatever fails, copies of a report under one key count once, and get one answer"
+    with scenarios {
+  with_readme_line(team => {
+    late = [delay(book_named(team, "L1", "10:00"), "arrival", "port", 10)]
+    keyed = team.controller.with_header("idempotency-key", "key")
+    replies = simulate(() => tasks.map_index(2, _ => report(keyed, late)))
+
+    last = report(keyed, late)
+    expect last.text_at("changed.0.arrives") == today("11:40") and runs(team) == ["L1 10:00-11:40"]
+    for reply in replies {
+      if reply.end is :status(200) { expect reply.body == last.body }
+    }
+  })
+}
+
+test "a refused report leaves its key free, and a saved one is never refused later" with scenarios {
+  with_chain((team, l1, _, _) => {
+    keyed = team.controller.with_header("idempotency-key", "key")
+    expect report(keyed, [delay(l1, "finish", none, 20)]).text_at("error") == "no_such_event"
+    late = [delay(l1, "arrival", "Birch", 20)]
+    first = report(keyed, late)
+    expect first.status() == 200
+
+    move_clock(4h)  // E1 has started, so the same delay again would be refused.
+    expect report(keyed, late).body == first.body
+    expect report(keyed, [delay(l1, "arrival", "Birch", 5)]).text_at("error") == "key_reused"
+    expect runs(team) == late_chain
+  })
+}
+
 // Sets a line with these loaded and empty minutes, whose sidings all hold a train of 2,400 m.
 fn set_line(team: Team, minutes: [(Int, Int)], slope: Str?, penalty: Int) {
   described = line.Line {

@@ -3,6 +3,7 @@ import error
 import json { Json }
 import tasks
 import server/http { Request, Response, SignedIn }
+import server/saved_state
 import server/verbs { Verbs }
 import ./access { Controller }
 import ./delays { DelayError, DelayMinutes }
@@ -86,6 +87,10 @@ fn Report.work_out(self, request: Request, now: Minute) -> Revision? {
 }
 
 fn report(controller: Controller, request: Request, sent: Report) -> Response {
+  // Nothing is worked out until the store has seen the request, and could have answered a repeat.
+  claim before timetable.hold(_, _, _) { saved_state.Database.write called }
+  claim before timetable.revise(_, _, _) { saved_state.Database.write called }
+
   in_turn(turn => save_report(turn, controller, request, sent))
 }
 

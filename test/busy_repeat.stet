@@ -1,6 +1,8 @@
 // Repeats a saved report in a very busy plan, where the same delay again would be slow to work out.
 import exec
 import json
+import tasks
+import web
 import ./support/built { log_in, start }
 import ./support/busy { Revision, Traffic, Train }
 
@@ -22,5 +24,16 @@ fn main() {
   }
 
   if api.get_json<Train>("/bookings/{late.id}") != first.changed[0] { panic("it counted twice") }
+
+  // Nor do several repeats hold up a change that's sent with them.
+  change = web.Request { method: "PATCH", body: :json(`{"length_m":1000}`), timeout: 1s }
+  tasks.each_index(5, i => {
+    if i == 4 {
+      _ = api.request("/bookings/{late.id}", change)
+    } else if busy.report(api, late, "S2", 10_080, limit: 1s, key).status != 409 {
+      panic("a repeat wasn't told that the report is saved")
+    }
+  })
+
   if exec.stop(server, :term, 10s) is not :exited(0) { panic("the server didn't stop cleanly") }
 }
