@@ -31,6 +31,7 @@ None. README.md gives the limits that the owner has accepted.
 18. A report that doesn't fit is never refused for want of a safe plan if it has a held plan, and
     never loses more minutes than that plan.
 19. A held plan keeps every rule above, and moves nothing more than it must.
+20. Repeating a saved report under its key changes nothing, and doesn't hold up other changes.
 
 ## Other rules
 Booking

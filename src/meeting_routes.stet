@@ -91,12 +91,12 @@ fn report(controller: Controller, request: Request, sent: Report) -> Response {
   claim before timetable.hold(_, _, _) { saved_state.Database.write called }
   claim before timetable.revise(_, _, _) { saved_state.Database.write called }
 
-  in_turn(turn => save_report(turn, controller, request, sent))
+  in_turn(request, controller.caller, turn => save_report(turn, controller, request, sent))
 }
 
 fn save_report(turn: Turn, controller: Controller, request: Request, sent: Report) -> Response {
   // A long delay in a full plan takes seconds to work out, which is too long for a change. Any
-  // refusal is left to the change, since a repeated request has to get its first answer.
+  // refusal is left to the change, which sees the plan as it finally is.
   now = minutes.at_or_after(Clock.now())
   prepared = sent.work_out(request, now)
 

@@ -12,7 +12,27 @@ pub locked port Turns = semaphore.Semaphore
 // No other request changes the plan while this is held.
 pub check Turn {}
 
-pub fn in_turn(work: fn(Turn) -> Response fails error.Error) -> Response {
+// For a change that has something to work out first. A repeat of a saved request skips `work`.
+pub fn in_turn(
+  request: Request,
+  by: any Author,
+  work: fn(Turn) -> Response fails error.Error,
+) -> Response {
+  take_turn(turn => answer_if_repeated(request, by) else work(turn))
+}
+
+// The store looks at an idempotency key only in a write. One that's rolled back and rejected leaves
+// the key unused, and lets the request write again.
+fn answer_if_repeated(request: Request, by: any Author) -> Response? {
+  answer = database.write(request, by, (_, tx) => {
+    tx.rollback()
+    http.empty(412)
+  })
+
+  if answer.status == 412 { none } else { answer }
+}
+
+fn take_turn(work: fn(Turn) -> Response fails error.Error) -> Response {
   semaphore.with_permit(Turns, () => work(Turn {})) catch tasks.CancelReason(_) {
     fail error.unavailable("a change waited too long for its turn")
   }
@@ -29,5 +49,5 @@ pub fn Turn.write(
 
 // For a change that has nothing to work out first.
 pub fn write(request: Request, by: any Author, change: Edit<State, Response>) -> Response {
-  in_turn(turn => turn.write(request, by, change))
+  take_turn(turn => turn.write(request, by, change))
 }
