@@ -9,12 +9,16 @@ import server/request_search
 import server/scenarios {
   Reply, move_clock, stored_rows, TestClient, anonymous, as_user, kill, start,
 }
-import ./samples { sample_line }
+import server/rules
+import server/store
+import ./samples { non_stop_at, sample_line }
 import ./line
+import ./minutes
+import ./state { Row }
 
-fn with_server(scenario: fn()) {
-  scenarios.run(main, settings: ["ADMIN_NAME=root", "ADMIN_PASSWORD=root has a secret"], scenario)
-}
+const admin_settings = ["ADMIN_NAME=root", "ADMIN_PASSWORD=root has a secret"]
+
+fn with_server(scenario: fn()) { scenarios.run(main, settings: admin_settings, scenario) }
 
 fn log_in(name: Str) -> TestClient {
   as_user(name)
@@ -1239,6 +1243,86 @@ test "when a train grows as its siding shrinks, only one of them does" with scen
     expect replies.map(reply => reply.status()).sorted() == [200, 409]
     expect length_of(team, e1) <= team.planner.get("/line").int_at("sidings.1.length_m")
   })
+}
+
+// Asks for a train, a crew and a line, with this as the name of the train, the crew and Ash.
+fn statuses_with_name(team: Team, name: Str) -> List<Int> {
+  renamed = json.encode(sample_line()).replace(`"Ash"`, json.quote(name))
+  work = json.object()
+    .put("name", name)
+    .put("from", "mine")
+    .put("to", "port")
+    .put("minutes", 10)
+    .put("not_before", today("10:00"))
+  [
+    team.admin.put("/line", renamed).status(),
+    book_train(team.planner, name, "loaded", "10:00").status(),
+    team.planner.post("/maintenance", work.finish()).status(),
+  ]
+}
+
+test "a new name may not have a control character" with scenarios {
+  with_railway(team => {
+    for name in ["a\nb", "a\u{0}b", "a\u{1b}b"] {
+      expect statuses_with_name(team, name) == [400, 400, 400]
+    }
+
+    expect statuses_with_name(team, "Zoë 1") == [200, 201, 201]
+  })
+}
+
+// The stored data without its rules, to write what an older version allowed.
+type OldState { line: line.Line? = none, bookings: store.Table<Text, Row> = store.Table() }
+OldState is store.Tables
+
+OldState is saved_state.Stored {
+  keeps_members = true
+  fn rules(_before: OldState, _after: OldState, edit _tx: saved_state.Tx) {}
+}
+
+fn save_old_names(_program: Str) -> u8 {
+  older = saved_state.Database<OldState>.new()
+  {
+    with saved_state.Store = older.open_in("data") {
+      older.change(rules.no_caller(), (state, _) => {
+        var described = sample_line()
+        described.sidings[0].name = "A\nsh"
+        state.line = described
+        departure = minutes.at_or_after(moment(today("10:00")))
+        state.bookings.insert("old", Row { name: "L\n1", booking: non_stop_at(:loaded, departure) })
+      })
+
+      older.close()
+    }
+  } catch _ {
+    return 1
+  }
+
+  0
+}
+
+test "names that were saved with a control character keep working" with scenarios {
+  scenarios.run(
+    main,
+    autostart: false,
+    settings: admin_settings,
+    other_programs: save_old_names,
+    () => {
+      expect scenarios.run_command("", program: "older").exit_code == 0
+      start([])
+      admin = log_in("root")
+      train = admin.get("/bookings/old")
+      expect (train.text_at("name"), train.text_at("sidings.0.name")) == ("L\n1", "A\nsh")
+      expect changed_in(report(admin, [delay(train, "arrival", "A\nsh", 5)])) == ["L\n1"]
+      expect set_length(admin, train, 2_200).status() == 200
+      expect book_crew(admin, "A\nsh", "Birch", "15:00").status() == 201
+
+      described = admin.get("/line").body
+      expect admin.put("/line", described.replace("3000", "2900")).status() == 200
+      expect admin.put("/line", described.replace("Birch", `Bir\nch`)).status() == 400
+      expect book_train(admin, "L\n1", "loaded", "20:00").status() == 400
+    },
+  )
 }
 
 // Everyone works on the one railway, so a "customer" here is just a set of colleagues.
