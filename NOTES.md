@@ -32,6 +32,7 @@ None. README.md gives the limits that the owner has accepted.
     never loses more minutes than that plan.
 19. A held plan keeps every rule above, and moves nothing more than it must.
 20. Repeating a saved report under its key changes nothing, and doesn't hold up other changes.
+21. No train, crew or siding gets a new name with a control character. Stored names keep working.
 
 ## Other rules
 Booking

@@ -1271,6 +1271,16 @@ test "a new name may not have a control character" with scenarios {
   })
 }
 
+test "a new name gets 400 for each control character, and for no other" with scenarios {
+  with_railway(team => {
+    for code in List.filled_by(0xa2, code => code) + [0x200b, 0x2028] {
+      name = "a{Char.of(u32(code)) else panic("it's a character")}"
+      is_control = code <= 0x1f or 0x7f <= code <= 0x9f
+      expect statuses_with_name(team, name).all(status => (status == 400) == is_control)
+    }
+  })
+}
+
 // The stored data without its rules, to write what an older version allowed.
 type OldState { line: line.Line? = none, bookings: store.Table<Text, Row> = store.Table() }
 OldState is store.Tables

@@ -297,6 +297,13 @@ fn is_length_change(old_row: Row?, new_row: Row?) -> Bool {
     and row == Row { ..was, booking: :train(Train { ..booked, length_m: train.length_m }) }
 }
 
+// Whether a siding would get a name with a control character, which no stored siding has.
+pub fn State.gains_bad_name_from(self, line: Line) -> Bool {
+  line.sidings.any(siding => {
+    siding.name.has_controls() and not (@line is some(was) and was.place_names().has(siding.name))
+  })
+}
+
 pub State is saved_state.Stored {
   keeps_members = true
 
@@ -340,6 +347,16 @@ pub State is saved_state.Stored {
 
     tx.guard_rule("a link comes with its follower, and goes only with a train", are_links_fixed)
     tx.guard_rule("every link keeps its turnaround", after.keeps_links_after(before))
+
+    are_names_plain = bookings.all_changes(before.bookings, (_, old_row, new_row) => {
+      row = new_row else return true
+      not row.name.has_controls() or old_row?.name == row.name
+    })
+
+    tx.guard_rule(
+      "a new name has no control character",
+      are_names_plain and not (line is some(described) and before.gains_bad_name_from(described)),
+    )
 
     is_safe = after.is_safe_after(before, minutes.at_or_after(tx.now))
     tx.guard_rule("every booking keeps the safety rules", is_safe)

@@ -215,3 +215,18 @@ test "a change is saved exactly when the model finds its bookings apart" (seed: 
     expect (tx.broken_rule is none) == model.are_apart(railway, bookings)
   }
 }
+
+test "only a name that's already stored may have a control character" {
+  old_row = Row { name: "a\nb", booking: non_stop_at(:loaded, 0) }
+  later = Row { ..old_row, booking: non_stop_at(:loaded, 900) }
+  expect is_row_allowed_with(old_row, :admin, state => state.bookings.put("a", later))
+  expect not is_row_allowed_with(old_row, :admin, state => state.bookings.put("b", later))
+  expect not is_allowed(:admin, state => state.bookings.put("a", old_row))
+
+  var old_line = sample_line()
+  old_line.sidings[0].name = "a\nb"
+  wider = Line { ..old_line, margin_minutes: 9 }
+  expect passes_rules(State { line: old_line }, :admin, state => state.line = wider)
+  expect not is_allowed(:admin, state => state.line = old_line)
+  expect not passes_rules(State {}, :admin, state => state.line = old_line)
+}
