@@ -5,7 +5,7 @@ import server/http { Request, Response, SignedIn }
 import server/verbs { Verbs }
 import ./access { Planner }
 import ./booking { Booking, Crew, Load, TurnaroundMinutes }
-import ./line { Line, Metres, Name }
+import ./line { Line, Metres, Name, NewName }
 import ./minutes { Minute, minutes_per_day, Span }
 import ./state { database, Link }
 import ./timetable { Obstructed }
@@ -25,7 +25,7 @@ pub fn add_routes(edit router: http.Router<Text>) {
 const max_days_ahead = 366
 
 data NewTrain is Json {
-  name: Name,
+  name: NewName,
   load: Load,
   length_m: Metres,
   not_before: Moment??,
@@ -63,7 +63,7 @@ fn book_train(planner: Planner, request: Request, new: NewTrain) -> Response {
 type WorkMinutes = Int where 1 <= it <= 30 * minutes_per_day
 
 data NewMaintenance is Json {
-  name: Name,
+  name: NewName,
   from: Name,
   to: Name,
   minutes: WorkMinutes,
@@ -88,7 +88,7 @@ fn book_maintenance(planner: Planner, request: Request, new: NewMaintenance) -> 
 fn book(
   planner: Planner,
   request: Request,
-  name: Name,
+  name: NewName,
   not_before: Moment?,
   finish_by: Moment?,
   follows: Link?,

@@ -8,6 +8,9 @@ pub const max_margin_minutes = 120
 pub type Name = Text
   where not it.is_blank() and it.char_count() <= 60, "must have 1 to 60 characters"
 
+// A stored name may be from before this rule, so a request that refers to one takes a `Name`.
+pub type NewName = Name where not it.has_controls(), "may not have a control character"
+
 pub type Metres = Int where 1 <= it <= 20_000
 pub type RunningMinutes = Int where 1 <= it <= 600
 pub type PenaltyMinutes = Int where 0 <= it <= 120

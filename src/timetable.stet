@@ -3,7 +3,7 @@ import error
 import ./booking { Booking, Train }
 import ./delays { DelayMinutes, Draft, Event, Leader }
 import ./held_plan
-import ./line { Line, max_margin_minutes, Metres, Name }
+import ./line { Line, max_margin_minutes, Metres, NewName }
 import ./minutes { end_of_time, Minute, minutes_per_day }
 import ./replan
 import ./safety
@@ -27,6 +27,11 @@ pub data Obstructed { by: List<Label> }
 pub fn set_line(edit state: State, line: Line, now: Minute) {
   claim if (old state).is_safe_at(now) { state.is_safe_at(now) }
   claim identical(state.bookings, old state.bookings) and identical(state.links, old state.links)
+
+  error.check(
+    not state.gains_bad_name_from(line),
+    "A siding's new name may not have a control character.",
+  )
 
   // Bookings refer to places by position, and that includes the finished ones.
   if state.bookings.size() > 0 and line.place_names() != line_of(state).place_names() {
@@ -52,7 +57,7 @@ pub fn turnaround_end(state: State, link: Link) -> Minute {
 pub fn book(
   edit state: State,
   id: Str,
-  name: Name,
+  name: NewName,
   wish: Booking,
   finish_by: Minute?,
   now: Minute,
