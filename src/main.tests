@@ -351,6 +351,21 @@ test "a delay that strands a train is refused, until that train is reported too"
   })
 }
 
+// README.md warns of this.
+test "the train to hold may be one that a refusal doesn't name" with scenarios {
+  with_railway(team => {
+    set_line(team, [(4, 4), (3, 1), (6, 4), (4, 2)], slope: none, penalty: 2, margin: 1)
+    l1 = book_named(team, "L1", "10:06")
+    e1 = book_named(team, "E1", "10:05")
+    _ = book_named(team, "L2", "10:00")
+    move_clock(68m)  // It's now 10:09.
+
+    late = delay(e1, "arrival", "Birch", 6)
+    expect conflict_in(report(team.controller, [late])) == ["no_safe_plan", "L2", "E1"]
+    expect report(team.controller, [late, delay(l1, "departure", "Ash", 10)]).status() == 200
+  })
+}
+
 test "a report that makes no sense is refused" with scenarios {
   with_railway(team => {
     train = book_train(team.planner, "L1", "loaded", "10:00")
@@ -414,7 +429,7 @@ test "a refused report leaves its key free, and a saved one is never refused lat
 }
 
 // Sets a line with these loaded and empty minutes, whose sidings all hold a train of 2,400 m.
-fn set_line(team: Team, minutes: [(Int, Int)], slope: Str?, penalty: Int) {
+fn set_line(team: Team, minutes: [(Int, Int)], slope: Str?, penalty: Int, margin: Int = 5) {
   described = line.Line {
     sections: minutes.map(((loaded_minutes, empty_minutes)) => line.Section {
       loaded_minutes,
@@ -425,7 +440,7 @@ fn set_line(team: Team, minutes: [(Int, Int)], slope: Str?, penalty: Int) {
       length_m: 3_000,
       is_on_forbidden_slope: slope == some(name),
     }),
-    margin_minutes: 5,
+    margin_minutes: margin,
     stop_penalty_minutes: penalty,
   }
 
