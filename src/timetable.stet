@@ -208,7 +208,7 @@ pub type Revision {
   open: Excerpt,
   now: Minute,
   pub readonly changed: List<(Label, Booking)>,
-  pub readonly minutes_lost: Int,
+  pub readonly minutes_lost: Int,  // The new ends minus the old, over all bookings.
 }
 
 // Whether the plan is still safe with the changed bookings in place of the stored ones.
@@ -305,6 +305,7 @@ pub fn revise(state: State, reported: [Delay], now: Minute) -> Revision {
 // Returns none if the report fits, or has no held plan.
 pub fn hold(state: State, reported: [Delay], now: Minute) -> Revision? {
   claim if succeeds and result is some(held) { held.keeps_the_rules(state, reported, now) }
+  claim before held_plan.find(on, _, late) { not replan.fit_together(on, late) }
 
   line = line_of(state)
   open = state.open_bookings(now)
@@ -325,6 +326,7 @@ pub fn hold(state: State, reported: [Delay], now: Minute) -> Revision? {
   revision
 }
 
+// The revision if no held plan is considered.
 fn replan_after(state: State, reported: [Delay], now: Minute) -> Revision {
   claim if succeeds { result.keeps_the_rules(state, reported, now) }
 
