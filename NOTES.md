@@ -1,7 +1,10 @@
 # Notes
 
 ## Open questions
-None. README.md gives the limits that the owner has accepted.
+1. What should happen to a report that has no held plan, when revising by priority would take over
+   30 s? There's no other plan to save, so it gets 503, and other changes wait until then.
+
+README.md gives the other limits.
 
 ## Rules that must always hold
 1. No two bookings are on one section at the same time, or within the safety margin of each other.
@@ -41,7 +44,8 @@ Booking
 - A siding holds one train, and the main line beside it stays open. A forbidden slope is marked on a
   siding, since trains are never planned to stop anywhere else.
 - A train gets the earliest arrival, then the fewest stops, and then the last departure. That goes
-  for a new booking, and for a train that hasn't started when a revision gives it a new path.
+  for a new booking, and for a train that hasn't started when a revision gives it a new path, except
+  in a held plan.
 - The stop penalty is added to the section after the stop. Starting from the mine costs none.
 - A crew takes its sections and the sidings between them. Its journey to the site isn't booked.
 - Times are whole minutes. `not_before` is rounded up, and counts as now if it's past. `finish_by` is
@@ -53,7 +57,8 @@ Booking
 - A leader can be canceled alone only once its follower has started, and `under_way` comes before
   `followed`. Canceling with followers takes the finished ones too.
 - A train's length can be changed until its current departure time has passed. After that, even the
-  length that it already has gets `already_started`, which comes before `siding_too_short`.
+  length that it already has gets `already_started`, which comes before `siding_too_short`. A train that
+  would outgrow a siding where it waits gets no new path.
 - Bookings are listed in the order that they end, so a report between two pages can make the list
   repeat or skip one.
 
@@ -61,7 +66,7 @@ Delays
 - A delay changes the stored bookings, so that later requests are planned around it. "For planning
   purposes only" means that the plan gives no train authority to move.
 - A report that leaves a train on the line with nowhere safe to wait is refused, and names that
-  train, so that the controller can deal with it.
+  train, though it may be another that the controller has to hold.
 - A booking is taken to have run as planned until now, unless a report says otherwise.
 - A late train's *way on*, from its event to its terminal, has only its planned stops. It cuts each
   short, to a minute at least, or runs through if that doesn't put it ahead of its plan. A late
