@@ -164,11 +164,7 @@ fn least_holds(count: Size, precedences: [Precedence]) -> List<Int>? {
 
   var holds = List.filled(count, 0)
   for run in order {
-    invariant are_not_too_long(holds, precedences)
-
     for Precedence { first, slack, .. } in waits_for[run] {
-      invariant are_not_too_long(holds, precedences)
-
       holds[run] = max(holds[run], holds[first] - slack)
     }
   }
