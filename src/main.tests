@@ -1350,6 +1350,96 @@ test "names that were saved with a control character keep working" with scenario
   )
 }
 
+test "if both plans lose the same, priority's is saved" with scenarios {
+  with_crossing((team, loaded, empty) => {
+    expect report(team.controller, [delay(loaded, "arrival", "Ash", 10)]).status() == 200
+    expect times_of(team, loaded) == "10:00, Ash 10:40, Birch 11:10, 11:40"
+
+    // In the held plan, it would have left at 10:35.
+    expect times_of(team, empty) == "10:45, Birch 11:05-11:15, Ash 11:35, 11:55"
+  })
+}
+
+test "a report with no held plan is revised by priority" with scenarios {
+  with_crossing((team, loaded, empty) => {
+    expect report(team.controller, [delay(loaded, "departure", "Birch", 1)]).status() == 200
+    expect times_of(team, loaded) == "10:01, Ash 10:31, Birch 11:01, 11:31"
+    expect times_of(team, empty) == "10:36, Birch 10:56-11:06, Ash 11:26, 11:46"
+  })
+}
+
+test "a held plan puts a follower back, even past its finish_by" with scenarios {
+  with_loaded_train_waiting((team, l1, _) => {
+    e2 = book_follower(team, "E2", l1, 30, [("finish_by", "13:23")])
+    expect times_of(team, e2) == "12:23, Birch 12:43, Ash 13:03, 13:23"
+
+    expect report(team.controller, [delay(l1, "departure", "mine", 1)]).status() == 200
+    expect runs(team)
+      == ["E1 10:01-11:01", "L1 10:06-11:54, before E2", "E2 12:24-13:24, 30 after L1"]
+    expect deadline_in(team.planner.get("/bookings/{e2.text_at("id")}")) == "13:23:00, 1 over"
+  })
+}
+
+test "a train that passes one going the same way is listed as overtaking it" with scenarios {
+  with_readme_line(team => {
+    e1 = book_named(team, "E1", "10:00")
+    move_clock(84m)  // It's now 10:25.
+    expect report(team.controller, [delay(e1, "departure", "Birch", 60)]).status() == 200
+    expect times_of(team, e1) == "10:00, Birch 10:20-11:20, Ash 11:40, 12:00"
+    expect times_of(team, book_named(team, "E2", "10:30")) == "10:30, Birch 10:50, Ash 11:10, 11:30"
+
+    listed = team.controller.get("/meetings")
+    expect meetings_in(listed) == ["E1 waits at Birch for E2 at 10:50"]
+    expect listed.text_at("meetings.0.kind") == "overtaking"
+  })
+}
+
+test "on a line with no sidings, trains take turns and never meet" with scenarios {
+  with_railway(team => {
+    set_line(team, [(30, 20)], slope: none, penalty: 8)
+    l1 = book_named(team, "L1", "10:00")
+    _ = book_named(team, "E1", "10:00")
+    expect runs(team) == ["L1 10:00-10:30", "E1 10:35-10:55"]
+    expect meetings_in(team.controller.get("/meetings")).is_empty()
+
+    expect report(team.controller, [delay(l1, "arrival", "port", 10)]).status() == 200
+    expect runs(team) == ["L1 10:00-10:40", "E1 10:45-11:05"]
+  })
+}
+
+test "nothing can be booked or listed until there's a line" with scenarios {
+  with_server(() => {
+    admin = log_in("root")
+    refusals = [
+      book_train(admin, "L1", "loaded", "10:00"),
+      book_crew(admin, "mine", "port", "10:00"),
+      admin.get("/bookings"),
+      admin.get("/meetings"),
+    ]
+    expect refusals.all(it => it.status() == 409 and it.text_at("error") == "no_line")
+  })
+}
+
+test "a cursor that makes no sense gets the first page" with scenarios {
+  with_crossing((team, _, _) => {
+    page = team.planner.get("/bookings?limit=1&cursor=nonsense")
+    expect page.status() == 200 and page.text_at("bookings.0.name") == "L1"
+    expect page.body == team.planner.get("/bookings?limit=1").body
+  })
+}
+
+test "logging out ends only that session" with scenarios {
+  with_railway(team => {
+    second = log_in("pat")
+    expect team.planner.post("/logout", "").status() == 204
+    expect team.planner.get("/line").status() == 401 and second.get("/line").status() == 200
+  })
+}
+
+test "the health check needs no token" with scenarios {
+  with_server(() => { expect anonymous().get("/healthz").status() == 200 })
+}
+
 // Everyone works on the one railway, so a "customer" here is just a set of colleagues.
 fn set_up_colleagues(name: Str) -> Customer {
   admin = log_in("root")
