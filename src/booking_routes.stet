@@ -8,7 +8,7 @@ import ./booking { Booking, Crew, Load, TurnaroundMinutes }
 import ./line { Line, Metres, Name, NewName }
 import ./minutes { Minute, minutes_per_day, Span }
 import ./state { database, Link }
-import ./timetable { Obstructed }
+import ./timetable { AlreadyFollowed, StillFollowed }
 import ./train_search
 import ./turns
 import ./views { BookingView }
@@ -115,8 +115,8 @@ fn book(
       deadline,
       now,
       follows,
-    ) catch Obstructed(refusal) {
-      return views.conflict("already_followed", "This train already follows it.", refusal.by)
+    ) catch AlreadyFollowed(refusal) {
+      return views.conflict("already_followed", "This train already follows it.", [refusal.by])
     }
 
     http.json_of(201, views.of_booking(state, line, id, row))
@@ -165,8 +165,10 @@ fn cancel(planner: Planner, request: Request, id: Str, canceling: Canceling) -> 
 
     // The last goes first, so that it holds up no other. If any is refused, nothing is saved.
     for each_id in chain.reversed() {
-      timetable.cancel(edit state, each_id, now) catch Obstructed(refusal) {
-        return views.conflict("followed", "This train follows it, and hasn't started.", refusal.by)
+      timetable.cancel(edit state, each_id, now) catch StillFollowed(refusal) {
+        return views.conflict("followed", "This train follows it, and hasn't started.", [
+          refusal.by,
+        ])
       }
     }
 

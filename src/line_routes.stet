@@ -5,7 +5,7 @@ import server/verbs { Verbs }
 import ./line { Line }
 import ./minutes
 import ./state { database }
-import ./timetable
+import ./timetable { WouldBreak }
 import ./turns
 import ./views
 
@@ -20,16 +20,10 @@ fn show(_: SignedIn<Text>) -> Line { error.found(database.state().line) }
 
 fn set(caller: Staff<Text>, request: Request, line: Line) -> Response {
   turns.write(request, caller, (state, tx) => {
-    timetable.set_line(
-      edit state,
-      line,
-      minutes.at_or_after(tx.now),
-    ) catch timetable.Obstructed(refusal) {
-      return views.conflict(
-        "booking_would_break",
-        "This booking wouldn't fit the new line.",
-        refusal.by,
-      )
+    timetable.set_line(edit state, line, minutes.at_or_after(tx.now)) catch WouldBreak(refusal) {
+      return views.conflict("booking_would_break", "This booking wouldn't fit the new line.", [
+        refusal.booking,
+      ])
     }
 
     http.json_of(200, line)

@@ -10,7 +10,7 @@ import ./delays { DelayError, DelayMinutes }
 import ./line { Line, Name }
 import ./minutes { Minute }
 import ./state { database, State }
-import ./timetable { Delay, LeftTooSoon, Obstructed, Revision }
+import ./timetable { Delay, LeftTooSoon, NoWayOn, Revision }
 import ./turns { in_turn, Turn }
 import ./views { BookingView, MeetingView }
 
@@ -106,7 +106,7 @@ fn save_report(turn: Turn, controller: Controller, request: Request, sent: Repor
       some(ready) if ready.still_applies_to(state) => ready
       else => sent.revision_of(state, now) catch failure {
         match failure {
-          Obstructed(refusal) => return views.conflict("no_safe_plan", no_safe_plan, refusal.by)
+          NoWayOn(refusal) => return views.conflict("no_safe_plan", no_safe_plan, refusal.bookings)
           LeftTooSoon(refusal) =>
             return views.conflict("no_safe_plan", left_too_soon, refusal.trains)
           DelayError(reason) => fail explain(reason)

@@ -21,8 +21,8 @@ pub fn line_of(state: State) -> Line {
   state.line else fail error.conflict("An admin has to describe the line first.", code: "no_line")
 }
 
-// A refusal that names the bookings at fault.
-pub data Obstructed { by: List<Label> }
+// An open booking wouldn't fit the new line.
+pub data WouldBreak { booking: Label }
 
 pub fn set_line(edit state: State, line: Line, now: Minute) {
   claim if (old state).is_safe_at(now) { state.is_safe_at(now) }
@@ -41,9 +41,7 @@ pub fn set_line(edit state: State, line: Line, now: Minute) {
     )
   }
 
-  if state.first_unsafe(line, state.open_ids(now)) is some(label) {
-    fail Obstructed { by: [label] }
-  }
+  if state.first_unsafe(line, state.open_ids(now)) is some(booking) { fail WouldBreak { booking } }
 
   state.line = line
 }
@@ -97,6 +95,9 @@ pub fn book(
   row
 }
 
+// The train that a new booking would follow has a follower.
+pub data AlreadyFollowed { by: Label }
+
 fn check_link(state: State, link: Link, wish: Booking) {
   leader = error.found(state.bookings.get(link.leader)).booking
   error.check(
@@ -105,11 +106,14 @@ fn check_link(state: State, link: Link, wish: Booking) {
   )
 
   if state.follower_of(link.leader) is some(follower) {
-    fail Obstructed { by: [Label { id: follower, name: stored_row(state, follower).name }] }
+    fail AlreadyFollowed { by: Label { id: follower, name: stored_row(state, follower).name } }
   }
 
   if wish.period().from < turnaround_end(state, link) { panic("a follower waits for its leader") }
 }
+
+// The train to be canceled has a follower that hasn't started.
+pub data StillFollowed { by: Label }
 
 // A booking that's under way can't be canceled, or its track would be offered while it's still
 // there. Nor can a leader whose follower is still waiting for its wagons.
@@ -138,7 +142,7 @@ pub fn cancel(edit state: State, id: Str, now: Minute) {
   if state.follower_of(id) is some(follower) {
     row = stored_row(state, follower)
     if row.booking.period().from >= now {
-      fail Obstructed { by: [Label { id: follower, name: row.name }] }
+      fail StillFollowed { by: Label { id: follower, name: row.name } }
     }
 
     state.links.remove(follower)
@@ -198,6 +202,9 @@ spec fn may_have_length(state: State, id: Str, length_m: Int, now: Int) -> Bool 
 }
 
 pub data Delay { booking_id: Text, event: Event, minutes: DelayMinutes }
+
+// A report leaves the first of these with no safe way on. It would run into the others.
+pub data NoWayOn { bookings: List<Label> }
 
 // A report would cut short the turnaround of a follower that has started. This names both trains.
 pub data LeftTooSoon { trains: List<Label> }
@@ -341,8 +348,8 @@ fn replan_after(state: State, reported: [Delay], now: Minute) -> Revision {
 
   revised = replan.revise(line, drafts) catch refusal {
     match refusal {
-      replan.Stranded(stranded) => fail Obstructed {
-        by: involved_with(line, drafts, stranded.position).map(at => open.labels[at]),
+      replan.Stranded(stranded) => fail NoWayOn {
+        bookings: involved_with(line, drafts, stranded.position).map(at => open.labels[at]),
       }
       replan.CutShort(cut) => fail LeftTooSoon { trains: cut.positions.map(at => open.labels[at]) }
     }

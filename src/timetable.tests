@@ -70,7 +70,7 @@ fn send(edit state: State, report: [Delay], now: Minute) -> Answer {
   revision = revise(state, report, now) catch failure {
     match failure {
       DelayError(reason) => return :invalid(reason)
-      Obstructed(refusal) => return :no_safe_plan(refusal.by.map(label => label.id))
+      NoWayOn(refusal) => return :no_safe_plan(refusal.bookings.map(label => label.id))
       LeftTooSoon(refusal) => return :no_safe_plan(refusal.trains.map(label => label.id))
       error.Error(other) => fail other
     }
@@ -186,8 +186,8 @@ test "a report that cuts several turnarounds short names each of their trains on
 test "a leader can be canceled only once its follower has started" {
   var state = chain_of_three()
   expect cancel(edit state, "b", now: 234) fails error.Error { status: 409, .. }
-  expect cancel(edit state, "b", now: each(150, 235, 260)) fails Obstructed {
-    by: [Label { id: "c", .. }],
+  expect cancel(edit state, "b", now: each(150, 235, 260)) fails StillFollowed {
+    by: Label { id: "c", .. },
   }
 
   cancel(edit state, "b", now: 261)
