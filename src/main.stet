@@ -14,6 +14,7 @@ import ./accounts
 import ./booking_routes
 import ./line_routes
 import ./meeting_routes
+import ./report_routes
 import ./state { database }
 import ./turns { Turns }
 
@@ -22,6 +23,7 @@ fn add_routes(edit router: http.Router<Text>) {
   line_routes.add_routes(edit router)
   booking_routes.add_routes(edit router)
   meeting_routes.add_routes(edit router)
+  report_routes.add_routes(edit router)
   router.health("/healthz", () => true)
 }
 

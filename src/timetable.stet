@@ -1,18 +1,11 @@
-// What can be done to the stored plan, and why it may be refused.
+// What admins and planners can do to the stored plan, and why it may be refused.
 import error
 import ./booking { Booking, Train }
-import ./delays { DelayMinutes, Draft, Event, Leader }
-import ./held_plan
-import ./line { Line, max_margin_minutes, Metres, NewName }
-import ./minutes { end_of_time, Minute, minutes_per_day }
-import ./replan
+import ./line { Line, Metres, NewName }
+import ./minutes { end_of_time, Minute }
 import ./safety
 import ./search
-import ./state {
-  Excerpt, Label, Link, Row, safe_changes_keep_a_plan_safe, State, stored_bookings_are_safe,
-}
-
-part proofs/timetable
+import ./state { Label, Link, Row, safe_changes_keep_a_plan_safe, State }
 
 // A delay may move every open booking in one change, which other writers wait for.
 const max_open_bookings = 2_000
@@ -201,278 +194,6 @@ spec fn may_have_length(state: State, id: Str, length_m: Int, now: Int) -> Bool 
     }
 }
 
-pub data Delay { booking_id: Text, event: Event, minutes: DelayMinutes }
-
-// A report leaves the first of these with no safe way on. It would run into the others.
-pub data NoWayOn { bookings: List<Label> }
-
-// A report would cut short the turnaround of a follower that has started. This names both trains.
-pub data LeftTooSoon { trains: List<Label> }
-
-// The bookings that some delays change, and the plan that this was worked out from.
-pub type Revision {
-  pub readonly line: Line,
-  open: Excerpt,
-  now: Minute,
-  pub readonly changed: List<(Label, Booking)>,
-  pub readonly minutes_lost: Int,  // The new ends minus the old, over all bookings.
-}
-
-// Whether the plan is still safe with the changed bookings in place of the stored ones.
-pub spec fn Revision.is_safe_for(self, state: State) -> Bool {
-  state.line == @line and every (label, booking) in @changed {
-    safety.fits_line(@line, booking)
-      and (every (other_label, other) in @changed {
-        other_label.id == label.id or safety.never_close(@line, booking, other)
-      })
-      and every id: Text {
-        if state.booking_of(id) is some(other) {
-          changes(@changed, id) or safety.never_close(@line, booking, other)
-        }
-      }
-  }
-}
-
-// Whether every link still joins its trains with the changed bookings in place of the stored ones.
-pub spec fn Revision.keeps_links_of(self, state: State) -> Bool {
-  every id: Text, leader: Booking, follower: Booking {
-    if state.links.row(id) is some(link)
-        and @leaves(state, link.leader, leader)
-        and @leaves(state, id, follower) {
-      link.joins(leader, follower)
-    }
-  }
-}
-
-// Whether each changed booking is as long as the stored one.
-pub spec fn Revision.keeps_lengths_of(self, state: State) -> Bool {
-  every (label, booking) in @changed { length_of(booking) == length_of(state.booking_of(label.id)) }
-}
-
-spec fn length_of(booking: Booking?) -> Metres? {
-  if booking is some(:train(train)) { train.length_m } else { none }
-}
-
-// Whether this is what the booking with that id would be, once the revision is saved.
-spec fn Revision.leaves(self, state: State, id: Str, booking: Booking) -> Bool {
-  if not changes(@changed, id) { return state.booking_of(id) == booking }
-  any (label, moved) in @changed { label.id == id and moved == booking }
-}
-
-spec fn changes(changed: [(Label, Booking)], id: Str) -> Bool {
-  any (label, _) in changed { label.id == id }
-}
-
-// Whether no train is said to have made a stop that nobody planned or reported.
-spec fn Revision.invents_no_stop(self, state: State, reported: [Delay], now: Int) -> Bool {
-  every (label, booking) in @changed {
-    every siding: Int {
-      if booking.stops_in(siding) is some(minute) and minute < now {
-        is_known_stop(state, reported, label.id, siding)
-      }
-    }
-  }
-}
-
-spec fn Revision.keeps_the_rules(self, state: State, reported: [Delay], now: Int) -> Bool {
-  if state.is_safe_at(now) {
-    @is_safe_for(state)
-      and @keeps_lengths_of(state)
-      and @invents_no_stop(state, reported, now)
-      and (not state.has_sound_links() or @keeps_links_of(state))
-  }
-}
-
-spec fn is_known_stop(state: State, reported: [Delay], id: Str, siding: Int) -> Bool {
-  (state.booking_of(id) is some(planned) and planned.stops_in(siding) is not none)
-    or any delay in reported {
-      delay.booking_id == id and delay.event is :departure(place) and place == siding + 1
-    }
-}
-
-// A report that doesn't fit gets its held plan, unless revising by priority loses no more.
-pub fn revise(state: State, reported: [Delay], now: Minute) -> Revision {
-  claim if succeeds and state.is_safe_at(now) { result.is_safe_for(state) }
-  claim if succeeds and state.is_safe_at(now) { result.keeps_lengths_of(state) }
-  claim if succeeds and state.is_safe_at(now) and state.has_sound_links() {
-    result.keeps_links_of(state)
-  }
-
-  claim if succeeds and state.is_safe_at(now) { result.invents_no_stop(state, reported, now) }
-
-  claim if (hold(state, reported, now) catch _ { none }) is some(held) {
-    succeeds and result.minutes_lost <= held.minutes_lost
-  }
-
-  held = hold(state, reported, now) else return replan_after(state, reported, now)
-  by_priority = replan_after(state, reported, now) catch _ { return held }
-  if held.minutes_lost < by_priority.minutes_lost { held } else { by_priority }
-}
-
-// Returns none if the report fits, or has no held plan.
-pub fn hold(state: State, reported: [Delay], now: Minute) -> Revision? {
-  claim if succeeds and result is some(held) { held.keeps_the_rules(state, reported, now) }
-  claim before held_plan.find(on, _, late) { not replan.fit_together(on, late) }
-
-  line = line_of(state)
-  open = state.open_bookings(now)
-  drafts = with_leaders(state, open, drafts_of(state, line, open, reported, now))
-  if replan.does_report_fit(line, drafts) { return none }
-
-  held = try held_plan.find(line, open.bookings, drafts)
-  revision = Revision.of(line, open, held, now)
-  proof {
-    if state.is_safe_at(now) {
-      stored_bookings_are_safe(state, line, now, open, now - 26 * 60)
-      a_revision_is_safe_to_save(state, revision, held)
-      a_revision_invents_no_stop(line, drafts, held, now)
-      if state.has_sound_links() { a_revision_keeps_links(state, revision, drafts, held) }
-    }
-  }
-
-  revision
-}
-
-// The revision if no held plan is considered.
-fn replan_after(state: State, reported: [Delay], now: Minute) -> Revision {
-  claim if succeeds { result.keeps_the_rules(state, reported, now) }
-
-  line = line_of(state)
-  open = state.open_bookings(now)
-  drafts = with_leaders(state, open, drafts_of(state, line, open, reported, now))
-  proof {
-    if state.is_safe_at(now) {
-      stored_bookings_are_safe(state, line, now, open, now - 26 * 60)
-    }
-  }
-
-  revised = replan.revise(line, drafts) catch refusal {
-    match refusal {
-      replan.Stranded(stranded) => fail NoWayOn {
-        bookings: involved_with(line, drafts, stranded.position).map(at => open.labels[at]),
-      }
-      replan.CutShort(cut) => fail LeftTooSoon { trains: cut.positions.map(at => open.labels[at]) }
-    }
-  }
-
-  revision = Revision.of(line, open, revised, now)
-  proof {
-    if state.is_safe_at(now) {
-      a_revision_is_safe_to_save(state, revision, revised)
-      a_revision_invents_no_stop(revision.line, drafts, revised, now)
-      if state.has_sound_links() { a_revision_keeps_links(state, revision, drafts, revised) }
-    }
-  }
-
-  revision
-}
-
-fn Revision.of(line: Line, open: Excerpt, revised: [Booking], now: Minute) -> Revision {
-  claim result.line == line and result.open == open and result.now == now
-  claim are_differences(result.changed, open, revised, open.labels.size)
-
-  minutes_lost = revised.sum(it => it.period().to) - open.bookings.sum(it => it.period().to)
-  Revision { line, changed: differences(open, revised), open, now, minutes_lost }
-}
-
-fn drafts_of(
-  state: State,
-  line: Line,
-  open: Excerpt,
-  reported: [Delay],
-  now: Minute,
-) -> List<Draft> {
-  claim if succeeds { are_drafts_of(line, result, open.bookings, now) }
-  claim if succeeds and open.is_part_of(state, now - 26 * 60) {
-    have_known_stops(line, result, state, open, reported)
-  }
-
-  var drafts = open.bookings.map(booking => delays.on_time(booking, now))
-  for delay in reported {
-    if not state.bookings.has(delay.booking_id) { fail error.not_found() }
-    at = open.labels.find_where(label => label.id == delay.booking_id)
-      else fail delays.DelayError.too_old
-    error.check(not drafts[at].is_late, "A report may have only one delay for each booking.")
-    drafts[at] = delays.apply(line, open.bookings[at], delay.event, delay.minutes, now)
-  }
-
-  drafts
-}
-
-// A leader that's no longer open can't move, so its follower needn't know of it.
-fn with_leaders(state: State, open: Excerpt, take drafts: List<Draft>) -> List<Draft> {
-  claim result.size == (old drafts).size
-    and every at, draft in result { draft == Draft { ..(old drafts)[at], leader: draft.leader } }
-
-  claim know_their_leaders(result, state, open, open.labels.size)
-
-  for at, follower in open.labels {
-    link = state.links.get(follower.id) else continue
-    position = open.labels.find_where(label => label.id == link.leader) else continue
-    drafts[at].leader = Leader { position, turnaround_minutes: link.turnaround_minutes }
-  }
-
-  drafts
-}
-
-fn differences(open: Excerpt, revised: [Booking]) -> List<(Label, Booking)> {
-  claim are_differences(result, open, revised, open.labels.size)
-
-  var changed = List<(Label, Booking)>()
-  for at, label in open.labels {
-    if revised[at] != open.bookings[at] { changed.push((label, revised[at])) }
-  }
-
-  changed
-}
-
-// Links needn't be compared, since one comes and goes only with a booking that it joins.
-pub fn Revision.still_applies_to(self, state: State) -> Bool {
-  state.line == @line and state.open_bookings(@now) == @open
-}
-
-pub fn save(edit state: State, revision: Revision) {
-  claim if (old state).is_safe_at(revision.now) and revision.is_safe_for(old state) {
-    state.is_safe_at(revision.now)
-  }
-
-  claim every id: Text {
-    if (old state).booking_of(id) is not none { state.booking_of(id) is not none }
-  }
-
-  claim every id: Text { state.finish_by_of(id) == (old state).finish_by_of(id) }
-  claim if revision.keeps_lengths_of(old state) {
-    every id: Text {
-      length_of(state.booking_of(id)) == length_of((old state).booking_of(id))
-    }
-  }
-
-  claim identical(state.links, old state.links)
-  claim if (old state).has_sound_links() and revision.keeps_links_of(old state) {
-    state.has_sound_links()
-  }
-
-  for (label, booking) in revision.changed {
-    state.bookings.put(label.id, Row { ..stored_row(state, label.id), booking })
-  }
-
-  proof {
-    if revision.is_safe_for(old state) { saving_is_safe(old state, state, revision) }
-    if revision.keeps_links_of(old state) { saving_keeps_links(old state, state, revision) }
-  }
-}
-
 pub fn stored_row(state: State, id: Str) -> Row {
   state.bookings.get(id) else panic("revisions and links have only stored bookings")
-}
-
-// The stranded booking, and then each one on the line that it would run into if nothing were done.
-fn involved_with(line: Line, drafts: [Draft], stranded: Int) -> List<Int> {
-  var positions: List<Int> = [stranded]
-  for at, other in drafts {
-    if at == stranded or not replan.has_begun(other) { continue }
-    if not safety.keep_apart(line, drafts[stranded].booking, other.booking) { positions.push(at) }
-  }
-
-  positions
 }

@@ -89,6 +89,9 @@ fn of_visit(line: Line, train: Train, siding: Int) -> VisitView {
   }
 }
 
+// This goes with every list of meetings.
+pub const notice = "For planning purposes only. This is not an authority to move."
+
 pub data MeetingView {
   siding: Text,
   at: Timestamp,

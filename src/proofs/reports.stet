@@ -1,6 +1,6 @@
 // Why saving a revision keeps the stored plan safe. A revision sees only the open bookings, but it
 // changes nothing that's over a day old, and the rest ended at least the widest margin before that.
-part of timetable
+part of reports
 
 spec fn are_drafts_of(line: Line, drafts: [Draft], bookings: [Booking], now: Int) -> Bool {
   drafts.size == bookings.size and every at, draft in drafts {
