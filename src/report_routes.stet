@@ -9,10 +9,10 @@ import ./access { Controller }
 import ./delays { DelayError, DelayMinutes }
 import ./line { Line, Name }
 import ./minutes { Minute }
-import ./reports { Delay, LeftTooSoon, NoWayOn, Revision }
+import ./reports { Delay, LeftTooSoon, NoWayOn, Report, Revision }
 import ./state { database, State }
 import ./timetable
-import ./turns { in_turn, Turn }
+import ./turns { in_turn }
 import ./views { BookingView, MeetingView, notice }
 
 pub fn add_routes(edit router: http.Router<Text>) {
@@ -29,8 +29,7 @@ data CrewDelay { booking: Text, minutes: DelayMinutes }
 // That's enough for everything that the longest line can hold at once.
 type SentDelays = List<SentDelay> where 1 <= it.size <= 100
 
-data Report is Json { delays: SentDelays }
-data RevisionView is Json { notice: Text, changed: List<BookingView>, meetings: List<MeetingView> }
+data SentReport is Json { delays: SentDelays }
 
 fn SentDelay.on(self, line: Line) -> Delay {
   match self {
@@ -49,76 +48,71 @@ fn SentDelay.on(self, line: Line) -> Delay {
   }
 }
 
-fn Report.delays_in(self, state: State) -> List<Delay> {
+fn SentReport.delays_in(self, state: State) -> List<Delay> {
   line = timetable.line_of(state)
   @delays.map(delay => delay.on(line))
 }
 
-fn Report.revision_of(self, state: State, now: Minute) -> Revision {
-  reports.revise(state, @delays_in(state), now)
-}
-
-// How long revising by priority may take before a held plan is saved without comparing the two.
-// That leaves time to save a full plan and answer within 10 s.
-const comparing_limit = 5s
-
-// Returns none if the report is refused.
-fn Report.work_out(self, request: Request, now: Minute) -> Revision? {
-  held =
-    database.read(request, state => reports.hold(state, @delays_in(state), now) catch _ { none })
-  tasks.limit_waits(if held is none { forever } else { comparing_limit }, () => {
-    database.read(request, state => some(@revision_of(state, now)) catch _ { none })
-  }) catch out_of_time {
-    held else fail out_of_time
-  }
-}
-
-fn report(controller: Controller, request: Request, sent: Report) -> Response {
+fn report(controller: Controller, request: Request, sent: SentReport) -> Response {
   // Nothing is worked out until the store has seen the request, and could have answered a repeat.
-  claim before reports.hold(_, _, _) { saved_state.Database.write called }
-  claim before reports.revise(_, _, _) { saved_state.Database.write called }
+  claim before Report.new(_, _, _) { saved_state.Database.write called }
+  claim before Report.held_revision(_) { saved_state.Database.write called }
+  claim before Report.revision_without_held_plan(_) { saved_state.Database.write called }
 
-  in_turn(request, controller.caller, turn => save_report(turn, controller, request, sent))
-}
-
-fn save_report(turn: Turn, controller: Controller, request: Request, sent: Report) -> Response {
-  // A long delay in a full plan takes seconds to work out, which is too long for a change. Any
-  // refusal is left to the change, which sees the plan as it finally is.
-  now = minutes.at_or_after(Clock.now())
-  prepared = sent.work_out(request, now)
-
-  turn.write(request, controller.caller, (state, _) => {
-    // An earlier change may have been saved after its request gave up waiting for the disk.
-    revision = match prepared {
-      some(ready) if ready.still_applies_to(state) => ready
-      else => sent.revision_of(state, now) catch failure {
-        match failure {
-          NoWayOn(refusal) => return views.conflict("no_safe_plan", no_safe_plan, refusal.bookings)
-          LeftTooSoon(refusal) =>
-            return views.conflict("no_safe_plan", left_too_soon, refusal.trains)
-          DelayError(reason) => fail explain(reason)
-          error.Error(other) => fail other
-        }
-      }
-    }
-
-    reports.save(edit state, revision)
-    http.json_of(200, RevisionView {
-      notice,
-      changed: revision.changed.map(
-        ((label, _)) => views.of_booking(
-          state,
-          revision.line,
-          label.id,
-          timetable.stored_row(state, label.id),
-        )
-      ),
-      meetings: views.of_meetings(revision.line, state.ending_from(now), now),
-    })
+  in_turn(request, controller.caller, turn => {
+    now = minutes.at_or_after(Clock.now())
+    prepared = prepare(request, sent, now)
+    turn.write(request, controller.caller, (state, _) => save(edit state, sent, prepared, now))
   })
 }
 
-const no_safe_plan = "Nothing was saved, as no safe plan was found for these bookings. Have them held or slowed, and report all of the delays together. A train that is standing in a siding can be reported as a late departure from there."
+// A long delay in a full plan takes seconds to work out, which is too long for a change. So this
+// takes the steps of `reports.revise` beforehand, in reads, which let other requests go on and can
+// be stopped. It returns none for a refusal, which is left to the change.
+fn prepare(request: Request, sent: SentReport, now: Minute) -> Revision? {
+  applied = try database.read(request, state => {
+    some(Report(state, sent.delays_in(state), now)) catch _ { none }
+  })
+
+  held = database.read(request, _ => applied.held_revision())
+  reports.choose(held, limit => tasks.limit_waits(limit, () => {
+    database.read(request, _ => applied.revision_without_held_plan())
+  })) catch failure {
+    match failure {
+      NoWayOn(_) | LeftTooSoon(_) => return none
+      error.Error(out_of_time) => fail out_of_time
+    }
+  }
+}
+
+data RevisionView is Json { notice: Text, changed: List<BookingView>, meetings: List<MeetingView> }
+
+// This sees the plan as it finally is. That may not be what was prepared for, since an earlier
+// change may have been saved after its request gave up waiting for the disk.
+fn save(edit state: State, sent: SentReport, prepared: Revision?, now: Minute) -> Response {
+  revision = match prepared {
+    some(ready) if ready.still_applies_to(state) => ready
+    else => reports.revise(state, sent.delays_in(state), now) catch failure {
+      match failure {
+        NoWayOn(refusal) => return views.conflict("no_safe_plan", no_way_on, refusal.bookings)
+        LeftTooSoon(refusal) => return views.conflict("no_safe_plan", left_too_soon, refusal.trains)
+        DelayError(reason) => fail explain(reason)
+        error.Error(other) => fail other
+      }
+    }
+  }
+
+  reports.save(edit state, revision)
+  http.json_of(200, RevisionView {
+    notice,
+    changed: revision.changed.map(((label, _)) => {
+      views.of_booking(state, revision.line, label.id, timetable.stored_row(state, label.id))
+    }),
+    meetings: views.of_meetings(revision.line, state.ending_from(now), now),
+  })
+}
+
+const no_way_on = "Nothing was saved, as no safe plan was found for these bookings. Have them held or slowed, and report all of the delays together. A train that is standing in a siding can be reported as a late departure from there."
 
 const left_too_soon = "Nothing was saved, as a train would have left before its turnaround ended. If it left late, or is still there, report its late departure together with these delays."
 

@@ -2,6 +2,47 @@
 // changes nothing that's over a day old, and the rest ended at least the widest margin before that.
 part of reports
 
+// Whether the report was made from this stored plan and these delays.
+pub spec fn Report.is_about(self, state: State, reported: [Delay]) -> Bool {
+  state.line == @line
+    and @open.is_all_of(state, @now - 26 * 60)
+    and are_drafts_of(@line, @drafts, @open.bookings, @now)
+    and have_known_stops(@line, @drafts, state, @open, reported)
+    and know_their_leaders(@drafts, state, @open, @open.labels.size)
+}
+
+// What the proofs need of a way of finding room, provided that the plan was safe.
+spec fn Report.may_become(self, revised: [Booking]) -> Bool {
+  if safety.is_safe(@line, @open.bookings) and are_drafts_of(@line, @drafts, @open.bookings, @now) {
+    safety.is_safe(@line, revised)
+      and replan.keep_turnarounds(@drafts, revised)
+      and every at, draft in @drafts {
+        safety.keeps_its_terms(draft.booking, revised[at])
+          and safety.may_become(@line, draft.booking, @now, revised[at])
+      }
+  }
+}
+
+proof fn a_revision_is_sound(report: Report, revised: [Booking], revision: Revision) {
+  require report.may_become(revised)
+  require revision.line == report.line
+    and revision.open == report.open
+    and revision.now == report.now
+  require are_differences(revision.changed, report.open, revised, report.open.labels.size)
+  claim every state: State, reported: List<Delay> {
+    if report.is_about(state, reported) { revision.keeps_the_rules(state, reported, report.now) }
+  } by {
+    if report.is_about(state, reported) and state.is_safe_at(report.now) {
+      stored_bookings_are_safe(state, report.line, report.now, report.open, report.now - 26 * 60)
+      a_revision_is_safe_to_save(state, revision, revised)
+      a_revision_invents_no_stop(report.line, report.drafts, revised, report.now)
+      if state.has_sound_links() {
+        a_revision_keeps_links(state, revision, report.drafts, revised)
+      }
+    }
+  }
+}
+
 spec fn are_drafts_of(line: Line, drafts: [Draft], bookings: [Booking], now: Int) -> Bool {
   drafts.size == bookings.size and every at, draft in drafts {
     if safety.fits_line(line, bookings[at]) {
