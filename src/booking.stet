@@ -70,7 +70,7 @@ pub fn Train.visit_to(self, siding: Int) -> Span {
 pub fn Train.departure(self) -> Minute { @legs[0].enters }
 pub fn Train.arrival(self) -> Minute { @legs[@legs.size - 1].leaves }
 
-// The same run at a later time. What it's held to stays as it is.
+// The same run at a later time. The earliest times that reports have set stay as they are.
 pub fn Train.later_by(self, minutes: Size) -> Train {
   claim result.is_later_than(self, minutes)
 

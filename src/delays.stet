@@ -43,13 +43,13 @@ pub fn apply(
 ) -> Draft {
   claim if succeeds {
     time_of(booking, event) is some(minute)
-      and is_held_until(result.booking, event, minute + minutes)
+      and has_earliest_time(result.booking, event, minute + minutes)
   }
 
   // Being late never lets a booking have done anything sooner than was planned.
   claim every other: Event {
     if succeeds and time_of(booking, other) is some(minute) {
-      is_held_until(result.booking, other, min(minute, now))
+      has_earliest_time(result.booking, other, min(minute, now))
     }
   }
 
@@ -98,8 +98,10 @@ pub fn apply(
   }
 
   (late, planned) = match (booking, event) {
-    (:train(train), :departure(place)) => hold(line, held_to_plan(train, now), place, minutes)
-    (:train(train), :arrival(place)) => slow(line, held_to_plan(train, now), place, minutes)
+    (:train(train), :departure(place)) =>
+      depart_late(line, with_past_as_earliest(train, now), place, minutes)
+    (:train(train), :arrival(place)) =>
+      arrive_late(line, with_past_as_earliest(train, now), place, minutes)
     (:crew(crew), :start) => (with_period(crew, crew.period.later_by(minutes)), crew.period.from)
     (:crew(crew), :finish) =>
       (with_period(crew, Span { ..crew.period, to: crew.period.to + minutes }), crew.period.to)
@@ -111,8 +113,9 @@ pub fn apply(
   Draft { booking: late, cutoff: now, is_late: true, planned: booking.period() }
 }
 
-// Records a late train's past as holds, so that the store refuses any move that makes it earlier.
-fn held_to_plan(take train: Train, now: Minute) -> Train {
+// Records a late train's past as its earliest times, so that the store refuses any move that puts
+// it sooner.
+fn with_past_as_earliest(take train: Train, now: Minute) -> Train {
   claim safety.keeps_its_terms(:train(old train), :train(result))
   claim every index, leg in result.legs {
     leg == Leg { ..(old train).legs[index], ready: leg.ready, earliest_exit: leg.earliest_exit }
@@ -137,7 +140,7 @@ fn held_to_plan(take train: Train, now: Minute) -> Train {
 }
 
 // Keeps the train at a place for longer. Also returns when it should have left.
-fn hold(line: Line, train: Train, place: Size, minutes: DelayMinutes) -> (Booking, Minute) {
+fn depart_late(line: Line, train: Train, place: Size, minutes: DelayMinutes) -> (Booking, Minute) {
   claim if succeeds and safety.fits_line(line, :train(train)) {
     safety.fits_line(line, result.0)
       and safety.keeps_its_terms(:train(train), result.0)
@@ -160,7 +163,7 @@ fn hold(line: Line, train: Train, place: Size, minutes: DelayMinutes) -> (Bookin
 
 // Keeps the train in the section before a place for longer. Also returns when it should have
 // arrived.
-fn slow(line: Line, train: Train, place: Size, minutes: DelayMinutes) -> (Booking, Minute) {
+fn arrive_late(line: Line, train: Train, place: Size, minutes: DelayMinutes) -> (Booking, Minute) {
   claim if succeeds and safety.fits_line(line, :train(train)) {
     safety.fits_line(line, result.0)
       and safety.keeps_its_terms(:train(train), result.0)
@@ -238,7 +241,7 @@ fn onward_leg(line: Line, train: Train, index: Int, arrives: Minute) -> Leg {
 
 fn with_period(crew: Crew, period: Span) -> Booking { :crew(Crew { ..crew, period }) }
 
-// ## Why a report holds
+// ## Why a report is never undone
 
 // The leg that begins with this departure, or ends with this arrival.
 spec fn leg_with(train: Train, event: Event) -> Leg? {
@@ -275,7 +278,7 @@ pub spec fn time_of(booking: Booking, event: Event) -> Minute? {
 }
 
 // Whether the booking records that the event can't be before this minute.
-pub spec fn is_held_until(booking: Booking, event: Event, minute: Int) -> Bool {
+pub spec fn has_earliest_time(booking: Booking, event: Event, minute: Int) -> Bool {
   match booking {
     :train(train) => leg_with(train, event) is some(leg)
       and minute <= if event is :departure(_) { leg.ready } else { leg.earliest_exit }
@@ -283,7 +286,7 @@ pub spec fn is_held_until(booking: Booking, event: Event, minute: Int) -> Bool {
   }
 }
 
-// A move that passes the store's checks keeps the event that late, and leaves it held for the next.
+// A move that passes the store's checks keeps the event that late, and so does the next.
 pub proof fn a_report_outlasts_a_move(
   line: Line,
   before: Booking,
@@ -291,8 +294,8 @@ pub proof fn a_report_outlasts_a_move(
   event: Event,
   minute: Int,
 ) {
-  require is_held_until(before, event, minute)
+  require has_earliest_time(before, event, minute)
   require safety.keeps_its_terms(before, after) and safety.fits_line(line, after)
   claim time_of(after, event) is some(planned) and minute <= planned
-  claim is_held_until(after, event, minute)
+  claim has_earliest_time(after, event, minute)
 }

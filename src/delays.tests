@@ -18,10 +18,10 @@ test "a late arrival keeps the section before it for longer" {
   expect times(late(non_stop_at(:empty, 0), :arrival(1))) == [(0, 20), (20, 40), (40, 70), (70, 90)]
 }
 
-test "holding a loaded train costs the penalty once for each stop" {
-  held = late(non_stop_at(:loaded, 0), :departure(2))
-  expect times(held) == [(0, 30), (30, 60), (70, 108), (108, 138)]
-  expect times(late(held.booking, :departure(2))) == [(0, 30), (30, 60), (80, 118), (118, 148)]
+test "a late departure costs a loaded train the penalty once for each stop" {
+  stopped = late(non_stop_at(:loaded, 0), :departure(2))
+  expect times(stopped) == [(0, 30), (30, 60), (70, 108), (108, 138)]
+  expect times(late(stopped.booking, :departure(2))) == [(0, 30), (30, 60), (80, 118), (118, 148)]
   expect times(late(non_stop_at(:loaded, 0), :departure(0)))
     == [(10, 40), (40, 70), (70, 100), (100, 130)]
 }
@@ -33,7 +33,7 @@ test "a late train cuts a planned stop short, and leaves it out once it would st
   }
 }
 
-test "a train can't be held on a forbidden slope or in a short siding" {
+test "a train can't be left waiting on a forbidden slope or in a short siding" {
   expect late(non_stop_at(:loaded, 0), :departure(each(1, 3))) fails :cannot_wait_there
 }
 

@@ -470,7 +470,7 @@ fn times_of(team: Team, booked: Reply) -> Text {
   "{train.text_at("departs")[11..16]}, {visits.join(", ")}, {train.text_at("arrives")[11..16]}"
 }
 
-test "a reported arrival holds, even after a restart and another revision" with scenarios {
+test "a reported arrival is kept, even after a restart and another revision" with scenarios {
   with_railway(team => {
     set_line(team, [(20, 30), (40, 30), (20, 20)], slope: "Birch", penalty: 10)
     empty = book_named(team, "E1", "11:30")
@@ -1000,7 +1000,7 @@ test "a follower waits for a leader that has given way to another train" with sc
   })
 }
 
-test "a follower that has started isn't held back, until its own late departure is reported"
+test "a follower that has started isn't put back, until its own late departure is reported"
     with scenarios {
   with_chain((team, l1, e1, _) => {
     move_clock(214m)  // It's now 12:35.

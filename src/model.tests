@@ -106,8 +106,8 @@ pub fn after_delay(line: Line, booking: Booking, event: Event, minutes: Int, now
     :train(train) => {
       for i, planned in events.values() {
         edit leg = train.legs[i / 2]
-        edit hold = if i % 2 == 0 { leg.ready } else { leg.earliest_exit }
-        hold = max(hold, min(planned, now))
+        edit earliest = if i % 2 == 0 { leg.ready } else { leg.earliest_exit }
+        earliest = max(earliest, min(planned, now))
       }
 
       if event is :departure(place) {

@@ -14,7 +14,7 @@ spec fn Calendar.is_free(self, from: Int, to: Int, margin: Int) -> Bool {
   every taken in @spans { taken.to + margin <= from or to + margin <= taken.from }
 }
 
-spec fn Calendar.holds(self, minute: Int) -> Bool {
+spec fn Calendar.is_reserved(self, minute: Int) -> Bool {
   any span in @spans { span.from <= minute <= span.to }
 }
 
@@ -40,7 +40,7 @@ fn Calendar.add(edit self, span: Span) {
 
   claim @spans.has(span) and every taken in old @spans { @spans.has(taken) }
   claim every minute: Int {
-    @holds(minute) == ((old self).holds(minute) or span.from <= minute <= span.to)
+    @is_reserved(minute) == ((old self).is_reserved(minute) or span.from <= minute <= span.to)
   }
 
   @spans.insert(@first_reaching(span.from, 1), span)
@@ -48,7 +48,8 @@ fn Calendar.add(edit self, span: Span) {
 
 fn Calendar.remove(edit self, span: Span) {
   claim every minute: Int {
-    @holds(minute) == ((old self).holds(minute) and not (span.from <= minute <= span.to))
+    @is_reserved(minute)
+      == ((old self).is_reserved(minute) and not (span.from <= minute <= span.to))
   }
 
   removed = @spans.remove(@first_reaching(span.from, 1))
@@ -62,8 +63,8 @@ pub spec fn Occupancy.is_free(self, track: Int, from: Int, to: Int) -> Bool {
   0 <= track < @calendars.size and @calendars[track].is_free(from, to, @margin)
 }
 
-pub spec fn Occupancy.holds(self, track: Int, minute: Int) -> Bool {
-  0 <= track < @calendars.size and @calendars[track].holds(minute)
+pub spec fn Occupancy.is_reserved(self, track: Int, minute: Int) -> Bool {
+  0 <= track < @calendars.size and @calendars[track].is_reserved(minute)
 }
 
 pub spec fn Occupancy.is_for(self, line: Line) -> Bool {
@@ -73,7 +74,7 @@ pub spec fn Occupancy.is_for(self, line: Line) -> Bool {
 // Whether the booking is at least the margin away from everything that's reserved.
 pub spec fn Occupancy.is_clear_of(self, booking: Booking, cutoff: Minute?) -> Bool {
   every track: Int, first: Int, second: Int {
-    if takes(booking, track, first, cutoff) and @holds(track, second) {
+    if takes(booking, track, first, cutoff) and @is_reserved(track, second) {
       first + @margin <= second or second + @margin <= first
     }
   }
@@ -87,7 +88,8 @@ pub spec fn takes(booking: Booking, track: Int, minute: Int, cutoff: Minute?) ->
 }
 
 pub fn Occupancy.new(line: Line) -> Occupancy {
-  claim result.is_for(line) and every track: Int, minute: Int { not result.holds(track, minute) }
+  claim result.is_for(line)
+    and every track: Int, minute: Int { not result.is_reserved(track, minute) }
 
   Occupancy { margin: line.margin_minutes, calendars: List.filled(line.track_count(), Calendar {}) }
 }
@@ -97,13 +99,13 @@ pub fn Occupancy.of(line: Line, bookings: [Booking]) -> Occupancy {
   claim every booking in bookings {
     every track in 0..line.track_count() {
       every minute: Int {
-        if booking.occupies(track, minute) { result.holds(track, minute) }
+        if booking.occupies(track, minute) { result.is_reserved(track, minute) }
       }
     }
   }
 
   claim every track: Int, minute: Int {
-    if result.holds(track, minute) {
+    if result.is_reserved(track, minute) {
       any booking in bookings { booking.occupies(track, minute) }
     }
   }
@@ -118,8 +120,8 @@ pub fn Occupancy.reserve(edit self, booking: Booking, cutoff: Minute? = none) {
   claim @margin == old @margin and @calendars.size == old @calendars.size
   claim every track in 0..@calendars.size {
     every minute: Int {
-      @holds(track, minute)
-        == ((old self).holds(track, minute) or takes(booking, track, minute, cutoff))
+      @is_reserved(track, minute)
+        == ((old self).is_reserved(track, minute) or takes(booking, track, minute, cutoff))
     }
   }
 
@@ -137,8 +139,8 @@ pub fn Occupancy.release(edit self, booking: Booking, cutoff: Minute? = none) {
   claim @margin == old @margin and @calendars.size == old @calendars.size
   claim every track in 0..@calendars.size {
     every minute: Int {
-      @holds(track, minute)
-        == ((old self).holds(track, minute) and not takes(booking, track, minute, cutoff))
+      @is_reserved(track, minute)
+        == ((old self).is_reserved(track, minute) and not takes(booking, track, minute, cutoff))
     }
   }
 

@@ -63,8 +63,8 @@ pub spec fn keep_turnarounds(drafts: [Draft], bookings: [Booking]) -> Bool {
   }
 }
 
-// Returns a booking for each draft.
-pub fn revise(line: Line, drafts: [Draft]) -> List<Booking> {
+// Returns a booking for each draft. The caller compares that with the held plan, if there is one.
+pub fn without_held_plan(line: Line, drafts: [Draft]) -> List<Booking> {
   claim if succeeds {
     result.size == drafts.size
       and every at, draft in drafts { safety.keeps_its_terms(draft.booking, result[at]) }
@@ -102,7 +102,7 @@ pub fn revise(line: Line, drafts: [Draft]) -> List<Booking> {
   revised
 }
 
-// A follower that has started can't be held back. Nor can its leader make up the time, since only
+// A follower that has started can't be put back. Nor can its leader make up the time, since only
 // what's still to come is replanned.
 fn refuse_if_cut_short(drafts: [Draft]) {
   claim succeeds == spare_those_begun(drafts)
@@ -197,7 +197,7 @@ fn place_by_priority(line: Line, drafts: [Draft], order: [Int]) -> Plan {
   proved require every at in 0..drafts.size { order.has(at) }
   claim if succeeds { result.keeps_terms(drafts) }
   claim if succeeds and are_sound(line, drafts) { result.is_complete(line, drafts) }
-  claim if succeeds and can_be_held(line, drafts) { result.keeps_turnarounds(drafts) }
+  claim if succeeds and can_keep_turnarounds(line, drafts) { result.keeps_turnarounds(drafts) }
 
   var plan = clear_the_line(line, drafts, order.filter(at => is_on_line(drafts[at])))
 
@@ -216,13 +216,13 @@ fn place_by_priority(line: Line, drafts: [Draft], order: [Int]) -> Plan {
     }
 
     invariant every earlier in 0..turn { plan.placed.has(not_begun[earlier]) }
-    invariant if can_be_held(line, drafts) {
+    invariant if can_keep_turnarounds(line, drafts) {
       every at, draft in drafts {
         if has_begun(draft) { plan.keeps_turnaround(drafts, at) }
       }
     }
 
-    invariant if can_be_held(line, drafts) {
+    invariant if can_keep_turnarounds(line, drafts) {
       every earlier in 0..turn { plan.keeps_turnaround(drafts, not_begun[earlier]) }
     }
 
@@ -414,12 +414,12 @@ fn Plan.place(edit self, line: Line, drafts: [Draft], position: Int, is_hurried:
   Draft { booking, cutoff, is_late, .. } = drafts[position]
   @occupancy.release(booking, cutoff)
   spec rest = @occupancy
-  held = @held_for_leader(drafts, position)
-  if is_late or held is not none or not @occupancy.has_room_for(booking) {
-    @moved[position] = search.earliest(line, @occupancy, held else booking, cutoff, end_of_time)
+  put_back = @after_turnaround(drafts, position)
+  if is_late or put_back is not none or not @occupancy.has_room_for(booking) {
+    @moved[position] = search.earliest(line, @occupancy, put_back else booking, cutoff, end_of_time)
       else fail Stranded { position }
     proof {
-      if held is some(later) and safety.fits_line(line, booking) {
+      if put_back is some(later) and safety.fits_line(line, booking) {
         waiting_to_start_is_allowed(line, booking, later, cutoff, @current(drafts, position))
       }
     }
@@ -435,7 +435,7 @@ fn Plan.place(edit self, line: Line, drafts: [Draft], position: Int, is_hurried:
 }
 
 // If this is a follower that would leave before its turnaround ends, the same run from that time.
-fn Plan.held_for_leader(self, drafts: [Draft], position: Int) -> Booking? {
+fn Plan.after_turnaround(self, drafts: [Draft], position: Int) -> Booking? {
   leader = try drafts[position].leader
   if has_begun(drafts[position]) { return none }
   :train(train) = drafts[position].booking else panic("only a train follows another")

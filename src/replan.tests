@@ -12,7 +12,7 @@ import ./samples { crew_at, non_stop_at, sample_line, train_at }
 fn revised(bookings: [Booking], event: Event, minutes: DelayMinutes, now: Minute) -> List<Booking> {
   var drafts = bookings.map(booking => delays.on_time(booking, now))
   drafts[0] = delays.apply(sample_line(), bookings[0], event, minutes, now)
-  revise(sample_line(), drafts)
+  without_held_plan(sample_line(), drafts)
 }
 
 fn times(booking: Booking) -> List<(Int, Int)> {
@@ -56,7 +56,7 @@ test "a late train moves a crew that hasn't started, and leaves later bookings a
   expect revised(bookings, :arrival(4), 10, now: 126) fails Stranded { position: 0 }
 }
 
-test "a crew that overruns holds a train in the last siding that can take it" {
+test "a crew that overruns keeps a train in the last siding that can take it" {
   plan = revised([crew_at(3, 3, 0, 85), non_stop_at(:loaded, 0)], :finish, 60, now: 40)
   expect times(plan[1]) == [(0, 30), (30, 60), (112, 150), (150, 180)]
 }
@@ -116,9 +116,9 @@ test "a wait is looked at if its train is out within the margin of a late bookin
 }
 
 test "a train runs past a siding that's still taken, though it was to wait there" {
-  held = train_at(:empty, 2_000, [(0, 20), (20, 40), (45, 65), (65, 85)])
+  waiting = train_at(:empty, 2_000, [(0, 20), (20, 40), (45, 65), (65, 85)])
   follower = train_at(:empty, 2_000, [(25, 45), (45, 65), (70, 90), (90, 110)])
-  plan = revised([held, follower], :departure(2), 25, now: 46)
+  plan = revised([waiting, follower], :departure(2), 25, now: 46)
   expect times(plan[0]) == [(0, 20), (20, 40), (90, 110), (110, 130)]
   expect times(plan[1]) == [(25, 45), (45, 65), (65, 85), (85, 105)]
 }
@@ -142,7 +142,7 @@ fn revised_chain(
     drafts[at].leader = Leader { position: at - 1, turnaround_minutes: 30 }
   }
 
-  revise(sample_line(), drafts)
+  without_held_plan(sample_line(), drafts)
 }
 
 test "a delay carries on down a chain, until a turnaround has the time to spare" {
@@ -153,7 +153,7 @@ test "a delay carries on down a chain, until a turnaround has the time to spare"
   expect plan.map(booking => booking.period().from) == [0, 120, 270, 380]
 }
 
-test "a follower is held back until the minute that it starts" {
+test "a follower can be put back until the minute that it starts" {
   chain = [non_stop_at(:loaded, 0), non_stop_at(:empty, 150)]
   expect revised_chain(chain, :arrival(4), 1, now: 150)[1].period().from == 151
   expect revised_chain(chain, :arrival(4), 1, now: 151) fails CutShort { positions: [0, 1] }
@@ -198,7 +198,7 @@ fn try_random_delays(seed: u64) {
   for _ in 0..12 {
     now += rng.below(20)
     var drafts = plan.map(booking => delays.on_time(booking, now))
-    expect revise(railway, drafts) == plan
+    expect without_held_plan(railway, drafts) == plan
 
     for _ in 0..1 + rng.below(3) {
       at = rng.below(plan.size)
@@ -208,7 +208,7 @@ fn try_random_delays(seed: u64) {
       }
     }
 
-    plan = revise(railway, drafts) catch Stranded(stranded) {
+    plan = without_held_plan(railway, drafts) catch Stranded(stranded) {
       expect has_begun(drafts[stranded.position])
       continue
     }
@@ -234,7 +234,7 @@ fn random_trials(seed: u64, has_links: Bool = false) -> List<Trial> {
     now += rng.below(30)
     var drafts = random_drafts(edit rng, railway, plan, now)
     for at, leader in leaders { drafts[at].leader = leader }
-    outcome = Outcome.revised(revise(railway, drafts)) catch refusal {
+    outcome = Outcome.revised(without_held_plan(railway, drafts)) catch refusal {
       match refusal {
         Stranded(stranded) => Outcome.stranded(stranded.position)
         CutShort(cut_short) => Outcome.cut_short(cut_short.positions)
@@ -268,10 +268,10 @@ fn compare_with_model(seed: u64, has_links: Bool = false) {
   }
 }
 
-// This judges the finished plan alone, and checks that the trials do hold followers back.
+// This judges the finished plan alone, and checks that the trials do put followers back.
 test "no revision cuts a turnaround short, or changes a follower's past to keep one" {
   set_time_limit(120s)
-  var held = 0, refused = 0
+  var put_back = 0, refused = 0
   for seed in 0..500 {
     for Trial { railway, drafts, outcome, .. } in random_trials(u64(seed), has_links: true) {
       if outcome is :cut_short(_) { refused += 1 }
@@ -283,11 +283,11 @@ test "no revision cuts a turnaround short, or changes a follower's past to keep 
         expect plan[at].period().from >= booking.period().from
       }
 
-      held += model.short_turnarounds(drafts, drafts.map(draft => draft.booking)).size
+      put_back += model.short_turnarounds(drafts, drafts.map(draft => draft.booking)).size
     }
   }
 
-  expect held >= 500 and refused >= 10
+  expect put_back >= 500 and refused >= 10
 }
 
 test "a follower is put back only for its turnaround, or for track that another has" (seed: u64) {

@@ -121,7 +121,7 @@ pub data LeftTooSoon { trains: List<Label> }
 pub fn Report.revision_without_held_plan(self) -> Revision {
   claim if succeeds { result.is_sound_for(self) }
 
-  revised = replan.revise(@line, @drafts) catch refusal {
+  revised = replan.without_held_plan(@line, @drafts) catch refusal {
     match refusal {
       replan.Stranded(stranded) => fail NoWayOn {
         bookings: @labels_at(involved_with(@line, @drafts, stranded.position)),

@@ -147,7 +147,7 @@ fn is_workable(line: Line, train: Train, index: Int) -> Bool {
   leg.leaves == leg.enters + running + penalty + leg.lost_minutes
 }
 
-// Whether a booking that's been moved is still the same train or the same work, and is held to all
+// Whether a booking that's been moved is still the same train or the same work, and keeps to all
 // that reports had said of it. A crew's period stands for those, since it only ever moves later.
 pub fn keeps_its_terms(before: Booking, after: Booking) -> Bool {
   match (before, after) {

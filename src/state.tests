@@ -104,13 +104,13 @@ test "only a planner or an admin changes a length" {
 test "not even an admin can change anything else together with a length" {
   longer = Row { name: "x", booking: non_stop_at(:loaded, 0, 2_500) }
   :train(train) = longer.booking else panic("it's a train")
-  var held = copy train
-  held.legs[1].ready = 30
+  var reported = copy train
+  reported.legs[1].ready = 30
   altered = each(
     Row { ..longer, name: "y" },
     Row { ..longer, finish_by: 200 },
     Row { ..longer, booking: non_stop_at(:loaded, 1, 2_500) },
-    Row { ..longer, booking: :train(held) },
+    Row { ..longer, booking: :train(reported) },
   )
   expect not is_allowed(:admin, state => state.bookings.put("a", altered))
 }

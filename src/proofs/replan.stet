@@ -38,7 +38,7 @@ spec fn Plan.has_allowed_moves(self, line: Line, drafts: [Draft]) -> Bool {
 spec fn Plan.is_covered_by(self, occupancy: Occupancy, drafts: [Draft], except: Int?) -> Bool {
   every at in 0..drafts.size {
     every track: Int, minute: Int {
-      if except != at and @gives(drafts, at, track, minute) { occupancy.holds(track, minute) }
+      if except != at and @gives(drafts, at, track, minute) { occupancy.is_reserved(track, minute) }
     }
   }
 }
@@ -69,7 +69,7 @@ spec fn has_commitments(
       every track: Int, minute: Int {
         if at < (if draft.is_late { late } else { on_time })
             and draft.booking.is_committed_to(track, minute, draft.cutoff) {
-          occupancy.holds(track, minute)
+          occupancy.is_reserved(track, minute)
         }
       }
     })
@@ -133,13 +133,13 @@ spec fn Plan.resettles(
           and @is_settled(drafts, at) == before.is_settled(drafts, at))
     })
     and (every track: Int, minute: Int {
-      if before.occupancy.holds(track, minute) {
-        rest.holds(track, minute) or before.gives(drafts, position, track, minute)
+      if before.occupancy.is_reserved(track, minute) {
+        rest.is_reserved(track, minute) or before.gives(drafts, position, track, minute)
       }
     })
     and every track: Int, minute: Int {
-      if rest.holds(track, minute) or booking.occupies(track, minute) {
-        @occupancy.holds(track, minute)
+      if rest.is_reserved(track, minute) or booking.occupies(track, minute) {
+        @occupancy.is_reserved(track, minute)
       }
     }
 }
@@ -184,7 +184,7 @@ spec fn spare_those_begun(drafts: [Draft]) -> Bool {
   every draft in drafts { not has_begun(draft) or has_its_turnaround(drafts, draft) }
 }
 
-spec fn can_be_held(line: Line, drafts: [Draft]) -> Bool {
+spec fn can_keep_turnarounds(line: Line, drafts: [Draft]) -> Bool {
   are_sound(line, drafts) and share_a_cutoff(drafts) and spare_those_begun(drafts)
 }
 
@@ -205,19 +205,19 @@ spec fn has_leaders_first(drafts: [Draft], turns: [Int]) -> Bool {
 proof fn waiting_to_start_is_allowed(
   line: Line,
   booking: Booking,
-  held: Booking,
+  later: Booking,
   cutoff: Int,
   found: Booking,
 ) {
-  require safety.fits_line(line, booking) and cutoff <= booking.period().from <= held.period().from
+  require safety.fits_line(line, booking) and cutoff <= booking.period().from <= later.period().from
   require booking is :train(was)
-    and held is :train(train)
+    and later is :train(train)
     and train.is_later_than(was, train.departure() - was.departure())
-  claim safety.fits_line(line, held)
-  claim if safety.may_become(line, held, cutoff, found) {
+  claim safety.fits_line(line, later)
+  claim if safety.may_become(line, later, cutoff, found) {
     safety.may_become(line, booking, cutoff, found)
   }
 
   safety.a_suitable_booking_does_no_harm(line, booking)
-  safety.a_suitable_booking_does_no_harm(line, held)
+  safety.a_suitable_booking_does_no_harm(line, later)
 }
