@@ -8,7 +8,7 @@ pub type Booking = train(Train) | crew(Crew)
 // A loaded train runs from the mine to the port, and an empty one runs back.
 pub type Load = loaded | empty
 
-// A train's run through one section.
+// A train's passage through one section.
 pub data Leg {
   enters: Minute,
   leaves: Minute,
@@ -141,7 +141,7 @@ pub fn Booking.time_on(self, track: Track) -> Span? {
   }
 }
 
-// The part of that time which can no longer be planned otherwise at `cutoff`. A run or a crew's
+// The part of that time which can no longer be planned otherwise at `cutoff`. A leg or a crew's
 // work goes on to its end once it has begun, but a wait can still be cut short.
 pub fn Booking.time_begun_on(self, track: Track, cutoff: Minute) -> Span? {
   claim every minute: Int {

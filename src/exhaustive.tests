@@ -22,10 +22,11 @@ pub fn safe_plan(line: Line, drafts: [Draft]) -> List<Booking>? {
   List.filled_by(drafts.size, position => {
     var booking = copy drafts[position].booking
     if edit booking is :train(train) {
-      runs = puzzle.stays.filter(stay => stay.position == position and stay.place is :section(_))
-      for i, run in runs {
-        train.legs[i].enters = run.from.given(times)
-        train.legs[i].leaves = run.to.given(times)
+      in_sections =
+        puzzle.stays.filter(stay => stay.position == position and stay.place is :section(_))
+      for i, stay in in_sections {
+        train.legs[i].enters = stay.from.given(times)
+        train.legs[i].leaves = stay.to.given(times)
       }
     }
 

@@ -1,7 +1,7 @@
 // A plain model of the held plan, written from "Delays" in NOTES.md.
 //
 // Every event's time is an unknown, and every rule is a least gap between two of them. Events are
-// put back until no rule is broken. It knows nothing of runs, or of an order to take them in.
+// put back until no rule is broken. It knows nothing of stretches, or of an order to take them in.
 import ./booking { Booking, Train }
 import ./delays { Draft }
 import ./line { Line }

@@ -1,8 +1,8 @@
 // The held plan, in which every booking keeps its stops and its turn on each track, and only waits.
 //
-// What a train does between two stops is a *run*, and so is a crew's whole period. A run can only
-// be put back as a whole. Each turn, stop and turnaround says how far one run can be put back
-// before another has to be, so the least holds come from taking the runs in order.
+// What a train does between two stops is a *stretch*, and so is a crew's whole period. A stretch
+// can only be put back as a whole. Each turn, stop and turnaround says how far one stretch can be
+// put back before another has to be, so the least holds come from taking the stretches in order.
 import graph { Graph }
 import ./booking { Booking, Crew, Leg, Train }
 import ./delays { Draft }
@@ -26,9 +26,10 @@ pub fn find(line: Line, planned: [Booking], drafts: [Draft]) -> List<Booking>? {
     }
   }
 
-  runs = Runs.of(List.filled_by(drafts.size, at => with_its_stops(line, planned[at], drafts[at])))
-  holds = try least_holds(runs.count, runs.precedences(line, planned, drafts))
-  held = List.filled_by(drafts.size, at => runs.held_booking(at, holds))
+  stretches =
+    Stretches.of(List.filled_by(drafts.size, at => with_its_stops(line, planned[at], drafts[at])))
+  holds = try least_holds(stretches.count, stretches.precedences(line, planned, drafts))
+  held = List.filled_by(drafts.size, at => stretches.held_booking(at, holds))
   if not (every at, draft in drafts { keeps_the_past(line, draft, held[at]) }) { return none }
   if not keeps_every_rule(line, drafts, held) { panic("the holds keep every rule") }
   held
@@ -51,14 +52,14 @@ fn with_its_stops(line: Line, planned: Booking, draft: Draft) -> Booking {
   :train(train)
 }
 
-// The bookings before any is held, with a number for each of their runs.
-type Runs {
+// The bookings before any is held, with a number for each of their stretches.
+type Stretches {
   bookings: List<Booking>,
-  by_leg: List<List<Size>>,  // The run that each leg of each booking is in. A crew has one leg.
+  by_leg: List<List<Size>>,  // The stretch that each leg of each booking is in. A crew has one leg.
   count: Size,
 }
 
-fn Runs.of(take bookings: List<Booking>) -> Runs {
+fn Stretches.of(take bookings: List<Booking>) -> Stretches {
   var by_leg = List<List<Size>>(), last = 0
   for booking in bookings {
     var numbers: List<Size> = [last]
@@ -73,24 +74,33 @@ fn Runs.of(take bookings: List<Booking>) -> Runs {
     last += 1
   }
 
-  Runs { bookings, by_leg, count: last }
+  Stretches { bookings, by_leg, count: last }
 }
 
-// A time that's put back along with this run.
-data Mark { run: Size, minute: Minute }
+// A time that's put back along with this stretch.
+data Mark { stretch: Size, minute: Minute }
 
 // A booking's time on one track. Stays come in the order of their turns.
 data Stay { turn: Minute, from: Mark, to: Mark }
 
-// The first run can be held for `slack` minutes before the second has to be. If that's negative,
-// the second is already too early.
+// The first stretch can be held for `slack` minutes before the second has to be. If that's
+// negative, the second is already too early.
 data Precedence { first: Size, second: Size, slack: Int }
 
 fn Precedence.between(first: Mark, second: Mark, gap: Int) -> Precedence {
-  Precedence { first: first.run, second: second.run, slack: second.minute - first.minute - gap }
+  Precedence {
+    first: first.stretch,
+    second: second.stretch,
+    slack: second.minute - first.minute - gap,
+  }
 }
 
-fn Runs.precedences(self, line: Line, planned: [Booking], drafts: [Draft]) -> List<Precedence> {
+fn Stretches.precedences(
+  self,
+  line: Line,
+  planned: [Booking],
+  drafts: [Draft],
+) -> List<Precedence> {
   var found = List<Precedence>()
   for track in 0..line.track_count() {
     var stays = List<Stay>()
@@ -104,7 +114,7 @@ fn Runs.precedences(self, line: Line, planned: [Booking], drafts: [Draft]) -> Li
         found.push(Precedence.between(stays[turn - 1].to, stay.from, line.margin_minutes))
       }
 
-      is_stop = stay.from.run != stay.to.run
+      is_stop = stay.from.stretch != stay.to.stretch
       if is_stop { found.push(Precedence.between(stay.from, stay.to, 1)) }
     }
   }
@@ -120,7 +130,7 @@ fn Runs.precedences(self, line: Line, planned: [Booking], drafts: [Draft]) -> Li
 }
 
 // A train's turn is from when it was to reach the track, even at a siding that it was to run past.
-fn Runs.stay_on(self, track: Track, at: Int, planned: Booking) -> Stay? {
+fn Stretches.stay_on(self, track: Track, at: Int, planned: Booking) -> Stay? {
   span = try @bookings[at].time_on(track)
   :train(was) = planned
     else return Stay { turn: planned.period().from, from: @start_of(at), to: @end_of(at) }
@@ -130,28 +140,28 @@ fn Runs.stay_on(self, track: Track, at: Int, planned: Booking) -> Stay? {
   (first, last) = (min(a, b), max(a, b))
   Stay {
     turn: if line.is_siding(track) { was.legs[first].leaves } else { was.legs[first].enters },
-    from: Mark { run: @by_leg[at][first], minute: span.from },
-    to: Mark { run: @by_leg[at][last], minute: span.to },
+    from: Mark { stretch: @by_leg[at][first], minute: span.from },
+    to: Mark { stretch: @by_leg[at][last], minute: span.to },
   }
 }
 
-fn Runs.start_of(self, at: Int) -> Mark {
-  Mark { run: @by_leg[at][0], minute: @bookings[at].period().from }
+fn Stretches.start_of(self, at: Int) -> Mark {
+  Mark { stretch: @by_leg[at][0], minute: @bookings[at].period().from }
 }
 
-fn Runs.end_of(self, at: Int) -> Mark {
-  Mark { run: @by_leg[at][@by_leg[at].size - 1], minute: @bookings[at].period().to }
+fn Stretches.end_of(self, at: Int) -> Mark {
+  Mark { stretch: @by_leg[at][@by_leg[at].size - 1], minute: @bookings[at].period().to }
 }
 
-// How long each run has to be held. Returns none if some runs are each waiting for another, as when
-// two trains have to stand in the siding where one was to pass the other.
+// How long each stretch has to be held. Returns none if some stretches are each waiting for
+// another, as when two trains have to stand in the siding where one was to pass the other.
 fn least_holds(count: Size, precedences: [Precedence]) -> List<Int>? {
   claim if result is some(holds) { are_not_too_long(holds, precedences) }
 
   var waits_for = List.filled(count, List<Precedence>())
   for precedence in precedences {
-    invariant every run, list in waits_for {
-      every it in list { it.second == run and precedences.has(it) }
+    invariant every stretch, list in waits_for {
+      every it in list { it.second == stretch and precedences.has(it) }
     }
 
     waits_for[precedence.second].push(precedence)
@@ -163,20 +173,20 @@ fn least_holds(count: Size, precedences: [Precedence]) -> List<Int>? {
   }
 
   var holds = List.filled(count, 0)
-  for run in order {
-    for Precedence { first, slack, .. } in waits_for[run] {
-      holds[run] = max(holds[run], holds[first] - slack)
+  for stretch in order {
+    for Precedence { first, slack, .. } in waits_for[stretch] {
+      holds[stretch] = max(holds[stretch], holds[first] - slack)
     }
   }
 
   holds
 }
 
-// Whether no run could be held for less, however the others were held.
+// Whether no stretch could be held for less, however the others were held.
 spec fn are_not_too_long(holds: [Int], precedences: [Precedence]) -> Bool {
   every other: List<Int> {
     if other.size == holds.size and would_do(other, precedences) {
-      every run, hold in holds { hold <= other[run] }
+      every stretch, hold in holds { hold <= other[stretch] }
     }
   }
 }
@@ -189,7 +199,7 @@ spec fn would_do(holds: [Int], precedences: [Precedence]) -> Bool {
   }
 }
 
-fn Runs.held_booking(self, at: Int, holds: [Int]) -> Booking {
+fn Stretches.held_booking(self, at: Int, holds: [Int]) -> Booking {
   match @bookings[at] {
     :crew(crew) => :crew(Crew { ..crew, period: crew.period.later_by(holds[@by_leg[at][0]]) })
     :train(train) => {

@@ -78,7 +78,7 @@ fn first_to_arrive(
     is_path_for(line, occupancy, train, cutoff, found) and found.arrival() <= bounds.to
   }
 
-  trace_back(train, try possible_runs(line, occupancy, train, cutoff, bounds), bounds.to)
+  trace_back(train, try possible_timings(line, occupancy, train, cutoff, bounds), bounds.to)
 }
 
 // Whether `found` is the same train on a path that it may take.
@@ -133,17 +133,23 @@ spec fn may_enter_at(train: Train, index: Int, cutoff: Int, minute: Int) -> Bool
 }
 
 // A range of ways to run one leg, which differ only in when they enter its section.
-data Run {
+data Timing {
   entry: Span,
   minutes: Int,
   stops: Int,           // How often the train has stopped since it departed.
   waits_from: Minute?,  // If it starts from the siding, the earliest that it may have got there.
 }
 
-fn Run.exit(self) -> Span { @entry.later_by(@minutes) }
+fn Timing.exit(self) -> Span { @entry.later_by(@minutes) }
 
-// Whether a run takes the right time, and any wait before it is allowed.
-spec fn Run.starts_well(self, line: Line, occupancy: Occupancy, train: Train, index: Int) -> Bool {
+// Whether a timing takes the right time, and any wait before it is allowed.
+spec fn Timing.starts_well(
+  self,
+  line: Line,
+  occupancy: Occupancy,
+  train: Train,
+  index: Int,
+) -> Bool {
   siding = train.siding_before(index)
   @minutes == minutes_needed(line, train, index, @waits_from is not none) and match @waits_from {
     some(from) => index > 0
@@ -154,33 +160,33 @@ spec fn Run.starts_well(self, line: Line, occupancy: Occupancy, train: Train, in
   }
 }
 
-// The runs that are open to the train on each of its legs, or none if a leg has none.
-fn possible_runs(
+// The timings that are open to the train on each of its legs, or none if a leg has none.
+fn possible_timings(
   line: Line,
   occupancy: Occupancy,
   train: Train,
   cutoff: Minute,
   bounds: Span,
-) -> List<List<Run>>? {
+) -> List<List<Timing>>? {
   require train.legs.size == line.sections.size
   claim if result is some(found) {
-    found.size == train.legs.size and every index, runs in found {
-      every run in runs {
-        run.starts_well(line, occupancy, train, index)
-          and run.entry.from <= run.entry.to
-          and may_enter_at(train, index, cutoff, run.entry.from)
-          and may_enter_at(train, index, cutoff, run.entry.to)
-          and run.entry.from + run.minutes >= train.legs[index].earliest_exit
+    found.size == train.legs.size and every index, timings in found {
+      every timing in timings {
+        timing.starts_well(line, occupancy, train, index)
+          and timing.entry.from <= timing.entry.to
+          and may_enter_at(train, index, cutoff, timing.entry.from)
+          and may_enter_at(train, index, cutoff, timing.entry.to)
+          and timing.entry.from + timing.minutes >= train.legs[index].earliest_exit
           and occupancy.is_free(
             2 * train.section_of(index),
-            run.entry.from,
-            run.entry.to + run.minutes,
+            timing.entry.from,
+            timing.entry.to + timing.minutes,
           )
       }
     }
   }
 
-  var by_leg = List<List<Run>>(), last_entry = bounds.to
+  var by_leg = List<List<Timing>>(), last_entry = bounds.to
   for index in 0..train.legs.size { last_entry -= running_minutes(line, train, index) }
 
   for index in 0..train.legs.size {
@@ -188,16 +194,16 @@ fn possible_runs(
     minutes = running_minutes(line, train, index)
     starts = if index == 0 {
       entry = Span { from: bounds.from, to: last_entry }
-      List.filled(1, Run { entry, minutes, stops: 0, waits_from: none })
+      List.filled(1, Timing { entry, minutes, stops: 0, waits_from: none })
     } else {
-      onward_runs(line, occupancy, train, index, by_leg[index - 1])
+      onward_timings(line, occupancy, train, index, by_leg[index - 1])
     }
 
     last_entry += minutes
     exit_window = Span { from: train.legs[index].earliest_exit, to: last_entry }
-    runs = clear_runs(occupancy, train.section_of(index), starts, window, exit_window)
-    if runs.is_empty() { return none }
-    by_leg.push(without_redundant(runs))
+    timings = clear_timings(occupancy, train.section_of(index), starts, window, exit_window)
+    if timings.is_empty() { return none }
+    by_leg.push(without_redundant(timings))
   }
 
   by_leg
@@ -210,19 +216,19 @@ fn entry_window(train: Train, index: Int, cutoff: Minute, last_entry: Minute) ->
 }
 
 // The ways to go on into a leg from the one before it: straight through, or after a wait.
-fn onward_runs(
+fn onward_timings(
   line: Line,
   occupancy: Occupancy,
   train: Train,
   index: Int,
-  arrivals: [Run],
-) -> List<Run> {
+  arrivals: [Timing],
+) -> List<Timing> {
   require 0 < index < train.legs.size
-  claim every run in result { run.starts_well(line, occupancy, train, index) }
+  claim every timing in result { timing.starts_well(line, occupancy, train, index) }
 
   minutes = running_minutes(line, train, index)
   siding = train.siding_before(index)
-  through = arrivals.map(arrival => Run {
+  through = arrivals.map(arrival => Timing {
     entry: arrival.exit(),
     minutes,
     stops: arrival.stops,
@@ -231,10 +237,10 @@ fn onward_runs(
 
   if not may_wait(line, train, siding) { return through }
 
-  var restarts = List<Run>()
+  var restarts = List<Timing>()
   for arrival in arrivals {
     for opening in occupancy.openings(siding_track(siding), arrival.exit()) {
-      restarts.push(Run {
+      restarts.push(Timing {
         entry: Span { from: opening.from + 1, to: opening.to },
         minutes: minutes + stop_penalty(line, train),
         stops: arrival.stops + 1,
@@ -243,79 +249,79 @@ fn onward_runs(
     }
   }
 
-  prove every run in restarts { run.starts_well(line, occupancy, train, index) }
+  prove every timing in restarts { timing.starts_well(line, occupancy, train, index) }
   through + without_redundant(restarts)
 }
 
-// Drops each run whose exit times are all offered by another, with no more stops. The runs must be
-// known to be clear, or be equally long, since otherwise the one that's kept may be the one that
-// fails.
-fn without_redundant(runs: [Run]) -> List<Run> {
-  claim every run in result { runs.has(run) }
+// Drops each timing whose exit times are all offered by another, with no more stops. The timings
+// must be known to be clear, or be equally long, since otherwise the one that's kept may be the one
+// that fails.
+fn without_redundant(timings: [Timing]) -> List<Timing> {
+  claim every timing in result { timings.has(timing) }
 
-  var kept = List<Run>()
+  var kept = List<Timing>()
   var covered_until = List.filled(max_sidings + 1, Int.min_value())  // by number of stops
-  for run in runs.sorted_by(run => (run.exit().from, run.stops)) {
-    if covered_until[..=run.stops].any(minute => run.exit().to <= minute) { continue }
-    covered_until[run.stops] = run.exit().to
-    kept.push(run)
+  for timing in timings.sorted_by(timing => (timing.exit().from, timing.stops)) {
+    if covered_until[..=timing.stops].any(minute => timing.exit().to <= minute) { continue }
+    covered_until[timing.stops] = timing.exit().to
+    kept.push(timing)
   }
 
   kept
 }
 
-// The parts of these runs that enter and leave within the windows, and find the section free.
-fn clear_runs(
+// The parts of these timings that enter and leave within the windows, and find the section free.
+fn clear_timings(
   occupancy: Occupancy,
   section: Int,
-  runs: [Run],
+  timings: [Timing],
   window: Span,
   exit_window: Span,
-) -> List<Run> {
+) -> List<Timing> {
   claim every part in result {
     window.from <= part.entry.from <= part.entry.to <= window.to
       and exit_window.from <= part.entry.from + part.minutes
       and occupancy.is_free(2 * section, part.entry.from, part.entry.to + part.minutes)
-      and any run in runs {
-        part.minutes == run.minutes
-          and part.waits_from == run.waits_from
-          and run.entry.from <= part.entry.from
-          and part.entry.to <= run.entry.to
+      and any timing in timings {
+        part.minutes == timing.minutes
+          and part.waits_from == timing.waits_from
+          and timing.entry.from <= part.entry.from
+          and part.entry.to <= timing.entry.to
       }
   }
 
-  var clear = List<Run>()
-  for run in runs {
-    from = max(max(run.entry.from, window.from), exit_window.from - run.minutes)
-    to = min(min(run.entry.to, window.to), exit_window.to - run.minutes)
+  var clear = List<Timing>()
+  for timing in timings {
+    from = max(max(timing.entry.from, window.from), exit_window.from - timing.minutes)
+    to = min(min(timing.entry.to, window.to), exit_window.to - timing.minutes)
     for opening in occupancy.openings(section_track(section), Span { from, to }) {
-      entry = Span { from: opening.from, to: min(to, opening.to - run.minutes) }
-      if entry.from <= entry.to { clear.push(Run { ..run, entry }) }
+      entry = Span { from: opening.from, to: min(to, opening.to - timing.minutes) }
+      if entry.from <= entry.to { clear.push(Timing { ..timing, entry }) }
     }
   }
 
   clear
 }
 
-// Whether the leg at this index, with any wait before it, is one of the run's ways.
-spec fn Run.includes(self, legs: [Leg], index: Int) -> Bool {
+// Whether the leg at this index, with any wait before it, is one of the timing's ways.
+spec fn Timing.includes(self, legs: [Leg], index: Int) -> Bool {
   leg = legs[index]
   @entry.from <= leg.enters <= @entry.to
     and leg.leaves == leg.enters + @minutes
     and (index == 0 or @follows(legs[index - 1].leaves, leg.enters))
 }
 
-spec fn Run.follows(self, arrival: Int, enters: Int) -> Bool {
+spec fn Timing.follows(self, arrival: Int, enters: Int) -> Bool {
   if @waits_from is some(from) { from <= arrival < enters } else { arrival == enters }
 }
 
-// Picks one time from each leg's runs, beginning with the last leg.
-fn trace_back(train: Train, by_leg: [List<Run>], horizon: Minute) -> Train {
+// Picks one time from each leg's timings, beginning with the last leg.
+fn trace_back(train: Train, by_leg: [List<Timing>], horizon: Minute) -> Train {
   proved require by_leg.size == train.legs.size
-  proved require every runs in by_leg {
-    every run in runs {
-      run.entry.from <= run.entry.to
-        and run.follows(run.waits_from else run.entry.from, run.entry.from)
+  proved require every timings in by_leg {
+    every timing in timings {
+      timing.entry.from <= timing.entry.to
+        and timing.follows(timing.waits_from else timing.entry.from, timing.entry.from)
     }
   }
 
@@ -323,11 +329,11 @@ fn trace_back(train: Train, by_leg: [List<Run>], horizon: Minute) -> Train {
   claim result.legs.size == train.legs.size and result.arrival() <= horizon
   claim every index, leg in result.legs {
     leg == Leg { ..train.legs[index], enters: leg.enters, leaves: leg.leaves }
-      and any run in by_leg[index] { run.includes(result.legs, index) }
+      and any timing in by_leg[index] { timing.includes(result.legs, index) }
   }
 
   var arrival = horizon
-  for run in by_leg[by_leg.size - 1] { arrival = min(arrival, run.exit().from) }
+  for timing in by_leg[by_leg.size - 1] { arrival = min(arrival, timing.exit().from) }
 
   var legs = copy train.legs, wanted = Span { from: arrival, to: arrival }
   for index in reverse 0..by_leg.size {
@@ -347,11 +353,11 @@ fn trace_back(train: Train, by_leg: [List<Run>], horizon: Minute) -> Train {
       }
     }
 
-    run = best_run(by_leg[index], wanted)
-    leaves = min(run.exit().to, wanted.to)
-    enters = leaves - run.minutes
+    timing = best_timing(by_leg[index], wanted)
+    leaves = min(timing.exit().to, wanted.to)
+    enters = leaves - timing.minutes
     legs[index] = Leg { ..train.legs[index], enters, leaves }
-    wanted = match run.waits_from {
+    wanted = match timing.waits_from {
       some(from) => Span { from, to: enters - 1 }
       none => Span { from: enters, to: enters }
     }
@@ -360,14 +366,15 @@ fn trace_back(train: Train, by_leg: [List<Run>], horizon: Minute) -> Train {
   Train { ..train, legs }
 }
 
-// Of the runs that can end at a wanted time, the one with the fewest stops. On a tie it's the
+// Of the timings that can end at a wanted time, the one with the fewest stops. On a tie it's the
 // latest, which keeps waits short and leaves `depart_last` little to do.
-fn best_run(runs: [Run], wanted: Span) -> Run {
-  claim runs.has(result) and result.exit().from <= wanted.to and wanted.from <= result.exit().to
+fn best_timing(timings: [Timing], wanted: Span) -> Timing {
+  claim timings.has(result) and result.exit().from <= wanted.to and wanted.from <= result.exit().to
 
-  fitting = runs.filter(run => run.exit().from <= wanted.to and wanted.from <= run.exit().to)
-  fitting.min_by(run => (run.stops, -min(run.exit().to, wanted.to)))
-    else panic("each run was made from one on the leg before")
+  fitting =
+    timings.filter(timing => timing.exit().from <= wanted.to and wanted.from <= timing.exit().to)
+  fitting.min_by(timing => (timing.stops, -min(timing.exit().to, wanted.to)))
+    else panic("each timing was made from one on the leg before")
 }
 
 pub fn may_wait(line: Line, train: Train, siding: Int) -> Bool {

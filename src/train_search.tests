@@ -47,7 +47,7 @@ test "each train gets a safe path, and the model finds none better" (seed: u64) 
   compare_with_model(seed)
 }
 
-test "a run isn't dropped for a slower one that turns out to be blocked" {
+test "a timing isn't dropped for a slower one that turns out to be blocked" {
   compare_with_model(each(583, 1566))
 }
 
