@@ -11,8 +11,8 @@ import server/scenarios {
 }
 import server/rules
 import server/store
-import ./samples { non_stop_at, sample_line }
-import ./line
+import ./samples { line_with, non_stop_at, readme_line, sample_line }
+import ./line { Line }
 import ./minutes
 import ./state { Row }
 
@@ -33,11 +33,11 @@ fn add_account(admin: TestClient, name: Str, role: Str) -> TestClient {
 
 data Team { admin: TestClient, planner: TestClient, controller: TestClient }
 
-// Starts a server that has the sample line, and someone in each role.
-fn with_railway(scenario: fn(Team)) {
+// Starts a server that has this line, and someone in each role.
+fn with_railway(railway: Line, scenario: fn(Team)) {
   with_server(() => {
     admin = log_in("root")
-    expect admin.put("/line", json.encode(sample_line())).status() == 200
+    expect admin.put("/line", json.encode(railway)).status() == 200
     planner = add_account(admin, "pat", "planner")
     controller = add_account(admin, "cory", "controller")
     scenario(Team { admin, planner, controller })
@@ -74,7 +74,7 @@ test "a line that makes no sense is refused" with scenarios {
 }
 
 test "only an admin sets the line or manages accounts" with scenarios {
-  with_railway(team => {
+  with_railway(sample_line(), team => {
     for person in [team.planner, team.controller] {
       expect person.get("/line").status() == 200
       expect person.put("/line", json.encode(sample_line())).status() == 403
@@ -89,7 +89,7 @@ test "only an admin sets the line or manages accounts" with scenarios {
 }
 
 test "a removed account is shut out" with scenarios {
-  with_railway(team => {
+  with_railway(sample_line(), team => {
     listed = team.admin.get("/accounts")
     expect listed.text_at("accounts.1.role") == "planner"
     expect team.admin.delete("/accounts/{listed.text_at("accounts.1.id")}").status() == 204
@@ -111,7 +111,7 @@ test "when two admins remove each other, one remains" with scenarios {
 }
 
 test "a new password replaces the old one" with scenarios {
-  with_railway(team => {
+  with_railway(sample_line(), team => {
     change = `{"old_password":"pat has a secret","new_password":"known to nobody else"}`
     expect team.planner.post("/password", change).status() == 200
     expect anonymous().post("/login", `{"name":"pat","password":"pat has a secret"}`).status()
@@ -134,7 +134,7 @@ fn book_train(client: TestClient, name: Str, load: Str, from: Str, length_m: Int
 fn today(time: Str) -> Text { "2027-03-01T{time}:00Z" }
 
 test "an empty return is booked to wait for a loaded train" with scenarios {
-  with_railway(team => {
+  with_railway(sample_line(), team => {
     loaded = book_train(team.planner, "L1", "loaded", "10:00")
     expect loaded.status() == 201 and loaded.text_at("arrives") == today("12:00")
 
@@ -150,7 +150,7 @@ test "an empty return is booked to wait for a loaded train" with scenarios {
 
 test "a train stays inside the times that were asked for, and never starts in the past"
     with scenarios {
-  with_railway(team => {
+  with_railway(sample_line(), team => {
     expect book_train(team.planner, "L1", "loaded", "03:00").text_at("departs") == today("09:01")
 
     body = `{"name":"L2","load":"loaded","length_m":1,"not_before":"2027-03-01T22:00:01+08:00","finish_by":"2027-03-01T16:00:59Z"}`
@@ -162,7 +162,7 @@ test "a train stays inside the times that were asked for, and never starts in th
 }
 
 test "planners who ask for the same time at once get separate paths" with scenarios {
-  with_railway(team => {
+  with_railway(sample_line(), team => {
     replies = simulate(
       only: [],
       () => tasks.map_index(3, i => book_train(team.planner, "L{i}", "loaded", "10:00")),
@@ -177,7 +177,7 @@ fn book_with_key(client: TestClient, i: Int) -> Reply {
 }
 
 test "whatever fails, a confirmed booking is kept and a retry doesn't book twice" with scenarios {
-  with_railway(team => {
+  with_railway(sample_line(), team => {
     replies = simulate(() => tasks.map_index(2, i => book_with_key(team.planner, i)))
     for reply in replies {
       if reply.end is :status(201) {
@@ -202,7 +202,7 @@ fn book_crew(client: TestClient, from: Str, to: Str, time: Str) -> Reply {
 }
 
 test "a crew follows the train that was booked before it, and holds up a later one" with scenarios {
-  with_railway(team => {
+  with_railway(sample_line(), team => {
     _ = book_train(team.planner, "L1", "loaded", "10:00")
     crew = book_crew(team.planner, "Birch", "mine", "10:00")
     expect (crew.text_at("from"), crew.text_at("to")) == ("mine", "Birch")
@@ -215,7 +215,7 @@ test "a crew follows the train that was booked before it, and holds up a later o
 }
 
 test "canceling frees the path, but not while the train is on it" with scenarios {
-  with_railway(team => {
+  with_railway(sample_line(), team => {
     first = "/bookings/{book_train(team.planner, "L1", "loaded", "10:00").text_at("id")}"
     expect team.controller.delete(first).status() == 403
     expect team.planner.delete(first).status() == 204
@@ -231,7 +231,7 @@ test "canceling frees the path, but not while the train is on it" with scenarios
 }
 
 test "bookings are listed in pages, and finished ones only on request" with scenarios {
-  with_railway(team => {
+  with_railway(sample_line(), team => {
     for time in ["16:00", "10:00", "14:00"] { _ = book_train(team.planner, time, "loaded", time) }
     move_clock(4h)
     page = team.controller.get("/bookings?limit=1")
@@ -243,7 +243,7 @@ test "bookings are listed in pages, and finished ones only on request" with scen
 }
 
 test "the line can't be changed so that a booking breaks a rule" with scenarios {
-  with_railway(team => {
+  with_railway(sample_line(), team => {
     _ = book_train(team.planner, "E1", "empty", "10:25")
     expect book_train(team.planner, "L1", "loaded", "10:00").int_at("sidings.1.waits_minutes") == 10
 
@@ -254,7 +254,7 @@ test "the line can't be changed so that a booking breaks a rule" with scenarios 
       expect refusal.status() == 409 and refusal.text_at("bookings.0.name") == "L1"
     }
 
-    wider_margin = json.encode(line.Line { ..sample_line(), margin_minutes: 6 })
+    wider_margin = json.encode(Line { ..sample_line(), margin_minutes: 6 })
     expect team.admin.put("/line", wider_margin).text_at("error") == "booking_would_break"
     expect team.admin.put("/line", described.replace("Ash", "Elm")).text_at("error")
       == "line_in_use"
@@ -274,7 +274,7 @@ fn meetings_in(reply: Reply) -> List<Text> {
 }
 
 test "the meeting places are listed" with scenarios {
-  with_railway(team => {
+  with_railway(sample_line(), team => {
     _ = book_train(team.planner, "L1", "loaded", "10:00")
     _ = book_train(team.planner, "E1", "empty", "10:00")
     expect meetings_in(team.controller.get("/meetings")) == ["E1 waits at Birch for L1 at 11:00"]
@@ -315,7 +315,7 @@ fn report(client: TestClient, delays: [Text]) -> Reply {
 }
 
 test "a delay gets a revised list of meeting places, which is saved" with scenarios {
-  with_railway(team => {
+  with_railway(sample_line(), team => {
     loaded = book_train(team.planner, "L1", "loaded", "10:00")
     _ = book_train(team.planner, "E1", "empty", "10:00")
     _ = book_train(team.planner, "L2", "loaded", "20:00")
@@ -333,7 +333,7 @@ test "a delay gets a revised list of meeting places, which is saved" with scenar
 }
 
 test "a delay that strands a train is refused, until that train is reported too" with scenarios {
-  with_railway(team => {
+  with_railway(sample_line(), team => {
     first = book_train(team.planner, "L1", "loaded", "10:00")
     second = book_train(team.planner, "L2", "loaded", "10:00")
     move_clock(100m)
@@ -353,8 +353,8 @@ test "a delay that strands a train is refused, until that train is reported too"
 
 // README.md warns of this.
 test "the train to hold may be one that a refusal doesn't name" with scenarios {
-  with_railway(team => {
-    set_line(team, [(4, 4), (3, 1), (6, 4), (4, 2)], slope: none, penalty: 2, margin: 1)
+  railway = line_with([(4, 4), (3, 1), (6, 4), (4, 2)], slope: none, penalty: 2, margin: 1)
+  with_railway(railway, team => {
     l1 = book_named(team, "L1", "10:06")
     e1 = book_named(team, "E1", "10:05")
     _ = book_named(team, "L2", "10:00")
@@ -367,7 +367,7 @@ test "the train to hold may be one that a refusal doesn't name" with scenarios {
 }
 
 test "a report that makes no sense is refused" with scenarios {
-  with_railway(team => {
+  with_railway(sample_line(), team => {
     train = book_train(team.planner, "L1", "loaded", "10:00")
     late = delay(train, "arrival", "port", 5)
     expect report(team.controller, []).status() == 400
@@ -384,7 +384,7 @@ test "a report that makes no sense is refused" with scenarios {
 }
 
 test "delays and a booking that arrive together all take effect" with scenarios {
-  with_railway(team => {
+  with_railway(sample_line(), team => {
     crew = book_crew(team.planner, "mine", "Ash", "10:00")
     replies = simulate(only: [], () => tasks.map_index(3, i => match i {
       0 => book_train(team.planner, "L1", "loaded", "10:00")
@@ -400,7 +400,7 @@ test "delays and a booking that arrive together all take effect" with scenarios 
 
 test "whatever fails, copies of a report under one key count once, and get one answer"
     with scenarios {
-  with_readme_line(team => {
+  with_railway(readme_line(), team => {
     late = [delay(book_named(team, "L1", "10:00"), "arrival", "port", 10)]
     keyed = team.controller.with_header("idempotency-key", "key")
     replies = simulate(() => tasks.map_index(2, _ => report(keyed, late)))
@@ -428,25 +428,6 @@ test "a refused report leaves its key free, and a saved one is never refused lat
   })
 }
 
-// Sets a line with these loaded and empty minutes, whose sidings all hold a train of 2,400 m.
-fn set_line(team: Team, minutes: [(Int, Int)], slope: Str?, penalty: Int, margin: Int = 5) {
-  described = line.Line {
-    sections: minutes.map(((loaded_minutes, empty_minutes)) => line.Section {
-      loaded_minutes,
-      empty_minutes,
-    }),
-    sidings: ["Ash", "Birch", "Cedar"][..minutes.size - 1].map(name => line.Siding {
-      name,
-      length_m: 3_000,
-      is_on_forbidden_slope: slope == some(name),
-    }),
-    margin_minutes: margin,
-    stop_penalty_minutes: penalty,
-  }
-
-  expect team.admin.put("/line", json.encode(described)).status() == 200
-}
-
 // Books a train of 2,400 m, which is loaded if its name begins with L.
 fn book_named(team: Team, name: Str, from: Str) -> Reply {
   book_train(
@@ -471,8 +452,8 @@ fn times_of(team: Team, booked: Reply) -> Text {
 }
 
 test "a reported arrival is kept, even after a restart and another revision" with scenarios {
-  with_railway(team => {
-    set_line(team, [(20, 30), (40, 30), (20, 20)], slope: "Birch", penalty: 10)
+  railway = line_with([(20, 30), (40, 30), (20, 20)], slope: "Birch", penalty: 10)
+  with_railway(railway, team => {
     empty = book_named(team, "E1", "11:30")
     loaded = book_named(team, "L1", "10:50")
     expect times_of(team, loaded) == "11:55, Ash 12:15-12:25, Birch 13:15, 13:35"
@@ -490,8 +471,7 @@ test "a reported arrival is kept, even after a restart and another revision" wit
 
 // On the line of README.md's example, E1 waits at Birch for L1.
 fn with_crossing(scenario: fn(Team, Reply, Reply)) {
-  with_railway(team => {
-    set_line(team, [(30, 20), (30, 20), (30, 20)], slope: "Ash", penalty: 8)
+  with_railway(readme_line(), team => {
     loaded = book_named(team, "L1", "10:00")
     empty = book_named(team, "E1", "10:00")
     expect times_of(team, empty) == "10:35, Birch 10:55-11:05, Ash 11:25, 11:45"
@@ -516,8 +496,7 @@ test "a needless wait is dropped if that breaks no report" with scenarios {
 
 test "a train that comes in a minute late keeps its wait, and the crew keeps its start"
     with scenarios {
-  with_railway(team => {
-    set_line(team, [(30, 20), (30, 20), (30, 20)], slope: "Ash", penalty: 8)
+  with_railway(readme_line(), team => {
     _ = book_crew(team.planner, "mine", "Ash", "10:35")
     _ = book_crew(team.planner, "Birch", "port", "11:20")
     loaded = book_named(team, "L1", "10:00")
@@ -535,8 +514,7 @@ fn changed_in(revision: Reply) -> List<Text> {
 
 // E1 was booked first, so L1 waits at Ash for it. Neither has started.
 fn with_loaded_train_waiting(scenario: fn(Team, Reply, Reply)) {
-  with_railway(team => {
-    set_line(team, [(30, 20), (30, 20), (30, 20)], slope: none, penalty: 8)
+  with_railway(readme_line(slope: none), team => {
     empty = book_named(team, "E1", "10:00")
     loaded = book_named(team, "L1", "10:00")
     expect times_of(team, empty) == "10:00, Birch 10:20, Ash 10:40, 11:00"
@@ -562,7 +540,7 @@ test "a delay that misses fitting by a minute holds each train for a minute" wit
 
 test "a minute's delay costs a queue of trains a minute each, even once it's moving"
     with scenarios {
-  with_readme_line(team => {
+  with_railway(readme_line(), team => {
     booked = List.filled_by(40, i => book_named(team, "{["L", "E"][i % 2]}{i / 2 + 1}", "10:00"))
     move_clock(each(0m, 159m))  // The second is 11:40, when E1 and E2 are on the line.
     expect report(team.controller, [delay(booked[1], "arrival", "mine", 1)]).status() == 200
@@ -580,7 +558,7 @@ test "a minute's delay costs a queue of trains a minute each, even once it's mov
 }
 
 test "a train that's a minute late keeps its turn before a month's work" with scenarios {
-  with_readme_line(team => {
+  with_railway(readme_line(), team => {
     loaded = book_named(team, "L1", "10:00")
     work = `{"name":"Relaying","from":"Birch","to":"port","minutes":43200,"not_before":"2027-03-01T11:35:00Z"}`
     expect team.planner.post("/maintenance", work).text_at("starts") == today("11:35")
@@ -610,8 +588,7 @@ test "a late train doesn't drop the part of a wait that it has already stood" wi
 }
 
 test "a late train isn't taken to have made a stop that nobody planned or reported" with scenarios {
-  with_railway(team => {
-    set_line(team, [(30, 20), (30, 20), (30, 20)], slope: none, penalty: 8)
+  with_railway(readme_line(slope: none), team => {
     loaded = book_named(team, "L1", "10:00")
     _ = book_crew(team.planner, "Birch", "port", "11:35")
     expect times_of(team, loaded) == "10:00, Ash 10:30, Birch 11:00, 11:30"
@@ -624,8 +601,7 @@ test "a late train isn't taken to have made a stop that nobody planned or report
 
 // It's 11:38. L1 was to run through by 11:30, and a crew has had Ash to Birch since 11:05.
 fn with_crew_behind_train(scenario: fn(Team, Reply, Reply)) {
-  with_railway(team => {
-    set_line(team, [(30, 20), (30, 20), (30, 20)], slope: none, penalty: 8)
+  with_railway(readme_line(slope: none), team => {
     loaded = book_named(team, "L1", "10:00")
     crew = book_crew(team.planner, "Ash", "Birch", "11:05")
     expect times_of(team, loaded) == "10:00, Ash 10:30, Birch 11:00, 11:30"
@@ -676,8 +652,7 @@ fn shows_deadline(booking: Str) -> Bool {
 
 test "a train that's pushed past its finish_by shows by how much, even after a restart"
     with scenarios {
-  with_railway(team => {
-    set_line(team, [(30, 20), (30, 20), (30, 20)], slope: "Ash", penalty: 8)
+  with_railway(readme_line(), team => {
     loaded = book_named(team, "L1", "10:00")
     expect not shows_deadline(loaded.body)
 
@@ -702,7 +677,7 @@ test "a train that's pushed past its finish_by shows by how much, even after a r
 }
 
 test "a crew overruns only once it ends after its finish_by" with scenarios {
-  with_railway(team => {
+  with_railway(sample_line(), team => {
     body = `{"name":"Tamping","from":"mine","to":"Ash","minutes":120,"not_before":"2027-03-01T10:00:00Z","finish_by":"2027-03-01T12:30:00Z"}`
     crew = team.planner.post("/maintenance", body)
     for (minutes, ends, overrun) in [(30, "12:30", 0), (1, "12:31", 1)] {
@@ -715,7 +690,7 @@ test "a crew overruns only once it ends after its finish_by" with scenarios {
 
 test "a finish_by that's past the year 9999 in UTC is shown as the end of that year"
     with scenarios {
-  with_railway(team => {
+  with_railway(sample_line(), team => {
     body = `{"name":"L1","load":"loaded","length_m":1,"not_before":"2027-03-01T10:00:00Z","finish_by":"9999-12-31T23:59:59-05:00"}`
     expect team.planner.post("/trains", body).text_at("finish_by")
       == "9999-12-31T23:59:59.999999999Z"
@@ -725,7 +700,7 @@ test "a finish_by that's past the year 9999 in UTC is shown as the end of that y
 
 test "wherever a booking is shown, its overrun agrees with its end and what was booked" (seed: u64)
     with scenarios {
-  with_railway(team => {
+  with_railway(sample_line(), team => {
     var rng = random.new(seed), booked = List<Reply>(), asked = Map<Text, Moment>()
     while booked.size < 5 {
       finish_by = moment(today("12:00")) + 1s * rng.below(4 * 3_600)
@@ -793,8 +768,8 @@ fn expect_true_overrun(booking: Str, asked: Map<Text, Moment>) {
 }
 
 test "a train stays at its terminal if leaving later costs no time and no stop" with scenarios {
-  with_railway(team => {
-    set_line(team, [(40, 30), (20, 20), (40, 20), (30, 20)], slope: none, penalty: 10)
+  railway = line_with([(40, 30), (20, 20), (40, 20), (30, 20)], slope: none, penalty: 10)
+  with_railway(railway, team => {
     for (name, from) in [("L1", "10:20"), ("E1", "11:40"), ("L2", "11:40")] {
       _ = book_named(team, name, from)
     }
@@ -823,16 +798,9 @@ fn train_named(name: Str) -> json.Writer {
   json.object().put("name", name).put("load", load).put("length_m", 2_400)
 }
 
-fn with_readme_line(scenario: fn(Team)) {
-  with_railway(team => {
-    set_line(team, [(30, 20), (30, 20), (30, 20)], slope: "Ash", penalty: 8)
-    scenario(team)
-  })
-}
-
 // E1 follows L1, and L2 follows E1.
 fn with_chain(scenario: fn(Team, Reply, Reply, Reply)) {
-  with_readme_line(team => {
+  with_railway(readme_line(), team => {
     l1 = book_named(team, "L1", "10:00")
     e1 = book_follower(team, "E1", l1, 60)
     scenario(team, l1, e1, book_follower(team, "L2", e1, 45, [("finish_by", "16:00")]))
@@ -895,7 +863,7 @@ test "a follower leaves when its turnaround ends, and the link shows at both end
 }
 
 test "a follower needs a turnaround, and a free leader of the opposite load" with scenarios {
-  with_readme_line(team => {
+  with_railway(readme_line(), team => {
     l1 = book_named(team, "L1", "10:00")
     expect book_follower(team, "E1", l1, 60, [("finish_by", "13:29")]).text_at("error") == "no_path"
     expect book_follower(team, "L2", l1, 60).status() == 400
@@ -911,7 +879,7 @@ test "a follower needs a turnaround, and a free leader of the opposite load" wit
 }
 
 test "a link that makes no sense is refused" with scenarios {
-  with_readme_line(team => {
+  with_railway(readme_line(), team => {
     l1 = book_named(team, "L1", "10:00")
     for minutes in [-1, 10_081] {
       expect book_follower(team, "E1", l1, minutes).status() == 400
@@ -934,7 +902,7 @@ test "a link that makes no sense is refused" with scenarios {
 
 test "a leader may be under way or finished, but its follower never starts in the past"
     with scenarios {
-  with_readme_line(team => {
+  with_railway(readme_line(), team => {
     l1 = book_named(team, "L1", "10:00")
     move_clock(2h)
     e1 = book_follower(team, "E1", l1, 60, [("not_before", "11:00")])
@@ -945,7 +913,7 @@ test "a leader may be under way or finished, but its follower never starts in th
 }
 
 test "the end of a turnaround may be no further ahead than not_before" with scenarios {
-  with_readme_line(team => {
+  with_railway(readme_line(), team => {
     l1 = team.planner.post(
       "/trains",
       train_named("L1").put("not_before", "2028-03-01T07:00:00Z").finish(),
@@ -966,7 +934,7 @@ test "a leader's delay carries on down its chain" with scenarios {
 }
 
 test "a delay fits until it would cut a turnaround short" with scenarios {
-  with_readme_line(team => {
+  with_railway(readme_line(), team => {
     l1 = book_named(team, "L1", "10:00")
     _ = book_follower(team, "E1", l1, 60, [("not_before", "13:00")])
     expect changed_in(report(team.controller, [delay(l1, "arrival", "port", 30)])) == ["L1"]
@@ -977,7 +945,7 @@ test "a delay fits until it would cut a turnaround short" with scenarios {
 }
 
 test "an empty leader takes its turn just before its loaded follower" with scenarios {
-  with_readme_line(team => {
+  with_railway(readme_line(), team => {
     e1 = book_named(team, "E1", "10:00")
     _ = book_follower(team, "L1", e1, 30)
     _ = book_named(team, "L2", "12:05")
@@ -1016,7 +984,7 @@ test "a follower that has started isn't put back, until its own late departure i
 }
 
 test "a follower can be reported late when its leader is no longer open" with scenarios {
-  with_readme_line(team => {
+  with_railway(readme_line(), team => {
     e1 = book_follower(team, "E1", book_named(team, "L1", "10:00"), 2 * 24 * 60)
     move_clock(48h)
     revision = report(team.controller, [delay(e1, "departure", "port", 5)])
@@ -1026,7 +994,7 @@ test "a follower can be reported late when its leader is no longer open" with sc
 
 test "when two planners follow a train that's being reported late, one does, and waits for it"
     with scenarios {
-  with_readme_line(team => {
+  with_railway(readme_line(), team => {
     l1 = book_named(team, "L1", "10:00")
     replies = simulate(only: [], () => tasks.map_index(3, i => match i {
       0 => report(team.controller, [delay(l1, "arrival", "port", 20)])
@@ -1074,7 +1042,8 @@ test "a leader that's on the line gets under_way, with or without its followers"
 test "an old chain can be deleted after the line's running times have changed" with scenarios {
   with_chain((team, l1, e1, _) => {
     move_clock(48h)
-    set_line(team, [(31, 21), (31, 21), (31, 21)], slope: "Ash", penalty: 8)
+    slower = line_with([(31, 21), (31, 21), (31, 21)], slope: "Ash", penalty: 8)
+    expect team.admin.put("/line", json.encode(slower)).status() == 200
     expect cancel(team, l1).status() == 204
     expect cancel(team, e1, "?with_followers=true").status() == 204
     expect runs(team).is_empty() and stored_rows("links").is_empty()
@@ -1104,7 +1073,7 @@ fn with_length(reply: Reply, length_m: Int) -> Text {
 
 test "a train is shown with its new length and all else as it was, even after a restart"
     with scenarios {
-  with_readme_line(team => {
+  with_railway(readme_line(), team => {
     body = train_named("L1").put("not_before", today("10:00")).put("finish_by", today("12:00"))
     l1 = team.planner.post("/trains", body.finish())
     changed = set_length(team.planner, l1, 2_650)
@@ -1155,7 +1124,7 @@ test "a train in a chain keeps its links, and its new length goes no further" wi
 }
 
 test "a later report lets a shortened train wait where it couldn't before" with scenarios {
-  with_readme_line(team => {
+  with_railway(readme_line(), team => {
     short_sidings = team.admin.get("/line").body.replace("3000", "2000")
     expect team.admin.put("/line", short_sidings).status() == 200
     l1 = book_named(team, "L1", "10:00")
@@ -1170,7 +1139,7 @@ test "a later report lets a shortened train wait where it couldn't before" with 
 }
 
 test "a change of length needs a good body, a train and a planner" with scenarios {
-  with_readme_line(team => {
+  with_railway(readme_line(), team => {
     l1 = book_named(team, "L1", "10:00")
     for length_m in [0, 20_001] {
       expect set_length(team.planner, l1, length_m).status() == 400
@@ -1190,7 +1159,7 @@ test "a change of length needs a good body, a train and a planner" with scenario
 }
 
 test "a train that has started or finished keeps its length, but a 400 comes first" with scenarios {
-  with_readme_line(team => {
+  with_railway(readme_line(), team => {
     l1 = book_named(team, "L1", "10:00")
     crew = book_crew(team.planner, "Birch", "port", "03:00")
     for later in [90m, 90m, 48h] {  // That's 10:30, 12:00, and when L1 is no longer open.
@@ -1209,7 +1178,7 @@ test "a train that has started or finished keeps its length, but a 400 comes fir
 }
 
 test "a train whose departure is reported late hasn't started" with scenarios {
-  with_readme_line(team => {
+  with_railway(readme_line(), team => {
     l1 = book_named(team, "L1", "10:00")
     move_clock(65m)
     expect report(team.controller, [delay(l1, "departure", "mine", 30)]).status() == 200
@@ -1219,7 +1188,7 @@ test "a train whose departure is reported late hasn't started" with scenarios {
 }
 
 test "a repeated change of length gets its first answer, and undoes no later one" with scenarios {
-  with_readme_line(team => {
+  with_railway(readme_line(), team => {
     l1 = book_named(team, "L1", "10:00")
     keyed = team.planner.with_header("idempotency-key", "key")
     reply = simulate(() => set_length(keyed, l1, 2_200))
@@ -1277,7 +1246,7 @@ fn statuses_with_name(team: Team, name: Str) -> List<Int> {
 }
 
 test "a new name may not have a control character" with scenarios {
-  with_railway(team => {
+  with_railway(sample_line(), team => {
     for name in ["a\nb", "a\u{0}b", "a\u{1b}b"] {
       expect statuses_with_name(team, name) == [400, 400, 400]
     }
@@ -1287,7 +1256,7 @@ test "a new name may not have a control character" with scenarios {
 }
 
 test "a new name gets 400 for each control character, and for no other" with scenarios {
-  with_railway(team => {
+  with_railway(sample_line(), team => {
     for code in List.filled_by(0xa2, code => code) + [0x200b, 0x2028] {
       name = "a{Char.of(u32(code)) else panic("it's a character")}"
       is_control = code <= 0x1f or 0x7f <= code <= 0x9f
@@ -1297,7 +1266,7 @@ test "a new name gets 400 for each control character, and for no other" with sce
 }
 
 // The stored data without its rules, to write what an older version allowed.
-type OldState { line: line.Line? = none, bookings: store.Table<Text, Row> = store.Table() }
+type OldState { line: Line? = none, bookings: store.Table<Text, Row> = store.Table() }
 OldState is store.Tables
 
 OldState is saved_state.Stored {
@@ -1381,7 +1350,7 @@ test "a held plan puts a follower back, even past its finish_by" with scenarios 
 }
 
 test "a train that passes one going the same way is listed as overtaking it" with scenarios {
-  with_readme_line(team => {
+  with_railway(readme_line(), team => {
     e1 = book_named(team, "E1", "10:00")
     move_clock(84m)  // It's now 10:25.
     expect report(team.controller, [delay(e1, "departure", "Birch", 60)]).status() == 200
@@ -1395,8 +1364,7 @@ test "a train that passes one going the same way is listed as overtaking it" wit
 }
 
 test "on a line with no sidings, trains take turns and never meet" with scenarios {
-  with_railway(team => {
-    set_line(team, [(30, 20)], slope: none, penalty: 8)
+  with_railway(line_with([(30, 20)], slope: none, penalty: 8), team => {
     l1 = book_named(team, "L1", "10:00")
     _ = book_named(team, "E1", "10:00")
     expect runs(team) == ["L1 10:00-10:30", "E1 10:35-10:55"]
@@ -1429,7 +1397,7 @@ test "a cursor that makes no sense gets the first page" with scenarios {
 }
 
 test "logging out ends only that session" with scenarios {
-  with_railway(team => {
+  with_railway(sample_line(), team => {
     second = log_in("pat")
     expect team.planner.post("/logout", "").status() == 204
     expect team.planner.get("/line").status() == 401 and second.get("/line").status() == 200

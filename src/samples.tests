@@ -18,6 +18,28 @@ pub fn sample_line() -> Line {
   }
 }
 
+// The line of README.md's example, where Ash is on a forbidden slope.
+pub fn readme_line(slope: Str? = "Ash") -> Line {
+  line_with([(30, 20), (30, 20), (30, 20)], slope, penalty: 8)
+}
+
+// A line with these loaded and empty minutes, whose sidings are all of 3,000 m.
+pub fn line_with(minutes: [(Int, Int)], slope: Str?, penalty: Int, margin: Int = 5) -> Line {
+  Line {
+    sections: minutes.map(((loaded_minutes, empty_minutes)) => Section {
+      loaded_minutes,
+      empty_minutes,
+    }),
+    sidings: ["Ash", "Birch", "Cedar"][..minutes.size - 1].map(name => Siding {
+      name,
+      length_m: 3_000,
+      is_on_forbidden_slope: slope == some(name),
+    }),
+    margin_minutes: margin,
+    stop_penalty_minutes: penalty,
+  }
+}
+
 // A train with the times at which it enters and leaves each section.
 pub fn train_at(load: Load, length_m: Metres, times: [(Int, Int)]) -> Booking {
   ready = times[0].0
