@@ -121,68 +121,95 @@ test "a new password replaces the old one" with scenarios {
   })
 }
 
-// Asks for a train from a time of day such as "10:00".
-fn book_train(client: TestClient, name: Str, load: Str, from: Str, length_m: Int = 2_000) -> Reply {
-  body = json.object()
-    .put("name", name)
-    .put("load", load)
-    .put("length_m", length_m)
-    .put("not_before", today(from))
-  client.post("/trains", body.finish())
+data TrainRequest is json.Json {
+  name: Text,
+  load: Text,
+  length_m: Int,
+  not_before: Text?,
+  finish_by: Text?,
+  follows: Text?,
+  turnaround_minutes: Int?,
+}
+
+// Asks for a train, which is empty if its name begins with E, and otherwise loaded.
+fn book_train(
+  client: TestClient,
+  name: Str,
+  not_before: Str? = none,
+  finish_by: Str? = none,
+  length_m: Int = 2_400,
+  follows: Str? = none,
+  turnaround_minutes: Int? = none,
+) -> Reply {
+  client.post("/trains", json.encode(TrainRequest {
+    name,
+    load: if name.starts_with("E") { "empty" } else { "loaded" },
+    length_m,
+    not_before: not_before.map(in_full),
+    finish_by: finish_by.map(in_full),
+    follows,
+    turnaround_minutes,
+  }))
 }
 
 fn today(time: Str) -> Text { "2027-03-01T{time}:00Z" }
 
+// These helpers take a time of day such as "10:00", or else a whole date and time.
+fn in_full(time: Str) -> Text {
+  if time.contains("T") { time } else { today(time) }
+}
+
+fn id_of(booked: Reply) -> Text { booked.text_at("id") }
+fn path_of(booked: Reply) -> Text { "/bookings/{id_of(booked)}" }
+
 test "an empty return is booked to wait for a loaded train" with scenarios {
   with_railway(sample_line(), team => {
-    loaded = book_train(team.planner, "L1", "loaded", "10:00")
+    loaded = book_train(team.planner, "L1", "10:00")
     expect loaded.status() == 201 and loaded.text_at("arrives") == today("12:00")
 
-    empty = book_train(team.planner, "E1", "empty", "10:00")
+    empty = book_train(team.planner, "E1", "10:00")
     expect empty.text_at("departs") == today("10:15")
     expect empty.json_at("sidings.1")
       == `{"name":"Birch","arrives":"2027-03-01T10:55:00Z","departs":"2027-03-01T11:05:00Z","waits_minutes":10}`
     expect empty.text_at("sidings.0.name") == "Cedar" and loaded.text_at("sidings.0.name") == "Ash"
-    expect team.controller.get("/bookings/{loaded.text_at("id")}").body == loaded.body
-    expect book_train(team.controller, "L2", "loaded", "10:00").status() == 403
+    expect team.controller.get(path_of(loaded)).body == loaded.body
+    expect book_train(team.controller, "L2", "10:00").status() == 403
   })
 }
 
 test "a train stays inside the times that were asked for, and never starts in the past"
     with scenarios {
   with_railway(sample_line(), team => {
-    expect book_train(team.planner, "L1", "loaded", "03:00").text_at("departs") == today("09:01")
+    expect book_train(team.planner, "L1", "03:00").text_at("departs") == today("09:01")
 
-    body = `{"name":"L2","load":"loaded","length_m":1,"not_before":"2027-03-01T22:00:01+08:00","finish_by":"2027-03-01T16:00:59Z"}`
-    expect team.planner.post("/trains", body).text_at("error") == "no_path"
-    expect team.planner.post("/trains", body.replace("2027", "2029")).status() == 400
-    expect team.planner.post("/trains", body.replace("16:00:59", "16:01:00")).text_at("departs")
+    (from, too_soon) = ("2027-03-01T22:00:01+08:00", "2027-03-01T16:00:59Z")
+    expect book_train(team.planner, "L2", from, too_soon, length_m: 1).text_at("error") == "no_path"
+    expect book_train(team.planner, "L2", from, "16:01", length_m: 1).text_at("departs")
       == today("14:01")
+
+    (far_from, far_to) = (from.replace("2027", "2029"), too_soon.replace("2027", "2029"))
+    expect book_train(team.planner, "L2", far_from, far_to, length_m: 1).status() == 400
   })
 }
 
 test "planners who ask for the same time at once get separate paths" with scenarios {
   with_railway(sample_line(), team => {
-    replies = simulate(
-      only: [],
-      () => tasks.map_index(3, i => book_train(team.planner, "L{i}", "loaded", "10:00")),
-    )
+    replies =
+      simulate(only: [], () => tasks.map_index(3, i => book_train(team.planner, "L{i}", "10:00")))
     expect replies.map(reply => reply.text_at("departs")).sorted()
       == ["10:00", "10:35", "11:10"].map(today)
   })
 }
 
 fn book_with_key(client: TestClient, i: Int) -> Reply {
-  book_train(client.with_header("idempotency-key", "key-{i}"), "L{i}", "loaded", "20:00")
+  book_train(client.with_header("idempotency-key", "key-{i}"), "L{i}", "20:00")
 }
 
 test "whatever fails, a confirmed booking is kept and a retry doesn't book twice" with scenarios {
   with_railway(sample_line(), team => {
     replies = simulate(() => tasks.map_index(2, i => book_with_key(team.planner, i)))
     for reply in replies {
-      if reply.end is :status(201) {
-        expect team.planner.get("/bookings/{reply.text_at("id")}").body == reply.body
-      }
+      if reply.end is :status(201) { expect team.planner.get(path_of(reply)).body == reply.body }
     }
 
     for i in 0..2 { expect book_with_key(team.planner, i).status() == 201 }
@@ -190,24 +217,41 @@ test "whatever fails, a confirmed booking is kept and a retry doesn't book twice
   })
 }
 
-// Asks for two hours of work.
-fn book_crew(client: TestClient, from: Str, to: Str, time: Str) -> Reply {
-  body = json.object()
-    .put("name", "Tamping")
-    .put("from", from)
-    .put("to", to)
-    .put("minutes", 120)
-    .put("not_before", today(time))
-  client.post("/maintenance", body.finish())
+data CrewRequest is json.Json {
+  name: Text,
+  from: Text,
+  to: Text,
+  minutes: Int,
+  not_before: Text,
+  finish_by: Text?,
+}
+
+fn book_crew(
+  client: TestClient,
+  from: Str,
+  to: Str,
+  not_before: Str,
+  finish_by: Str? = none,
+  minutes: Int = 120,
+  name: Str = "Tamping",
+) -> Reply {
+  client.post("/maintenance", json.encode(CrewRequest {
+    name,
+    from,
+    to,
+    minutes,
+    not_before: in_full(not_before),
+    finish_by: finish_by.map(in_full),
+  }))
 }
 
 test "a crew follows the train that was booked before it, and holds up a later one" with scenarios {
   with_railway(sample_line(), team => {
-    _ = book_train(team.planner, "L1", "loaded", "10:00")
+    _ = book_train(team.planner, "L1", "10:00")
     crew = book_crew(team.planner, "Birch", "mine", "10:00")
     expect (crew.text_at("from"), crew.text_at("to")) == ("mine", "Birch")
     expect (crew.text_at("starts"), crew.text_at("ends")) == (today("11:05"), today("13:05"))
-    expect book_train(team.planner, "L2", "loaded", "11:00").text_at("departs") == today("13:10")
+    expect book_train(team.planner, "L2", "11:00").text_at("departs") == today("13:10")
 
     expect book_crew(team.planner, "Birch", "Birch", "10:00").status() == 400
     expect book_crew(team.planner, "Birch", "Elm", "10:00").text_at("field") == "to"
@@ -216,23 +260,23 @@ test "a crew follows the train that was booked before it, and holds up a later o
 
 test "canceling frees the path, but not while the train is on it" with scenarios {
   with_railway(sample_line(), team => {
-    first = "/bookings/{book_train(team.planner, "L1", "loaded", "10:00").text_at("id")}"
+    first = path_of(book_train(team.planner, "L1", "10:00"))
     expect team.controller.delete(first).status() == 403
     expect team.planner.delete(first).status() == 204
     expect team.planner.delete(first).status() == 404
 
-    second = book_train(team.planner, "L2", "loaded", "10:00")
+    second = book_train(team.planner, "L2", "10:00")
     expect second.text_at("departs") == today("10:00")
     for (later, status) in [(1h, 409), (123m, 409), (1m, 204)] {
       move_clock(later)
-      expect team.planner.delete("/bookings/{second.text_at("id")}").status() == status
+      expect team.planner.delete(path_of(second)).status() == status
     }
   })
 }
 
 test "bookings are listed in pages, and finished ones only on request" with scenarios {
   with_railway(sample_line(), team => {
-    for time in ["16:00", "10:00", "14:00"] { _ = book_train(team.planner, time, "loaded", time) }
+    for time in ["16:00", "10:00", "14:00"] { _ = book_train(team.planner, time, time) }
     move_clock(4h)
     page = team.controller.get("/bookings?limit=1")
     expect page.text_at("bookings.0.name") == "14:00"
@@ -244,8 +288,9 @@ test "bookings are listed in pages, and finished ones only on request" with scen
 
 test "the line can't be changed so that a booking breaks a rule" with scenarios {
   with_railway(sample_line(), team => {
-    _ = book_train(team.planner, "E1", "empty", "10:25")
-    expect book_train(team.planner, "L1", "loaded", "10:00").int_at("sidings.1.waits_minutes") == 10
+    _ = book_train(team.planner, "E1", "10:25", length_m: 2_000)
+    loaded = book_train(team.planner, "L1", "10:00", length_m: 2_000)
+    expect loaded.int_at("sidings.1.waits_minutes") == 10
 
     birch = `"Birch","length_m":3000,"is_on_forbidden_slope":false`
     described = json.encode(sample_line())
@@ -275,8 +320,8 @@ fn meetings_in(reply: Reply) -> List<Text> {
 
 test "the meeting places are listed" with scenarios {
   with_railway(sample_line(), team => {
-    _ = book_train(team.planner, "L1", "loaded", "10:00")
-    _ = book_train(team.planner, "E1", "empty", "10:00")
+    _ = book_train(team.planner, "L1", "10:00")
+    _ = book_train(team.planner, "E1", "10:00")
     expect meetings_in(team.controller.get("/meetings")) == ["E1 waits at Birch for L1 at 11:00"]
   })
 }
@@ -288,8 +333,8 @@ test "a meeting is given in full, while its trains are out and until it has happ
       .put("siding", "Birch")
       .put("at", today("11:00"))
       .put("kind", "crossing")
-      .object("passing", json.object().put("id", loaded.text_at("id")).put("name", "L1"))
-      .object("waiting", json.object().put("id", empty.text_at("id")).put("name", "E1"))
+      .object("passing", json.object().put("id", id_of(loaded)).put("name", "L1"))
+      .object("waiting", json.object().put("id", id_of(empty)).put("name", "E1"))
       .put("waits_from", today("10:55"))
       .put("waits_until", today("11:05"))
       .finish()
@@ -305,8 +350,7 @@ test "a meeting is given in full, while its trains are out and until it has happ
 }
 
 fn delay(booked: Reply, event: Str, place: Str?, minutes: Int) -> Text {
-  fields =
-    json.object().put("booking", booked.text_at("id")).put("event", event).put("minutes", minutes)
+  fields = json.object().put("booking", id_of(booked)).put("event", event).put("minutes", minutes)
   if place is some(name) { fields.put("place", name).finish() } else { fields.finish() }
 }
 
@@ -316,9 +360,9 @@ fn report(client: TestClient, delays: [Text]) -> Reply {
 
 test "a delay gets a revised list of meeting places, which is saved" with scenarios {
   with_railway(sample_line(), team => {
-    loaded = book_train(team.planner, "L1", "loaded", "10:00")
-    _ = book_train(team.planner, "E1", "empty", "10:00")
-    _ = book_train(team.planner, "L2", "loaded", "20:00")
+    loaded = book_train(team.planner, "L1", "10:00")
+    _ = book_train(team.planner, "E1", "10:00")
+    _ = book_train(team.planner, "L2", "20:00")
     move_clock(80m)
     expect report(team.planner, [delay(loaded, "arrival", "Ash", 60)]).status() == 403
 
@@ -334,8 +378,8 @@ test "a delay gets a revised list of meeting places, which is saved" with scenar
 
 test "a delay that strands a train is refused, until that train is reported too" with scenarios {
   with_railway(sample_line(), team => {
-    first = book_train(team.planner, "L1", "loaded", "10:00")
-    second = book_train(team.planner, "L2", "loaded", "10:00")
+    first = book_train(team.planner, "L1", "10:00")
+    second = book_train(team.planner, "L2", "10:00")
     move_clock(100m)
     before = team.planner.get("/bookings").body
 
@@ -355,9 +399,9 @@ test "a delay that strands a train is refused, until that train is reported too"
 test "the train to hold may be one that a refusal doesn't name" with scenarios {
   railway = line_with([(4, 4), (3, 1), (6, 4), (4, 2)], slope: none, penalty: 2, margin: 1)
   with_railway(railway, team => {
-    l1 = book_named(team, "L1", "10:06")
-    e1 = book_named(team, "E1", "10:05")
-    _ = book_named(team, "L2", "10:00")
+    l1 = book_train(team.planner, "L1", "10:06")
+    e1 = book_train(team.planner, "E1", "10:05")
+    _ = book_train(team.planner, "L2", "10:00")
     move_clock(68m)  // It's now 10:09.
 
     late = delay(e1, "arrival", "Birch", 6)
@@ -368,7 +412,7 @@ test "the train to hold may be one that a refusal doesn't name" with scenarios {
 
 test "a report that makes no sense is refused" with scenarios {
   with_railway(sample_line(), team => {
-    train = book_train(team.planner, "L1", "loaded", "10:00")
+    train = book_train(team.planner, "L1", "10:00")
     late = delay(train, "arrival", "port", 5)
     expect report(team.controller, []).status() == 400
     expect report(team.controller, [late, late]).status() == 400
@@ -376,7 +420,7 @@ test "a report that makes no sense is refused" with scenarios {
     expect report(team.controller, [delay(train, "arrival", "Elm", 5)]).status() == 400
     expect report(team.controller, [delay(train, "finish", none, 5)]).text_at("error")
       == "no_such_event"
-    expect report(team.controller, [late.replace(train.text_at("id"), "0")]).status() == 404
+    expect report(team.controller, [late.replace(id_of(train), "0")]).status() == 404
 
     move_clock(48h)
     expect report(team.controller, [late]).text_at("error") == "too_old"
@@ -387,21 +431,20 @@ test "delays and a booking that arrive together all take effect" with scenarios 
   with_railway(sample_line(), team => {
     crew = book_crew(team.planner, "mine", "Ash", "10:00")
     replies = simulate(only: [], () => tasks.map_index(3, i => match i {
-      0 => book_train(team.planner, "L1", "loaded", "10:00")
+      0 => book_train(team.planner, "L1", "10:00")
       1 => report(team.controller, [delay(crew, "start", none, 10)])
       else => report(team.admin, [delay(crew, "finish", none, 20)])
     }))
 
-    expect team.planner.get("/bookings/{crew.text_at("id")}").text_at("ends") == today("12:30")
-    expect team.planner.get("/bookings/{replies[0].text_at("id")}").text_at("departs")
-      == today("12:35")
+    expect team.planner.get(path_of(crew)).text_at("ends") == today("12:30")
+    expect team.planner.get(path_of(replies[0])).text_at("departs") == today("12:35")
   })
 }
 
 test "whatever fails, copies of a report under one key count once, and get one answer"
     with scenarios {
   with_railway(readme_line(), team => {
-    late = [delay(book_named(team, "L1", "10:00"), "arrival", "port", 10)]
+    late = [delay(book_train(team.planner, "L1", "10:00"), "arrival", "port", 10)]
     keyed = team.controller.with_header("idempotency-key", "key")
     replies = simulate(() => tasks.map_index(2, _ => report(keyed, late)))
 
@@ -428,20 +471,9 @@ test "a refused report leaves its key free, and a saved one is never refused lat
   })
 }
 
-// Books a train of 2,400 m, which is loaded if its name begins with L.
-fn book_named(team: Team, name: Str, from: Str) -> Reply {
-  book_train(
-    team.planner,
-    name,
-    if name.starts_with("L") { "loaded" } else { "empty" },
-    from,
-    2_400,
-  )
-}
-
 // A train's times as they're now stored, as in "10:00, Ash 10:30, Birch 11:00-11:10, 11:48".
 fn times_of(team: Team, booked: Reply) -> Text {
-  train = team.planner.get("/bookings/{booked.text_at("id")}")
+  train = team.planner.get(path_of(booked))
   visits = List.filled_by(train.int_at("sidings.size"), i => {
     fields = ["name", "arrives", "departs"].map(field => train.text_at("sidings.{i}.{field}"))
     (name, from, to) = (fields[0], fields[1][11..16], fields[2][11..16])
@@ -454,8 +486,8 @@ fn times_of(team: Team, booked: Reply) -> Text {
 test "a reported arrival is kept, even after a restart and another revision" with scenarios {
   railway = line_with([(20, 30), (40, 30), (20, 20)], slope: "Birch", penalty: 10)
   with_railway(railway, team => {
-    empty = book_named(team, "E1", "11:30")
-    loaded = book_named(team, "L1", "10:50")
+    empty = book_train(team.planner, "E1", "11:30")
+    loaded = book_train(team.planner, "L1", "10:50")
     expect times_of(team, loaded) == "11:55, Ash 12:15-12:25, Birch 13:15, 13:35"
 
     expect report(team.controller, [delay(loaded, "arrival", "Birch", 10)]).status() == 200
@@ -463,7 +495,7 @@ test "a reported arrival is kept, even after a restart and another revision" wit
 
     kill()
     start([])
-    expect team.planner.delete("/bookings/{empty.text_at("id")}").status() == 204
+    expect team.planner.delete(path_of(empty)).status() == 204
     expect report(team.controller, [delay(loaded, "departure", "mine", 1)]).status() == 200
     expect times_of(team, loaded) == "12:15, Ash 12:35, Birch 13:25, 13:45"
   })
@@ -472,8 +504,8 @@ test "a reported arrival is kept, even after a restart and another revision" wit
 // On the line of README.md's example, E1 waits at Birch for L1.
 fn with_crossing(scenario: fn(Team, Reply, Reply)) {
   with_railway(readme_line(), team => {
-    loaded = book_named(team, "L1", "10:00")
-    empty = book_named(team, "E1", "10:00")
+    loaded = book_train(team.planner, "L1", "10:00")
+    empty = book_train(team.planner, "E1", "10:00")
     expect times_of(team, empty) == "10:35, Birch 10:55-11:05, Ash 11:25, 11:45"
     scenario(team, loaded, empty)
   })
@@ -481,7 +513,7 @@ fn with_crossing(scenario: fn(Team, Reply, Reply)) {
 
 test "dropping a wait doesn't undo a reported arrival" with scenarios {
   with_crossing((team, loaded, empty) => {
-    expect team.planner.delete("/bookings/{loaded.text_at("id")}").status() == 204
+    expect team.planner.delete(path_of(loaded)).status() == 204
     expect report(team.controller, [delay(empty, "arrival", "mine", 5)]).status() == 200
     expect times_of(team, empty) == "10:45, Birch 11:05, Ash 11:25, 11:50"
   })
@@ -499,7 +531,7 @@ test "a train that comes in a minute late keeps its wait, and the crew keeps its
   with_railway(readme_line(), team => {
     _ = book_crew(team.planner, "mine", "Ash", "10:35")
     _ = book_crew(team.planner, "Birch", "port", "11:20")
-    loaded = book_named(team, "L1", "10:00")
+    loaded = book_train(team.planner, "L1", "10:00")
     expect times_of(team, loaded) == "10:00, Ash 10:30, Birch 11:00-13:25, 14:03"
 
     move_clock(134m)  // It's now 11:15.
@@ -515,8 +547,8 @@ fn changed_in(revision: Reply) -> List<Text> {
 // E1 was booked first, so L1 waits at Ash for it. Neither has started.
 fn with_loaded_train_waiting(scenario: fn(Team, Reply, Reply)) {
   with_railway(readme_line(slope: none), team => {
-    empty = book_named(team, "E1", "10:00")
-    loaded = book_named(team, "L1", "10:00")
+    empty = book_train(team.planner, "E1", "10:00")
+    loaded = book_train(team.planner, "L1", "10:00")
     expect times_of(team, empty) == "10:00, Birch 10:20, Ash 10:40, 11:00"
     expect times_of(team, loaded) == "10:05, Ash 10:35-10:45, Birch 11:23, 11:53"
     scenario(team, loaded, empty)
@@ -541,13 +573,14 @@ test "a delay that misses fitting by a minute holds each train for a minute" wit
 test "a minute's delay costs a queue of trains a minute each, even once it's moving"
     with scenarios {
   with_railway(readme_line(), team => {
-    booked = List.filled_by(40, i => book_named(team, "{["L", "E"][i % 2]}{i / 2 + 1}", "10:00"))
+    booked =
+      List.filled_by(40, i => book_train(team.planner, "{["L", "E"][i % 2]}{i / 2 + 1}", "10:00"))
     move_clock(each(0m, 159m))  // The second is 11:40, when E1 and E2 are on the line.
     expect report(team.controller, [delay(booked[1], "arrival", "mine", 1)]).status() == 200
 
     expect is_unchanged(team, booked[0])
     for train in booked[1..] {
-      stored = team.planner.get("/bookings/{train.text_at("id")}")
+      stored = team.planner.get(path_of(train))
       expect moment(stored.text_at("arrives")) == moment(train.text_at("arrives")) + 1m
     }
 
@@ -559,9 +592,9 @@ test "a minute's delay costs a queue of trains a minute each, even once it's mov
 
 test "a train that's a minute late keeps its turn before a month's work" with scenarios {
   with_railway(readme_line(), team => {
-    loaded = book_named(team, "L1", "10:00")
-    work = `{"name":"Relaying","from":"Birch","to":"port","minutes":43200,"not_before":"2027-03-01T11:35:00Z"}`
-    expect team.planner.post("/maintenance", work).text_at("starts") == today("11:35")
+    loaded = book_train(team.planner, "L1", "10:00")
+    work = book_crew(team.planner, "Birch", "port", "11:35", minutes: 30 * 24 * 60)
+    expect work.text_at("starts") == today("11:35")
 
     revision = report(team.controller, [delay(loaded, "departure", "mine", 1)])
     expect times_of(team, loaded) == "10:01, Ash 10:31, Birch 11:01, 11:31"
@@ -589,7 +622,7 @@ test "a late train doesn't drop the part of a wait that it has already stood" wi
 
 test "a late train isn't taken to have made a stop that nobody planned or reported" with scenarios {
   with_railway(readme_line(slope: none), team => {
-    loaded = book_named(team, "L1", "10:00")
+    loaded = book_train(team.planner, "L1", "10:00")
     _ = book_crew(team.planner, "Birch", "port", "11:35")
     expect times_of(team, loaded) == "10:00, Ash 10:30, Birch 11:00, 11:30"
 
@@ -602,7 +635,7 @@ test "a late train isn't taken to have made a stop that nobody planned or report
 // It's 11:38. L1 was to run through by 11:30, and a crew has had Ash to Birch since 11:05.
 fn with_crew_behind_train(scenario: fn(Team, Reply, Reply)) {
   with_railway(readme_line(slope: none), team => {
-    loaded = book_named(team, "L1", "10:00")
+    loaded = book_train(team.planner, "L1", "10:00")
     crew = book_crew(team.planner, "Ash", "Birch", "11:05")
     expect times_of(team, loaded) == "10:00, Ash 10:30, Birch 11:00, 11:30"
     expect crew.text_at("starts") == today("11:05")
@@ -613,7 +646,7 @@ fn with_crew_behind_train(scenario: fn(Team, Reply, Reply)) {
 }
 
 fn is_unchanged(team: Team, booked: Reply) -> Bool {
-  team.planner.get("/bookings/{booked.text_at("id")}").body == booked.body
+  team.planner.get(path_of(booked)).body == booked.body
 }
 
 test "a train that can't have gone on as planned is refused, until its wait is reported"
@@ -637,7 +670,7 @@ test "a late train can have gone on, if what was in its way is reported late too
     delays = [delay(loaded, "arrival", "Ash", 40), delay(crew, "start", none, 35)]
     expect report(team.controller, delays).status() == 200
     expect times_of(team, loaded) == "10:00, Ash 11:10, Birch 11:40, 12:10"
-    expect team.planner.get("/bookings/{crew.text_at("id")}").text_at("starts") == today("11:45")
+    expect team.planner.get(path_of(crew)).text_at("starts") == today("11:45")
   })
 }
 
@@ -653,11 +686,10 @@ fn shows_deadline(booking: Str) -> Bool {
 test "a train that's pushed past its finish_by shows by how much, even after a restart"
     with scenarios {
   with_railway(readme_line(), team => {
-    loaded = book_named(team, "L1", "10:00")
+    loaded = book_train(team.planner, "L1", "10:00")
     expect not shows_deadline(loaded.body)
 
-    body = `{"name":"E1","load":"empty","length_m":2400,"not_before":"2027-03-01T10:00:00Z","finish_by":"2027-03-01T11:50:30Z"}`
-    empty = team.planner.post("/trains", body)
+    empty = book_train(team.planner, "E1", "10:00", finish_by: "2027-03-01T11:50:30Z")
     expect empty.text_at("arrives") == today("11:45") and deadline_in(empty) == "11:50:00, 0 over"
 
     revision = report(team.controller, [delay(loaded, "arrival", "Ash", 60)])
@@ -672,14 +704,13 @@ test "a train that's pushed past its finish_by shows by how much, even after a r
     listed = team.planner.get("/bookings")
     expect deadline_in(listed, "bookings.0.") == "11:50:00, 5 over"
     expect not shows_deadline(listed.json_at("bookings.1"))
-    expect deadline_in(team.planner.get("/bookings/{empty.text_at("id")}")) == "11:50:00, 5 over"
+    expect deadline_in(team.planner.get(path_of(empty))) == "11:50:00, 5 over"
   })
 }
 
 test "a crew overruns only once it ends after its finish_by" with scenarios {
   with_railway(sample_line(), team => {
-    body = `{"name":"Tamping","from":"mine","to":"Ash","minutes":120,"not_before":"2027-03-01T10:00:00Z","finish_by":"2027-03-01T12:30:00Z"}`
-    crew = team.planner.post("/maintenance", body)
+    crew = book_crew(team.planner, "mine", "Ash", "10:00", finish_by: "12:30")
     for (minutes, ends, overrun) in [(30, "12:30", 0), (1, "12:31", 1)] {
       revision = report(team.controller, [delay(crew, "finish", none, minutes)])
       expect revision.text_at("changed.0.ends") == today(ends)
@@ -691,9 +722,8 @@ test "a crew overruns only once it ends after its finish_by" with scenarios {
 test "a finish_by that's past the year 9999 in UTC is shown as the end of that year"
     with scenarios {
   with_railway(sample_line(), team => {
-    body = `{"name":"L1","load":"loaded","length_m":1,"not_before":"2027-03-01T10:00:00Z","finish_by":"9999-12-31T23:59:59-05:00"}`
-    expect team.planner.post("/trains", body).text_at("finish_by")
-      == "9999-12-31T23:59:59.999999999Z"
+    booked = book_train(team.planner, "L1", "10:00", "9999-12-31T23:59:59-05:00", length_m: 1)
+    expect booked.text_at("finish_by") == "9999-12-31T23:59:59.999999999Z"
     expect team.planner.get("/bookings").int_at("bookings.0.overrun_minutes") == 0
   })
 }
@@ -705,10 +735,11 @@ test "wherever a booking is shown, its overrun agrees with its end and what was 
     while booked.size < 5 {
       finish_by = moment(today("12:00")) + 1s * rng.below(4 * 3_600)
       has_deadline = rng.below(4) > 0
-      reply = book_any(team, edit rng, if has_deadline { finish_by } else { none })
+      sent = "{finish_by}"
+      reply = book_at_random(team.planner, edit rng, if has_deadline { sent } else { none })
       if reply.status() == 409 { continue }
 
-      if has_deadline { asked[reply.text_at("id")] = finish_by }
+      if has_deadline { asked[id_of(reply)] = finish_by }
       booked.push(reply)
       expect_true_overrun(reply.body, asked)
     }
@@ -723,22 +754,18 @@ test "wherever a booking is shown, its overrun agrees with its end and what was 
 
       shown = items_of(report(team.controller, [sent]), "changed")
         + items_of(team.planner.get("/bookings"), "bookings")
-        + booked.map(reply => team.planner.get("/bookings/{reply.text_at("id")}").body)
+        + booked.map(reply => team.planner.get(path_of(reply)).body)
       for booking in shown { expect_true_overrun(booking, asked) }
     }
   })
 }
 
-fn book_any(team: Team, edit rng: random.Rng, finish_by: Moment?) -> Reply {
-  var body = json.object().put("name", "x").put("not_before", today("10:00"))
-  if finish_by is some(deadline) { body = body.put("finish_by", "{deadline}") }
+fn book_at_random(client: TestClient, edit rng: random.Rng, finish_by: Str?) -> Reply {
   if rng.below(3) == 0 {
-    work = body.put("from", "Ash").put("to", "Birch").put("minutes", 30)
-    return team.planner.post("/maintenance", work.finish())
+    return book_crew(client, "Ash", "Birch", "10:00", finish_by, minutes: 30)
   }
 
-  train = body.put("load", ["loaded", "empty"][rng.below(2)]).put("length_m", 1_000)
-  team.planner.post("/trains", train.finish())
+  book_train(client, ["L", "E"][rng.below(2)], "10:00", finish_by, length_m: 1_000)
 }
 
 fn items_of(reply: Reply, field: Str) -> List<Text> {
@@ -771,39 +798,38 @@ test "a train stays at its terminal if leaving later costs no time and no stop" 
   railway = line_with([(40, 30), (20, 20), (40, 20), (30, 20)], slope: none, penalty: 10)
   with_railway(railway, team => {
     for (name, from) in [("L1", "10:20"), ("E1", "11:40"), ("L2", "11:40")] {
-      _ = book_named(team, name, from)
+      _ = book_train(team.planner, name, from)
     }
 
-    expect times_of(team, book_named(team, "E2", "10:00"))
+    expect times_of(team, book_train(team.planner, "E2", "10:00"))
       == "11:35, Cedar 11:55-12:05, Birch 12:25, Ash 12:45-12:55, 13:25"
   })
 }
 
-// Asks for a train like `book_named`'s that follows another, with any further times of day.
 fn book_follower(
-  team: Team,
+  client: TestClient,
   name: Str,
   leader: Reply,
-  minutes: Int,
-  times: [(Str, Str)] = [],
+  turnaround_minutes: Int,
+  not_before: Str? = none,
+  finish_by: Str? = none,
 ) -> Reply {
-  var body =
-    train_named(name).put("follows", leader.text_at("id")).put("turnaround_minutes", minutes)
-  for (field, time) in times { body = body.put(field, today(time)) }
-  team.planner.post("/trains", body.finish())
-}
-
-fn train_named(name: Str) -> json.Writer {
-  load = if name.starts_with("L") { "loaded" } else { "empty" }
-  json.object().put("name", name).put("load", load).put("length_m", 2_400)
+  book_train(
+    client,
+    name,
+    not_before,
+    finish_by,
+    follows: id_of(leader),
+    turnaround_minutes: turnaround_minutes,
+  )
 }
 
 // E1 follows L1, and L2 follows E1.
 fn with_chain(scenario: fn(Team, Reply, Reply, Reply)) {
   with_railway(readme_line(), team => {
-    l1 = book_named(team, "L1", "10:00")
-    e1 = book_follower(team, "E1", l1, 60)
-    scenario(team, l1, e1, book_follower(team, "L2", e1, 45, [("finish_by", "16:00")]))
+    l1 = book_train(team.planner, "L1", "10:00")
+    e1 = book_follower(team.planner, "E1", l1, 60)
+    scenario(team, l1, e1, book_follower(team.planner, "L2", e1, 45, finish_by: "16:00"))
   })
 }
 
@@ -855,7 +881,7 @@ const late_chain: List<Text> = [
 
 test "a follower leaves when its turnaround ends, and the link shows at both ends" with scenarios {
   with_chain((team, l1, e1, l2) => {
-    expect e1.text_at("follows") == l1.text_at("id") and e1.int_at("turnaround_minutes") == 60
+    expect e1.text_at("follows") == id_of(l1) and e1.int_at("turnaround_minutes") == 60
     kill()
     start([])
     expect runs(team) == booked_chain and is_unchanged(team, l2)
@@ -864,62 +890,60 @@ test "a follower leaves when its turnaround ends, and the link shows at both end
 
 test "a follower needs a turnaround, and a free leader of the opposite load" with scenarios {
   with_railway(readme_line(), team => {
-    l1 = book_named(team, "L1", "10:00")
-    expect book_follower(team, "E1", l1, 60, [("finish_by", "13:29")]).text_at("error") == "no_path"
-    expect book_follower(team, "L2", l1, 60).status() == 400
-    no_turnaround = train_named("E1").put("follows", l1.text_at("id"))
-    expect team.planner.post("/trains", no_turnaround.finish()).status() == 400
+    l1 = book_train(team.planner, "L1", "10:00")
+    expect book_follower(team.planner, "E1", l1, 60, finish_by: "13:29").text_at("error")
+      == "no_path"
+    expect book_follower(team.planner, "L2", l1, 60).status() == 400
+    expect book_train(team.planner, "E1", follows: id_of(l1)).status() == 400
     expect is_unchanged(team, l1)
 
-    _ = book_follower(team, "E1", l1, 0)
-    expect conflict_in(book_follower(team, "E2", l1, 60)) == ["already_followed", "E1"]
-    expect book_follower(team, "L2", l1, 60).status() == 400
+    _ = book_follower(team.planner, "E1", l1, 0)
+    expect conflict_in(book_follower(team.planner, "E2", l1, 60)) == ["already_followed", "E1"]
+    expect book_follower(team.planner, "L2", l1, 60).status() == 400
     expect runs(team) == ["L1 10:00-11:30, before E1", "E1 11:35-12:35, 0 after L1"]
   })
 }
 
 test "a link that makes no sense is refused" with scenarios {
   with_railway(readme_line(), team => {
-    l1 = book_named(team, "L1", "10:00")
+    l1 = book_train(team.planner, "L1", "10:00")
     for minutes in [-1, 10_081] {
-      expect book_follower(team, "E1", l1, minutes).status() == 400
+      expect book_follower(team.planner, "E1", l1, minutes).status() == 400
     }
 
-    expect book_follower(team, "E1", book_crew(team.planner, "mine", "Ash", "20:00"), 0).status()
+    expect book_follower(team.planner, "E1", book_crew(team.planner, "mine", "Ash", "20:00"), 0)
+        .status()
       == 400
 
-    no_leader = train_named("E1").put("not_before", today("10:00")).put("turnaround_minutes", 0)
-    expect team.planner.post("/trains", no_leader.finish()).text_at("field") == "follows"
-    expect team.planner.post("/trains", train_named("E1").finish()).text_at("field") == "not_before"
+    no_leader = book_train(team.planner, "E1", "10:00", turnaround_minutes: 0)
+    expect no_leader.text_at("field") == "follows"
+    expect book_train(team.planner, "E1").text_at("field") == "not_before"
     for id in ["", "gone", "x".repeat(40_000)] {
-      body = train_named("E1").put("follows", id).put("turnaround_minutes", 0)
-      expect team.planner.post("/trains", body.finish()).status() == 404
+      expect book_train(team.planner, "E1", follows: id, turnaround_minutes: 0).status() == 404
     }
 
-    expect book_follower(team, "E1", l1, 10_080).text_at("departs") == "2027-03-08T11:30:00Z"
+    expect book_follower(team.planner, "E1", l1, 10_080).text_at("departs")
+      == "2027-03-08T11:30:00Z"
   })
 }
 
 test "a leader may be under way or finished, but its follower never starts in the past"
     with scenarios {
   with_railway(readme_line(), team => {
-    l1 = book_named(team, "L1", "10:00")
+    l1 = book_train(team.planner, "L1", "10:00")
     move_clock(2h)
-    e1 = book_follower(team, "E1", l1, 60, [("not_before", "11:00")])
+    e1 = book_follower(team.planner, "E1", l1, 60, not_before: "11:00")
     expect e1.text_at("departs") == today("12:30")
     move_clock(4h)
-    expect book_follower(team, "L2", e1, 45).text_at("departs") == today("15:01")
+    expect book_follower(team.planner, "L2", e1, 45).text_at("departs") == today("15:01")
   })
 }
 
 test "the end of a turnaround may be no further ahead than not_before" with scenarios {
   with_railway(readme_line(), team => {
-    l1 = team.planner.post(
-      "/trains",
-      train_named("L1").put("not_before", "2028-03-01T07:00:00Z").finish(),
-    )
-    expect book_follower(team, "E1", l1, 32).status() == 400
-    expect book_follower(team, "E1", l1, 31).text_at("departs") == "2028-03-01T09:01:00Z"
+    l1 = book_train(team.planner, "L1", "2028-03-01T07:00:00Z")
+    expect book_follower(team.planner, "E1", l1, 32).status() == 400
+    expect book_follower(team.planner, "E1", l1, 31).text_at("departs") == "2028-03-01T09:01:00Z"
   })
 }
 
@@ -928,15 +952,15 @@ test "a leader's delay carries on down its chain" with scenarios {
     revision = report(team.controller, [delay(l1, "arrival", "Birch", 20)])
     expect changed_in(revision) == ["L1", "E1", "L2"] and runs(team) == late_chain
     expect revision.int_at("changed.2.overrun_minutes") == 5
-    expect revision.text_at("changed.1.followed_by") == l2.text_at("id")
-    expect revision.text_at("changed.2.follows") == e1.text_at("id")
+    expect revision.text_at("changed.1.followed_by") == id_of(l2)
+    expect revision.text_at("changed.2.follows") == id_of(e1)
   })
 }
 
 test "a delay fits until it would cut a turnaround short" with scenarios {
   with_railway(readme_line(), team => {
-    l1 = book_named(team, "L1", "10:00")
-    _ = book_follower(team, "E1", l1, 60, [("not_before", "13:00")])
+    l1 = book_train(team.planner, "L1", "10:00")
+    _ = book_follower(team.planner, "E1", l1, 60, not_before: "13:00")
     expect changed_in(report(team.controller, [delay(l1, "arrival", "port", 30)])) == ["L1"]
     expect runs(team) == ["L1 10:00-12:00, before E1", "E1 13:00-14:00, 60 after L1"]
     expect changed_in(report(team.controller, [delay(l1, "arrival", "port", 1)])) == ["L1", "E1"]
@@ -946,9 +970,9 @@ test "a delay fits until it would cut a turnaround short" with scenarios {
 
 test "an empty leader takes its turn just before its loaded follower" with scenarios {
   with_railway(readme_line(), team => {
-    e1 = book_named(team, "E1", "10:00")
-    _ = book_follower(team, "L1", e1, 30)
-    _ = book_named(team, "L2", "12:05")
+    e1 = book_train(team.planner, "E1", "10:00")
+    _ = book_follower(team.planner, "L1", e1, 30)
+    _ = book_train(team.planner, "L2", "12:05")
     expect runs(team)
       == ["E1 10:00-11:00, before L1", "L1 11:30-13:00, 30 after E1", "L2 12:05-13:35"]
     expect report(team.controller, [delay(e1, "departure", "port", 20)]).status() == 200
@@ -959,7 +983,7 @@ test "an empty leader takes its turn just before its loaded follower" with scena
 
 test "a follower waits for a leader that has given way to another train" with scenarios {
   with_crossing((team, l1, e1) => {
-    l2 = book_follower(team, "L2", e1, 30)
+    l2 = book_follower(team.planner, "L2", e1, 30)
     expect times_of(team, l2) == "12:15, Ash 12:45, Birch 13:15, 13:45"
     expect report(team.controller, [delay(l1, "arrival", "Ash", 60)]).status() == 200
     expect times_of(team, l1) == "10:00, Ash 11:30, Birch 12:00, 12:30"
@@ -985,7 +1009,7 @@ test "a follower that has started isn't put back, until its own late departure i
 
 test "a follower can be reported late when its leader is no longer open" with scenarios {
   with_railway(readme_line(), team => {
-    e1 = book_follower(team, "E1", book_named(team, "L1", "10:00"), 2 * 24 * 60)
+    e1 = book_follower(team.planner, "E1", book_train(team.planner, "L1", "10:00"), 2 * 24 * 60)
     move_clock(48h)
     revision = report(team.controller, [delay(e1, "departure", "port", 5)])
     expect revision.text_at("changed.0.departs") == "2027-03-03T11:35:00Z"
@@ -995,10 +1019,10 @@ test "a follower can be reported late when its leader is no longer open" with sc
 test "when two planners follow a train that's being reported late, one does, and waits for it"
     with scenarios {
   with_railway(readme_line(), team => {
-    l1 = book_named(team, "L1", "10:00")
+    l1 = book_train(team.planner, "L1", "10:00")
     replies = simulate(only: [], () => tasks.map_index(3, i => match i {
       0 => report(team.controller, [delay(l1, "arrival", "port", 20)])
-      else => book_follower(team, "E1", l1, 60)
+      else => book_follower(team.planner, "E1", l1, 60)
     }))
 
     expect replies.map(reply => reply.status()).sorted() == [200, 201, 409]
@@ -1007,7 +1031,7 @@ test "when two planners follow a train that's being reported late, one does, and
 }
 
 fn cancel(team: Team, booked: Reply, query: Str = "") -> Reply {
-  team.planner.delete("/bookings/{booked.text_at("id")}{query}")
+  team.planner.delete(path_of(booked) + query)
 }
 
 test "a leader is canceled with its followers, or alone once its follower has started"
@@ -1022,7 +1046,13 @@ test "a leader is canceled with its followers, or alone once its follower has st
     expect runs(team) == ["L1 10:00-11:30"]
     expect cancel(team, e1, "?with_followers=true").status() == 404
 
-    _ = book_follower(team, "L2", book_follower(team, "E1", l1, 60), 45, [("finish_by", "16:00")])
+    _ = book_follower(
+      team.planner,
+      "L2",
+      book_follower(team.planner, "E1", l1, 60),
+      45,
+      finish_by: "16:00",
+    )
     move_clock(214m)  // It's now 12:35.
     expect cancel(team, l1, "?with_followers=true").text_at("error") == "under_way"
     expect runs(team) == booked_chain
@@ -1059,11 +1089,11 @@ test "whatever fails, a chain is canceled whole or not at all" with scenarios {
 }
 
 fn set_length(client: TestClient, booked: Reply, length_m: Int) -> Reply {
-  client.patch("/bookings/{booked.text_at("id")}", json.object().put("length_m", length_m).finish())
+  client.patch(path_of(booked), json.object().put("length_m", length_m).finish())
 }
 
 fn length_of(team: Team, booked: Reply) -> Int {
-  team.planner.get("/bookings/{booked.text_at("id")}").int_at("length_m")
+  team.planner.get(path_of(booked)).int_at("length_m")
 }
 
 // A reply about trains of 2,400 m, as it would be if they had this length.
@@ -1074,8 +1104,7 @@ fn with_length(reply: Reply, length_m: Int) -> Text {
 test "a train is shown with its new length and all else as it was, even after a restart"
     with scenarios {
   with_railway(readme_line(), team => {
-    body = train_named("L1").put("not_before", today("10:00")).put("finish_by", today("12:00"))
-    l1 = team.planner.post("/trains", body.finish())
+    l1 = book_train(team.planner, "L1", "10:00", finish_by: "12:00")
     changed = set_length(team.planner, l1, 2_650)
     expect changed.status() == 200 and changed.body == with_length(l1, 2_650)
     expect changed.int_at("length_m") == 2_650 and deadline_in(changed) == "12:00:00, 0 over"
@@ -1113,9 +1142,9 @@ test "a train can't outgrow a siding where it waits, but may outgrow one that it
 test "a train in a chain keeps its links, and its new length goes no further" with scenarios {
   with_chain((team, l1, e1, l2) => {
     changed = set_length(team.planner, e1, 2_600)
-    expect changed.text_at("follows") == l1.text_at("id")
+    expect changed.text_at("follows") == id_of(l1)
     expect changed.int_at("turnaround_minutes") == 60
-    expect changed.text_at("followed_by") == l2.text_at("id")
+    expect changed.text_at("followed_by") == id_of(l2)
 
     expect report(team.controller, [delay(l1, "arrival", "Birch", 20)]).status() == 200
     expect runs(team) == late_chain
@@ -1127,8 +1156,8 @@ test "a later report lets a shortened train wait where it couldn't before" with 
   with_railway(readme_line(), team => {
     short_sidings = team.admin.get("/line").body.replace("3000", "2000")
     expect team.admin.put("/line", short_sidings).status() == 200
-    l1 = book_named(team, "L1", "10:00")
-    e1 = book_named(team, "E1", "10:00")
+    l1 = book_train(team.planner, "L1", "10:00")
+    e1 = book_train(team.planner, "E1", "10:00")
     expect set_length(team.planner, e1, 1_900).body == with_length(e1, 1_900)
     expect times_of(team, e1) == "11:35, Birch 11:55, Ash 12:15, 12:35"
 
@@ -1140,13 +1169,13 @@ test "a later report lets a shortened train wait where it couldn't before" with 
 
 test "a change of length needs a good body, a train and a planner" with scenarios {
   with_railway(readme_line(), team => {
-    l1 = book_named(team, "L1", "10:00")
+    l1 = book_train(team.planner, "L1", "10:00")
     for length_m in [0, 20_001] {
       expect set_length(team.planner, l1, length_m).status() == 400
     }
 
     for body in ["\{}", `{"length_m":null}`, `{"length_m":2200,"name":"L9"}`] {
-      expect team.planner.patch("/bookings/{l1.text_at("id")}", body).status() == 400
+      expect team.planner.patch(path_of(l1), body).status() == 400
     }
 
     crew = book_crew(team.planner, "mine", "Ash", "20:00")
@@ -1160,7 +1189,7 @@ test "a change of length needs a good body, a train and a planner" with scenario
 
 test "a train that has started or finished keeps its length, but a 400 comes first" with scenarios {
   with_railway(readme_line(), team => {
-    l1 = book_named(team, "L1", "10:00")
+    l1 = book_train(team.planner, "L1", "10:00")
     crew = book_crew(team.planner, "Birch", "port", "03:00")
     for later in [90m, 90m, 48h] {  // That's 10:30, 12:00, and when L1 is no longer open.
       move_clock(later)
@@ -1179,7 +1208,7 @@ test "a train that has started or finished keeps its length, but a 400 comes fir
 
 test "a train whose departure is reported late hasn't started" with scenarios {
   with_railway(readme_line(), team => {
-    l1 = book_named(team, "L1", "10:00")
+    l1 = book_train(team.planner, "L1", "10:00")
     move_clock(65m)
     expect report(team.controller, [delay(l1, "departure", "mine", 30)]).status() == 200
     expect set_length(team.planner, l1, 2_200).int_at("length_m") == 2_200
@@ -1189,7 +1218,7 @@ test "a train whose departure is reported late hasn't started" with scenarios {
 
 test "a repeated change of length gets its first answer, and undoes no later one" with scenarios {
   with_railway(readme_line(), team => {
-    l1 = book_named(team, "L1", "10:00")
+    l1 = book_train(team.planner, "L1", "10:00")
     keyed = team.planner.with_header("idempotency-key", "key")
     reply = simulate(() => set_length(keyed, l1, 2_200))
     if reply.end is :status(200) { expect length_of(team, l1) == 2_200 }
@@ -1232,16 +1261,10 @@ test "when a train grows as its siding shrinks, only one of them does" with scen
 // Asks for a train, a crew and a line, with this as the name of the train, the crew and Ash.
 fn statuses_with_name(team: Team, name: Str) -> List<Int> {
   renamed = json.encode(sample_line()).replace(`"Ash"`, json.quote(name))
-  work = json.object()
-    .put("name", name)
-    .put("from", "mine")
-    .put("to", "port")
-    .put("minutes", 10)
-    .put("not_before", today("10:00"))
   [
     team.admin.put("/line", renamed).status(),
-    book_train(team.planner, name, "loaded", "10:00").status(),
-    team.planner.post("/maintenance", work.finish()).status(),
+    book_train(team.planner, name, "10:00").status(),
+    book_crew(team.planner, "mine", "port", "10:00", minutes: 10, name: name).status(),
   ]
 }
 
@@ -1314,7 +1337,7 @@ test "names that were saved with a control character keep working" with scenario
       described = admin.get("/line").body
       expect admin.put("/line", described.replace("3000", "2900")).status() == 200
       expect admin.put("/line", described.replace("Birch", `Bir\nch`)).status() == 400
-      expect book_train(admin, "L\n1", "loaded", "20:00").status() == 400
+      expect book_train(admin, "L\n1", "20:00").status() == 400
     },
   )
 }
@@ -1339,23 +1362,24 @@ test "a report with no held plan is revised by priority" with scenarios {
 
 test "a held plan puts a follower back, even past its finish_by" with scenarios {
   with_loaded_train_waiting((team, l1, _) => {
-    e2 = book_follower(team, "E2", l1, 30, [("finish_by", "13:23")])
+    e2 = book_follower(team.planner, "E2", l1, 30, finish_by: "13:23")
     expect times_of(team, e2) == "12:23, Birch 12:43, Ash 13:03, 13:23"
 
     expect report(team.controller, [delay(l1, "departure", "mine", 1)]).status() == 200
     expect runs(team)
       == ["E1 10:01-11:01", "L1 10:06-11:54, before E2", "E2 12:24-13:24, 30 after L1"]
-    expect deadline_in(team.planner.get("/bookings/{e2.text_at("id")}")) == "13:23:00, 1 over"
+    expect deadline_in(team.planner.get(path_of(e2))) == "13:23:00, 1 over"
   })
 }
 
 test "a train that passes one going the same way is listed as overtaking it" with scenarios {
   with_railway(readme_line(), team => {
-    e1 = book_named(team, "E1", "10:00")
+    e1 = book_train(team.planner, "E1", "10:00")
     move_clock(84m)  // It's now 10:25.
     expect report(team.controller, [delay(e1, "departure", "Birch", 60)]).status() == 200
     expect times_of(team, e1) == "10:00, Birch 10:20-11:20, Ash 11:40, 12:00"
-    expect times_of(team, book_named(team, "E2", "10:30")) == "10:30, Birch 10:50, Ash 11:10, 11:30"
+    expect times_of(team, book_train(team.planner, "E2", "10:30"))
+      == "10:30, Birch 10:50, Ash 11:10, 11:30"
 
     listed = team.controller.get("/meetings")
     expect meetings_in(listed) == ["E1 waits at Birch for E2 at 10:50"]
@@ -1365,8 +1389,8 @@ test "a train that passes one going the same way is listed as overtaking it" wit
 
 test "on a line with no sidings, trains take turns and never meet" with scenarios {
   with_railway(line_with([(30, 20)], slope: none, penalty: 8), team => {
-    l1 = book_named(team, "L1", "10:00")
-    _ = book_named(team, "E1", "10:00")
+    l1 = book_train(team.planner, "L1", "10:00")
+    _ = book_train(team.planner, "E1", "10:00")
     expect runs(team) == ["L1 10:00-10:30", "E1 10:35-10:55"]
     expect meetings_in(team.controller.get("/meetings")).is_empty()
 
@@ -1379,7 +1403,7 @@ test "nothing can be booked or listed until there's a line" with scenarios {
   with_server(() => {
     admin = log_in("root")
     refusals = [
-      book_train(admin, "L1", "loaded", "10:00"),
+      book_train(admin, "L1", "10:00"),
       book_crew(admin, "mine", "port", "10:00"),
       admin.get("/bookings"),
       admin.get("/meetings"),
@@ -1415,10 +1439,9 @@ fn set_up_colleagues(name: Str) -> Customer {
   planner = add_account(admin, "{name}-planner", "planner")
   controller = add_account(admin, "{name}-controller", "controller")
 
-  loaded = book_train(planner, "{name} loaded", "loaded", "10:00")
-  _ = book_train(planner, "{name} empty", "empty", "10:00")
-  follower = train_named("{name} follower").put("follows", loaded.text_at("id"))
-  _ = planner.post("/trains", follower.put("turnaround_minutes", 30).finish())
+  loaded = book_train(planner, "L1 of {name}", "10:00")
+  _ = book_train(planner, "E1 of {name}", "10:00")
+  _ = book_follower(planner, "E2 of {name}", loaded, 30)
   _ = set_length(planner, loaded, 2_200)
   crew = book_crew(planner, "mine", "Birch", "10:00")
   delays = [
