@@ -7,7 +7,7 @@ import time
 import server/access_test { Customer }
 import server/request_search
 import server/scenarios {
-  Reply, move_clock, stored_rows, TestClient, anonymous, as_user, kill, start,
+  Reply, checkpoint, move_clock, stored_rows, TestClient, anonymous, as_user, kill, start,
 }
 import server/rules
 import server/store
@@ -159,6 +159,13 @@ fn in_full(time: Str) -> Text {
   if time.contains("T") { time } else { today(time) }
 }
 
+fn time_of_day(time: Str) -> Str { time[11..16] }
+
+// Moves the clock by whole minutes, to when the server takes it to be this time. It rounds up.
+fn set_clock(time: Str) {
+  move_clock(moment(in_full(time)) - Moment.from_ms(checkpoint().at).round_up(1m))
+}
+
 fn id_of(booked: Reply) -> Text { booked.text_at("id") }
 fn path_of(booked: Reply) -> Text { "/bookings/{id_of(booked)}" }
 
@@ -209,7 +216,7 @@ test "whatever fails, a confirmed booking is kept and a retry doesn't book twice
   with_railway(sample_line(), team => {
     replies = simulate(() => tasks.map_index(2, i => book_with_key(team.planner, i)))
     for reply in replies {
-      if reply.end is :status(201) { expect team.planner.get(path_of(reply)).body == reply.body }
+      if reply.end is :status(201) { expect fetch(team, reply).body == reply.body }
     }
 
     for i in 0..2 { expect book_with_key(team.planner, i).status() == 201 }
@@ -267,8 +274,8 @@ test "canceling frees the path, but not while the train is on it" with scenarios
 
     second = book_train(team.planner, "L2", "10:00")
     expect second.text_at("departs") == today("10:00")
-    for (later, status) in [(1h, 409), (123m, 409), (1m, 204)] {
-      move_clock(later)
+    for (time, status) in [("10:01", 409), ("12:04", 409), ("12:05", 204)] {
+      set_clock(time)
       expect team.planner.delete(path_of(second)).status() == status
     }
   })
@@ -277,7 +284,7 @@ test "canceling frees the path, but not while the train is on it" with scenarios
 test "bookings are listed in pages, and finished ones only on request" with scenarios {
   with_railway(sample_line(), team => {
     for time in ["16:00", "10:00", "14:00"] { _ = book_train(team.planner, time, time) }
-    move_clock(4h)
+    set_clock("13:01")
     page = team.controller.get("/bookings?limit=1")
     expect page.text_at("bookings.0.name") == "14:00"
     expect team.controller.get("/bookings?cursor={page.text_at("next")}").text_at("bookings.0.name")
@@ -296,7 +303,7 @@ test "the line can't be changed so that a booking breaks a rule" with scenarios 
     described = json.encode(sample_line())
     for (right, wrong) in [("3000", "1999"), ("false", "true")] {
       refusal = team.admin.put("/line", described.replace(birch, birch.replace(right, wrong)))
-      expect refusal.status() == 409 and refusal.text_at("bookings.0.name") == "L1"
+      expect conflict_in(refusal) == ["booking_would_break", "L1"]
     }
 
     wider_margin = json.encode(Line { ..sample_line(), margin_minutes: 6 })
@@ -307,14 +314,14 @@ test "the line can't be changed so that a booking breaks a rule" with scenarios 
   })
 }
 
+data ShownMeeting is json.Json { siding: Text, at: Text, passing: Named, waiting: Named }
+
 // Each meeting in a reply, as in "E1 waits at Birch for L1 at 11:00".
 fn meetings_in(reply: Reply) -> List<Text> {
   expect reply.text_at("notice").starts_with("For planning purposes only.")
-  List.filled_by(reply.int_at("meetings.size"), i => {
-    fields = ["waiting.name", "siding", "passing.name", "at"].map(
-      field => reply.text_at("meetings.{i}.{field}")
-    )
-    "{fields[0]} waits at {fields[1]} for {fields[2]} at {fields[3][11..16]}"
+  items_of(reply, "meetings").map(item => {
+    ShownMeeting { siding, at, passing, waiting } = json.decode<ShownMeeting>(item)
+    "{waiting.name} waits at {siding} for {passing.name} at {time_of_day(at)}"
   })
 }
 
@@ -339,12 +346,12 @@ test "a meeting is given in full, while its trains are out and until it has happ
       .put("waits_until", today("11:05"))
       .finish()
 
-    move_clock(119m)
+    set_clock("11:00")
     expect team.controller.get("/meetings").json_at("meetings") == "[{expected}]"
     revision = report(team.controller, [delay(loaded, "arrival", "port", 5)])
     expect revision.json_at("meetings") == "[{expected}]"
 
-    move_clock(1m)
+    set_clock("11:01")
     expect team.controller.get("/meetings").json_at("meetings") == "[]"
   })
 }
@@ -363,7 +370,7 @@ test "a delay gets a revised list of meeting places, which is saved" with scenar
     loaded = book_train(team.planner, "L1", "10:00")
     _ = book_train(team.planner, "E1", "10:00")
     _ = book_train(team.planner, "L2", "20:00")
-    move_clock(80m)
+    set_clock("10:21")
     expect report(team.planner, [delay(loaded, "arrival", "Ash", 60)]).status() == 403
 
     revision = report(team.controller, [delay(loaded, "arrival", "Ash", 60)])
@@ -380,13 +387,11 @@ test "a delay that strands a train is refused, until that train is reported too"
   with_railway(sample_line(), team => {
     first = book_train(team.planner, "L1", "10:00")
     second = book_train(team.planner, "L2", "10:00")
-    move_clock(100m)
+    set_clock("10:41")
     before = team.planner.get("/bookings").body
 
     breakdown = delay(first, "arrival", "Birch", 60)
-    refusal = report(team.controller, [breakdown])
-    expect refusal.status() == 409 and refusal.text_at("error") == "no_safe_plan"
-    expect refusal.text_at("bookings.0.name") == "L2" and refusal.text_at("bookings.1.name") == "L1"
+    expect conflict_in(report(team.controller, [breakdown])) == ["no_safe_plan", "L2", "L1"]
     expect team.planner.get("/bookings").body == before
 
     on_the_slope = report(team.controller, [breakdown, delay(second, "departure", "Ash", 60)])
@@ -402,7 +407,7 @@ test "the train to hold may be one that a refusal doesn't name" with scenarios {
     l1 = book_train(team.planner, "L1", "10:06")
     e1 = book_train(team.planner, "E1", "10:05")
     _ = book_train(team.planner, "L2", "10:00")
-    move_clock(68m)  // It's now 10:09.
+    set_clock("10:09")
 
     late = delay(e1, "arrival", "Birch", 6)
     expect conflict_in(report(team.controller, [late])) == ["no_safe_plan", "L2", "E1"]
@@ -422,7 +427,7 @@ test "a report that makes no sense is refused" with scenarios {
       == "no_such_event"
     expect report(team.controller, [late.replace(id_of(train), "0")]).status() == 404
 
-    move_clock(48h)
+    set_clock("2027-03-03T09:01:00Z")
     expect report(team.controller, [late]).text_at("error") == "too_old"
   })
 }
@@ -436,8 +441,8 @@ test "delays and a booking that arrive together all take effect" with scenarios 
       else => report(team.admin, [delay(crew, "finish", none, 20)])
     }))
 
-    expect team.planner.get(path_of(crew)).text_at("ends") == today("12:30")
-    expect team.planner.get(path_of(replies[0])).text_at("departs") == today("12:35")
+    expect fetch(team, crew).text_at("ends") == today("12:30")
+    expect fetch(team, replies[0]).text_at("departs") == today("12:35")
   })
 }
 
@@ -464,23 +469,29 @@ test "a refused report leaves its key free, and a saved one is never refused lat
     first = report(keyed, late)
     expect first.status() == 200
 
-    move_clock(4h)  // E1 has started, so the same delay again would be refused.
+    set_clock("13:01")  // E1 has started, so the same delay again would be refused.
     expect report(keyed, late).body == first.body
     expect report(keyed, [delay(l1, "arrival", "Birch", 5)]).text_at("error") == "key_reused"
     expect runs(team) == late_chain
   })
 }
 
+// A booking as it's now stored.
+fn fetch(team: Team, booked: Reply) -> Reply { team.planner.get(path_of(booked)) }
+
+data ShownVisit is json.Json { name: Text, arrives: Text, departs: Text }
+
 // A train's times as they're now stored, as in "10:00, Ash 10:30, Birch 11:00-11:10, 11:48".
 fn times_of(team: Team, booked: Reply) -> Text {
-  train = team.planner.get(path_of(booked))
-  visits = List.filled_by(train.int_at("sidings.size"), i => {
-    fields = ["name", "arrives", "departs"].map(field => train.text_at("sidings.{i}.{field}"))
-    (name, from, to) = (fields[0], fields[1][11..16], fields[2][11..16])
-    if from == to { "{name} {from}" } else { "{name} {from}-{to}" }
+  train = fetch(team, booked)
+  visits = items_of(train, "sidings").map(item => {
+    visit = json.decode<ShownVisit>(item)
+    (from, to) = (time_of_day(visit.arrives), time_of_day(visit.departs))
+    if from == to { "{visit.name} {from}" } else { "{visit.name} {from}-{to}" }
   })
 
-  "{train.text_at("departs")[11..16]}, {visits.join(", ")}, {train.text_at("arrives")[11..16]}"
+  (departs, arrives) = (train.text_at("departs"), train.text_at("arrives"))
+  "{time_of_day(departs)}, {visits.join(", ")}, {time_of_day(arrives)}"
 }
 
 test "a reported arrival is kept, even after a restart and another revision" with scenarios {
@@ -534,14 +545,11 @@ test "a train that comes in a minute late keeps its wait, and the crew keeps its
     loaded = book_train(team.planner, "L1", "10:00")
     expect times_of(team, loaded) == "10:00, Ash 10:30, Birch 11:00-13:25, 14:03"
 
-    move_clock(134m)  // It's now 11:15.
-    expect changed_in(report(team.controller, [delay(loaded, "arrival", "Birch", 1)])) == ["L1"]
+    set_clock("11:15")
+    expect names_in(report(team.controller, [delay(loaded, "arrival", "Birch", 1)]), "changed")
+      == ["L1"]
     expect times_of(team, loaded) == "10:00, Ash 10:30, Birch 11:01-13:25, 14:03"
   })
-}
-
-fn changed_in(revision: Reply) -> List<Text> {
-  List.filled_by(revision.int_at("changed.size"), i => revision.text_at("changed.{i}.name"))
 }
 
 // E1 was booked first, so L1 waits at Ash for it. Neither has started.
@@ -557,7 +565,8 @@ fn with_loaded_train_waiting(scenario: fn(Team, Reply, Reply)) {
 
 test "a delay that fits the plan doesn't give its train priority" with scenarios {
   with_loaded_train_waiting((team, loaded, _) => {
-    expect changed_in(report(team.controller, [delay(loaded, "arrival", "port", 1)])) == ["L1"]
+    expect names_in(report(team.controller, [delay(loaded, "arrival", "port", 1)]), "changed")
+      == ["L1"]
     expect times_of(team, loaded) == "10:05, Ash 10:35-10:45, Birch 11:23, 11:54"
   })
 }
@@ -575,12 +584,12 @@ test "a minute's delay costs a queue of trains a minute each, even once it's mov
   with_railway(readme_line(), team => {
     booked =
       List.filled_by(40, i => book_train(team.planner, "{["L", "E"][i % 2]}{i / 2 + 1}", "10:00"))
-    move_clock(each(0m, 159m))  // The second is 11:40, when E1 and E2 are on the line.
+    set_clock(each("09:01", "11:40"))  // At 11:40, E1 and E2 are on the line.
     expect report(team.controller, [delay(booked[1], "arrival", "mine", 1)]).status() == 200
 
     expect is_unchanged(team, booked[0])
     for train in booked[1..] {
-      stored = team.planner.get(path_of(train))
+      stored = fetch(team, train)
       expect moment(stored.text_at("arrives")) == moment(train.text_at("arrives")) + 1m
     }
 
@@ -613,7 +622,7 @@ test "a delay is revised by priority if holding would lose more" with scenarios 
 
 test "a late train doesn't drop the part of a wait that it has already stood" with scenarios {
   with_crossing((team, loaded, empty) => {
-    move_clock(122m)  // It's now 11:03.
+    set_clock("11:03")
     delays = [delay(loaded, "departure", "mine", 180), delay(empty, "arrival", "Birch", 1)]
     expect report(team.controller, delays).status() == 200
     expect times_of(team, empty) == "10:35, Birch 10:56-11:03, Ash 11:23, 11:43"
@@ -626,7 +635,7 @@ test "a late train isn't taken to have made a stop that nobody planned or report
     _ = book_crew(team.planner, "Birch", "port", "11:35")
     expect times_of(team, loaded) == "10:00, Ash 10:30, Birch 11:00, 11:30"
 
-    move_clock(157m)  // It's now 11:38, and the crew is at work.
+    set_clock("11:38")  // The crew is at work.
     expect report(team.controller, [delay(loaded, "arrival", "Ash", 40)]).status() == 200
     expect times_of(team, loaded) == "10:00, Ash 11:10, Birch 11:40-13:40, 14:18"
   })
@@ -640,22 +649,18 @@ fn with_crew_behind_train(scenario: fn(Team, Reply, Reply)) {
     expect times_of(team, loaded) == "10:00, Ash 10:30, Birch 11:00, 11:30"
     expect crew.text_at("starts") == today("11:05")
 
-    move_clock(157m)
+    set_clock("11:38")
     scenario(team, loaded, crew)
   })
 }
 
-fn is_unchanged(team: Team, booked: Reply) -> Bool {
-  team.planner.get(path_of(booked)).body == booked.body
-}
+fn is_unchanged(team: Team, booked: Reply) -> Bool { fetch(team, booked).body == booked.body }
 
 test "a train that can't have gone on as planned is refused, until its wait is reported"
     with scenarios {
   with_crew_behind_train((team, loaded, crew) => {
     refusal = report(team.controller, [delay(loaded, "arrival", "Ash", 40)])
-    expect refusal.status() == 409 and refusal.text_at("error") == "no_safe_plan"
-    expect refusal.int_at("bookings.size") == 2
-    expect [0, 1].map(i => refusal.text_at("bookings.{i}.name")) == ["L1", "Tamping"]
+    expect conflict_in(refusal) == ["no_safe_plan", "L1", "Tamping"]
     expect refusal.contains("standing in a siding can be reported as a late departure from there")
     expect is_unchanged(team, loaded) and is_unchanged(team, crew)
 
@@ -670,7 +675,7 @@ test "a late train can have gone on, if what was in its way is reported late too
     delays = [delay(loaded, "arrival", "Ash", 40), delay(crew, "start", none, 35)]
     expect report(team.controller, delays).status() == 200
     expect times_of(team, loaded) == "10:00, Ash 11:10, Birch 11:40, 12:10"
-    expect team.planner.get(path_of(crew)).text_at("starts") == today("11:45")
+    expect fetch(team, crew).text_at("starts") == today("11:45")
   })
 }
 
@@ -693,7 +698,7 @@ test "a train that's pushed past its finish_by shows by how much, even after a r
     expect empty.text_at("arrives") == today("11:45") and deadline_in(empty) == "11:50:00, 0 over"
 
     revision = report(team.controller, [delay(loaded, "arrival", "Ash", 60)])
-    expect changed_in(revision) == ["L1", "E1"]
+    expect names_in(revision, "changed") == ["L1", "E1"]
       and not shows_deadline(revision.json_at("changed.0"))
     expect revision.text_at("changed.1.arrives") == today("11:55")
     expect deadline_in(revision, "changed.1.") == "11:50:00, 5 over"
@@ -704,7 +709,7 @@ test "a train that's pushed past its finish_by shows by how much, even after a r
     listed = team.planner.get("/bookings")
     expect deadline_in(listed, "bookings.0.") == "11:50:00, 5 over"
     expect not shows_deadline(listed.json_at("bookings.1"))
-    expect deadline_in(team.planner.get(path_of(empty))) == "11:50:00, 5 over"
+    expect deadline_in(fetch(team, empty)) == "11:50:00, 5 over"
   })
 }
 
@@ -754,7 +759,7 @@ test "wherever a booking is shown, its overrun agrees with its end and what was 
 
       shown = items_of(report(team.controller, [sent]), "changed")
         + items_of(team.planner.get("/bookings"), "bookings")
-        + booked.map(reply => team.planner.get(path_of(reply)).body)
+        + booked.map(reply => fetch(team, reply).body)
       for booking in shown { expect_true_overrun(booking, asked) }
     }
   })
@@ -768,8 +773,15 @@ fn book_at_random(client: TestClient, edit rng: random.Rng, finish_by: Str?) -> 
   book_train(client, ["L", "E"][rng.below(2)], "10:00", finish_by, length_m: 1_000)
 }
 
-fn items_of(reply: Reply, field: Str) -> List<Text> {
-  List.filled_by(reply.int_at("{field}.size"), i => reply.json_at("{field}.{i}"))
+// The JSON of each item of a list in a reply.
+fn items_of(reply: Reply, list: Str) -> List<Text> {
+  List.filled_by(reply.int_at("{list}.size"), i => reply.json_at("{list}.{i}"))
+}
+
+data Named is json.Json { name: Text }
+
+fn names_in(reply: Reply, list: Str) -> List<Text> {
+  items_of(reply, list).map(item => json.decode<Named>(item).name)
 }
 
 fn moment(text: Str) -> Moment { time.parse(text) else panic("it's not a time") }
@@ -852,7 +864,7 @@ fn runs(team: Team) -> List<Text> {
     train = trains[at]
     expect team.planner.get("/bookings/{train.id}").body == listed[at]
     expect not listed[at].contains("null")
-    var text = "{train.name} {train.departs[11..16]}-{train.arrives[11..16]}"
+    var text = "{train.name} {time_of_day(train.departs)}-{time_of_day(train.arrives)}"
     if train.turnaround_minutes is some(minutes) { text.add(", {minutes}") }
     if train.follows is some(id) { text.add(" after {names[id]}") }
     if train.followed_by is some(id) { text.add(", before {names[id]}") }
@@ -863,8 +875,7 @@ fn runs(team: Team) -> List<Text> {
 // The code of a 409, and then the name of each booking in it.
 fn conflict_in(refusal: Reply) -> List<Text> {
   expect refusal.status() == 409
-  count = refusal.int_at("bookings.size")
-  [refusal.text_at("error")] + List.filled_by(count, i => refusal.text_at("bookings.{i}.name"))
+  [refusal.text_at("error")] + names_in(refusal, "bookings")
 }
 
 const booked_chain: List<Text> = [
@@ -931,10 +942,10 @@ test "a leader may be under way or finished, but its follower never starts in th
     with scenarios {
   with_railway(readme_line(), team => {
     l1 = book_train(team.planner, "L1", "10:00")
-    move_clock(2h)
+    set_clock("11:01")
     e1 = book_follower(team.planner, "E1", l1, 60, not_before: "11:00")
     expect e1.text_at("departs") == today("12:30")
-    move_clock(4h)
+    set_clock("15:01")
     expect book_follower(team.planner, "L2", e1, 45).text_at("departs") == today("15:01")
   })
 }
@@ -950,7 +961,7 @@ test "the end of a turnaround may be no further ahead than not_before" with scen
 test "a leader's delay carries on down its chain" with scenarios {
   with_chain((team, l1, e1, l2) => {
     revision = report(team.controller, [delay(l1, "arrival", "Birch", 20)])
-    expect changed_in(revision) == ["L1", "E1", "L2"] and runs(team) == late_chain
+    expect names_in(revision, "changed") == ["L1", "E1", "L2"] and runs(team) == late_chain
     expect revision.int_at("changed.2.overrun_minutes") == 5
     expect revision.text_at("changed.1.followed_by") == id_of(l2)
     expect revision.text_at("changed.2.follows") == id_of(e1)
@@ -961,9 +972,11 @@ test "a delay fits until it would cut a turnaround short" with scenarios {
   with_railway(readme_line(), team => {
     l1 = book_train(team.planner, "L1", "10:00")
     _ = book_follower(team.planner, "E1", l1, 60, not_before: "13:00")
-    expect changed_in(report(team.controller, [delay(l1, "arrival", "port", 30)])) == ["L1"]
+    expect names_in(report(team.controller, [delay(l1, "arrival", "port", 30)]), "changed")
+      == ["L1"]
     expect runs(team) == ["L1 10:00-12:00, before E1", "E1 13:00-14:00, 60 after L1"]
-    expect changed_in(report(team.controller, [delay(l1, "arrival", "port", 1)])) == ["L1", "E1"]
+    expect names_in(report(team.controller, [delay(l1, "arrival", "port", 1)]), "changed")
+      == ["L1", "E1"]
     expect runs(team) == ["L1 10:00-12:01, before E1", "E1 13:01-14:01, 60 after L1"]
   })
 }
@@ -995,7 +1008,7 @@ test "a follower waits for a leader that has given way to another train" with sc
 test "a follower that has started isn't put back, until its own late departure is reported"
     with scenarios {
   with_chain((team, l1, e1, _) => {
-    move_clock(214m)  // It's now 12:35.
+    set_clock("12:35")
     late = delay(l1, "arrival", "port", 20)
     expect conflict_in(report(team.controller, [late])) == ["no_safe_plan", "L1", "E1"]
     already_left = report(team.controller, [late, delay(e1, "departure", "port", 4)])
@@ -1010,7 +1023,7 @@ test "a follower that has started isn't put back, until its own late departure i
 test "a follower can be reported late when its leader is no longer open" with scenarios {
   with_railway(readme_line(), team => {
     e1 = book_follower(team.planner, "E1", book_train(team.planner, "L1", "10:00"), 2 * 24 * 60)
-    move_clock(48h)
+    set_clock("2027-03-03T09:01:00Z")
     revision = report(team.controller, [delay(e1, "departure", "port", 5)])
     expect revision.text_at("changed.0.departs") == "2027-03-03T11:35:00Z"
   })
@@ -1053,7 +1066,7 @@ test "a leader is canceled with its followers, or alone once its follower has st
       45,
       finish_by: "16:00",
     )
-    move_clock(214m)  // It's now 12:35.
+    set_clock("12:35")
     expect cancel(team, l1, "?with_followers=true").text_at("error") == "under_way"
     expect runs(team) == booked_chain
     expect cancel(team, l1).status() == 204
@@ -1063,7 +1076,7 @@ test "a leader is canceled with its followers, or alone once its follower has st
 
 test "a leader that's on the line gets under_way, with or without its followers" with scenarios {
   with_chain((team, l1, _, _) => {
-    move_clock(2h)
+    set_clock("11:01")
     expect cancel(team, l1, each("", "?with_followers=true")).text_at("error") == "under_way"
     expect runs(team) == booked_chain
   })
@@ -1071,7 +1084,7 @@ test "a leader that's on the line gets under_way, with or without its followers"
 
 test "an old chain can be deleted after the line's running times have changed" with scenarios {
   with_chain((team, l1, e1, _) => {
-    move_clock(48h)
+    set_clock("2027-03-03T09:01:00Z")
     slower = line_with([(31, 21), (31, 21), (31, 21)], slope: "Ash", penalty: 8)
     expect team.admin.put("/line", json.encode(slower)).status() == 200
     expect cancel(team, l1).status() == 204
@@ -1092,9 +1105,7 @@ fn set_length(client: TestClient, booked: Reply, length_m: Int) -> Reply {
   client.patch(path_of(booked), json.object().put("length_m", length_m).finish())
 }
 
-fn length_of(team: Team, booked: Reply) -> Int {
-  team.planner.get(path_of(booked)).int_at("length_m")
-}
+fn length_of(team: Team, booked: Reply) -> Int { fetch(team, booked).int_at("length_m") }
 
 // A reply about trains of 2,400 m, as it would be if they had this length.
 fn with_length(reply: Reply, length_m: Int) -> Text {
@@ -1191,8 +1202,9 @@ test "a train that has started or finished keeps its length, but a 400 comes fir
   with_railway(readme_line(), team => {
     l1 = book_train(team.planner, "L1", "10:00")
     crew = book_crew(team.planner, "Birch", "port", "03:00")
-    for later in [90m, 90m, 48h] {  // That's 10:30, 12:00, and when L1 is no longer open.
-      move_clock(later)
+    no_longer_open = "2027-03-03T12:01:00Z"
+    for time in ["10:31", "12:01", no_longer_open] {
+      set_clock(time)
       for length_m in [2_200, 2_400] {
         refusal = set_length(team.planner, l1, length_m)
         expect refusal.status() == 409 and refusal.text_at("error") == "already_started"
@@ -1209,7 +1221,7 @@ test "a train that has started or finished keeps its length, but a 400 comes fir
 test "a train whose departure is reported late hasn't started" with scenarios {
   with_railway(readme_line(), team => {
     l1 = book_train(team.planner, "L1", "10:00")
-    move_clock(65m)
+    set_clock("10:06")
     expect report(team.controller, [delay(l1, "departure", "mine", 30)]).status() == 200
     expect set_length(team.planner, l1, 2_200).int_at("length_m") == 2_200
     expect runs(team) == ["L1 10:30-12:00"]
@@ -1226,7 +1238,7 @@ test "a repeated change of length gets its first answer, and undoes no later one
     expect set_length(keyed, l1, 2_300).text_at("error") == "key_reused"
 
     expect set_length(team.planner, l1, 2_300).status() == 200
-    move_clock(90m)
+    set_clock("10:31")
     expect set_length(keyed, l1, 2_200).body == with_length(l1, 2_200)
     expect length_of(team, l1) == 2_300
   })
@@ -1330,7 +1342,7 @@ test "names that were saved with a control character keep working" with scenario
       admin = log_in("root")
       train = admin.get("/bookings/old")
       expect (train.text_at("name"), train.text_at("sidings.0.name")) == ("L\n1", "A\nsh")
-      expect changed_in(report(admin, [delay(train, "arrival", "A\nsh", 5)])) == ["L\n1"]
+      expect names_in(report(admin, [delay(train, "arrival", "A\nsh", 5)]), "changed") == ["L\n1"]
       expect set_length(admin, train, 2_200).status() == 200
       expect book_crew(admin, "A\nsh", "Birch", "15:00").status() == 201
 
@@ -1368,14 +1380,14 @@ test "a held plan puts a follower back, even past its finish_by" with scenarios 
     expect report(team.controller, [delay(l1, "departure", "mine", 1)]).status() == 200
     expect runs(team)
       == ["E1 10:01-11:01", "L1 10:06-11:54, before E2", "E2 12:24-13:24, 30 after L1"]
-    expect deadline_in(team.planner.get(path_of(e2))) == "13:23:00, 1 over"
+    expect deadline_in(fetch(team, e2)) == "13:23:00, 1 over"
   })
 }
 
 test "a train that passes one going the same way is listed as overtaking it" with scenarios {
   with_railway(readme_line(), team => {
     e1 = book_train(team.planner, "E1", "10:00")
-    move_clock(84m)  // It's now 10:25.
+    set_clock("10:25")
     expect report(team.controller, [delay(e1, "departure", "Birch", 60)]).status() == 200
     expect times_of(team, e1) == "10:00, Birch 10:20-11:20, Ash 11:40, 12:00"
     expect times_of(team, book_train(team.planner, "E2", "10:30"))
