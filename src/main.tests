@@ -3,46 +3,25 @@
 import json
 import random
 import tasks
-import time
 import server/access_test { Customer }
 import server/request_search
-import server/scenarios {
-  Reply, checkpoint, move_clock, stored_rows, TestClient, anonymous, as_user, kill, start,
-}
 import server/rules
+import server/scenarios { anonymous, kill, Reply, start, stored_rows, TestClient }
 import server/store
-import ./samples { line_with, non_stop_at, readme_line, sample_line }
 import ./line { Line }
 import ./minutes
+import ./samples { line_with, non_stop_at, readme_line, sample_line }
 import ./state { Row }
+import ./scenes/helpers {
+  add_account, book_crew, book_follower, book_train, booked_chain, cancel, conflict_in, deadline_in,
+  delay, fetch, id_of, is_unchanged, items_of, late_chain, log_in, meetings_in, moment, names_in,
+  path_of, report, runs, set_clock, set_length, Team, times_of, today, with_chain, with_crossing,
+  with_loaded_train_waiting, with_railway,
+}
 
 const admin_settings = ["ADMIN_NAME=root", "ADMIN_PASSWORD=root has a secret"]
 
-fn with_server(scenario: fn()) { scenarios.run(main, settings: admin_settings, scenario) }
-
-fn log_in(name: Str) -> TestClient {
-  as_user(name)
-    .with_login(anonymous().post("/login", "name={name}&password={name}+has+a+secret", :form))
-}
-
-fn add_account(admin: TestClient, name: Str, role: Str) -> TestClient {
-  body = json.object().put("name", name).put("password", "{name} has a secret").put("role", role)
-  expect admin.post("/accounts", body.finish()).status() == 201
-  log_in(name)
-}
-
-data Team { admin: TestClient, planner: TestClient, controller: TestClient }
-
-// Starts a server that has this line, and someone in each role.
-fn with_railway(railway: Line, scenario: fn(Team)) {
-  with_server(() => {
-    admin = log_in("root")
-    expect admin.put("/line", json.encode(railway)).status() == 200
-    planner = add_account(admin, "pat", "planner")
-    controller = add_account(admin, "cory", "controller")
-    scenario(Team { admin, planner, controller })
-  })
-}
+pub fn with_server(scenario: fn()) { scenarios.run(main, settings: admin_settings, scenario) }
 
 test "the line is saved, and survives a crash" with scenarios {
   with_server(() => {
@@ -121,54 +100,6 @@ test "a new password replaces the old one" with scenarios {
   })
 }
 
-data TrainRequest is json.Json {
-  name: Text,
-  load: Text,
-  length_m: Int,
-  not_before: Text?,
-  finish_by: Text?,
-  follows: Text?,
-  turnaround_minutes: Int?,
-}
-
-// Asks for a train, which is empty if its name begins with E, and otherwise loaded.
-fn book_train(
-  client: TestClient,
-  name: Str,
-  not_before: Str? = none,
-  finish_by: Str? = none,
-  length_m: Int = 2_400,
-  follows: Str? = none,
-  turnaround_minutes: Int? = none,
-) -> Reply {
-  client.post("/trains", json.encode(TrainRequest {
-    name,
-    load: if name.starts_with("E") { "empty" } else { "loaded" },
-    length_m,
-    not_before: not_before.map(in_full),
-    finish_by: finish_by.map(in_full),
-    follows,
-    turnaround_minutes,
-  }))
-}
-
-fn today(time: Str) -> Text { "2027-03-01T{time}:00Z" }
-
-// These helpers take a time of day such as "10:00", or else a whole date and time.
-fn in_full(time: Str) -> Text {
-  if time.contains("T") { time } else { today(time) }
-}
-
-fn time_of_day(time: Str) -> Str { time[11..16] }
-
-// Moves the clock by whole minutes, to when the server takes it to be this time. It rounds up.
-fn set_clock(time: Str) {
-  move_clock(moment(in_full(time)) - Moment.from_ms(checkpoint().at).round_up(1m))
-}
-
-fn id_of(booked: Reply) -> Text { booked.text_at("id") }
-fn path_of(booked: Reply) -> Text { "/bookings/{id_of(booked)}" }
-
 test "an empty return is booked to wait for a loaded train" with scenarios {
   with_railway(sample_line(), team => {
     loaded = book_train(team.planner, "L1", "10:00")
@@ -222,34 +153,6 @@ test "whatever fails, a confirmed booking is kept and a retry doesn't book twice
     for i in 0..2 { expect book_with_key(team.planner, i).status() == 201 }
     expect stored_rows("bookings").size == 2
   })
-}
-
-data CrewRequest is json.Json {
-  name: Text,
-  from: Text,
-  to: Text,
-  minutes: Int,
-  not_before: Text,
-  finish_by: Text?,
-}
-
-fn book_crew(
-  client: TestClient,
-  from: Str,
-  to: Str,
-  not_before: Str,
-  finish_by: Str? = none,
-  minutes: Int = 120,
-  name: Str = "Tamping",
-) -> Reply {
-  client.post("/maintenance", json.encode(CrewRequest {
-    name,
-    from,
-    to,
-    minutes,
-    not_before: in_full(not_before),
-    finish_by: finish_by.map(in_full),
-  }))
 }
 
 test "a crew follows the train that was booked before it, and holds up a later one" with scenarios {
@@ -314,17 +217,6 @@ test "the line can't be changed so that a booking breaks a rule" with scenarios 
   })
 }
 
-data ShownMeeting is json.Json { siding: Text, at: Text, passing: Named, waiting: Named }
-
-// Each meeting in a reply, as in "E1 waits at Birch for L1 at 11:00".
-fn meetings_in(reply: Reply) -> List<Text> {
-  expect reply.text_at("notice").starts_with("For planning purposes only.")
-  items_of(reply, "meetings").map(item => {
-    ShownMeeting { siding, at, passing, waiting } = json.decode<ShownMeeting>(item)
-    "{waiting.name} waits at {siding} for {passing.name} at {time_of_day(at)}"
-  })
-}
-
 test "the meeting places are listed" with scenarios {
   with_railway(sample_line(), team => {
     _ = book_train(team.planner, "L1", "10:00")
@@ -354,15 +246,6 @@ test "a meeting is given in full, while its trains are out and until it has happ
     set_clock("11:01")
     expect team.controller.get("/meetings").json_at("meetings") == "[]"
   })
-}
-
-fn delay(booked: Reply, event: Str, place: Str?, minutes: Int) -> Text {
-  fields = json.object().put("booking", id_of(booked)).put("event", event).put("minutes", minutes)
-  if place is some(name) { fields.put("place", name).finish() } else { fields.finish() }
-}
-
-fn report(client: TestClient, delays: [Text]) -> Reply {
-  client.post("/delays", `{"delays":[` + delays.join(",") + "]}")
 }
 
 test "a delay gets a revised list of meeting places, which is saved" with scenarios {
@@ -476,24 +359,6 @@ test "a refused report leaves its key free, and a saved one is never refused lat
   })
 }
 
-// A booking as it's now stored.
-fn fetch(team: Team, booked: Reply) -> Reply { team.planner.get(path_of(booked)) }
-
-data ShownVisit is json.Json { name: Text, arrives: Text, departs: Text }
-
-// A train's times as they're now stored, as in "10:00, Ash 10:30, Birch 11:00-11:10, 11:48".
-fn times_of(team: Team, booked: Reply) -> Text {
-  train = fetch(team, booked)
-  visits = items_of(train, "sidings").map(item => {
-    visit = json.decode<ShownVisit>(item)
-    (from, to) = (time_of_day(visit.arrives), time_of_day(visit.departs))
-    if from == to { "{visit.name} {from}" } else { "{visit.name} {from}-{to}" }
-  })
-
-  (departs, arrives) = (train.text_at("departs"), train.text_at("arrives"))
-  "{time_of_day(departs)}, {visits.join(", ")}, {time_of_day(arrives)}"
-}
-
 test "a reported arrival is kept, even after a restart and another revision" with scenarios {
   railway = line_with([(20, 30), (40, 30), (20, 20)], slope: "Birch", penalty: 10)
   with_railway(railway, team => {
@@ -509,16 +374,6 @@ test "a reported arrival is kept, even after a restart and another revision" wit
     expect team.planner.delete(path_of(empty)).status() == 204
     expect report(team.controller, [delay(loaded, "departure", "mine", 1)]).status() == 200
     expect times_of(team, loaded) == "12:15, Ash 12:35, Birch 13:25, 13:45"
-  })
-}
-
-// On the line of README.md's example, E1 waits at Birch for L1.
-fn with_crossing(scenario: fn(Team, Reply, Reply)) {
-  with_railway(readme_line(), team => {
-    loaded = book_train(team.planner, "L1", "10:00")
-    empty = book_train(team.planner, "E1", "10:00")
-    expect times_of(team, empty) == "10:35, Birch 10:55-11:05, Ash 11:25, 11:45"
-    scenario(team, loaded, empty)
   })
 }
 
@@ -549,17 +404,6 @@ test "a train that comes in a minute late keeps its wait, and the crew keeps its
     expect names_in(report(team.controller, [delay(loaded, "arrival", "Birch", 1)]), "changed")
       == ["L1"]
     expect times_of(team, loaded) == "10:00, Ash 10:30, Birch 11:01-13:25, 14:03"
-  })
-}
-
-// E1 was booked first, so L1 waits at Ash for it. Neither has started.
-fn with_loaded_train_waiting(scenario: fn(Team, Reply, Reply)) {
-  with_railway(readme_line(slope: none), team => {
-    empty = book_train(team.planner, "E1", "10:00")
-    loaded = book_train(team.planner, "L1", "10:00")
-    expect times_of(team, empty) == "10:00, Birch 10:20, Ash 10:40, 11:00"
-    expect times_of(team, loaded) == "10:05, Ash 10:35-10:45, Birch 11:23, 11:53"
-    scenario(team, loaded, empty)
   })
 }
 
@@ -654,8 +498,6 @@ fn with_crew_behind_train(scenario: fn(Team, Reply, Reply)) {
   })
 }
 
-fn is_unchanged(team: Team, booked: Reply) -> Bool { fetch(team, booked).body == booked.body }
-
 test "a train that can't have gone on as planned is refused, until its wait is reported"
     with scenarios {
   with_crew_behind_train((team, loaded, crew) => {
@@ -677,11 +519,6 @@ test "a late train can have gone on, if what was in its way is reported late too
     expect times_of(team, loaded) == "10:00, Ash 11:10, Birch 11:40, 12:10"
     expect fetch(team, crew).text_at("starts") == today("11:45")
   })
-}
-
-// What a booking shows of its deadline, as in "11:50:00, 5 over". `at` is its path in the reply.
-fn deadline_in(reply: Reply, at: Str = "") -> Text {
-  "{reply.text_at("{at}finish_by")[11..19]}, {reply.int_at("{at}overrun_minutes")} over"
 }
 
 fn shows_deadline(booking: Str) -> Bool {
@@ -773,19 +610,6 @@ fn book_at_random(client: TestClient, edit rng: random.Rng, finish_by: Str?) -> 
   book_train(client, ["L", "E"][rng.below(2)], "10:00", finish_by, length_m: 1_000)
 }
 
-// The JSON of each item of a list in a reply.
-fn items_of(reply: Reply, list: Str) -> List<Text> {
-  List.filled_by(reply.int_at("{list}.size"), i => reply.json_at("{list}.{i}"))
-}
-
-data Named is json.Json { name: Text }
-
-fn names_in(reply: Reply, list: Str) -> List<Text> {
-  items_of(reply, list).map(item => json.decode<Named>(item).name)
-}
-
-fn moment(text: Str) -> Moment { time.parse(text) else panic("it's not a time") }
-
 data ShownEnd is json.Json {
   id: Text,
   arrives: Moment?,
@@ -817,78 +641,6 @@ test "a train stays at its terminal if leaving later costs no time and no stop" 
       == "11:35, Cedar 11:55-12:05, Birch 12:25, Ash 12:45-12:55, 13:25"
   })
 }
-
-fn book_follower(
-  client: TestClient,
-  name: Str,
-  leader: Reply,
-  turnaround_minutes: Int,
-  not_before: Str? = none,
-  finish_by: Str? = none,
-) -> Reply {
-  book_train(
-    client,
-    name,
-    not_before,
-    finish_by,
-    follows: id_of(leader),
-    turnaround_minutes: turnaround_minutes,
-  )
-}
-
-// E1 follows L1, and L2 follows E1.
-fn with_chain(scenario: fn(Team, Reply, Reply, Reply)) {
-  with_railway(readme_line(), team => {
-    l1 = book_train(team.planner, "L1", "10:00")
-    e1 = book_follower(team.planner, "E1", l1, 60)
-    scenario(team, l1, e1, book_follower(team.planner, "L2", e1, 45, finish_by: "16:00"))
-  })
-}
-
-data ShownTrain is json.Json {
-  id: Text,
-  name: Text,
-  departs: Text,
-  arrives: Text,
-  follows: Text?,
-  turnaround_minutes: Int?,
-  followed_by: Text?,
-}
-
-// Each stored train with its links, as in "E1 12:30-13:30, 60 after L1, before L2".
-fn runs(team: Team) -> List<Text> {
-  listed = items_of(team.planner.get("/bookings?since={today("00:00")}"), "bookings")
-  trains = listed.map(item => json.decode<ShownTrain>(item))
-  names = Map.of(trains, train => (train.id, train.name))
-  List.filled_by(trains.size, at => {
-    train = trains[at]
-    expect team.planner.get("/bookings/{train.id}").body == listed[at]
-    expect not listed[at].contains("null")
-    var text = "{train.name} {time_of_day(train.departs)}-{time_of_day(train.arrives)}"
-    if train.turnaround_minutes is some(minutes) { text.add(", {minutes}") }
-    if train.follows is some(id) { text.add(" after {names[id]}") }
-    if train.followed_by is some(id) { text.add(", before {names[id]}") }
-    text
-  })
-}
-
-// The code of a 409, and then the name of each booking in it.
-fn conflict_in(refusal: Reply) -> List<Text> {
-  expect refusal.status() == 409
-  [refusal.text_at("error")] + names_in(refusal, "bookings")
-}
-
-const booked_chain: List<Text> = [
-  "L1 10:00-11:30, before E1",
-  "E1 12:30-13:30, 60 after L1, before L2",
-  "L2 14:15-15:45, 45 after E1",
-]
-
-const late_chain: List<Text> = [
-  "L1 10:00-11:50, before E1",
-  "E1 12:50-13:50, 60 after L1, before L2",
-  "L2 14:35-16:05, 45 after E1",
-]
 
 test "a follower leaves when its turnaround ends, and the link shows at both ends" with scenarios {
   with_chain((team, l1, e1, l2) => {
@@ -1043,10 +795,6 @@ test "when two planners follow a train that's being reported late, one does, and
   })
 }
 
-fn cancel(team: Team, booked: Reply, query: Str = "") -> Reply {
-  team.planner.delete(path_of(booked) + query)
-}
-
 test "a leader is canceled with its followers, or alone once its follower has started"
     with scenarios {
   with_chain((team, l1, e1, _) => {
@@ -1099,10 +847,6 @@ test "whatever fails, a chain is canceled whole or not at all" with scenarios {
     left = runs(team)
     expect left.is_empty() or (left == booked_chain and reply.end is not :status(204))
   })
-}
-
-fn set_length(client: TestClient, booked: Reply, length_m: Int) -> Reply {
-  client.patch(path_of(booked), json.object().put("length_m", length_m).finish())
 }
 
 fn length_of(team: Team, booked: Reply) -> Int { fetch(team, booked).int_at("length_m") }
