@@ -64,12 +64,14 @@ pub fn with_chain(scenario: fn(Team, Reply, Reply, Reply)) {
   })
 }
 
+// That chain as `runs` shows it.
 pub const booked_chain: List<Text> = [
   "L1 10:00-11:30, before E1",
   "E1 12:30-13:30, 60 after L1, before L2",
   "L2 14:15-15:45, 45 after E1",
 ]
 
+// The same, once L1 is 20 minutes late.
 pub const late_chain: List<Text> = [
   "L1 10:00-11:50, before E1",
   "E1 12:50-13:50, 60 after L1, before L2",
@@ -228,9 +230,8 @@ pub fn deadline_in(reply: Reply, at: Str = "") -> Text {
   "{reply.text_at("{at}finish_by")[11..19]}, {reply.int_at("{at}overrun_minutes")} over"
 }
 
-// ## Reading what is stored
+// ## Reading what's stored
 
-// A booking as it's now stored.
 pub fn fetch(team: Team, booked: Reply) -> Reply { team.planner.get(path_of(booked)) }
 
 pub fn is_unchanged(team: Team, booked: Reply) -> Bool { fetch(team, booked).body == booked.body }
