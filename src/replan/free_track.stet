@@ -20,7 +20,16 @@ fn place_in_free_track(line: Line, drafts: [Draft], order: [Int]) -> Plan {
     _ = plan.take_best_path(line, drafts, position)
   }
 
-  plan.drop_needless_waits(line, drafts, order, further_turns: late)
+  // A dropped wait may free a better path for a late train, which may make another wait needless.
+  var vacated = plan.vacated(drafts)
+  while not vacated.unsearched.is_empty() {
+    plan.drop_needless_waits(line, drafts, order, edit vacated)
+    for position in late {
+      path = plan.booking_at(drafts, position)
+      if plan.take_best_path(line, drafts, position) { vacated.add(path) }
+    }
+  }
+
   plan
 }
 

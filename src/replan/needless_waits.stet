@@ -1,55 +1,34 @@
 // Drops the waits that a revision has made needless, once every booking has been placed.
 part of replan
 
+// What bookings have left behind them, by being moved.
+type Vacated {
+  unsearched: List<Span>,     // Old periods near which nobody has yet looked for waits.
+  freed: List<Booking> = [],  // The paths that trains have given up for better ones.
+}
+
+// The old times of the bookings that were late or displaced.
+fn Plan.vacated(self, drafts: [Draft]) -> Vacated {
+  Vacated { unsearched: @moved.keys().map(at => drafts[at].planned) }
+}
+
+fn Vacated.add(edit self, take path: Booking) {
+  @unsearched.push(path.period())
+  @freed.push(path)
+}
+
 // A train that kept its path may be waiting for a booking that no longer comes at that time, and
-// another may be waiting for that train. Each is moved once at most, so this comes to an end. But
-// whenever no wait is left to drop, those with further turns try again for a better path.
+// another may be waiting for that train. Each is moved once at most, so this comes to an end.
+//
+// After the first round, a new path has to use track that has been freed. Otherwise one report
+// could spread through the whole plan, by the waits that canceled bookings have left.
 fn Plan.drop_needless_waits(
   edit self,
   line: Line,
   drafts: [Draft],
   order: [Int],
-  further_turns: [Int],
+  edit vacated: Vacated,
 ) {
-  claim if (old self).keeps_terms(drafts) { @keeps_terms(drafts) }
-  claim if (old self).puts_nothing_back(drafts) { @puts_nothing_back(drafts) }
-  claim if (old self).is_complete(line, drafts) { @is_complete(line, drafts) }
-  claim if (old self).is_complete(line, drafts) and (old self).keeps_turnarounds(drafts) {
-    further_turns.size > 0 or @keeps_turnarounds(drafts)
-  }
-
-  var old_times = @moved.keys().map(at => drafts[at].planned), freed = List<Booking>()
-  while not old_times.is_empty() {
-    earlier = freed.size
-    for position in order {
-      if may_be_waiting_for(line, drafts[position], old_times)
-          and @drop_wait(line, drafts, position, freed, is_first_round: earlier == 0) {
-        freed.push(drafts[position].booking)
-      }
-    }
-
-    if freed.size == earlier {
-      for position in further_turns {
-        path = @booking_at(drafts, position)
-        if @take_best_path(line, drafts, position) { freed.push(path) }
-      }
-    }
-
-    old_times = freed[earlier..].map(path => path.period())
-  }
-}
-
-// Returns whether the train was moved. After the first round, its new path has to use track that a
-// dropped wait has freed. Otherwise one report could spread through the whole plan, by the waits
-// that canceled bookings have left.
-fn Plan.drop_wait(
-  edit self,
-  line: Line,
-  drafts: [Draft],
-  position: Int,
-  freed: [Booking],
-  is_first_round: Bool,
-) -> Bool {
   claim if (old self).keeps_terms(drafts) { @keeps_terms(drafts) }
   claim if (old self).puts_nothing_back(drafts) { @puts_nothing_back(drafts) }
   claim if (old self).is_complete(line, drafts) { @is_complete(line, drafts) }
@@ -57,21 +36,18 @@ fn Plan.drop_wait(
     @keeps_turnarounds(drafts)
   }
 
-  if @moved.has(position) { return false }
-  Draft { booking, cutoff, .. } = drafts[position]
-  @occupancy.release(booking)
-  spec rest = @occupancy
-  if better_path(line, @occupancy, booking, cutoff) is some(better)
-      and (is_first_round or freed.any(path => not safety.keep_apart(line, better, path))) {
-    @moved[position] = better
-  }
+  while not vacated.unsearched.is_empty() {
+    old_times = replace(edit vacated.unsearched, [])
+    is_first_round = vacated.freed.is_empty()
+    for position in order {
+      if not may_be_waiting_for(line, drafts[position], old_times) { continue }
+      is_moved = @improve(line, drafts, position, better => {
+        is_first_round or vacated.freed.any(path => not safety.keep_apart(line, better, path))
+      })
 
-  @occupancy.reserve(@booking_at(drafts, position))
-  prove if (old self).is_complete(line, drafts) { @is_consistent(line, drafts) } by {
-    resettling_is_safe(line, drafts, old self, position, rest, self)
+      if is_moved { vacated.add(drafts[position].booking) }
+    }
   }
-
-  @moved.has(position)
 }
 
 // Whether this is a train that stops, hasn't arrived, and is out near the old times of another.

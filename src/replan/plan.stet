@@ -24,6 +24,47 @@ fn Plan.booking_at(self, drafts: [Draft], position: Int) -> Booking {
   @moved.get(position) else drafts[position].booking
 }
 
+// Gives a train that has been placed, and has kept its path, a better one if that's wanted. Returns
+// whether it did.
+fn Plan.improve(
+  edit self,
+  line: Line,
+  drafts: [Draft],
+  position: Int,
+  is_wanted: pure fn(Booking) -> Bool,
+) -> Bool {
+  claim if (old self).keeps_terms(drafts) { @keeps_terms(drafts) }
+  claim if (old self).puts_nothing_back(drafts) { @puts_nothing_back(drafts) }
+  claim if (old self).is_consistent(line, drafts) and (old self).is_settled(drafts, position) {
+    @is_consistent(line, drafts)
+  }
+
+  claim if (old self).is_complete(line, drafts) and (old self).keeps_turnarounds(drafts) {
+    @keeps_turnarounds(drafts)
+  }
+
+  claim every other: Int {
+    other == position or @moved.get(other) == (old @moved).get(other)
+  }
+
+  Draft { booking, cutoff, .. } = drafts[position]
+  if @moved.has(position) { return false }
+  @occupancy.release(booking)
+  spec rest = @occupancy
+  if better_path(line, @occupancy, booking, cutoff) is some(better) and is_wanted(better) {
+    @moved[position] = better
+  }
+
+  @occupancy.reserve(@booking_at(drafts, position))
+  prove if (old self).is_consistent(line, drafts) and (old self).is_settled(drafts, position) {
+    @is_consistent(line, drafts)
+  } by {
+    resettling_is_safe(line, drafts, old self, position, rest, self)
+  }
+
+  @moved.has(position)
+}
+
 // For a train whose own path is free, one that arrives sooner, or as soon with fewer stops.
 fn better_path(line: Line, occupancy: Occupancy, booking: Booking, cutoff: Minute) -> Booking? {
   claim if result is some(better) {

@@ -46,7 +46,8 @@ fn place_by_priority(line: Line, drafts: [Draft], order: [Int]) -> Plan {
   }
 
   prove every at, draft in drafts { has_begun(draft) or not_begun.has(at) }
-  plan.drop_needless_waits(line, drafts, order, further_turns: [])
+  var vacated = plan.vacated(drafts)
+  plan.drop_needless_waits(line, drafts, order, edit vacated)
   plan
 }
 
@@ -170,13 +171,14 @@ fn place_all(line: Line, drafts: [Draft], take plan: Plan, attempt: Attempt) -> 
   claim if fails Stranded(stranded) { attempt.order.has(stranded.position) }
 
   for turn, position in attempt.order {
-    plan.place(line, drafts, position, is_hurried: attempt.hurries_first and turn == 0)
+    plan.place(line, drafts, position)
+    if turn == 0 and attempt.hurries_first { _ = plan.improve(line, drafts, position, _ => true) }
   }
 
   plan
 }
 
-fn Plan.place(edit self, line: Line, drafts: [Draft], position: Int, is_hurried: Bool = false) {
+fn Plan.place(edit self, line: Line, drafts: [Draft], position: Int) {
   claim if (old self).keeps_terms(drafts) { @keeps_terms(drafts) }
   claim if succeeds and (old self).is_consistent(line, drafts) { @is_consistent(line, drafts) }
   claim if succeeds {
@@ -207,8 +209,6 @@ fn Plan.place(edit self, line: Line, drafts: [Draft], position: Int, is_hurried:
         waiting_to_start_is_allowed(line, booking, later, cutoff, @current(drafts, position))
       }
     }
-  } else if is_hurried and better_path(line, @occupancy, booking, cutoff) is some(better) {
-    @moved[position] = better
   }
 
   @occupancy.reserve(@booking_at(drafts, position))
