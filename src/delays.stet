@@ -17,11 +17,10 @@ pub type Event = departure(Size) | arrival(Size) | start | finish
 pub type DelayError = no_such_event | too_old | cannot_wait_there
 
 // A booking that's about to be planned again. A late one is on its way on: from its event, it makes
-// only its planned stops. What it began before `cutoff`, the minute of the report, has happened and
-// can't be changed.
+// only its planned stops. What it began before the minute of the report has happened, and can't be
+// changed.
 pub data Draft {
   booking: Booking,
-  cutoff: Minute,
   is_late: Bool,
   planned: Span,  // Its period before the report.
   leader: Leader? = none,
@@ -30,8 +29,8 @@ pub data Draft {
 // The train that a draft follows, by its position among the drafts.
 pub data Leader { position: Int, turnaround_minutes: TurnaroundMinutes }
 
-pub fn on_time(booking: Booking, now: Minute) -> Draft {
-  Draft { booking, cutoff: now, is_late: false, planned: booking.period() }
+pub fn on_time(booking: Booking) -> Draft {
+  Draft { booking, is_late: false, planned: booking.period() }
 }
 
 pub fn apply(
@@ -65,7 +64,7 @@ pub fn apply(
     }
   }
 
-  claim if succeeds { result.is_late and result.cutoff == now }
+  claim if succeeds { result.is_late }
   claim if succeeds { booking.period().from <= result.booking.period().from }
   claim if succeeds and safety.fits_line(line, booking) {
     safety.fits_line(line, result.booking) and safety.keeps_its_terms(booking, result.booking)
@@ -110,7 +109,7 @@ pub fn apply(
   }
 
   if planned < now - max_overdue_minutes { fail DelayError.too_old }
-  Draft { booking: late, cutoff: now, is_late: true, planned: booking.period() }
+  Draft { booking: late, is_late: true, planned: booking.period() }
 }
 
 // Records a late train's past as its earliest times, so that the store refuses any move that puts

@@ -54,11 +54,10 @@ test "the event has to be one of the booking's" {
   expect late(crew_at(0, 1, 20, 50), :arrival(1)) fails :no_such_event
 }
 
-test "a report can come up to a day afterward, and what followed the event has then happened" {
+test "a report can come up to a day after its event" {
   train = non_stop_at(:loaded, 0)
-  expect late(train, :arrival(1), now: 35).cutoff == 35
-  expect late(train, :arrival(1), now: 1_470).cutoff == 1_470
-  expect late(train, :departure(0), now: 100).cutoff == 100
+  expect late(train, :arrival(1), now: each(35, 1_470)) succeeds
+  expect late(train, :departure(0), now: 100) succeeds
   expect late(train, :arrival(1), now: 1_471) fails :too_old
 }
 

@@ -64,7 +64,7 @@ pub fn random_drafts(
   plan: [Booking],
   now: Minute,
 ) -> List<Draft> {
-  var drafts = plan.map(booking => model.on_time(booking, now))
+  var drafts = plan.map(model.on_time)
   var positions = List.filled_by(plan.size, at => at)
   positions.retain(at => drafts[at].planned.to + 10 > now)
   rng.shuffle(edit positions)

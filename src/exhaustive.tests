@@ -17,8 +17,8 @@ data Stay { position: Int, place: Place, from: Time, to: Time }
 data Puzzle { unknowns: Int = 1, rules: List<NoLater> = [], stays: List<Stay> = [] }
 
 // Returns a booking for each draft.
-pub fn safe_plan(line: Line, drafts: [Draft]) -> List<Booking>? {
-  (puzzle, times) = try choose_stops(line, drafts, Puzzle {}, position: 0, leg: 0)
+pub fn safe_plan(line: Line, drafts: [Draft], now: Int) -> List<Booking>? {
+  (puzzle, times) = try choose_stops(line, drafts, now, Puzzle {}, position: 0, leg: 0)
   List.filled_by(drafts.size, position => {
     var booking = copy drafts[position].booking
     if edit booking is :train(train) {
@@ -38,6 +38,7 @@ pub fn safe_plan(line: Line, drafts: [Draft]) -> List<Booking>? {
 fn choose_stops(
   line: Line,
   drafts: [Draft],
+  now: Int,
   puzzle: Puzzle,
   position: Int,
   leg: Int,
@@ -52,13 +53,14 @@ fn choose_stops(
         next.stays.push(Stay { position, place, from, to })
       }
 
-      choose_stops(line, drafts, next, position + 1, 0)
+      choose_stops(line, drafts, now, next, position + 1, 0)
     }
-    :train(train) if leg == train.legs.size => choose_stops(line, drafts, puzzle, position + 1, 0)
+    :train(train) if leg == train.legs.size =>
+      choose_stops(line, drafts, now, puzzle, position + 1, 0)
     :train(train) => {
       for stops in [false, true] {
-        next = puzzle.with_leg(line, train, draft.cutoff, position, leg, stops) else continue
-        return choose_stops(line, drafts, next, position, leg + 1) else continue
+        next = puzzle.with_leg(line, train, now, position, leg, stops) else continue
+        return choose_stops(line, drafts, now, next, position, leg + 1) else continue
       }
 
       none
@@ -71,14 +73,14 @@ fn Puzzle.with_leg(
   self,
   line: Line,
   train: Train,
-  cutoff: Int,
+  now: Int,
   position: Int,
   index: Int,
   stops: Bool,
 ) -> Puzzle? {
   route = model.sections_in_order(train.load, train.legs.size)
   (leg, section) = (train.legs[index], line.sections[route[index]])
-  enters = if leg.enters < cutoff {
+  enters = if leg.enters < now {
     Time { plus: leg.enters }
   } else {
     Time { unknown: @unknowns, plus: 0 }
@@ -102,9 +104,9 @@ fn Puzzle.with_leg(
 
   leaves = enters.later_by(minutes)
   next.stays.push(Stay { position, place: :section(route[index]), from: enters, to: leaves })
-  if leg.enters >= cutoff {
+  if leg.enters >= now {
     next.unknowns += 1
-    next.add_rule(Time { plus: max(cutoff, leg.ready) }, enters)
+    next.add_rule(Time { plus: max(now, leg.ready) }, enters)
     next.add_rule(Time { plus: leg.earliest_exit }, leaves)
   }
 

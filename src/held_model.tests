@@ -15,18 +15,18 @@ data Gap { first: Unknown, second: Unknown, minutes: Int }
 data Stay { place: Place, from: Unknown, to: Unknown }
 
 // `before` is the plan before the report.
-pub fn held_plan(line: Line, before: [Booking], drafts: [Draft]) -> List<Booking>? {
+pub fn held_plan(line: Line, before: [Booking], drafts: [Draft], now: Int) -> List<Booking>? {
   var planned = Map<Unknown, Int>(), times = Map<Unknown, Int>(), past = Map<Unknown, Int>()
   var gaps = List<Gap>(), stays = List<Stay>()
   for at, draft in drafts {
     for i, minute in times_of(before[at]) { planned[(at, i)] = minute }
     for i, minute in times_of(draft.booking) {
-      if minute < draft.cutoff { past[(at, i)] = minute }
+      if minute < now { past[(at, i)] = minute }
       times[(at, i)] = past.get((at, i)) else max(planned[(at, i)], reported_time(draft.booking, i))
     }
 
     match draft.booking {
-      :train(train) => add_train(edit gaps, edit stays, line, before[at], train, draft.cutoff, at)
+      :train(train) => add_train(edit gaps, edit stays, line, before[at], train, now, at)
       :crew(crew) => {
         gaps.append(exactly((at, 0), (at, 1), crew.period.to - crew.period.from))
         for place in Set.of(model.whereabouts(draft.booking).map(((place, _)) => place)) {

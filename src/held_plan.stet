@@ -14,7 +14,7 @@ import ./train_search
 
 // Returns a booking for each draft, or none if there's no held plan. `planned` has the same
 // bookings as they were before the report.
-pub fn find(line: Line, planned: [Booking], drafts: [Draft]) -> List<Booking>? {
+pub fn find(line: Line, planned: [Booking], drafts: [Draft], now: Minute) -> List<Booking>? {
   claim if result is some(held) {
     safety.is_safe(line, held) and replan.keep_turnarounds(drafts, held)
   }
@@ -22,26 +22,27 @@ pub fn find(line: Line, planned: [Booking], drafts: [Draft]) -> List<Booking>? {
   claim if result is some(held) {
     every at, draft in drafts {
       safety.keeps_its_terms(draft.booking, held[at])
-        and safety.may_become(line, draft.booking, draft.cutoff, held[at])
+        and safety.may_become(line, draft.booking, now, held[at])
     }
   }
 
-  stretches =
-    Stretches.of(List.filled_by(drafts.size, at => with_its_stops(line, planned[at], drafts[at])))
+  stretches = Stretches.of(
+    List.filled_by(drafts.size, at => with_its_stops(line, planned[at], drafts[at], now))
+  )
   holds = try least_holds(stretches.count, stretches.precedences(line, planned, drafts))
   held = List.filled_by(drafts.size, at => stretches.held_booking(at, holds))
-  if not (every at, draft in drafts { keeps_the_past(line, draft, held[at]) }) { return none }
+  if not (every at, draft in drafts { keeps_the_past(line, draft, held[at], now) }) { return none }
   if not keeps_every_rule(line, drafts, held) { panic("the holds keep every rule") }
   held
 }
 
 // A late train's way on may leave out planned stops. This puts back those that it hasn't yet
 // passed.
-fn with_its_stops(line: Line, planned: Booking, draft: Draft) -> Booking {
+fn with_its_stops(line: Line, planned: Booking, draft: Draft, now: Minute) -> Booking {
   (:train(was), :train(way_on)) = (planned, draft.booking) else return draft.booking
   var train = copy way_on
   for index, leg in way_on.legs {
-    if index == 0 or leg.enters < draft.cutoff { continue }
+    if index == 0 or leg.enters < now { continue }
     stops = was.stops_before(index) or way_on.stops_before(index)
     enters = max(leg.enters, train.legs[index - 1].leaves + if stops { 1 } else { 0 })
     penalty = if stops { train_search.stop_penalty(line, train) } else { 0 }
@@ -213,18 +214,18 @@ fn Stretches.held_booking(self, at: Int, holds: [Int]) -> Booking {
   }
 }
 
-fn keeps_the_past(line: Line, draft: Draft, held: Booking) -> Bool {
+fn keeps_the_past(line: Line, draft: Draft, held: Booking, now: Minute) -> Bool {
   claim every track in 0..line.track_count() {
     every minute: Int {
       if result {
-        held.is_committed_to(track, minute, draft.cutoff)
-          == draft.booking.is_committed_to(track, minute, draft.cutoff)
+        held.is_committed_to(track, minute, now)
+          == draft.booking.is_committed_to(track, minute, now)
       }
     }
   }
 
   every track in 0..line.track_count() {
-    held.time_begun_on(track, draft.cutoff) == draft.booking.time_begun_on(track, draft.cutoff)
+    held.time_begun_on(track, now) == draft.booking.time_begun_on(track, now)
   }
 }
 

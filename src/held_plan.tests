@@ -12,9 +12,9 @@ fn held_times(
   minutes: DelayMinutes,
   now: Minute,
 ) -> List<List<Int>>? {
-  var drafts = planned.map(booking => delays.on_time(booking, now))
+  var drafts = planned.map(delays.on_time)
   drafts[0] = delays.apply(sample_line(), planned[0], event, minutes, now)
-  find(sample_line(), planned, drafts)?.map(booking => model.events_of(booking).values())
+  find(sample_line(), planned, drafts, now)?.map(booking => model.events_of(booking).values())
 }
 
 // An empty train waits at Birch for a loaded one.
@@ -68,8 +68,8 @@ test "the held plan, or that there's none, is as the model says" {
         for at, leader in leaders { drafts[at].leader = leader }
       }
 
-      held = find(railway, plan, drafts)
-      expect held == held_model.held_plan(railway, plan, drafts)
+      held = find(railway, plan, drafts, now)
+      expect held == held_model.held_plan(railway, plan, drafts, now)
       if held is none { missing += 1 } else { found += 1 }
       plan = held else plan
     }
@@ -80,7 +80,7 @@ test "the held plan, or that there's none, is as the model says" {
 
 test "the check refuses a clash, a short turnaround and a shorter period" {
   planned = [non_stop_at(:loaded, 0), non_stop_at(:empty, 150), crew_at(0, 0, 300, 400)]
-  var drafts = planned.map(booking => delays.on_time(booking, 0)), held = copy planned
+  var drafts = planned.map(delays.on_time), held = copy planned
   drafts[1].leader = delays.Leader { position: 0, turnaround_minutes: 30 }
   expect keeps_every_rule(sample_line(), drafts, held)
 

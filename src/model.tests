@@ -90,8 +90,8 @@ pub fn can_stand_in(siding: Siding, train: Train) -> Bool {
   train.length_m <= siding.length_m and (train.load is :empty or not siding.is_on_forbidden_slope)
 }
 
-pub fn on_time(booking: Booking, now: Int) -> Draft {
-  Draft { booking, cutoff: now, is_late: false, planned: period_of(booking) }
+pub fn on_time(booking: Booking) -> Draft {
+  Draft { booking, is_late: false, planned: period_of(booking) }
 }
 
 // What a report does to its own booking.
@@ -135,7 +135,7 @@ pub fn after_delay(line: Line, booking: Booking, event: Event, minutes: Int, now
   }
 
   if now - events[event] > 24 * 60 { fail DelayError.too_old }
-  Draft { booking: late, cutoff: now, is_late: true, planned: period_of(booking) }
+  Draft { booking: late, is_late: true, planned: period_of(booking) }
 }
 
 // A late train leaves out a planned stop if it would still be late. Otherwise it cuts the stop

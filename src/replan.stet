@@ -40,12 +40,6 @@ spec fn has_its_turnaround(drafts: [Draft], draft: Draft) -> Bool {
     and ahead.booking.period().to + leader.turnaround_minutes <= draft.booking.period().from
 }
 
-pub spec fn share_a_cutoff(drafts: [Draft]) -> Bool {
-  every a in drafts {
-    every b in drafts { a.cutoff == b.cutoff }
-  }
-}
-
 // Whether each follower among these bookings leaves no sooner than its turnaround ends.
 pub spec fn keep_turnarounds(drafts: [Draft], bookings: [Booking]) -> Bool {
   bookings.size == drafts.size and every at, draft in drafts {
@@ -57,7 +51,7 @@ pub spec fn keep_turnarounds(drafts: [Draft], bookings: [Booking]) -> Bool {
 }
 
 // Returns a booking for each draft. The caller compares that with the held plan, if there is one.
-pub fn without_held_plan(line: Line, drafts: [Draft]) -> List<Booking> {
+pub fn without_held_plan(line: Line, drafts: [Draft], now: Minute) -> List<Booking> {
   claim if succeeds {
     result.size == drafts.size
       and every at, draft in drafts { safety.keeps_its_terms(draft.booking, result[at]) }
@@ -65,26 +59,22 @@ pub fn without_held_plan(line: Line, drafts: [Draft]) -> List<Booking> {
 
   claim if succeeds and are_sound(line, drafts) { safety.is_safe(line, result) }
   claim if succeeds and are_sound(line, drafts) {
-    every at, draft in drafts {
-      safety.may_become(line, draft.booking, draft.cutoff, result[at])
-    }
+    every at, draft in drafts { safety.may_become(line, draft.booking, now, result[at]) }
   }
 
-  claim if succeeds and are_sound(line, drafts) and share_a_cutoff(drafts) {
-    keep_turnarounds(drafts, result)
-  }
+  claim if succeeds and are_sound(line, drafts) { keep_turnarounds(drafts, result) }
 
   // A report that fits is accepted, and costs nobody any more time.
   claim if fit_together(line, drafts) {
     succeeds and every at, draft in drafts { result[at].period().to <= draft.booking.period().to }
   }
 
-  refuse_if_cut_short(drafts)
+  refuse_if_cut_short(drafts, now)
   order = List.filled_by(drafts.size, at => at).sorted_by(at => priority(drafts[at].booking))
   plan = if does_report_fit(line, drafts) {
-    place_in_free_track(line, drafts, order)
+    place_in_free_track(line, drafts, order, now)
   } else {
-    place_by_priority(line, drafts, order)
+    place_by_priority(line, drafts, order, now)
   }
 
   revised = List.filled_by(drafts.size, at => plan.booking_at(drafts, at))
@@ -97,12 +87,12 @@ pub fn without_held_plan(line: Line, drafts: [Draft]) -> List<Booking> {
 
 // A follower that has started can't be put back. Nor can its leader make up the time, since only
 // what's still to come is replanned.
-fn refuse_if_cut_short(drafts: [Draft]) {
-  claim succeeds == spare_those_begun(drafts)
+fn refuse_if_cut_short(drafts: [Draft], now: Minute) {
+  claim succeeds == spare_those_begun(drafts, now)
 
   var positions = List<Int>()
   for at, draft in drafts {
-    if draft.leader is some(leader) and has_begun(draft) and leaves_too_soon(drafts, draft) {
+    if draft.leader is some(leader) and has_begun(draft, now) and leaves_too_soon(drafts, draft) {
       positions.push_unique(leader.position)
       positions.push_unique(at)
     }
@@ -146,4 +136,4 @@ fn priority(booking: Booking) -> (Int, Minute) {
   (rank, booking.period().from)
 }
 
-pub fn has_begun(draft: Draft) -> Bool { draft.booking.period().from < draft.cutoff }
+pub fn has_begun(draft: Draft, now: Minute) -> Bool { draft.booking.period().from < now }

@@ -10,9 +10,9 @@ import ./samples { crew_at, non_stop_at, sample_line, train_at }
 
 // Revises these bookings on the sample line, when the first of them is late.
 fn revised(bookings: [Booking], event: Event, minutes: DelayMinutes, now: Minute) -> List<Booking> {
-  var drafts = bookings.map(booking => delays.on_time(booking, now))
+  var drafts = bookings.map(delays.on_time)
   drafts[0] = delays.apply(sample_line(), bookings[0], event, minutes, now)
-  without_held_plan(sample_line(), drafts)
+  without_held_plan(sample_line(), drafts, now)
 }
 
 fn times(booking: Booking) -> List<(Int, Int)> {
@@ -136,13 +136,13 @@ fn revised_chain(
   minutes: DelayMinutes,
   now: Minute,
 ) -> List<Booking> {
-  var drafts = chain.map(booking => delays.on_time(booking, now))
+  var drafts = chain.map(delays.on_time)
   drafts[0] = delays.apply(sample_line(), chain[0], event, minutes, now)
   for at in 1..chain.size {
     drafts[at].leader = Leader { position: at - 1, turnaround_minutes: 30 }
   }
 
-  without_held_plan(sample_line(), drafts)
+  without_held_plan(sample_line(), drafts, now)
 }
 
 test "a delay carries on down a chain, until a turnaround has the time to spare" {
@@ -177,8 +177,8 @@ fn random_event(edit rng: random.Rng, railway: Line, booking: Booking) -> Event 
   events[rng.below(2)]
 }
 
-fn past_of(booking: Booking, cutoff: Minute) -> List<(model.Place, Int)> {
-  model.whereabouts(booking).filter(((_, minute)) => minute < cutoff)
+fn past_of(booking: Booking, now: Minute) -> List<(model.Place, Int)> {
+  model.whereabouts(booking).filter(((_, minute)) => minute < now)
 }
 
 test "after any delays the plan is safe, its past is unchanged and nothing starts earlier" (
@@ -197,8 +197,8 @@ fn try_random_delays(seed: u64) {
   var plan = random_plan(edit rng, railway)
   for _ in 0..12 {
     now += rng.below(20)
-    var drafts = plan.map(booking => delays.on_time(booking, now))
-    expect without_held_plan(railway, drafts) == plan
+    var drafts = plan.map(delays.on_time)
+    expect without_held_plan(railway, drafts, now) == plan
 
     for _ in 0..1 + rng.below(3) {
       at = rng.below(plan.size)
@@ -208,21 +208,27 @@ fn try_random_delays(seed: u64) {
       }
     }
 
-    plan = without_held_plan(railway, drafts) catch Stranded(stranded) {
-      expect has_begun(drafts[stranded.position])
+    plan = without_held_plan(railway, drafts, now) catch Stranded(stranded) {
+      expect has_begun(drafts[stranded.position], now)
       continue
     }
 
     model.expect_safe(railway, plan)
     for at, draft in drafts {
       expect safety.is_safe_among(railway, plan, at)
-      expect past_of(plan[at], draft.cutoff) == past_of(draft.booking, draft.cutoff)
+      expect past_of(plan[at], now) == past_of(draft.booking, now)
       expect plan[at].period().from >= draft.booking.period().from
     }
   }
 }
 
-data Trial { railway: Line, before: List<Booking>, drafts: List<Draft>, outcome: Outcome }
+data Trial {
+  railway: Line,
+  before: List<Booking>,
+  drafts: List<Draft>,
+  now: Minute,
+  outcome: Outcome,
+}
 
 // Reports about one plan as time goes by, and what comes of each.
 fn random_trials(seed: u64, has_links: Bool = false) -> List<Trial> {
@@ -234,14 +240,14 @@ fn random_trials(seed: u64, has_links: Bool = false) -> List<Trial> {
     now += rng.below(30)
     var drafts = random_drafts(edit rng, railway, plan, now)
     for at, leader in leaders { drafts[at].leader = leader }
-    outcome = Outcome.revised(without_held_plan(railway, drafts)) catch refusal {
+    outcome = Outcome.revised(without_held_plan(railway, drafts, now)) catch refusal {
       match refusal {
         Stranded(stranded) => Outcome.stranded(stranded.position)
         CutShort(cut_short) => Outcome.cut_short(cut_short.positions)
       }
     }
 
-    trials.push(Trial { railway, before: plan, drafts, outcome })
+    trials.push(Trial { railway, before: plan, drafts, now, outcome })
     if outcome is :revised(bookings) { plan = bookings }
   }
 
@@ -263,8 +269,8 @@ test "a report that needs a hurried train is accepted" {
 }
 
 fn compare_with_model(seed: u64, has_links: Bool = false) {
-  for Trial { railway, drafts, outcome, .. } in random_trials(seed, has_links) {
-    expect outcome == revision_model.outcome_of(railway, drafts)
+  for Trial { railway, drafts, now, outcome, .. } in random_trials(seed, has_links) {
+    expect outcome == revision_model.outcome_of(railway, drafts, now)
   }
 }
 
@@ -273,13 +279,13 @@ test "no revision cuts a turnaround short, or changes a follower's past to keep 
   set_time_limit(120s)
   var put_back = 0, refused = 0
   for seed in 0..500 {
-    for Trial { railway, drafts, outcome, .. } in random_trials(u64(seed), has_links: true) {
+    for Trial { railway, drafts, now, outcome, .. } in random_trials(u64(seed), has_links: true) {
       if outcome is :cut_short(_) { refused += 1 }
       :revised(plan) = outcome else continue
       expect model.short_turnarounds(drafts, plan).is_empty()
       model.expect_safe(railway, plan)
-      for at, Draft { booking, cutoff, .. } in drafts {
-        expect past_of(plan[at], cutoff) == past_of(booking, cutoff)
+      for at, Draft { booking, .. } in drafts {
+        expect past_of(plan[at], now) == past_of(booking, now)
         expect plan[at].period().from >= booking.period().from
       }
 
@@ -308,7 +314,7 @@ test "a follower is put back only for its turnaround, or for track that another 
 
 // These two judge the finished plan alone, in case the model shares a mistake with the code.
 test "a booking loses its times only to one that has the right of way" (seed: u64) {
-  for Trial { railway, drafts, outcome, .. } in random_trials(seed) {
+  for Trial { railway, drafts, now, outcome, .. } in random_trials(seed) {
     :revised(plan) = outcome else continue
     for at, draft in drafts {
       if draft.is_late or plan[at] == draft.booking or is_better(plan[at], draft.booking) {
@@ -317,7 +323,7 @@ test "a booking loses its times only to one that has the right of way" (seed: u6
 
       expect any other in 0..plan.size {
         other != at
-          and may_go_first(drafts[other], draft)
+          and may_go_first(drafts[other], draft, now)
           and not model.is_clear(model.barred(railway, [plan[other]]), draft.booking)
       }
     }
@@ -335,12 +341,12 @@ test "a wait is dropped even if it's another dropped wait that made it needless"
 // This leaves out a train with a new path, and one that a canceled or moved booking had already
 // left with a needless wait, as NOTES.md does.
 fn expect_no_needless_wait(seed: u64, has_links: Bool = false) {
-  for Trial { railway, before, drafts, outcome } in random_trials(seed, has_links) {
+  for Trial { railway, before, now, outcome, .. } in random_trials(seed, has_links) {
     :revised(plan) = outcome else continue
-    for at, Draft { cutoff, .. } in drafts {
-      if plan[at] != before[at] { continue }
-      expect not could_do_better(railway, plan, at, cutoff)
-        or could_do_better(railway, before, at, cutoff)
+    for at, booking in plan {
+      if booking != before[at] { continue }
+      expect not could_do_better(railway, plan, at, now)
+        or could_do_better(railway, before, at, now)
     }
   }
 }
@@ -350,25 +356,25 @@ test "after a report that fits, no late train has a better path through free tra
 }
 
 fn expect_best_late_paths(seed: u64, has_links: Bool) {
-  for Trial { railway, drafts, outcome, .. } in random_trials(seed, has_links) {
+  for Trial { railway, drafts, now, outcome, .. } in random_trials(seed, has_links) {
     if not revision_model.fits(railway, drafts) { continue }
     :revised(plan) = outcome else panic("a report that fits was refused")
-    for at, Draft { booking, cutoff, is_late, .. } in drafts {
+    for at, Draft { booking, is_late, .. } in drafts {
       if not is_late { continue }
       var others = copy plan
       (:train(way_on), :train(train)) = (booking, others.remove(at)) else continue
       taken = model.barred(railway, others)
-      expect model.best_journey(railway, taken, way_on, cutoff, way_on.arrival())
+      expect model.best_journey(railway, taken, way_on, now, way_on.arrival())
         == model.journey_of(train)
     }
   }
 }
 
-fn could_do_better(railway: Line, take plan: List<Booking>, at: Int, cutoff: Minute) -> Bool {
+fn could_do_better(railway: Line, take plan: List<Booking>, at: Int, now: Minute) -> Bool {
   :train(train) = plan.remove(at) else return false
   was = model.journey_of(train)
   if was.stops == 0 { return false }
-  best = model.best_journey(railway, model.barred(railway, plan), train, cutoff, was.arrival)
+  best = model.best_journey(railway, model.barred(railway, plan), train, now, was.arrival)
     else panic("its own path is clear")
   best.is_better_than(was)
 }
@@ -381,23 +387,23 @@ fn is_better(a: Booking, b: Booking) -> Bool {
 
 // A train on the line may go out of turn so as not to be stranded, but nothing moves a crew at
 // work.
-fn may_go_first(first: Draft, second: Draft) -> Bool {
-  if revision_model.has_started(second) {
-    return revision_model.has_started(first) and second.booking is :train(_)
+fn may_go_first(first: Draft, second: Draft, now: Minute) -> Bool {
+  if revision_model.has_started(second, now) {
+    return revision_model.has_started(first, now) and second.booking is :train(_)
   }
 
-  revision_model.has_started(first)
+  revision_model.has_started(first, now)
     or revision_model.precedence(first) <= revision_model.precedence(second)
 }
 
 // A booking that hasn't started can wait until the line is empty, so only the others matter.
 fn Trial.has_safe_plan(self) -> Bool {
-  started = @drafts.filter(revision_model.has_started)
-  plan = exhaustive.safe_plan(@railway, started) else return false
+  started = @drafts.filter(draft => revision_model.has_started(draft, @now))
+  plan = exhaustive.safe_plan(@railway, started, @now) else return false
   model.expect_safe(@railway, plan)
-  for at, Draft { booking, cutoff, .. } in started {
+  for at, Draft { booking, .. } in started {
     expect safety.suits_line(@railway, plan[at])
-    expect past_of(plan[at], cutoff) == past_of(booking, cutoff)
+    expect past_of(plan[at], @now) == past_of(booking, @now)
   }
 
   true
@@ -418,7 +424,7 @@ test "a report that has a safe plan is seldom refused, and never for one train o
       refusals += 1
       is_needless = trial.has_safe_plan()
       if is_needless { needless += 1 }
-      on_line = trial.drafts.filter(revision_model.is_on_line)
+      on_line = trial.drafts.filter(draft => revision_model.is_on_line(draft, trial.now))
       expect not is_needless or on_line.count(draft => draft.booking is :train(_)) > 1
     }
   }

@@ -63,7 +63,7 @@ fn drafts_of(
     have_known_stops(line, result, state, open, reported)
   }
 
-  var drafts = open.bookings.map(booking => delays.on_time(booking, now))
+  var drafts = open.bookings.map(delays.on_time)
   for delay in reported {
     if not state.bookings.has(delay.booking_id) { fail error.not_found() }
     at = open.labels.find_where(label => label.id == delay.booking_id)
@@ -105,10 +105,10 @@ pub type Revision {
 // Returns none if the report fits, or has no held plan.
 pub fn Report.held_revision(self) -> Revision? {
   claim if result is some(held) { held.is_sound_for(self) }
-  claim before held_plan.find(line, _, drafts) { not replan.fit_together(line, drafts) }
+  claim before held_plan.find(line, _, drafts, _) { not replan.fit_together(line, drafts) }
 
   if replan.does_report_fit(@line, @drafts) { return none }
-  @revision(try held_plan.find(@line, @open.bookings, @drafts))
+  @revision(try held_plan.find(@line, @open.bookings, @drafts, @now))
 }
 
 // A report leaves the first of these with no safe way on. It would run into the others.
@@ -121,10 +121,10 @@ pub data LeftTooSoon { trains: List<Label> }
 pub fn Report.revision_without_held_plan(self) -> Revision {
   claim if succeeds { result.is_sound_for(self) }
 
-  revised = replan.without_held_plan(@line, @drafts) catch refusal {
+  revised = replan.without_held_plan(@line, @drafts, @now) catch refusal {
     match refusal {
       replan.Stranded(stranded) => fail NoWayOn {
-        bookings: @labels_at(involved_with(@line, @drafts, stranded.position)),
+        bookings: @labels_at(@involved_with(stranded.position)),
       }
       replan.CutShort(cut) => fail LeftTooSoon { trains: @labels_at(cut.positions) }
     }
@@ -136,11 +136,11 @@ pub fn Report.revision_without_held_plan(self) -> Revision {
 fn Report.labels_at(self, positions: [Int]) -> List<Label> { positions.map(at => @open.labels[at]) }
 
 // The stranded booking, and then each one on the line that it would run into if nothing were done.
-fn involved_with(line: Line, drafts: [Draft], stranded: Int) -> List<Int> {
+fn Report.involved_with(self, stranded: Int) -> List<Int> {
   var positions: List<Int> = [stranded]
-  for at, other in drafts {
-    if at == stranded or not replan.has_begun(other) { continue }
-    if not safety.keep_apart(line, drafts[stranded].booking, other.booking) { positions.push(at) }
+  for at, other in @drafts {
+    if at == stranded or not replan.has_begun(other, @now) { continue }
+    if not safety.keep_apart(@line, @drafts[stranded].booking, other.booking) { positions.push(at) }
   }
 
   positions

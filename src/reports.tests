@@ -58,7 +58,7 @@ pub fn send(edit state: State, report: [Delay], now: Minute) -> Answer {
 pub fn expected_answer(railway: Line, state: State, report: [Delay], now: Minute) -> Answer {
   plan = stored(state)
   ids = plan.keys().sorted_by(id => model.period_of(plan[id]).to)
-  var by_id = Map.of(ids, id => (id, model.on_time(plan[id], now)))
+  var by_id = Map.of(ids, id => (id, model.on_time(plan[id])))
   for Delay { booking_id, event, minutes } in report {
     by_id[booking_id] = model.after_delay(
       railway,
@@ -78,9 +78,9 @@ pub fn expected_answer(railway: Line, state: State, report: [Delay], now: Minute
 
   drafts = by_id.values()
   before = ids.map(id => plan[id])
-  var outcome = revision_model.outcome_of(railway, drafts)
+  var outcome = revision_model.outcome_of(railway, drafts, now)
   if not revision_model.fits(railway, drafts)
-      and held_model.held_plan(railway, before, drafts) is some(held) {
+      and held_model.held_plan(railway, before, drafts, now) is some(held) {
     is_better = not (outcome is :revised(other)
       and held_model.minutes_lost(before, other) <= held_model.minutes_lost(before, held))
     if is_better { outcome = :revised(held) }
@@ -93,7 +93,7 @@ pub fn expected_answer(railway: Line, state: State, report: [Delay], now: Minute
     :stranded(at) => {
       in_its_way = ids.filter(id => {
         id != ids[at]
-          and revision_model.has_started(by_id[id])
+          and revision_model.has_started(by_id[id], now)
           and not model.are_apart(railway, [by_id[id].booking, drafts[at].booking])
       })
 

@@ -11,7 +11,7 @@ import ./occupancy { Occupancy }
 import ./train_search
 
 // Before its turn, a booking has only the track that it's committed to.
-data Slot { booking: Booking, cutoff: Int, has_had_turn: Bool = false, has_new_path: Bool = false }
+data Slot { booking: Booking, has_had_turn: Bool = false, has_new_path: Bool = false }
 
 fn Slot.move_to(edit self, take booking: Booking) {
   @booking = booking
@@ -20,18 +20,18 @@ fn Slot.move_to(edit self, take booking: Booking) {
 
 pub type Outcome = revised(List<Booking>) | stranded(Int) | cut_short(List<Int>)
 
-pub fn outcome_of(line: Line, drafts: [Draft]) -> Outcome {
-  var slots = drafts.map(draft => Slot { booking: draft.booking, cutoff: draft.cutoff })
+pub fn outcome_of(line: Line, drafts: [Draft], now: Int) -> Outcome {
+  var slots = drafts.map(draft => Slot { booking: draft.booking })
   early = model.short_turnarounds(drafts, drafts.map(draft => draft.booking))
-    .filter(((_, follower)) => has_started(drafts[follower]))
+    .filter(((_, follower)) => has_started(drafts[follower], now))
   if not early.is_empty() {
     return :cut_short(Set.of(early.flat_map(((leader, follower)) => [leader, follower])).keys())
   }
 
   order = List.filled_by(drafts.size, at => at).sorted_by(at => precedence(drafts[at]))
   if fits(line, drafts) {
-    take_free_track(line, drafts, edit slots, order)
-  } else if go_by_priority(line, drafts, edit slots, order) is some(stranded) {
+    take_free_track(line, drafts, now, edit slots, order)
+  } else if go_by_priority(line, drafts, now, edit slots, order) is some(stranded) {
     return :stranded(stranded)
   }
 
@@ -45,38 +45,45 @@ pub fn fits(line: Line, drafts: [Draft]) -> Bool {
 
 // Nothing gives way, and each late booking that hasn't ended gets the best that's left, until none
 // of them can do better.
-fn take_free_track(line: Line, drafts: [Draft], edit slots: List<Slot>, order: [Int]) {
+fn take_free_track(line: Line, drafts: [Draft], now: Int, edit slots: List<Slot>, order: [Int]) {
   for edit slot in slots { slot.has_had_turn = true }
   late = order.filter(
-    at => drafts[at].is_late and (is_on_line(drafts[at]) or not has_started(drafts[at]))
+    at => drafts[at].is_late and (is_on_line(drafts[at], now) or not has_started(drafts[at], now))
   )
-  expect take_turns(line, drafts, edit slots, late, hurries_first: false) is none
-  drop_waits(line, drafts, edit slots, order, further_turns: late)
+  expect take_turns(line, drafts, now, edit slots, late, hurries_first: false) is none
+  drop_waits(line, drafts, now, edit slots, order, further_turns: late)
 }
 
 // Returns the booking that's stranded, if there is one.
-fn go_by_priority(line: Line, drafts: [Draft], edit slots: List<Slot>, order: [Int]) -> Int? {
-  if first_to_clash(line, drafts) is some(at) { return at }
+fn go_by_priority(
+  line: Line,
+  drafts: [Draft],
+  now: Int,
+  edit slots: List<Slot>,
+  order: [Int],
+) -> Int? {
+  if first_to_clash(line, drafts, now) is some(at) { return at }
 
-  var on_line = order.filter(at => is_on_line(drafts[at]))
-  if try_orders(line, drafts, edit slots, edit on_line, hurries_first: false) is some(stranded) {
-    if try_orders(line, drafts, edit slots, edit on_line, hurries_first: true) is not none {
+  var on_line = order.filter(at => is_on_line(drafts[at], now))
+  if try_orders(line, drafts, now, edit slots, edit on_line, hurries_first: false)
+      is some(stranded) {
+    if try_orders(line, drafts, now, edit slots, edit on_line, hurries_first: true) is not none {
       return stranded
     }
   }
 
-  not_started = order.filter(at => not has_started(drafts[at]))
-  turns = Set.of(not_started.flat_map(at => with_leaders(drafts, at))).keys()
-  expect take_turns(line, drafts, edit slots, turns, hurries_first: false) is none
-  drop_waits(line, drafts, edit slots, order, further_turns: [])
+  not_started = order.filter(at => not has_started(drafts[at], now))
+  turns = Set.of(not_started.flat_map(at => with_leaders(drafts, now, at))).keys()
+  expect take_turns(line, drafts, now, edit slots, turns, hurries_first: false) is none
+  drop_waits(line, drafts, now, edit slots, order, further_turns: [])
   none
 }
 
 // A booking that hasn't started, after those in its chain that haven't either.
-fn with_leaders(drafts: [Draft], at: Int) -> List<Int> {
-  if has_started(drafts[at]) { return [] }
+fn with_leaders(drafts: [Draft], now: Int, at: Int) -> List<Int> {
+  if has_started(drafts[at], now) { return [] }
   leader = drafts[at].leader else return [at]
-  with_leaders(drafts, leader.position) + [at]
+  with_leaders(drafts, now, leader.position) + [at]
 }
 
 // Crews, then loaded trains and then empty ones, each in the order that they start.
@@ -89,19 +96,19 @@ pub fn precedence(draft: Draft) -> (Bool, Bool, Int) {
   )
 }
 
-pub fn has_started(draft: Draft) -> Bool {
-  model.events_of(draft.booking).any((_, minute) => minute < draft.cutoff)
+pub fn has_started(draft: Draft, now: Int) -> Bool {
+  model.events_of(draft.booking).any((_, minute) => minute < now)
 }
 
-pub fn is_on_line(draft: Draft) -> Bool {
-  has_started(draft) and model.events_of(draft.booking).any((_, minute) => minute > draft.cutoff)
+pub fn is_on_line(draft: Draft, now: Int) -> Bool {
+  has_started(draft, now) and model.events_of(draft.booking).any((_, minute) => minute > now)
 }
 
 // The first late booking that's already bound to come too close to another.
-fn first_to_clash(line: Line, drafts: [Draft]) -> Int? {
+fn first_to_clash(line: Line, drafts: [Draft], now: Int) -> Int? {
   var taken: Barred = Set()
   for at in List.filled_by(drafts.size, at => at).sorted_by(at => drafts[at].is_late) {
-    used = model.commitments(drafts[at].booking, drafts[at].cutoff)
+    used = model.commitments(drafts[at].booking, now)
     if used.any(spot => taken.has(spot)) { return at }
     model.bar(edit taken, line, used)
   }
@@ -114,6 +121,7 @@ fn first_to_clash(line: Line, drafts: [Draft]) -> Int? {
 fn try_orders(
   line: Line,
   drafts: [Draft],
+  now: Int,
   edit slots: List<Slot>,
   edit order: List<Int>,
   hurries_first: Bool,
@@ -121,7 +129,7 @@ fn try_orders(
   at_first = copy slots
   var tried = List<List<Int>>()
   loop {
-    stranded = try take_turns(line, drafts, edit slots, order, hurries_first)
+    stranded = try take_turns(line, drafts, now, edit slots, order, hurries_first)
     slots = copy at_first
     tried.push(order)
     order = order.sorted_by(at => at != stranded)
@@ -133,17 +141,18 @@ fn try_orders(
 fn take_turns(
   line: Line,
   drafts: [Draft],
+  now: Int,
   edit slots: List<Slot>,
   order: [Int],
   hurries_first: Bool,
 ) -> Int? {
   for at in order {
     slots[at].has_had_turn = true
-    taken = barred_to(line, slots, at)
+    taken = barred_to(line, slots, now, at)
     is_early = model.short_turnarounds(drafts, slots.map(slot => slot.booking))
       .any(((_, follower)) => follower == at)
     if is_clear(taken, drafts[at].booking) and not drafts[at].is_late and not is_early {
-      if hurries_first and at == order[0] and better_path(line, slots, at) is some(better) {
+      if hurries_first and at == order[0] and better_path(line, slots, now, at) is some(better) {
         slots[at].move_to(better)
       }
 
@@ -153,7 +162,7 @@ fn take_turns(
     moved: Booking = match drafts[at].booking {
       :train(planned) => {
         train = after_turnaround(planned, drafts[at].leader, slots)
-        :train(best_path(line, slots, at, train, horizon(line, taken, train)) else return at)
+        :train(best_path(line, slots, now, at, train, horizon(line, taken, train)) else return at)
       }
       :crew(crew) => :crew(first_clear_period(taken, crew))
     }
@@ -183,6 +192,7 @@ fn after_turnaround(take train: Train, leader: Leader?, slots: [Slot]) -> Train 
 fn drop_waits(
   line: Line,
   drafts: [Draft],
+  now: Int,
   edit slots: List<Slot>,
   order: [Int],
   further_turns: [Int],
@@ -197,7 +207,7 @@ fn drop_waits(
     })
 
     for at in affected {
-      better = better_path(line, slots, at) else continue
+      better = better_path(line, slots, now, at) else continue
       if not is_first_round and is_clear(freed, better) { continue }
       model.bar(edit freed, line, model.whereabouts(slots[at].booking))
       slots[at].move_to(better)
@@ -206,7 +216,8 @@ fn drop_waits(
     if slots == before {
       for at in further_turns {
         (:train(way_on), :train(train)) = (drafts[at].booking, before[at].booking) else continue
-        best = best_path(line, slots, at, way_on, train.arrival()) else panic("its path is clear")
+        best =
+          best_path(line, slots, now, at, way_on, train.arrival()) else panic("its path is clear")
         if model.journey_of(best) == model.journey_of(train) { continue }
         model.bar(edit freed, line, model.whereabouts(:train(train)))
         slots[at].move_to(:train(best))
@@ -219,10 +230,10 @@ fn drop_waits(
   }
 }
 
-fn better_path(line: Line, slots: [Slot], at: Int) -> Booking? {
+fn better_path(line: Line, slots: [Slot], now: Int, at: Int) -> Booking? {
   :train(train) = slots[at].booking else return none
   was = model.journey_of(train)
-  best = best_path(line, slots, at, train, was.arrival) else panic("its own path is clear")
+  best = best_path(line, slots, now, at, train, was.arrival) else panic("its own path is clear")
   if model.journey_of(best).is_better_than(was) { :train(best) } else { none }
 }
 
@@ -230,15 +241,11 @@ fn is_near(line: Line, a: Span, b: Span) -> Bool {
   max(a.from, b.from) - min(a.to, b.to) < line.margin_minutes
 }
 
-fn barred_to(line: Line, slots: [Slot], position: Int) -> Barred {
+fn barred_to(line: Line, slots: [Slot], now: Int, position: Int) -> Barred {
   var taken: Barred = Set()
-  for at, Slot { booking, cutoff, has_had_turn, .. } in slots {
+  for at, Slot { booking, has_had_turn, .. } in slots {
     if at == position { continue }
-    used = if has_had_turn {
-      model.whereabouts(booking)
-    } else {
-      model.commitments(booking, cutoff)
-    }
+    used = if has_had_turn { model.whereabouts(booking) } else { model.commitments(booking, now) }
 
     model.bar(edit taken, line, used)
   }
@@ -262,16 +269,23 @@ fn horizon(line: Line, taken: Barred, train: Train) -> Int {
   all_clear + line.stop_penalty_minutes + journey.arrival - journey.departure
 }
 
-fn best_path(line: Line, slots: [Slot], position: Int, train: Train, deadline: Int) -> Train? {
+fn best_path(
+  line: Line,
+  slots: [Slot],
+  now: Int,
+  position: Int,
+  train: Train,
+  deadline: Int,
+) -> Train? {
   var occupancy = Occupancy(line)
   for at, slot in slots {
     if at == position { continue }
-    occupancy.reserve(slot.booking, if slot.has_had_turn { none } else { slot.cutoff })
+    occupancy.reserve(slot.booking, if slot.has_had_turn { none } else { now })
   }
 
-  (taken, cutoff) = (barred_to(line, slots, position), slots[position].cutoff)
-  chosen = train_search.best_path(line, occupancy, train, cutoff, deadline)
-  expect chosen.map(model.journey_of) == model.best_journey(line, taken, train, cutoff, deadline)
+  taken = barred_to(line, slots, now, position)
+  chosen = train_search.best_path(line, occupancy, train, now, deadline)
+  expect chosen.map(model.journey_of) == model.best_journey(line, taken, train, now, deadline)
   if chosen is some(path) { expect is_clear(taken, :train(path)) }
   chosen
 }

@@ -15,7 +15,7 @@ spec fn Plan.current(self, drafts: [Draft], at: Int) -> Booking {
 }
 
 spec fn Plan.is_settled(self, drafts: [Draft], at: Int) -> Bool {
-  @placed.has(at) or drafts[at].booking.period().to <= drafts[at].cutoff
+  @placed.has(at) or drafts[at].booking.period().to <= @now
 }
 
 spec fn Plan.is_complete(self, line: Line, drafts: [Draft]) -> Bool {
@@ -25,12 +25,12 @@ spec fn Plan.is_complete(self, line: Line, drafts: [Draft]) -> Bool {
 // Whether the booking at this position has the track at that minute, as the plan stands.
 spec fn Plan.gives(self, drafts: [Draft], at: Int, track: Int, minute: Int) -> Bool {
   if @is_settled(drafts, at) { return @current(drafts, at).occupies(track, minute) }
-  drafts[at].booking.is_committed_to(track, minute, drafts[at].cutoff)
+  drafts[at].booking.is_committed_to(track, minute, @now)
 }
 
 spec fn Plan.has_allowed_moves(self, line: Line, drafts: [Draft]) -> Bool {
   every at, draft in drafts {
-    safety.may_become(line, draft.booking, draft.cutoff, @current(drafts, at))
+    safety.may_become(line, draft.booking, @now, @current(drafts, at))
       and (@is_settled(drafts, at) or not @moved.has(at))
   }
 }
@@ -61,6 +61,7 @@ spec fn has_commitments(
   occupancy: Occupancy,
   line: Line,
   drafts: [Draft],
+  now: Int,
   on_time: Int,
   late: Int,
 ) -> Bool {
@@ -68,7 +69,7 @@ spec fn has_commitments(
     and (every at, draft in drafts {
       every track: Int, minute: Int {
         if at < (if draft.is_late { late } else { on_time })
-            and draft.booking.is_committed_to(track, minute, draft.cutoff) {
+            and draft.booking.is_committed_to(track, minute, now) {
           occupancy.is_reserved(track, minute)
         }
       }
@@ -79,8 +80,8 @@ spec fn has_commitments(
           if i != j
               and (i < late or not a.is_late)
               and (j < late or not b.is_late)
-              and a.booking.is_committed_to(track, first, a.cutoff)
-              and b.booking.is_committed_to(track, second, b.cutoff) {
+              and a.booking.is_committed_to(track, first, now)
+              and b.booking.is_committed_to(track, second, now) {
             first + line.margin_minutes <= second or second + line.margin_minutes <= first
           }
         }
@@ -90,14 +91,14 @@ spec fn has_commitments(
 
 proof fn a_new_plan_is_consistent(line: Line, drafts: [Draft], plan: Plan) {
   require are_sound(line, drafts) and plan.moved.is_empty() and plan.placed.size == 0
-  require has_commitments(plan.occupancy, line, drafts, drafts.size, drafts.size)
+  require has_commitments(plan.occupancy, line, drafts, plan.now, drafts.size, drafts.size)
   claim plan.is_consistent(line, drafts)
 
   // A booking that has ended is committed to all of its track.
   prove every at, draft in drafts {
     every track: Int, minute: Int {
       plan.gives(drafts, at, track, minute)
-        == draft.booking.is_committed_to(track, minute, draft.cutoff)
+        == draft.booking.is_committed_to(track, minute, plan.now)
     }
   } by {
     safety.a_suitable_booking_does_no_harm(line, draft.booking)
@@ -121,10 +122,11 @@ spec fn Plan.resettles(
 ) -> Bool {
   draft = drafts.get(position) else return false
   booking = @current(drafts, position)
-  rest.is_for(line)
+  @now == before.now
+    and rest.is_for(line)
     and @occupancy.is_for(line)
     and @is_settled(drafts, position)
-    and safety.may_become(line, draft.booking, draft.cutoff, booking)
+    and safety.may_become(line, draft.booking, @now, booking)
     and (rest.is_clear_of(booking, none)
       or (before.is_settled(drafts, position) and booking == before.current(drafts, position)))
     and (every at in 0..drafts.size {
@@ -180,24 +182,27 @@ spec fn Plan.keeps_turnarounds(self, drafts: [Draft]) -> Bool {
   every at in 0..drafts.size { @keeps_turnaround(drafts, at) }
 }
 
-spec fn spare_those_begun(drafts: [Draft]) -> Bool {
-  every draft in drafts { not has_begun(draft) or has_its_turnaround(drafts, draft) }
+spec fn spare_those_begun(drafts: [Draft], now: Minute) -> Bool {
+  every draft in drafts {
+    not has_begun(draft, now) or has_its_turnaround(drafts, draft)
+  }
 }
 
-spec fn can_keep_turnarounds(line: Line, drafts: [Draft]) -> Bool {
-  are_sound(line, drafts) and share_a_cutoff(drafts) and spare_those_begun(drafts)
+spec fn can_keep_turnarounds(line: Line, drafts: [Draft], now: Minute) -> Bool {
+  are_sound(line, drafts) and spare_those_begun(drafts, now)
 }
 
 // Whether these are bookings that haven't begun, once each, and after any leader that hasn't
 // either.
-spec fn has_leaders_first(drafts: [Draft], turns: [Int]) -> Bool {
+spec fn has_leaders_first(drafts: [Draft], turns: [Int], now: Minute) -> Bool {
   every turn, at in turns {
     0 <= at < drafts.size
-      and not has_begun(drafts[at])
+      and not has_begun(drafts[at], now)
       and (every earlier in 0..turn { turns[earlier] != at })
       and if drafts[at].leader is some(leader) {
         drafts.get(leader.position) is some(ahead)
-          and (has_begun(ahead) or any earlier in 0..turn { turns[earlier] == leader.position })
+          and (has_begun(ahead, now)
+            or any earlier in 0..turn { turns[earlier] == leader.position })
       }
   }
 }
@@ -206,16 +211,16 @@ proof fn waiting_to_start_is_allowed(
   line: Line,
   booking: Booking,
   later: Booking,
-  cutoff: Int,
+  now: Int,
   found: Booking,
 ) {
-  require safety.fits_line(line, booking) and cutoff <= booking.period().from <= later.period().from
+  require safety.fits_line(line, booking) and now <= booking.period().from <= later.period().from
   require booking is :train(was)
     and later is :train(train)
     and train.is_later_than(was, train.departure() - was.departure())
   claim safety.fits_line(line, later)
-  claim if safety.may_become(line, later, cutoff, found) {
-    safety.may_become(line, booking, cutoff, found)
+  claim if safety.may_become(line, later, now, found) {
+    safety.may_become(line, booking, now, found)
   }
 
   safety.a_suitable_booking_does_no_harm(line, booking)

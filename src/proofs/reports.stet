@@ -50,7 +50,6 @@ spec fn are_drafts_of(line: Line, drafts: [Draft], bookings: [Booking], now: Int
         and safety.keeps_its_terms(bookings[at], draft.booking)
         and bookings[at].period().from <= draft.booking.period().from
         and (draft.is_late or draft.booking == bookings[at])
-        and draft.cutoff == now
         and safety.agree_before(now - 24 * 60, bookings[at], draft.booking)
     }
   }

@@ -3,17 +3,18 @@
 part of replan
 
 // Every booking has its track from the start, so a late one can do no worse than its way on.
-fn place_in_free_track(line: Line, drafts: [Draft], order: [Int]) -> Plan {
+fn place_in_free_track(line: Line, drafts: [Draft], order: [Int], now: Minute) -> Plan {
+  claim result.now == now
   claim result.keeps_terms(drafts) and result.puts_nothing_back(drafts)
   claim if fit_together(line, drafts) { result.is_complete(line, drafts) }
 
   var plan = Plan {
+    now,
     occupancy: Occupancy.of(line, drafts.map(draft => draft.booking)),
     placed: proof_only(List.filled_by(drafts.size, at => at)),
   }
 
-  late =
-    order.filter(at => drafts[at].is_late and drafts[at].cutoff < drafts[at].booking.period().to)
+  late = order.filter(at => drafts[at].is_late and now < drafts[at].booking.period().to)
   for position in late {
     invariant if fit_together(line, drafts) { plan.is_complete(line, drafts) }
 
@@ -39,11 +40,10 @@ fn Plan.take_best_path(edit self, line: Line, drafts: [Draft], position: Int) ->
   claim if (old self).puts_nothing_back(drafts) { @puts_nothing_back(drafts) }
   claim if (old self).is_complete(line, drafts) { @is_complete(line, drafts) }
 
-  Draft { booking, cutoff, .. } = drafts[position]
   current = @booking_at(drafts, position)
   @occupancy.release(current)
   spec rest = @occupancy
-  best = search.earliest(line, @occupancy, booking, cutoff, current.period().to)
+  best = search.earliest(line, @occupancy, drafts[position].booking, @now, current.period().to)
     else panic("the booking's own path is still free")
   is_taken = not @moved.has(position) or cost(best) < cost(current)
   if is_taken { @moved[position] = best }

@@ -40,7 +40,7 @@ fn Plan.drop_needless_waits(
     old_times = replace(edit vacated.unsearched, [])
     is_first_round = vacated.freed.is_empty()
     for position in order {
-      if not may_be_waiting_for(line, drafts[position], old_times) { continue }
+      if not may_be_waiting_for(line, drafts[position], old_times, @now) { continue }
       is_moved = @improve(line, drafts, position, better => {
         is_first_round or vacated.freed.any(path => not safety.keep_apart(line, better, path))
       })
@@ -51,10 +51,10 @@ fn Plan.drop_needless_waits(
 }
 
 // Whether this is a train that stops, hasn't arrived, and is out near the old times of another.
-fn may_be_waiting_for(line: Line, draft: Draft, old_times: [Span]) -> Bool {
-  Draft { booking, planned, cutoff, .. } = draft
+fn may_be_waiting_for(line: Line, draft: Draft, old_times: [Span], now: Minute) -> Bool {
+  Draft { booking, planned, .. } = draft
   booking is :train(train)
-    and cutoff < planned.to
+    and now < planned.to
     and old_times.any(times => not times.is_apart_from(planned, line.margin_minutes))
     and train.stop_count() > 0
 }

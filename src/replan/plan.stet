@@ -1,8 +1,10 @@
 // A plan that's being revised, which each way of replanning builds up a booking at a time.
 part of replan
 
-// The occupancy has all of each booking that's been placed, and what the others have begun.
+// The occupancy has all of each booking that's been placed, and what the others have begun by
+// `now`, the minute of the report.
 type Plan {
+  now: Minute,
   occupancy: Occupancy,
   moved: Map<Int, Booking> = Map(),
   placed: ProofOnly<List<Int>> = proof_only([]),
@@ -47,11 +49,11 @@ fn Plan.improve(
     other == position or @moved.get(other) == (old @moved).get(other)
   }
 
-  Draft { booking, cutoff, .. } = drafts[position]
+  booking = drafts[position].booking
   if @moved.has(position) { return false }
   @occupancy.release(booking)
   spec rest = @occupancy
-  if better_path(line, @occupancy, booking, cutoff) is some(better) and is_wanted(better) {
+  if better_path(line, @occupancy, booking, @now) is some(better) and is_wanted(better) {
     @moved[position] = better
   }
 
@@ -66,21 +68,21 @@ fn Plan.improve(
 }
 
 // For a train whose own path is free, one that arrives sooner, or as soon with fewer stops.
-fn better_path(line: Line, occupancy: Occupancy, booking: Booking, cutoff: Minute) -> Booking? {
+fn better_path(line: Line, occupancy: Occupancy, booking: Booking, now: Minute) -> Booking? {
   claim if result is some(better) {
     safety.keeps_its_terms(booking, better) and better.period().to <= booking.period().to
   }
 
   claim if result is some(better) and safety.fits_line(line, booking) {
-    safety.may_become(line, booking, cutoff, better) and occupancy.is_clear_of(better, none)
+    safety.may_become(line, booking, now, better) and occupancy.is_clear_of(better, none)
   }
 
   :train(train) = booking else return none
-  best = train_search.best_path(line, occupancy, train, cutoff, train.arrival())
+  best = train_search.best_path(line, occupancy, train, now, train.arrival())
     else panic("the train's own path is still free")
   proof {
     if safety.fits_line(line, booking) {
-      train_search.a_path_is_a_safe_move(line, occupancy, train, cutoff, best)
+      train_search.a_path_is_a_safe_move(line, occupancy, train, now, best)
     }
   }
 

@@ -9,13 +9,13 @@ pub data Stranded { position: Int }
 // How many orders of the trains on the line are tried before giving up.
 const max_attempts = 200
 
-fn place_by_priority(line: Line, drafts: [Draft], order: [Int]) -> Plan {
+fn place_by_priority(line: Line, drafts: [Draft], order: [Int], now: Minute) -> Plan {
   proved require every at in 0..drafts.size { order.has(at) }
-  claim if succeeds { result.keeps_terms(drafts) }
+  claim if succeeds { result.now == now and result.keeps_terms(drafts) }
   claim if succeeds and are_sound(line, drafts) { result.is_complete(line, drafts) }
-  claim if succeeds and can_keep_turnarounds(line, drafts) { result.keeps_turnarounds(drafts) }
+  claim if succeeds and can_keep_turnarounds(line, drafts, now) { result.keeps_turnarounds(drafts) }
 
-  var plan = clear_the_line(line, drafts, order.filter(at => is_on_line(drafts[at])))
+  var plan = clear_the_line(line, drafts, order.filter(at => is_on_line(drafts[at], now)), now)
 
   prove every draft in drafts {
     if are_sound(line, drafts) { draft.booking.period().from <= draft.booking.period().to }
@@ -24,49 +24,51 @@ fn place_by_priority(line: Line, drafts: [Draft], order: [Int]) -> Plan {
   }
 
   // These can wait where they are for as long as it takes.
-  not_begun = leaders_first(drafts, order.filter(at => not has_begun(drafts[at])))
+  not_begun = leaders_first(drafts, order.filter(at => not has_begun(drafts[at], now)), now)
   for turn, position in not_begun {
     invariant if are_sound(line, drafts) { plan.is_consistent(line, drafts) }
     invariant every at, draft in drafts {
-      if is_on_line(draft) { plan.placed.has(at) }
+      if is_on_line(draft, now) { plan.placed.has(at) }
     }
 
     invariant every earlier in 0..turn { plan.placed.has(not_begun[earlier]) }
-    invariant if can_keep_turnarounds(line, drafts) {
+    invariant if can_keep_turnarounds(line, drafts, now) {
       every at, draft in drafts {
-        if has_begun(draft) { plan.keeps_turnaround(drafts, at) }
+        if has_begun(draft, now) { plan.keeps_turnaround(drafts, at) }
       }
     }
 
-    invariant if can_keep_turnarounds(line, drafts) {
+    invariant if can_keep_turnarounds(line, drafts, now) {
       every earlier in 0..turn { plan.keeps_turnaround(drafts, not_begun[earlier]) }
     }
 
     plan.place(line, drafts, position)
   }
 
-  prove every at, draft in drafts { has_begun(draft) or not_begun.has(at) }
+  prove every at, draft in drafts { has_begun(draft, now) or not_begun.has(at) }
   var vacated = plan.vacated(drafts)
   plan.drop_needless_waits(line, drafts, order, edit vacated)
   plan
 }
 
-fn is_on_line(draft: Draft) -> Bool {
-  has_begun(draft) and draft.cutoff < draft.booking.period().to
+fn is_on_line(draft: Draft, now: Minute) -> Bool {
+  has_begun(draft, now) and now < draft.booking.period().to
 }
 
 // A leader that hasn't begun, and whose turn hasn't come, takes it just before its follower.
-fn leaders_first(drafts: [Draft], order: [Int]) -> List<Int> {
-  claim has_leaders_first(drafts, result)
+fn leaders_first(drafts: [Draft], order: [Int], now: Minute) -> List<Int> {
+  claim has_leaders_first(drafts, result, now)
   claim every at in order {
-    drafts.get(at) is some(draft) and (has_begun(draft) or result.has(at))
+    drafts.get(at) is some(draft) and (has_begun(draft, now) or result.has(at))
   }
 
-  var turns = List<Int>(), waiting = order.reversed(), has_had_turn = drafts.map(has_begun)
+  var turns = List<Int>()
+  var waiting = order.reversed()
+  var has_had_turn = drafts.map(draft => has_begun(draft, now))
   while waiting.last() is some(at) {
-    invariant has_leaders_first(drafts, turns) and has_had_turn.size == drafts.size
+    invariant has_leaders_first(drafts, turns, now) and has_had_turn.size == drafts.size
     invariant every other, draft in drafts {
-      has_had_turn[other] == (has_begun(draft) or turns.has(other))
+      has_had_turn[other] == (has_begun(draft, now) or turns.has(other))
     }
 
     invariant every other in order { waiting.has(other) or has_had_turn.get(other) == true }
@@ -84,30 +86,32 @@ fn leaders_first(drafts: [Draft], order: [Int]) -> List<Int> {
   turns
 }
 
-fn Plan.new(line: Line, drafts: [Draft]) -> Plan {
-  claim if succeeds { result.moved.is_empty() }
+fn Plan.new(line: Line, drafts: [Draft], now: Minute) -> Plan {
+  claim if succeeds { result.now == now and result.moved.is_empty() }
   claim if succeeds and are_sound(line, drafts) { result.is_consistent(line, drafts) } by {
     a_new_plan_is_consistent(line, drafts, result)
   }
 
   var occupancy = Occupancy(line)
   for position, draft in drafts {
-    invariant if are_sound(line, drafts) { has_commitments(occupancy, line, drafts, position, 0) }
+    invariant if are_sound(line, drafts) {
+      has_commitments(occupancy, line, drafts, now, position, 0)
+    }
 
-    if not draft.is_late { occupancy.reserve(draft.booking, draft.cutoff) }
+    if not draft.is_late { occupancy.reserve(draft.booking, now) }
   }
 
   for position, draft in drafts {
     invariant if are_sound(line, drafts) {
-      has_commitments(occupancy, line, drafts, drafts.size, position)
+      has_commitments(occupancy, line, drafts, now, drafts.size, position)
     }
 
     if not draft.is_late { continue }
-    if not occupancy.has_room_for(draft.booking, draft.cutoff) { fail Stranded { position } }
-    occupancy.reserve(draft.booking, draft.cutoff)
+    if not occupancy.has_room_for(draft.booking, now) { fail Stranded { position } }
+    occupancy.reserve(draft.booking, now)
   }
 
-  Plan { occupancy }
+  Plan { now, occupancy }
 }
 
 // An order for the bookings that are on the line. If the first is hurried, it gives up its own path
@@ -117,8 +121,8 @@ data Attempt { order: List<Int>, hurries_first: Bool = false }
 // Places the bookings that are on the line. One of them can take the only siding that another could
 // reach, so whichever is stranded goes first in the next attempt. If no order works, that train may
 // be keeping a wait in a siding which another can't leave in time, so it's then hurried.
-fn clear_the_line(line: Line, drafts: [Draft], take order: List<Int>) -> Plan {
-  claim if succeeds { result.keeps_terms(drafts) }
+fn clear_the_line(line: Line, drafts: [Draft], take order: List<Int>, now: Minute) -> Plan {
+  claim if succeeds { result.now == now and result.keeps_terms(drafts) }
   claim if succeeds and are_sound(line, drafts) { result.is_consistent(line, drafts) }
   claim if succeeds {
     every position in old order { result.placed.has(position) }
@@ -130,7 +134,7 @@ fn clear_the_line(line: Line, drafts: [Draft], take order: List<Int>) -> Plan {
     }
   }
 
-  begun = Plan(line, drafts)
+  begun = Plan(line, drafts, now)
   var attempt = Attempt { order }, tried = Set<Attempt>()
   var refusal: Stranded? = none  // It names a booking that's stranded when no train is hurried.
   loop {
@@ -150,6 +154,7 @@ fn clear_the_line(line: Line, drafts: [Draft], take order: List<Int>) -> Plan {
 }
 
 fn place_all(line: Line, drafts: [Draft], take plan: Plan, attempt: Attempt) -> Plan {
+  claim if succeeds { result.now == (old plan).now }
   claim if succeeds and (old plan).keeps_terms(drafts) { result.keeps_terms(drafts) }
   claim if succeeds and (old plan).is_consistent(line, drafts) {
     result.is_consistent(line, drafts)
@@ -191,22 +196,24 @@ fn Plan.place(edit self, line: Line, drafts: [Draft], position: Int) {
     other == position or @moved.get(other) == (old @moved).get(other)
   }
 
-  claim if succeeds and (old self).is_consistent(line, drafts) and not has_begun(drafts[position]) {
+  claim if succeeds
+      and (old self).is_consistent(line, drafts)
+      and not has_begun(drafts[position], @now) {
     if drafts[position].leader is some(leader) and 0 <= leader.position < drafts.size {
       leader.position == position or @keeps_turnaround(drafts, position)
     }
   }
 
-  Draft { booking, cutoff, is_late, .. } = drafts[position]
-  @occupancy.release(booking, cutoff)
+  Draft { booking, is_late, .. } = drafts[position]
+  @occupancy.release(booking, @now)
   spec rest = @occupancy
   put_back = @after_turnaround(drafts, position)
   if is_late or put_back is not none or not @occupancy.has_room_for(booking) {
-    @moved[position] = search.earliest(line, @occupancy, put_back else booking, cutoff, end_of_time)
+    @moved[position] = search.earliest(line, @occupancy, put_back else booking, @now, end_of_time)
       else fail Stranded { position }
     proof {
       if put_back is some(later) and safety.fits_line(line, booking) {
-        waiting_to_start_is_allowed(line, booking, later, cutoff, @current(drafts, position))
+        waiting_to_start_is_allowed(line, booking, later, @now, @current(drafts, position))
       }
     }
   }
@@ -221,7 +228,7 @@ fn Plan.place(edit self, line: Line, drafts: [Draft], position: Int) {
 // If this is a follower that would leave before its turnaround ends, the same run from that time.
 fn Plan.after_turnaround(self, drafts: [Draft], position: Int) -> Booking? {
   leader = try drafts[position].leader
-  if has_begun(drafts[position]) { return none }
+  if has_begun(drafts[position], @now) { return none }
   :train(train) = drafts[position].booking else panic("only a train follows another")
   ready = @booking_at(drafts, leader.position).period().to + leader.turnaround_minutes
   if train.departure() < ready { :train(train.later_by(ready - train.departure())) } else { none }
