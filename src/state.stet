@@ -1,7 +1,7 @@
 // The stored data, and the rules that every change to it has to pass.
 import server/saved_state { Tx }
 import server/store
-import ./access { may_act_as }
+import ./access { may_act_as, Role }
 import ./booking { Booking, Train, TurnaroundMinutes }
 import ./delays
 import ./line { Line, max_margin_minutes, Name }
@@ -202,6 +202,139 @@ fn State.earliest_minute(self, ids: Set<Text>) -> Minute? {
     .min()
 }
 
+pub fn State.follower_of(self, id: Str) -> Text? {
+  claim every other: Text {
+    (result == some(other)) == (@links.row(other) is some(link) and link.leader == id)
+  }
+
+  @links.find(it => it.leader, id)?.0
+}
+
+// This id, and then that of every train after it in its chain.
+pub fn State.chain_from(self, id: Str) -> List<Text> {
+  var chain: List<Text> = [id]
+  while @follower_of(chain[chain.size - 1]) is some(follower) { chain.push(follower) }
+  chain
+}
+
+// ## The rules for every change
+
+pub State is saved_state.Stored {
+  keeps_members = true
+
+  fn rules(before: State, after: State, edit tx: Tx) {
+    // A new table won't compile until it's listed here.
+    State { line, bookings: _, links: _ } = after
+
+    tx.guard_rule(
+      "only an admin changes the line",
+      line == before.line or may_act_as(tx.role, :admin),
+    )
+
+    tx.guard_rule(
+      "planners book, cancel and change lengths, and controllers move bookings",
+      after.has_role_after(before, tx.role),
+    )
+
+    tx.guard_rule("a move keeps what was booked and reported", after.keeps_terms_after(before))
+    tx.guard_rule(
+      "changing a length alters no other booking",
+      after.changes_length_alone_after(before),
+    )
+    tx.guard_rule(
+      "a link comes with its follower, and goes only with a train",
+      after.alters_no_link_after(before),
+    )
+
+    tx.guard_rule("every link keeps its turnaround", after.keeps_links_after(before))
+    tx.guard_rule("a new name has no control character", after.has_plain_names_after(before))
+    tx.guard_rule(
+      "every booking keeps the safety rules",
+      after.is_safe_after(before, minutes.at_or_after(tx.now)),
+    )
+  }
+}
+
+// What a change has done to one booking. A train has a new length only if nothing else in its row
+// has changed, and any other edit counts as a move.
+type BookingChange = booked | canceled | new_length | moved(read Row, read Row)
+
+fn BookingChange.of(old_row: Row?, new_row: Row?) -> BookingChange {
+  was = old_row else return :booked
+  row = new_row else return :canceled
+  (:train(booked), :train(train)) = (was.booking, row.booking) else return :moved(was, row)
+  is_new_length = train.length_m != booked.length_m
+    and row == Row { ..was, booking: :train(Train { ..booked, length_m: train.length_m }) }
+  if is_new_length { :new_length } else { :moved(was, row) }
+}
+
+table role_needed_for(change: BookingChange) -> Role {
+  :booked or :canceled or :new_length => :planner
+  :moved(_, _)                        => :controller
+}
+
+fn State.has_role_after(self, before: State, role: Int) -> Bool {
+  @bookings.all_changes(before.bookings, (_, old_row, new_row) => {
+    may_act_as(role, role_needed_for(BookingChange.of(old_row, new_row)))
+  })
+}
+
+fn State.keeps_terms_after(self, before: State) -> Bool {
+  @bookings.all_changes(before.bookings, (_, old_row, new_row) => {
+    :moved(was, row) = BookingChange.of(old_row, new_row) else return true
+    safety.keeps_its_terms(was.booking, row.booking) and row.finish_by == was.finish_by
+  })
+}
+
+fn State.changes_length_alone_after(self, before: State) -> Bool {
+  @bookings.all_changes(before.bookings, (id, old_row, new_row) => {
+    BookingChange.of(old_row, new_row) is not :new_length
+      or @bookings.all_changes(before.bookings, (other_id, _, _) => other_id == id)
+  })
+}
+
+// A link may be added only with its follower, and removed only with one of its trains.
+fn State.alters_no_link_after(self, before: State) -> Bool {
+  @links.all_changes(before.links, (id, old_link, new_link) => {
+    was = old_link else return not before.bookings.has(id)
+    new_link is none and not (@bookings.has(id) and @bookings.has(was.leader))
+  })
+}
+
+// Tests each link that a change has saved, and those at both ends of each booking that it touched.
+fn State.keeps_links_after(self, before: State) -> Bool {
+  @links.all_changes(before.links, (id, _, _) => @keeps_link(id))
+    and @bookings.all_changes(before.bookings, (id, _, _) => {
+      @keeps_link(id)
+        and @links.all_with_key(it => it.leader, id).keys().all(next => @keeps_link(next))
+    })
+}
+
+// Whether this booking's link, if it has one, joins two stored trains of opposite loads that leave
+// time for the turnaround.
+fn State.keeps_link(self, id: Str) -> Bool {
+  link = @links.get(id) else return true
+  :train(leader) = @bookings.get(link.leader)?.booking else return false
+  :train(follower) = @bookings.get(id)?.booking else return false
+  leader.load != follower.load
+    and leader.arrival() + link.turnaround_minutes <= follower.departure()
+}
+
+fn State.has_plain_names_after(self, before: State) -> Bool {
+  if @line is some(line) and before.gains_bad_name_from(line) { return false }
+  @bookings.all_changes(before.bookings, (_, old_row, new_row) => {
+    row = new_row else return true
+    not row.name.has_controls() or old_row?.name == row.name
+  })
+}
+
+// Whether a siding would get a name with a control character, which no stored siding has.
+pub fn State.gains_bad_name_from(self, line: Line) -> Bool {
+  line.sidings.any(siding => {
+    siding.name.has_controls() and not (@line is some(was) and was.place_names().has(siding.name))
+  })
+}
+
 // Whether a change has kept the plan safe. `before` is the state at the start of that same change.
 fn State.is_safe_after(self, before: State, now: Minute) -> Bool {
   claim if result and @bookings.has_same_origin(before.bookings) and before.is_safe_at(now) {
@@ -252,113 +385,5 @@ pub proof fn safe_changes_keep_a_plan_safe(before: State, after: State, line: Li
     if after.booking_of(id) is some(booking) and after.has_safe(line, id) {
       safety.a_suitable_booking_does_no_harm(line, booking)
     }
-  }
-}
-
-pub fn State.follower_of(self, id: Str) -> Text? {
-  claim every other: Text {
-    (result == some(other)) == (@links.row(other) is some(link) and link.leader == id)
-  }
-
-  @links.find(it => it.leader, id)?.0
-}
-
-// This id, and then that of every train after it in its chain.
-pub fn State.chain_from(self, id: Str) -> List<Text> {
-  var chain: List<Text> = [id]
-  while @follower_of(chain[chain.size - 1]) is some(follower) { chain.push(follower) }
-  chain
-}
-
-// Whether this booking's link, if it has one, joins two stored trains of opposite loads that leave
-// time for the turnaround.
-fn State.keeps_link(self, id: Str) -> Bool {
-  link = @links.get(id) else return true
-  :train(leader) = @bookings.get(link.leader)?.booking else return false
-  :train(follower) = @bookings.get(id)?.booking else return false
-  leader.load != follower.load
-    and leader.arrival() + link.turnaround_minutes <= follower.departure()
-}
-
-// Tests each link that a change has saved, and those at both ends of each booking that it touched.
-fn State.keeps_links_after(self, before: State) -> Bool {
-  @links.all_changes(before.links, (id, _, _) => @keeps_link(id))
-    and @bookings.all_changes(before.bookings, (id, _, _) => {
-      @keeps_link(id)
-        and @links.all_with_key(it => it.leader, id).keys().all(next => @keeps_link(next))
-    })
-}
-
-// Whether a train's length has changed, and nothing else in its row.
-fn is_length_change(old_row: Row?, new_row: Row?) -> Bool {
-  (some(was), some(row)) = (old_row, new_row) else return false
-  (:train(booked), :train(train)) = (was.booking, row.booking) else return false
-  train.length_m != booked.length_m
-    and row == Row { ..was, booking: :train(Train { ..booked, length_m: train.length_m }) }
-}
-
-// Whether a siding would get a name with a control character, which no stored siding has.
-pub fn State.gains_bad_name_from(self, line: Line) -> Bool {
-  line.sidings.any(siding => {
-    siding.name.has_controls() and not (@line is some(was) and was.place_names().has(siding.name))
-  })
-}
-
-pub State is saved_state.Stored {
-  keeps_members = true
-
-  fn rules(before: State, after: State, edit tx: Tx) {
-    State { line, bookings, links } = after  // A new table won't compile until it's listed here.
-    tx.guard_rule(
-      "only an admin changes the line",
-      line == before.line or may_act_as(tx.role, :admin),
-    )
-
-    has_role = bookings.all_changes(before.bookings, (_, old_row, new_row) => {
-      is_move =
-        old_row is not none and new_row is not none and not is_length_change(old_row, new_row)
-      may_act_as(tx.role, if is_move { :controller } else { :planner })
-    })
-
-    tx.guard_rule(
-      "planners book, cancel and change lengths, and controllers move bookings",
-      has_role,
-    )
-
-    keeps_terms = bookings.all_changes(before.bookings, (_, old_row, new_row) => {
-      (some(was), some(row)) = (old_row, new_row) else return true
-      is_length_change(old_row, new_row)
-        or (safety.keeps_its_terms(was.booking, row.booking) and row.finish_by == was.finish_by)
-    })
-
-    tx.guard_rule("a move keeps what was booked and reported", keeps_terms)
-
-    is_length_changed_alone = bookings.all_changes(before.bookings, (id, old_row, new_row) => {
-      not is_length_change(old_row, new_row)
-        or bookings.all_changes(before.bookings, (other_id, _, _) => other_id == id)
-    })
-
-    tx.guard_rule("changing a length alters no other booking", is_length_changed_alone)
-
-    are_links_fixed = links.all_changes(before.links, (id, old_link, new_link) => {
-      was = old_link else return not before.bookings.has(id)
-      new_link is none and not (bookings.has(id) and bookings.has(was.leader))
-    })
-
-    tx.guard_rule("a link comes with its follower, and goes only with a train", are_links_fixed)
-    tx.guard_rule("every link keeps its turnaround", after.keeps_links_after(before))
-
-    are_names_plain = bookings.all_changes(before.bookings, (_, old_row, new_row) => {
-      row = new_row else return true
-      not row.name.has_controls() or old_row?.name == row.name
-    })
-
-    tx.guard_rule(
-      "a new name has no control character",
-      are_names_plain and not (line is some(described) and before.gains_bad_name_from(described)),
-    )
-
-    is_safe = after.is_safe_after(before, minutes.at_or_after(tx.now))
-    tx.guard_rule("every booking keeps the safety rules", is_safe)
   }
 }
