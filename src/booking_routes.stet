@@ -28,6 +28,8 @@ data NewTrain is Json {
   name: NewName,
   load: Load,
   length_m: Metres,
+  // This is none if it's left out, and some(none) if it's null. A follower may do either, but any
+  // other train is told which mistake it made, as it would be for a required field.
   not_before: Moment??,
   finish_by: Moment?,
   follows: Text?,

@@ -11,7 +11,7 @@ import ./minutes { Minute }
 import ./replan
 import ./safety
 import ./state {
-  Excerpt, Label, Row, safe_changes_keep_a_plan_safe, State, stored_bookings_are_safe,
+  Excerpt, Label, open_since, Row, safe_changes_keep_a_plan_safe, State, stored_bookings_are_safe,
 }
 import ./timetable { line_of, stored_row }
 
@@ -59,7 +59,7 @@ fn drafts_of(
   now: Minute,
 ) -> List<Draft> {
   claim if succeeds { are_drafts_of(line, result, open.bookings, now) }
-  claim if succeeds and open.is_part_of(state, now - 26 * 60) {
+  claim if succeeds and open.is_part_of(state, open_since(now)) {
     have_known_stops(line, result, state, open, reported)
   }
 

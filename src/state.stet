@@ -88,10 +88,17 @@ pub fn State.ending_from(self, minute: Minute) -> Excerpt {
   excerpt
 }
 
-// A booking stays open for a time after it should have ended, since it may be running late.
+// A booking stays open for a time after it should have ended, since it may be running late. A
+// report can change what was planned a day ago, and that has to keep the margin from what came
+// before.
 const open_minutes = delays.max_overdue_minutes + max_margin_minutes
 
-pub spec fn is_open(booking: Booking, now: Int) -> Bool { booking.period().to >= now - 26 * 60 }
+// The earliest that an open booking can end, which README.md puts at 26 hours ago. The claims use
+// this and not `open_minutes`, so that a slip in the code's limit fails a proof instead of changing
+// what's claimed.
+pub spec fn open_since(now: Int) -> Int { now - 26 * 60 }
+
+pub spec fn is_open(booking: Booking, now: Int) -> Bool { booking.period().to >= open_since(now) }
 
 // Whether this booking, if it's stored, keeps every rule by itself and with each of the others.
 pub spec fn State.has_safe(self, line: Line, id: Str) -> Bool {
@@ -152,7 +159,7 @@ pub proof fn stored_bookings_are_safe(
   minute: Int,
 ) {
   require state.is_safe_at(now) and state.line == line
-  require excerpt.is_part_of(state, minute) and minute >= now - 26 * 60
+  require excerpt.is_part_of(state, minute) and minute >= open_since(now)
   claim safety.is_safe(line, excerpt.bookings)
 }
 

@@ -5,7 +5,7 @@ part of reports
 // Whether the report was made from this stored plan and these delays.
 pub spec fn Report.is_about(self, state: State, reported: [Delay]) -> Bool {
   state.line == @line
-    and @open.is_all_of(state, @now - 26 * 60)
+    and @open.is_all_of(state, open_since(@now))
     and are_drafts_of(@line, @drafts, @open.bookings, @now)
     and have_known_stops(@line, @drafts, state, @open, reported)
     and know_their_leaders(@drafts, state, @open, @open.labels.size)
@@ -33,7 +33,7 @@ proof fn a_revision_is_sound(report: Report, revised: [Booking], revision: Revis
     if report.is_about(state, reported) { revision.keeps_the_rules(state, reported, report.now) }
   } by {
     if report.is_about(state, reported) and state.is_safe_at(report.now) {
-      stored_bookings_are_safe(state, report.line, report.now, report.open, report.now - 26 * 60)
+      stored_bookings_are_safe(state, report.line, report.now, report.open, open_since(report.now))
       a_revision_is_safe_to_save(state, revision, revised)
       a_revision_invents_no_stop(report.line, report.drafts, revised, report.now)
       if state.has_sound_links() {
@@ -115,7 +115,7 @@ spec fn are_differences(
 // The prover can do without this step, by a long search. It's kept since it lists what's relied on.
 proof fn a_revision_is_safe_to_save(state: State, revision: Revision, revised: [Booking]) {
   require state.is_safe_at(revision.now) and state.line == revision.line
-  require revision.open.is_all_of(state, revision.now - 26 * 60)
+  require revision.open.is_all_of(state, open_since(revision.now))
   require safety.is_safe(revision.line, revised) and revised.size == revision.open.bookings.size
   require every at, booking in revision.open.bookings {
     safety.agree_before(revision.now - 24 * 60, booking, revised[at])
@@ -166,7 +166,7 @@ proof fn a_revision_keeps_links(
   drafts: [Draft],
   revised: [Booking],
 ) {
-  require state.has_sound_links() and revision.open.is_all_of(state, revision.now - 26 * 60)
+  require state.has_sound_links() and revision.open.is_all_of(state, open_since(revision.now))
   require revised.size == revision.open.bookings.size and replan.keep_turnarounds(drafts, revised)
   require know_their_leaders(drafts, state, revision.open, revised.size)
   require every at, booking in revision.open.bookings {

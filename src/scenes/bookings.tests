@@ -40,6 +40,14 @@ test "a train stays inside the times that were asked for, and never starts in th
   })
 }
 
+test "a train with no not_before is told whether that was left out or null" with scenarios {
+  with_railway(sample_line(), team => {
+    with_null = `{"name":"L1","load":"loaded","length_m":2400,"not_before":null}`
+    expect team.planner.post("/trains", with_null).text_at("message").contains("is null")
+    expect book_train(team.planner, "L1").text_at("message").contains("is needed")
+  })
+}
+
 test "a train stays at its terminal if leaving later costs no time and no stop" with scenarios {
   railway = line_with([(40, 30), (20, 20), (40, 20), (30, 20)], slope: none, penalty: 10)
   with_railway(railway, team => {
