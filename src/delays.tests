@@ -1,16 +1,13 @@
 import random
 import ./draws
 import ./model
-import ./samples { crew_at, non_stop_at, sample_line, train_at }
+import ./samples { crew_at, leg_times, non_stop_at, sample_line, train_at }
 
 fn late(booking: Booking, event: Event, now: Minute = 0) -> Draft {
   apply(sample_line(), booking, event, 10, now)
 }
 
-fn times(draft: Draft) -> List<(Int, Int)> {
-  :train(train) = draft.booking else panic("it's a crew")
-  train.legs.map(leg => (leg.enters, leg.leaves))
-}
+fn times(draft: Draft) -> List<(Int, Int)> { leg_times(draft.booking) }
 
 test "a late arrival keeps the section before it for longer" {
   expect times(late(non_stop_at(:loaded, 0), :arrival(1)))

@@ -10,16 +10,21 @@ import ./samples { crew_at }
 import ./search
 import ./train_search
 
+// A train or a crew as it would be on an empty line. It starts within `spread` minutes of
+// `earliest`.
+pub fn random_wish(edit rng: random.Rng, railway: Line, earliest: Minute, spread: Int) -> Booking {
+  (from, section) = (earliest + rng.below(spread), rng.below(railway.sections.size))
+  if rng.below(6) == 0 {
+    return crew_at(rng.below(section + 1), section, from, from + 1 + rng.below(20))
+  }
+
+  :train(train_search.non_stop(railway, Load.all[rng.below(2)], 1 + rng.below(2), from))
+}
+
 pub fn random_plan(edit rng: random.Rng, railway: Line) -> List<Booking> {
   var booked = List<Booking>()
   for _ in 0..12 {
-    (from, section) = (rng.below(120), rng.below(railway.sections.size))
-    wish = if rng.below(6) == 0 {
-      crew_at(rng.below(section + 1), section, from, from + 1 + rng.below(20))
-    } else {
-      Booking.train(train_search.non_stop(railway, Load.all[rng.below(2)], 1 + rng.below(2), from))
-    }
-
+    wish = random_wish(edit rng, railway, 0, 120)
     booked.push(
       search.earliest(railway, Occupancy.of(railway, booked), wish, 0, end_of_time)
         else panic("there's no deadline")

@@ -3,7 +3,7 @@ import ./delays { DelayMinutes, Event }
 import ./draws
 import ./held_model
 import ./model
-import ./samples { crew_at, non_stop_at, sample_line, train_at }
+import ./samples { crew_at, crossing, non_stop_at, sample_line, train_at, with_first_late }
 
 // The times of each booking's events in the held plan, when the first booking is late.
 fn held_times(
@@ -12,14 +12,8 @@ fn held_times(
   minutes: DelayMinutes,
   now: Minute,
 ) -> List<List<Int>>? {
-  var drafts = planned.map(delays.on_time)
-  drafts[0] = delays.apply(sample_line(), planned[0], event, minutes, now)
+  drafts = with_first_late(planned, event, minutes, now)
   find(sample_line(), planned, drafts, now)?.map(booking => model.events_of(booking).values())
-}
-
-// An empty train waits at Birch for a loaded one.
-fn crossing() -> List<Booking> {
-  [non_stop_at(:loaded, 0), train_at(:empty, 2_000, [(15, 35), (35, 55), (65, 85), (85, 105)])]
 }
 
 test "a train is held at its stop, and doesn't start later than it has to" {

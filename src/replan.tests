@@ -6,41 +6,46 @@ import ./exhaustive
 import ./model
 import ./revision_model { Outcome }
 import ./safety
-import ./samples { crew_at, non_stop_at, sample_line, train_at }
+import ./samples {
+  crew_at, crossing, leg_times, non_stop_at, sample_line, train_at, with_first_late,
+}
 
 // Revises these bookings on the sample line, when the first of them is late.
 fn revised(bookings: [Booking], event: Event, minutes: DelayMinutes, now: Minute) -> List<Booking> {
-  var drafts = bookings.map(delays.on_time)
-  drafts[0] = delays.apply(sample_line(), bookings[0], event, minutes, now)
+  without_held_plan(sample_line(), with_first_late(bookings, event, minutes, now), now)
+}
+
+// The same, when each train follows the one before it with a turnaround of 30.
+fn revised_chain(
+  chain: [Booking],
+  event: Event,
+  minutes: DelayMinutes,
+  now: Minute,
+) -> List<Booking> {
+  var drafts = with_first_late(chain, event, minutes, now)
+  for at in 1..chain.size {
+    drafts[at].leader = Leader { position: at - 1, turnaround_minutes: 30 }
+  }
+
   without_held_plan(sample_line(), drafts, now)
-}
-
-fn times(booking: Booking) -> List<(Int, Int)> {
-  :train(train) = booking else panic("it's a crew")
-  train.legs.map(leg => (leg.enters, leg.leaves))
-}
-
-// An empty train waits at Birch for a loaded one.
-fn crossing() -> List<Booking> {
-  [non_stop_at(:loaded, 0), train_at(:empty, 2_000, [(15, 35), (35, 55), (65, 85), (85, 105)])]
 }
 
 test "a short delay lengthens the other train's wait" {
   plan = revised(crossing(), :arrival(1), 10, now: 20)
-  expect times(plan[0]) == [(0, 40), (40, 70), (70, 100), (100, 130)]
-  expect times(plan[1]) == [(15, 35), (35, 55), (75, 95), (95, 115)]
+  expect leg_times(plan[0]) == [(0, 40), (40, 70), (70, 100), (100, 130)]
+  expect leg_times(plan[1]) == [(15, 35), (35, 55), (75, 95), (95, 115)]
 }
 
 test "a long delay moves the meeting to another siding" {
   plan = revised(crossing(), :arrival(1), 60, now: 20)
-  expect times(plan[1]) == [(15, 35), (35, 55), (55, 75), (95, 115)]
+  expect leg_times(plan[1]) == [(15, 35), (35, 55), (55, 75), (95, 115)]
 }
 
 test "the loaded train waits if the empty one is too long for any siding" {
   loaded = train_at(:loaded, 2_000, [(0, 30), (30, 60), (90, 128), (128, 158)])
   bookings = [loaded, non_stop_at(:empty, 45, 4_000)]
   plan = revised(bookings, :arrival(2), 10, now: 50)
-  expect times(plan[0]) == [(0, 30), (30, 70), (90, 128), (128, 158)] and plan[1] == bookings[1]
+  expect leg_times(plan[0]) == [(0, 30), (30, 70), (90, 128), (128, 158)] and plan[1] == bookings[1]
 }
 
 test "a loaded train is kept at the mine behind a breakdown, and stranded if it has left" {
@@ -58,7 +63,7 @@ test "a late train moves a crew that hasn't started, and leaves later bookings a
 
 test "a crew that overruns keeps a train in the last siding that can take it" {
   plan = revised([crew_at(3, 3, 0, 85), non_stop_at(:loaded, 0)], :finish, 60, now: 40)
-  expect times(plan[1]) == [(0, 30), (30, 60), (112, 150), (150, 180)]
+  expect leg_times(plan[1]) == [(0, 30), (30, 60), (112, 150), (150, 180)]
 }
 
 test "a train that should have left can be reported as still at the mine" {
@@ -68,23 +73,23 @@ test "a train that should have left can be reported as still at the mine" {
 
 test "a train doesn't wait for one that no longer comes" {
   plan = revised(crossing(), :departure(0), 200, now: 20)
-  expect times(plan[1]) == [(15, 35), (35, 55), (55, 75), (75, 95)]
+  expect leg_times(plan[1]) == [(15, 35), (35, 55), (55, 75), (75, 95)]
 }
 
 test "when one train drops a wait, another that was waiting for it goes on sooner" {
   empty = train_at(:empty, 1_500, [(65, 85), (95, 115), (115, 135), (135, 155)])
   second = train_at(:loaded, 2_000, [(35, 65), (65, 95), (120, 158), (158, 188)])
   plan = revised([non_stop_at(:loaded, 0), empty, second], :departure(0), 300, now: 70)
-  expect times(plan[1]) == [(65, 85), (85, 105), (105, 125), (125, 145)]
-  expect times(plan[2]) == [(35, 65), (65, 95), (110, 148), (148, 178)]
+  expect leg_times(plan[1]) == [(65, 85), (85, 105), (105, 125), (125, 145)]
+  expect leg_times(plan[2]) == [(35, 65), (65, 95), (110, 148), (148, 178)]
 }
 
 test "a late train that fits the plan doesn't wait for one that has dropped its own wait" {
   loaded = train_at(:loaded, 2_000, [(0, 30), (30, 60), (90, 128), (128, 158)])
   empty = train_at(:empty, 1_500, [(30, 50), (65, 85), (85, 105), (105, 125)])
   plan = revised([loaded, empty], :arrival(1), 1, now: 31)
-  expect times(plan[1]) == [(30, 50), (50, 70), (70, 90), (90, 110)]
-  expect times(plan[0]) == [(0, 31), (31, 61), (75, 113), (113, 143)]
+  expect leg_times(plan[1]) == [(30, 50), (50, 70), (70, 90), (90, 110)]
+  expect leg_times(plan[0]) == [(0, 31), (31, 61), (75, 113), (113, 143)]
 }
 
 test "a report doesn't spread through the waits that canceled trains have left" {
@@ -98,7 +103,7 @@ test "a report doesn't spread through the waits that canceled trains have left" 
   expect plan[1] == non_stop_at(:empty, 10) and plan[2..] == bookings[2..]
 }
 
-test "nor does a report spread because its train gets a better path at a further turn" {
+test "a report doesn't spread because its train gets a better path at a further turn" {
   loaded = train_at(:loaded, 2_000, [(0, 30), (30, 60), (90, 128), (128, 158)])
   empty = train_at(:empty, 1_500, [(30, 50), (65, 85), (85, 105), (200, 220)])
   later = train_at(:empty, 2_000, [(210, 230), (230, 250), (260, 280), (280, 300)])
@@ -119,30 +124,14 @@ test "a train runs past a siding that's still taken, though it was to wait there
   waiting = train_at(:empty, 2_000, [(0, 20), (20, 40), (45, 65), (65, 85)])
   follower = train_at(:empty, 2_000, [(25, 45), (45, 65), (70, 90), (90, 110)])
   plan = revised([waiting, follower], :departure(2), 25, now: 46)
-  expect times(plan[0]) == [(0, 20), (20, 40), (90, 110), (110, 130)]
-  expect times(plan[1]) == [(25, 45), (45, 65), (65, 85), (85, 105)]
+  expect leg_times(plan[0]) == [(0, 20), (20, 40), (90, 110), (110, 130)]
+  expect leg_times(plan[1]) == [(25, 45), (45, 65), (65, 85), (85, 105)]
 }
 
 test "one delay is remembered when another is reported" {
   first = revised(crossing().reversed(), :departure(2), 100, now: 20)
   second = revised(first.reversed(), :arrival(1), 60, now: 20)
-  expect times(second[1])[2] == (165, 185)
-}
-
-// The same, when each train follows the one before it with a turnaround of 30.
-fn revised_chain(
-  chain: [Booking],
-  event: Event,
-  minutes: DelayMinutes,
-  now: Minute,
-) -> List<Booking> {
-  var drafts = chain.map(delays.on_time)
-  drafts[0] = delays.apply(sample_line(), chain[0], event, minutes, now)
-  for at in 1..chain.size {
-    drafts[at].leader = Leader { position: at - 1, turnaround_minutes: 30 }
-  }
-
-  without_held_plan(sample_line(), drafts, now)
+  expect leg_times(second[1])[2] == (165, 185)
 }
 
 test "a delay carries on down a chain, until a turnaround has the time to spare" {
@@ -256,7 +245,7 @@ fn random_trials(seed: u64, has_links: Bool = false) -> List<Trial> {
 
 test "a whole revision comes out as the model's does" (seed: u64) { compare_with_model(seed) }
 
-test "so does a revision of trains that follow each other" (seed: u64) {
+test "a revision of trains that follow each other comes out as the model's does" (seed: u64) {
   compare_with_model(seed, has_links: true)
 }
 

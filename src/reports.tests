@@ -1,5 +1,6 @@
 import random
 import ./delays { DelayError }
+import ./draws
 import ./held_model
 import ./minutes { end_of_time }
 import ./model
@@ -8,7 +9,7 @@ import ./samples { crew_at, non_stop_at, sample_line }
 import ./state { Link }
 import ./stored_plans {
   add_random_links, chain_of_three, keeps_turnarounds, planned_events, random_report, random_state,
-  random_wish, stored,
+  stored,
 }
 import ./timetable { book, cancel, change_length, set_line }
 
@@ -19,7 +20,7 @@ test "whatever follows, no event is planned earlier than an accepted report put 
   for step in 0..80 {
     now += rng.below(3)
     if state.bookings.size() < 8 {
-      _ = book(edit state, "{step}", "x", random_wish(edit rng, railway, now), none, now)
+      _ = book(edit state, "{step}", "x", draws.random_wish(edit rng, railway, now, 60), none, now)
     } else if rng.below(4) == 0 {
       id = state.bookings.all().keys()[rng.below(8)]
       cancel(edit state, id, now) catch _ { continue }
@@ -106,7 +107,9 @@ test "each report is saved or refused as the models say" (seed: u64) {
   compare_reports(seed, has_links: false)
 }
 
-test "so is each report about trains that follow each other" (seed: u64) {
+test "each report about trains that follow each other is saved or refused as the models say" (
+  seed: u64,
+) {
   compare_reports(seed, has_links: true)
 }
 

@@ -1,7 +1,8 @@
 // The line and the bookings that the examples in the other tests use.
 import ./booking { Booking, Crew, Leg, Load, Train }
+import ./delays { DelayMinutes, Draft, Event }
 import ./line { Line, Metres, Section, Siding }
-import ./minutes { Span }
+import ./minutes { Minute, Span }
 
 // Mine, Ash, Birch, Cedar, port. Ash is on a forbidden slope, and Cedar is short. Each section
 // takes a loaded train 30 minutes, and an empty one 20.
@@ -58,4 +59,27 @@ pub fn non_stop_at(load: Load, departure: Int, length_m: Metres = 2_000) -> Book
 
 pub fn crew_at(first_section: Size, last_section: Size, from: Int, to: Int) -> Booking {
   :crew(Crew { first_section, last_section, period: Span { from, to } })
+}
+
+// When a train enters and leaves each section, as `train_at` takes them.
+pub fn leg_times(booking: Booking) -> List<(Int, Int)> {
+  :train(train) = booking else panic("it's a crew")
+  train.legs.map(leg => (leg.enters, leg.leaves))
+}
+
+// An empty train waits at Birch for a loaded one.
+pub fn crossing() -> List<Booking> {
+  [non_stop_at(:loaded, 0), train_at(:empty, 2_000, [(15, 35), (35, 55), (65, 85), (85, 105)])]
+}
+
+// Drafts of these bookings on the sample line, when the first of them is reported late.
+pub fn with_first_late(
+  bookings: [Booking],
+  event: Event,
+  minutes: DelayMinutes,
+  now: Minute,
+) -> List<Draft> {
+  var drafts = bookings.map(delays.on_time)
+  drafts[0] = delays.apply(sample_line(), bookings[0], event, minutes, now)
+  drafts
 }

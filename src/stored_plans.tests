@@ -7,10 +7,9 @@ import ./line { Line }
 import ./minutes { Minute }
 import ./model
 import ./reports { Delay }
-import ./samples { crew_at, non_stop_at, sample_line }
+import ./samples { non_stop_at, sample_line }
 import ./state { Link, Row, State }
 import ./timetable { book }
-import ./train_search
 
 pub fn stored(state: State) -> Map<Text, Booking> {
   Map.of(state.bookings.all().to_list(), ((id, row)) => (id, row.booking))
@@ -54,15 +53,6 @@ pub fn add_random_links(edit rng: random.Rng, edit state: State) {
     Leader { position, turnaround_minutes } = leader else continue
     state.links.put(ids[at], Link { leader: ids[position], turnaround_minutes })
   }
-}
-
-pub fn random_wish(edit rng: random.Rng, railway: Line, now: Minute) -> Booking {
-  (from, section) = (now + rng.below(60), rng.below(railway.sections.size))
-  if rng.below(6) == 0 {
-    return crew_at(rng.below(section + 1), section, from, from + 1 + rng.below(20))
-  }
-
-  :train(train_search.non_stop(railway, Load.all[rng.below(2)], 1 + rng.below(2), from))
 }
 
 // Each delay is about some event of a booking, whether that's past, under way or still to come.

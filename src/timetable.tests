@@ -1,11 +1,11 @@
 import random
 import ./booking { Load }
+import ./draws
 import ./model
 import ./reports { expected_answer, send }
 import ./samples { non_stop_at }
 import ./stored_plans {
-  add_random_links, chain_of_three, keeps_turnarounds, random_report, random_state, random_wish,
-  stored,
+  add_random_links, chain_of_three, keeps_turnarounds, random_report, random_state, stored,
 }
 import ./train_search
 
@@ -35,7 +35,7 @@ test "whatever is booked, reported or canceled, every link holds" (seed: u64) {
     now += rng.below(8)
     other = rng.choice(stored(state).keys()) else "none"
     if state.bookings.size() < 3 {
-      _ = book(edit state, "{step}", "x", random_wish(edit rng, railway, now), none, now)
+      _ = book(edit state, "{step}", "x", draws.random_wish(edit rng, railway, now, 60), none, now)
     } else if state.bookings.size() < 12 and rng.below(2) == 0 {
       link = Link { leader: other, turnaround_minutes: rng.below(10) }
       from = max(turnaround_end(state, link), now)

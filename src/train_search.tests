@@ -4,7 +4,7 @@ import ./crew_search
 import ./delays
 import ./model
 import ./safety
-import ./samples { crew_at, non_stop_at, sample_line }
+import ./samples { crew_at, leg_times, non_stop_at, sample_line }
 
 // When a new train enters and leaves each section of the sample line.
 fn times(booked: [Booking], load: Load, length_m: Metres, from: Minute) -> List<(Int, Int)> {
@@ -12,7 +12,7 @@ fn times(booked: [Booking], load: Load, length_m: Metres, from: Minute) -> List<
   wish = non_stop(sample, load, length_m, from)
   found =
     best_path(sample, Occupancy.of(sample, booked), wish, from, minutes.end_of_time) else return []
-  found.legs.map(leg => (leg.enters, leg.leaves))
+  leg_times(:train(found))
 }
 
 test "on an empty line, a train runs through" {
