@@ -176,8 +176,9 @@ test "after any delays the plan is safe, its past is unchanged and nothing start
   try_random_delays(seed)
 }
 
+// Each seed fails if `possible_timings` drops redundant timings before it knows which are clear.
 test "a train that has restarted from a siding can still be given its own path" {
-  try_random_delays(each(9683996006963790828, 3435309389309024075))
+  try_random_delays(each(66, 3435309389309024075))
 }
 
 fn try_random_delays(seed: u64) {
@@ -250,11 +251,24 @@ test "a revision of trains that follow each other comes out as the model's does"
 }
 
 test "a report that needs a hurried train is accepted" {
-  seed: u64 = each(3456, 7026, 12182, 12310, 13214)
+  seed: u64 = each(3456, 7026, 12310, 13214)
+  expect_no_needless_refusal(seed)
+  expect random_trials(seed).any(trial => {
+    trial.outcome is :revised(_)
+      and revision_model.needs_hurrying(trial.railway, trial.drafts, trial.now)
+  })
+}
+
+fn expect_no_needless_refusal(seed: u64) {
   compare_with_model(seed)
   for trial in random_trials(seed) {
     expect (trial.outcome is :revised(_)) == trial.has_safe_plan()
   }
+}
+
+test "inputs that once failed still pass, though they now draw other situations" {
+  try_random_delays(9683996006963790828)
+  expect_no_needless_refusal(12182)
 }
 
 fn compare_with_model(seed: u64, has_links: Bool = false) {
@@ -323,6 +337,7 @@ test "a revision leaves no train with a wait that it has made needless" (seed: u
   for has_links in [false, true] { expect_no_needless_wait(seed, has_links) }
 }
 
+// Each seed fails if waits are dropped only in the first round.
 test "a wait is dropped even if it's another dropped wait that made it needless" {
   expect_no_needless_wait(each(294, 664, 765, 970, 1179))
 }

@@ -28,7 +28,7 @@ pub fn outcome_of(line: Line, drafts: [Draft], now: Int) -> Outcome {
     return :cut_short(Set.of(early.flat_map(((leader, follower)) => [leader, follower])).keys())
   }
 
-  order = List.filled_by(drafts.size, at => at).sorted_by(at => precedence(drafts[at]))
+  order = in_order(drafts)
   if fits(line, drafts) {
     take_free_track(line, drafts, now, edit slots, order)
   } else if go_by_priority(line, drafts, now, edit slots, order) is some(stranded) {
@@ -77,6 +77,18 @@ fn go_by_priority(
   expect take_turns(line, drafts, now, edit slots, turns, hurries_first: false) is none
   drop_waits(line, drafts, now, edit slots, order, further_turns: [])
   none
+}
+
+// Whether every order of the bookings on the line that's tried strands one, unless it's hurried.
+pub fn needs_hurrying(line: Line, drafts: [Draft], now: Int) -> Bool {
+  if fits(line, drafts) or first_to_clash(line, drafts, now) is not none { return false }
+  var slots = drafts.map(draft => Slot { booking: draft.booking })
+  var on_line = in_order(drafts).filter(at => is_on_line(drafts[at], now))
+  try_orders(line, drafts, now, edit slots, edit on_line, hurries_first: false) is not none
+}
+
+fn in_order(drafts: [Draft]) -> List<Int> {
+  List.filled_by(drafts.size, at => at).sorted_by(at => precedence(drafts[at]))
 }
 
 // A booking that hasn't started, after those in its chain that haven't either.

@@ -47,8 +47,13 @@ test "each train gets a safe path, and the model finds none better" (seed: u64) 
   compare_with_model(seed)
 }
 
+// Each seed fails if `possible_timings` drops redundant timings before it knows which are clear.
 test "a timing isn't dropped for a slower one that turns out to be blocked" {
-  compare_with_model(each(583, 1566))
+  compare_with_model(each(1566, 2557))
+}
+
+test "an input that once failed still passes, though it now draws another situation" {
+  compare_with_model(583)
 }
 
 fn compare_with_model(seed: u64) {
