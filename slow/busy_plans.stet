@@ -1,10 +1,10 @@
 // Reports short and long delays in full plans of several shapes. No train has started, so each
 // report has a held plan, and has to be saved within 10 s.
-import exec
 import random
 import web
-import /test/support/built { Section }
+import /test/support/built
 import /test/support/busy { Traffic }
+import /test/support/railway { Delay, Revision, Section }
 
 fn random_traffic(edit rng: random.Rng) -> Traffic {
   (usual, slow) = (1 + rng.below(3), 6 + rng.below(7))
@@ -26,9 +26,7 @@ fn main() {
     trains = traffic.book(api, 2_000, busy.next_midnight())
     for minutes in [1, 60, 1_440, 10_080] {
       (train, place) = (trains[rng.below(2)], "S{1 + rng.below(40)}")
-      if busy.report(api, train, place, minutes, limit: 10s).status != 200 {
-        panic("the report was refused")
-      }
+      _ = railway.revise<Revision>(api, [Delay { booking: train.id, place, minutes }], limit: 10s)
     }
 
     for train in trains {
@@ -36,5 +34,5 @@ fn main() {
     }
   }
 
-  if exec.stop(server, :term, 10s) is not :exited(0) { panic("the server didn't stop cleanly") }
+  built.stop(server)
 }

@@ -1,10 +1,10 @@
 // Repeats a saved report in a very busy plan, where the same delay again would be slow to work out.
-import exec
 import json
 import tasks
 import web
-import ./support/built { log_in, start }
-import ./support/busy { Revision, Traffic, Train }
+import ./support/built { log_in, start, stop }
+import ./support/busy { Traffic }
+import ./support/railway { Delay, report, Revision, Train }
 
 fn main() {
   server = start()
@@ -14,11 +14,12 @@ fn main() {
   late = Traffic {}.book(api, 1, midnight)[0]
   _ = Traffic {}.book(api, 1_999, midnight + 1m * 10_140)
 
+  delays = [Delay { booking: late.id, place: "S2", minutes: 10_080 }]
   key: List<(Str, Str)> = [("idempotency-key", "k1")]
-  first = json.decode<Revision>(busy.report(api, late, "S2", 10_080, limit: 10s, key).body)
+  first = json.decode<Revision>(report(api, delays, limit: 10s, key).body)
   if first.changed.map(train => train.id) != [late.id] { panic("another train was changed") }
 
-  repeat = busy.report(api, late, "S2", 10_080, limit: 1s, key)
+  repeat = report(api, delays, limit: 1s, key)
   if repeat.status != 409 or not repeat.body.contains("already_done") {
     panic("the repeat wasn't told that the report is saved")
   }
@@ -30,10 +31,10 @@ fn main() {
   tasks.each_index(5, i => {
     if i == 4 {
       _ = api.request("/bookings/{late.id}", change)
-    } else if busy.report(api, late, "S2", 10_080, limit: 1s, key).status != 409 {
+    } else if report(api, delays, limit: 1s, key).status != 409 {
       panic("a repeat wasn't told that the report is saved")
     }
   })
 
-  if exec.stop(server, :term, 10s) is not :exited(0) { panic("the server didn't stop cleanly") }
+  stop(server)
 }

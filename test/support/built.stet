@@ -1,4 +1,4 @@
-// Starts the built server and logs in to it, for the scripts in test/ and slow/.
+// Starts the built server, logs in to it and stops it, for the scripts in test/ and slow/.
 import exec
 import json { Json }
 import settings
@@ -6,17 +6,6 @@ import web
 
 data Login is Json { name: Text, password: Text }
 data Session is Json { token: Text }
-pub data Booked is Json { id: Text }
-
-pub data Section { loaded_minutes: Int, empty_minutes: Int }
-pub data Siding { name: Text, length_m: Int, is_on_forbidden_slope: Bool }
-
-pub data Line is Json {
-  sections: List<Section>,
-  sidings: List<Siding>,
-  margin_minutes: Int,
-  stop_penalty_minutes: Int,
-}
 
 const password = "only for this test"
 
@@ -43,4 +32,8 @@ pub fn log_in() -> web.Client {
   token = api.post_json<Session>("/login", json.encode(Login { name: "root", password })).token
   api.auth = web.bearer_from_secret(copy token, url)
   api
+}
+
+pub fn stop(server: exec.Child) {
+  if exec.stop(server, :term, 10s) is not :exited(0) { panic("the server didn't stop cleanly") }
 }
