@@ -55,7 +55,7 @@ test "a delay that strands a train is refused, until that train is reported too"
 }
 
 // README.md warns of this.
-test "the train to hold may be one that a refusal doesn't name" with scenarios {
+test "the train that has to wait may be one that a refusal doesn't name" with scenarios {
   railway = line_with([(4, 4), (3, 1), (6, 4), (4, 2)], slope: none, penalty: 2, margin: 1)
   with_railway(railway, team => {
     l1 = book_train(team.planner, "L1", "10:06")
