@@ -62,7 +62,11 @@ fn report(controller: Controller, request: Request, sent: SentReport) -> Respons
   in_turn(request, controller.caller, turn => {
     now = minutes.at_or_after(Clock.now())
     prepared = prepare(request, sent, now)
-    turn.write(request, controller.caller, (state, _) => save(edit state, sent, prepared, now))
+    turn.write(
+      request,
+      controller.caller,
+      (state, _) => save_and_reply(edit state, sent, prepared, now),
+    )
   })
 }
 
@@ -89,7 +93,12 @@ data RevisionView is Json { notice: Text, changed: List<BookingView>, meetings: 
 
 // This sees the plan as it finally is. That may not be what was prepared for, since an earlier
 // change may have been saved after its request gave up waiting for the disk.
-fn save(edit state: State, sent: SentReport, prepared: Revision?, now: Minute) -> Response {
+fn save_and_reply(
+  edit state: State,
+  sent: SentReport,
+  prepared: Revision?,
+  now: Minute,
+) -> Response {
   revision = match prepared {
     some(ready) if ready.still_applies_to(state) => ready
     else => reports.revise(state, sent.delays_in(state), now) catch failure {

@@ -148,7 +148,7 @@ fn Report.involved_with(self, stranded: Int) -> List<Int> {
 
 // `revised` has a booking for each draft.
 fn Report.revision(self, revised: [Booking]) -> Revision {
-  claim if @may_become(revised) { result.is_sound_for(self) } by {
+  claim if @is_safely_revised_as(revised) { result.is_sound_for(self) } by {
     a_revision_is_sound(self, revised, result)
   }
 

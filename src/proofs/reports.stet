@@ -12,7 +12,7 @@ pub spec fn Report.is_about(self, state: State, reported: [Delay]) -> Bool {
 }
 
 // What the proofs need of a way of finding room, provided that the plan was safe.
-spec fn Report.may_become(self, revised: [Booking]) -> Bool {
+spec fn Report.is_safely_revised_as(self, revised: [Booking]) -> Bool {
   if safety.is_safe(@line, @open.bookings) and are_drafts_of(@line, @drafts, @open.bookings, @now) {
     safety.is_safe(@line, revised)
       and replan.keep_turnarounds(@drafts, revised)
@@ -24,7 +24,7 @@ spec fn Report.may_become(self, revised: [Booking]) -> Bool {
 }
 
 proof fn a_revision_is_sound(report: Report, revised: [Booking], revision: Revision) {
-  require report.may_become(revised)
+  require report.is_safely_revised_as(revised)
   require revision.line == report.line
     and revision.open == report.open
     and revision.now == report.now
